@@ -1,0 +1,84 @@
+// Descriptions of scattered memory, as callers write them.
+
+// The type of one element. Elements are copied as they are, and never converted.
+pub table Element | size: Size {
+  byte            | 1
+  i8              | 1
+  u8              | 1
+  i16             | 2
+  u16             | 2
+  i32             | 4
+  u32             | 4
+  i64             | 8
+  u64             | 8
+  f16             | 2
+  f32             | 4
+  f64             | 8
+}
+
+// A selection of elements, in order. Offsets and strides count bytes, and may be zero or negative.
+pub type Layout =
+  // `:run(element, count)` is that many elements, side by side.
+  | run(Element, Size)
+  // `:repeat(count, stride, inner)` is that many copies of inner, at 0, stride, 2 * stride and on.
+  | repeat(Size, Int, Layout)
+  // `:list(offsets, inner)` is a copy of inner at each offset.
+  | list(List<Int>, Layout)
+  // `:group(parts)` is a layout of its own at each offset, as with the fields of a record.
+  | group(List<(Int, Layout)>)
+
+// This is the largest Size, so no memory is larger.
+pub const max_bytes = 1 << 56
+
+// The layout, or a part of it, selects more than 2^56 bytes or reaches further than that.
+pub data TooLarge {}
+
+TooLarge is Shown {
+  fn text(self) -> Text { "the layout selects or reaches more than 2^56 bytes" }
+}
+
+type Offset = Int where -max_bytes <= it <= max_bytes
+
+// How many bytes a layout selects. They all lie in low..high.
+pub data Extent { size: Size, low: Offset, high: Offset }
+
+fn Extent.new(size: i128, low: i128, high: i128) -> Extent fails TooLarge {
+  if not (0 <= size <= max_bytes and -max_bytes <= low <= high <= max_bytes) { fail TooLarge {} }
+  Extent { size: Int(size), low: Int(low), high: Int(high) }
+}
+
+// The extent of `count` copies, whose offsets are from `lowest` to `highest`.
+fn Extent.copies(self, count: Size, lowest: i128, highest: i128) -> Extent fails TooLarge {
+  Extent(i128(count) * @size, lowest + @low, highest + @high)
+}
+
+fn Extent.joined(self, other: Extent) -> Extent fails TooLarge {
+  Extent(@size + other.size, min(@low, other.low), max(@high, other.high))
+}
+
+// Returns none if the layout selects nothing. Once this has succeeded, no sum or difference of the
+// layout's offsets can overflow, so the rest of the package uses plain arithmetic.
+pub fn measure(layout: Layout) -> Extent? fails TooLarge {
+  match layout {
+    :run(_, 0) | :repeat(0, _, _) => none
+    :run(element, count) => Extent(i128(count) * element.size, 0, i128(count) * element.size)
+    :repeat(count, stride, inner) => {
+      last = i128(count - 1) * stride
+      (try measure(inner)).copies(count, min(last, 0), max(last, 0))
+    }
+    :list(offsets, inner) => {
+      (lowest, highest) = (try offsets.min(), try offsets.max())
+      (try measure(inner)).copies(offsets.size, lowest, highest)
+    }
+    :group(parts) => {
+      var whole: Extent? = none
+      for (offset, part) in parts {
+        extent = measure(part) else continue
+        moved = extent.copies(1, offset, offset)
+        whole = if whole is some(earlier) { earlier.joined(moved) } else { moved }
+      }
+
+      whole
+    }
+  }
+}

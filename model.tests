@@ -1,0 +1,90 @@
+// What a layout means, in the slowest and plainest way, and random layouts to compare on. Nothing
+// here calls the package's code.
+import random { Rng }
+import ./layout { Element, Layout }
+
+// Lists the layout's elements in order, each with its address.
+pub fn elements(layout: Layout, origin: Int = 0) -> List<(Int, Element)> {
+  match layout {
+    :run(element, count) => List.filled_by(count, i => (origin + i * element.size, element))
+    :repeat(count, stride, inner) =>
+      List.filled_by(count, i => elements(inner, origin + i * stride)).flatten()
+    :list(offsets, inner) => offsets.flat_map(offset => elements(inner, origin + offset))
+    :group(parts) => parts.flat_map(((offset, part)) => elements(part, origin + offset))
+  }
+}
+
+// Lists the address of each selected byte, in order.
+pub fn addresses(layout: Layout) -> List<Int> {
+  elements(layout).flat_map(((address, element)) => List.filled_by(element.size, i => address + i))
+}
+
+// Returns a layout of at most `budget` elements. Its steps are often exactly the width of what
+// they step over, or nearly, since that's where pieces join or overlap.
+pub fn random_layout(edit rng: Rng, budget: Int = 200) -> Layout {
+  if budget < 2 or rng.chance(0.15) {
+    kinds: [Element; 5] = [:byte, :u8, :i16, :f32, :f64]
+    return :run(kinds[rng.below(kinds.size)], random_count(edit rng, min(budget, 12)))
+  }
+
+  count = random_count(edit rng, budget)
+  inner = random_layout(edit rng, budget / max(count, 2))
+  match rng.below(4) {
+    0 => :repeat(count, random_step(edit rng, width(inner)), inner)
+    1 => :list(random_offsets(edit rng, count, width(inner)), inner)
+    2 => {
+      kinds = [inner, random_layout(edit rng, budget / max(count, 2))]
+      cycle = List.filled_by(rng.between(1, 3), _ => rng.below(2))
+      offsets = random_offsets(edit rng, count, max(width(kinds[0]), width(kinds[1])))
+      :group(List.filled_by(count, i => (offsets[i], kinds[cycle[i % cycle.size]])))
+    }
+    else => {
+      var parts = List<(Int, Layout)>(), offset = rng.between(-8, 8)
+      for _ in 0..min(count, 4) {
+        part = random_layout(edit rng, budget / min(count, 4))
+        parts.push((offset, part))
+        offset += random_step(edit rng, width(part))
+      }
+
+      :group(parts)
+    }
+  }
+}
+
+// Returns offsets that are regular, irregular, or regular in places.
+pub fn random_offsets(edit rng: Rng, count: Size, item_width: Int) -> List<Int> {
+  steps = List.filled_by(rng.between(1, 4), _ => random_step(edit rng, item_width))
+  noise = [0.0, 0.0, 0.03, 1.0][rng.below(4)]
+  var offsets = List<Int>(), offset = rng.between(-8, 8)
+  for i in 0..count {
+    offsets.push(offset)
+    offset += if rng.chance(noise) {
+      random_step(edit rng, item_width)
+    } else {
+      steps[i % steps.size]
+    }
+  }
+
+  offsets
+}
+
+fn random_count(edit rng: Rng, most: Int) -> Size {
+  if rng.chance(0.03) { return 0 }
+  rng.between(1, if rng.chance(0.6) { min(most, 4) } else { most })
+}
+
+fn random_step(edit rng: Rng, item_width: Int) -> Int {
+  match rng.below(10) {
+    0..=3 => item_width
+    4..=5 => item_width + rng.between(1, 9)
+    6 => 2 * item_width
+    7 => -item_width - rng.below(2)
+    8 => item_width - 1
+    else => rng.between(-8, 8)
+  }
+}
+
+fn width(layout: Layout) -> Int {
+  all = addresses(layout)
+  if all.min() is some(low) and all.max() is some(high) { high + 1 - low } else { 0 }
+}
