@@ -1,0 +1,90 @@
+// The simplified form of a layout, which transfers run on.
+//
+// A shape has no element types, so neighboring fields of different types can be one run. Its first
+// byte is always at offset 0, so equal selections at different places have equal shapes. Each node
+// knows its size, so any byte can be found by going straight down the tree.
+
+// The selected bytes all lie in low..high, and are copied as `run_count` contiguous pieces.
+pub type Shape {
+  pub readonly size: Size,
+  pub readonly low: Int,
+  pub readonly high: Int,
+  pub readonly run_count: Size,
+  pub readonly form: Form,
+}
+
+// As in a Layout, except that everything but a run has at least two items, and none is empty. So a
+// shape is at least twice as large as what it repeats, which keeps the tree shallow.
+pub type Form = run | repeat(Size, Int, Shape) | list(List<Int>, Shape) | group(Group)
+
+// Part i is `shapes[i]` at `offsets[i]`, and has bytes `starts[i]..starts[i + 1]` of the transfer.
+pub data Group { offsets: List<Int>, starts: List<Size>, shapes: List<Shape> }
+
+// A shape, and where its first byte is.
+pub data Placed { offset: Int, shape: Shape }
+
+pub fn Shape.run(size: Size) -> Shape {
+  Shape { size, low: 0, high: size, run_count: 1, form: :run }
+}
+
+pub fn Shape.repeat(count: Size, stride: Int, take inner: Shape) -> Shape {
+  require count >= 2
+
+  last = (count - 1) * stride
+  Shape {
+    size: count * inner.size,
+    low: inner.low + min(last, 0),
+    high: inner.high + max(last, 0),
+    run_count: count * inner.run_count,
+    form: :repeat(count, stride, inner),
+  }
+}
+
+pub fn Shape.list(take offsets: List<Int>, take inner: Shape) -> Shape {
+  require offsets.size >= 2, offsets[0] == 0
+
+  var lowest = 0, highest = 0
+  for offset in offsets {
+    (lowest, highest) = (min(lowest, offset), max(highest, offset))
+  }
+
+  Shape {
+    size: offsets.size * inner.size,
+    low: inner.low + lowest,
+    high: inner.high + highest,
+    run_count: offsets.size * inner.run_count,
+    form: :list(offsets, inner),
+  }
+}
+
+pub fn Shape.group(take offsets: List<Int>, take shapes: List<Shape>) -> Shape {
+  require offsets.size >= 2, offsets[0] == 0, shapes.size == offsets.size
+
+  var starts: List<Size> = [0], size = 0, low = 0, high = 0, run_count = 0
+  for i, shape in shapes {
+    size += shape.size
+    starts.push(size)
+    low = min(low, offsets[i] + shape.low)
+    high = max(high, offsets[i] + shape.high)
+    run_count += shape.run_count
+  }
+
+  Shape { size, low, high, run_count, form: :group(Group { offsets, starts, shapes }) }
+}
+
+// Lets another module move the parts out of a shape without copying them.
+pub fn Shape.into_form(take self) -> Form { take @form }
+
+pub Shape is Shown {
+  fn text(self) -> Text {
+    match @form {
+      :run => "run({@size})"
+      :repeat(count, stride, inner) => "repeat({count}, {stride}, {inner})"
+      :list(offsets, inner) => "list({offsets}, {inner})"
+      :group(group) => {
+        parts = List.filled_by(group.shapes.size, i => "{group.offsets[i]}: {group.shapes[i]}")
+        "group({parts.join(", ")})"
+      }
+    }
+  }
+}

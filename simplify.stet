@@ -1,0 +1,111 @@
+// Turns a layout into a shape that selects the same bytes in the same order.
+//
+// It works from the leaves up. Each function below is given shapes that are already simplified.
+import ./layout { Layout }
+import ./shape { Placed, Shape }
+
+// Returns none if the layout selects nothing. It must have passed `measure`.
+pub fn simplify(layout: Layout) -> Placed? {
+  match layout {
+    :run(_, 0) | :repeat(0, _, _) | :list([], _) => none
+    :run(element, count) => Placed { offset: 0, shape: Shape.run(count * element.size) }
+    :repeat(count, stride, inner) => {
+      Placed { offset, shape } = try simplify(inner)
+      Placed { offset, shape: repeated(count, stride, shape) }
+    }
+    :list(offsets, inner) => {
+      Placed { offset, shape } = try simplify(inner)
+      Placed { offset: offsets[0] + offset, shape: listed(offsets, shape) }
+    }
+    :group(members) => {
+      var parts = List<Placed>()
+      for (member_offset, member) in members {
+        Placed { offset, shape } = simplify(member) else continue
+        parts.push(Placed { offset: member_offset + offset, shape })
+      }
+
+      offset = try parts.first()?.offset
+      Placed { offset, shape: grouped(parts) }
+    }
+  }
+}
+
+// Returns `count` copies of inner, `stride` apart.
+fn repeated(count: Size, stride: Int, take inner: Shape) -> Shape {
+  require count >= 1
+
+  if count == 1 { return inner }
+  if inner.form is :run and stride == inner.size { return Shape.run(count * inner.size) }
+
+  // Each copy may carry on just where the one before it left off.
+  if inner.form is :repeat(inner_count, inner_stride, item)
+      and stride == inner_count * inner_stride {
+    return Shape.repeat(count * inner_count, inner_stride, item)
+  }
+
+  Shape.repeat(count, stride, inner)
+}
+
+// Returns a copy of inner at each offset, measured from the first.
+fn listed(offsets: [Int], take inner: Shape) -> Shape {
+  require offsets.size >= 1
+
+  if offsets.size == 1 { return inner }
+  Shape.list(from_first(offsets), inner)
+}
+
+// Returns the parts one after another, measured from the first.
+fn grouped(take parts: List<Placed>) -> Shape {
+  require parts.size >= 1
+
+  var offsets = List<Int>(), shapes = List<Shape>()
+  for part in take parts {
+    add_part(edit offsets, edit shapes, part.offset, take part.shape)
+  }
+
+  if shapes.size == 1 { return shapes.remove(0) }
+  Shape.group(from_first(offsets), shapes)
+}
+
+// Adds a part to a group. A group inside it is opened up, and neighbors are joined if they can be.
+fn add_part(edit offsets: List<Int>, edit shapes: List<Shape>, offset: Int, take shape: Shape) {
+  if shape.form is :group(_) {
+    :group(group) = shape.into_form() else panic("the shape is a group")
+    for i, part in take group.shapes {
+      add_part(edit offsets, edit shapes, offset + group.offsets[i], part)
+    }
+  } else if offsets.last() is some(previous)
+      and joined(shapes[shapes.size - 1], offset - previous, shape) is some(both) {
+    offsets.pop()
+    shapes.pop()
+    add_part(edit offsets, edit shapes, previous, both)
+  } else {
+    offsets.push(offset)
+    shapes.push(shape)
+  }
+}
+
+// Returns one shape for `first` followed by `second` at `distance`, if the second continues the
+// first.
+fn joined(first: Shape, distance: Int, second: Shape) -> Shape? {
+  if first.form is :run and second.form is :run and distance == first.size {
+    return Shape.run(first.size + second.size)
+  }
+
+  if first.form is :repeat(count, stride, item) and distance == count * stride {
+    if second == item { return Shape.repeat(count + 1, stride, item) }
+    if second.form is :repeat(more, next_stride, next_item)
+        and next_stride == stride
+        and next_item == item {
+      return Shape.repeat(count + more, stride, item)
+    }
+  }
+
+  if second.form is :repeat(count, stride, item) and distance == stride and first == item {
+    return Shape.repeat(count + 1, stride, item)
+  }
+
+  none
+}
+
+fn from_first(offsets: [Int]) -> List<Int> { offsets.map(offset => offset - offsets[0]) }
