@@ -88,3 +88,14 @@ fn width(layout: Layout) -> Int {
   all = addresses(layout)
   if all.min() is some(low) and all.max() is some(high) { high + 1 - low } else { 0 }
 }
+
+// Moves a layout so that its lowest byte is at `margin`, and returns it with a memory size that
+// leaves the same margin above it.
+pub fn fitted(layout: Layout, margin: Size) -> (Layout, Size) {
+  lowest = addresses(layout).min() else return (layout, margin)
+  (:list([margin - lowest], layout), width(layout) + 2 * margin)
+}
+
+pub fn pack(layout: Layout, memory: [u8]) -> List<u8> {
+  addresses(layout).map(address => memory[address])
+}

@@ -1,9 +1,101 @@
 // Describes scattered pieces of memory, and copies them to and from a transfer buffer in portions.
+//
+// Write a Layout, and make a Plan from it once. The selected bytes, in order and with no gaps, are
+// the plan's *message*, and `pack` copies out any portion of that.
 
 pub module
 
 import ./layout
+import ./shape { Placed, Shape }
+import ./simplify { simplify }
+import ./transfer { Spot }
 
 pub type Element = layout.Element
 pub type Layout = layout.Layout
 pub type TooLarge = layout.TooLarge
+
+// The layout selects bytes in low..high, and not all of those are in the memory.
+pub data OutsideMemory { low: Int, high: Int, memory_size: Size }
+
+// A portion would be bytes position..position + size of a message that doesn't have them all.
+pub data OutsideMessage { position: Int, size: Size, message_size: Size }
+
+OutsideMemory is Shown {
+  fn text(self) -> Text {
+    "the layout reaches bytes {@low}..{@high}, but the memory has bytes 0..{@memory_size}"
+  }
+}
+
+OutsideMessage is Shown {
+  fn text(self) -> Text {
+    "a portion of {@size} bytes at {@position} is outside a message of {@message_size} bytes"
+  }
+}
+
+// A layout that has been simplified and is ready for transfers. It never changes, so any number of
+// transfers can use it at once, and copies of it share their memory.
+pub type Plan {
+  // The number of bytes in the message.
+  pub readonly size: Size,
+  // The selected bytes all lie in low..high. Both are 0 if there are none.
+  pub readonly low: Int,
+  pub readonly high: Int,
+  placed: Frozen<Placed>,
+}
+
+pub fn Plan.new(description: Layout) -> Plan fails TooLarge {
+  extent = layout.measure(description) else layout.Extent { size: 0, low: 0, high: 0 }
+  placed = simplify(description) else Placed { offset: 0, shape: Shape.run(0) }
+  Plan { size: extent.size, low: extent.low, high: extent.high, placed: Frozen.of(placed) }
+}
+
+// Shows what the layout was simplified to, as in "repeat(100, 64, run(24)) at 8". A run's size is
+// in bytes, and the offsets in each piece are from that piece's first byte.
+Plan is Shown {
+  fn text(self) -> Text { "{@placed.shape} at {@placed.offset}" }
+}
+
+// Copies the message into the buffer, from byte `position` until either ends, and returns the
+// number of bytes copied. To resume, add that to the position.
+pub fn Plan.pack(self, memory: [u8], position: Int, edit buffer: [u8]) -> Size
+    fails OutsideMemory | OutsideMessage {
+  @check_memory(memory.size)
+  @check_portion(position, 0)
+
+  size = min(buffer.size, @size - position)
+  @copy_portion(:pack, memory, edit buffer, position, size)
+  size
+}
+
+// This looks at the whole layout, so that a transfer is refused at its first portion, and not
+// halfway.
+fn Plan.check_memory(self, memory_size: Size) fails OutsideMemory {
+  if @low < 0 or @high > memory_size { fail OutsideMemory { low: @low, high: @high, memory_size } }
+}
+
+fn Plan.check_portion(self, position: Int, size: Size) fails OutsideMessage {
+  if not 0 <= position <= @size - size {
+    fail OutsideMessage { position, size, message_size: @size }
+  }
+}
+
+fn Plan.copy_portion(
+  self,
+  direction: transfer.Direction,
+  source: [u8],
+  edit target: [u8],
+  position: Size,
+  size: Size,
+) {
+  if size == 0 { return }
+  spot = Spot { memory: @placed.offset, packed: -position }
+  transfer.copy_range(
+    direction,
+    source,
+    edit target,
+    @placed.shape,
+    spot,
+    position,
+    position + size,
+  )
+}
