@@ -3,6 +3,7 @@
 // It works from the leaves up. Each function below is given shapes that are already simplified.
 import ./layout { Layout }
 import ./shape { Placed, Shape }
+import ./spacing
 
 // Returns none if the layout selects nothing. It must have passed `measure`.
 pub fn simplify(layout: Layout) -> Placed? {
@@ -18,13 +19,13 @@ pub fn simplify(layout: Layout) -> Placed? {
       Placed { offset: offsets[0] + offset, shape: listed(offsets, shape) }
     }
     :group(members) => {
-      var parts = List<Placed>()
+      var parts = Parts {}
       for (member_offset, member) in members {
         Placed { offset, shape } = simplify(member) else continue
-        parts.push(Placed { offset: member_offset + offset, shape })
+        parts.push(member_offset + offset, shape)
       }
 
-      offset = try parts.first()?.offset
+      offset = try parts.offsets.first()
       Placed { offset, shape: grouped(parts) }
     }
   }
@@ -51,38 +52,56 @@ fn listed(offsets: [Int], take inner: Shape) -> Shape {
   require offsets.size >= 1
 
   if offsets.size == 1 { return inner }
+  if spacing.even_stride(offsets) is some(stride) { return repeated(offsets.size, stride, inner) }
+  if spacing.smallest_block(offsets, 2, (_, _) => true) is some(block) {
+    return listed(block_heads(offsets, block), listed(offsets[..block], inner))
+  }
+
   Shape.list(from_first(offsets), inner)
 }
 
-// Returns the parts one after another, measured from the first.
-fn grouped(take parts: List<Placed>) -> Shape {
-  require parts.size >= 1
+// The parts of a group: `shapes[i]` is at `offsets[i]`.
+type Parts { offsets: List<Int> = [], shapes: List<Shape> = [] }
 
-  var offsets = List<Int>(), shapes = List<Shape>()
-  for part in take parts {
-    add_part(edit offsets, edit shapes, part.offset, take part.shape)
-  }
-
-  if shapes.size == 1 { return shapes.remove(0) }
-  Shape.group(from_first(offsets), shapes)
+fn Parts.push(edit self, offset: Int, take shape: Shape) {
+  @offsets.push(offset)
+  @shapes.push(shape)
 }
 
-// Adds a part to a group. A group inside it is opened up, and neighbors are joined if they can be.
-fn add_part(edit offsets: List<Int>, edit shapes: List<Shape>, offset: Int, take shape: Shape) {
+// Adds a part, opening it up if it's a group, and joining it to the last one if it continues that.
+fn Parts.merge(edit self, offset: Int, take shape: Shape) {
   if shape.form is :group(_) {
     :group(group) = shape.into_form() else panic("the shape is a group")
-    for i, part in take group.shapes {
-      add_part(edit offsets, edit shapes, offset + group.offsets[i], part)
-    }
-  } else if offsets.last() is some(previous)
-      and joined(shapes[shapes.size - 1], offset - previous, shape) is some(both) {
-    offsets.pop()
-    shapes.pop()
-    add_part(edit offsets, edit shapes, previous, both)
+    for i, part in take group.shapes { @merge(offset + group.offsets[i], part) }
+  } else if @offsets.last() is some(previous)
+      and joined(@shapes[@shapes.size - 1], offset - previous, shape) is some(both) {
+    @offsets.pop()
+    @shapes.pop()
+    @merge(previous, both)
   } else {
-    offsets.push(offset)
-    shapes.push(shape)
+    @push(offset, shape)
   }
+}
+
+// Returns the parts one after another, measured from the first.
+fn grouped(take parts: Parts) -> Shape {
+  require parts.shapes.size >= 1
+
+  // This comes before joining, which would hide a block whose copies sometimes touch.
+  if as_blocks(parts) is some(shape) { return shape }
+
+  var merged = Parts {}
+  for i, shape in take parts.shapes { merged.merge(parts.offsets[i], shape) }
+  if merged.shapes.size == 1 { return merged.shapes.remove(0) }
+  if as_blocks(merged) is some(shape) { return shape }
+  Shape.group(from_first(merged.offsets), take merged.shapes)
+}
+
+// If the parts are copies of their first few, returns them as a list of that block.
+fn as_blocks(parts: Parts) -> Shape? {
+  block = try spacing.smallest_block(parts.offsets, 1, (i, j) => parts.shapes[i] == parts.shapes[j])
+  first = Parts { offsets: copy parts.offsets[..block], shapes: copy parts.shapes[..block] }
+  listed(block_heads(parts.offsets, block), grouped(first))
 }
 
 // Returns one shape for `first` followed by `second` at `distance`, if the second continues the
@@ -109,3 +128,7 @@ fn joined(first: Shape, distance: Int, second: Shape) -> Shape? {
 }
 
 fn from_first(offsets: [Int]) -> List<Int> { offsets.map(offset => offset - offsets[0]) }
+
+fn block_heads(offsets: [Int], block: Size) -> List<Int> {
+  List.filled_by(offsets.size / block, i => offsets[i * block])
+}

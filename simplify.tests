@@ -66,3 +66,46 @@ test "a repeat takes in the neighbors that continue it" {
   parts: List<(Int, Layout)> = [(0, double), (16, three), (64, three), (112, double)]
   expect simplified(:group(parts)) == "repeat(8, 16, run(8))"
 }
+
+test "evenly spaced offsets become a repeat, or a run" {
+  expect simplified(:list([100, 124, 148, 172, 196], double)) == "repeat(5, 24, run(8))"
+  expect simplified(:list([16, 8, 0], double)) == "repeat(3, -8, run(8))"
+  expect simplified(:list([40, 48, 56], double)) == "run(24)"
+}
+
+test "a box that's listed cell by cell becomes nested repeats" {
+  (planes, rows, cells) = (each(2, 3, 4), each(2, 5, 6), each(2, 3, 9))
+  offsets = List.filled_by(planes * rows * cells, i => {
+    i / (rows * cells) * 10_000 + i / cells % rows * 400 + i % cells * 16
+  })
+
+  expect simplified(:list(offsets, double))
+    == "repeat({planes}, 10000, repeat({rows}, 400, repeat({cells}, 16, run(8))))"
+}
+
+test "regular spacing is found inside irregular spacing, and around it" {
+  expect simplified(:list([0, 16, 32, 500, 516, 532, 200, 216, 232], double))
+    == "list([0, 500, 200], repeat(3, 16, run(8)))"
+  expect simplified(:list([0, 16, 56, 100, 116, 156, 200, 216, 256], double))
+    == "repeat(3, 100, list([0, 16, 56], run(8)))"
+}
+
+test "the fields of records that are listed one by one become a list of one record" {
+  var parts = List<(Int, Layout)>()
+  for record in [0, 64, 320, 128] {
+    parts.extend([(record, :run(:f64, 3)), (record + 60, :run(:i32, 1))])
+  }
+
+  expect simplified(:group(parts)) == "list([0, 64, 320, 128], group(0: run(24), 60: run(4)))"
+}
+
+test "bytes that are contiguous and in order always become one run" (seed: u64) {
+  var rng = random.new(seed)
+  for _ in 0..20 {
+    layout = model.random_layout(edit rng, 12)
+    all = model.addresses(layout)
+    if not all.is_empty() and all == List.filled_by(all.size, i => all[0] + i) {
+      expect simplified(layout) == "run({all.size})"
+    }
+  }
+}
