@@ -72,6 +72,16 @@ pub fn Shape.group(take offsets: List<Int>, take shapes: List<Shape>) -> Shape {
   Shape { size, low, high, run_count, form: :group(Group { offsets, starts, shapes }) }
 }
 
+// How many nodes and offsets the shape is made of, which is about what a copy of it costs.
+pub fn Shape.weight(self) -> Int {
+  match @form {
+    :run => 1
+    :repeat(_, _, inner) => 1 + inner.weight()
+    :list(offsets, inner) => offsets.size + inner.weight()
+    :group(group) => group.shapes.sum(part => 1 + part.weight())
+  }
+}
+
 // Lets another module move the parts out of a shape without copying them.
 pub fn Shape.into_form(take self) -> Form { take @form }
 

@@ -3,7 +3,7 @@
 // It works from the leaves up. Each function below is given shapes that are already simplified.
 import ./layout { Layout }
 import ./shape { Placed, Shape }
-import ./spacing
+import ./spacing { Stretch }
 
 // Returns none if the layout selects nothing. It must have passed `measure`.
 pub fn simplify(layout: Layout) -> Placed? {
@@ -57,7 +57,35 @@ fn listed(offsets: [Int], take inner: Shape) -> Shape {
     return listed(block_heads(offsets, block), listed(offsets[..block], inner))
   }
 
+  // Each stretch gets its own copy of inner, so splitting around a large one would multiply it.
+  if inner.weight() <= max_copied_weight {
+    stretches = spacing.stretches(offsets, (_, _) => true)
+    if not stretches.is_empty() { return grouped(split_list(offsets, inner, stretches)) }
+  }
+
   Shape.list(from_first(offsets), inner)
+}
+
+const max_copied_weight = 64
+
+// Returns a list as parts: a repeat for each stretch, and a shorter list for what's between them.
+fn split_list(offsets: [Int], inner: Shape, stretches: [Stretch]) -> Parts {
+  var parts = Parts {}, done = 0
+  for stretch in stretches {
+    Stretch { start, period, count, stride } = stretch
+    if done < start {
+      parts.push(offsets[done], listed(offsets[done..start], inner))
+    }
+
+    parts.push(
+      offsets[start],
+      repeated(count, stride, listed(offsets[start..start + period], inner)),
+    )
+    done = stretch.end()
+  }
+
+  if done < offsets.size { parts.push(offsets[done], listed(offsets[done..], inner)) }
+  parts
 }
 
 // The parts of a group: `shapes[i]` is at `offsets[i]`.
@@ -66,6 +94,12 @@ type Parts { offsets: List<Int> = [], shapes: List<Shape> = [] }
 fn Parts.push(edit self, offset: Int, take shape: Shape) {
   @offsets.push(offset)
   @shapes.push(shape)
+}
+
+fn Parts.is_alike(self, i: Int, j: Int) -> Bool { @shapes[i] == @shapes[j] }
+
+fn Parts.slice(self, start: Size, count: Size) -> Parts {
+  Parts { offsets: copy @offsets[start..start + count], shapes: copy @shapes[start..start + count] }
 }
 
 // Adds a part, opening it up if it's a group, and joining it to the last one if it continues that.
@@ -94,14 +128,30 @@ fn grouped(take parts: Parts) -> Shape {
   for i, shape in take parts.shapes { merged.merge(parts.offsets[i], shape) }
   if merged.shapes.size == 1 { return merged.shapes.remove(0) }
   if as_blocks(merged) is some(shape) { return shape }
+
+  stretches = spacing.stretches(merged.offsets, (i, j) => merged.is_alike(i, j))
+  if not stretches.is_empty() { return grouped(rolled_up(merged, stretches)) }
   Shape.group(from_first(merged.offsets), take merged.shapes)
+}
+
+// Returns the parts with each stretch replaced by one repeat.
+fn rolled_up(parts: Parts, stretches: [Stretch]) -> Parts {
+  var rolled = Parts {}, done = 0
+  for stretch in stretches {
+    Stretch { start, period, count, stride } = stretch
+    for i in done..start { rolled.push(parts.offsets[i], parts.shapes[i]) }
+    rolled.push(parts.offsets[start], repeated(count, stride, grouped(parts.slice(start, period))))
+    done = stretch.end()
+  }
+
+  for i in done..parts.shapes.size { rolled.push(parts.offsets[i], parts.shapes[i]) }
+  rolled
 }
 
 // If the parts are copies of their first few, returns them as a list of that block.
 fn as_blocks(parts: Parts) -> Shape? {
-  block = try spacing.smallest_block(parts.offsets, 1, (i, j) => parts.shapes[i] == parts.shapes[j])
-  first = Parts { offsets: copy parts.offsets[..block], shapes: copy parts.shapes[..block] }
-  listed(block_heads(parts.offsets, block), grouped(first))
+  block = try spacing.smallest_block(parts.offsets, 1, (i, j) => parts.is_alike(i, j))
+  listed(block_heads(parts.offsets, block), grouped(parts.slice(0, block)))
 }
 
 // Returns one shape for `first` followed by `second` at `distance`, if the second continues the

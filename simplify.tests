@@ -109,3 +109,51 @@ test "bytes that are contiguous and in order always become one run" (seed: u64) 
     }
   }
 }
+
+test "a regular stretch is found in an irregular list" {
+  offsets = [900, 1000, 950]
+    + List.filled_by(21, i => 16 * i)
+    + List.filled_by(16, i => 400 + 8 * i)
+    + [777]
+  expect simplified(:list(offsets, double))
+    == "group(0: list([0, 100, 50], run(8)), -900: repeat(21, 16, run(8)), -500: run(128), -123: run(8))"
+}
+
+test "rows of any length are found, though the last one is cut short" {
+  cells = each(2, 15, 16, 17, 40)
+  offsets = List.filled_by(20 * cells + 1, i => i / cells * 1000 + i % cells * 16)
+  expect simplified(:list(offsets, double))
+    == "group(0: repeat(20, 1000, repeat({cells}, 16, run(8))), 20000: run(8))"
+}
+
+test "records that are listed field by field after a header become a repeat" {
+  var parts: List<(Int, Layout)> = [(0, :run(:u8, 5))]
+  for i in 1..=9 {
+    parts.extend([(64 * i, :run(:f64, 3)), (64 * i + 40, :run(:i32, 1))])
+  }
+
+  expect simplified(:group(parts))
+    == "group(0: run(5), 64: repeat(9, 64, group(0: run(24), 40: run(4))))"
+}
+
+test "a large item isn't copied for each stretch" {
+  large: Layout = :list(List.filled_by(67, i => i * i), :run(:u8, 1))
+  offsets = List.filled_by(17, i => 5000 * i) + [-9000, -50_000]
+  expect simplified(:list(offsets, large)).count("4356") == 1
+}
+
+test "a list or a group with regular stretches keeps every byte, in order" (seed: u64) {
+  var rng = random.new(seed)
+  inner = model.random_layout(edit rng, 3)
+  other = model.random_layout(edit rng, 3)
+  var offsets = List<Int>(), parts = List<(Int, Layout)>()
+  for _ in 0..4 {
+    every_nth = rng.between(1, 4)
+    for i, offset in model.random_offsets(edit rng, rng.between(1, 50), 8) {
+      offsets.push(offset)
+      parts.push((offset, if i % every_nth == 0 { inner } else { other }))
+    }
+  }
+
+  expect simplified(:list(offsets, inner)) != "" and simplified(:group(parts)) != ""
+}

@@ -57,3 +57,49 @@ fn proper_divisors(n: Size) -> List<Size> {
   divisors.dedup()
   divisors.filter(divisor => divisor < n)
 }
+
+// A shorter stretch would cost more to step into than it saves.
+const min_stretch = 16
+
+// With this, rows of any length are found: short ones as a period, and long ones as stretches.
+const max_period = min_stretch
+
+// From item `start`, there are `count` copies of `period` items, `stride` apart.
+pub data Stretch { start: Size, period: Size, count: Size, stride: Int }
+
+pub fn Stretch.end(self) -> Int { @start + @period * @count }
+
+// Returns the regular stretches of a list that's otherwise irregular, in order.
+pub fn stretches(offsets: [Int], is_alike: fn(Int, Int) -> Bool) -> List<Stretch> {
+  var found = List<Stretch>(), start = 0
+  while start + min_stretch <= offsets.size {
+    if stretch_at(offsets, start, is_alike) is some(stretch) {
+      found.push(stretch)
+      start = stretch.end()
+    } else {
+      start += 1
+    }
+  }
+
+  found
+}
+
+// Returns the stretch with the shortest period that begins at `start`.
+fn stretch_at(offsets: [Int], start: Size, is_alike: fn(Int, Int) -> Bool) -> Stretch? {
+  for period in 1..=min(max_period, (offsets.size - start) / 2) {
+    stride = offsets[start + period] - offsets[start]
+    var end = start + period
+    while end < offsets.size
+        and offsets[end] - offsets[end - period] == stride
+        and is_alike(end, end - period) {
+      end += 1
+    }
+
+    // Most tries end here, which saves them a division.
+    if end - start < max(min_stretch, 2 * period) { continue }
+    count = (end - start) / period
+    if count * period >= min_stretch { return Stretch { start, period, count, stride } }
+  }
+
+  none
+}

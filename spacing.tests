@@ -24,3 +24,21 @@ test "a block's copies must have the same items" {
 test "a flaw that rules out small blocks doesn't hide a larger one" {
   expect smallest_block([0, 1, 2, 3, 4, 9, 20, 21, 22, 23, 24, 29], 2, (_, _) => true) == 6
 }
+
+test "a stretch is found if it's long enough" {
+  count = each(15, 16)
+  offsets = [-50, -3] + List.filled_by(count, i => 10 * i) + [999]
+  expected = if count == 16 {
+    [Stretch { start: 2, period: 1, count, stride: 10 }].list()
+  } else {
+    []
+  }
+
+  expect stretches(offsets, (_, _) => true) == expected
+}
+
+test "a stretch stops at its last whole period" {
+  offsets = List.filled_by(20, i => i / 3 * 100 + i % 3)
+  expect stretches(offsets, (_, _) => true)
+    == [Stretch { start: 0, period: 3, count: 6, stride: 100 }]
+}
