@@ -99,3 +99,41 @@ pub fn fitted(layout: Layout, margin: Size) -> (Layout, Size) {
 pub fn pack(layout: Layout, memory: [u8]) -> List<u8> {
   addresses(layout).map(address => memory[address])
 }
+
+// Returns where the first element that differs begins in the message, and each side's type there.
+pub fn type_difference(a: Layout, b: Layout) -> (Int, Element?, Element?)? {
+  (a_types, b_types) = (types(a), types(b))
+  same = a_types.common_prefix(b_types)
+  if a_types == b_types { return none }
+  (same.sum(element => element.size), a_types.get(same.size), b_types.get(same.size))
+}
+
+pub fn types(layout: Layout) -> List<Element> { elements(layout).map(((_, element)) => element) }
+
+// Returns a layout that has just these types, and finds repeats in them in a random way.
+pub fn random_nesting(edit rng: Rng, kinds: [Element]) -> Layout {
+  var parts = List<(Int, Layout)>(), rest = kinds, offset = 0
+  while not rest.is_empty() {
+    var period = 1, count = 1
+    for _ in 0..8 {
+      tried = rng.between(1, min(rest.size, 12))
+      copies = rest.common_prefix(rest[tried..]).size / tried + 1
+      if copies > count { (period, count) = (tried, copies) }
+    }
+
+    if rng.chance(0.3) { count = rng.between(1, count) }
+    if count == 1 { period = 1 }
+    inner: Layout = if period == 1 {
+      :run(rest[0], 1)
+    } else {
+      random_nesting(edit rng, rest[..period])
+    }
+
+    stride = rest[..period].sum(element => element.size)
+    parts.push((offset, :repeat(count, stride, inner)))
+    offset += count * stride
+    rest = rest[period * count..]
+  }
+
+  :group(parts)
+}

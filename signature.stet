@@ -1,0 +1,135 @@
+// The element types of a message, in order, kept as nested repeats so that a large one stays small.
+//
+// Positions count bytes. Two messages have the same elements exactly when each of their bytes
+// belongs to the same type, so elements never have to be counted.
+import ./layout { Element, Layout }
+
+pub type Signature { pub readonly size: Size = 0, segments: List<Segment> = [] }
+
+// Bytes start..end of a signature, which are a whole number of copies of the item.
+type Segment { start: Size, end: Size, item: Item }
+
+// A pattern has two or more segments, and its segment has two or more copies of it.
+type Item = element(Element) | pattern(Signature)
+
+// The number of bytes after which a segment's types repeat.
+fn Segment.period(self) -> Size {
+  match @item {
+    :element(_) => 1
+    :pattern(pattern) => pattern.size
+  }
+}
+
+// The layout must have passed `measure`.
+pub fn of(layout: Layout) -> Signature {
+  var signature = Signature {}
+  signature.add_layout(layout)
+  signature
+}
+
+fn Signature.add_layout(edit self, layout: Layout) {
+  match layout {
+    :run(element, count) => @add_segment(count * element.size, :element(element))
+    :repeat(0, _, _) | :list([], _) => {}
+    :repeat(count, _, inner) => @add_copies(count, of(inner))
+    :list(offsets, inner) => @add_copies(offsets.size, of(inner))
+    :group(parts) => for (_, part) in parts { @add_layout(part) }
+  }
+}
+
+fn Signature.add_copies(edit self, count: Size, take inner: Signature) {
+  if count == 1 or inner.segments.size <= 1 {
+    for segment in take inner.segments {
+      @add_segment(count * (segment.end - segment.start), take segment.item)
+    }
+  } else {
+    @add_segment(count * inner.size, :pattern(inner))
+  }
+}
+
+fn Signature.add_segment(edit self, size: Size, take item: Item) {
+  if size == 0 { return }
+  start = @size
+  @size += size
+  if edit @segments.last() is some(last) and last.item == item {
+    last.end += size
+  } else {
+    @segments.push(Segment { start, end: @size, item })
+  }
+}
+
+// Returns the type of the element that has this byte, or none past the end.
+pub fn element_at(signature: Signature, position: Size) -> Element? {
+  if position >= signature.size { return none }
+  segment = signature.segments[segment_index(signature.segments, position)]
+  match segment.item {
+    :element(element) => element
+    :pattern(pattern) => element_at(pattern, (position - segment.start) % pattern.size)
+  }
+}
+
+fn segment_index(segments: [Segment], position: Int) -> Size {
+  segments.partition_point(segment => segment.end <= position)
+}
+
+// Returns the first byte whose type differs, or that only one of them has. The answer is exact,
+// however each is nested.
+pub fn first_difference(a: Signature, b: Signature) -> Size? {
+  shared_size = min(a.size, b.size)
+  if compare(a.segments, 0, b.segments, 0, shared_size) is some(position) { return position }
+  if a.size == b.size { none } else { shared_size }
+}
+
+// Compares `size` bytes from a position in each, and returns how many come before a difference.
+fn compare(a: [Segment], a_from: Size, b: [Segment], b_from: Size, size: Size) -> Size? {
+  var i = segment_index(a, a_from), j = segment_index(b, b_from), done = 0
+  while done < size {
+    decreases size - done
+
+    (a_at, b_at) = (a_from + done, b_from + done)
+    step = min(size - done, min(a[i].end - a_at, b[j].end - b_at))
+    difference = if a[i].period() >= b[j].period() {
+      compare_segments(a[i], a_at, b[j..j + 1], b_at, step)
+    } else {
+      compare_segments(b[j], b_at, a[i..i + 1], a_at, step)
+    }
+
+    if difference is some(matched) { return done + matched }
+    done += step
+    if a_at + step == a[i].end { i += 1 }
+    if b_at + step == b[j].end { j += 1 }
+  }
+
+  none
+}
+
+// The same, within one segment of each. `other` is a single segment, whose period is no longer.
+fn compare_segments(
+  segment: Segment,
+  from: Size,
+  other: [Segment],
+  other_from: Size,
+  size: Size,
+) -> Size? {
+  :pattern(pattern) = segment.item else return if segment.item == other[0].item { none } else { 0 }
+
+  // By the theorem of Fine and Wilf, sequences with periods p and q that agree on their first
+  // p + q - gcd(p, q) items agree on all of them. So the number of copies doesn't affect the time.
+  (p, q) = (pattern.size, other[0].period())
+  enough = min(size, p + q - p.gcd(q))
+
+  var done = 0
+  while done < enough {
+    decreases enough - done
+
+    phase = (from + done - segment.start) % p
+    step = min(enough - done, p - phase)
+    if compare(pattern.segments, phase, other, other_from + done, step) is some(matched) {
+      return done + matched
+    }
+
+    done += step
+  }
+
+  none
+}
