@@ -137,3 +137,14 @@ pub fn random_nesting(edit rng: Rng, kinds: [Element]) -> Layout {
 
   :group(parts)
 }
+
+// Lists the addresses that are selected more than once.
+pub fn overlaps(layout: Layout) -> List<Int> {
+  var seen = Set<Int>(), again = List<Int>()
+  for address in addresses(layout) {
+    if seen.has(address) { again.push(address) }
+    seen.add(address)
+  }
+
+  again
+}

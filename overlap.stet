@@ -1,0 +1,115 @@
+// Finds out whether a shape selects any byte twice.
+//
+// The answer is exact. Pieces whose bounds are apart are checked by their structure alone, and only
+// pieces that interleave have their runs visited.
+import bitset { BitSet }
+import ./shape { Shape }
+
+// The byte at this address would be written twice.
+pub data Overlap { address: Int }
+
+Overlap is Shown {
+  fn text(self) -> Text { "the layout would write byte {@address} twice" }
+}
+
+// `origin` is the address of the shape's first byte. This needs about one bit for each byte that
+// the shape spans, at most, so check first that it fits in some real memory.
+pub fn check_disjoint(shape: Shape, origin: Int) fails Overlap {
+  match shape.form {
+    :run => {}
+    :repeat(_, _, _) => {
+      core = core_if_apart(shape) else return check_runs(shape, origin)
+      check_disjoint(core, origin)
+    }
+    :list(offsets, inner) => {
+      ranges = offsets.map(offset => Range { low: offset + inner.low, high: offset + inner.high })
+      if shared_byte(ranges) is not none { return check_runs(shape, origin) }
+      check_disjoint(inner, origin)
+    }
+    :group(group) => {
+      ranges = List.filled_by(group.shapes.size, i => {
+        Range {
+          low: group.offsets[i] + group.shapes[i].low,
+          high: group.offsets[i] + group.shapes[i].high,
+        }
+      })
+
+      if shared_byte(ranges) is not none { return check_runs(shape, origin) }
+      for i, part in group.shapes { check_disjoint(part, origin + group.offsets[i]) }
+    }
+  }
+}
+
+// Returns what's inside a nest of repeats, if the strides alone show that its copies are apart.
+// Their order doesn't change which bytes are selected, so this also settles a transposed grid.
+fn core_if_apart(shape: Shape) -> read Shape? {
+  var levels = List<(Int, Size)>(), core: read Shape = shape
+  while core.form is :repeat(count, stride, inner) {
+    levels.push((stride.abs(), count))
+    core = inner
+  }
+
+  var span = core.high - core.low
+  for (stride, count) in levels.sorted() {
+    if stride < span { return none }
+    span += (count - 1) * stride
+  }
+
+  core
+}
+
+data Range { low: Int, high: Int }
+
+// Returns an address that's in two of the ranges, none of which may be empty.
+fn shared_byte(take ranges: List<Range>) -> Int? {
+  if not ranges.is_sorted_by(range => range.low) { ranges.sort_by_int(range => range.low) }
+  for i in 1..ranges.size {
+    if ranges[i].low < ranges[i - 1].high { return ranges[i].low }
+  }
+
+  none
+}
+
+// A Range takes this many bits, with its copy in the sort.
+const bits_per_range = 256
+
+// Looks at every run, by whichever way takes less memory.
+fn check_runs(shape: Shape, origin: Int) fails Overlap {
+  if shape.run_count < (shape.high - shape.low) / bits_per_range {
+    check_by_sorting(shape, origin)
+  } else {
+    check_by_marking(shape, origin)
+  }
+}
+
+fn check_by_sorting(shape: Shape, origin: Int) fails Overlap {
+  var ranges = List<Range>()
+  each_run(shape, origin, (low, high) => ranges.push(Range { low, high }))
+  if shared_byte(ranges) is some(address) { fail Overlap { address } }
+}
+
+fn check_by_marking(shape: Shape, origin: Int) fails Overlap {
+  // Bit 0 stands for the shape's lowest byte.
+  var written = BitSet.new()
+  each_run(shape, -shape.low, (low, high) => {
+    if written.count_in(low, high) > 0 {
+      bit = written.first_from(low) else panic("a bit in this range is set")
+      fail Overlap { address: origin + shape.low + bit }
+    }
+
+    _ = written.add_range(low, high)
+  })
+}
+
+fn each_run<E>(shape: Shape, origin: Int, visit: fn(Int, Int) fails E) fails E {
+  match shape.form {
+    :run => visit(origin, origin + shape.size)
+    :repeat(count, stride, inner) => for i in 0..count {
+      each_run(inner, origin + i * stride, visit)
+    }
+    :list(offsets, inner) => for offset in offsets { each_run(inner, origin + offset, visit) }
+    :group(group) => for i, part in group.shapes {
+      each_run(part, origin + group.offsets[i], visit)
+    }
+  }
+}
