@@ -148,3 +148,7 @@ pub fn overlaps(layout: Layout) -> List<Int> {
 
   again
 }
+
+pub fn unpack(layout: Layout, edit memory: [u8], message: [u8]) {
+  for i, address in addresses(layout) { memory[address] = message[i] }
+}

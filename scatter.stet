@@ -1,24 +1,33 @@
 // Describes scattered pieces of memory, and copies them to and from a transfer buffer in portions.
 //
 // Write a Layout, and make a Plan from it once. The selected bytes, in order and with no gaps, are
-// the plan's *message*, and `pack` copies out any portion of that.
+// the plan's *message*, and `pack` copies out any portion of that. The other side makes a Receiver
+// from its own plan and the sender's signature, and gives each portion to `unpack`.
 
 pub module
 
 import ./layout
+import ./overlap
 import ./shape { Placed, Shape }
+import ./signature
 import ./simplify { simplify }
 import ./transfer { Spot }
 
 pub type Element = layout.Element
 pub type Layout = layout.Layout
+pub type Signature = signature.Signature
 pub type TooLarge = layout.TooLarge
+pub type Overlap = overlap.Overlap
 
 // The layout selects bytes in low..high, and not all of those are in the memory.
 pub data OutsideMemory { low: Int, high: Int, memory_size: Size }
 
 // A portion would be bytes position..position + size of a message that doesn't have them all.
 pub data OutsideMessage { position: Int, size: Size, message_size: Size }
+
+// The first element that differs begins at this byte of the message. A side that has already ended
+// has none.
+pub data TypesDiffer { position: Size, sent: Element?, expected: Element? }
 
 OutsideMemory is Shown {
   fn text(self) -> Text {
@@ -32,6 +41,13 @@ OutsideMessage is Shown {
   }
 }
 
+TypesDiffer is Shown {
+  fn text(self) -> Text {
+    (sent, expected) = (@sent?.name else "nothing", @expected?.name else "nothing")
+    "at byte {@position} of the message, {sent} is sent and {expected} is expected"
+  }
+}
+
 // A layout that has been simplified and is ready for transfers. It never changes, so any number of
 // transfers can use it at once, and copies of it share their memory.
 pub type Plan {
@@ -41,12 +57,19 @@ pub type Plan {
   pub readonly low: Int,
   pub readonly high: Int,
   placed: Frozen<Placed>,
+  types: Frozen<Signature>,
 }
 
 pub fn Plan.new(description: Layout) -> Plan fails TooLarge {
   extent = layout.measure(description) else layout.Extent { size: 0, low: 0, high: 0 }
   placed = simplify(description) else Placed { offset: 0, shape: Shape.run(0) }
-  Plan { size: extent.size, low: extent.low, high: extent.high, placed: Frozen.of(placed) }
+  Plan {
+    size: extent.size,
+    low: extent.low,
+    high: extent.high,
+    placed: Frozen.of(placed),
+    types: Frozen.of(signature.of(description)),
+  }
 }
 
 // Shows what the layout was simplified to, as in "repeat(100, 64, run(24)) at 8". A run's size is
@@ -54,6 +77,9 @@ pub fn Plan.new(description: Layout) -> Plan fails TooLarge {
 Plan is Shown {
   fn text(self) -> Text { "{@placed.shape} at {@placed.offset}" }
 }
+
+// The message's element types, which the receiving side needs.
+pub fn Plan.signature(self) -> read Signature { @types.value }
 
 // Copies the message into the buffer, from byte `position` until either ends, and returns the
 // number of bytes copied. To resume, add that to the position.
@@ -65,6 +91,38 @@ pub fn Plan.pack(self, memory: [u8], position: Int, edit buffer: [u8]) -> Size
   size = min(buffer.size, @size - position)
   @copy_portion(:pack, memory, edit buffer, position, size)
   size
+}
+
+// A plan that has been checked against a sender. It's the only way to write to memory, and serves
+// for any number of that sender's messages.
+pub type Receiver { pub readonly plan: Plan }
+
+// Accepts a sender's messages into a memory of this size, or says why they're refused. At worst it
+// has to visit every run of the layout, so keep the result for the next message.
+pub fn Plan.receiver(self, sent: Signature, memory_size: Size) -> Receiver
+    fails OutsideMemory | Overlap | TypesDiffer {
+  // In this order, the memory's size limits the work of the other two checks.
+  @check_memory(memory_size)
+  overlap.check_disjoint(@placed.shape, @placed.offset)
+  if signature.first_difference(sent, @signature()) is some(position) {
+    fail TypesDiffer {
+      position,
+      sent: signature.element_at(sent, position),
+      expected: signature.element_at(@signature(), position),
+    }
+  }
+
+  Receiver { plan: self }
+}
+
+// Copies a portion of the message, which begins at byte `position`, to its places in memory.
+// Portions may come in any order.
+pub fn Receiver.unpack(self, edit memory: [u8], position: Int, portion: [u8])
+    fails OutsideMemory | OutsideMessage {
+  @plan.check_memory(memory.size)
+  @plan.check_portion(position, portion.size)
+
+  @plan.copy_portion(:unpack, portion, edit memory, position, portion.size)
 }
 
 // This looks at the whole layout, so that a transfer is refused at its first portion, and not

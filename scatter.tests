@@ -81,3 +81,105 @@ test "a position outside the message is refused" {
   position = each(Int.min_value(), -1, 9, Int.max_value())
   expect Plan(double).pack(counting(8), position, edit buffer) fails OutsideMessage { .. }
 }
+
+test "a receive is refused for an overlap, or else matches the model in any portions" (seed: u64) {
+  var rng = random.new(seed)
+  for budget in [4, 8, 20, 50, 200, 200] {
+    (description, memory_size) = model.fitted(model.random_layout(edit rng, budget), rng.below(3))
+    sender = Plan(model.random_nesting(edit rng, model.types(description)))
+    receiver = Plan(description).receiver(sender.signature(), memory_size) catch Overlap(e) {
+      expect model.overlaps(description).has(e.address)
+      continue
+    }
+
+    expect model.overlaps(description).is_empty()
+    message = rng.bytes(sender.size)
+    before = rng.bytes(memory_size)
+    var expected = copy before, whole = copy before, pieced = copy before
+    model.unpack(description, edit expected, message)
+    receiver.unpack(edit whole, 0, message)
+    for (from, to) in random_portions(edit rng, message.size) {
+      receiver.unpack(edit pieced, from, message[from..to])
+    }
+
+    expect whole == expected and pieced == expected
+  }
+}
+
+test "a portion writes its own bytes and no others" {
+  plan = Plan(:repeat(3, 4, :run(:u8, 2)))
+  var memory = [u8(0); 10]
+  plan.receiver(plan.signature(), 10).unpack(edit memory, 1, [7, 8])
+  expect memory == [0, 7, 0, 0, 8, 0, 0, 0, 0, 0]
+}
+
+test "a receive is refused if the types differ, though both simplify to the same run" {
+  sender = Plan(:group([(0, double), (8, :run(:i32, 1)), (12, :run(:f32, 1))]))
+  plan = Plan(:group([(0, double), (8, :run(:i32, 2))]))
+  expect "{sender}" == "run(16) at 0" and "{plan}" == "{sender}"
+  expect plan.receiver(sender.signature(), 16) fails TypesDiffer {
+    position: 12,
+    sent: :f32,
+    expected: :i32,
+  }
+}
+
+test "a receive is refused if the sender has fewer elements or more" {
+  (one, two) = (Plan(double), Plan(:run(:f64, 2)))
+  expect two.receiver(one.signature(), 16) fails TypesDiffer {
+    position: 8,
+    sent: none,
+    expected: :f64,
+  }
+
+  expect one.receiver(two.signature(), 16) fails TypesDiffer {
+    position: 8,
+    sent: :f64,
+    expected: none,
+  }
+}
+
+test "a layout that overlaps may be sent but not received" {
+  plan = Plan(:list([2, 0, 3], :run(:u8, 2)))
+  var buffer = [u8(0); 6]
+  expect plan.pack(counting(5), 0, edit buffer) == 6 and buffer == [2, 3, 0, 1, 3, 4]
+  expect plan.receiver(plan.signature(), 5) fails Overlap { address: 3 }
+}
+
+test "a huge layout is refused for its size before its runs are visited" {
+  plan = Plan(:list([0, 8], :repeat(1 << 45, 16, double)))
+  expect plan.receiver(plan.signature(), 1000) fails OutsideMemory { .. }
+}
+
+test "a portion that's refused writes nothing" {
+  plan = Plan(:repeat(2, 4, :run(:u8, 2)))
+  receiver = plan.receiver(plan.signature(), 6)
+  var memory = [u8(0); 6]
+  expect receiver.unpack(edit memory, each(Int.min_value(), -1, 3, Int.max_value()), [
+    1, 2,
+  ]) fails OutsideMessage { .. }
+  expect receiver.unpack(edit memory[..5], 0, [1, 2]) fails OutsideMemory { .. }
+  expect memory == [0; 6]
+}
+
+test "several threads can pack with one plan at once" {
+  description: Layout = :repeat(500, 40, :group([(0, :run(:f64, 2)), (28, :run(:i16, 1))]))
+  plan = Plan(description)
+  memory = counting(plan.high)
+  var message = List.filled(plan.size, u8(0))
+  message.parallel_chunks(101, (start, edit portion) => {
+    _ = plan.pack(memory, start, edit portion)
+  })
+
+  expect message == model.pack(description, memory)
+}
+
+test "each refusal says what's wrong" {
+  expect "{TypesDiffer { position: 8, sent: :f32, expected: none }}"
+    == "at byte 8 of the message, f32 is sent and nothing is expected"
+  expect "{Overlap { address: 3 }}" == "the layout would write byte 3 twice"
+  expect "{OutsideMemory { low: -1, high: 8, memory_size: 15 }}"
+    == "the layout reaches bytes -1..8, but the memory has bytes 0..15"
+  expect "{OutsideMessage { position: 3, size: 2, message_size: 4 }}"
+    == "a portion of 2 bytes at 3 is outside a message of 4 bytes"
+}
