@@ -1,19 +1,20 @@
 // Descriptions of scattered memory, as callers write them.
 
-// The type of one element. Elements are copied as they are, and never converted.
-pub table Element | size: Size {
-  byte            | 1
-  i8              | 1
-  u8              | 1
-  i16             | 2
-  u16             | 2
-  i32             | 4
-  u32             | 4
-  i64             | 8
-  u64             | 8
-  f16             | 2
-  f32             | 4
-  f64             | 8
+// The type of one element. Elements are copied as they are, and never converted. The code stands
+// for the type in a signature's bytes, so it must never change.
+pub table Element | size: Size | code: u8 {
+  byte            | 1          | 1
+  i8              | 1          | 2
+  u8              | 1          | 3
+  i16             | 2          | 4
+  u16             | 2          | 5
+  i32             | 4          | 6
+  u32             | 4          | 7
+  i64             | 8          | 8
+  u64             | 8          | 9
+  f16             | 2          | 10
+  f32             | 4          | 11
+  f64             | 8          | 12
 }
 
 // A selection of elements, in order. Offsets and strides count bytes, and may be zero or negative.

@@ -17,6 +17,7 @@ pub type Element = layout.Element
 pub type Layout = layout.Layout
 pub type Signature = signature.Signature
 pub type TooLarge = layout.TooLarge
+pub type BadSignature = signature.BadSignature
 pub type Overlap = overlap.Overlap
 
 // The layout selects bytes in low..high, and not all of those are in the memory.

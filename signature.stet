@@ -2,7 +2,9 @@
 //
 // Positions count bytes. Two messages have the same elements exactly when each of their bytes
 // belongs to the same type, so elements never have to be counted.
-import ./layout { Element, Layout }
+import cursor { Cursor }
+import leb128
+import ./layout { Element, Layout, max_bytes }
 
 pub type Signature { pub readonly size: Size = 0, segments: List<Segment> = [] }
 
@@ -132,4 +134,70 @@ fn compare_segments(
   }
 
   none
+}
+
+// As bytes, a signature is a count of segments, and then each segment's code and count of copies.
+// The code is an element's, or else this one, and then the pattern's signature follows the count.
+// Counts are in LEB128.
+const pattern_code: u8 = 0
+
+// The bytes aren't a signature, or are for a message of more than 2^56 bytes.
+pub data BadSignature {}
+
+BadSignature is Shown {
+  fn text(self) -> Text { "the bytes aren't a valid signature" }
+}
+
+// Returns bytes to send to another process, which reads them with `from_bytes`.
+pub fn Signature.to_bytes(self) -> List<u8> {
+  var out = List<u8>()
+  write(self, edit out)
+  out
+}
+
+fn write(signature: Signature, edit out: List<u8>) {
+  leb128.put(edit out, u64(signature.segments.size))
+  for segment in signature.segments {
+    size = segment.end - segment.start
+    match segment.item {
+      :element(element) => {
+        out.push(element.code)
+        leb128.put(edit out, u64(size / element.size))
+      }
+      :pattern(pattern) => {
+        out.push(pattern_code)
+        leb128.put(edit out, u64(size / pattern.size))
+        write(pattern, edit out)
+      }
+    }
+  }
+}
+
+pub fn Signature.from_bytes(bytes: [u8]) -> Signature fails BadSignature {
+  var input = cursor.new(bytes)
+  signature = parse(edit input, max_bytes) catch cursor.Error(_) { fail BadSignature {} }
+  if not input.is_at_end() { fail BadSignature {} }
+  signature
+}
+
+// Reads a signature for at most `room` bytes. A pattern gets half of that or less, so hostile input
+// can't nest deeply.
+fn parse(edit input: Cursor, room: Size) -> Signature fails BadSignature | cursor.Error {
+  decreases room
+
+  var signature = Signature {}
+  for _ in 0..input.varint_size() {
+    (code, count) = (input.u8(), input.varint_size())
+    left = room - signature.size
+    if code == pattern_code {
+      if not 2 <= count <= left { fail BadSignature {} }
+      signature.add_copies(count, parse(edit input, left / count))
+    } else {
+      element = Element.all.first_where(element => element.code == code) else fail BadSignature {}
+      if count * element.size > left { fail BadSignature {} }
+      signature.add_segment(count * element.size, :element(element))
+    }
+  }
+
+  signature
 }

@@ -68,3 +68,48 @@ test "deep nesting is compared with itself at once" {
   for _ in 0..50 { layout = :repeat(2, 0, record([float, layout])) }
   expect difference(layout, layout) is none
 }
+
+test "a signature reads back from its bytes, and not from fewer or more" (seed: u64) {
+  var rng = random.new(seed)
+  signature = of(model.random_layout(edit rng))
+  bytes = signature.to_bytes()
+  expect Signature.from_bytes(bytes) == signature
+  expect Signature.from_bytes(bytes[..rng.below(bytes.size)]) fails BadSignature {}
+  expect Signature.from_bytes(bytes + [0]) fails BadSignature {}
+}
+
+test "a signature's bytes don't change between versions" {
+  signature = of(record([int, :repeat(300, 64, record([:run(:f64, 3), float]))]))
+  bytes = signature.to_bytes()
+  expect bytes == [2, 6, 1, 0, 172, 2, 2, 12, 3, 11, 1]
+  expect Signature.from_bytes(bytes) == signature
+  expect Element.all.map(element => "{element.code} {element.name} {element.size}").join(", ")
+    == "1 byte 1, 2 i8 1, 3 u8 1, 4 i16 2, 5 u16 2, 6 i32 4, 7 u32 4, 8 i64 8, 9 u64 8, "
+      + "10 f16 2, 11 f32 4, 12 f64 8"
+}
+
+test "the largest signatures read back" {
+  var deep: Layout = :run(:u8, 1)
+  for _ in 0..54 { deep = :repeat(2, 0, record([:run(:i8, 1), deep])) }
+  signature = of(each(deep, :run(:f64, max_bytes / 8)))
+  expect Signature.from_bytes(signature.to_bytes()) == signature
+}
+
+test "hostile bytes are refused" {
+  most: List<u8> = [128, 128, 128, 128, 128, 128, 128, 128, 1]  // This is 2^56.
+  expect Signature.from_bytes([1, 13, 1]) fails BadSignature {}
+  expect Signature.from_bytes(concat([[1, 4], most])) fails BadSignature {}
+  expect Signature.from_bytes(concat([[2, 1], most, [2, 1]])) fails BadSignature {}
+  expect Signature.from_bytes(concat([[1, 0], most, [2, 1, 1, 2, 1]])) fails BadSignature {}
+  expect Signature.from_bytes(most) fails BadSignature {}
+  expect Signature.from_bytes([1, 0, each(u8(0), 1, 2)].repeat(100_000)) fails BadSignature {}
+}
+
+type SmallByte = u8 where it <= 3
+
+test "whatever is read can be compared and written again" (bytes: List<SmallByte>) {
+  for size in 0..=bytes.size {
+    signature = Signature.from_bytes(bytes[..size].map(byte => u8(byte))) catch _ { continue }
+    expect first_difference(signature, Signature.from_bytes(signature.to_bytes())) is none
+  }
+}
