@@ -183,3 +183,34 @@ test "each refusal says what's wrong" {
   expect "{OutsideMessage { position: 3, size: 2, message_size: 4 }}"
     == "a portion of 2 bytes at 3 is outside a message of 4 bytes"
 }
+
+// Expects that the layout packs and unpacks as the model does, whole and in portions.
+fn expect_transfers(edit rng: Rng, unplaced: Layout) {
+  (description, memory_size) = model.fitted(unplaced, rng.below(2))
+  plan = Plan(description)
+  receiver = plan.receiver(plan.signature(), memory_size)
+  (memory, blank) = (rng.bytes(memory_size), rng.bytes(memory_size))
+  message = model.pack(description, memory)
+  var expected = copy blank
+  model.unpack(description, edit expected, message)
+
+  for middle in [0, rng.below(plan.size)] {
+    var packed = List.filled(plan.size, u8(0)), unpacked = copy blank
+    for (from, to) in [(middle, Int(plan.size)), (0, middle)] {
+      expect plan.pack(memory, from, edit packed[from..to]) == to - from
+      receiver.unpack(edit unpacked, from, message[from..to])
+    }
+
+    expect packed == message and unpacked == expected
+  }
+}
+
+test "runs of every size are copied exactly, by each of the inner loops" {
+  var rng = random.new(1)
+  for size in 1..=70 {
+    run: Layout = :run(:byte, size)
+    expect_transfers(edit rng, :repeat(5, size + 1, run))
+    expect_transfers(edit rng, :repeat(5, -size, run))
+    expect_transfers(edit rng, :list([0, 900, 100, 200 + size, 400], run))
+  }
+}
