@@ -1,7 +1,8 @@
-// The inner loops, which copy many blocks of one size.
+// The inner loops, which copy many small blocks.
 //
-// A call to copy a few bytes costs far more than the copy. So each loop looks at the size once, and
-// then moves each block as one or two pieces of a fixed size, which become single instructions.
+// A call to copy a few bytes costs far more than the copy. So each block is moved as a few pieces
+// of a fixed size, which become single instructions, and a loop over equal blocks chooses them
+// once.
 import hint
 
 // Any distance within a memory. The range lets the loops add and multiply without guards.
@@ -59,6 +60,41 @@ pub fn scatter(
   )
 }
 
+// Copies runs of different sizes. Run i goes from `origin + offsets[i]` to `packed + starts[i]`,
+// and ends where the next one starts.
+pub fn gather_runs(
+  source: [u8],
+  origin: Distance,
+  offsets: [Int],
+  edit target: [u8],
+  packed: Distance,
+  starts: [Size],
+) {
+  require starts.size == offsets.size + 1
+
+  for i, offset in offsets {
+    (from, to, size) = (origin + offset, packed + starts[i], starts[i + 1] - starts[i])
+    copy_any(source[from..from + size], edit target[to..to + size])
+  }
+}
+
+// The opposite of `gather_runs`.
+pub fn scatter_runs(
+  source: [u8],
+  packed: Distance,
+  starts: [Size],
+  edit target: [u8],
+  origin: Distance,
+  offsets: [Int],
+) {
+  require starts.size == offsets.size + 1
+
+  for i, offset in offsets {
+    (from, to, size) = (packed + starts[i], origin + offset, starts[i + 1] - starts[i])
+    copy_any(source[from..from + size], edit target[to..to + size])
+  }
+}
+
 // `ends(i)` returns where block i is in the source and in the target.
 inline fn copy_blocks(
   source: [u8],
@@ -102,4 +138,21 @@ inline fn copy_whole(from: [u8], edit to: [u8]) { to.copy_from(from) }
 inline fn copy_ends<n>(from: [u8], edit to: [u8]) {
   to[..n].copy_from(from[..n])
   to[from.size - n..from.size].copy_from(from[from.size - n..])
+}
+
+// Copies a block whose size can't be predicted, so the common sizes share as few branches as they
+// can.
+inline fn copy_any(from: [u8], edit to: [u8]) {
+  size = from.size
+  match size {
+    8..=16 => copy_ends<8>(from, edit to)
+    17..=64 => {
+      // With the two ends, these cover every byte. In a smaller block they overlap more.
+      (second, third) = (min(16, size - 16), max(size - 32, 0))
+      copy_ends<16>(from, edit to)
+      to[second..second + 16].copy_from(from[second..second + 16])
+      to[third..third + 16].copy_from(from[third..third + 16])
+    }
+    else => copy_whole(from, edit to)
+  }
 }

@@ -84,14 +84,14 @@ fn check_runs(shape: Shape, origin: Int) fails Overlap {
 
 fn check_by_sorting(shape: Shape, origin: Int) fails Overlap {
   var ranges = List<Range>()
-  each_run(shape, origin, (low, high) => ranges.push(Range { low, high }))
+  shape.each_run(origin, (low, high) => ranges.push(Range { low, high }))
   if shared_byte(ranges) is some(address) { fail Overlap { address } }
 }
 
 fn check_by_marking(shape: Shape, origin: Int) fails Overlap {
   // Bit 0 stands for the shape's lowest byte.
   var written = BitSet.new()
-  each_run(shape, -shape.low, (low, high) => {
+  shape.each_run(-shape.low, (low, high) => {
     if written.count_in(low, high) > 0 {
       bit = written.first_from(low) else panic("a bit in this range is set")
       fail Overlap { address: origin + shape.low + bit }
@@ -99,17 +99,4 @@ fn check_by_marking(shape: Shape, origin: Int) fails Overlap {
 
     _ = written.add_range(low, high)
   })
-}
-
-fn each_run<E>(shape: Shape, origin: Int, visit: fn(Int, Int) fails E) fails E {
-  match shape.form {
-    :run => visit(origin, origin + shape.size)
-    :repeat(count, stride, inner) => for i in 0..count {
-      each_run(inner, origin + i * stride, visit)
-    }
-    :list(offsets, inner) => for offset in offsets { each_run(inner, origin + offset, visit) }
-    :group(group) => for i, part in group.shapes {
-      each_run(part, origin + group.offsets[i], visit)
-    }
-  }
 }

@@ -212,5 +212,33 @@ test "runs of every size are copied exactly, by each of the inner loops" {
     expect_transfers(edit rng, :repeat(5, size + 1, run))
     expect_transfers(edit rng, :repeat(5, -size, run))
     expect_transfers(edit rng, :list([0, 900, 100, 200 + size, 400], run))
+    expect_transfers(edit rng, :group([(0, double), (100, run), (-100, run), (50, double)]))
   }
+}
+
+test "records are copied exactly across several tiles, and with many fields" {
+  var rng = random.new(2)
+  fields: Layout = :group(List.filled_by(each(3, 20), i => (30 * i, :run(:byte, 1 + i * i % 23))))
+  expect_transfers(edit rng, :repeat(250, each(601, -601), fields))
+  expect_transfers(edit rng, :list(List.filled_by(250, i => i * i % 503 * 601), fields))
+}
+
+test "a grid's columns are copied exactly across several strips" {
+  var rng = random.new(3)
+  rows = each(128, 129, 300)
+  expect_transfers(edit rng, :repeat(5, each(8, -8), :repeat(rows, 40, double)))
+  expect_transfers(
+    edit rng,
+    :repeat(5, 3, :list(List.filled_by(rows, i => i * i % 601 * 15), :run(:u8, 3))),
+  )
+}
+
+test "a group's runs are copied exactly on each side of its nested parts" (seed: u64) {
+  var rng = random.new(seed)
+  parts: List<(Int, Layout)> = List.filled_by(12, i => {
+    run: Layout = :run(:u8, rng.between(1, 9))
+    (50 * i, if rng.chance(0.3) { :repeat(2, 20, run) } else { run })
+  })
+
+  expect_transfers(edit rng, :group(parts))
 }

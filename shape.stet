@@ -18,7 +18,8 @@ pub type Shape {
 pub type Form = run | repeat(Size, Int, Shape) | list(List<Int>, Shape) | group(Group)
 
 // Part i is `shapes[i]` at `offsets[i]`, and has bytes `starts[i]..starts[i + 1]` of the transfer.
-pub data Group { offsets: List<Int>, starts: List<Size>, shapes: List<Shape> }
+// `nested` lists the parts that aren't runs, so that a transfer needn't look at the others' shapes.
+pub data Group { offsets: List<Int>, starts: List<Size>, shapes: List<Shape>, nested: List<Size> }
 
 // A shape, and where its first byte is.
 pub data Placed { offset: Int, shape: Shape }
@@ -60,16 +61,30 @@ pub fn Shape.list(take offsets: List<Int>, take inner: Shape) -> Shape {
 pub fn Shape.group(take offsets: List<Int>, take shapes: List<Shape>) -> Shape {
   require offsets.size >= 2, offsets[0] == 0, shapes.size == offsets.size
 
-  var starts: List<Size> = [0], size = 0, low = 0, high = 0, run_count = 0
+  var starts: List<Size> = [0], nested = List<Size>()
+  var size = 0, low = 0, high = 0, run_count = 0
   for i, shape in shapes {
     size += shape.size
     starts.push(size)
     low = min(low, offsets[i] + shape.low)
     high = max(high, offsets[i] + shape.high)
     run_count += shape.run_count
+    if shape.form is not :run { nested.push(i) }
   }
 
-  Shape { size, low, high, run_count, form: :group(Group { offsets, starts, shapes }) }
+  Shape { size, low, high, run_count, form: :group(Group { offsets, starts, shapes, nested }) }
+}
+
+// Calls `visit(low, high)` with the addresses of each run, in order. The first byte is at `origin`.
+pub fn Shape.each_run<E>(self, origin: Int, visit: fn(Int, Int) fails E) fails E {
+  match @form {
+    :run => visit(origin, origin + @size)
+    :repeat(count, stride, inner) => for i in 0..count {
+      inner.each_run(origin + i * stride, visit)
+    }
+    :list(offsets, inner) => for offset in offsets { inner.each_run(origin + offset, visit) }
+    :group(group) => for i, part in group.shapes { part.each_run(origin + group.offsets[i], visit) }
+  }
 }
 
 // How many nodes and offsets the shape is made of, which is about what a copy of it costs.

@@ -96,7 +96,10 @@ fn Parts.push(edit self, offset: Int, take shape: Shape) {
   @shapes.push(shape)
 }
 
-fn Parts.is_alike(self, i: Int, j: Int) -> Bool { @shapes[i] == @shapes[j] }
+// Most shapes that differ have different sizes, and testing those first saves a call.
+inline fn Parts.is_alike(self, i: Int, j: Int) -> Bool {
+  @shapes[i].size == @shapes[j].size and @shapes[i] == @shapes[j]
+}
 
 fn Parts.slice(self, start: Size, count: Size) -> Parts {
   Parts { offsets: copy @offsets[start..start + count], shapes: copy @shapes[start..start + count] }

@@ -45,7 +45,8 @@ pub fn copy_range(
   }
 }
 
-// Copies bytes from..to of a group.
+// Copies bytes from..to of a group: the end of one part, some whole parts, and the start of
+// another.
 fn copy_group(
   direction: Direction,
   source: [u8],
@@ -56,12 +57,54 @@ fn copy_group(
   to: Int,
 ) {
   first = group.starts.partition_point(start => start <= from) - 1
-  for i in first..group.starts.partition_point(start => start < to) {
-    (start, end) = (group.starts[i], group.starts[i + 1])
-    part_spot = spot.moved(group.offsets[i], start)
-    (part_from, part_to) = (max(from, start) - start, min(to, end) - start)
-    copy_range(direction, source, edit target, group.shapes[i], part_spot, part_from, part_to)
+  last = group.starts.partition_point(start => start < to) - 1
+  copy_part(direction, source, edit target, group, first, spot, from, to)
+  if first == last { return }
+
+  var next = first + 1
+  for i in group.nested[group.nested.partition_point(part => part <= first)..] {
+    if i >= last { break }
+    copy_runs(direction, source, edit target, group, next, i, spot)
+    copy_part(direction, source, edit target, group, i, spot, from, to)
+    next = i + 1
   }
+
+  copy_runs(direction, source, edit target, group, next, last, spot)
+  copy_part(direction, source, edit target, group, last, spot, from, to)
+}
+
+// Copies parts first..end of a group, which are all runs.
+inline fn copy_runs(
+  direction: Direction,
+  source: [u8],
+  edit target: [u8],
+  group: Group,
+  first: Int,
+  end: Int,
+  spot: Spot,
+) {
+  (offsets, starts) = (group.offsets[first..end], group.starts[first..end + 1])
+  match direction {
+    :pack => kernels.gather_runs(source, spot.memory, offsets, edit target, spot.packed, starts)
+    :unpack => kernels.scatter_runs(source, spot.packed, starts, edit target, spot.memory, offsets)
+  }
+}
+
+// Copies what part i has of its group's bytes from..to.
+inline fn copy_part(
+  direction: Direction,
+  source: [u8],
+  edit target: [u8],
+  group: Group,
+  i: Int,
+  spot: Spot,
+  from: Int,
+  to: Int,
+) {
+  (start, end) = (group.starts[i], group.starts[i + 1])
+  part_spot = spot.moved(group.offsets[i], start)
+  (part_from, part_to) = (max(from, start) - start, min(to, end) - start)
+  copy_range(direction, source, edit target, group.shapes[i], part_spot, part_from, part_to)
 }
 
 // Copies bytes from..to of a repeat or a list: the end of one item, some whole items, and the start
@@ -88,44 +131,90 @@ fn copy_items(
     first += 1
   }
 
-  copy_whole_items(direction, source, edit target, item, places, spot, first, end)
+  copy_batch(direction, source, edit target, Batch { item, places, first, end }, spot)
   if extra > 0 {
     tail = spot.moved(places.offset(end), end * item.size)
     copy_range(direction, source, edit target, item, tail, 0, extra)
   }
 }
 
-// Copies items first..end.
-fn copy_whole_items(
-  direction: Direction,
-  source: [u8],
-  edit target: [u8],
-  item: Shape,
-  places: Places,
-  spot: Spot,
-  first: Int,
-  end: Int,
-) {
+// Items first..end of a repeat or a list.
+data Batch { item: read Shape, places: Places, first: Int, end: Int }
+
+// Where item i is, if its repeat or list is at `spot`.
+fn Batch.spot_of(self, spot: Spot, i: Int) -> Spot { spot.moved(@places.offset(i), i * @item.size) }
+
+// The orders in which whole items can be copied. They all give the same result, since no two bytes
+// of a transfer are written to the same place.
+type Order =
+  // One item after another.
+  | by_item
+  // The first run of this many items, then their second run, and on. Each is one tight loop, and
+  // the items stay in the cache between them.
+  | by_run(Size)
+  // This many bytes of each item, then the next strip of each, and on. It's for items that share
+  // cache lines, such as a grid's columns, so that each line is fetched only once.
+  | by_strip(Size)
+
+const cache_line = 64
+
+// These were chosen with the benchmark. A tile should fit easily in the first-level cache.
+const tile_bytes = 16 * 1024
+const min_tile = 4
+const max_runs_in_tile = 16
+const strip_runs = 128
+
+fn Batch.best_order(self) -> Order {
+  (count, run_count, span) = (@end - @first, @item.run_count, @item.high - @item.low)
+  if count < 2 or @item.size > cache_line * run_count { return :by_item }
+
+  // A long repeat or list inside each item is a tight loop already, but a group never is.
+  is_flat_group = @item.form is :group(group) and group.nested.is_empty()
+  if count >= min_tile and (run_count <= max_runs_in_tile or is_flat_group) {
+    footprint = @item.size + min(span, cache_line * run_count)
+    return :by_run(max(tile_bytes / footprint, min_tile))
+  }
+
+  if @places is :even(stride) and stride.abs() < cache_line and run_count > strip_runs {
+    return :by_strip(@item.size / run_count * strip_runs)
+  }
+
+  :by_item
+}
+
+fn copy_batch(direction: Direction, source: [u8], edit target: [u8], batch: Batch, spot: Spot) {
+  item = batch.item
   if item.form is :run {
-    batch = Batch { places, first, end, item_size: item.size }
     return copy_run_of_each(direction, source, edit target, batch, spot, item.size)
   }
 
-  for i in first..end {
-    copy_range(
-      direction,
-      source,
-      edit target,
-      item,
-      spot.moved(places.offset(i), i * item.size),
-      0,
-      item.size,
-    )
+  match batch.best_order() {
+    :by_item => for i in batch.first..batch.end {
+      copy_range(direction, source, edit target, item, batch.spot_of(spot, i), 0, item.size)
+    }
+    :by_run(tile_size) => for first in batch.first..batch.end by tile_size {
+      tile = Batch { ..batch, first, end: min(first + tile_size, batch.end) }
+      var packed = spot.packed
+      item.each_run(spot.memory, (low, high) => {
+        copy_run_of_each(
+          direction,
+          source,
+          edit target,
+          tile,
+          Spot { memory: low, packed },
+          high - low,
+        )
+        packed += high - low
+      })
+    }
+    :by_strip(strip_size) => for from in 0..item.size by strip_size {
+      to = min(from + strip_size, item.size)
+      for i in batch.first..batch.end {
+        copy_range(direction, source, edit target, item, batch.spot_of(spot, i), from, to)
+      }
+    }
   }
 }
-
-// Items first..end of a repeat or a list.
-data Batch { places: Places, first: Int, end: Int, item_size: Size }
 
 // Copies the same run of each item in the batch. `spot` is where it is in an item at offset 0.
 fn copy_run_of_each(
@@ -136,8 +225,8 @@ fn copy_run_of_each(
   spot: Spot,
   size: Size,
 ) {
-  Batch { places, first, end, item_size } = batch
-  packed = Even { start: spot.packed + first * item_size, stride: item_size }
+  Batch { item, places, first, end } = batch
+  packed = Even { start: spot.packed + first * item.size, stride: item.size }
   match places {
     :even(stride) => {
       memory = Even { start: spot.memory + first * stride, stride }
