@@ -83,3 +83,28 @@ pub fn measure(layout: Layout) -> Extent? fails TooLarge {
     }
   }
 }
+
+// The grid has `size` cells along this axis, and the box has `count` of them, from `start`.
+pub data Axis { size: Size, start: Size = 0, count: Size }
+
+// The box sticks out of the grid along this axis, counting from 0.
+pub data OutsideGrid { axis: Size }
+
+OutsideGrid is Shown {
+  fn text(self) -> Text { "the box sticks out of the grid along axis {@axis}" }
+}
+
+// Selects a box of a grid whose cells are one element each. Cells along the last axis are side by
+// side in memory, as in C. For a cell of several elements, add an axis.
+pub fn Layout.box(element: Element, axes: [Axis]) -> Layout fails OutsideGrid | TooLarge {
+  var box: Layout = :run(element, 1), stride: Int = element.size, corner = 0
+  for i, axis in reverse axes {
+    if axis.start + axis.count > axis.size { fail OutsideGrid { axis: i } }
+    if i128(stride) * axis.size > max_bytes { fail TooLarge {} }
+    box = :repeat(axis.count, stride, box)
+    corner += axis.start * stride
+    stride *= axis.size
+  }
+
+  :list([corner], box)
+}

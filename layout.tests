@@ -1,4 +1,4 @@
-import random
+import random { Rng }
 import ./model
 
 test "a layout's extent is that of the bytes that it selects" (seed: u64) {
@@ -29,4 +29,34 @@ test "an offset that would overflow is refused" {
 test "offsets that select nothing can be anything" {
   expect measure(:repeat(max_bytes, Int.max_value(), :run(:u8, 0))) is none
   expect measure(:repeat(1, Int.min_value(), :run(:u8, 1)))?.size == 1
+}
+
+fn random_axis(edit rng: Rng) -> Axis {
+  size = rng.between(0, 5)
+  start = rng.between(0, size / 2)
+  Axis { size, start, count: rng.between(min(1, size), size - start) }
+}
+
+fn Axis.has(self, i: Int) -> Bool { @start <= i < @start + @count }
+
+test "a box is the cells that are inside it on every axis, in memory order" (seed: u64) {
+  var rng = random.new(seed), expected = List<(Int, Element)>()
+  (z, y, x) = (random_axis(edit rng), random_axis(edit rng), random_axis(edit rng))
+  for cell in 0..z.size * y.size * x.size {
+    if z.has(cell / x.size / y.size) and y.has(cell / x.size % y.size) and x.has(cell % x.size) {
+      expected.push((4 * cell, :f32))
+    }
+  }
+
+  expect model.elements(Layout.box(:f32, [z, y, x])) == expected
+}
+
+test "a box that sticks out is refused, though it would stay inside the memory" {
+  axes = [Axis { size: 4, count: 1 }, Axis { size: 4, start: 3, count: 2 }]
+  expect Layout.box(:f64, axes) fails OutsideGrid { axis: 1 }
+}
+
+test "a grid that no memory could hold is refused" {
+  axis = Axis { size: 1 << 40, count: 1 }
+  expect Layout.box(:u8, [axis, axis]) fails TooLarge {}
 }

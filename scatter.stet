@@ -15,8 +15,10 @@ import ./transfer { Spot }
 
 pub type Element = layout.Element
 pub type Layout = layout.Layout
+pub type Axis = layout.Axis
 pub type Signature = signature.Signature
 pub type TooLarge = layout.TooLarge
+pub type OutsideGrid = layout.OutsideGrid
 pub type BadSignature = signature.BadSignature
 pub type Overlap = overlap.Overlap
 
