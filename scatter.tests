@@ -242,3 +242,41 @@ test "a group's runs are copied exactly on each side of its nested parts" (seed:
 
   expect_transfers(edit rng, :group(parts))
 }
+
+// Returns a layout whose numbers may be anything up to the limits, and beyond them.
+fn extreme_layout(edit rng: Rng, depth: Int) -> Layout {
+  counts = [0, 1, 2, 3, 1 << 20, 1 << 53, 1 << 56]
+  distances = [
+    0,
+    1,
+    -8,
+    8,
+    1 << 55,
+    -(1 << 55),
+    1 << 56,
+    -(1 << 56),
+    Int.min_value(),
+    Int.max_value(),
+  ]
+  count = counts[rng.below(counts.size)]
+  offsets = List.filled_by(rng.below(4), _ => distances[rng.below(distances.size)])
+  match if depth == 0 { 0 } else { rng.below(4) } {
+    0 => :run(if rng.chance(0.5) { :u8 } else { :f64 }, count)
+    1 => :repeat(count, distances[rng.below(distances.size)], extreme_layout(edit rng, depth - 1))
+    2 => :list(offsets, extreme_layout(edit rng, depth - 1))
+    else => :group(offsets.map(offset => (offset, extreme_layout(edit rng, depth - 1))))
+  }
+}
+
+test "extreme numbers are refused or measured, and never overflow" (seed: u64) {
+  var rng = random.new(seed), buffer = [u8(0); 5]
+  for _ in 0..100 {
+    plan = Plan(extreme_layout(edit rng, 3)) catch TooLarge(_) { continue }
+    Placed { offset, shape } = plan.placed.value
+    expect shape.size == plan.size and plan.signature().size == plan.size
+    expect offset + shape.low == plan.low and offset + shape.high == plan.high
+    if 0 <= plan.low and plan.high <= 100 {
+      expect plan.pack(counting(100), max(plan.size - 5, 0), edit buffer) == min(plan.size, 5)
+    }
+  }
+}

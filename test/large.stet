@@ -1,0 +1,50 @@
+// Sends selections of a million items through the built package, in portions that fit no item.
+import random
+import scatter { Layout, Overlap, Plan, Signature }
+
+const count = 1_000_000
+const portion_size = 4099
+const double: Layout = :run(:f64, 1)
+
+// Sends the doubles at one list of offsets to another, and checks every byte of the target.
+fn send(name: Str, from: [Int], sending: Layout, to: [Int], receiving: Layout) {
+  (sender, plan) = (Plan(sending), Plan(receiving))
+  var rng = random.new(1)
+  source = rng.bytes(sender.high)
+  var target = List.filled(plan.high, u8(0)), expected = List.filled(plan.high, u8(0))
+  for i, offset in to { expected.store_le64(offset, source.load_le64(from[i])) }
+
+  receiver = plan.receiver(Signature.from_bytes(sender.signature().to_bytes()), target.size)
+  var buffer = [u8(0); portion_size]
+  for portion in reverse 0..sender.size.ceil_div(portion_size) {
+    size = sender.pack(source, portion * portion_size, edit buffer)
+    receiver.unpack(edit target, portion * portion_size, buffer[..size])
+  }
+
+  if target != expected { panic("{name}: the target has the wrong bytes") }
+}
+
+fn expect_shape(layout: Layout, expected: Str) {
+  if "{Plan(layout)}" != expected { panic("a layout wasn't simplified to {expected}") }
+}
+
+fn main() {
+  var rng = random.new(2)
+  cube = List.filled_by(count, i => 8 * (i / 10_000 * 102 * 102 + i / 100 % 100 * 102 + i % 100))
+  var shuffled = List.filled_by(count, i => 8 * i)
+  rng.shuffle(edit shuffled)
+  expect_shape(:list(cube, double), "repeat(100, 83232, repeat(100, 816, run(800))) at 0")
+  send("cube", cube, :list(cube, double), shuffled, :list(shuffled, double))
+
+  // The sender lists each field of each record, and the receiver's two halves interleave.
+  fields = List.filled_by(count, i => i / 2 * 64 + i % 2 * 24)
+  by_field: Layout = :group(fields.map(offset => (offset, double)))
+  halves = List.filled_by(count, i => i % (count / 2) * 16 + i / (count / 2) * 8)
+  expect_shape(by_field, "repeat(500000, 64, repeat(2, 24, run(8))) at 0")
+  send("fields", fields, by_field, halves, :list(halves, double))
+
+  shuffled.push(shuffled[0] + 7)
+  clashing = Plan(:list(shuffled, double))
+  _ = clashing.receiver(clashing.signature(), clashing.high) catch Overlap(_) { return }
+  panic("an overlap was accepted")
+}
