@@ -88,6 +88,10 @@ pub fn Plan.signature(self) -> read Signature { @types.value }
 // number of bytes copied. To resume, add that to the position.
 pub fn Plan.pack(self, memory: [u8], position: Int, edit buffer: [u8]) -> Size
     fails OutsideMemory | OutsideMessage {
+  claim succeeds == (0 <= @low and @high <= memory.size and 0 <= position <= @size)
+  claim if succeeds { result == min(buffer.size, @size - position) } else { buffer == old buffer }
+  claim never allocates
+
   @check_memory(memory.size)
   @check_portion(position, 0)
 
@@ -104,6 +108,9 @@ pub type Receiver { pub readonly plan: Plan }
 // has to visit every run of the layout, so keep the result for the next message.
 pub fn Plan.receiver(self, sent: Signature, memory_size: Size) -> Receiver
     fails OutsideMemory | Overlap | TypesDiffer {
+  claim if succeeds { 0 <= @low and @high <= memory_size and sent.size == @signature().size }
+  claim if succeeds { overlap.check_disjoint returned _ and signature.first_difference returned none }
+
   // In this order, the memory's size limits the work of the other two checks.
   @check_memory(memory_size)
   overlap.check_disjoint(@placed.shape, @placed.offset)
@@ -122,6 +129,10 @@ pub fn Plan.receiver(self, sent: Signature, memory_size: Size) -> Receiver
 // Portions may come in any order.
 pub fn Receiver.unpack(self, edit memory: [u8], position: Int, portion: [u8])
     fails OutsideMemory | OutsideMessage {
+  claim succeeds == (0 <= @plan.low and @plan.high <= memory.size and 0 <= position and position + portion.size <= @plan.size)
+  claim if fails { memory == old memory }
+  claim never allocates
+
   @plan.check_memory(memory.size)
   @plan.check_portion(position, portion.size)
 
