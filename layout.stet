@@ -1,4 +1,5 @@
 // Descriptions of scattered memory, as callers write them.
+import ./addresses { laid_out, spread, steps }
 
 // The type of one element. Elements are copied as they are, and never converted. The code stands
 // for the type in a signature's bytes, so it must never change.
@@ -27,6 +28,16 @@ pub type Layout =
   | list(List<Int>, Layout)
   // `:group(parts)` is a layout of its own at each offset, as with the fields of a record.
   | group(List<(Int, Layout)>)
+
+// The address of each byte that the layout selects, in order. This defines what a layout means.
+pub spec fn Layout.addresses(self) -> [Int] {
+  match self {
+    :run(element, count) => steps(count * element.size, 1)
+    :repeat(count, stride, inner) => spread(steps(count, stride), inner.addresses())
+    :list(offsets, inner) => spread(offsets, inner.addresses())
+    :group(parts) => laid_out(parts.map(part => part.0), parts.map(part => part.1.addresses()))
+  }
+}
 
 // This is the largest Size, so no memory is larger.
 pub const max_bytes = 1 << 56

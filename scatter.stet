@@ -108,8 +108,13 @@ pub type Receiver { pub readonly plan: Plan }
 // has to visit every run of the layout, so keep the result for the next message.
 pub fn Plan.receiver(self, sent: Signature, memory_size: Size) -> Receiver
     fails OutsideMemory | Overlap | TypesDiffer {
-  claim if succeeds { 0 <= @low and @high <= memory_size and sent.size == @signature().size }
-  claim if succeeds { overlap.check_disjoint returned _ and signature.first_difference returned none }
+  claim if succeeds {
+    0 <= @low and @high <= memory_size and sent.size == @signature().size
+  }
+
+  claim if succeeds {
+    overlap.check_disjoint returned _ and signature.first_difference returned none
+  }
 
   // In this order, the memory's size limits the work of the other two checks.
   @check_memory(memory_size)
@@ -129,7 +134,11 @@ pub fn Plan.receiver(self, sent: Signature, memory_size: Size) -> Receiver
 // Portions may come in any order.
 pub fn Receiver.unpack(self, edit memory: [u8], position: Int, portion: [u8])
     fails OutsideMemory | OutsideMessage {
-  claim succeeds == (0 <= @plan.low and @plan.high <= memory.size and 0 <= position and position + portion.size <= @plan.size)
+  claim succeeds
+    == (0 <= @plan.low
+      and @plan.high <= memory.size
+      and 0 <= position
+      and position + portion.size <= @plan.size)
   claim if fails { memory == old memory }
   claim never allocates
 

@@ -3,6 +3,7 @@
 // A shape has no element types, so neighboring fields of different types can be one run. Its first
 // byte is always at offset 0, so equal selections at different places have equal shapes. Each node
 // knows its size, so any byte can be found by going straight down the tree.
+import ./addresses { laid_out, spread, steps }
 
 // The selected bytes all lie in low..high, and are copied as `run_count` contiguous pieces.
 pub type Shape {
@@ -20,6 +21,17 @@ pub type Form = run | repeat(Size, Int, Shape) | list(List<Int>, Shape) | group(
 // Part i is `shapes[i]` at `offsets[i]`, and has bytes `starts[i]..starts[i + 1]` of the transfer.
 // `nested` lists the parts that aren't runs, so that a transfer needn't look at the others' shapes.
 pub data Group { offsets: List<Int>, starts: List<Size>, shapes: List<Shape>, nested: List<Size> }
+  where offsets.size == shapes.size
+
+// The offset of each byte that the shape selects, in order.
+pub spec fn Shape.addresses(self) -> [Int] {
+  match @form {
+    :run => steps(@size, 1)
+    :repeat(count, stride, inner) => spread(steps(count, stride), inner.addresses())
+    :list(offsets, inner) => spread(offsets, inner.addresses())
+    :group(group) => laid_out(group.offsets, group.shapes.map(part => part.addresses()))
+  }
+}
 
 // A shape, and where its first byte is.
 pub data Placed { offset: Int, shape: Shape }

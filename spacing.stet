@@ -1,13 +1,17 @@
 // Finds regular spacing in a list of items, each of which has an offset.
 //
 // `is_alike(i, j)` says whether items i and j are the same apart from their offsets.
+import ./addresses { anchored, is_block_at, steps }
 
 // Returns the distance from each offset to the next, if it's always the same.
 pub fn even_stride(offsets: [Int]) -> Int? {
   require offsets.size >= 2
+  claim if result is some(stride) { anchored(offsets) == steps(offsets.size, stride) }
 
   stride = offsets[1] - offsets[0]
   for i in 2..offsets.size {
+    invariant every j in 0..i { offsets[j] - offsets[0] == j * stride }
+
     if offsets[i] - offsets[i - 1] != stride { return none }
   }
 
@@ -18,12 +22,21 @@ pub fn even_stride(offsets: [Int]) -> Int? {
 // first block. The copies may be anywhere.
 pub fn smallest_block(offsets: [Int], least: Size, is_alike: fn(Int, Int) -> Bool) -> Size? {
   require least >= 1
+  claim if result is some(block) {
+    least <= block < offsets.size
+      and offsets.size % block == 0
+      and every n in 0..offsets.size / block {
+        is_block_at(offsets, block, n * block)
+          and every i in 0..block { is_alike(n * block + i, i) }
+      }
+  }
 
   // An item that rules out a block size rules out most of its multiples too. Trying it first saves
   // a pass for each of them, on a long list with one flaw.
   var suspect = 0
   for block in proper_divisors(offsets.size) {
-    if block < least or not is_copy(offsets, suspect, suspect % block, is_alike) { continue }
+    place = suspect % block
+    if block < least or not is_copy(offsets, suspect - place, place, is_alike) { continue }
     suspect = first_flaw(offsets, block, is_alike) else return block
   }
 
@@ -33,24 +46,40 @@ pub fn smallest_block(offsets: [Int], least: Size, is_alike: fn(Int, Int) -> Boo
 // Returns the first item that isn't a copy of the one at the same place in the first block.
 fn first_flaw(offsets: [Int], block: Size, is_alike: fn(Int, Int) -> Bool) -> Size? {
   require block >= 1
+  claim if result is none {
+    every n in 0..offsets.size / block {
+      is_block_at(offsets, block, n * block) and every i in 0..block { is_alike(n * block + i, i) }
+    }
+  }
 
-  for i in block..offsets.size {
-    if not is_copy(offsets, i, i % block, is_alike) { return i }
+  for n in 0..offsets.size / block {
+    for place in 0..block {
+      if not is_copy(offsets, n * block, place, is_alike) { return n * block + place }
+    }
   }
 
   none
 }
 
-// Whether item i, which is at `place` in its block, matches that place in the first block.
-fn is_copy(offsets: [Int], i: Int, place: Int, is_alike: fn(Int, Int) -> Bool) -> Bool {
-  offsets[i] - offsets[i - place] == offsets[place] - offsets[0] and is_alike(i, place)
+// Whether an item of the block that begins at `head` matches the same place in the first block.
+fn is_copy(offsets: [Int], head: Int, place: Int, is_alike: fn(Int, Int) -> Bool) -> Bool {
+  offsets[head + place] - offsets[head] == offsets[place] - offsets[0]
+    and is_alike(head + place, place)
 }
 
 // Returns the divisors of n that are less than n, smallest first.
 fn proper_divisors(n: Size) -> List<Size> {
+  claim every divisor in result { 1 <= divisor < n and n % divisor == 0 }
+
   var divisors = List<Size>()
   for small in 1..=n.isqrt() {
-    if n % small == 0 { divisors.extend([small, n / small]) }
+    invariant every divisor in divisors { divisor >= 1 and n % divisor == 0 }
+
+    if n % small == 0 {
+      prove n == (n / small) * small and n / small >= 1
+      prove n % (n / small) == 0
+      divisors.extend([small, n / small])
+    }
   }
 
   divisors.sort()
@@ -69,8 +98,30 @@ pub data Stretch { start: Size, period: Size, count: Size, stride: Int }
 
 pub fn Stretch.end(self) -> Int { @start + @period * @count }
 
+// The stretch is inside the list, and its offsets are as it says.
+pub spec fn Stretch.fits(self, offsets: [Int]) -> Bool {
+  @period >= 1
+    and @count >= 2
+    and @start + @period * @count <= offsets.size
+    and every i in @start + @period..@start + @period * @count {
+      offsets[i] - offsets[i - @period] == @stride
+    }
+}
+
 // Returns the regular stretches of a list that's otherwise irregular, in order.
 pub fn stretches(offsets: [Int], is_alike: fn(Int, Int) -> Bool) -> List<Stretch> {
+  claim every stretch in result {
+    stretch.fits(offsets)
+      and every i in stretch.start + stretch.period
+          ..stretch.start + stretch.period * stretch.count {
+            is_alike(i, i - stretch.period)
+          }
+  }
+
+  claim every n in 1..result.size {
+    result[n - 1].start + result[n - 1].period * result[n - 1].count <= result[n].start
+  }
+
   var found = List<Stretch>(), start = 0
   while start + min_stretch <= offsets.size {
     if stretch_at(offsets, start, is_alike) is some(stretch) {
@@ -86,6 +137,14 @@ pub fn stretches(offsets: [Int], is_alike: fn(Int, Int) -> Bool) -> List<Stretch
 
 // Returns the stretch with the shortest period that begins at `start`.
 fn stretch_at(offsets: [Int], start: Size, is_alike: fn(Int, Int) -> Bool) -> Stretch? {
+  claim if result is some(stretch) {
+    stretch.start == start
+      and stretch.fits(offsets)
+      and every i in start + stretch.period..start + stretch.period * stretch.count {
+        is_alike(i, i - stretch.period)
+      }
+  }
+
   for period in 1..=min(max_period, (offsets.size - start) / 2) {
     stride = offsets[start + period] - offsets[start]
     var end = start + period

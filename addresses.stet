@@ -1,0 +1,225 @@
+// Lists of addresses, which is how the claims say what a layout or a shape selects, and lemmas
+// about them. Nothing here is compiled.
+
+pub spec fn shifted(addresses: [Int], distance: Int) -> [Int] {
+  claim result.size == addresses.size
+  claim every i in 0..addresses.size { result[i] == addresses[i] + distance }
+
+  addresses.map(address => address + distance)
+}
+
+// 0, stride, 2 * stride and on.
+pub spec fn steps(count: Int, stride: Int) -> [Int] {
+  claim result.size == max(count, 0)
+  claim every i in 0..count { result[i] == i * stride }
+
+  range_list(0, count).map(i => i * stride)
+}
+
+// A copy of the piece at each offset.
+pub spec fn spread(offsets: [Int], piece: [Int]) -> [Int] {
+  last = offsets.last() else return []
+  spread(offsets[..offsets.size - 1], piece) + shifted(piece, last)
+}
+
+// Each piece at its own offset.
+pub spec fn laid_out(offsets: [Int], pieces: [List<Int>]) -> [Int] {
+  if offsets.is_empty() or pieces.size != offsets.size { return [] }
+  last = offsets.size - 1
+  laid_out(offsets[..last], pieces[..last]) + shifted(pieces[last], offsets[last])
+}
+
+pub proof fn shift_twice(xs: [Int], a: Int, b: Int) {
+  claim shifted(shifted(xs, a), b) == shifted(xs, a + b)
+}
+
+pub proof fn shift_join(xs: [Int], ys: [Int], distance: Int) {
+  claim shifted(xs + ys, distance) == shifted(xs, distance) + shifted(ys, distance)
+}
+
+pub proof fn spread_nothing(offsets: [Int]) { claim spread(offsets, []).size == 0 }
+
+pub proof fn spread_once(offsets: [Int], piece: [Int]) {
+  require offsets.size == 1
+  claim spread(offsets, piece) == shifted(piece, offsets[0])
+}
+
+pub proof fn spread_join(a: [Int], b: [Int], piece: [Int]) {
+  claim spread(a + b, piece) == spread(a, piece) + spread(b, piece)
+
+  if b.size > 0 {
+    spread_join(a, b[..b.size - 1], piece)
+    prove (a + b)[..a.size + b.size - 1] == a + b[..b.size - 1]
+  }
+}
+
+pub proof fn spread_shift(offsets: [Int], piece: [Int], distance: Int) {
+  claim spread(shifted(offsets, distance), piece) == shifted(spread(offsets, piece), distance)
+  claim spread(offsets, shifted(piece, distance)) == shifted(spread(offsets, piece), distance)
+
+  if offsets.last() is some(last) {
+    spec rest = offsets[..offsets.size - 1]
+    spread_shift(rest, piece, distance)
+    prove shifted(offsets, distance)[..offsets.size - 1] == shifted(rest, distance)
+    shift_join(spread(rest, piece), shifted(piece, last), distance)
+    shift_twice(piece, last, distance)
+    shift_twice(piece, distance, last)
+  }
+}
+
+pub proof fn spread_twice(outer: [Int], inner: [Int], piece: [Int]) {
+  claim spread(outer, spread(inner, piece)) == spread(spread(outer, inner), piece)
+
+  if outer.last() is some(last) {
+    spec rest = outer[..outer.size - 1]
+    spread_twice(rest, inner, piece)
+    spread_join(spread(rest, inner), shifted(inner, last), piece)
+    spread_shift(inner, piece, last)
+  }
+}
+
+pub proof fn steps_join(count: Int, more: Int, stride: Int) {
+  require count >= 0, more >= 0
+  claim steps(count + more, stride)
+    == steps(count, stride) + shifted(steps(more, stride), count * stride)
+}
+
+// A repeat that's followed by more of the same.
+pub proof fn repeat_join(count: Int, more: Int, stride: Int, piece: [Int]) {
+  require count >= 0, more >= 0
+  claim spread(steps(count + more, stride), piece)
+    == spread(steps(count, stride), piece)
+      + shifted(spread(steps(more, stride), piece), count * stride)
+
+  steps_join(count, more, stride)
+  spread_join(steps(count, stride), shifted(steps(more, stride), count * stride), piece)
+  spread_shift(steps(more, stride), piece, count * stride)
+}
+
+pub proof fn repeat_once(stride: Int, piece: [Int]) {
+  claim spread(steps(1, stride), piece) == piece
+
+  spread_once(steps(1, stride), piece)
+}
+
+pub proof fn steps_of_steps(count: Int, inner_count: Int, stride: Int) {
+  require count >= 0, inner_count >= 0
+  claim spread(steps(count, inner_count * stride), steps(inner_count, stride))
+    == steps(count * inner_count, stride)
+  decreases count
+
+  if count > 0 {
+    steps_of_steps(count - 1, inner_count, stride)
+    repeat_join(count - 1, 1, inner_count * stride, steps(inner_count, stride))
+    repeat_once(inner_count * stride, steps(inner_count, stride))
+    steps_join((count - 1) * inner_count, inner_count, stride)
+  }
+}
+
+pub proof fn laid_out_split(offsets: [Int], pieces: [List<Int>], at: Int) {
+  require pieces.size == offsets.size, 0 <= at <= offsets.size
+  claim laid_out(offsets, pieces)
+    == laid_out(offsets[..at], pieces[..at]) + laid_out(offsets[at..], pieces[at..])
+
+  spec last = offsets.size - 1
+  if at <= last {
+    laid_out_split(offsets[..last], pieces[..last], at)
+    prove offsets[..last][at..] == offsets[at..][..last - at]
+      and pieces[..last][at..] == pieces[at..][..last - at]
+    prove offsets[..last][..at] == offsets[..at] and pieces[..last][..at] == pieces[..at]
+  }
+}
+
+pub proof fn laid_out_shift(offsets: [Int], pieces: [List<Int>], distance: Int) {
+  require pieces.size == offsets.size
+  claim laid_out(shifted(offsets, distance), pieces) == shifted(laid_out(offsets, pieces), distance)
+
+  spec last = offsets.size - 1
+  if last >= 0 {
+    laid_out_shift(offsets[..last], pieces[..last], distance)
+    prove shifted(offsets, distance)[..last] == shifted(offsets[..last], distance)
+    shift_join(
+      laid_out(offsets[..last], pieces[..last]),
+      shifted(pieces[last], offsets[last]),
+      distance,
+    )
+    shift_twice(pieces[last], offsets[last], distance)
+  }
+}
+
+pub proof fn spread_is_laid_out(offsets: [Int], pieces: [List<Int>], piece: [Int]) {
+  require pieces.size == offsets.size, every each in pieces { each == piece }
+  claim laid_out(offsets, pieces) == spread(offsets, piece)
+
+  spec last = offsets.size - 1
+  if last >= 0 { spread_is_laid_out(offsets[..last], pieces[..last], piece) }
+}
+
+// The offsets, measured from the first.
+pub spec fn anchored(offsets: [Int]) -> [Int] { shifted(offsets, -(offsets.first() else 0)) }
+
+// The `block` offsets from `head` are spaced as the first `block` are.
+pub spec fn is_block_at(offsets: [Int], block: Int, head: Int) -> Bool {
+  0 <= head <= offsets.size - block
+    and every i in 0..block { offsets[head + i] - offsets[head] == offsets[i] - offsets[0] }
+}
+
+// Copies of the first block, which begin at the heads.
+pub proof fn laid_out_blocks(offsets: [Int], pieces: [List<Int>], block: Int, heads: [Int]) {
+  require pieces.size == offsets.size,
+    1 <= block <= offsets.size,
+    heads.size * block <= offsets.size
+  require every n in 0..heads.size {
+    is_block_at(offsets, block, n * block)
+      and heads[n] == offsets[n * block]
+      and pieces[n * block..n * block + block] == pieces[..block]
+  }
+
+  claim laid_out(offsets[..heads.size * block], pieces[..heads.size * block])
+    == spread(heads, laid_out(anchored(offsets[..block]), pieces[..block]))
+
+  spec last = heads.size - 1
+  if last >= 0 {
+    spec head = last * block
+    spec end = heads.size * block
+    laid_out_blocks(offsets, pieces, block, heads[..last])
+    laid_out_split(offsets[..end], pieces[..end], head)
+    prove is_block_at(offsets, block, head) and heads[last] == offsets[head]
+    prove offsets[..end][head..] == shifted(anchored(offsets[..block]), heads[last])
+    prove pieces[..end][head..] == pieces[..block]
+    prove offsets[..end][..head] == offsets[..head] and pieces[..end][..head] == pieces[..head]
+    laid_out_shift(anchored(offsets[..block]), pieces[..block], heads[last])
+  }
+}
+
+// Items that are each `stride` past the one `period` before them are a repeat of the first period.
+pub proof fn laid_out_periods(
+  offsets: [Int],
+  pieces: [List<Int>],
+  period: Int,
+  count: Int,
+  stride: Int,
+) {
+  require period >= 1, count >= 1, offsets.size == period * count, pieces.size == offsets.size
+  require every i in period..offsets.size {
+    offsets[i] - offsets[i - period] == stride and pieces[i] == pieces[i - period]
+  }
+
+  claim laid_out(offsets, pieces)
+    == spread(steps(count, stride), laid_out(offsets[..period], pieces[..period]))
+  decreases count
+
+  spec first = laid_out(offsets[..period], pieces[..period])
+  repeat_once(stride, first)
+  if count > 1 {
+    spec rest = offsets.size - period
+    laid_out_periods(offsets[..rest], pieces[..rest], period, count - 1, stride)
+    prove offsets[..rest][..period] == offsets[..period]
+      and pieces[..rest][..period] == pieces[..period]
+    prove offsets[period..] == shifted(offsets[..rest], stride)
+      and pieces[period..] == pieces[..rest]
+    laid_out_split(offsets, pieces, period)
+    laid_out_shift(offsets[..rest], pieces[..rest], stride)
+    repeat_join(1, count - 1, stride, first)
+  }
+}
