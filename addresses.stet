@@ -223,3 +223,131 @@ pub proof fn laid_out_periods(
     repeat_join(1, count - 1, stride, first)
   }
 }
+
+pub proof fn shift_pair(first: [Int], second: [Int], distance: Int, offset: Int) {
+  claim shifted(first + shifted(second, distance), offset)
+    == shifted(first, offset) + shifted(second, offset + distance)
+}
+
+pub proof fn spread_from_first(offsets: [Int], piece: [Int]) {
+  require offsets.size >= 1
+  claim shifted(spread(anchored(offsets), piece), offsets[0]) == spread(offsets, piece)
+  claim if offsets.size == 1 { spread(anchored(offsets), piece) == piece }
+
+  prove shifted(anchored(offsets), offsets[0]) == offsets
+
+  spread_shift(anchored(offsets), piece, offsets[0])
+  if offsets.size == 1 { spread_once(anchored(offsets), piece) }
+}
+
+pub proof fn laid_out_from_first(offsets: [Int], pieces: [List<Int>]) {
+  require offsets.size >= 1, pieces.size == offsets.size
+  claim shifted(laid_out(anchored(offsets), pieces), offsets[0]) == laid_out(offsets, pieces)
+  claim if offsets.size == 1 { laid_out(offsets, pieces) == shifted(pieces[0], offsets[0]) }
+
+  prove shifted(anchored(offsets), offsets[0]) == offsets
+
+  laid_out_shift(anchored(offsets), pieces, offsets[0])
+}
+
+pub proof fn laid_out_next(offsets: [Int], pieces: [List<Int>], i: Int) {
+  require pieces.size == offsets.size, 0 <= i < offsets.size
+  claim laid_out(offsets[..i + 1], pieces[..i + 1])
+    == laid_out(offsets[..i], pieces[..i]) + shifted(pieces[i], offsets[i])
+
+  prove offsets[..i + 1][..i] == offsets[..i] and pieces[..i + 1][..i] == pieces[..i]
+}
+
+// Items from..to, as a list of their own.
+pub proof fn spread_next(offsets: [Int], piece: [Int], from: Int, to: Int) {
+  require 0 <= from <= to <= offsets.size
+  claim if from < to {
+    spread(offsets[..to], piece)
+      == spread(offsets[..from], piece)
+        + shifted(spread(anchored(offsets[from..to]), piece), offsets[from])
+  }
+
+  if from < to {
+    prove offsets[..to] == offsets[..from] + offsets[from..to]
+    spread_join(offsets[..from], offsets[from..to], piece)
+    spread_from_first(offsets[from..to], piece)
+  }
+}
+
+// A stretch of a group, as a repeat of its first period.
+pub proof fn laid_out_stretch(
+  offsets: [Int],
+  pieces: [List<Int>],
+  start: Int,
+  period: Int,
+  count: Int,
+  stride: Int,
+) {
+  spec end = start + period * count
+
+  require start >= 0, period >= 1, count >= 1, end <= offsets.size, pieces.size == offsets.size
+  require every i in start + period..end {
+    offsets[i] - offsets[i - period] == stride and pieces[i] == pieces[i - period]
+  }
+
+  spec first = laid_out(anchored(offsets[start..start + period]), pieces[start..start + period])
+  claim laid_out(offsets[..end], pieces[..end])
+    == laid_out(offsets[..start], pieces[..start])
+      + shifted(spread(steps(count, stride), first), offsets[start])
+
+  laid_out_split(offsets[..end], pieces[..end], start)
+  prove offsets[..end][..start] == offsets[..start] and pieces[..end][..start] == pieces[..start]
+  prove offsets[..end][start..] == offsets[start..end]
+    and pieces[..end][start..] == pieces[start..end]
+  laid_out_periods(offsets[start..end], pieces[start..end], period, count, stride)
+  prove offsets[start..end][..period] == offsets[start..start + period]
+    and pieces[start..end][..period] == pieces[start..start + period]
+  laid_out_from_first(offsets[start..start + period], pieces[start..start + period])
+  spread_shift(steps(count, stride), first, offsets[start])
+}
+
+// The same, for a list.
+pub proof fn spread_stretch(
+  offsets: [Int],
+  piece: [Int],
+  start: Int,
+  period: Int,
+  count: Int,
+  stride: Int,
+) {
+  spec end = start + period * count
+
+  require start >= 0, period >= 1, count >= 1, end <= offsets.size
+  require every i in start + period..end { offsets[i] - offsets[i - period] == stride }
+
+  spec first = spread(anchored(offsets[start..start + period]), piece)
+  claim spread(offsets[..end], piece)
+    == spread(offsets[..start], piece)
+      + shifted(spread(steps(count, stride), first), offsets[start])
+
+  spec pieces = offsets.map(_ => piece)
+  laid_out_stretch(offsets, pieces, start, period, count, stride)
+  spread_is_laid_out(offsets[..end], pieces[..end], piece)
+  spread_is_laid_out(offsets[..start], pieces[..start], piece)
+  spread_is_laid_out(anchored(offsets[start..start + period]), pieces[start..start + period], piece)
+}
+
+// A list that's all copies of its first block.
+pub proof fn spread_blocks(offsets: [Int], piece: [Int], block: Int, heads: [Int]) {
+  require block >= 1, heads.size >= 1, heads.size * block == offsets.size
+  require every n in 0..heads.size {
+    is_block_at(offsets, block, n * block) and heads[n] == offsets[n * block]
+  }
+
+  claim spread(anchored(offsets), piece)
+    == spread(anchored(heads), spread(anchored(offsets[..block]), piece))
+
+  spec pieces = offsets.map(_ => piece)
+  spec first = spread(anchored(offsets[..block]), piece)
+  laid_out_blocks(offsets, pieces, block, heads)
+  spread_is_laid_out(offsets, pieces, piece)
+  spread_is_laid_out(anchored(offsets[..block]), pieces[..block], piece)
+  prove heads[0] == offsets[0]
+  spread_shift(offsets, piece, -offsets[0])
+  spread_shift(heads, first, -offsets[0])
+}

@@ -6,6 +6,7 @@
 
 pub module
 
+import ./addresses { shifted }
 import ./layout
 import ./overlap
 import ./shape { Placed, Shape }
@@ -63,7 +64,12 @@ pub type Plan {
   types: Frozen<Signature>,
 }
 
+// The address of each byte of the message, in order.
+pub spec fn Plan.addresses(self) -> [Int] { shifted(@placed.shape.addresses(), @placed.offset) }
+
 pub fn Plan.new(description: Layout) -> Plan fails TooLarge {
+  claim if succeeds { result.addresses() == description.addresses() }
+
   extent = layout.measure(description) else layout.Extent { size: 0, low: 0, high: 0 }
   placed = simplify(description) else Placed { offset: 0, shape: Shape.run(0) }
   Plan {

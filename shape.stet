@@ -21,7 +21,7 @@ pub type Form = run | repeat(Size, Int, Shape) | list(List<Int>, Shape) | group(
 // Part i is `shapes[i]` at `offsets[i]`, and has bytes `starts[i]..starts[i + 1]` of the transfer.
 // `nested` lists the parts that aren't runs, so that a transfer needn't look at the others' shapes.
 pub data Group { offsets: List<Int>, starts: List<Size>, shapes: List<Shape>, nested: List<Size> }
-  where offsets.size == shapes.size
+  where offsets.size == shapes.size and offsets.size >= 2 and offsets[0] == 0
 
 // The offset of each byte that the shape selects, in order.
 pub spec fn Shape.addresses(self) -> [Int] {

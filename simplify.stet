@@ -1,31 +1,48 @@
 // Turns a layout into a shape that selects the same bytes in the same order.
 //
 // It works from the leaves up. Each function below is given shapes that are already simplified.
+import ./addresses { anchored, laid_out, shifted, spread, steps }
 import ./layout { Layout }
-import ./shape { Placed, Shape }
+import ./shape { Group, Placed, Shape }
 import ./spacing { Stretch }
 
 // Returns none if the layout selects nothing. It must have passed `measure`.
 pub fn simplify(layout: Layout) -> Placed? {
+  claim layout.addresses()
+    == if result is some(placed) { shifted(placed.shape.addresses(), placed.offset) } else { [] }
+
   match layout {
     :run(_, 0) | :repeat(0, _, _) | :list([], _) => none
     :run(element, count) => Placed { offset: 0, shape: Shape.run(count * element.size) }
     :repeat(count, stride, inner) => {
+      proof addresses.spread_nothing(steps(count, stride))
       Placed { offset, shape } = try simplify(inner)
+      proof addresses.spread_shift(steps(count, stride), shape.addresses(), offset)
       Placed { offset, shape: repeated(count, stride, shape) }
     }
     :list(offsets, inner) => {
+      proof addresses.spread_nothing(offsets)
       Placed { offset, shape } = try simplify(inner)
+      proof addresses.spread_from_first(offsets, shape.addresses())
+      proof addresses.spread_shift(offsets, shape.addresses(), offset)
+      proof addresses.shift_twice(spread(anchored(offsets), shape.addresses()), offsets[0], offset)
       Placed { offset: offsets[0] + offset, shape: listed(offsets, shape) }
     }
     :group(members) => {
       var parts = Parts {}
-      for (member_offset, member) in members {
+      spec (member_offsets, pieces) =
+        (members.map(part => part.0), members.map(part => part.1.addresses()))
+      for i, (member_offset, member) in members {
+        invariant parts.addresses() == laid_out(member_offsets[..i], pieces[..i])
+
+        proof addresses.laid_out_next(member_offsets, pieces, i)
         Placed { offset, shape } = simplify(member) else continue
+        proof addresses.shift_twice(shape.addresses(), offset, member_offset)
         parts.push(member_offset + offset, shape)
       }
 
       offset = try parts.offsets.first()
+      proof addresses.laid_out_from_first(parts.offsets, parts.pieces())
       Placed { offset, shape: grouped(parts) }
     }
   }
@@ -34,13 +51,22 @@ pub fn simplify(layout: Layout) -> Placed? {
 // Returns `count` copies of inner, `stride` apart.
 fn repeated(count: Size, stride: Int, take inner: Shape) -> Shape {
   require count >= 1
+  claim result.addresses() == spread(steps(count, stride), (old inner).addresses())
 
+  proof addresses.repeat_once(stride, inner.addresses())
   if count == 1 { return inner }
+  proof addresses.steps_of_steps(count, inner.size, 1)
   if inner.form is :run and stride == inner.size { return Shape.run(count * inner.size) }
 
   // Each copy may carry on just where the one before it left off.
   if inner.form is :repeat(inner_count, inner_stride, item)
       and stride == inner_count * inner_stride {
+    proof addresses.steps_of_steps(count, inner_count, inner_stride)
+    proof addresses.spread_twice(
+      steps(count, stride),
+      steps(inner_count, inner_stride),
+      item.addresses(),
+    )
     return Shape.repeat(count * inner_count, inner_stride, item)
   }
 
@@ -50,17 +76,26 @@ fn repeated(count: Size, stride: Int, take inner: Shape) -> Shape {
 // Returns a copy of inner at each offset, measured from the first.
 fn listed(offsets: [Int], take inner: Shape) -> Shape {
   require offsets.size >= 1
+  claim result.addresses() == spread(anchored(offsets), (old inner).addresses())
 
+  proof addresses.spread_from_first(offsets, inner.addresses())
   if offsets.size == 1 { return inner }
   if spacing.even_stride(offsets) is some(stride) { return repeated(offsets.size, stride, inner) }
   if spacing.smallest_block(offsets, 2, (_, _) => true) is some(block) {
-    return listed(block_heads(offsets, block), listed(offsets[..block], inner))
+    heads = block_heads(offsets, block)
+    proof addresses.spread_blocks(offsets, inner.addresses(), block, heads)
+    return listed(heads, listed(offsets[..block], inner))
   }
 
   // Each stretch gets its own copy of inner, so splitting around a large one would multiply it.
   if inner.weight() <= max_copied_weight {
     stretches = spacing.stretches(offsets, (_, _) => true)
-    if not stretches.is_empty() { return grouped(split_list(offsets, inner, stretches)) }
+    if not stretches.is_empty() {
+      parts = split_list(offsets, inner, stretches)
+      proof addresses.laid_out_shift(parts.offsets, parts.pieces(), -offsets[0])
+      proof addresses.spread_shift(offsets, inner.addresses(), -offsets[0])
+      return grouped(parts)
+    }
   }
 
   Shape.list(from_first(offsets), inner)
@@ -70,9 +105,26 @@ const max_copied_weight = 64
 
 // Returns a list as parts: a repeat for each stretch, and a shorter list for what's between them.
 fn split_list(offsets: [Int], inner: Shape, stretches: [Stretch]) -> Parts {
+  proved require spacing.all_fit(stretches, offsets)
+  claim result.addresses() == spread(offsets, inner.addresses())
+  claim if offsets.size > 0 { result.offsets.first() == offsets[0] }
+
+  spec piece = inner.addresses()
   var parts = Parts {}, done = 0
-  for stretch in stretches {
+  for n, stretch in stretches {
+    invariant done
+      == if n == 0 {
+        0
+      } else {
+        stretches[n - 1].start + stretches[n - 1].period * stretches[n - 1].count
+      }
+
+    invariant 0 <= done <= offsets.size and parts.addresses() == spread(offsets[..done], piece)
+    invariant if done == 0 { parts.offsets.is_empty() } else { parts.offsets.first() == offsets[0] }
+
     Stretch { start, period, count, stride } = stretch
+    proof addresses.spread_next(offsets, piece, done, start)
+    proof addresses.spread_stretch(offsets, piece, start, period, count, stride)
     if done < start {
       parts.push(offsets[done], listed(offsets[done..start], inner))
     }
@@ -84,16 +136,29 @@ fn split_list(offsets: [Int], inner: Shape, stretches: [Stretch]) -> Parts {
     done = stretch.end()
   }
 
+  proof addresses.spread_next(offsets, piece, done, offsets.size)
   if done < offsets.size { parts.push(offsets[done], listed(offsets[done..], inner)) }
   parts
 }
 
 // The parts of a group: `shapes[i]` is at `offsets[i]`.
 type Parts { offsets: List<Int> = [], shapes: List<Shape> = [] }
+  claim @offsets.size == @shapes.size
+
+spec fn Parts.pieces(self) -> [List<Int>] { @shapes.map(part => part.addresses()) }
+
+spec fn Parts.addresses(self) -> [Int] { laid_out(@offsets, @pieces()) }
+
+spec fn Parts.addresses_from_first(self) -> [Int] { laid_out(anchored(@offsets), @pieces()) }
 
 fn Parts.push(edit self, offset: Int, take shape: Shape) {
+  claim @addresses() == (old self).addresses() + shifted((old shape).addresses(), offset)
+  claim @offsets == old @offsets + [offset]
+
   @offsets.push(offset)
   @shapes.push(shape)
+  prove @pieces()[..@shapes.size - 1] == (old self).pieces()
+    and @offsets[..@shapes.size - 1] == old @offsets
 }
 
 // Most shapes that differ have different sizes, and testing those first saves a call.
@@ -102,85 +167,195 @@ inline fn Parts.is_alike(self, i: Int, j: Int) -> Bool {
 }
 
 fn Parts.slice(self, start: Size, count: Size) -> Parts {
+  claim result.offsets == @offsets[start..start + count]
+    and result.pieces() == @pieces()[start..start + count]
+
   Parts { offsets: copy @offsets[start..start + count], shapes: copy @shapes[start..start + count] }
 }
 
 // Adds a part, opening it up if it's a group, and joining it to the last one if it continues that.
 fn Parts.merge(edit self, offset: Int, take shape: Shape) {
+  claim @offsets.first() == some((old @offsets).first() else offset)
+  claim @addresses() == (old self).addresses() + shifted((old shape).addresses(), offset)
+
   if shape.form is :group(_) {
     :group(group) = shape.into_form() else panic("the shape is a group")
-    for i, part in take group.shapes { @merge(offset + group.offsets[i], part) }
+    Group { offsets, shapes, .. } = take group
+    spec pieces = shapes.map(part => part.addresses())
+    for i, part in take shapes {
+      invariant @addresses()
+        == (old self).addresses() + shifted(laid_out(offsets[..i], pieces[..i]), offset)
+      invariant @offsets.first()
+        == if i == 0 { (old @offsets).first() } else { some((old @offsets).first() else offset) }
+
+      proof addresses.laid_out_next(offsets, pieces, i)
+      proof addresses.shift_pair(laid_out(offsets[..i], pieces[..i]), pieces[i], offsets[i], offset)
+      @merge(offset + offsets[i], part)
+    }
   } else if @offsets.last() is some(previous)
       and joined(@shapes[@shapes.size - 1], offset - previous, shape) is some(both) {
+    proof addresses.shift_pair(
+      @shapes[@shapes.size - 1].addresses(),
+      shape.addresses(),
+      offset - previous,
+      previous,
+    )
     @offsets.pop()
     @shapes.pop()
+    prove @pieces() == (old self).pieces()[..@shapes.size]
     @merge(previous, both)
   } else {
     @push(offset, shape)
   }
 }
 
+proof fn same_from_first(a: Parts, b: Parts) {
+  require a.offsets.size >= 1,
+    a.offsets.first() == b.offsets.first(),
+    a.addresses() == b.addresses()
+  claim a.addresses_from_first() == b.addresses_from_first()
+
+  addresses.laid_out_shift(a.offsets, a.pieces(), -a.offsets[0])
+  addresses.laid_out_shift(b.offsets, b.pieces(), -a.offsets[0])
+}
+
 // Returns the parts one after another, measured from the first.
 fn grouped(take parts: Parts) -> Shape {
   require parts.shapes.size >= 1
+  claim result.addresses() == (old parts).addresses_from_first()
 
   // This comes before joining, which would hide a block whose copies sometimes touch.
   if as_blocks(parts) is some(shape) { return shape }
 
   var merged = Parts {}
-  for i, shape in take parts.shapes { merged.merge(parts.offsets[i], shape) }
+  spec pieces = parts.pieces()
+  Parts { offsets, shapes } = take parts
+  for i, shape in take shapes {
+    invariant merged.addresses() == laid_out(offsets[..i], pieces[..i])
+    invariant merged.offsets.first() == offsets[..i].first()
+
+    proof addresses.laid_out_next(offsets, pieces, i)
+    merged.merge(offsets[i], shape)
+  }
+
+  proof same_from_first(merged, old parts)
   if merged.shapes.size == 1 { return merged.shapes.remove(0) }
   if as_blocks(merged) is some(shape) { return shape }
 
   stretches = spacing.stretches(merged.offsets, (i, j) => merged.is_alike(i, j))
-  if not stretches.is_empty() { return grouped(rolled_up(merged, stretches)) }
+  if not stretches.is_empty() {
+    rolled = rolled_up(merged, stretches)
+    proof same_from_first(rolled, merged)
+    return grouped(rolled)
+  }
+
   Shape.group(from_first(merged.offsets), take merged.shapes)
 }
 
 // Returns the parts with each stretch replaced by one repeat.
 fn rolled_up(parts: Parts, stretches: [Stretch]) -> Parts {
+  proved require spacing.all_fit(stretches, parts.offsets)
+  proved require every stretch in stretches {
+    every i in stretch.start + stretch.period..stretch.start + stretch.period * stretch.count {
+      parts.pieces()[i] == parts.pieces()[i - stretch.period]
+    }
+  }
+
+  claim result.addresses() == parts.addresses() and result.offsets.first() == parts.offsets.first()
+
   var rolled = Parts {}, done = 0
-  for stretch in stretches {
+  for n, stretch in stretches {
+    invariant done
+      == if n == 0 {
+        0
+      } else {
+        stretches[n - 1].start + stretches[n - 1].period * stretches[n - 1].count
+      }
+
+    invariant rolled.is_start_of(parts, done)
+
     Stretch { start, period, count, stride } = stretch
-    for i in done..start { rolled.push(parts.offsets[i], parts.shapes[i]) }
+    rolled.push_range(parts, done, start)
+    proof addresses.laid_out_stretch(parts.offsets, parts.pieces(), start, period, count, stride)
     rolled.push(parts.offsets[start], repeated(count, stride, grouped(parts.slice(start, period))))
     done = stretch.end()
   }
 
-  for i in done..parts.shapes.size { rolled.push(parts.offsets[i], parts.shapes[i]) }
+  rolled.push_range(parts, done, parts.shapes.size)
   rolled
+}
+
+// These parts select what the first `count` of the others do.
+spec fn Parts.is_start_of(self, others: Parts, count: Int) -> Bool {
+  0 <= count <= others.offsets.size
+    and @addresses() == laid_out(others.offsets[..count], others.pieces()[..count])
+    and @offsets.first() == others.offsets[..count].first()
+}
+
+fn Parts.push_range(edit self, others: Parts, from: Int, to: Int) {
+  proved require @is_start_of(others, from), from <= to <= others.offsets.size
+  claim @is_start_of(others, to)
+
+  for i in from..to {
+    invariant @is_start_of(others, i)
+
+    proof addresses.laid_out_next(others.offsets, others.pieces(), i)
+    @push(others.offsets[i], others.shapes[i])
+  }
 }
 
 // If the parts are copies of their first few, returns them as a list of that block.
 fn as_blocks(parts: Parts) -> Shape? {
+  claim if result is some(shape) { shape.addresses() == parts.addresses_from_first() }
+
   block = try spacing.smallest_block(parts.offsets, 1, (i, j) => parts.is_alike(i, j))
-  listed(block_heads(parts.offsets, block), grouped(parts.slice(0, block)))
+  heads = block_heads(parts.offsets, block)
+  spec first = laid_out(anchored(parts.offsets[..block]), parts.pieces()[..block])
+  prove heads.size * block == parts.offsets.size and heads[0] == parts.offsets[0]
+  proof addresses.laid_out_blocks(parts.offsets, parts.pieces(), block, heads)
+  proof addresses.laid_out_shift(parts.offsets, parts.pieces(), -heads[0])
+  proof addresses.spread_shift(heads, first, -heads[0])
+  listed(heads, grouped(parts.slice(0, block)))
 }
 
 // Returns one shape for `first` followed by `second` at `distance`, if the second continues the
 // first.
 fn joined(first: Shape, distance: Int, second: Shape) -> Shape? {
+  claim if result is some(both) {
+    both.addresses() == first.addresses() + shifted(second.addresses(), distance)
+  }
+
   if first.form is :run and second.form is :run and distance == first.size {
+    proof addresses.steps_join(first.size, second.size, 1)
     return Shape.run(first.size + second.size)
   }
 
   if first.form is :repeat(count, stride, item) and distance == count * stride {
+    proof addresses.repeat_once(stride, item.addresses())
+    proof addresses.repeat_join(count, 1, stride, item.addresses())
     if second == item { return Shape.repeat(count + 1, stride, item) }
     if second.form is :repeat(more, next_stride, next_item)
         and next_stride == stride
         and next_item == item {
+      proof addresses.repeat_join(count, more, stride, item.addresses())
       return Shape.repeat(count + more, stride, item)
     }
   }
 
   if second.form is :repeat(count, stride, item) and distance == stride and first == item {
+    proof addresses.repeat_once(stride, item.addresses())
+    proof addresses.repeat_join(1, count, stride, item.addresses())
     return Shape.repeat(count + 1, stride, item)
   }
 
   none
 }
 
-fn from_first(offsets: [Int]) -> List<Int> { offsets.map(offset => offset - offsets[0]) }
+fn from_first(offsets: [Int]) -> List<Int> {
+  claim result == anchored(offsets)
+
+  offsets.map(offset => offset - offsets[0])
+}
 
 fn block_heads(offsets: [Int], block: Size) -> List<Int> {
   List.filled_by(offsets.size / block, i => offsets[i * block])

@@ -108,18 +108,20 @@ pub spec fn Stretch.fits(self, offsets: [Int]) -> Bool {
     }
 }
 
+// Each stretch fits, and comes after the one before it.
+pub spec fn all_fit(found: [Stretch], offsets: [Int]) -> Bool {
+  (every stretch in found { stretch.fits(offsets) }) and every n in 1..found.size {
+    found[n - 1].start + found[n - 1].period * found[n - 1].count <= found[n].start
+  }
+}
+
 // Returns the regular stretches of a list that's otherwise irregular, in order.
 pub fn stretches(offsets: [Int], is_alike: fn(Int, Int) -> Bool) -> List<Stretch> {
+  claim all_fit(result, offsets)
   claim every stretch in result {
-    stretch.fits(offsets)
-      and every i in stretch.start + stretch.period
-          ..stretch.start + stretch.period * stretch.count {
-            is_alike(i, i - stretch.period)
-          }
-  }
-
-  claim every n in 1..result.size {
-    result[n - 1].start + result[n - 1].period * result[n - 1].count <= result[n].start
+    every i in stretch.start + stretch.period..stretch.start + stretch.period * stretch.count {
+      is_alike(i, i - stretch.period)
+    }
   }
 
   var found = List<Stretch>(), start = 0
