@@ -33,24 +33,12 @@ pub proof fn shift_twice(xs: [Int], a: Int, b: Int) {
   claim shifted(shifted(xs, a), b) == shifted(xs, a + b)
 }
 
-pub proof fn shift_join(xs: [Int], ys: [Int], distance: Int) {
-  claim shifted(xs + ys, distance) == shifted(xs, distance) + shifted(ys, distance)
-}
-
 pub proof fn spread_nothing(offsets: [Int]) { claim spread(offsets, []).size == 0 }
-
-pub proof fn spread_once(offsets: [Int], piece: [Int]) {
-  require offsets.size == 1
-  claim spread(offsets, piece) == shifted(piece, offsets[0])
-}
 
 pub proof fn spread_join(a: [Int], b: [Int], piece: [Int]) {
   claim spread(a + b, piece) == spread(a, piece) + spread(b, piece)
 
-  if b.size > 0 {
-    spread_join(a, b[..b.size - 1], piece)
-    prove (a + b)[..a.size + b.size - 1] == a + b[..b.size - 1]
-  }
+  if b.size > 0 { spread_join(a, b[..b.size - 1], piece) }
 }
 
 pub proof fn spread_shift(offsets: [Int], piece: [Int], distance: Int) {
@@ -60,10 +48,7 @@ pub proof fn spread_shift(offsets: [Int], piece: [Int], distance: Int) {
   if offsets.last() is some(last) {
     spec rest = offsets[..offsets.size - 1]
     spread_shift(rest, piece, distance)
-    prove shifted(offsets, distance)[..offsets.size - 1] == shifted(rest, distance)
-    shift_join(spread(rest, piece), shifted(piece, last), distance)
     shift_twice(piece, last, distance)
-    shift_twice(piece, distance, last)
   }
 }
 
@@ -98,8 +83,6 @@ pub proof fn repeat_join(count: Int, more: Int, stride: Int, piece: [Int]) {
 
 pub proof fn repeat_once(stride: Int, piece: [Int]) {
   claim spread(steps(1, stride), piece) == piece
-
-  spread_once(steps(1, stride), piece)
 }
 
 pub proof fn steps_of_steps(count: Int, inner_count: Int, stride: Int) {
@@ -110,8 +93,6 @@ pub proof fn steps_of_steps(count: Int, inner_count: Int, stride: Int) {
 
   if count > 0 {
     steps_of_steps(count - 1, inner_count, stride)
-    repeat_join(count - 1, 1, inner_count * stride, steps(inner_count, stride))
-    repeat_once(inner_count * stride, steps(inner_count, stride))
     steps_join((count - 1) * inner_count, inner_count, stride)
   }
 }
@@ -122,12 +103,7 @@ pub proof fn laid_out_split(offsets: [Int], pieces: [List<Int>], at: Int) {
     == laid_out(offsets[..at], pieces[..at]) + laid_out(offsets[at..], pieces[at..])
 
   spec last = offsets.size - 1
-  if at <= last {
-    laid_out_split(offsets[..last], pieces[..last], at)
-    prove offsets[..last][at..] == offsets[at..][..last - at]
-      and pieces[..last][at..] == pieces[at..][..last - at]
-    prove offsets[..last][..at] == offsets[..at] and pieces[..last][..at] == pieces[..at]
-  }
+  if at <= last { laid_out_split(offsets[..last], pieces[..last], at) }
 }
 
 pub proof fn laid_out_shift(offsets: [Int], pieces: [List<Int>], distance: Int) {
@@ -135,16 +111,7 @@ pub proof fn laid_out_shift(offsets: [Int], pieces: [List<Int>], distance: Int) 
   claim laid_out(shifted(offsets, distance), pieces) == shifted(laid_out(offsets, pieces), distance)
 
   spec last = offsets.size - 1
-  if last >= 0 {
-    laid_out_shift(offsets[..last], pieces[..last], distance)
-    prove shifted(offsets, distance)[..last] == shifted(offsets[..last], distance)
-    shift_join(
-      laid_out(offsets[..last], pieces[..last]),
-      shifted(pieces[last], offsets[last]),
-      distance,
-    )
-    shift_twice(pieces[last], offsets[last], distance)
-  }
+  if last >= 0 { laid_out_shift(offsets[..last], pieces[..last], distance) }
 }
 
 pub proof fn spread_is_laid_out(offsets: [Int], pieces: [List<Int>], piece: [Int]) {
@@ -184,10 +151,7 @@ pub proof fn laid_out_blocks(offsets: [Int], pieces: [List<Int>], block: Int, he
     spec end = heads.size * block
     laid_out_blocks(offsets, pieces, block, heads[..last])
     laid_out_split(offsets[..end], pieces[..end], head)
-    prove is_block_at(offsets, block, head) and heads[last] == offsets[head]
     prove offsets[..end][head..] == shifted(anchored(offsets[..block]), heads[last])
-    prove pieces[..end][head..] == pieces[..block]
-    prove offsets[..end][..head] == offsets[..head] and pieces[..end][..head] == pieces[..head]
     laid_out_shift(anchored(offsets[..block]), pieces[..block], heads[last])
   }
 }
@@ -214,48 +178,28 @@ pub proof fn laid_out_periods(
   if count > 1 {
     spec rest = offsets.size - period
     laid_out_periods(offsets[..rest], pieces[..rest], period, count - 1, stride)
-    prove offsets[..rest][..period] == offsets[..period]
-      and pieces[..rest][..period] == pieces[..period]
-    prove offsets[period..] == shifted(offsets[..rest], stride)
-      and pieces[period..] == pieces[..rest]
     laid_out_split(offsets, pieces, period)
     laid_out_shift(offsets[..rest], pieces[..rest], stride)
     repeat_join(1, count - 1, stride, first)
   }
 }
 
-pub proof fn shift_pair(first: [Int], second: [Int], distance: Int, offset: Int) {
-  claim shifted(first + shifted(second, distance), offset)
-    == shifted(first, offset) + shifted(second, offset + distance)
-}
-
 pub proof fn spread_from_first(offsets: [Int], piece: [Int]) {
   require offsets.size >= 1
   claim shifted(spread(anchored(offsets), piece), offsets[0]) == spread(offsets, piece)
   claim if offsets.size == 1 { spread(anchored(offsets), piece) == piece }
-
-  prove shifted(anchored(offsets), offsets[0]) == offsets
-
-  spread_shift(anchored(offsets), piece, offsets[0])
-  if offsets.size == 1 { spread_once(anchored(offsets), piece) }
 }
 
 pub proof fn laid_out_from_first(offsets: [Int], pieces: [List<Int>]) {
   require offsets.size >= 1, pieces.size == offsets.size
   claim shifted(laid_out(anchored(offsets), pieces), offsets[0]) == laid_out(offsets, pieces)
   claim if offsets.size == 1 { laid_out(offsets, pieces) == shifted(pieces[0], offsets[0]) }
-
-  prove shifted(anchored(offsets), offsets[0]) == offsets
-
-  laid_out_shift(anchored(offsets), pieces, offsets[0])
 }
 
 pub proof fn laid_out_next(offsets: [Int], pieces: [List<Int>], i: Int) {
   require pieces.size == offsets.size, 0 <= i < offsets.size
   claim laid_out(offsets[..i + 1], pieces[..i + 1])
     == laid_out(offsets[..i], pieces[..i]) + shifted(pieces[i], offsets[i])
-
-  prove offsets[..i + 1][..i] == offsets[..i] and pieces[..i + 1][..i] == pieces[..i]
 }
 
 // Items from..to, as a list of their own.
@@ -267,11 +211,7 @@ pub proof fn spread_next(offsets: [Int], piece: [Int], from: Int, to: Int) {
         + shifted(spread(anchored(offsets[from..to]), piece), offsets[from])
   }
 
-  if from < to {
-    prove offsets[..to] == offsets[..from] + offsets[from..to]
-    spread_join(offsets[..from], offsets[from..to], piece)
-    spread_from_first(offsets[from..to], piece)
-  }
+  if from < to { spread_from_first(offsets[from..to], piece) }
 }
 
 // A stretch of a group, as a repeat of its first period.
@@ -296,12 +236,7 @@ pub proof fn laid_out_stretch(
       + shifted(spread(steps(count, stride), first), offsets[start])
 
   laid_out_split(offsets[..end], pieces[..end], start)
-  prove offsets[..end][..start] == offsets[..start] and pieces[..end][..start] == pieces[..start]
-  prove offsets[..end][start..] == offsets[start..end]
-    and pieces[..end][start..] == pieces[start..end]
   laid_out_periods(offsets[start..end], pieces[start..end], period, count, stride)
-  prove offsets[start..end][..period] == offsets[start..start + period]
-    and pieces[start..end][..period] == pieces[start..start + period]
   laid_out_from_first(offsets[start..start + period], pieces[start..start + period])
   spread_shift(steps(count, stride), first, offsets[start])
 }
@@ -347,7 +282,6 @@ pub proof fn spread_blocks(offsets: [Int], piece: [Int], block: Int, heads: [Int
   laid_out_blocks(offsets, pieces, block, heads)
   spread_is_laid_out(offsets, pieces, piece)
   spread_is_laid_out(anchored(offsets[..block]), pieces[..block], piece)
-  prove heads[0] == offsets[0]
   spread_shift(offsets, piece, -offsets[0])
   spread_shift(heads, first, -offsets[0])
 }

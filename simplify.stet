@@ -25,7 +25,6 @@ pub fn simplify(layout: Layout) -> Placed? {
       Placed { offset, shape } = try simplify(inner)
       proof addresses.spread_from_first(offsets, shape.addresses())
       proof addresses.spread_shift(offsets, shape.addresses(), offset)
-      proof addresses.shift_twice(spread(anchored(offsets), shape.addresses()), offsets[0], offset)
       Placed { offset: offsets[0] + offset, shape: listed(offsets, shape) }
     }
     :group(members) => {
@@ -37,7 +36,6 @@ pub fn simplify(layout: Layout) -> Placed? {
 
         proof addresses.laid_out_next(member_offsets, pieces, i)
         Placed { offset, shape } = simplify(member) else continue
-        proof addresses.shift_twice(shape.addresses(), offset, member_offset)
         parts.push(member_offset + offset, shape)
       }
 
@@ -53,7 +51,6 @@ fn repeated(count: Size, stride: Int, take inner: Shape) -> Shape {
   require count >= 1
   claim result.addresses() == spread(steps(count, stride), (old inner).addresses())
 
-  proof addresses.repeat_once(stride, inner.addresses())
   if count == 1 { return inner }
   proof addresses.steps_of_steps(count, inner.size, 1)
   if inner.form is :run and stride == inner.size { return Shape.run(count * inner.size) }
@@ -61,7 +58,6 @@ fn repeated(count: Size, stride: Int, take inner: Shape) -> Shape {
   // Each copy may carry on just where the one before it left off.
   if inner.form is :repeat(inner_count, inner_stride, item)
       and stride == inner_count * inner_stride {
-    proof addresses.steps_of_steps(count, inner_count, inner_stride)
     proof addresses.spread_twice(
       steps(count, stride),
       steps(inner_count, inner_stride),
@@ -93,7 +89,6 @@ fn listed(offsets: [Int], take inner: Shape) -> Shape {
     if not stretches.is_empty() {
       parts = split_list(offsets, inner, stretches)
       proof addresses.laid_out_shift(parts.offsets, parts.pieces(), -offsets[0])
-      proof addresses.spread_shift(offsets, inner.addresses(), -offsets[0])
       return grouped(parts)
     }
   }
@@ -111,14 +106,7 @@ fn split_list(offsets: [Int], inner: Shape, stretches: [Stretch]) -> Parts {
 
   spec piece = inner.addresses()
   var parts = Parts {}, done = 0
-  for n, stretch in stretches {
-    invariant done
-      == if n == 0 {
-        0
-      } else {
-        stretches[n - 1].start + stretches[n - 1].period * stretches[n - 1].count
-      }
-
+  for stretch in stretches {
     invariant 0 <= done <= offsets.size and parts.addresses() == spread(offsets[..done], piece)
     invariant if done == 0 { parts.offsets.is_empty() } else { parts.offsets.first() == offsets[0] }
 
@@ -157,8 +145,6 @@ fn Parts.push(edit self, offset: Int, take shape: Shape) {
 
   @offsets.push(offset)
   @shapes.push(shape)
-  prove @pieces()[..@shapes.size - 1] == (old self).pieces()
-    and @offsets[..@shapes.size - 1] == old @offsets
 }
 
 // Most shapes that differ have different sizes, and testing those first saves a call.
@@ -189,20 +175,12 @@ fn Parts.merge(edit self, offset: Int, take shape: Shape) {
         == if i == 0 { (old @offsets).first() } else { some((old @offsets).first() else offset) }
 
       proof addresses.laid_out_next(offsets, pieces, i)
-      proof addresses.shift_pair(laid_out(offsets[..i], pieces[..i]), pieces[i], offsets[i], offset)
       @merge(offset + offsets[i], part)
     }
   } else if @offsets.last() is some(previous)
       and joined(@shapes[@shapes.size - 1], offset - previous, shape) is some(both) {
-    proof addresses.shift_pair(
-      @shapes[@shapes.size - 1].addresses(),
-      shape.addresses(),
-      offset - previous,
-      previous,
-    )
     @offsets.pop()
     @shapes.pop()
-    prove @pieces() == (old self).pieces()[..@shapes.size]
     @merge(previous, both)
   } else {
     @push(offset, shape)
@@ -264,16 +242,7 @@ fn rolled_up(parts: Parts, stretches: [Stretch]) -> Parts {
   claim result.addresses() == parts.addresses() and result.offsets.first() == parts.offsets.first()
 
   var rolled = Parts {}, done = 0
-  for n, stretch in stretches {
-    invariant done
-      == if n == 0 {
-        0
-      } else {
-        stretches[n - 1].start + stretches[n - 1].period * stretches[n - 1].count
-      }
-
-    invariant rolled.is_start_of(parts, done)
-
+  for stretch in stretches {
     Stretch { start, period, count, stride } = stretch
     rolled.push_range(parts, done, start)
     proof addresses.laid_out_stretch(parts.offsets, parts.pieces(), start, period, count, stride)
@@ -296,12 +265,7 @@ fn Parts.push_range(edit self, others: Parts, from: Int, to: Int) {
   proved require @is_start_of(others, from), from <= to <= others.offsets.size
   claim @is_start_of(others, to)
 
-  for i in from..to {
-    invariant @is_start_of(others, i)
-
-    proof addresses.laid_out_next(others.offsets, others.pieces(), i)
-    @push(others.offsets[i], others.shapes[i])
-  }
+  for i in from..to { @push(others.offsets[i], others.shapes[i]) }
 }
 
 // If the parts are copies of their first few, returns them as a list of that block.
@@ -311,7 +275,6 @@ fn as_blocks(parts: Parts) -> Shape? {
   block = try spacing.smallest_block(parts.offsets, 1, (i, j) => parts.is_alike(i, j))
   heads = block_heads(parts.offsets, block)
   spec first = laid_out(anchored(parts.offsets[..block]), parts.pieces()[..block])
-  prove heads.size * block == parts.offsets.size and heads[0] == parts.offsets[0]
   proof addresses.laid_out_blocks(parts.offsets, parts.pieces(), block, heads)
   proof addresses.laid_out_shift(parts.offsets, parts.pieces(), -heads[0])
   proof addresses.spread_shift(heads, first, -heads[0])
@@ -326,13 +289,10 @@ fn joined(first: Shape, distance: Int, second: Shape) -> Shape? {
   }
 
   if first.form is :run and second.form is :run and distance == first.size {
-    proof addresses.steps_join(first.size, second.size, 1)
     return Shape.run(first.size + second.size)
   }
 
   if first.form is :repeat(count, stride, item) and distance == count * stride {
-    proof addresses.repeat_once(stride, item.addresses())
-    proof addresses.repeat_join(count, 1, stride, item.addresses())
     if second == item { return Shape.repeat(count + 1, stride, item) }
     if second.form is :repeat(more, next_stride, next_item)
         and next_stride == stride
@@ -343,7 +303,6 @@ fn joined(first: Shape, distance: Int, second: Shape) -> Shape? {
   }
 
   if second.form is :repeat(count, stride, item) and distance == stride and first == item {
-    proof addresses.repeat_once(stride, item.addresses())
     proof addresses.repeat_join(1, count, stride, item.addresses())
     return Shape.repeat(count + 1, stride, item)
   }
