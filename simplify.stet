@@ -27,22 +27,34 @@ pub fn simplify(layout: Layout) -> Placed? {
       proof addresses.spread_shift(offsets, shape.addresses(), offset)
       Placed { offset: offsets[0] + offset, shape: listed(offsets, shape) }
     }
-    :group(members) => {
+    :group(_) => {
       var parts = Parts {}
-      spec (member_offsets, pieces) =
-        (members.map(part => part.0), members.map(part => part.1.addresses()))
-      for i, (member_offset, member) in members {
-        invariant parts.addresses() == laid_out(member_offsets[..i], pieces[..i])
-
-        proof addresses.laid_out_next(member_offsets, pieces, i)
-        Placed { offset, shape } = simplify(member) else continue
-        parts.push(member_offset + offset, shape)
-      }
-
+      parts.add_layout(0, layout)
       offset = try parts.offsets.first()
       proof addresses.laid_out_from_first(parts.offsets, parts.pieces())
       Placed { offset, shape: grouped(parts) }
     }
+  }
+}
+
+// Adds a layout's parts. Groups inside groups are opened up before they're simplified, or a layout
+// that was built by adding one member at a time would be simplified again for each member.
+//
+// The offset is an i128 because a member that selects nothing may be anywhere.
+fn Parts.add_layout(edit self, offset: i128, layout: Layout) {
+  claim @addresses() == (old self).addresses() + shifted(layout.addresses(), offset)
+
+  if layout is :group(members) {
+    spec (offsets, pieces) = (members.map(part => part.0), members.map(part => part.1.addresses()))
+    for i, (member_offset, member) in members {
+      invariant @addresses()
+        == (old self).addresses() + shifted(laid_out(offsets[..i], pieces[..i]), offset)
+
+      proof addresses.laid_out_next(offsets, pieces, i)
+      @add_layout(offset + member_offset, member)
+    }
+  } else if simplify(layout) is some(placed) {
+    @push(Int(offset + placed.offset), placed.shape)
   }
 }
 

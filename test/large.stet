@@ -43,6 +43,12 @@ fn main() {
   expect_shape(by_field, "repeat(500000, 64, repeat(2, 24, run(8))) at 0")
   send("fields", fields, by_field, halves, :list(halves, double))
 
+  // A layout that's built one member at a time is as deep as it's long.
+  var folded: Layout = :group([])
+  some_offsets = shuffled[..20_000]
+  for offset in some_offsets { folded = :group([(0, folded), (offset, double)]) }
+  send("folded", some_offsets, folded, some_offsets, folded)
+
   shuffled.push(shuffled[0] + 7)
   clashing = Plan(:list(shuffled, double))
   _ = clashing.receiver(clashing.signature(), clashing.high) catch Overlap(_) { return }
