@@ -285,3 +285,29 @@ pub proof fn spread_blocks(offsets: [Int], piece: [Int], block: Int, heads: [Int
   spread_shift(offsets, piece, -offsets[0])
   spread_shift(heads, first, -offsets[0])
 }
+
+pub spec fn all_within(addresses: [Int], low: Int, high: Int) -> Bool {
+  every address in addresses { low <= address < high }
+}
+
+pub proof fn spread_extent(
+  offsets: [Int],
+  piece: [Int],
+  lowest: Int,
+  highest: Int,
+  low: Int,
+  high: Int,
+) {
+  require all_within(offsets, lowest, highest + 1), all_within(piece, low, high)
+  claim spread(offsets, piece).size == offsets.size * piece.size
+  claim all_within(spread(offsets, piece), lowest + low, highest + high)
+
+  if offsets.size > 0 {
+    spread_extent(offsets[..offsets.size - 1], piece, lowest, highest, low, high)
+  }
+}
+
+pub proof fn steps_extent(count: Int, stride: Int) {
+  spec last = (count - 1) * stride
+  claim all_within(steps(count, stride), min(last, 0), max(last, 0) + 1)
+}

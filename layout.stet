@@ -1,5 +1,5 @@
 // Descriptions of scattered memory, as callers write them.
-import ./addresses { laid_out, spread, steps }
+import ./addresses { all_within, laid_out, spread, steps }
 
 // The type of one element. Elements are copied as they are, and never converted. The code stands
 // for the type in a signature's bytes, so it must never change.
@@ -68,23 +68,55 @@ fn Extent.joined(self, other: Extent) -> Extent fails TooLarge {
   Extent(@size + other.size, min(@low, other.low), max(@high, other.high))
 }
 
+pub spec fn describes(extent: Extent?, selected: [Int]) -> Bool {
+  some(known) = extent else return selected.is_empty()
+  selected.size == known.size and all_within(selected, known.low, known.high)
+}
+
 // Returns none if the layout selects nothing. Once this has succeeded, no sum or difference of the
 // layout's offsets can overflow, so the rest of the package uses plain arithmetic.
 pub fn measure(layout: Layout) -> Extent? fails TooLarge {
+  claim if succeeds { describes(result, layout.addresses()) }
+
   match layout {
     :run(_, 0) | :repeat(0, _, _) => none
     :run(element, count) => Extent(i128(count) * element.size, 0, i128(count) * element.size)
     :repeat(count, stride, inner) => {
       last = i128(count - 1) * stride
-      (try measure(inner)).copies(count, min(last, 0), max(last, 0))
+      proof addresses.spread_nothing(steps(count, stride))
+      item = try measure(inner)
+      proof addresses.steps_extent(count, stride)
+      proof addresses.spread_extent(
+        steps(count, stride),
+        inner.addresses(),
+        min(last, 0),
+        max(last, 0),
+        item.low,
+        item.high,
+      )
+      item.copies(count, min(last, 0), max(last, 0))
     }
     :list(offsets, inner) => {
       (lowest, highest) = (try offsets.min(), try offsets.max())
-      (try measure(inner)).copies(offsets.size, lowest, highest)
+      proof addresses.spread_nothing(offsets)
+      item = try measure(inner)
+      proof addresses.spread_extent(
+        offsets,
+        inner.addresses(),
+        lowest,
+        highest,
+        item.low,
+        item.high,
+      )
+      item.copies(offsets.size, lowest, highest)
     }
     :group(parts) => {
       var whole: Extent? = none
-      for (offset, part) in parts {
+      spec (offsets, pieces) = (parts.map(part => part.0), parts.map(part => part.1.addresses()))
+      for i, (offset, part) in parts {
+        invariant describes(whole, laid_out(offsets[..i], pieces[..i]))
+
+        proof addresses.laid_out_next(offsets, pieces, i)
         extent = measure(part) else continue
         moved = extent.copies(1, offset, offset)
         whole = if whole is some(earlier) { earlier.joined(moved) } else { moved }

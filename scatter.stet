@@ -6,7 +6,7 @@
 
 pub module
 
-import ./addresses { shifted }
+import ./addresses { all_within, shifted }
 import ./layout
 import ./overlap
 import ./shape { Placed, Shape }
@@ -69,6 +69,8 @@ pub spec fn Plan.addresses(self) -> [Int] { shifted(@placed.shape.addresses(), @
 
 pub fn Plan.new(description: Layout) -> Plan fails TooLarge {
   claim if succeeds { result.addresses() == description.addresses() }
+  claim if succeeds { result.size == description.addresses().size }
+  claim if succeeds { all_within(description.addresses(), result.low, result.high) }
 
   extent = layout.measure(description) else layout.Extent { size: 0, low: 0, high: 0 }
   placed = simplify(description) else Placed { offset: 0, shape: Shape.run(0) }
