@@ -19,6 +19,8 @@ pub fn check_disjoint(shape: Shape, origin: Int) fails Overlap {
     :run => {}
     :repeat(_, _, _) => {
       core = core_if_apart(shape) else return check_runs(shape, origin)
+
+      // allow(may-not-terminate): the core is inside the shape, and shapes are shallow.
       check_disjoint(core, origin)
     }
     :list(offsets, inner) => {

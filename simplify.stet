@@ -11,6 +11,7 @@ pub fn simplify(layout: Layout) -> Placed? {
   claim layout.addresses()
     == if result is some(placed) { shifted(placed.shape.addresses(), placed.offset) } else { [] }
 
+  // allow(may-not-terminate): it walks down the layout, which the caller has already built.
   match layout {
     :run(_, 0) | :repeat(0, _, _) | :list([], _) => none
     :run(element, count) => Placed { offset: 0, shape: Shape.run(count * element.size) }
@@ -29,6 +30,7 @@ pub fn simplify(layout: Layout) -> Placed? {
     }
     :group(_) => {
       var parts = Parts {}
+
       parts.add_layout(0, layout)
       offset = try parts.offsets.first()
       proof addresses.laid_out_from_first(parts.offsets, parts.pieces())
@@ -92,6 +94,8 @@ fn listed(offsets: [Int], take inner: Shape) -> Shape {
   if spacing.smallest_block(offsets, 2, (_, _) => true) is some(block) {
     heads = block_heads(offsets, block)
     proof addresses.spread_blocks(offsets, inner.addresses(), block, heads)
+
+    // allow(may-not-terminate): here and in `grouped`, each round leaves fewer items to arrange.
     return listed(heads, listed(offsets[..block], inner))
   }
 
@@ -171,7 +175,7 @@ fn Parts.slice(self, start: Size, count: Size) -> Parts {
   Parts { offsets: copy @offsets[start..start + count], shapes: copy @shapes[start..start + count] }
 }
 
-// Adds a part, opening it up if it's a group, and joining it to the last one if it continues that.
+// Adds a part, or each of its own parts if it's a group. Those are never groups themselves.
 fn Parts.merge(edit self, offset: Int, take shape: Shape) {
   claim @offsets.first() == some((old @offsets).first() else offset)
   claim @addresses() == (old self).addresses() + shifted((old shape).addresses(), offset)
@@ -187,16 +191,32 @@ fn Parts.merge(edit self, offset: Int, take shape: Shape) {
         == if i == 0 { (old @offsets).first() } else { some((old @offsets).first() else offset) }
 
       proof addresses.laid_out_next(offsets, pieces, i)
-      @merge(offset + offsets[i], part)
+      @join(offset + offsets[i], part)
     }
-  } else if @offsets.last() is some(previous)
-      and joined(@shapes[@shapes.size - 1], offset - previous, shape) is some(both) {
+  } else {
+    @join(offset, shape)
+  }
+}
+
+// Adds a part, joined to as many of the last ones as it continues. That can be all of them.
+fn Parts.join(edit self, offset: Int, take shape: Shape) {
+  claim @offsets.first() == some((old @offsets).first() else offset)
+  claim @addresses() == (old self).addresses() + shifted((old shape).addresses(), offset)
+
+  spec whole = @addresses() + shifted(shape.addresses(), offset)
+  var at = offset, part = shape
+  while @offsets.last() is some(previous)
+      and joined(@shapes[@shapes.size - 1], at - previous, part) is some(both) {
+    invariant @addresses() + shifted(part.addresses(), at) == whole
+    invariant (@offsets.first() else at) == ((old @offsets).first() else offset)
+    decreases @offsets.size
+
     @offsets.pop()
     @shapes.pop()
-    @merge(previous, both)
-  } else {
-    @push(offset, shape)
+    (at, part) = (previous, both)
   }
+
+  @push(at, part)
 }
 
 proof fn same_from_first(a: Parts, b: Parts) {

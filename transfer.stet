@@ -35,6 +35,7 @@ pub fn copy_range(
 ) {
   require 0 <= from < to <= shape.size
 
+  // allow(may-not-terminate): each call comes back with a child of the shape, and shapes are shallow.
   match shape.form {
     :run => copy_run(direction, source, edit target, spot.moved(from, from), to - from)
     :repeat(_, stride, item) =>

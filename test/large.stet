@@ -43,6 +43,11 @@ fn main() {
   expect_shape(by_field, "repeat(500000, 64, repeat(2, 24, run(8))) at 0")
   send("fields", fields, by_field, halves, :list(halves, double))
 
+  // The repeat at the end takes in every member before it, one at a time.
+  var members = List.filled_by(count, i => (16 * i, double))
+  members.push((16 * count, :repeat(2, 16, double)))
+  expect_shape(:group(members), "repeat(1000002, 16, run(8)) at 0")
+
   // A layout that's built one member at a time is as deep as it's long.
   var folded: Layout = :group([])
   some_offsets = shuffled[..20_000]
