@@ -151,7 +151,6 @@ pub proof fn laid_out_blocks(offsets: [Int], pieces: [List<Int>], block: Int, he
     spec end = heads.size * block
     laid_out_blocks(offsets, pieces, block, heads[..last])
     laid_out_split(offsets[..end], pieces[..end], head)
-    prove offsets[..end][head..] == shifted(anchored(offsets[..block]), heads[last])
     laid_out_shift(anchored(offsets[..block]), pieces[..block], heads[last])
   }
 }
@@ -210,8 +209,6 @@ pub proof fn spread_next(offsets: [Int], piece: [Int], from: Int, to: Int) {
       == spread(offsets[..from], piece)
         + shifted(spread(anchored(offsets[from..to]), piece), offsets[from])
   }
-
-  if from < to { spread_from_first(offsets[from..to], piece) }
 }
 
 // A stretch of a group, as a repeat of its first period.
@@ -237,7 +234,6 @@ pub proof fn laid_out_stretch(
 
   laid_out_split(offsets[..end], pieces[..end], start)
   laid_out_periods(offsets[start..end], pieces[start..end], period, count, stride)
-  laid_out_from_first(offsets[start..start + period], pieces[start..start + period])
   spread_shift(steps(count, stride), first, offsets[start])
 }
 
@@ -305,9 +301,4 @@ pub proof fn spread_extent(
   if offsets.size > 0 {
     spread_extent(offsets[..offsets.size - 1], piece, lowest, highest, low, high)
   }
-}
-
-pub proof fn steps_extent(count: Int, stride: Int) {
-  spec last = (count - 1) * stride
-  claim all_within(steps(count, stride), min(last, 0), max(last, 0) + 1)
 }

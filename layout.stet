@@ -85,7 +85,6 @@ pub fn measure(layout: Layout) -> Extent? fails TooLarge {
       last = i128(count - 1) * stride
       proof addresses.spread_nothing(steps(count, stride))
       item = try measure(inner)
-      proof addresses.steps_extent(count, stride)
       proof addresses.spread_extent(
         steps(count, stride),
         inner.addresses(),
@@ -116,7 +115,6 @@ pub fn measure(layout: Layout) -> Extent? fails TooLarge {
       for i, (offset, part) in parts {
         invariant describes(whole, laid_out(offsets[..i], pieces[..i]))
 
-        proof addresses.laid_out_next(offsets, pieces, i)
         extent = measure(part) else continue
         moved = extent.copies(1, offset, offset)
         whole = if whole is some(earlier) { earlier.joined(moved) } else { moved }

@@ -52,7 +52,6 @@ fn Parts.add_layout(edit self, offset: i128, layout: Layout) {
       invariant @addresses()
         == (old self).addresses() + shifted(laid_out(offsets[..i], pieces[..i]), offset)
 
-      proof addresses.laid_out_next(offsets, pieces, i)
       @add_layout(offset + member_offset, member)
     }
   } else if simplify(layout) is some(placed) {
@@ -190,7 +189,6 @@ fn Parts.merge(edit self, offset: Int, take shape: Shape) {
       invariant @offsets.first()
         == if i == 0 { (old @offsets).first() } else { some((old @offsets).first() else offset) }
 
-      proof addresses.laid_out_next(offsets, pieces, i)
       @join(offset + offsets[i], part)
     }
   } else {
