@@ -3,7 +3,6 @@
 // A call to copy a few bytes costs far more than the copy. So each block is moved as a few pieces
 // of a fixed size, which become single instructions, and a loop over equal blocks chooses them
 // once.
-import hint
 
 // Any distance within a memory. The range lets the loops add and multiply without guards.
 pub type Distance = Int where -(1 << 58) <= it <= 1 << 58
@@ -12,7 +11,6 @@ pub type Distance = Int where -(1 << 58) <= it <= 1 << 58
 pub data Even { start: Distance, stride: Distance }
 
 pub fn copy_even(source: [u8], from: Even, edit target: [u8], to: Even, count: Size, size: Size) {
-  hint.no_inline()
   copy_blocks(
     source,
     edit target,
@@ -31,7 +29,6 @@ pub fn gather(
   to: Even,
   size: Size,
 ) {
-  hint.no_inline()
   copy_blocks(
     source,
     edit target,
@@ -50,7 +47,6 @@ pub fn scatter(
   offsets: [Int],
   size: Size,
 ) {
-  hint.no_inline()
   copy_blocks(
     source,
     edit target,
