@@ -13,3 +13,13 @@
 6. Starting at a late position doesn't walk through what comes before it.
 
 ## Other rules
+- A layout that selects a byte twice may be sent. Only receiving into it is refused.
+- A layout, and each part of it, may select at most 2^56 bytes and reach at most that far either way, which is the largest size in Stet. The offset of a part that selects nothing is ignored.
+- The parts of a layout may have negative addresses, but to be transferred the whole must lie inside the memory. If it doesn't, every portion is refused, even one that would fit.
+- Elements are copied as they are. Byte order isn't converted, and alignment isn't required.
+- `pack` at the very end of the message returns 0, and past the end is refused. `unpack` refuses all of a portion that runs past the end.
+- If a receive has several faults, it reports the memory's bounds first, then an overlap, and then the types.
+- Spacing that covers a whole list is found at any length. A regular stretch inside an irregular list is found only if it has at least 16 items, and repeats every 16 items or fewer, and it isn't looked for if the item is itself a large description.
+- Checking a receive whose pieces interleave visits each of their runs, and may use one bit for each byte that they span.
+- A layout's depth has no limit but the stack's.
+- A signature's bytes, and the codes of the element types, stay the same between versions.
