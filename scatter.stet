@@ -121,8 +121,11 @@ pub fn Plan.receiver(self, sent: Signature, memory_size: Size) -> Receiver
   }
 
   claim if succeeds {
-    overlap.check_disjoint returned _ and signature.first_difference returned none
+    overlap.check_disjoint(@placed.shape, @placed.offset) returned _
   }
+
+  claim if succeeds { signature.first_difference(sent, @signature()) is none }
+  claim if succeeds { identical(result.plan, self) }
 
   // In this order, the memory's size limits the work of the other two checks.
   @check_memory(memory_size)
