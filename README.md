@@ -26,7 +26,7 @@ fn main() {
     position += size
   }
 
-  Console.print("{memory[24..28]}")  // [104, 105, 106, 107]
+  Console.print("{memory[24] == particles[64 + 40]}")  // true: the first id is in its new place
 }
 ```
 
