@@ -2,58 +2,92 @@
 //
 // A call to copy a few bytes costs far more than the copy. So each block is moved as a few pieces
 // of a fixed size, which become single instructions, and a loop over equal blocks chooses them
-// once.
+// once. The loops mostly wait for memory, so they prefetch the blocks that they'll come to next.
+// They test their first and last blocks' bounds up front, which spares them most of their guards.
 
-// Any distance within a memory. The range lets the loops add and multiply without guards.
+// Packing reads memory and writes the portion, and unpacking does the opposite.
+pub type Direction = pack | unpack
+
+// Any distance within a memory. The range lets the loops add without guards.
 pub type Distance = Int where -(1 << 58) <= it <= 1 << 58
 
 // Block i is at `start + i * stride`.
 pub data Even { start: Distance, stride: Distance }
 
-pub fn copy_even(source: [u8], from: Even, edit target: [u8], to: Even, count: Size, size: Size) {
-  copy_blocks(
-    source,
-    edit target,
-    count,
-    size,
-    i => (from.start + i * from.stride, to.start + i * to.stride),
-  )
+// Blocks of one size. In the portion, block i is at `packed + i * spacing`.
+pub data Blocks { count: Size, size: Size, packed: Size, spacing: Size }
+
+// How many blocks ahead the loops prefetch.
+const lookahead = 24
+
+// Copies blocks that are evenly spaced in memory.
+pub simd fn copy_even(
+  direction: Direction,
+  source: [u8],
+  edit target: [u8],
+  blocks: Blocks,
+  memory: Even,
+) {
+  Blocks { count, size, packed, spacing } = blocks
+  Even { start, stride } = memory
+  lead = lookahead * stride
+  with_mover(direction, source, edit target, size, (memory_room, portion_room, move) => {
+    last = start + (count - 1) * stride
+    if not (0 <= start <= memory_room and 0 <= last <= memory_room) { panic(outside) }
+    if packed + (count - 1) * spacing > portion_room { panic(outside) }
+    for i in 0..count {
+      move(start + i * stride, packed + i * spacing, start + i * stride + lead)
+    }
+  })
 }
 
-// Copies the block at `origin + offsets[i]` to block i of `to`.
-pub fn gather(
+// Copies blocks that are at `origin + offsets[i]` in memory. Any further offsets are prefetched.
+pub simd fn copy_listed(
+  direction: Direction,
   source: [u8],
+  edit target: [u8],
+  blocks: Blocks,
   origin: Distance,
   offsets: [Int],
-  edit target: [u8],
-  to: Even,
-  size: Size,
 ) {
-  copy_blocks(
-    source,
-    edit target,
-    offsets.size,
-    size,
-    i => (origin + offsets[i], to.start + i * to.stride),
-  )
+  require 1 <= blocks.count <= offsets.size
+
+  Blocks { count, size, packed, spacing } = blocks
+  ahead = offsets[min(lookahead, offsets.size - count)..]
+  with_mover(direction, source, edit target, size, (_, portion_room, move) => {
+    if packed + (count - 1) * spacing > portion_room { panic(outside) }
+    for i in 0..count {
+      move(origin + offsets[i], packed + i * spacing, origin + ahead[i])
+    }
+  })
 }
 
-// Copies block i of `from` to `origin + offsets[i]`.
-pub fn scatter(
+// Copies `width` columns of a grid, a row at a time. The first column is `blocks`, at `memory`, and
+// each of the others is `step` further on in memory, and follows the one before it in the portion.
+pub simd fn copy_columns<width>(
+  direction: Direction,
   source: [u8],
-  from: Even,
   edit target: [u8],
-  origin: Distance,
-  offsets: [Int],
-  size: Size,
+  blocks: Blocks,
+  memory: Even,
+  step: Distance,
 ) {
-  copy_blocks(
-    source,
-    edit target,
-    offsets.size,
-    size,
-    i => (from.start + i * from.stride, origin + offsets[i]),
-  )
+  Blocks { count, size, packed, spacing } = blocks
+  Even { start, stride } = memory
+  lead = lookahead * stride
+  column_size: Size = count * spacing
+  with_mover(direction, source, edit target, size, (memory_room, portion_room, move) => {
+    if packed + (width - 1) * column_size + (count - 1) * spacing > portion_room { panic(outside) }
+    (lowest, highest) = (-min((width - 1) * step, 0), memory_room - max((width - 1) * step, 0))
+    last = start + (count - 1) * stride
+    if not (lowest <= start <= highest and lowest <= last <= highest) { panic(outside) }
+    for i in 0..count {
+      for column in 0..width {
+        address = start + i * stride + column * step
+        move(address, packed + column * column_size + i * spacing, address + lead)
+      }
+    }
+  })
 }
 
 // Copies runs of different sizes. Run i goes from `origin + offsets[i]` to `packed + starts[i]`,
@@ -91,41 +125,54 @@ pub fn scatter_runs(
   }
 }
 
-// `ends(i)` returns where block i is in the source and in the target.
-inline fn copy_blocks(
+const outside = "a plan's blocks are inside the memory and the portion"
+
+// Calls `run(memory_room, portion_room, move)` with the best way to copy blocks of this size. The
+// rooms are the last places where a block fits. `move(address, packed, ahead)` copies one block,
+// and prefetches the one at `ahead`. Each arm below becomes a loop of its own.
+inline fn with_mover(
+  direction: Direction,
   source: [u8],
   edit target: [u8],
-  count: Size,
-  size: Size,
-  ends: fn(Int) -> (Int, Int),
+  block_size: Size,
+  run: fn(Int, Int, fn(Int, Int, Int)),
 ) {
-  match size {
-    1 => copy_each(source, edit target, count, 1, ends, copy_whole)
-    2 => copy_each(source, edit target, count, 2, ends, copy_whole)
-    4 => copy_each(source, edit target, count, 4, ends, copy_whole)
-    8 => copy_each(source, edit target, count, 8, ends, copy_whole)
-    16 => copy_each(source, edit target, count, 16, ends, copy_whole)
-    3 => copy_each(source, edit target, count, 3, ends, copy_ends<2>)
-    5..=7 => copy_each(source, edit target, count, size, ends, copy_ends<4>)
-    9..=15 => copy_each(source, edit target, count, size, ends, copy_ends<8>)
-    17..=32 => copy_each(source, edit target, count, size, ends, copy_ends<16>)
-    33..=64 => copy_each(source, edit target, count, size, ends, copy_ends<32>)
-    else => copy_each(source, edit target, count, size, ends, copy_whole)
+  match direction {
+    :pack => with_copier(block_size, (size, copy_block) => {
+      run(source.size - size, target.size - size, (address, packed, ahead) => {
+        copy_block(source[address..address + size], edit target[packed..packed + size])
+        prefetch(source, ahead, size)
+      })
+    })
+    :unpack => with_copier(block_size, (size, copy_block) => {
+      run(target.size - size, source.size - size, (address, packed, ahead) => {
+        copy_block(source[packed..packed + size], edit target[address..address + size])
+        prefetch(target, ahead, size)
+      })
+    })
   }
 }
 
-inline fn copy_each(
-  source: [u8],
-  edit target: [u8],
-  count: Size,
-  size: Size,
-  ends: fn(Int) -> (Int, Int),
-  copy_block: fn([u8], edit [u8]),
-) {
-  for i in 0..count {
-    (from, to) = ends(i)
-    copy_block(source[from..from + size], edit target[to..to + size])
+inline fn with_copier(size: Size, run: fn(Size, fn([u8], edit [u8]))) {
+  match size {
+    1 => run(1, copy_whole)
+    2 => run(2, copy_whole)
+    4 => run(4, copy_whole)
+    8 => run(8, copy_whole)
+    16 => run(16, copy_whole)
+    3 => run(3, copy_ends<2>)
+    5..=7 => run(size, copy_ends<4>)
+    9..=15 => run(size, copy_ends<8>)
+    17..=32 => run(size, copy_ends<16>)
+    33..=64 => run(size, copy_ends<32>)
+    else => run(size, copy_whole)
   }
+}
+
+// A small block is seldom split between two cache lines.
+inline fn prefetch(memory: [u8], address: Int, size: Size) {
+  memory.prefetch(address)
+  if size > 16 { memory.prefetch(address + size - 1) }
 }
 
 inline fn copy_whole(from: [u8], edit to: [u8]) { to.copy_from(from) }

@@ -7,6 +7,7 @@
 pub module
 
 import ./addresses { all_within, shifted }
+import ./kernels { Direction }
 import ./layout
 import ./overlap
 import ./shape { Placed, Shape }
@@ -173,7 +174,7 @@ fn Plan.check_portion(self, position: Int, size: Size) fails OutsideMessage {
 
 fn Plan.copy_portion(
   self,
-  direction: transfer.Direction,
+  direction: Direction,
   source: [u8],
   edit target: [u8],
   position: Size,

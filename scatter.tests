@@ -233,6 +233,13 @@ test "a grid's columns are copied exactly across several strips" {
   )
 }
 
+test "any number of columns is copied exactly, whatever the size of a cell" {
+  var rng = random.new(4)
+  (columns, size) = (each(2, 3, 4, 7, 9), each(1, 3, 8, 20))
+  column: Layout = :repeat(130, each(200, -200), :run(:byte, size))
+  expect_transfers(edit rng, :repeat(columns, size + rng.below(2), column))
+}
+
 test "a group's runs are copied exactly on each side of its nested parts" (seed: u64) {
   var rng = random.new(seed)
   parts: List<(Int, Layout)> = List.filled_by(12, i => {

@@ -1,9 +1,6 @@
 // Copies any range of a shape's bytes between memory and a packed portion.
-import ./kernels { Even }
+import ./kernels { Blocks, Direction, Even }
 import ./shape { Group, Shape }
-
-// Packing reads memory and writes the portion, and unpacking does the opposite.
-pub type Direction = pack | unpack
 
 // Where a shape's first byte is, in memory and in the portion. If the portion starts partway
 // through the shape, `packed` is negative.
@@ -132,7 +129,10 @@ fn copy_items(
     first += 1
   }
 
-  copy_batch(direction, source, edit target, Batch { item, places, first, end }, spot)
+  if first < end {
+    copy_batch(direction, source, edit target, Batch { item, places, first, end }, spot)
+  }
+
   if extra > 0 {
     tail = spot.moved(places.offset(end), end * item.size)
     copy_range(direction, source, edit target, item, tail, 0, extra)
@@ -156,11 +156,13 @@ type Order =
   // This many bytes of each item, then the next strip of each, and on. It's for items that share
   // cache lines, such as a grid's columns, so that each line is fetched only once.
   | by_strip(Size)
+  // The same for plain columns, which have a loop that copies several of them a row at a time.
+  | by_row
 
 const cache_line = 64
 
 // These were chosen with the benchmark. A tile should fit easily in the first-level cache.
-const tile_bytes = 16 * 1024
+const tile_bytes = 4 * 1024
 const min_tile = 4
 const max_runs_in_tile = 16
 const strip_runs = 128
@@ -177,6 +179,7 @@ fn Batch.best_order(self) -> Order {
   }
 
   if @places is :even(stride) and stride.abs() < cache_line and run_count > strip_runs {
+    if @item.form is :repeat(_, _, cell) and cell.form is :run { return :by_row }
     return :by_strip(@item.size / run_count * strip_runs)
   }
 
@@ -214,6 +217,33 @@ fn copy_batch(direction: Direction, source: [u8], edit target: [u8], batch: Batc
         copy_range(direction, source, edit target, item, batch.spot_of(spot, i), from, to)
       }
     }
+    :by_row => copy_columns(direction, source, edit target, batch, spot)
+  }
+}
+
+// Copies a batch of evenly spaced items, each of which is a repeat of one run.
+fn copy_columns(direction: Direction, source: [u8], edit target: [u8], batch: Batch, spot: Spot) {
+  :repeat(count, stride, cell) = batch.item.form else panic("a column is a repeat")
+  step = batch.places.offset(1)
+  var first = batch.first
+  while first < batch.end {
+    corner = batch.spot_of(spot, first)
+    blocks = Blocks { count, size: cell.size, packed: corner.packed, spacing: cell.size }
+    memory = Even { start: corner.memory, stride }
+    match batch.end - first {
+      1 => {
+        kernels.copy_even(direction, source, edit target, blocks, memory)
+        first += 1
+      }
+      2..=3 => {
+        kernels.copy_columns<2>(direction, source, edit target, blocks, memory, step)
+        first += 2
+      }
+      else => {
+        kernels.copy_columns<4>(direction, source, edit target, blocks, memory, step)
+        first += 4
+      }
+    }
   }
 }
 
@@ -227,18 +257,20 @@ fn copy_run_of_each(
   size: Size,
 ) {
   Batch { item, places, first, end } = batch
-  packed = Even { start: spot.packed + first * item.size, stride: item.size }
+  blocks = Blocks {
+    count: end - first,
+    size,
+    packed: spot.packed + first * item.size,
+    spacing: item.size,
+  }
+
   match places {
     :even(stride) => {
       memory = Even { start: spot.memory + first * stride, stride }
-      (from, to) = if direction is :pack { (memory, packed) } else { (packed, memory) }
-      kernels.copy_even(source, from, edit target, to, end - first, size)
+      kernels.copy_even(direction, source, edit target, blocks, memory)
     }
-    :listed(offsets) => match direction {
-      :pack => kernels.gather(source, spot.memory, offsets[first..end], edit target, packed, size)
-      :unpack =>
-        kernels.scatter(source, packed, edit target, spot.memory, offsets[first..end], size)
-    }
+    :listed(offsets) =>
+      kernels.copy_listed(direction, source, edit target, blocks, spot.memory, offsets[first..])
   }
 }
 
