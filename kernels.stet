@@ -4,6 +4,7 @@
 // of a fixed size, which become single instructions, and a loop over equal blocks chooses them
 // once. The loops mostly wait for memory, so they prefetch the blocks that they'll come to next.
 // They test their first and last blocks' bounds up front, which spares them most of their guards.
+import ./gaps { Gaps, mark_spacing }
 
 // Packing reads memory and writes the portion, and unpacking does the opposite.
 pub type Direction = pack | unpack
@@ -58,6 +59,32 @@ pub simd fn copy_listed(
     if packed + (count - 1) * spacing > portion_room { panic(outside) }
     for i in 0..count {
       move(origin + offsets[i], packed + i * spacing, origin + ahead[i])
+    }
+  })
+}
+
+// Copies blocks that are at `origin` plus each offset from the `first`.
+pub simd fn copy_rising(
+  direction: Direction,
+  source: [u8],
+  edit target: [u8],
+  blocks: Blocks,
+  origin: Distance,
+  offsets: Gaps,
+  first: Size,
+) {
+  Blocks { count, size, packed, spacing } = blocks
+  gaps = offsets.gaps[first..first + count + mark_spacing]
+  start: Size = origin + offsets.offset(first)
+  far_start: Size = origin + offsets.offset(first + mark_spacing)
+  with_mover(direction, source, edit target, size, (memory_room, portion_room, move) => {
+    if packed + (count - 1) * spacing > portion_room { panic(outside) }
+    var address: Int = start, ahead: Int = far_start
+    for i in 0..count {
+      if address > memory_room { panic(outside) }
+      move(address, packed + i * spacing, ahead)
+      address += gaps[i]
+      ahead += gaps[i + mark_spacing]
     }
   })
 }

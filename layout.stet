@@ -59,12 +59,16 @@ fn Extent.new(size: i128, low: i128, high: i128) -> Extent fails TooLarge {
   Extent { size: Int(size), low: Int(low), high: Int(high) }
 }
 
+pub fn Extent.run(element: Element, count: Size) -> Extent fails TooLarge {
+  Extent(i128(count) * element.size, 0, i128(count) * element.size)
+}
+
 // The extent of `count` copies, whose offsets are from `lowest` to `highest`.
-fn Extent.copies(self, count: Size, lowest: i128, highest: i128) -> Extent fails TooLarge {
+pub fn Extent.copies(self, count: Size, lowest: i128, highest: i128) -> Extent fails TooLarge {
   Extent(i128(count) * @size, lowest + @low, highest + @high)
 }
 
-fn Extent.joined(self, other: Extent) -> Extent fails TooLarge {
+pub fn Extent.joined(self, other: Extent) -> Extent fails TooLarge {
   Extent(@size + other.size, min(@low, other.low), max(@high, other.high))
 }
 
@@ -80,7 +84,7 @@ pub fn measure(layout: Layout) -> Extent? fails TooLarge {
 
   match layout {
     :run(_, 0) | :repeat(0, _, _) => none
-    :run(element, count) => Extent(i128(count) * element.size, 0, i128(count) * element.size)
+    :run(element, count) => Extent.run(element, count)
     :repeat(count, stride, inner) => {
       last = i128(count - 1) * stride
       proof addresses.spread_nothing(steps(count, stride))

@@ -152,3 +152,33 @@ pub fn overlaps(layout: Layout) -> List<Int> {
 pub fn unpack(layout: Layout, edit memory: [u8], message: [u8]) {
   for i, address in addresses(layout) { memory[address] = message[i] }
 }
+
+// Returns a layout whose numbers may be anything up to the limits, and beyond them.
+pub fn extreme_layout(edit rng: Rng, depth: Int) -> Layout {
+  counts = [0, 1, 2, 3, 1 << 20, 1 << 53, 1 << 56]
+  distances = [
+    0,
+    1,
+    -8,
+    8,
+    1 << 55,
+    -(1 << 55),
+    1 << 56,
+    -(1 << 56),
+    Int.min_value(),
+    Int.max_value(),
+  ]
+  count = counts[rng.below(counts.size)]
+  offsets = List.filled_by(rng.below(4), _ => distances[rng.below(distances.size)])
+  match if depth == 0 { 0 } else { rng.below(4) } {
+    0 => :run(if rng.chance(0.5) { :u8 } else { :f64 }, count)
+    1 => :repeat(count, distances[rng.below(distances.size)], extreme_layout(edit rng, depth - 1))
+    2 => :list(offsets, extreme_layout(edit rng, depth - 1))
+    else => :group(offsets.map(offset => (offset, extreme_layout(edit rng, depth - 1))))
+  }
+}
+
+// Returns the offsets of about this share of `count` items, in rising order.
+pub fn random_share(edit rng: Rng, count: Size, share: F64, item_size: Int) -> List<Int> {
+  List.filled_by(count, i => i * item_size).filter(_ => rng.chance(share))
+}

@@ -39,6 +39,10 @@ pub fn check_disjoint(shape: Shape, origin: Int) fails Overlap {
       if shared_byte(ranges) is not none { return check_runs(shape, origin) }
       for i, part in group.shapes { check_disjoint(part, origin + group.offsets[i]) }
     }
+    :rising(gaps, inner) => {
+      if gaps.smallest < inner.high - inner.low { return check_runs(shape, origin) }
+      check_disjoint(inner, origin)
+    }
   }
 }
 

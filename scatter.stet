@@ -7,12 +7,12 @@
 pub module
 
 import ./addresses { all_within, shifted }
+import ./draft { draft, finished, long_list }
 import ./kernels { Direction }
 import ./layout
 import ./overlap
 import ./shape { Placed, Shape }
 import ./signature
-import ./simplify { simplify }
 import ./transfer { Spot }
 
 pub type Element = layout.Element
@@ -69,25 +69,32 @@ pub type Plan {
 pub spec fn Plan.addresses(self) -> [Int] { shifted(@placed.shape.addresses(), @placed.offset) }
 
 pub fn Plan.new(description: Layout) -> Plan fails TooLarge {
-  claim if succeeds { result.addresses() == description.addresses() }
-  claim if succeeds { result.size == description.addresses().size }
-  claim if succeeds { all_within(description.addresses(), result.low, result.high) }
+  tested claim if succeeds { result.addresses() == description.addresses() }
+  tested claim if succeeds { result.size == description.addresses().size }
+  tested claim if succeeds { all_within(description.addresses(), result.low, result.high) }
 
-  extent = layout.measure(description) else layout.Extent { size: 0, low: 0, high: 0 }
-  placed = simplify(description) else Placed { offset: 0, shape: Shape.run(0) }
+  plan_with(description, long_list)
+}
+
+fn plan_with(description: Layout, long: Size) -> Plan fails TooLarge {
+  require long >= 2
+
+  var types = Signature.empty()
+  placed = draft(description, edit types, long) else Placed { offset: 0, shape: Shape.run(0) }
   Plan {
-    size: extent.size,
-    low: extent.low,
-    high: extent.high,
+    size: placed.shape.size,
+    low: placed.offset + placed.shape.low,
+    high: placed.offset + placed.shape.high,
     placed: Frozen.of(placed),
-    types: Frozen.of(signature.of(description)),
+    types: Frozen.of(types),
   }
 }
 
-// Shows what the layout was simplified to, as in "repeat(100, 64, run(24)) at 8". A run's size is
-// in bytes, and the offsets in each piece are from that piece's first byte.
+// Shows what the layout simplifies to, as in "repeat(100, 64, run(24)) at 8". A run's size is in
+// bytes, and the offsets in each piece are from that piece's first byte. That includes the short
+// stretches in a long irregular list, which transfers don't use, so they're looked for here.
 Plan is Shown {
-  fn text(self) -> Text { "{@placed.shape} at {@placed.offset}" }
+  fn text(self) -> Text { "{finished(@placed.shape)} at {@placed.offset}" }
 }
 
 // The message's element types, which the receiving side needs.
@@ -130,7 +137,15 @@ pub fn Plan.receiver(self, sent: Signature, memory_size: Size) -> Receiver
 
   // In this order, the memory's size limits the work of the other two checks.
   @check_memory(memory_size)
-  overlap.check_disjoint(@placed.shape, @placed.offset)
+  overlap.check_disjoint(@placed.shape, @placed.offset) catch found {
+    // If several bytes overlap, the one that's named shouldn't depend on what was put off.
+    if @placed.shape.is_draft {
+      overlap.check_disjoint(finished(@placed.shape), @placed.offset)
+    }
+
+    fail found
+  }
+
   if signature.first_difference(sent, @signature()) is some(position) {
     fail TypesDiffer {
       position,

@@ -1,5 +1,6 @@
 import random { Rng }
 import ./model
+import ./simplify { simplify }
 
 const double: Layout = :run(:f64, 1)
 
@@ -19,13 +20,18 @@ fn random_portions(edit rng: Rng, size: Size) -> List<(Int, Int)> {
   portions
 }
 
+// Half the time, short lists count as long, so that small layouts have drafts too.
+fn random_plan(edit rng: Rng, description: Layout) -> Plan {
+  if rng.chance(0.5) { Plan(description) } else { plan_with(description, rng.between(2, 6)) }
+}
+
 test "packing in any portions, in any order, gives the model's message" (seed: u64) {
   var rng = random.new(seed)
   for _ in 0..10 {
     (description, memory_size) = model.fitted(model.random_layout(edit rng), rng.below(3))
     memory = rng.bytes(memory_size)
     expected = model.pack(description, memory)
-    plan = Plan(description)
+    plan = random_plan(edit rng, description)
 
     var whole = List.filled(plan.size, u8(0)), pieced = List.filled(plan.size, u8(0))
     expect plan.pack(memory, 0, edit whole) == expected.size and whole == expected
@@ -87,7 +93,8 @@ test "a receive is refused for an overlap, or else matches the model in any port
   for budget in [4, 8, 20, 50, 200, 200] {
     (description, memory_size) = model.fitted(model.random_layout(edit rng, budget), rng.below(3))
     sender = Plan(model.random_nesting(edit rng, model.types(description)))
-    receiver = Plan(description).receiver(sender.signature(), memory_size) catch Overlap(e) {
+    plan = random_plan(edit rng, description)
+    receiver = plan.receiver(sender.signature(), memory_size) catch Overlap(e) {
       expect model.overlaps(description).has(e.address)
       continue
     }
@@ -185,9 +192,9 @@ test "each refusal says what's wrong" {
 }
 
 // Expects that the layout packs and unpacks as the model does, whole and in portions.
-fn expect_transfers(edit rng: Rng, unplaced: Layout) {
+fn expect_transfers(edit rng: Rng, unplaced: Layout, long: Size = long_list) {
   (description, memory_size) = model.fitted(unplaced, rng.below(2))
-  plan = Plan(description)
+  plan = plan_with(description, long)
   receiver = plan.receiver(plan.signature(), memory_size)
   (memory, blank) = (rng.bytes(memory_size), rng.bytes(memory_size))
   message = model.pack(description, memory)
@@ -212,6 +219,7 @@ test "runs of every size are copied exactly, by each of the inner loops" {
     expect_transfers(edit rng, :repeat(5, size + 1, run))
     expect_transfers(edit rng, :repeat(5, -size, run))
     expect_transfers(edit rng, :list([0, 900, 100, 200 + size, 400], run))
+    expect_transfers(edit rng, :list([0, 100, 200 + size, 400, 900], run), long: 2)
     expect_transfers(edit rng, :group([(0, double), (100, run), (-100, run), (50, double)]))
   }
 }
@@ -221,6 +229,28 @@ test "records are copied exactly across several tiles, and with many fields" {
   fields: Layout = :group(List.filled_by(each(3, 20), i => (30 * i, :run(:byte, 1 + i * i % 23))))
   expect_transfers(edit rng, :repeat(250, each(601, -601), fields))
   expect_transfers(edit rng, :list(List.filled_by(250, i => i * i % 503 * 601), fields))
+}
+
+test "a random share of some items is copied exactly" {
+  var rng = random.new(5)
+  fields: Layout = :group([(0, :run(:f64, 6)), (56, :run(:i32, 1)), (64, double)])
+  chosen = model.random_share(edit rng, 700, each(0.5, 0.9), 72)
+  expect_transfers(edit rng, :list(chosen, each(double, :run(:f64, 3), :run(:u8, 70), fields)))
+}
+
+test "a plan is printed, and an overlap is named, as if nothing had been put off" (seed: u64) {
+  var rng = random.new(seed)
+  for _ in 0..10 {
+    (description, memory_size) = model.fitted(model.random_layout(edit rng), 0)
+    Placed { offset, shape } = simplify(description) else continue
+    plan = plan_with(description, rng.between(2, 6))
+    expect "{plan}" == "{shape} at {offset}"
+    overlap.check_disjoint(shape, offset) catch expected {
+      expect plan.receiver(plan.signature(), memory_size) fails Overlap {
+        address: expected.address,
+      }
+    }
+  }
 }
 
 test "a grid's columns are copied exactly across several strips" {
@@ -250,35 +280,10 @@ test "a group's runs are copied exactly on each side of its nested parts" (seed:
   expect_transfers(edit rng, :group(parts))
 }
 
-// Returns a layout whose numbers may be anything up to the limits, and beyond them.
-fn extreme_layout(edit rng: Rng, depth: Int) -> Layout {
-  counts = [0, 1, 2, 3, 1 << 20, 1 << 53, 1 << 56]
-  distances = [
-    0,
-    1,
-    -8,
-    8,
-    1 << 55,
-    -(1 << 55),
-    1 << 56,
-    -(1 << 56),
-    Int.min_value(),
-    Int.max_value(),
-  ]
-  count = counts[rng.below(counts.size)]
-  offsets = List.filled_by(rng.below(4), _ => distances[rng.below(distances.size)])
-  match if depth == 0 { 0 } else { rng.below(4) } {
-    0 => :run(if rng.chance(0.5) { :u8 } else { :f64 }, count)
-    1 => :repeat(count, distances[rng.below(distances.size)], extreme_layout(edit rng, depth - 1))
-    2 => :list(offsets, extreme_layout(edit rng, depth - 1))
-    else => :group(offsets.map(offset => (offset, extreme_layout(edit rng, depth - 1))))
-  }
-}
-
 test "extreme numbers are refused or measured, and never overflow" (seed: u64) {
   var rng = random.new(seed), buffer = [u8(0); 5]
   for _ in 0..100 {
-    plan = Plan(extreme_layout(edit rng, 3)) catch TooLarge(_) { continue }
+    plan = Plan(model.extreme_layout(edit rng, 3)) catch TooLarge(_) { continue }
     Placed { offset, shape } = plan.placed.value
     expect shape.size == plan.size and plan.signature().size == plan.size
     expect offset + shape.low == plan.low and offset + shape.high == plan.high

@@ -4,6 +4,7 @@
 // byte is always at offset 0, so equal selections at different places have equal shapes. Each node
 // knows its size, so any byte can be found by going straight down the tree.
 import ./addresses { laid_out, spread, steps }
+import ./gaps { Gaps }
 
 // The selected bytes all lie in low..high, and are copied as `run_count` contiguous pieces.
 pub type Shape {
@@ -12,11 +13,19 @@ pub type Shape {
   pub readonly high: Int,
   pub readonly run_count: Size,
   pub readonly form: Form,
+  // Whether simplifying it, or a part of it, has been put off. See draft.stet.
+  pub readonly is_draft: Bool = false,
 }
 
 // As in a Layout, except that everything but a run has at least two items, and none is empty. So a
 // shape is at least twice as large as what it repeats, which keeps the tree shallow.
-pub type Form = run | repeat(Size, Int, Shape) | list(List<Int>, Shape) | group(Group)
+pub type Form =
+  | run
+  | repeat(Size, Int, Shape)
+  | list(List<Int>, Shape)
+  | group(Group)
+  // A list that's kept small. Only a draft has this form.
+  | rising(Gaps, Shape)
 
 // Part i is `shapes[i]` at `offsets[i]`, and has bytes `starts[i]..starts[i + 1]` of the transfer.
 // `nested` lists the parts that aren't runs, so that a transfer needn't look at the others' shapes.
@@ -30,6 +39,7 @@ pub spec fn Shape.addresses(self) -> [Int] {
     :repeat(count, stride, inner) => spread(steps(count, stride), inner.addresses())
     :list(offsets, inner) => spread(offsets, inner.addresses())
     :group(group) => laid_out(group.offsets, group.shapes.map(part => part.addresses()))
+    :rising(gaps, inner) => spread(gaps.offsets(), inner.addresses())
   }
 }
 
@@ -87,6 +97,19 @@ pub fn Shape.group(take offsets: List<Int>, take shapes: List<Shape>) -> Shape {
   Shape { size, low, high, run_count, form: :group(Group { offsets, starts, shapes, nested }) }
 }
 
+pub fn Shape.rising(take gaps: Gaps, take inner: Shape) -> Shape {
+  Shape {
+    size: gaps.count * inner.size,
+    low: inner.low,
+    high: inner.high + gaps.offset(gaps.count - 1),
+    run_count: gaps.count * inner.run_count,
+    form: :rising(gaps, inner),
+    is_draft: true,
+  }
+}
+
+pub fn Shape.as_draft(take self) -> Shape { Shape { ..self, is_draft: true } }
+
 // Calls `visit(low, high)` with the addresses of each run, in order. The first byte is at `origin`.
 pub fn Shape.each_run<E>(self, origin: Int, visit: fn(Int, Int) fails E) fails E {
   match @form {
@@ -96,6 +119,7 @@ pub fn Shape.each_run<E>(self, origin: Int, visit: fn(Int, Int) fails E) fails E
     }
     :list(offsets, inner) => for offset in offsets { inner.each_run(origin + offset, visit) }
     :group(group) => for i, part in group.shapes { part.each_run(origin + group.offsets[i], visit) }
+    :rising(gaps, inner) => gaps.each_offset(offset => inner.each_run(origin + offset, visit))
   }
 }
 
@@ -106,6 +130,7 @@ pub fn Shape.weight(self) -> Int {
     :repeat(_, _, inner) => 1 + inner.weight()
     :list(offsets, inner) => offsets.size + inner.weight()
     :group(group) => group.shapes.sum(part => 1 + part.weight())
+    :rising(gaps, inner) => gaps.count + inner.weight()
   }
 }
 
@@ -122,6 +147,7 @@ pub Shape is Shown {
         parts = List.filled_by(group.shapes.size, i => "{group.offsets[i]}: {group.shapes[i]}")
         "group({parts.join(", ")})"
       }
+      :rising(gaps, inner) => "rising({gaps.count}, {inner})"
     }
   }
 }

@@ -4,7 +4,7 @@
 // belongs to the same type, so elements never have to be counted.
 import cursor { Cursor }
 import leb128
-import ./layout { Element, Layout, max_bytes }
+import ./layout { Element, Layout, TooLarge, max_bytes }
 
 pub type Signature { pub readonly size: Size = 0, segments: List<Segment> = [] }
 
@@ -27,6 +27,20 @@ pub fn of(layout: Layout) -> Signature {
   var signature = Signature {}
   signature.add_layout(layout)
   signature
+}
+
+internal fn Signature.empty() -> Signature { Signature {} }
+
+// Adds `size` bytes of one type, for a layout that's still being measured.
+internal fn Signature.add_run(edit self, element: Element, size: Size) fails TooLarge {
+  if @size + size > max_bytes { fail TooLarge {} }
+  @add_segment(size, :element(element))
+}
+
+// The same, for copies of an item.
+internal fn Signature.add_items(edit self, count: Size, take item: Signature) fails TooLarge {
+  if @size + i128(count) * item.size > max_bytes { fail TooLarge {} }
+  @add_copies(count, item)
 }
 
 fn Signature.add_layout(edit self, layout: Layout) {

@@ -60,7 +60,7 @@ fn Parts.add_layout(edit self, offset: i128, layout: Layout) {
 }
 
 // Returns `count` copies of inner, `stride` apart.
-fn repeated(count: Size, stride: Int, take inner: Shape) -> Shape {
+pub fn repeated(count: Size, stride: Int, take inner: Shape) -> Shape {
   require count >= 1
   claim result.addresses() == spread(steps(count, stride), (old inner).addresses())
 
@@ -83,7 +83,7 @@ fn repeated(count: Size, stride: Int, take inner: Shape) -> Shape {
 }
 
 // Returns a copy of inner at each offset, measured from the first.
-fn listed(offsets: [Int], take inner: Shape) -> Shape {
+pub fn listed(offsets: [Int], take inner: Shape) -> Shape {
   require offsets.size >= 1
   claim result.addresses() == spread(anchored(offsets), (old inner).addresses())
 
@@ -145,8 +145,16 @@ fn split_list(offsets: [Int], inner: Shape, stretches: [Stretch]) -> Parts {
 }
 
 // The parts of a group: `shapes[i]` is at `offsets[i]`.
-type Parts { offsets: List<Int> = [], shapes: List<Shape> = [] }
+pub type Parts { pub readonly offsets: List<Int> = [], pub readonly shapes: List<Shape> = [] }
   claim @offsets.size == @shapes.size
+
+pub fn Parts.of(take offsets: List<Int>, take shapes: List<Shape>) -> Parts {
+  require offsets.size == shapes.size
+
+  Parts { offsets, shapes }
+}
+
+pub fn Parts.into_shapes(take self) -> List<Shape> { take @shapes }
 
 spec fn Parts.pieces(self) -> [List<Int>] { @shapes.map(part => part.addresses()) }
 
@@ -154,7 +162,7 @@ spec fn Parts.addresses(self) -> [Int] { laid_out(@offsets, @pieces()) }
 
 spec fn Parts.addresses_from_first(self) -> [Int] { laid_out(anchored(@offsets), @pieces()) }
 
-fn Parts.push(edit self, offset: Int, take shape: Shape) {
+pub fn Parts.push(edit self, offset: Int, take shape: Shape) {
   claim @addresses() == (old self).addresses() + shifted((old shape).addresses(), offset)
   claim @offsets == old @offsets + [offset]
 
@@ -228,7 +236,7 @@ proof fn same_from_first(a: Parts, b: Parts) {
 }
 
 // Returns the parts one after another, measured from the first.
-fn grouped(take parts: Parts) -> Shape {
+pub fn grouped(take parts: Parts) -> Shape {
   require parts.shapes.size >= 1
   claim result.addresses() == (old parts).addresses_from_first()
 
@@ -340,12 +348,12 @@ fn joined(first: Shape, distance: Int, second: Shape) -> Shape? {
   none
 }
 
-fn from_first(offsets: [Int]) -> List<Int> {
+pub fn from_first(offsets: [Int]) -> List<Int> {
   claim result == anchored(offsets)
 
   offsets.map(offset => offset - offsets[0])
 }
 
-fn block_heads(offsets: [Int], block: Size) -> List<Int> {
+pub fn block_heads(offsets: [Int], block: Size) -> List<Int> {
   List.filled_by(offsets.size / block, i => offsets[i * block])
 }

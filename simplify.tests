@@ -12,6 +12,7 @@ fn addresses(shape: Shape, origin: Int) -> List<Int> {
     :group(group) => List
       .filled_by(group.shapes.size, i => { addresses(group.shapes[i], origin + group.offsets[i]) })
       .flatten()
+    else => panic("the plain simplifier makes no drafts")
   }
 }
 

@@ -27,7 +27,7 @@ pub fn smallest_block(offsets: [Int], least: Size, is_alike: fn(Int, Int) -> Boo
       and offsets.size % block == 0
       and every n in 0..offsets.size / block {
         is_block_at(offsets, block, n * block)
-          and every i in 0..block { is_alike(n * block + i, i) }
+          and every i in 0..block { n == 0 or is_alike(n * block + i, i) }
       }
   }
 
@@ -48,11 +48,12 @@ fn first_flaw(offsets: [Int], block: Size, is_alike: fn(Int, Int) -> Bool) -> Si
   require block >= 1
   claim if result is none {
     every n in 0..offsets.size / block {
-      is_block_at(offsets, block, n * block) and every i in 0..block { is_alike(n * block + i, i) }
+      is_block_at(offsets, block, n * block)
+        and every i in 0..block { n == 0 or is_alike(n * block + i, i) }
     }
   }
 
-  for n in 0..offsets.size / block {
+  for n in 1..offsets.size / block {
     for place in 0..block {
       if not is_copy(offsets, n * block, place, is_alike) { return n * block + place }
     }
@@ -163,4 +164,37 @@ fn stretch_at(offsets: [Int], start: Size, is_alike: fn(Int, Int) -> Bool) -> St
   }
 
   none
+}
+
+const sample_count = 8
+const sample_size = 128
+const max_sample_period = 32
+
+// This allows for a jump at the end of each row, in rows that are too long to be a period.
+const max_sample_flaws = 2 * sample_size / max_sample_period
+
+// Guesses, from a few samples, whether most of a list is in long stretches. `is_same(i, j)` says
+// whether steps i and j of its `count` are the same. A wrong guess only costs time.
+pub fn is_mostly_regular(count: Size, is_same: fn(Int, Int) -> Bool) -> Bool {
+  samples = min(count / (sample_size + max_sample_period), sample_count)
+  var regular = 0
+  for n in 0..samples {
+    regular += Int(is_regular_at(n * (count / samples), is_same))
+  }
+
+  regular > 0 and 2 * regular >= samples
+}
+
+fn is_regular_at(start: Int, is_same: fn(Int, Int) -> Bool) -> Bool {
+  for period in 1..=max_sample_period {
+    var flaws = 0
+    for i in start..start + sample_size {
+      flaws += Int(not is_same(i, i + period))
+      if flaws > max_sample_flaws { break }
+    }
+
+    if flaws <= max_sample_flaws { return true }
+  }
+
+  false
 }

@@ -1,4 +1,5 @@
 // Copies any range of a shape's bytes between memory and a packed portion.
+import ./gaps { Gaps, mark_spacing }
 import ./kernels { Blocks, Direction, Even }
 import ./shape { Group, Shape }
 
@@ -11,12 +12,13 @@ fn Spot.moved(self, memory: Int, packed: Int) -> Spot {
 }
 
 // The offsets of the copies in a repeat or a list.
-type Places = even(Int) | listed([Int])
+type Places = even(Int) | listed([Int]) | rising(read Gaps)
 
 fn Places.offset(self, i: Int) -> Int {
   match self {
     :even(stride) => i * stride
     :listed(offsets) => offsets[i]
+    :rising(gaps) => gaps.offset(i)
   }
 }
 
@@ -39,6 +41,8 @@ pub fn copy_range(
       copy_items(direction, source, edit target, item, :even(stride), spot, from, to)
     :list(offsets, item) =>
       copy_items(direction, source, edit target, item, :listed(offsets), spot, from, to)
+    :rising(gaps, item) =>
+      copy_items(direction, source, edit target, item, :rising(gaps), spot, from, to)
     :group(group) => copy_group(direction, source, edit target, group, spot, from, to)
   }
 }
@@ -162,7 +166,7 @@ type Order =
 const cache_line = 64
 
 // These were chosen with the benchmark. A tile should fit easily in the first-level cache.
-const tile_bytes = 4 * 1024
+const tile_bytes = 12 * 1024
 const min_tile = 4
 const max_runs_in_tile = 16
 const strip_runs = 128
@@ -175,7 +179,12 @@ fn Batch.best_order(self) -> Order {
   is_flat_group = @item.form is :group(group) and group.nested.is_empty()
   if count >= min_tile and (run_count <= max_runs_in_tile or is_flat_group) {
     footprint = @item.size + min(span, cache_line * run_count)
-    return :by_run(max(tile_bytes / footprint, min_tile))
+    tile_size = max(tile_bytes / footprint, min_tile)
+
+    // A rising list's offsets are quickest to find at its marks.
+    return :by_run(
+      if tile_size > mark_spacing { tile_size - tile_size % mark_spacing } else { tile_size }
+    )
   }
 
   if @places is :even(stride) and stride.abs() < cache_line and run_count > strip_runs {
@@ -196,8 +205,14 @@ fn copy_batch(direction: Direction, source: [u8], edit target: [u8], batch: Batc
     :by_item => for i in batch.first..batch.end {
       copy_range(direction, source, edit target, item, batch.spot_of(spot, i), 0, item.size)
     }
-    :by_run(tile_size) => for first in batch.first..batch.end by tile_size {
-      tile = Batch { ..batch, first, end: min(first + tile_size, batch.end) }
+    :by_run(tile_size) => for start in batch.first - batch.first % tile_size
+        ..batch.end by tile_size {
+      tile = Batch {
+        ..batch,
+        first: max(start, batch.first),
+        end: min(start + tile_size, batch.end),
+      }
+
       var packed = spot.packed
       item.each_run(spot.memory, (low, high) => {
         copy_run_of_each(
@@ -271,6 +286,8 @@ fn copy_run_of_each(
     }
     :listed(offsets) =>
       kernels.copy_listed(direction, source, edit target, blocks, spot.memory, offsets[first..])
+    :rising(gaps) =>
+      kernels.copy_rising(direction, source, edit target, blocks, spot.memory, gaps, first)
   }
 }
 

@@ -1,0 +1,173 @@
+// Measures a layout, lists its types and simplifies it, all in one walk.
+//
+// A long random list is full of short stretches that are regular by chance. Finding them costs far
+// more than a transfer, and stepping in and out of them makes the transfer slower. So a long list
+// that's mostly irregular is kept in one piece, as a *draft*, and so is everything around it. A
+// draft stands for the calls to the simplifier that were put off, and `finished` makes those calls.
+import ./gaps { Gaps }
+import ./layout { Extent, Layout, TooLarge }
+import ./shape { Placed, Shape }
+import ./signature { Signature }
+import ./simplify { Parts, block_heads, from_first, grouped, listed, repeated }
+import ./spacing
+
+// A list is long if it has this many items. Tests pass smaller numbers.
+pub const long_list = 256
+
+// Returns none if the layout selects nothing, and otherwise adds its element types to `types`.
+pub fn draft(layout: Layout, edit types: Signature, long: Size) -> Placed? fails TooLarge {
+  require long >= 2
+
+  // allow(may-not-terminate): it walks down the layout, which the caller has already built.
+  match layout {
+    :run(_, 0) | :repeat(0, _, _) | :list([], _) => none
+    :run(element, count) => {
+      size = Extent.run(element, count).size
+      types.add_run(element, size)
+      Placed { offset: 0, shape: Shape.run(size) }
+    }
+    :repeat(count, stride, inner) => {
+      var item_types = Signature.empty()
+      item = try draft(inner, edit item_types, long)
+      last = i128(count - 1) * stride
+      _ = extent(item).copies(count, min(last, 0), max(last, 0))
+      types.add_items(count, item_types)
+      Placed { offset: item.offset, shape: draft_repeat(count, stride, take item.shape) }
+    }
+    :list(offsets, inner) => {
+      var item_types = Signature.empty()
+      item = try draft(inner, edit item_types, long)
+      gaps = gaps_if_long(offsets, long)
+      ends = [offsets[0], offsets[offsets.size - 1]]
+      extremes = if gaps is none { offsets[..] } else { ends[..] }
+      _ = extent(item).copies(offsets.size, try extremes.min(), try extremes.max())
+      types.add_items(offsets.size, item_types)
+      Placed {
+        offset: offsets[0] + item.offset,
+        shape: draft_list(offsets, gaps, take item.shape, long),
+      }
+    }
+    :group(members) => {
+      var parts = Parts.of([], [])
+      _ = try add_members(edit parts, edit types, 0, members, long)
+      Placed { offset: parts.offsets[0], shape: draft_group(parts) }
+    }
+  }
+}
+
+fn extent(placed: Placed) -> Extent {
+  Placed { offset, shape } = placed
+  Extent { size: shape.size, low: offset + shape.low, high: offset + shape.high }
+}
+
+// Adds a group's members at `origin`, opening up any groups among them, and returns its extent.
+fn add_members(
+  edit parts: Parts,
+  edit types: Signature,
+  origin: i128,
+  members: [(Int, Layout)],
+  long: Size,
+) -> Extent? fails TooLarge {
+  require long >= 2
+
+  var whole: Extent? = none
+  for (offset, member) in members {
+    reach = if member is :group(inner) {
+      add_members(edit parts, edit types, origin + offset, inner, long)
+    } else {
+      add_part(edit parts, edit types, origin + offset, member, long)
+    }
+
+    moved = (reach else continue).copies(1, offset, offset)
+    whole = if whole is some(earlier) { earlier.joined(moved) } else { moved }
+  }
+
+  whole
+}
+
+fn add_part(
+  edit parts: Parts,
+  edit types: Signature,
+  origin: i128,
+  member: Layout,
+  long: Size,
+) -> Extent? fails TooLarge {
+  require long >= 2
+
+  part = try draft(member, edit types, long)
+  reach = extent(part)
+  _ = reach.copies(1, origin, origin)
+
+  // Only the simplifier opens up a group that's behind a single copy, which keeps shapes shallow.
+  is_unopened = part.shape.is_draft and part.shape.form is :group(_)
+  parts.push(
+    Int(origin + part.offset),
+    if is_unopened { finished(part.shape) } else { take part.shape },
+  )
+  reach
+}
+
+fn draft_repeat(count: Size, stride: Int, take inner: Shape) -> Shape {
+  require count >= 1
+
+  if count == 1 or not inner.is_draft { return repeated(count, stride, inner) }
+  Shape.repeat(count, stride, inner).as_draft()
+}
+
+fn gaps_if_long(offsets: [Int], long: Size) -> Gaps? {
+  require long >= 2
+
+  if offsets.size >= long { Gaps.of(offsets) } else { none }
+}
+
+// Spacing that covers the whole list is found here, just as `listed` would find it.
+fn draft_list(offsets: [Int], take gaps: Gaps?, take inner: Shape, long: Size) -> Shape {
+  require offsets.size >= 1, long >= 2
+
+  if offsets.size == 1 or (offsets.size < long and not inner.is_draft) {
+    return listed(offsets, inner)
+  }
+
+  if spacing.even_stride(offsets) is some(stride) {
+    return draft_repeat(offsets.size, stride, inner)
+  }
+
+  if spacing.smallest_block(offsets, 2, (_, _) => true) is some(size) {
+    (heads, first) = (block_heads(offsets, size), offsets[..size])
+
+    // allow(may-not-terminate): both lists are shorter than this one.
+    block = draft_list(first, gaps_if_long(first, long), inner, long)
+    return draft_list(heads, gaps_if_long(heads, long), block, long)
+  }
+
+  is_regular = spacing.is_mostly_regular(offsets.size - 1, (i, j) => {
+    offsets[i + 1] - offsets[i] == offsets[j + 1] - offsets[j]
+  })
+
+  if is_regular and not inner.is_draft { return listed(offsets, inner) }
+  match take gaps {
+    some(rising) => Shape.rising(rising, inner)
+    none => Shape.list(from_first(offsets), inner).as_draft()
+  }
+}
+
+fn draft_group(take parts: Parts) -> Shape {
+  require parts.shapes.size >= 1
+
+  if not parts.shapes.any(part => part.is_draft) { return grouped(parts) }
+  offsets = from_first(parts.offsets)
+  var shapes = parts.into_shapes()
+  if shapes.size == 1 { shapes.remove(0) } else { Shape.group(offsets, shapes).as_draft() }
+}
+
+// Returns the shape that `simplify` makes of the same layout.
+pub fn finished(shape: Shape) -> Shape {
+  if not shape.is_draft { return shape }
+  match shape.form {
+    :run => shape
+    :repeat(count, stride, inner) => repeated(count, stride, finished(inner))
+    :list(offsets, inner) => listed(offsets, finished(inner))
+    :rising(gaps, inner) => listed(gaps.list(), finished(inner))
+    :group(group) => grouped(Parts.of(group.offsets, group.shapes.map(finished)))
+  }
+}

@@ -1,0 +1,83 @@
+import random { Rng }
+import ./model
+import ./simplify { simplify }
+
+// Expects that a draft selects the layout's bytes, and finishes as the plain functions would have.
+// Returns it as text.
+fn drafted(description: Layout, long: Size) -> Text {
+  var types = Signature.empty()
+  found = draft(description, edit types, long)
+  expect types.to_bytes() == signature.of(description).to_bytes()
+  expect found.map(placed => extent(placed)) == layout.measure(description)
+  Placed { offset, shape } = found else return "nothing"
+  expect Placed { offset, shape: finished(shape) } == simplify(description)
+
+  var addresses = List<Int>(), run_count = 0
+  shape.each_run(offset, (low, high) => {
+    for address in low..high { addresses.push(address) }
+    run_count += 1
+  })
+
+  expect addresses == model.addresses(description) and run_count == shape.run_count
+  "{shape}"
+}
+
+const double: Layout = :run(:f64, 1)
+
+test "a draft keeps every byte, and finishes as the plain simplifier's shape" (seed: u64) {
+  var rng = random.new(seed)
+  for _ in 0..20 {
+    expect drafted(model.random_layout(edit rng), rng.between(2, 12)) != ""
+  }
+}
+
+test "a random share of the cells stays in one piece" {
+  var rng = random.new(1)
+  var cells = model.random_share(edit rng, 2000, each(0.5, 0.7, 0.9), 8)
+  expect drafted(:list(cells, double), long_list) == "rising({cells.size}, run(8))"
+  rng.shuffle(edit cells)
+  expect drafted(:list(cells, double), long_list).starts_with("list(")
+}
+
+test "spacing that covers a long list is found at once" {
+  var rng = random.new(2)
+  expect drafted(:list(List.filled_by(500, i => 16 * i), double), long_list)
+    == "repeat(500, 16, run(8))"
+  records = model.random_share(edit rng, 1000, 0.5, 64)
+  expect drafted(:list(records.flat_map(record => [record, record + 24]), double), long_list)
+    == "rising({records.size}, repeat(2, 24, run(8)))"
+}
+
+test "a long list that's mostly regular is simplified at once" {
+  cells = each(2, 15, 17, 31, 33, 40, 100)
+  rows = 2000 / cells
+  offsets = List.filled_by(rows * cells + 1, i => i / cells * 2000 + i % cells * 16)
+  expect drafted(:list(offsets, double), long_list)
+    == "group(0: repeat({rows}, 2000, repeat({cells}, 16, run(8))), {2000 * rows}: run(8))"
+}
+
+test "groups that are hidden behind single copies don't make a deep draft" {
+  var description: Layout = :list([0, 16, 56], double)
+  for i in 1..=20 {
+    description = :group([(0, :list([0], description)), (100 * i * i, double)])
+  }
+
+  expect drafted(description, 3).count("group") == 1
+}
+
+test "extreme numbers are refused just as the plain functions refuse them" (seed: u64) {
+  var rng = random.new(seed)
+  for _ in 0..100 {
+    description = model.extreme_layout(edit rng, 3)
+    var types = Signature.empty()
+    found = draft(description, edit types, 2) catch TooLarge(_) {
+      expect layout.measure(description) fails TooLarge {}
+      continue
+    }
+
+    expect found.map(placed => extent(placed)) == layout.measure(description)
+    expect found.map(placed => Placed { ..placed, shape: finished(placed.shape) })
+      == simplify(description)
+    expect types.to_bytes() == signature.of(description).to_bytes()
+  }
+}
