@@ -6,6 +6,7 @@
 // draft stands for the calls to the simplifier that were put off, and `finished` makes those calls.
 import ./gaps { Gaps }
 import ./layout { Extent, Layout, TooLarge }
+import ./runs { Members, Runs }
 import ./shape { Placed, Shape }
 import ./signature { Signature }
 import ./simplify { Parts, block_heads, from_first, grouped, listed, repeated }
@@ -48,6 +49,16 @@ pub fn draft(layout: Layout, edit types: Signature, long: Size) -> Placed? fails
       }
     }
     :group(members) => {
+      if count_members(members, long) >= long and Members.of(members) is some(found) {
+        match found.only_element() {
+          some(element) => types.add_run(element, found.runs.starts[found.runs.count()])
+          none => types.add_items(1, signature.of(layout))
+        }
+
+        origin = found.origin
+        return Placed { offset: origin, shape: draft_runs(found.into_runs(), long) }
+      }
+
       var parts = Parts.of([], [])
       _ = try add_members(edit parts, edit types, 0, members, long)
       Placed { offset: parts.offsets[0], shape: draft_group(parts) }
@@ -58,6 +69,17 @@ pub fn draft(layout: Layout, edit types: Signature, long: Size) -> Placed? fails
 fn extent(placed: Placed) -> Extent {
   Placed { offset, shape } = placed
   Extent { size: shape.size, low: offset + shape.low, high: offset + shape.high }
+}
+
+// Counts a group's members, with those of any groups among them, but stops once it has `enough`.
+fn count_members(members: [(Int, Layout)], enough: Size) -> Int {
+  var count = members.size
+  for (_, member) in members {
+    if count >= enough { break }
+    if member is :group(inner) { count += count_members(inner, enough - count) }
+  }
+
+  count
 }
 
 // Adds a group's members at `origin`, opening up any groups among them, and returns its extent.
@@ -160,6 +182,33 @@ fn draft_group(take parts: Parts) -> Shape {
   if shapes.size == 1 { shapes.remove(0) } else { Shape.group(offsets, shapes).as_draft() }
 }
 
+// This takes the same steps as `grouped`: it looks for a block, joins, and looks for a block again.
+fn draft_runs(take runs: Runs, long: Size) -> Shape {
+  require long >= 2
+
+  if draft_blocks(runs, long) is some(shape) { return shape }
+  runs.join()
+  if draft_blocks(runs, long) is some(shape) { return shape }
+  if runs.count() < long or runs.is_mostly_regular() {
+    return grouped(first_runs(runs, runs.count()))
+  }
+
+  Shape.runs(runs)
+}
+
+fn draft_blocks(runs: Runs, long: Size) -> Shape? {
+  require long >= 2
+
+  block = try runs.smallest_block()
+  heads = List.filled_by(runs.count() / block, i => Int(runs.offsets[i * block]))
+  draft_list(heads, gaps_if_long(heads, long), grouped(first_runs(runs, block)), long)
+}
+
+fn first_runs(runs: Runs, count: Size) -> Parts {
+  offsets = List.filled_by(count, i => Int(runs.offsets[i]))
+  Parts.of(offsets, List.filled_by(count, i => Shape.run(runs.size_of(i))))
+}
+
 // Returns the shape that `simplify` makes of the same layout.
 pub fn finished(shape: Shape) -> Shape {
   if not shape.is_draft { return shape }
@@ -169,5 +218,6 @@ pub fn finished(shape: Shape) -> Shape {
     :list(offsets, inner) => listed(offsets, finished(inner))
     :rising(gaps, inner) => listed(gaps.list(), finished(inner))
     :group(group) => grouped(Parts.of(group.offsets, group.shapes.map(finished)))
+    :runs(runs) => grouped(first_runs(runs, runs.count()))
   }
 }

@@ -1,4 +1,5 @@
 import random { Rng }
+import ./layout { Element }
 import ./model
 import ./simplify { simplify }
 
@@ -54,6 +55,42 @@ test "a long list that's mostly regular is simplified at once" {
   offsets = List.filled_by(rows * cells + 1, i => i / cells * 2000 + i % cells * 16)
   expect drafted(:list(offsets, double), long_list)
     == "group(0: repeat({rows}, 2000, repeat({cells}, 16, run(8))), {2000 * rows}: run(8))"
+}
+
+test "a long group of runs keeps every byte, however it's nested and ordered" (seed: u64) {
+  var rng = random.new(seed)
+  kinds: [Element; 3] = [:f64, :i32, :u8]
+  var members =
+    model.random_runs(edit rng, rng.between(1, 60), rng.between(1, 3), kinds[..rng.between(1, 3)])
+  if rng.chance(0.3) { rng.shuffle(edit members) }
+  members.insert(rng.below(members.size), (-99, :run(:f32, 0)))
+  cut = rng.below(members.size)
+  nested: Layout = :group([(5, :group(members[..cut])), (-3, :group(members[cut..]))])
+  twice: Layout = :group([(0, nested), (rng.below(2000), nested)])
+  for description in [Layout.group(members), nested, twice, :repeat(2, 7, nested)] {
+    expect drafted(description, rng.between(2, 12)) != ""
+  }
+}
+
+test "a long group of uneven runs stays in one piece, unless it has a pattern" {
+  var rng = random.new(3)
+  expect drafted(:group(model.random_runs(edit rng, 500, 7, [:f64])), long_list)
+    .starts_with("runs(")
+  touching = List.filled_by(300, i => (i * (i + 1) / 2, Layout.run(:u8, i + 1)))
+  expect drafted(:group(touching), long_list) == "run(45150)"
+  records = model.random_share(edit rng, 600, 0.5, 64)
+  by_field = records.flat_map(record => [(record, double), (record + 20, Layout.run(:i32, 1))])
+  expect drafted(:group(by_field), long_list)
+    == "rising({records.size}, group(0: run(8), 20: run(4)))"
+  rows = List.filled_by(300, i => (16 * i, double)) + [(9000, :run(:u8, 1))]
+  expect drafted(:group(rows), long_list) == "group(0: repeat(300, 16, run(8)), 9000: run(1))"
+}
+
+test "runs whose numbers don't fit the narrow form take the general way" {
+  (offset, count) = each((1 << 31, 1), (-(1 << 31) - 1, 1), (50, 1 << 32), (1 << 55, 1))
+  description: Layout = :group([(0, double), (16, :run(:u8, 3)), (offset, :run(:u8, count))])
+  var types = Signature.empty()
+  expect draft(description, edit types, 2) == simplify(description)
 }
 
 test "groups that are hidden behind single copies don't make a deep draft" {

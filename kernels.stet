@@ -152,6 +152,42 @@ pub fn scatter_runs(
   }
 }
 
+// The same as those two, for the narrow numbers of a long group.
+pub simd fn copy_uneven(
+  direction: Direction,
+  source: [u8],
+  edit target: [u8],
+  origin: Distance,
+  offsets: [i32],
+  packed: Distance,
+  starts: [u32],
+) {
+  require starts.size == offsets.size + 1
+
+  last = offsets.size - 1
+  match direction {
+    :pack => {
+      end = packed + starts[offsets.size]
+      for i, offset in offsets {
+        (from, to, size) = (origin + offset, packed + starts[i], Int(starts[i + 1]) - starts[i])
+        source.prefetch(origin + offsets[min(i + lookahead, last)])
+
+        // Copying too much needs no branch on the size, and the next runs overwrite the excess.
+        if size <= 64 and from <= source.size - 64 and to <= end - 64 {
+          copy_ends<32>(source[from..from + 64], edit target[to..to + 64])
+        } else {
+          copy_any(source[from..from + size], edit target[to..to + size])
+        }
+      }
+    }
+    :unpack => for i, offset in offsets {
+      (from, to, size) = (packed + starts[i], origin + offset, Int(starts[i + 1]) - starts[i])
+      target.prefetch(origin + offsets[min(i + lookahead, last)])
+      copy_any(source[from..from + size], edit target[to..to + size])
+    }
+  }
+}
+
 const outside = "a plan's blocks are inside the memory and the portion"
 
 // Calls `run(memory_room, portion_room, move)` with the best way to copy blocks of this size. The

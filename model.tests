@@ -182,3 +182,19 @@ pub fn extreme_layout(edit rng: Rng, depth: Int) -> Layout {
 pub fn random_share(edit rng: Rng, count: Size, share: F64, item_size: Int) -> List<Int> {
   List.filled_by(count, i => i * item_size).filter(_ => rng.chance(share))
 }
+
+// Returns a group of runs of up to `longest` elements, some of which touch the one before them.
+pub fn random_runs(
+  edit rng: Rng,
+  count: Size,
+  longest: Int,
+  kinds: [Element],
+) -> List<(Int, Layout)> {
+  var end = 0
+  List.filled_by(count, _ => {
+    (element, length) = (kinds[rng.below(kinds.size)], rng.between(1, longest))
+    start = end + element.size * rng.below(4)
+    end = start + element.size * length
+    (start, Layout.run(element, length))
+  })
+}

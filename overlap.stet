@@ -43,6 +43,7 @@ pub fn check_disjoint(shape: Shape, origin: Int) fails Overlap {
       if gaps.smallest < inner.high - inner.low { return check_runs(shape, origin) }
       check_disjoint(inner, origin)
     }
+    :runs(runs) => if not runs.is_rising() { check_runs(shape, origin) }
   }
 }
 

@@ -238,6 +238,24 @@ test "a random share of some items is copied exactly" {
   expect_transfers(edit rng, :list(chosen, each(double, :run(:f64, 3), :run(:u8, 70), fields)))
 }
 
+test "a long group of uneven runs is copied exactly, in any order" {
+  var rng = random.new(6)
+  var members = model.random_runs(edit rng, 400, each(7, 70), [each(Element.u8, :f64)])
+  if each(false, true) { rng.shuffle(edit members) }
+  expect_transfers(edit rng, :group(members))
+}
+
+test "uneven runs fill their own part of the buffer, and nothing after it" {
+  var rng = random.new(7)
+  description: Layout = :group(model.random_runs(edit rng, 40, 7, [:f64]))
+  plan = plan_with(:repeat(each(1, 5), 8, description), 2)
+  memory = rng.bytes(plan.high + 100)
+  var buffer = List.filled(plan.size + 100, u8(99))
+  expect plan.pack(memory, 0, edit buffer) == plan.size
+  expect buffer[plan.size..].all(byte => byte == 99)
+  expect buffer.starts_with(model.pack(description, memory))
+}
+
 test "a plan is printed, and an overlap is named, as if nothing had been put off" (seed: u64) {
   var rng = random.new(seed)
   for _ in 0..10 {

@@ -5,6 +5,7 @@
 // knows its size, so any byte can be found by going straight down the tree.
 import ./addresses { laid_out, spread, steps }
 import ./gaps { Gaps }
+import ./runs { Runs }
 
 // The selected bytes all lie in low..high, and are copied as `run_count` contiguous pieces.
 pub type Shape {
@@ -24,8 +25,9 @@ pub type Form =
   | repeat(Size, Int, Shape)
   | list(List<Int>, Shape)
   | group(Group)
-  // A list that's kept small. Only a draft has this form.
+  // A list and a group that are kept small. Only a draft has these forms.
   | rising(Gaps, Shape)
+  | runs(Runs)
 
 // Part i is `shapes[i]` at `offsets[i]`, and has bytes `starts[i]..starts[i + 1]` of the transfer.
 // `nested` lists the parts that aren't runs, so that a transfer needn't look at the others' shapes.
@@ -40,6 +42,10 @@ pub spec fn Shape.addresses(self) -> [Int] {
     :list(offsets, inner) => spread(offsets, inner.addresses())
     :group(group) => laid_out(group.offsets, group.shapes.map(part => part.addresses()))
     :rising(gaps, inner) => spread(gaps.offsets(), inner.addresses())
+    :runs(runs) => laid_out(
+      runs.offsets.map(offset => Int(offset)),
+      range_list(0, runs.count()).map(i => steps(runs.size_of(i), 1)),
+    )
   }
 }
 
@@ -108,6 +114,18 @@ pub fn Shape.rising(take gaps: Gaps, take inner: Shape) -> Shape {
   }
 }
 
+pub fn Shape.runs(take runs: Runs) -> Shape {
+  (low, high) = runs.bounds()
+  Shape {
+    size: runs.starts[runs.count()],
+    low,
+    high,
+    run_count: runs.count(),
+    form: :runs(runs),
+    is_draft: true,
+  }
+}
+
 pub fn Shape.as_draft(take self) -> Shape { Shape { ..self, is_draft: true } }
 
 // Calls `visit(low, high)` with the addresses of each run, in order. The first byte is at `origin`.
@@ -120,6 +138,9 @@ pub fn Shape.each_run<E>(self, origin: Int, visit: fn(Int, Int) fails E) fails E
     :list(offsets, inner) => for offset in offsets { inner.each_run(origin + offset, visit) }
     :group(group) => for i, part in group.shapes { part.each_run(origin + group.offsets[i], visit) }
     :rising(gaps, inner) => gaps.each_offset(offset => inner.each_run(origin + offset, visit))
+    :runs(runs) => for i, offset in runs.offsets {
+      visit(origin + offset, origin + offset + runs.size_of(i))
+    }
   }
 }
 
@@ -131,6 +152,7 @@ pub fn Shape.weight(self) -> Int {
     :list(offsets, inner) => offsets.size + inner.weight()
     :group(group) => group.shapes.sum(part => 1 + part.weight())
     :rising(gaps, inner) => gaps.count + inner.weight()
+    :runs(runs) => runs.count()
   }
 }
 
@@ -148,6 +170,7 @@ pub Shape is Shown {
         "group({parts.join(", ")})"
       }
       :rising(gaps, inner) => "rising({gaps.count}, {inner})"
+      :runs(runs) => "runs({runs.count()})"
     }
   }
 }

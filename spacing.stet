@@ -69,7 +69,7 @@ fn is_copy(offsets: [Int], head: Int, place: Int, is_alike: fn(Int, Int) -> Bool
 }
 
 // Returns the divisors of n that are less than n, smallest first.
-fn proper_divisors(n: Size) -> List<Size> {
+pub fn proper_divisors(n: Size) -> List<Size> {
   claim every divisor in result { 1 <= divisor < n and n % divisor == 0 }
 
   var divisors = List<Size>()

@@ -1,6 +1,7 @@
 // Copies any range of a shape's bytes between memory and a packed portion.
 import ./gaps { Gaps, mark_spacing }
 import ./kernels { Blocks, Direction, Even }
+import ./runs { Runs }
 import ./shape { Group, Shape }
 
 // Where a shape's first byte is, in memory and in the portion. If the portion starts partway
@@ -44,7 +45,32 @@ pub fn copy_range(
     :rising(gaps, item) =>
       copy_items(direction, source, edit target, item, :rising(gaps), spot, from, to)
     :group(group) => copy_group(direction, source, edit target, group, spot, from, to)
+    :runs(runs) => copy_uneven(direction, source, edit target, runs, spot, from, to)
   }
+}
+
+// Copies bytes from..to of some runs: the end of one, some whole runs, and the start of another.
+fn copy_uneven(
+  direction: Direction,
+  source: [u8],
+  edit target: [u8],
+  runs: Runs,
+  spot: Spot,
+  from: Int,
+  to: Int,
+) {
+  first = runs.starts.partition_point(start => start <= from) - 1
+  last = runs.starts.partition_point(start => start < to) - 1
+  head = spot.moved(runs.offsets[first] + from - runs.starts[first], from)
+  if first == last {
+    return copy_run(direction, source, edit target, head, to - from)
+  }
+
+  copy_run(direction, source, edit target, head, runs.starts[first + 1] - from)
+  (offsets, starts) = (runs.offsets[first + 1..last], runs.starts[first + 1..=last])
+  kernels.copy_uneven(direction, source, edit target, spot.memory, offsets, spot.packed, starts)
+  tail = spot.moved(runs.offsets[last], runs.starts[last])
+  copy_run(direction, source, edit target, tail, to - runs.starts[last])
 }
 
 // Copies bytes from..to of a group: the end of one part, some whole parts, and the start of

@@ -48,8 +48,9 @@ fn Simulation.time_kept(edit self, name: Str, layouts: [(Layout, Layout)]) {
   if not name.contains(@filter) { return }
   channels = layouts.map(((sending, receiving)) => Channel(sending, receiving, @target.size))
   @time(name, (source, edit buffer, edit target) => {
+    start = Clock.monotonic()
     for channel in channels { channel.send(source, edit buffer, edit target) }
-    Setup {}
+    Times { planning: 0s, sending: Clock.monotonic() - start }
   })
 }
 
@@ -57,31 +58,31 @@ fn Simulation.time_kept(edit self, name: Str, layouts: [(Layout, Layout)]) {
 fn Simulation.time_anew(edit self, name: Str, describe: fn() -> (Layout, Layout)) {
   if not name.contains(@filter) { return }
   @time(name, (source, edit buffer, edit target) => {
-    start = Clock.monotonic()
     (sending, receiving) = describe()
     described = Clock.monotonic()
     channel = Channel(sending, receiving, target.size)
     planned = Clock.monotonic()
     channel.send(source, edit buffer, edit target)
-    Setup { describing: described - start, planning: planned - described }
+    Times { planning: planned - described, sending: Clock.monotonic() - planned }
   })
 }
 
-// What a step spent before it sent anything. Describing is the caller's own work.
-data Setup { describing: Duration = 0s, planning: Duration = 0s }
+// The rest of a step is mostly the caller's own work, of making its layouts and dropping them.
+data Times { planning: Duration, sending: Duration }
 
 // Prints a row of median times. The checksum of what was received lets two builds be compared.
-fn Simulation.time<E>(edit self, name: Str, step: fn([u8], edit [u8], edit [u8]) -> Setup fails E)
+fn Simulation.time<E>(edit self, name: Str, step: fn([u8], edit [u8], edit [u8]) -> Times fails E)
     fails E {
   @target.fill(0)
-  var setups = List<Setup>(), sending_columns = ""
+  var describing = List<Duration>(), planning = List<Duration>(), sending_columns = ""
   for portion_size in portion_sizes {
     var buffer = List.filled(portion_size, u8(0)), sending = List<Duration>()
     for _ in 0..steps {
       start = Clock.monotonic()
-      setup = step(@source, edit buffer, edit @target)
-      sending.push(Clock.monotonic() - start - setup.describing - setup.planning)
-      setups.push(setup)
+      times = step(@source, edit buffer, edit @target)
+      describing.push(Clock.monotonic() - start - times.planning - times.sending)
+      planning.push(times.planning)
+      sending.push(times.sending)
     }
 
     sending_columns += median(sending)
@@ -92,8 +93,7 @@ fn Simulation.time<E>(edit self, name: Str, step: fn([u8], edit [u8], edit [u8])
     sum = (sum.rotate_left(5) ^ @target.load_le64(at)) *% 1_000_003
   }
 
-  setup_columns =
-    median(setups.map(setup => setup.describing)) + median(setups.map(setup => setup.planning))
+  setup_columns = median(describing) + median(planning)
   Console.print("{name.pad_end(28)}{setup_columns}{sending_columns}  {sum.hex(16)}")
 }
 
