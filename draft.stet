@@ -11,6 +11,7 @@ import ./shape { Placed, Shape }
 import ./signature { Signature }
 import ./simplify { Parts, block_heads, from_first, grouped, listed, repeated }
 import ./spacing
+import ./weave { Weave }
 
 // A list is long if it has this many items. Tests pass smaller numbers.
 pub const long_list = 256
@@ -49,6 +50,11 @@ pub fn draft(layout: Layout, edit types: Signature, long: Size) -> Placed? fails
       }
     }
     :group(members) => {
+      if members.size >= long and Weave.of(members) is some(weave) {
+        types.add_rounds(weave.rounds, signature.of(:group(members[..weave.strands.size])))
+        return Placed { offset: weave.origin, shape: Shape.weave(weave) }
+      }
+
       if count_members(members, long) >= long and Members.of(members) is some(found) {
         match found.only_element() {
           some(element) => types.add_run(element, found.runs.starts[found.runs.count()])
@@ -219,5 +225,10 @@ pub fn finished(shape: Shape) -> Shape {
     :rising(gaps, inner) => listed(gaps.list(), finished(inner))
     :group(group) => grouped(Parts.of(group.offsets, group.shapes.map(finished)))
     :runs(runs) => grouped(first_runs(runs, runs.count()))
+    :weave(weave) => {
+      var parts = Parts.of([], [])
+      weave.each_run((offset, size) => parts.push(offset, Shape.run(size)))
+      grouped(parts)
+    }
   }
 }

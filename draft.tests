@@ -86,6 +86,32 @@ test "a long group of uneven runs stays in one piece, unless it has a pattern" {
   expect drafted(:group(rows), long_list) == "group(0: repeat(300, 16, run(8)), 9000: run(1))"
 }
 
+test "records that go to an array for each field are a weave" {
+  fields: List<(Int, Int, Layout)> = [(0, 24, :run(:f64, 3)), (9000, 4, :run(:i32, 1))]
+  var members =
+    List.filled_by(600, i => (fields[i % 2].0 + i / 2 * fields[i % 2].1, fields[i % 2].2))
+  expect drafted(:group(members), long_list) == "weave(300, 2)"
+
+  // Any one member can spoil it.
+  edit member = members[each(0, 3, 301, 599)]
+  member = each((member.0 + 1, member.1), (member.0, :run(:f32, 1)), (member.0, :run(:i32, 2)))
+  expect drafted(:group(members), long_list) != "weave(300, 2)"
+}
+
+test "a weave keeps every byte, and its signature's bytes, wherever it is" (seed: u64) {
+  var rng = random.new(seed)
+  members = model.random_weave(edit rng, rng.between(2, 20))
+  weave: Layout = :group(members)
+
+  // This has the same types, but it's never taken for a weave.
+  hidden: Layout = :group(members.map(((offset, run)) => (offset, Layout.list([0], run))))
+  pair: Layout = :group([(0, :repeat(2, 3, weave)), (7, :repeat(3, 5, hidden))])
+  mixed: Layout = :group([(1, double), (0, :list([4], weave)), (9, :list([0], weave)), (5, double)])
+  for description in [weave, :list([0, 9, 2], weave), pair, :repeat(2, 1, pair), mixed] {
+    expect drafted(description, 4) != ""
+  }
+}
+
 test "runs whose numbers don't fit the narrow form take the general way" {
   (offset, count) = each((1 << 31, 1), (-(1 << 31) - 1, 1), (50, 1 << 32), (1 << 55, 1))
   description: Layout = :group([(0, double), (16, :run(:u8, 3)), (offset, :run(:u8, count))])

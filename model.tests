@@ -198,3 +198,22 @@ pub fn random_runs(
     (start, Layout.run(element, length))
   })
 }
+
+// Returns a group that takes a run from each of a few arrays in turn. The arrays are usually apart,
+// and sometimes touch, overlap or run backward.
+pub fn random_weave(edit rng: Rng, rounds: Size) -> List<(Int, Layout)> {
+  kinds: [Element; 3] = [:f64, :i32, :u8]
+  var end = 0
+  strands = List.filled_by(rng.between(2, 4), _ => {
+    run = Layout.run(kinds[rng.below(kinds.size)], rng.between(1, 3))
+    stride = if rng.chance(0.8) { width(run) } else { random_step(edit rng, width(run)) }
+    start = end - min(stride, 0) * (rounds - 1) - Int(rng.chance(0.1))
+    end += (rounds - 1) * stride.abs() + width(run) + rng.below(2)
+    (start, stride, run)
+  })
+
+  List.filled_by(rounds * strands.size, i => {
+    (start, stride, run) = strands[i % strands.size]
+    (start + i / strands.size * stride, run)
+  })
+}

@@ -44,6 +44,15 @@ pub fn check_disjoint(shape: Shape, origin: Int) fails Overlap {
       check_disjoint(inner, origin)
     }
     :runs(runs) => if not runs.is_rising() { check_runs(shape, origin) }
+    :weave(weave) => {
+      ranges = weave.strands.map(strand => {
+        (low, high) = weave.bounds(strand)
+        Range { low, high }
+      })
+
+      is_crowded = weave.strands.any(strand => strand.stride.abs() < strand.size)
+      if is_crowded or shared_byte(ranges) is not none { check_runs(shape, origin) }
+    }
   }
 }
 

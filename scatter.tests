@@ -256,6 +256,42 @@ test "uneven runs fill their own part of the buffer, and nothing after it" {
   expect buffer.starts_with(model.pack(description, memory))
 }
 
+test "a weave is refused for an overlap or its types, or else copied exactly" (seed: u64) {
+  var rng = random.new(seed)
+  for _ in 0..4 {
+    (description, memory_size) =
+      model.fitted(:group(model.random_weave(edit rng, rng.between(2, 20))), 0)
+    plan = plan_with(description, 4)
+    if not model.overlaps(description).is_empty() {
+      expect plan.receiver(plan.signature(), memory_size) fails Overlap { .. }
+      continue
+    }
+
+    expect_transfers(edit rng, description, long: 4)
+    var types = model.types(description)
+    types[rng.below(types.size)] = :f64
+    other = model.random_nesting(edit rng, types)
+    if model.type_difference(other, description) is some((position, sent, expected)) {
+      expect plan.receiver(Plan(other).signature(), memory_size) fails TypesDiffer {
+        position,
+        sent,
+        expected,
+      }
+    } else {
+      expect plan.receiver(Plan(other).signature(), memory_size).plan.size == plan.size
+    }
+  }
+}
+
+test "a weave is copied exactly across several tiles" {
+  var rng = random.new(8)
+  members = List.filled_by(1000, i => {
+    if i % 2 == 0 { (i * 12, Layout.run(:f64, 3)) } else { (20_000 - i * 2, Layout.run(:i32, 1)) }
+  })
+
+  expect_transfers(edit rng, :group(members))
+}
+
 test "a plan is printed, and an overlap is named, as if nothing had been put off" (seed: u64) {
   var rng = random.new(seed)
   for _ in 0..10 {

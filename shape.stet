@@ -3,9 +3,10 @@
 // A shape has no element types, so neighboring fields of different types can be one run. Its first
 // byte is always at offset 0, so equal selections at different places have equal shapes. Each node
 // knows its size, so any byte can be found by going straight down the tree.
-import ./addresses { laid_out, spread, steps }
+import ./addresses { laid_out, shifted, spread, steps }
 import ./gaps { Gaps }
 import ./runs { Runs }
+import ./weave { Weave }
 
 // The selected bytes all lie in low..high, and are copied as `run_count` contiguous pieces.
 pub type Shape {
@@ -25,9 +26,10 @@ pub type Form =
   | repeat(Size, Int, Shape)
   | list(List<Int>, Shape)
   | group(Group)
-  // A list and a group that are kept small. Only a draft has these forms.
+  // A list and two kinds of group that are kept small. Only a draft has these forms.
   | rising(Gaps, Shape)
   | runs(Runs)
+  | weave(Weave)
 
 // Part i is `shapes[i]` at `offsets[i]`, and has bytes `starts[i]..starts[i + 1]` of the transfer.
 // `nested` lists the parts that aren't runs, so that a transfer needn't look at the others' shapes.
@@ -46,6 +48,11 @@ pub spec fn Shape.addresses(self) -> [Int] {
       runs.offsets.map(offset => Int(offset)),
       range_list(0, runs.count()).map(i => steps(runs.size_of(i), 1)),
     )
+    :weave(weave) => range_list(0, weave.rounds).flat_map(n => {
+      weave.strands.flat_map(
+        strand => shifted(steps(strand.size, 1), strand.offset + n * strand.stride)
+      )
+    })
   }
 }
 
@@ -126,6 +133,23 @@ pub fn Shape.runs(take runs: Runs) -> Shape {
   }
 }
 
+pub fn Shape.weave(take weave: Weave) -> Shape {
+  var low = 0, high = 0
+  for strand in weave.strands {
+    (first, end) = weave.bounds(strand)
+    (low, high) = (min(low, first), max(high, end))
+  }
+
+  Shape {
+    size: weave.rounds * weave.round_size(),
+    low,
+    high,
+    run_count: weave.rounds * weave.strands.size,
+    form: :weave(weave),
+    is_draft: true,
+  }
+}
+
 pub fn Shape.as_draft(take self) -> Shape { Shape { ..self, is_draft: true } }
 
 // Calls `visit(low, high)` with the addresses of each run, in order. The first byte is at `origin`.
@@ -141,6 +165,8 @@ pub fn Shape.each_run<E>(self, origin: Int, visit: fn(Int, Int) fails E) fails E
     :runs(runs) => for i, offset in runs.offsets {
       visit(origin + offset, origin + offset + runs.size_of(i))
     }
+    :weave(weave) =>
+      weave.each_run((offset, size) => visit(origin + offset, origin + offset + size))
   }
 }
 
@@ -153,6 +179,7 @@ pub fn Shape.weight(self) -> Int {
     :group(group) => group.shapes.sum(part => 1 + part.weight())
     :rising(gaps, inner) => gaps.count + inner.weight()
     :runs(runs) => runs.count()
+    :weave(weave) => weave.strands.size
   }
 }
 
@@ -171,6 +198,7 @@ pub Shape is Shown {
       }
       :rising(gaps, inner) => "rising({gaps.count}, {inner})"
       :runs(runs) => "runs({runs.count()})"
+      :weave(weave) => "weave({weave.rounds}, {weave.strands.size})"
     }
   }
 }

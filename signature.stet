@@ -11,16 +11,19 @@ pub type Signature { pub readonly size: Size = 0, segments: List<Segment> = [] }
 // Bytes start..end of a signature, which are a whole number of copies of the item.
 type Segment { start: Size, end: Size, item: Item }
 
-// A pattern has two or more segments, and its segment has two or more copies of it.
-type Item = element(Element) | pattern(Signature)
+// A pattern has two or more segments, and its segment has two or more copies of it. Rounds are the
+// same, except that the layout listed each copy, and so a signature's bytes do too.
+type Item = element(Element) | pattern(Signature) | rounds(Signature)
 
 // The number of bytes after which a segment's types repeat.
 fn Segment.period(self) -> Size {
   match @item {
     :element(_) => 1
-    :pattern(pattern) => pattern.size
+    :pattern(pattern) | :rounds(pattern) => pattern.size
   }
 }
+
+fn Segment.is_rounds(self) -> Bool { @item is :rounds(_) }
 
 // The layout must have passed `measure`.
 pub fn of(layout: Layout) -> Signature {
@@ -43,6 +46,13 @@ internal fn Signature.add_items(edit self, count: Size, take item: Signature) fa
   @add_copies(count, item)
 }
 
+// The same, where the layout lists each copy. The round has only elements.
+internal fn Signature.add_rounds(edit self, count: Size, take round: Signature) fails TooLarge {
+  if round.segments.size == 1 { return @add_items(count, round) }
+  if @size + i128(count) * round.size > max_bytes { fail TooLarge {} }
+  @add_segment(count * round.size, :rounds(round))
+}
+
 fn Signature.add_layout(edit self, layout: Layout) {
   match layout {
     :run(element, count) => @add_segment(count * element.size, :element(element))
@@ -54,7 +64,7 @@ fn Signature.add_layout(edit self, layout: Layout) {
 }
 
 fn Signature.add_copies(edit self, count: Size, take inner: Signature) {
-  if count == 1 or inner.segments.size <= 1 {
+  if count == 1 or (inner.segments.size <= 1 and not inner.segments.any(Segment.is_rounds)) {
     for segment in take inner.segments {
       @add_segment(count * (segment.end - segment.start), take segment.item)
     }
@@ -80,7 +90,8 @@ pub fn element_at(signature: Signature, position: Size) -> Element? {
   segment = signature.segments[segment_index(signature.segments, position)]
   match segment.item {
     :element(element) => element
-    :pattern(pattern) => element_at(pattern, (position - segment.start) % pattern.size)
+    :pattern(pattern) | :rounds(pattern) =>
+      element_at(pattern, (position - segment.start) % pattern.size)
   }
 }
 
@@ -127,7 +138,10 @@ fn compare_segments(
   other_from: Size,
   size: Size,
 ) -> Size? {
-  :pattern(pattern) = segment.item else return if segment.item == other[0].item { none } else { 0 }
+  pattern = match segment.item {
+    :element(_) => return if segment.item == other[0].item { none } else { 0 }
+    :pattern(inner) | :rounds(inner) => inner
+  }
 
   // By the theorem of Fine and Wilf, sequences with periods p and q that agree on their first
   // p + q - gcd(p, q) items agree on all of them. So the number of copies doesn't affect the time.
@@ -165,8 +179,33 @@ BadSignature is Shown {
 // Returns bytes to send to another process, which reads them with `from_bytes`.
 pub fn Signature.to_bytes(self) -> List<u8> {
   var out = List<u8>()
-  write(self, edit out)
+  if @has_rounds() { write(@spelled_out(), edit out) } else { write(self, edit out) }
   out
+}
+
+fn Signature.has_rounds(self) -> Bool {
+  @segments.any(segment => match segment.item {
+    :element(_) => false
+    :pattern(pattern) => pattern.has_rounds()
+    :rounds(_) => true
+  })
+}
+
+// Returns the same types with no rounds, as `of` would have made them from the layout.
+fn Signature.spelled_out(self) -> Signature {
+  var plain = Signature {}
+  for segment in @segments {
+    size = segment.end - segment.start
+    match segment.item {
+      :element(_) => plain.add_segment(size, segment.item)
+      :pattern(pattern) => plain.add_copies(size / pattern.size, pattern.spelled_out())
+      :rounds(round) => for _ in 0..size / round.size {
+        for part in round.segments { plain.add_segment(part.end - part.start, part.item) }
+      }
+    }
+  }
+
+  plain
 }
 
 fn write(signature: Signature, edit out: List<u8>) {
@@ -183,6 +222,7 @@ fn write(signature: Signature, edit out: List<u8>) {
         leb128.put(edit out, u64(size / pattern.size))
         write(pattern, edit out)
       }
+      :rounds(_) => panic("rounds are spelled out before they're written")
     }
   }
 }

@@ -3,6 +3,7 @@ import ./gaps { Gaps, mark_spacing }
 import ./kernels { Blocks, Direction, Even }
 import ./runs { Runs }
 import ./shape { Group, Shape }
+import ./weave { Weave }
 
 // Where a shape's first byte is, in memory and in the portion. If the portion starts partway
 // through the shape, `packed` is negative.
@@ -46,6 +47,43 @@ pub fn copy_range(
       copy_items(direction, source, edit target, item, :rising(gaps), spot, from, to)
     :group(group) => copy_group(direction, source, edit target, group, spot, from, to)
     :runs(runs) => copy_uneven(direction, source, edit target, runs, spot, from, to)
+    :weave(weave) => copy_weave(direction, source, edit target, weave, spot, from, to)
+  }
+}
+
+// Copies bytes from..to of a weave: the end of one round, some whole rounds, and the start of
+// another. The whole ones go in tiles, a strand at a time.
+fn copy_weave(
+  direction: Direction,
+  source: [u8],
+  edit target: [u8],
+  weave: Weave,
+  spot: Spot,
+  from: Int,
+  to: Int,
+) {
+  round_size = weave.round_size()
+  tile_size = max(tile_bytes / (2 * round_size), 1)
+  var at = from
+  while at < to {
+    (round, skipped) = (at / round_size, at % round_size)
+    count = if skipped > 0 { 0 } else { min((to - at) / round_size, tile_size) }
+    var start = at - skipped
+    for strand in weave.strands {
+      place = spot.moved(strand.offset + round * strand.stride, start)
+      (first, end) = (max(at - start, 0), min(to - start, strand.size))
+      if count > 0 {
+        blocks = Blocks { count, size: strand.size, packed: place.packed, spacing: round_size }
+        memory = Even { start: place.memory, stride: strand.stride }
+        kernels.copy_even(direction, source, edit target, blocks, memory)
+      } else if first < end {
+        copy_run(direction, source, edit target, place.moved(first, first), end - first)
+      }
+
+      start += strand.size
+    }
+
+    at = (round + max(count, 1)) * round_size
   }
 }
 
