@@ -15,6 +15,8 @@ pub type Gaps {
 // The offsets, measured from the first.
 pub spec fn Gaps.offsets(self) -> [Int] { range_list(0, @count).map(i => @gaps[..i].sum()) }
 
+const offsets_ahead = 512
+
 // Returns none if the offsets ever fall, or rise by more than a u16 holds.
 pub simd fn Gaps.of(offsets: [Int]) -> Gaps? {
   require offsets.size >= 2
@@ -27,6 +29,7 @@ pub simd fn Gaps.of(offsets: [Int]) -> Gaps? {
   marks.reserve_exact(offsets.size / mark_spacing + 2)
   while at + mark_spacing < offsets.size {
     var row = [u16(0); mark_spacing], bits = 0
+    for k in 0..mark_spacing by 8 { offsets.prefetch(at + k + offsets_ahead) }
     for k in 0..mark_spacing {
       gap = offsets[at + k + 1] -% offsets[at + k]
       bits |= gap

@@ -54,11 +54,17 @@ fn first_round(members: [(Int, Layout)], width: Size) -> List<Strand>? {
   strands
 }
 
-const members_ahead = 64
+const members_ahead = 32
+
+// Memory is quicker to read at a few places at once than from end to end.
+const streams = 8
 
 fn has_every_round(members: [(Int, Layout)], strands: [Strand], rounds: Size) -> Bool {
-  for n in 0..rounds {
-    if not is_round(members[n * strands.size..], strands, n) { return false }
+  section = rounds.ceil_div(streams)
+  for first in 0..section {
+    for n in first..rounds by section {
+      if not is_round(members[n * strands.size..], strands, n) { return false }
+    }
   }
 
   true
