@@ -152,7 +152,8 @@ pub fn scatter_runs(
   }
 }
 
-// The same as those two, for the narrow numbers of a long group.
+// The same as those two, for the narrow numbers of a long group. Any further offsets are
+// prefetched.
 pub simd fn copy_uneven(
   direction: Direction,
   source: [u8],
@@ -162,27 +163,29 @@ pub simd fn copy_uneven(
   packed: Distance,
   starts: [u32],
 ) {
-  require starts.size == offsets.size + 1
+  require 1 <= starts.size <= offsets.size + 1
 
-  last = offsets.size - 1
+  count = starts.size - 1
+  ahead = offsets[min(lookahead, offsets.size - count)..]
   match direction {
     :pack => {
-      end = packed + starts[offsets.size]
-      for i, offset in offsets {
-        (from, to, size) = (origin + offset, packed + starts[i], Int(starts[i + 1]) - starts[i])
-        source.prefetch(origin + offsets[min(i + lookahead, last)])
+      (memory_room, portion_room) =
+        (source.size - 64, min(packed + starts[count], target.size) - 64)
+      for i in 0..count {
+        (from, to, size) = (origin + offsets[i], packed + starts[i], Int(starts[i + 1]) - starts[i])
+        prefetch(source, origin + ahead[i], 64)
 
         // Copying too much needs no branch on the size, and the next runs overwrite the excess.
-        if size <= 64 and from <= source.size - 64 and to <= end - 64 {
+        if size <= 64 and 0 <= from <= memory_room and 0 <= to <= portion_room {
           copy_ends<32>(source[from..from + 64], edit target[to..to + 64])
         } else {
           copy_any(source[from..from + size], edit target[to..to + size])
         }
       }
     }
-    :unpack => for i, offset in offsets {
-      (from, to, size) = (packed + starts[i], origin + offset, Int(starts[i + 1]) - starts[i])
-      target.prefetch(origin + offsets[min(i + lookahead, last)])
+    :unpack => for i in 0..count {
+      (from, to, size) = (packed + starts[i], origin + offsets[i], Int(starts[i + 1]) - starts[i])
+      prefetch(target, origin + ahead[i], 64)
       copy_any(source[from..from + size], edit target[to..to + size])
     }
   }

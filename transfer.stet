@@ -105,7 +105,7 @@ fn copy_uneven(
   }
 
   copy_run(direction, source, edit target, head, runs.starts[first + 1] - from)
-  (offsets, starts) = (runs.offsets[first + 1..last], runs.starts[first + 1..=last])
+  (offsets, starts) = (runs.offsets[first + 1..], runs.starts[first + 1..=last])
   kernels.copy_uneven(direction, source, edit target, spot.memory, offsets, spot.packed, starts)
   tail = spot.moved(runs.offsets[last], runs.starts[last])
   copy_run(direction, source, edit target, tail, to - runs.starts[last])
