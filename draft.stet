@@ -182,7 +182,14 @@ fn draft_list(offsets: [Int], take gaps: Gaps?, take inner: Shape, long: Size) -
 fn draft_group(take parts: Parts) -> Shape {
   require parts.shapes.size >= 1
 
-  if not parts.shapes.any(part => part.is_draft) { return grouped(parts) }
+  settled = parts.shapes.count(part => not part.is_draft)
+  if settled == parts.shapes.size { return grouped(parts) }
+
+  // That many other parts may have a regular stretch of their own.
+  if settled >= spacing.min_stretch {
+    return grouped(Parts.of(parts.offsets, parts.shapes.map(finished)))
+  }
+
   offsets = from_first(parts.offsets)
   var shapes = parts.into_shapes()
   if shapes.size == 1 { shapes.remove(0) } else { Shape.group(offsets, shapes).as_draft() }

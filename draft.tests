@@ -119,6 +119,12 @@ test "runs whose numbers don't fit the narrow form take the general way" {
   expect draft(description, edit types, 2) == simplify(description)
 }
 
+test "a draft doesn't hide the regular spacing of the parts beside it" {
+  columns = List.filled_by(16, i => (8 * i, Layout.repeat(3, 1000, double)))
+  expect drafted(:group(columns + [(5000, :list([0, 16, 56], double))]), 3)
+    == "group(0: repeat(16, 8, repeat(3, 1000, run(8))), 5000: list([0, 16, 56], run(8)))"
+}
+
 test "groups that are hidden behind single copies don't make a deep draft" {
   var description: Layout = :list([0, 16, 56], double)
   for i in 1..=20 {

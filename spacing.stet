@@ -89,7 +89,7 @@ pub fn proper_divisors(n: Size) -> List<Size> {
 }
 
 // A shorter stretch would cost more to step into than it saves.
-const min_stretch = 16
+pub const min_stretch = 16
 
 // With this, rows of any length are found: short ones as a period, and long ones as stretches.
 const max_period = min_stretch

@@ -43,6 +43,29 @@ fn main() {
   expect_shape(by_field, "repeat(500000, 64, repeat(2, 24, run(8))) at 0")
   send("fields", fields, by_field, halves, :list(halves, double))
 
+  // Most of the cells, on both sides.
+  most = List.filled_by(count, i => 8 * i).filter(_ => rng.chance(0.9))
+  half =
+    List.filled_by(2 * count, i => 8 * i).filter(_ => rng.chance(0.5)).first_items(most.size).list()
+  send("cells", most, :list(most, double), half, :list(half, double))
+
+  // Uneven runs go to triples of doubles and single ones, which have an array each.
+  var runs = List<(Int, Layout)>(), cells = List<Int>()
+  while cells.size < count {
+    (start, length) = (64 * runs.size, min(rng.between(1, 7), count - cells.size))
+    runs.push((start, :run(:f64, length)))
+    for i in 0..length { cells.push(start + 8 * i) }
+  }
+
+  var places = List<(Int, Layout)>(), woven = List<Int>()
+  for i in 0..count / 4 {
+    places.extend([(24 * i, :run(:f64, 3)), (8 * (count + i), double)])
+    woven.extend([24 * i, 24 * i + 8, 24 * i + 16, 8 * (count + i)])
+  }
+
+  send("runs", cells, :group(runs), woven, :group(places))
+  send("weave", woven, :group(places), cells, :group(runs))
+
   // The repeat at the end takes in every member before it, one at a time.
   var members = List.filled_by(count, i => (16 * i, double))
   members.push((16 * count, :repeat(2, 16, double)))
