@@ -57,7 +57,7 @@ pub fn draft(layout: Layout, edit types: Signature, long: Size) -> Placed? fails
 
       if count_members(members, long) >= long and Members.of(members) is some(found) {
         match found.only_element() {
-          some(element) => types.add_run(element, found.runs.starts[found.runs.count()])
+          some(element) => types.add_run(element, found.size())
           none => types.add_items(1, signature.of(layout))
         }
 

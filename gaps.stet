@@ -10,7 +10,7 @@ pub type Gaps {
   pub readonly smallest: Size,
   pub readonly gaps: List<u16>,
   marks: List<Size>,
-}
+} where gaps.size == count + mark_spacing
 
 // The offsets, measured from the first.
 pub spec fn Gaps.offsets(self) -> [Int] { range_list(0, @count).map(i => @gaps[..i].sum()) }

@@ -3,15 +3,18 @@ import ./layout { Element, Layout }
 import ./spacing
 
 // Run i is `offsets[i]` past the first, and has bytes `starts[i]..starts[i + 1]` of the transfer.
-pub type Runs { pub readonly offsets: List<i32> = [], pub readonly starts: List<u32> = [0] }
+pub type Runs { pub readonly offsets: List<i32>, pub readonly starts: List<u32> }
+  where starts.size == offsets.size + 1
 
 pub fn Runs.count(self) -> Size { @offsets.size }
 
 pub fn Runs.size_of(self, i: Int) -> Int { Int(@starts[i + 1]) - Int(@starts[i]) }
 
-// A group's runs, the first of which is at `origin`. Each of their types has a bit in `elements`.
+// A group's runs as they're collected, the first of which is at `origin`. Each of their types has a
+// bit in `elements`.
 pub type Members {
-  pub readonly runs: Runs = Runs {},
+  offsets: List<i32> = [],
+  starts: List<u32> = [0],
   pub readonly origin: Int = 0,
   elements: u32 = 0,
 }
@@ -20,16 +23,20 @@ pub type Members {
 // then takes the general way, which also refuses what's too large.
 pub fn Members.of(members: [(Int, Layout)]) -> Members? {
   var found = Members {}
-  found.runs.offsets.reserve_exact(members.size)
-  found.runs.starts.reserve_exact(members.size)
-  if found.add(0, members) and found.runs.count() > 0 { found } else { none }
+  found.offsets.reserve_exact(members.size)
+  found.starts.reserve_exact(members.size)
+  if found.add(0, members) and found.offsets.size > 0 { found } else { none }
 }
 
 pub fn Members.only_element(self) -> Element? {
   Element.all.first_where(element => @elements == bit_of(element))
 }
 
-pub fn Members.into_runs(take self) -> Runs { take @runs }
+pub fn Members.size(self) -> Size { @starts[@offsets.size] }
+
+pub fn Members.into_runs(take self) -> Runs {
+  Runs { offsets: take @offsets, starts: take @starts }
+}
 
 fn bit_of(element: Element) -> u32 { u32(1) << Int(element) }
 
@@ -46,10 +53,10 @@ fn Members.add(edit self, base: Reach, members: [(Int, Layout)]) -> Bool {
     match member {
       :run(_, 0) => {}
       :run(element, count) => {
-        if @runs.offsets.is_empty() { @origin = address }
-        start = Int(@runs.starts[@runs.offsets.size])
-        @runs.offsets.push(i32.of(address - @origin) else return false)
-        @runs.starts.push(u32.of(start + count * element.size) else return false)
+        if @offsets.is_empty() { @origin = address }
+        start = Int(@starts[@offsets.size])
+        @offsets.push(i32.of(address - @origin) else return false)
+        @starts.push(u32.of(start + count * element.size) else return false)
         @elements |= bit_of(element)
       }
       :group(inner) => if not @add(address, inner) { return false }

@@ -47,9 +47,8 @@ pub fn smallest_block(offsets: [Int], least: Size, is_alike: fn(Int, Int) -> Boo
 fn first_flaw(offsets: [Int], block: Size, is_alike: fn(Int, Int) -> Bool) -> Size? {
   require block >= 1
   claim if result is none {
-    every n in 0..offsets.size / block {
-      is_block_at(offsets, block, n * block)
-        and every i in 0..block { n == 0 or is_alike(n * block + i, i) }
+    every n in 1..offsets.size / block {
+      is_block_at(offsets, block, n * block) and every i in 0..block { is_alike(n * block + i, i) }
     }
   }
 

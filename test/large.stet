@@ -59,7 +59,7 @@ fn main() {
 
   var places = List<(Int, Layout)>(), woven = List<Int>()
   for i in 0..count / 4 {
-    places.extend([(24 * i, :run(:f64, 3)), (8 * (count + i), double)])
+    places.extend([(24 * i, :run(:f64, 3)), (8 * (count + i), :run(:f64, 1))])
     woven.extend([24 * i, 24 * i + 8, 24 * i + 16, 8 * (count + i)])
   }
 
