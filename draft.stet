@@ -28,48 +28,73 @@ pub fn draft(layout: Layout, edit types: Signature, long: Size) -> Placed? fails
       types.add_run(element, size)
       Placed { offset: 0, shape: Shape.run(size) }
     }
-    :repeat(count, stride, inner) => {
+    :repeat(_, _, inner) | :list(_, inner) => {
       var item_types = Signature.empty()
       item = try draft(inner, edit item_types, long)
-      last = i128(count - 1) * stride
-      _ = extent(item).copies(count, min(last, 0), max(last, 0))
-      types.add_items(count, item_types)
-      Placed { offset: item.offset, shape: draft_repeat(count, stride, take item.shape) }
+      draft_copies(layout, item, item_types, edit types, long)
     }
-    :list(offsets, inner) => {
-      var item_types = Signature.empty()
-      item = try draft(inner, edit item_types, long)
-      gaps = gaps_if_long(offsets, long)
-      ends = [offsets[0], offsets[offsets.size - 1]]
-      extremes = if gaps is none { offsets[..] } else { ends[..] }
-      _ = extent(item).copies(offsets.size, try extremes.min(), try extremes.max())
-      types.add_items(offsets.size, item_types)
-      Placed {
-        offset: offsets[0] + item.offset,
-        shape: draft_list(offsets, gaps, take item.shape, long),
-      }
-    }
-    :group(members) => {
-      if members.size >= long and Weave.of(members) is some(weave) {
-        types.add_rounds(weave.rounds, signature.of(:group(members[..weave.strands.size])))
-        return Placed { offset: weave.origin, shape: Shape.weave(weave) }
-      }
-
-      if count_members(members, long) >= long and Members.of(members) is some(found) {
-        match found.only_element() {
-          some(element) => types.add_run(element, found.size())
-          none => types.add_items(1, signature.of(layout))
-        }
-
-        origin = found.origin
-        return Placed { offset: origin, shape: draft_runs(found.into_runs(), long) }
-      }
-
-      var parts = Parts.of([], [])
-      _ = try add_members(edit parts, edit types, 0, members, long)
-      Placed { offset: parts.offsets[0], shape: draft_group(parts) }
-    }
+    :group(members) => draft_members(layout, members, edit types, long)
   }
+}
+
+// Finishes with a repeat or a list, whose item has been drafted.
+fn draft_copies(
+  layout: Layout,
+  take item: Placed,
+  take item_types: Signature,
+  edit types: Signature,
+  long: Size,
+) -> Placed fails TooLarge {
+  require long >= 2
+
+  if layout is :repeat(count, stride, _) {
+    last = i128(count - 1) * stride
+    _ = extent(item).copies(count, min(last, 0), max(last, 0))
+    types.add_items(count, item_types)
+    return Placed { offset: item.offset, shape: draft_repeat(count, stride, take item.shape) }
+  }
+
+  :list(offsets, _) = layout else panic("the layout is a repeat or a list")
+  gaps = gaps_if_long(offsets, long)
+  (first, last) = (offsets[0], offsets[offsets.size - 1])
+  (lowest, highest) = if gaps is none {
+    (offsets.min() else never, offsets.max() else never)
+  } else {
+    (first, last)
+  }
+
+  _ = extent(item).copies(offsets.size, lowest, highest)
+  types.add_items(offsets.size, item_types)
+  Placed { offset: first + item.offset, shape: draft_list(offsets, gaps, take item.shape, long) }
+}
+
+// Tries the two quick ways to read a long group, and then the general way.
+fn draft_members(
+  group: Layout,
+  members: [(Int, Layout)],
+  edit types: Signature,
+  long: Size,
+) -> Placed? fails TooLarge {
+  require long >= 2
+
+  if members.size >= long and Weave.of(members) is some(weave) {
+    types.add_rounds(weave.rounds, signature.of(:group(members[..weave.strands.size])))
+    return Placed { offset: weave.origin, shape: Shape.weave(weave) }
+  }
+
+  if count_members(members, long) >= long and Members.of(members) is some(found) {
+    match found.only_element() {
+      some(element) => types.add_run(element, found.size())
+      none => types.add_items(1, signature.of(group))
+    }
+
+    origin = found.origin
+    return Placed { offset: origin, shape: draft_runs(found.into_runs(), long) }
+  }
+
+  var parts = Parts.of([], [])
+  _ = try add_members(edit parts, edit types, 0, members, long)
+  Placed { offset: parts.offsets[0], shape: draft_group(parts) }
 }
 
 fn extent(placed: Placed) -> Extent {
