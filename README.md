@@ -56,31 +56,46 @@ The selected bytes, in order and with no gaps, are the *message*. A position cou
 
 The position is all the state that a transfer has. So a portion may start at any byte, even inside an element, and portions may be resent, reordered or packed by several threads. It's up to you to know when they've all arrived.
 
-Simplifying joins runs that touch, merges nested repeats, and finds even spacing, repeated blocks and regular stretches in lists and groups. It doesn't promise the smallest possible description.
+Simplifying joins runs that touch, merges nested repeats, and finds even spacing, repeated blocks and regular stretches in lists and groups. It doesn't promise the smallest possible description. A long list that's mostly irregular is transferred in one piece, because stepping into its short stretches would be slower. Those are only looked for when the plan is printed, which for such a list takes far longer than making it.
 
 ## Speed
-Keep a plan and a receiver for as long as you can, since making them is the costly part for a long list. Finding a position takes a division or a binary search at each level of the plan.
+Making a plan reads each list about once, so it's cheap enough to do at every step. A long list is quickest if its offsets rise, by less than 64 KiB at a time, and then the plan keeps about two bytes for each. A long group is quickest if its members are all runs, within 2 GiB of the first, and then the plan keeps eight bytes for each. Finding a position takes a division or a binary search at each level of the plan.
 
-bench/main.stet compares the package, in portions of 64 KiB, with a loop that's written by hand for each selection. These are milliseconds on one core of a Xeon, over 128 MiB of memory, and they vary by about a quarter from run to run.
+bench/exchanges.stet times the exchanges of a simulation. These are milliseconds a step on one core of a Xeon, and they vary by a quarter or more from run to run. Planning is both plans, the signature and the receiver, and sending is packing and unpacking.
+
+| Exchange | Planning | Sending by 8 KiB | By 64 KiB |
+|-|-:|-:|-:|
+| The six faces of a 256³ grid, three cells deep | kept | 4.0 | 3.6 |
+| A 2048² matrix, transposed | kept | 35 | 12 |
+| Four fields of 5% of a million particles | 0.04 | 0.6 | 0.5 |
+| The same, of 90% of them | 0.7 | 13 | 13 |
+| Those into an array for each field, sent field by field | 3.4 | 24 | 23 |
+| Those into arrays, sent as records to a group of 3.6 million members | 24 | 12 | 12 |
+| 90% of a million cells, listed on both sides | 1.1 | 1.8 | 1.4 |
+| 200,000 runs of one to seven f64s | 2.4 | 2.4 | 1.8 |
+
+Most of that time is spent waiting for memory. To transpose, use portions that hold at least four columns, or each cell costs a cache line.
+
+bench/main.stet compares the package, in portions of 64 KiB, with a loop that's written by hand for each selection, over 128 MiB of memory.
 
 | Selection | Message | Plan | Receiver | Pack | By hand | Unpack | By hand |
 |-|-:|-:|-:|-:|-:|-:|-:|
-| The strided face of a 256³ grid | 0.5 MB | 0 | 0 | 0.34 | 0.34 | 0.39 | 0.41 |
-| Three fields of 2 million particles | 75 MB | 0 | 0 | 24 | 15 | 20 | 15 |
-| The same, of a random quarter of them | 19 MB | 43 | 1.3 | 6.3 | 5.9 | 9.7 | 9.0 |
-| A 2048² matrix, transposed | 34 MB | 0 | 0 | 19 | 27 | 38 | 44 |
-| 2 million runs of random sizes | 67 MB | 910 | 52 | 23 | 29 | 20 | 28 |
+| The strided face of a 256³ grid | 0.5 MB | 0 | 0 | 0.46 | 0.47 | 0.56 | 0.44 |
+| Three fields of 2 million particles | 75 MB | 0 | 0 | 13 | 14 | 14 | 14 |
+| The same, of a random quarter of them | 19 MB | 0.26 | 0 | 3.3 | 3.3 | 3.3 | 2.7 |
+| A 2048² matrix, transposed | 34 MB | 0 | 0 | 9.0 | 33 | 11 | 31 |
+| 2 million runs of random sizes | 67 MB | 11 | 1.0 | 14 | 25 | 17 | 21 |
 
 ## What's proved
 These hold for every call that returns.
-- Simplifying never changes which bytes a layout selects, or their order.
-- A plan's `size` is the number of bytes selected, and they all lie in `low..high`.
+- The simplifier's steps, which join runs, merge repeats and discover spacing, never change which bytes are selected, or their order. The walk that calls them to make a plan, and its quick ways with long lists and groups, are only tested.
 - `pack` and `unpack` are refused exactly when `low..high` leaves the memory, or the position or the portion leaves the message. A refused call writes nothing. Neither call allocates.
 - `pack` returns the size of the buffer, or of the rest of the message if that's smaller.
 - `receiver` succeeds only if the overlap check and the type check both passed. That those checks give the right answers is only tested.
 
 ## What's only tested
 Most of these are compared with a slow model that lists every byte (model.tests), on random layouts.
+- A plan selects its layout's bytes in order, its `size` is their number, and they all lie in `low..high`. Plans are also compared with the plain `measure` and `simplify`, which are proved to do that.
 - `pack` and `unpack` copy the right bytes and no others, in portions of any size and order. This includes the sizes inside a plan that they use to find a position.
 - A receive is refused exactly when a byte would be written twice or the element types differ.
 - A late position is reached at once, and huge repeats are compared without being expanded.

@@ -37,7 +37,7 @@ pub fn draft(layout: Layout, edit types: Signature, long: Size) -> Placed? fails
   }
 }
 
-// Finishes with a repeat or a list, whose item has been drafted.
+// Drafts a repeat or a list, whose item has been drafted already.
 fn draft_copies(
   layout: Layout,
   take item: Placed,

@@ -78,7 +78,8 @@ pub spec fn describes(extent: Extent?, selected: [Int]) -> Bool {
 }
 
 // Returns none if the layout selects nothing. Once this has succeeded, no sum or difference of the
-// layout's offsets can overflow, so the rest of the package uses plain arithmetic.
+// layout's offsets can overflow, so `simplify` uses plain arithmetic. It's the plain version of
+// the checks in `draft`.
 pub fn measure(layout: Layout) -> Extent? fails TooLarge {
   claim if succeeds { describes(result, layout.addresses()) }
 

@@ -6,7 +6,8 @@ import ./layout { Layout }
 import ./shape { Group, Placed, Shape }
 import ./spacing { Stretch }
 
-// Returns none if the layout selects nothing. It must have passed `measure`.
+// Returns none if the layout selects nothing. It must have passed `measure`. Plans are made by
+// `draft`, which is quicker, and is tested against this plain version.
 pub fn simplify(layout: Layout) -> Placed? {
   claim layout.addresses()
     == if result is some(placed) { shifted(placed.shape.addresses(), placed.offset) } else { [] }
