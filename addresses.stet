@@ -302,3 +302,49 @@ pub proof fn spread_extent(
     spread_extent(offsets[..offsets.size - 1], piece, lowest, highest, low, high)
   }
 }
+
+// The addresses low..high.
+pub spec fn stretch(low: Int, high: Int) -> [Int] {
+  claim result.size == max(high - low, 0)
+  claim every i in 0..high - low { result[i] == low + i }
+
+  shifted(steps(high - low, 1), low)
+}
+
+pub proof fn shift_join(a: [Int], b: [Int], distance: Int) {
+  claim shifted(a + b, distance) == shifted(a, distance) + shifted(b, distance)
+}
+
+// Piece i is at `starts[i]..starts[i + 1]` when the pieces are put end to end.
+pub spec fn are_starts(starts: [Int], pieces: [List<Int>]) -> Bool {
+  starts.size == pieces.size + 1
+    and starts[0] == 0
+    and every i in 0..pieces.size { starts[i + 1] == starts[i] + pieces[i].size }
+}
+
+// Finds each piece in the whole.
+pub proof fn laid_out_parts(offsets: [Int], pieces: [List<Int>], starts: [Int]) {
+  require pieces.size == offsets.size, are_starts(starts, pieces)
+  claim laid_out(offsets, pieces).size == starts[pieces.size]
+  claim every j in 0..starts.size {
+    every i in 0..j + 1 { starts[i] <= starts[j] }
+  }
+
+  claim every i in 0..pieces.size {
+    laid_out(offsets, pieces)[starts[i]..starts[i + 1]] == shifted(pieces[i], offsets[i])
+  }
+
+  spec last = offsets.size - 1
+  if last >= 0 {
+    laid_out_parts(offsets[..last], pieces[..last], starts[..last + 1])
+  }
+}
+
+pub proof fn laid_out_extent(offsets: [Int], pieces: [List<Int>], low: Int, high: Int) {
+  require pieces.size == offsets.size
+  require every i in 0..pieces.size { all_within(pieces[i], low - offsets[i], high - offsets[i]) }
+  claim all_within(laid_out(offsets, pieces), low, high)
+
+  spec last = offsets.size - 1
+  if last >= 0 { laid_out_extent(offsets[..last], pieces[..last], low, high) }
+}

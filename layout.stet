@@ -1,5 +1,5 @@
 // Descriptions of scattered memory, as callers write them.
-import ./addresses { all_within, laid_out, spread, steps }
+import ./addresses { all_within, laid_out, shifted, spread, steps }
 
 // The type of one element. Elements are copied as they are, and never converted. The code stands
 // for the type in a signature's bytes, so it must never change.
@@ -37,6 +37,17 @@ pub spec fn Layout.addresses(self) -> [Int] {
     :list(offsets, inner) => spread(offsets, inner.addresses())
     :group(parts) => laid_out(parts.map(part => part.0), parts.map(part => part.1.addresses()))
   }
+}
+
+// What a group with these members selects.
+pub spec fn group_addresses(members: [(Int, Layout)]) -> [Int] {
+  laid_out(members.map(part => part.0), members.map(part => part.1.addresses()))
+}
+
+pub proof fn next_member(members: [(Int, Layout)], i: Int) {
+  require 0 <= i < members.size
+  claim group_addresses(members[..i + 1])
+    == group_addresses(members[..i]) + shifted(members[i].1.addresses(), members[i].0)
 }
 
 // This is the largest Size, so no memory is larger.

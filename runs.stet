@@ -1,10 +1,66 @@
 // A long group whose members are all runs, kept in eight bytes a member.
-import ./layout { Element, Layout }
+import ./addresses { all_within, is_block_at, laid_out, shifted, steps, stretch }
+import ./layout { Element, Layout, group_addresses }
 import ./spacing
 
 // Run i is `offsets[i]` past the first, and has bytes `starts[i]..starts[i + 1]` of the transfer.
 pub type Runs { pub readonly offsets: List<i32>, pub readonly starts: List<u32> }
   where starts.size == offsets.size + 1
+  claim @offsets.size >= 1 and are_runs(@offsets, @starts)
+
+// The first run is at 0, and none is empty.
+pub spec fn are_runs(offsets: [i32], starts: [u32]) -> Bool {
+  starts.size == offsets.size + 1
+    and starts[0] == 0
+    and (offsets.is_empty() or offsets[0] == 0)
+    and every i in 0..offsets.size { starts[i] < starts[i + 1] }
+}
+
+// The addresses of the first `count` runs.
+pub spec fn first_addresses(offsets: [i32], starts: [u32], count: Int) -> [Int] {
+  decreases count
+
+  if not 0 < count <= min(offsets.size, starts.size - 1) { return [] }
+  last = count - 1
+  first_addresses(offsets, starts, last)
+    + stretch(offsets[last], offsets[last] + starts[count] - starts[last])
+}
+
+pub spec fn Runs.addresses(self) -> [Int] { first_addresses(@offsets, @starts, @offsets.size) }
+
+// The runs, as the offsets and the pieces of a group.
+pub spec fn Runs.places(self) -> [Int] { @offsets.map(offset => Int(offset)) }
+
+pub spec fn Runs.pieces(self) -> [List<Int>] {
+  claim result.size == @offsets.size
+  claim every i in 0..@offsets.size { result[i] == steps(@starts[i + 1] - @starts[i], 1) }
+
+  range_list(0, @offsets.size).map(i => steps(@starts[i + 1] - @starts[i], 1))
+}
+
+pub proof fn as_group(runs: Runs, count: Int) {
+  require 0 <= count <= runs.offsets.size
+  claim first_addresses(runs.offsets, runs.starts, count)
+    == laid_out(runs.places()[..count], runs.pieces()[..count])
+  claim first_addresses(runs.offsets, runs.starts, count).size == runs.starts[count]
+  decreases count
+
+  if count > 0 {
+    as_group(runs, count - 1)
+    addresses.laid_out_next(runs.places(), runs.pieces(), count - 1)
+  }
+}
+
+// The first runs don't depend on the later ones.
+proof fn same_runs(offsets: [i32], starts: [u32], others: [i32], other_starts: [u32], count: Int) {
+  require 0 <= count <= min(offsets.size, others.size), count < min(starts.size, other_starts.size)
+  require every i in 0..count { offsets[i] == others[i] }
+  require every i in 0..count + 1 { starts[i] == other_starts[i] }
+  claim first_addresses(offsets, starts, count) == first_addresses(others, other_starts, count)
+  decreases count
+
+  if count > 0 { same_runs(offsets, starts, others, other_starts, count - 1) }
+}
 
 pub fn Runs.count(self) -> Size { @offsets.size }
 
@@ -19,9 +75,21 @@ pub type Members {
   elements: u32 = 0,
 }
 
+pub spec fn Members.is_valid(self) -> Bool { are_runs(@offsets, @starts) }
+
+pub spec fn Members.count(self) -> Int { @offsets.size }
+
+pub spec fn Members.addresses(self) -> [Int] {
+  shifted(first_addresses(@offsets, @starts, @offsets.size), @origin)
+}
+
 // Returns none unless every member is a run or a group of runs, and the numbers fit. The caller
 // then takes the general way, which also refuses what's too large.
 pub fn Members.of(members: [(Int, Layout)]) -> Members? {
+  claim if result is some(found) {
+    found.is_valid() and found.count() >= 1 and found.addresses() == group_addresses(members)
+  }
+
   var found = Members {}
   found.offsets.reserve_exact(members.size)
   found.starts.reserve_exact(members.size)
@@ -35,6 +103,9 @@ pub fn Members.only_element(self) -> Element? {
 pub fn Members.size(self) -> Size { @starts[@offsets.size] }
 
 pub fn Members.into_runs(take self) -> Runs {
+  proved require @is_valid(), @count() >= 1
+  claim shifted(result.addresses(), @origin) == @addresses()
+
   Runs { offsets: take @offsets, starts: take @starts }
 }
 
@@ -46,7 +117,23 @@ type Reach = Int where -(1 << 54) <= it <= 1 << 54
 const members_ahead = 64
 
 fn Members.add(edit self, base: Reach, members: [(Int, Layout)]) -> Bool {
+  proved require @is_valid()
+  claim if result {
+    @is_valid() and @addresses() == (old self).addresses() + shifted(group_addresses(members), base)
+  }
+
   for i, (offset, member) in members {
+    invariant @is_valid()
+    invariant @addresses() == (old self).addresses() + shifted(group_addresses(members[..i]), base)
+
+    spec before = self
+    proof layout.next_member(members, i)
+    proof addresses.shift_join(
+      group_addresses(members[..i]),
+      shifted(member.addresses(), offset),
+      base,
+    )
+    proof addresses.shift_twice(member.addresses(), offset, base)
     members.prefetch(i + members_ahead)
     distance = Reach.of(offset) else return false
     address = Reach.of(base + distance) else return false
@@ -58,6 +145,8 @@ fn Members.add(edit self, base: Reach, members: [(Int, Layout)]) -> Bool {
         @offsets.push(i32.of(address - @origin) else return false)
         @starts.push(u32.of(start + count * element.size) else return false)
         @elements |= bit_of(element)
+        proof same_runs(@offsets, @starts, before.offsets, before.starts, before.offsets.size)
+        prove @addresses() == before.addresses() + shifted(member.addresses(), address)
       }
       :group(inner) => if not @add(address, inner) { return false }
       else => return false
@@ -69,23 +158,50 @@ fn Members.add(edit self, base: Reach, members: [(Int, Layout)]) -> Bool {
 
 // Joins each run to the one before it if they touch. That's hard to predict, so it doesn't branch.
 pub fn Runs.join(edit self) {
+  claim @addresses() == (old self).addresses()
+
+  spec (given, given_starts) = (@offsets, @starts)
   var kept = 1, end = Int(@starts[1])
   for i in 1..@offsets.size {
-    (offset, start, size) = (@offsets[i], @starts[i], @size_of(i))
+    invariant 1 <= kept <= i and @offsets.size == given.size and @starts.size == given_starts.size
+    invariant every j in i..given.size { @offsets[j] == given[j] }
+    invariant every j in i..given.size + 1 { @starts[j] == given_starts[j] }
+    invariant @offsets[0] == 0 and @starts[0] == 0 and @starts[kept - 1] < @starts[i]
+    invariant every j in 0..kept - 1 { @starts[j] < @starts[j + 1] }
+    invariant end - @offsets[kept - 1] == @starts[i] - @starts[kept - 1]
+    invariant first_addresses(@offsets, @starts, kept - 1) + stretch(@offsets[kept - 1], end)
+      == first_addresses(given, given_starts, i)
+
+    spec (before, before_starts) = (@offsets, @starts)
+    (offset, start) = (@offsets[i], @starts[i])
+    size = Int(@starts[i + 1]) - start
     (@offsets[kept], @starts[kept]) = (offset, start)
+    proof same_runs(@offsets, @starts, before, before_starts, kept - 1)
+    prove first_addresses(@offsets, @starts, kept) == first_addresses(given, given_starts, i)
+    prove if offset == end {
+      stretch(@offsets[kept - 1], end + size)
+        == stretch(@offsets[kept - 1], end) + stretch(offset, offset + size)
+    }
+
     kept += Int(offset != end)
     end = offset + size
   }
 
+  spec (before, before_starts) = (@offsets, @starts)
   @starts[kept] = @starts[@offsets.size]
   @offsets.truncate(kept)
   @starts.truncate(kept + 1)
+  proof same_runs(@offsets, @starts, before, before_starts, kept - 1)
 }
 
 // The runs all lie in low..high.
 pub simd fn Runs.bounds(self) -> (Int, Int) {
+  claim all_within(@addresses(), result.0, result.1)
+
   var low = 0, high = 0
   for i, offset in @offsets {
+    invariant all_within(first_addresses(@offsets, @starts, i), low, high)
+
     (low, high) = (min(low, offset), max(high, offset + @size_of(i)))
   }
 
@@ -104,6 +220,13 @@ pub simd fn Runs.is_rising(self) -> Bool {
 
 // Returns the fewest runs that all of them are copies of, as `spacing.smallest_block` does.
 pub fn Runs.smallest_block(self) -> Size? {
+  claim if result is some(block) {
+    1 <= block < @count() and @count() % block == 0 and every n in 0..@count() / block {
+      is_block_at(@places(), block, n * block)
+        and every i in 0..block { @size_of(n * block + i) == @size_of(i) }
+    }
+  }
+
   // Irregular sizes rule out every block within a few runs, with no need to widen the offsets.
   might_repeat = spacing.proper_divisors(@count()).any(block => {
     for i in 0..min(block, 16) {

@@ -44,10 +44,7 @@ pub spec fn Shape.addresses(self) -> [Int] {
     :list(offsets, inner) => spread(offsets, inner.addresses())
     :group(group) => laid_out(group.offsets, group.shapes.map(part => part.addresses()))
     :rising(gaps, inner) => spread(gaps.offsets(), inner.addresses())
-    :runs(runs) => laid_out(
-      runs.offsets.map(offset => Int(offset)),
-      range_list(0, runs.count()).map(i => steps(runs.size_of(i), 1)),
-    )
+    :runs(runs) => runs.addresses()
     :weave(weave) => range_list(0, weave.rounds).flat_map(n => {
       weave.strands.flat_map(
         strand => shifted(steps(strand.size, 1), strand.offset + n * strand.stride)
