@@ -3,7 +3,7 @@
 // A shape has no element types, so neighboring fields of different types can be one run. Its first
 // byte is always at offset 0, so equal selections at different places have equal shapes. Each node
 // knows its size, so any byte can be found by going straight down the tree.
-import ./addresses { laid_out, shifted, spread, steps }
+import ./addresses { laid_out, spread, steps }
 import ./gaps { Gaps }
 import ./runs { Runs }
 import ./weave { Weave }
@@ -45,11 +45,7 @@ pub spec fn Shape.addresses(self) -> [Int] {
     :group(group) => laid_out(group.offsets, group.shapes.map(part => part.addresses()))
     :rising(gaps, inner) => spread(gaps.offsets(), inner.addresses())
     :runs(runs) => runs.addresses()
-    :weave(weave) => range_list(0, weave.rounds).flat_map(n => {
-      weave.strands.flat_map(
-        strand => shifted(steps(strand.size, 1), strand.offset + n * strand.stride)
-      )
-    })
+    :weave(weave) => weave.addresses()
   }
 }
 

@@ -1,6 +1,7 @@
 // A long group that takes an item from each of a few arrays in turn, as one does that receives
 // records into an array for each field. The arrays' strides differ, so it isn't a repeat.
-import ./layout { Element, Layout }
+import ./addresses { all_within, laid_out, shifted, steps }
+import ./layout { Element, Layout, group_addresses }
 
 // Round n has `size` bytes of this type at `offset + n * stride`.
 pub data Strand { element: Element, size: Size, offset: Int, stride: Int }
@@ -11,6 +12,115 @@ pub type Weave {
   pub readonly rounds: Size,
   pub readonly strands: List<Strand>,
 }
+  claim @rounds >= 2 and @strands.size >= 2 and @strands[0].offset == 0
+  claim every strand in @strands { strand.size >= 1 }
+
+// Round n, as the offsets and the pieces of a group.
+pub spec fn places(strands: [Strand], n: Int) -> [Int] {
+  strands.map(strand => strand.offset + n * strand.stride)
+}
+
+pub spec fn pieces(strands: [Strand]) -> [List<Int>] {
+  strands.map(strand => steps(strand.size, 1))
+}
+
+// The addresses of the first `count` rounds.
+pub spec fn woven(strands: [Strand], count: Int) -> [Int] {
+  decreases count
+
+  if count <= 0 { return [] }
+  woven(strands, count - 1) + laid_out(places(strands, count - 1), pieces(strands))
+}
+
+pub spec fn Weave.addresses(self) -> [Int] { woven(@strands, @rounds) }
+
+// Round n is among the members, in its place.
+spec fn has_round(members: [(Int, Layout)], strands: [Strand], n: Int) -> Bool {
+  0 <= n * strands.size <= members.size - strands.size
+    and every i in 0..strands.size { is_strand(members[n * strands.size + i], strands[i], n) }
+}
+
+spec fn is_strand(member: (Int, Layout), strand: Strand, n: Int) -> Bool {
+  member.1 is :run(element, count)
+    and element == strand.element
+    and count * element.size == strand.size
+    and member.0 == strand.offset + n * strand.stride
+}
+
+// `moved` is the strands, measured from `origin`.
+proof fn rounds_of(
+  members: [(Int, Layout)],
+  strands: [Strand],
+  moved: [Strand],
+  origin: Int,
+  count: Int,
+) {
+  require count >= 0, count * strands.size <= members.size
+  require every n in 0..count { has_round(members, strands, n) }
+  require moved.size == strands.size,
+    every i, strand in strands {
+      moved[i].offset == strand.offset - origin
+        and moved[i].stride == strand.stride
+        and moved[i].size == strand.size
+    }
+
+  claim group_addresses(members[..count * strands.size]) == shifted(woven(moved, count), origin)
+  decreases count
+
+  if count > 0 {
+    spec (start, end) = ((count - 1) * strands.size, count * strands.size)
+    spec offsets = members[..end].map(member => member.0)
+    spec parts = members[..end].map(member => member.1.addresses())
+    rounds_of(members, strands, moved, origin, count - 1)
+    prove has_round(members, strands, count - 1)
+    addresses.laid_out_split(offsets, parts, start)
+    prove offsets[start..] == shifted(places(moved, count - 1), origin)
+    prove parts[start..] == pieces(moved)
+    addresses.laid_out_shift(places(moved, count - 1), pieces(moved), origin)
+  }
+}
+
+// Where each strand starts in a round, and then the round's size.
+pub spec fn strand_starts(strands: [Strand]) -> [Int] {
+  claim addresses.are_starts(result, pieces(strands))
+
+  range_list(0, strands.size + 1).map(i => strands[..i].sum(strand => Int(strand.size)))
+}
+
+// Finds each round in the whole.
+pub proof fn woven_rounds(strands: [Strand], count: Int) {
+  require count >= 0
+
+  spec size = strand_starts(strands)[strands.size]
+  claim woven(strands, count).size == count * size
+  claim every n in 0..count {
+    woven(strands, count)[n * size..n * size + size]
+      == laid_out(places(strands, n), pieces(strands))
+  }
+
+  decreases count
+
+  if count > 0 {
+    woven_rounds(strands, count - 1)
+    addresses.laid_out_parts(places(strands, count - 1), pieces(strands), strand_starts(strands))
+  }
+}
+
+// The strand's first `count` runs all lie in low..high.
+pub spec fn Strand.is_within(self, count: Int, low: Int, high: Int) -> Bool {
+  every n in 0..count { low <= @offset + n * @stride <= high - @size }
+}
+
+pub proof fn woven_extent(strands: [Strand], count: Int, low: Int, high: Int) {
+  require every strand in strands { strand.is_within(count, low, high) }
+  claim all_within(woven(strands, count), low, high)
+  decreases count
+
+  if count > 0 {
+    woven_extent(strands, count - 1, low, high)
+    addresses.laid_out_extent(places(strands, count - 1), pieces(strands), low, high)
+  }
+}
 
 const max_strands = 16
 
@@ -20,6 +130,10 @@ type Reach = Int where -(1 << 50) <= it <= 1 << 50
 // Returns none unless the members are two or more rounds of runs, whose strides aren't all the
 // same.
 pub fn Weave.of(members: [(Int, Layout)]) -> Weave? {
+  claim if result is some(weave) {
+    shifted(weave.addresses(), weave.origin) == group_addresses(members)
+  }
+
   for width in 2..=min(max_strands, members.size / 2) {
     if members.size % width != 0 { continue }
     strands = first_round(members, width) else continue
@@ -31,6 +145,7 @@ pub fn Weave.of(members: [(Int, Layout)]) -> Weave? {
     if has_every_round(members, strands, rounds) {
       origin = strands[0].offset
       moved = strands.map(strand => Strand { ..strand, offset: strand.offset - origin })
+      proof rounds_of(members, strands, moved, origin, rounds)
       return Weave { origin, rounds, strands: moved }
     }
   }
@@ -40,6 +155,10 @@ pub fn Weave.of(members: [(Int, Layout)]) -> Weave? {
 
 // Guesses the strands from the first two rounds.
 fn first_round(members: [(Int, Layout)], width: Size) -> List<Strand>? {
+  claim if result is some(found) {
+    found.size == width and every strand in found { strand.size >= 1 }
+  }
+
   var strands = List<Strand>()
   rounds = members.size / width
   for i, (offset, member) in members[..width] {
@@ -60,9 +179,22 @@ const members_ahead = 32
 const streams = 8
 
 fn has_every_round(members: [(Int, Layout)], strands: [Strand], rounds: Size) -> Bool {
+  claim if result {
+    every n in 0..rounds { has_round(members, strands, n) }
+  }
+
   section = rounds.ceil_div(streams)
   for first in 0..section {
+    invariant every m in 0..rounds {
+      if m % section < first { has_round(members, strands, m) }
+    }
+
     for n in first..rounds by section {
+      invariant n % section == first
+      invariant every m in 0..min(n, rounds) {
+        if m % section == first { has_round(members, strands, m) }
+      }
+
       if not is_round(members[n * strands.size..], strands, n) { return false }
     }
   }
@@ -72,6 +204,10 @@ fn has_every_round(members: [(Int, Layout)], strands: [Strand], rounds: Size) ->
 
 // Whether the members begin with round n.
 inline fn is_round(members: [(Int, Layout)], strands: [Strand], n: Int) -> Bool {
+  claim if result {
+    strands.size <= members.size and every i, strand in strands { is_strand(members[i], strand, n) }
+  }
+
   for i, strand in strands {
     members.prefetch(i + members_ahead)
     (offset, member) = members[i]
@@ -83,10 +219,16 @@ inline fn is_round(members: [(Int, Layout)], strands: [Strand], n: Int) -> Bool 
   true
 }
 
-pub fn Weave.round_size(self) -> Size { @strands.sum(strand => Int(strand.size)) }
+pub fn Weave.round_size(self) -> Size {
+  claim result == strand_starts(@strands)[@strands.size] and result >= 1
+
+  @strands.sum(strand => Int(strand.size))
+}
 
 // The strand's bytes all lie in low..high.
 pub fn Weave.bounds(self, strand: Strand) -> (Int, Int) {
+  claim strand.is_within(@rounds, result.0, result.1)
+
   last = (@rounds - 1) * strand.stride
   (strand.offset + min(last, 0), strand.offset + max(last, 0) + strand.size)
 }
