@@ -27,10 +27,10 @@ pub spec fn Gaps.offsets(self) -> [Int] {
   range_list(0, @count).map(i => @gaps[..i].sum())
 }
 
-pub proof fn rises(gaps: Gaps, i: Int) {
-  require 0 <= i < gaps.count
-  claim 0 <= gaps.offsets()[i] <= gaps.offsets()[gaps.count - 1]
-  claim every j in 0..i { gaps.offsets()[j] + gaps.smallest <= gaps.offsets()[i] }
+pub proof fn Gaps.rises(self, i: Int) {
+  require 0 <= i < @count
+  claim 0 <= @offsets()[i] <= @offsets()[@count - 1]
+  claim every j in 0..i { @offsets()[j] + @smallest <= @offsets()[i] }
 }
 
 // The first `count` gaps lead from each offset to the next, modulo 2^64.

@@ -38,16 +38,16 @@ pub spec fn Runs.pieces(self) -> [List<Int>] {
   range_list(0, @offsets.size).map(i => steps(@starts[i + 1] - @starts[i], 1))
 }
 
-pub proof fn as_group(runs: Runs, count: Int) {
-  require 0 <= count <= runs.offsets.size
-  claim first_addresses(runs.offsets, runs.starts, count)
-    == laid_out(runs.places()[..count], runs.pieces()[..count])
-  claim first_addresses(runs.offsets, runs.starts, count).size == runs.starts[count]
+pub proof fn Runs.as_group(self, count: Int) {
+  require 0 <= count <= @offsets.size
+  claim first_addresses(@offsets, @starts, count)
+    == laid_out(@places()[..count], @pieces()[..count])
+  claim first_addresses(@offsets, @starts, count).size == @starts[count]
   decreases count
 
   if count > 0 {
-    as_group(runs, count - 1)
-    addresses.laid_out_next(runs.places(), runs.pieces(), count - 1)
+    @as_group(count - 1)
+    addresses.laid_out_next(@places(), @pieces(), count - 1)
   }
 }
 

@@ -11,7 +11,7 @@ import ./draft { draft, finished, long_list }
 import ./kernels { Direction }
 import ./layout
 import ./overlap
-import ./shape { Placed, Shape }
+import ./shape { Placed }
 import ./signature
 import ./transfer { Spot }
 
@@ -61,12 +61,17 @@ pub type Plan {
   // The selected bytes all lie in low..high. Both are 0 if there are none.
   pub readonly low: Int,
   pub readonly high: Int,
-  placed: Frozen<Placed>,
+  // This is none if the message is empty, since a shape never is.
+  placed: Frozen<Placed>?,
   types: Frozen<Signature>,
 }
+  claim @size == @addresses().size and all_within(@addresses(), @low, @high)
 
 // The address of each byte of the message, in order.
-pub spec fn Plan.addresses(self) -> [Int] { shifted(@placed.shape.addresses(), @placed.offset) }
+pub spec fn Plan.addresses(self) -> [Int] {
+  placed = @placed else return []
+  shifted(placed.shape.addresses(), placed.offset)
+}
 
 pub fn Plan.new(description: Layout) -> Plan fails TooLarge {
   tested claim if succeeds { result.addresses() == description.addresses() }
@@ -80,7 +85,9 @@ fn plan_with(description: Layout, long: Size) -> Plan fails TooLarge {
   require long >= 2
 
   var types = Signature.empty()
-  placed = draft(description, edit types, long) else Placed { offset: 0, shape: Shape.run(0) }
+  placed = draft(description, edit types, long)
+    else return Plan { size: 0, low: 0, high: 0, placed: none, types: Frozen.of(types) }
+
   Plan {
     size: placed.shape.size,
     low: placed.offset + placed.shape.low,
@@ -94,7 +101,10 @@ fn plan_with(description: Layout, long: Size) -> Plan fails TooLarge {
 // bytes, and the offsets in each piece are from that piece's first byte. That includes the short
 // stretches in a long irregular list, which transfers don't use, so they're looked for here.
 Plan is Shown {
-  fn text(self) -> Text { "{finished(@placed.shape)} at {@placed.offset}" }
+  fn text(self) -> Text {
+    placed = @placed else return "run(0) at 0"
+    "{finished(placed.shape)} at {placed.offset}"
+  }
 }
 
 // The message's element types, which the receiving side needs.
@@ -128,8 +138,8 @@ pub fn Plan.receiver(self, sent: Signature, memory_size: Size) -> Receiver
     0 <= @low and @high <= memory_size and sent.size == @signature().size
   }
 
-  claim if succeeds {
-    overlap.check_disjoint(@placed.shape, @placed.offset) returned _
+  claim if succeeds and @placed is some(placed) {
+    overlap.check_disjoint(placed.shape, placed.offset) returned _
   }
 
   claim if succeeds { signature.first_difference(sent, @signature()) is none }
@@ -137,15 +147,7 @@ pub fn Plan.receiver(self, sent: Signature, memory_size: Size) -> Receiver
 
   // In this order, the memory's size limits the work of the other two checks.
   @check_memory(memory_size)
-  overlap.check_disjoint(@placed.shape, @placed.offset) catch found {
-    // If several bytes overlap, the one that's named shouldn't depend on what was put off.
-    if @placed.shape.is_draft {
-      overlap.check_disjoint(finished(@placed.shape), @placed.offset)
-    }
-
-    fail found
-  }
-
+  @check_disjoint()
   if signature.first_difference(sent, @signature()) is some(position) {
     fail TypesDiffer {
       position,
@@ -181,6 +183,18 @@ fn Plan.check_memory(self, memory_size: Size) fails OutsideMemory {
   if @low < 0 or @high > memory_size { fail OutsideMemory { low: @low, high: @high, memory_size } }
 }
 
+fn Plan.check_disjoint(self) fails Overlap {
+  placed = @placed else return
+  overlap.check_disjoint(placed.shape, placed.offset) catch found {
+    // If several bytes overlap, the one that's named shouldn't depend on what was put off.
+    if placed.shape.is_draft {
+      overlap.check_disjoint(finished(placed.shape), placed.offset)
+    }
+
+    fail found
+  }
+}
+
 fn Plan.check_portion(self, position: Int, size: Size) fails OutsideMessage {
   if not 0 <= position <= @size - size {
     fail OutsideMessage { position, size, message_size: @size }
@@ -196,14 +210,7 @@ fn Plan.copy_portion(
   size: Size,
 ) {
   if size == 0 { return }
-  spot = Spot { memory: @placed.offset, packed: -position }
-  transfer.copy_range(
-    direction,
-    source,
-    edit target,
-    @placed.shape,
-    spot,
-    position,
-    position + size,
-  )
+  placed = @placed else panic("a message that has bytes has a shape")
+  spot = Spot { memory: placed.offset, packed: -position }
+  transfer.copy_range(direction, source, edit target, placed.shape, spot, position, position + size)
 }

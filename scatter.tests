@@ -338,9 +338,13 @@ test "extreme numbers are refused or measured, and never overflow" (seed: u64) {
   var rng = random.new(seed), buffer = [u8(0); 5]
   for _ in 0..100 {
     plan = Plan(model.extreme_layout(edit rng, 3)) catch TooLarge(_) { continue }
-    Placed { offset, shape } = plan.placed.value
-    expect shape.size == plan.size and plan.signature().size == plan.size
-    expect offset + shape.low == plan.low and offset + shape.high == plan.high
+    expect plan.signature().size == plan.size
+    expect (plan.size, plan.low, plan.high) == match plan.placed {
+      some(found) =>
+        (found.shape.size, found.offset + found.shape.low, found.offset + found.shape.high)
+      none => (0, 0, 0)
+    }
+
     if 0 <= plan.low and plan.high <= 100 {
       expect plan.pack(counting(100), max(plan.size - 5, 0), edit buffer) == min(plan.size, 5)
     }

@@ -3,10 +3,10 @@
 // A shape has no element types, so neighboring fields of different types can be one run. Its first
 // byte is always at offset 0, so equal selections at different places have equal shapes. Each node
 // knows its size, so any byte can be found by going straight down the tree.
-import ./addresses { laid_out, spread, steps }
+import ./addresses { all_within, are_starts, laid_out, spread, steps }
 import ./gaps { Gaps }
 import ./runs { Runs }
-import ./weave { Weave }
+import ./weave { Weave, woven_extent, woven_rounds }
 
 // The selected bytes all lie in low..high, and are copied as `run_count` contiguous pieces.
 pub type Shape {
@@ -18,6 +18,13 @@ pub type Shape {
   // Whether simplifying it, or a part of it, has been put off. See draft.stet.
   pub readonly is_draft: Bool = false,
 }
+  claim @size >= 1 and @addresses().size == @size and all_within(@addresses(), @low, @high)
+  claim match @form {
+    :repeat(count, _, _) => count >= 2
+    :list(offsets, _) => offsets.size >= 2 and offsets[0] == 0
+    :group(group) => group.is_indexed()
+    else => true
+  }
 
 // As in a Layout, except that everything but a run has at least two items, and none is empty. So a
 // shape is at least twice as large as what it repeats, which keeps the tree shallow.
@@ -36,6 +43,19 @@ pub type Form =
 pub data Group { offsets: List<Int>, starts: List<Size>, shapes: List<Shape>, nested: List<Size> }
   where offsets.size == shapes.size and offsets.size >= 2 and offsets[0] == 0
 
+pub spec fn Group.pieces(self) -> [List<Int>] { @shapes.map(part => part.addresses()) }
+
+// Whether `starts` and `nested` are as that comment says.
+pub spec fn Group.is_indexed(self) -> Bool {
+  are_starts(@starts, @pieces()) and lists_nested(@nested, @shapes)
+}
+
+pub spec fn lists_nested(nested: [Size], shapes: [Shape]) -> Bool {
+  (every j, part in nested {
+    part < shapes.size and every i in 0..j { nested[i] < part }
+  }) and every i, shape in shapes { shape.form is :run or nested.has(i) }
+}
+
 // The offset of each byte that the shape selects, in order.
 pub spec fn Shape.addresses(self) -> [Int] {
   match @form {
@@ -53,6 +73,8 @@ pub spec fn Shape.addresses(self) -> [Int] {
 pub data Placed { offset: Int, shape: Shape }
 
 pub fn Shape.run(size: Size) -> Shape {
+  proved require size >= 1
+
   Shape { size, low: 0, high: size, run_count: 1, form: :run }
 }
 
@@ -60,6 +82,14 @@ pub fn Shape.repeat(count: Size, stride: Int, take inner: Shape) -> Shape {
   require count >= 2
 
   last = (count - 1) * stride
+  proof addresses.spread_extent(
+    steps(count, stride),
+    inner.addresses(),
+    min(last, 0),
+    max(last, 0),
+    inner.low,
+    inner.high,
+  )
   Shape {
     size: count * inner.size,
     low: inner.low + min(last, 0),
@@ -77,6 +107,7 @@ pub fn Shape.list(take offsets: List<Int>, take inner: Shape) -> Shape {
     (lowest, highest) = (min(lowest, offset), max(highest, offset))
   }
 
+  proof addresses.spread_extent(offsets, inner.addresses(), lowest, highest, inner.low, inner.high)
   Shape {
     size: offsets.size * inner.size,
     low: inner.low + lowest,
@@ -91,7 +122,14 @@ pub fn Shape.group(take offsets: List<Int>, take shapes: List<Shape>) -> Shape {
 
   var starts: List<Size> = [0], nested = List<Size>()
   var size = 0, low = 0, high = 0, run_count = 0
+  spec pieces = shapes.map(part => part.addresses())
   for i, shape in shapes {
+    invariant are_starts(starts, pieces[..i]) and size == starts[i] and size >= i
+    invariant lists_nested(nested, shapes[..i])
+    invariant every j in 0..i {
+      low <= offsets[j] + shapes[j].low and offsets[j] + shapes[j].high <= high
+    }
+
     size += shape.size
     starts.push(size)
     low = min(low, offsets[i] + shape.low)
@@ -100,10 +138,15 @@ pub fn Shape.group(take offsets: List<Int>, take shapes: List<Shape>) -> Shape {
     if shape.form is not :run { nested.push(i) }
   }
 
+  proof addresses.laid_out_parts(offsets, pieces, starts)
+  proof addresses.laid_out_extent(offsets, pieces, low, high)
   Shape { size, low, high, run_count, form: :group(Group { offsets, starts, shapes, nested }) }
 }
 
 pub fn Shape.rising(take gaps: Gaps, take inner: Shape) -> Shape {
+  spec last = gaps.offsets()[gaps.count - 1]
+  prove every i in 0..gaps.count { 0 <= gaps.offsets()[i] <= last } by { gaps.rises(i) }
+  proof addresses.spread_extent(gaps.offsets(), inner.addresses(), 0, last, inner.low, inner.high)
   Shape {
     size: gaps.count * inner.size,
     low: inner.low,
@@ -116,6 +159,7 @@ pub fn Shape.rising(take gaps: Gaps, take inner: Shape) -> Shape {
 
 pub fn Shape.runs(take runs: Runs) -> Shape {
   (low, high) = runs.bounds()
+  proof runs.as_group(runs.count())
   Shape {
     size: runs.starts[runs.count()],
     low,
@@ -128,11 +172,15 @@ pub fn Shape.runs(take runs: Runs) -> Shape {
 
 pub fn Shape.weave(take weave: Weave) -> Shape {
   var low = 0, high = 0
-  for strand in weave.strands {
+  for i, strand in weave.strands {
+    invariant every j in 0..i { weave.strands[j].is_within(weave.rounds, low, high) }
+
     (first, end) = weave.bounds(strand)
     (low, high) = (min(low, first), max(high, end))
   }
 
+  proof woven_rounds(weave.strands, weave.rounds)
+  proof woven_extent(weave.strands, weave.rounds, low, high)
   Shape {
     size: weave.rounds * weave.round_size(),
     low,
