@@ -4,21 +4,27 @@
 // more than a transfer, and stepping in and out of them makes the transfer slower. So a long list
 // that's mostly irregular is kept in one piece, as a *draft*, and so is everything around it. A
 // draft stands for the calls to the simplifier that were put off, and `finished` makes those calls.
+import ./addresses { anchored, laid_out, shifted, spread, steps }
 import ./gaps { Gaps }
-import ./layout { Extent, Layout, TooLarge }
+import ./layout { Extent, Layout, TooLarge, group_addresses, next_member }
 import ./runs { Members, Runs }
 import ./shape { Placed, Shape }
 import ./signature { Signature }
 import ./simplify { Parts, block_heads, from_first, grouped, listed, repeated }
 import ./spacing
-import ./weave { Weave }
+import ./weave { Weave, round_pieces, round_places, woven }
 
 // A list is long if it has this many items. Tests pass smaller numbers.
 pub const long_list = 256
 
+spec fn selected(placed: Placed?) -> [Int] {
+  if placed is some(found) { found.addresses() } else { [] }
+}
+
 // Returns none if the layout selects nothing, and otherwise adds its element types to `types`.
 pub fn draft(layout: Layout, edit types: Signature, long: Size) -> Placed? fails TooLarge {
   require long >= 2
+  claim if succeeds { selected(result) == layout.addresses() }
 
   // allow(may-not-terminate): it walks down the layout, which the caller has already built.
   match layout {
@@ -30,10 +36,20 @@ pub fn draft(layout: Layout, edit types: Signature, long: Size) -> Placed? fails
     }
     :repeat(_, _, inner) | :list(_, inner) => {
       var item_types = Signature.empty()
+      proof addresses.spread_nothing(copy_offsets(layout))
       item = try draft(inner, edit item_types, long)
       draft_copies(layout, item, item_types, edit types, long)
     }
     :group(members) => draft_members(layout, members, edit types, long)
+  }
+}
+
+// Where a repeat or a list has its copies.
+spec fn copy_offsets(layout: Layout) -> [Int] {
+  match layout {
+    :repeat(count, stride, _) => steps(count, stride)
+    :list(offsets, _) => offsets
+    else => []
   }
 }
 
@@ -46,7 +62,11 @@ fn draft_copies(
   long: Size,
 ) -> Placed fails TooLarge {
   require long >= 2
+  claim if succeeds {
+    result.addresses() == spread(copy_offsets(layout), item.addresses())
+  }
 
+  proof addresses.spread_shift(copy_offsets(layout), item.shape.addresses(), item.offset)
   if layout is :repeat(count, stride, _) {
     last = i128(count - 1) * stride
     _ = extent(item).copies(count, min(last, 0), max(last, 0))
@@ -65,6 +85,7 @@ fn draft_copies(
 
   _ = extent(item).copies(offsets.size, lowest, highest)
   types.add_items(offsets.size, item_types)
+  proof addresses.spread_from_first(offsets, item.shape.addresses())
   Placed { offset: first + item.offset, shape: draft_list(offsets, gaps, take item.shape, long) }
 }
 
@@ -76,6 +97,7 @@ fn draft_members(
   long: Size,
 ) -> Placed? fails TooLarge {
   require long >= 2
+  claim if succeeds { selected(result) == group_addresses(members) }
 
   if members.size >= long and Weave.of(members) is some(weave) {
     types.add_rounds(weave.rounds, signature.of(:group(members[..weave.strands.size])))
@@ -94,6 +116,7 @@ fn draft_members(
 
   var parts = Parts.of([], [])
   _ = try add_members(edit parts, edit types, 0, members, long)
+  proof addresses.laid_out_from_first(parts.offsets, parts.pieces())
   Placed { offset: parts.offsets[0], shape: draft_group(parts) }
 }
 
@@ -122,9 +145,25 @@ fn add_members(
   long: Size,
 ) -> Extent? fails TooLarge {
   require long >= 2
+  claim if succeeds {
+    parts.addresses() == (old parts).addresses() + shifted(group_addresses(members), origin)
+  }
+
+  claim if succeeds { (result is none) == group_addresses(members).is_empty() }
 
   var whole: Extent? = none
-  for (offset, member) in members {
+  for i, (offset, member) in members {
+    invariant parts.addresses()
+      == (old parts).addresses() + shifted(group_addresses(members[..i]), origin)
+    invariant (whole is none) == group_addresses(members[..i]).is_empty()
+
+    proof next_member(members, i)
+    proof addresses.shift_join(
+      group_addresses(members[..i]),
+      shifted(member.addresses(), offset),
+      origin,
+    )
+    proof addresses.shift_twice(member.addresses(), offset, origin)
     reach = if member is :group(inner) {
       add_members(edit parts, edit types, origin + offset, inner, long)
     } else {
@@ -146,6 +185,11 @@ fn add_part(
   long: Size,
 ) -> Extent? fails TooLarge {
   require long >= 2
+  claim if succeeds {
+    parts.addresses() == (old parts).addresses() + shifted(member.addresses(), origin)
+  }
+
+  claim if succeeds { (result is none) == member.addresses().is_empty() }
 
   part = try draft(member, edit types, long)
   reach = extent(part)
@@ -162,6 +206,7 @@ fn add_part(
 
 fn draft_repeat(count: Size, stride: Int, take inner: Shape) -> Shape {
   require count >= 1
+  claim result.addresses() == spread(steps(count, stride), inner.addresses())
 
   if count == 1 or not inner.is_draft { return repeated(count, stride, inner) }
   Shape.repeat(count, stride, inner).as_draft()
@@ -176,6 +221,8 @@ fn gaps_if_long(offsets: [Int], long: Size) -> Gaps? {
 // Spacing that covers the whole list is found here, just as `listed` would find it.
 fn draft_list(offsets: [Int], take gaps: Gaps?, take inner: Shape, long: Size) -> Shape {
   require offsets.size >= 1, long >= 2
+  proved require if gaps is some(rising) { rising.offsets() == anchored(offsets) }
+  claim result.addresses() == spread(anchored(offsets), inner.addresses())
 
   if offsets.size == 1 or (offsets.size < long and not inner.is_draft) {
     return listed(offsets, inner)
@@ -187,6 +234,7 @@ fn draft_list(offsets: [Int], take gaps: Gaps?, take inner: Shape, long: Size) -
 
   if spacing.smallest_block(offsets, 2, (_, _) => true) is some(size) {
     (heads, first) = (block_heads(offsets, size), offsets[..size])
+    proof addresses.spread_blocks(offsets, inner.addresses(), size, heads)
 
     // allow(may-not-terminate): both lists are shorter than this one.
     block = draft_list(first, gaps_if_long(first, long), inner, long)
@@ -206,14 +254,13 @@ fn draft_list(offsets: [Int], take gaps: Gaps?, take inner: Shape, long: Size) -
 
 fn draft_group(take parts: Parts) -> Shape {
   require parts.shapes.size >= 1
+  claim result.addresses() == parts.addresses_from_first()
 
   settled = parts.shapes.count(part => not part.is_draft)
   if settled == parts.shapes.size { return grouped(parts) }
 
   // That many other parts may have a regular stretch of their own.
-  if settled >= spacing.min_stretch {
-    return grouped(Parts.of(parts.offsets, parts.shapes.map(finished)))
-  }
+  if settled >= spacing.min_stretch { return all_finished(parts.offsets, parts.shapes) }
 
   offsets = from_first(parts.offsets)
   var shapes = parts.into_shapes()
@@ -223,44 +270,88 @@ fn draft_group(take parts: Parts) -> Shape {
 // This takes the same steps as `grouped`: it looks for a block, joins, and looks for a block again.
 fn draft_runs(take runs: Runs, long: Size) -> Shape {
   require long >= 2
+  claim result.addresses() == (old runs).addresses()
 
   if draft_blocks(runs, long) is some(shape) { return shape }
   runs.join()
   if draft_blocks(runs, long) is some(shape) { return shape }
-  if runs.count() < long or runs.is_mostly_regular() {
-    return grouped(first_runs(runs, runs.count()))
-  }
+  if runs.count() < long or runs.is_mostly_regular() { return all_grouped(runs) }
 
   Shape.runs(runs)
 }
 
 fn draft_blocks(runs: Runs, long: Size) -> Shape? {
   require long >= 2
+  claim if result is some(shape) { shape.addresses() == runs.addresses() }
 
   block = try runs.smallest_block()
   heads = List.filled_by(runs.count() / block, i => Int(runs.offsets[i * block]))
+  proof runs.as_group(runs.count())
+  proof addresses.laid_out_blocks(runs.places(), runs.pieces(), block, heads)
+  prove anchored(heads) == heads
   draft_list(heads, gaps_if_long(heads, long), grouped(first_runs(runs, block)), long)
 }
 
+fn all_grouped(runs: Runs) -> Shape {
+  claim result.addresses() == runs.addresses()
+
+  proof runs.as_group(runs.count())
+  prove anchored(runs.places()) == runs.places()
+  grouped(first_runs(runs, runs.count()))
+}
+
 fn first_runs(runs: Runs, count: Size) -> Parts {
+  proved require count <= runs.count()
+  claim result.offsets == runs.places()[..count] and result.pieces() == runs.pieces()[..count]
+
   offsets = List.filled_by(count, i => Int(runs.offsets[i]))
   Parts.of(offsets, List.filled_by(count, i => Shape.run(runs.size_of(i))))
 }
 
 // Returns the shape that `simplify` makes of the same layout.
 pub fn finished(shape: Shape) -> Shape {
+  claim result.addresses() == shape.addresses()
+
   if not shape.is_draft { return shape }
   match shape.form {
     :run => shape
     :repeat(count, stride, inner) => repeated(count, stride, finished(inner))
     :list(offsets, inner) => listed(offsets, finished(inner))
     :rising(gaps, inner) => listed(gaps.list(), finished(inner))
-    :group(group) => grouped(Parts.of(group.offsets, group.shapes.map(finished)))
-    :runs(runs) => grouped(first_runs(runs, runs.count()))
-    :weave(weave) => {
-      var parts = Parts.of([], [])
-      weave.each_run((offset, size) => parts.push(offset, Shape.run(size)))
-      grouped(parts)
+    :group(group) => {
+      prove anchored(group.offsets) == group.offsets
+      all_finished(group.offsets, group.shapes)
+    }
+    :runs(runs) => all_grouped(runs)
+    :weave(weave) => grouped(strand_runs(weave))
+  }
+}
+
+fn all_finished(offsets: [Int], shapes: [Shape]) -> Shape {
+  claim result.addresses() == laid_out(anchored(offsets), shapes.map(part => part.addresses()))
+
+  parts = Parts.of(copy offsets, shapes.map(finished))
+  prove parts.pieces() == shapes.map(part => part.addresses())
+  grouped(parts)
+}
+
+fn strand_runs(weave: Weave) -> Parts {
+  claim result.addresses() == weave.addresses() and anchored(result.offsets) == result.offsets
+
+  var parts = Parts.of([], [])
+  for n in 0..weave.rounds {
+    invariant parts.addresses() == woven(weave.strands, n)
+    invariant parts.offsets.first() == if n == 0 { none } else { some(0) }
+
+    spec (places, pieces) = (round_places(weave.strands, n), round_pieces(weave.strands))
+    for i, strand in weave.strands {
+      invariant parts.addresses() == woven(weave.strands, n) + laid_out(places[..i], pieces[..i])
+      invariant parts.offsets.first() == if n == 0 and i == 0 { none } else { some(0) }
+
+      proof addresses.laid_out_next(places, pieces, i)
+      parts.push(strand.offset + n * strand.stride, Shape.run(strand.size))
     }
   }
+
+  parts
 }

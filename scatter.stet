@@ -6,7 +6,7 @@
 
 pub module
 
-import ./addresses { all_within, shifted }
+import ./addresses { all_within }
 import ./draft { draft, finished, long_list }
 import ./kernels { Direction }
 import ./layout
@@ -70,19 +70,20 @@ pub type Plan {
 // The address of each byte of the message, in order.
 pub spec fn Plan.addresses(self) -> [Int] {
   placed = @placed else return []
-  shifted(placed.shape.addresses(), placed.offset)
+  placed.addresses()
 }
 
 pub fn Plan.new(description: Layout) -> Plan fails TooLarge {
-  tested claim if succeeds { result.addresses() == description.addresses() }
-  tested claim if succeeds { result.size == description.addresses().size }
-  tested claim if succeeds { all_within(description.addresses(), result.low, result.high) }
+  claim if succeeds { result.addresses() == description.addresses() }
+  claim if succeeds { result.size == description.addresses().size }
+  claim if succeeds { all_within(description.addresses(), result.low, result.high) }
 
   plan_with(description, long_list)
 }
 
 fn plan_with(description: Layout, long: Size) -> Plan fails TooLarge {
   require long >= 2
+  claim if succeeds { result.addresses() == description.addresses() }
 
   var types = Signature.empty()
   placed = draft(description, edit types, long)

@@ -3,7 +3,7 @@
 // A shape has no element types, so neighboring fields of different types can be one run. Its first
 // byte is always at offset 0, so equal selections at different places have equal shapes. Each node
 // knows its size, so any byte can be found by going straight down the tree.
-import ./addresses { all_within, are_starts, laid_out, spread, steps }
+import ./addresses { all_within, are_starts, laid_out, shifted, spread, steps }
 import ./gaps { Gaps }
 import ./runs { Runs }
 import ./weave { Weave, woven_extent, woven_rounds }
@@ -71,6 +71,8 @@ pub spec fn Shape.addresses(self) -> [Int] {
 
 // A shape, and where its first byte is.
 pub data Placed { offset: Int, shape: Shape }
+
+pub spec fn Placed.addresses(self) -> [Int] { shifted(@shape.addresses(), @offset) }
 
 pub fn Shape.run(size: Size) -> Shape {
   proved require size >= 1

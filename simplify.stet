@@ -157,11 +157,11 @@ pub fn Parts.of(take offsets: List<Int>, take shapes: List<Shape>) -> Parts {
 
 pub fn Parts.into_shapes(take self) -> List<Shape> { take @shapes }
 
-spec fn Parts.pieces(self) -> [List<Int>] { @shapes.map(part => part.addresses()) }
+pub spec fn Parts.pieces(self) -> [List<Int>] { @shapes.map(part => part.addresses()) }
 
-spec fn Parts.addresses(self) -> [Int] { laid_out(@offsets, @pieces()) }
+pub spec fn Parts.addresses(self) -> [Int] { laid_out(@offsets, @pieces()) }
 
-spec fn Parts.addresses_from_first(self) -> [Int] { laid_out(anchored(@offsets), @pieces()) }
+pub spec fn Parts.addresses_from_first(self) -> [Int] { laid_out(anchored(@offsets), @pieces()) }
 
 pub fn Parts.push(edit self, offset: Int, take shape: Shape) {
   claim @addresses() == (old self).addresses() + shifted((old shape).addresses(), offset)

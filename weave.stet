@@ -16,11 +16,11 @@ pub type Weave {
   claim every strand in @strands { strand.size >= 1 }
 
 // Round n, as the offsets and the pieces of a group.
-pub spec fn places(strands: [Strand], n: Int) -> [Int] {
+pub spec fn round_places(strands: [Strand], n: Int) -> [Int] {
   strands.map(strand => strand.offset + n * strand.stride)
 }
 
-pub spec fn pieces(strands: [Strand]) -> [List<Int>] {
+pub spec fn round_pieces(strands: [Strand]) -> [List<Int>] {
   strands.map(strand => steps(strand.size, 1))
 }
 
@@ -29,7 +29,7 @@ pub spec fn woven(strands: [Strand], count: Int) -> [Int] {
   decreases count
 
   if count <= 0 { return [] }
-  woven(strands, count - 1) + laid_out(places(strands, count - 1), pieces(strands))
+  woven(strands, count - 1) + laid_out(round_places(strands, count - 1), round_pieces(strands))
 }
 
 pub spec fn Weave.addresses(self) -> [Int] { woven(@strands, @rounds) }
@@ -74,15 +74,15 @@ proof fn rounds_of(
     rounds_of(members, strands, moved, origin, count - 1)
     prove has_round(members, strands, count - 1)
     addresses.laid_out_split(offsets, parts, start)
-    prove offsets[start..] == shifted(places(moved, count - 1), origin)
-    prove parts[start..] == pieces(moved)
-    addresses.laid_out_shift(places(moved, count - 1), pieces(moved), origin)
+    prove offsets[start..] == shifted(round_places(moved, count - 1), origin)
+    prove parts[start..] == round_pieces(moved)
+    addresses.laid_out_shift(round_places(moved, count - 1), round_pieces(moved), origin)
   }
 }
 
 // Where each strand starts in a round, and then the round's size.
 pub spec fn strand_starts(strands: [Strand]) -> [Int] {
-  claim addresses.are_starts(result, pieces(strands))
+  claim addresses.are_starts(result, round_pieces(strands))
 
   range_list(0, strands.size + 1).map(i => strands[..i].sum(strand => Int(strand.size)))
 }
@@ -95,14 +95,18 @@ pub proof fn woven_rounds(strands: [Strand], count: Int) {
   claim woven(strands, count).size == count * size
   claim every n in 0..count {
     woven(strands, count)[n * size..n * size + size]
-      == laid_out(places(strands, n), pieces(strands))
+      == laid_out(round_places(strands, n), round_pieces(strands))
   }
 
   decreases count
 
   if count > 0 {
     woven_rounds(strands, count - 1)
-    addresses.laid_out_parts(places(strands, count - 1), pieces(strands), strand_starts(strands))
+    addresses.laid_out_parts(
+      round_places(strands, count - 1),
+      round_pieces(strands),
+      strand_starts(strands),
+    )
   }
 }
 
@@ -118,7 +122,7 @@ pub proof fn woven_extent(strands: [Strand], count: Int, low: Int, high: Int) {
 
   if count > 0 {
     woven_extent(strands, count - 1, low, high)
-    addresses.laid_out_extent(places(strands, count - 1), pieces(strands), low, high)
+    addresses.laid_out_extent(round_places(strands, count - 1), round_pieces(strands), low, high)
   }
 }
 
