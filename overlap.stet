@@ -2,7 +2,7 @@
 //
 // The answer is exact. Pieces whose bounds are apart are checked by their structure alone, and only
 // pieces that interleave have their runs visited.
-import bitset { BitSet }
+import ./marks { Marks }
 import ./shape { Shape }
 
 // The byte at this address would be written twice.
@@ -105,14 +105,8 @@ fn check_by_sorting(shape: Shape, origin: Int) fails Overlap {
 }
 
 fn check_by_marking(shape: Shape, origin: Int) fails Overlap {
-  // Bit 0 stands for the shape's lowest byte.
-  var written = BitSet.new()
-  shape.each_run(-shape.low, (low, high) => {
-    if written.count_in(low, high) > 0 {
-      bit = written.first_from(low) else panic("a bit in this range is set")
-      fail Overlap { address: origin + shape.low + bit }
-    }
-
-    _ = written.add_range(low, high)
+  var written = Marks(origin + shape.low)
+  shape.each_run(origin, (low, high) => {
+    if written.add(low, high) is some(address) { fail Overlap { address } }
   })
 }
