@@ -348,3 +348,15 @@ pub proof fn laid_out_extent(offsets: [Int], pieces: [List<Int>], low: Int, high
   spec last = offsets.size - 1
   if last >= 0 { laid_out_extent(offsets[..last], pieces[..last], low, high) }
 }
+
+// Finds copy i in the whole.
+pub proof fn spread_item(offsets: [Int], piece: [Int], i: Int) {
+  require 0 <= i < offsets.size
+  claim spread(offsets, piece).size == offsets.size * piece.size
+  claim 0 <= i * piece.size <= spread(offsets, piece).size - piece.size
+  claim spread(offsets, piece)[i * piece.size..i * piece.size + piece.size]
+    == shifted(piece, offsets[i])
+
+  spec last = offsets.size - 1
+  if last > 0 { spread_item(offsets[..last], piece, min(i, last - 1)) }
+}

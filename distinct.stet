@@ -26,7 +26,9 @@ pub proof fn distinct_join(a: [Int], b: [Int]) {
 pub proof fn count_shift(addresses: [Int], distance: Int, address: Int) {
   claim shifted(addresses, distance).count_of(address) == addresses.count_of(address - distance)
 
-  if addresses.size > 0 { count_shift(addresses[..addresses.size - 1], distance, address) }
+  if addresses.size > 0 {
+    count_shift(addresses[..addresses.size - 1], distance, address)
+  }
 }
 
 pub proof fn count_stretch(low: Int, high: Int, address: Int) {
@@ -74,7 +76,8 @@ pub spec fn covered(ranges: [Range]) -> [Int] {
 }
 
 pub proof fn count_covered(ranges: [Range], address: Int) {
-  claim covered(ranges).count_of(address) == ranges.count(range => range.low <= address < range.high)
+  claim covered(ranges).count_of(address)
+    == ranges.count(range => range.low <= address < range.high)
 
   if ranges.last() is some(last) {
     count_covered(ranges[..ranges.size - 1], address)
@@ -98,16 +101,25 @@ pub proof fn covered_distinct(ranges: [Range]) {
 }
 
 // Each piece lies in lows[i]..highs[i], and none of those has the address.
-proof fn laid_out_misses(offsets: [Int], pieces: [List<Int>], lows: [Int], highs: [Int], address: Int) {
+proof fn laid_out_misses(
+  offsets: [Int],
+  pieces: [List<Int>],
+  lows: [Int],
+  highs: [Int],
+  address: Int,
+) {
   require pieces.size == offsets.size, lows.size >= offsets.size, highs.size >= offsets.size
   require every i in 0..pieces.size {
-    all_within(pieces[i], lows[i] - offsets[i], highs[i] - offsets[i]) and not lows[i] <= address < highs[i]
+    all_within(pieces[i], lows[i] - offsets[i], highs[i] - offsets[i])
+      and not lows[i] <= address < highs[i]
   }
 
   claim not laid_out(offsets, pieces).has(address)
 
   spec last = offsets.size - 1
-  if last >= 0 { laid_out_misses(offsets[..last], pieces[..last], lows, highs, address) }
+  if last >= 0 {
+    laid_out_misses(offsets[..last], pieces[..last], lows, highs, address)
+  }
 }
 
 // Each piece lies in lows[i]..highs[i], and those are apart.
@@ -139,7 +151,9 @@ pub proof fn laid_out_distinct(offsets: [Int], pieces: [List<Int>], lows: [Int],
 pub proof fn spread_distinct(offsets: [Int], piece: [Int], low: Int, high: Int) {
   require are_distinct(piece), all_within(piece, low, high)
   require every j in 0..offsets.size {
-    every i in 0..j { offsets[j] - offsets[i] >= high - low or offsets[i] - offsets[j] >= high - low }
+    every i in 0..j {
+      offsets[j] - offsets[i] >= high - low or offsets[i] - offsets[j] >= high - low
+    }
   }
 
   claim are_distinct(spread(offsets, piece))
@@ -149,7 +163,8 @@ pub proof fn spread_distinct(offsets: [Int], piece: [Int], low: Int, high: Int) 
 }
 
 proof fn count_spread(offsets: [Int], piece: [Int], address: Int) {
-  claim spread(offsets, piece).count_of(address) == offsets.sum(offset => piece.count_of(address - offset))
+  claim spread(offsets, piece).count_of(address)
+    == offsets.sum(offset => piece.count_of(address - offset))
 
   if offsets.last() is some(last) {
     count_spread(offsets[..offsets.size - 1], piece, address)
@@ -174,7 +189,8 @@ pub proof fn nested_join(inner: [Level], outer: [Level], piece: [Int]) {
 
 // Either of two levels may be the outer one.
 proof fn count_swapped(a: [Int], b: [Int], piece: [Int], address: Int) {
-  claim spread(a, spread(b, piece)).count_of(address) == spread(b, spread(a, piece)).count_of(address)
+  claim spread(a, spread(b, piece)).count_of(address)
+    == spread(b, spread(a, piece)).count_of(address)
 
   count_spread(b, spread(a, piece), address)
   if a.last() is some(last) {
@@ -189,9 +205,11 @@ proof fn count_swapped(a: [Int], b: [Int], piece: [Int], address: Int) {
 // Any level may be moved to the outside.
 proof fn count_moved_out(levels: [Level], i: Int, piece: [Int], address: Int) {
   require 0 <= i < levels.size
+
   spec moved = steps(levels[i].count, levels[i].stride)
   claim nested(levels, piece).count_of(address)
     == spread(moved, nested(levels.without(i), piece)).count_of(address)
+
   decreases levels.size
 
   spec last = levels.size - 1
@@ -199,8 +217,11 @@ proof fn count_moved_out(levels: [Level], i: Int, piece: [Int], address: Int) {
     spec (rest, outer) = (levels[..last], steps(levels[last].count, levels[last].stride))
     spec core = nested(rest.without(i), piece)
     prove every offset in outer {
-      nested(rest, piece).count_of(address - offset) == spread(moved, core).count_of(address - offset)
-    } by { count_moved_out(rest, i, piece, address - offset) }
+      nested(rest, piece).count_of(address - offset)
+        == spread(moved, core).count_of(address - offset)
+    } by {
+      count_moved_out(rest, i, piece, address - offset)
+    }
 
     count_spread(outer, nested(rest, piece), address)
     count_spread(outer, spread(moved, core), address)
@@ -221,8 +242,11 @@ proof fn count_reordered(a: [Level], b: [Level], piece: [Int], address: Int) {
       spec (rest, outer) = (a[..a.size - 1], steps(last.count, last.stride))
       prove is_permutation(rest, b.without(i))
       prove every offset in outer {
-        nested(rest, piece).count_of(address - offset) == nested(b.without(i), piece).count_of(address - offset)
-      } by { count_reordered(rest, b.without(i), piece, address - offset) }
+        nested(rest, piece).count_of(address - offset)
+          == nested(b.without(i), piece).count_of(address - offset)
+      } by {
+        count_reordered(rest, b.without(i), piece, address - offset)
+      }
 
       count_moved_out(b, i, piece, address)
       count_spread(outer, nested(rest, piece), address)

@@ -2,8 +2,9 @@
 //
 // The answer is exact. Pieces whose bounds are apart are checked by their structure alone, and only
 // pieces that interleave have their runs visited.
-import ./marks { Marks }
+import ./distinct { Range, are_distinct, has_twice }
 import ./shape { Shape }
+import ./visited { overlap_by_marking, overlap_by_sorting, shared_byte }
 
 // The byte at this address would be written twice.
 pub data Overlap { address: Int }
@@ -74,39 +75,15 @@ fn core_if_apart(shape: Shape) -> read Shape? {
   core
 }
 
-data Range { low: Int, high: Int }
-
-// Returns an address that's in two of the ranges, none of which may be empty.
-fn shared_byte(take ranges: List<Range>) -> Int? {
-  if not ranges.is_sorted_by(range => range.low) { ranges.sort_by_int(range => range.low) }
-  for i in 1..ranges.size {
-    if ranges[i].low < ranges[i - 1].high { return ranges[i].low }
-  }
-
-  none
-}
-
 // A Range takes this many bits, with its copy in the sort.
 const bits_per_range = 256
 
 // Looks at every run, by whichever way takes less memory.
 fn check_runs(shape: Shape, origin: Int) fails Overlap {
-  if shape.run_count < (shape.high - shape.low) / bits_per_range {
-    check_by_sorting(shape, origin)
-  } else {
-    check_by_marking(shape, origin)
-  }
-}
+  claim if succeeds { are_distinct(shape.addresses()) }
+  claim if fails Overlap { address } { has_twice(shape.addresses(), address - origin) }
 
-fn check_by_sorting(shape: Shape, origin: Int) fails Overlap {
-  var ranges = List<Range>()
-  shape.each_run(origin, (low, high) => ranges.push(Range { low, high }))
-  if shared_byte(ranges) is some(address) { fail Overlap { address } }
-}
-
-fn check_by_marking(shape: Shape, origin: Int) fails Overlap {
-  var written = Marks(origin + shape.low)
-  shape.each_run(origin, (low, high) => {
-    if written.add(low, high) is some(address) { fail Overlap { address } }
-  })
+  is_sparse = shape.run_count < (shape.high - shape.low) / bits_per_range
+  found = if is_sparse { overlap_by_sorting(shape) } else { overlap_by_marking(shape) }
+  if found is some(offset) { fail Overlap { address: origin + offset } }
 }

@@ -3,20 +3,23 @@ import ./layout { Layout }
 import ./model
 import ./simplify { simplify }
 
-fn found_by(layout: Layout, method: fn(Shape, Int) fails Overlap) -> Int? {
+fn found_by(layout: Layout, method: fn(Shape) -> Int?) -> Int? {
   placed = try simplify(layout)
-  method(placed.shape, placed.offset) catch e { return e.address }
-  none
+  placed.offset + (try method(placed.shape))
 }
 
-fn overlap(layout: Layout) -> Int? { found_by(layout, check_disjoint) }
+fn overlap(layout: Layout) -> Int? {
+  placed = try simplify(layout)
+  check_disjoint(placed.shape, placed.offset) catch e { return e.address }
+  none
+}
 
 fn expect_exact(layout: Layout) {
   expected = model.overlaps(layout)
   for found in [
     overlap(layout),
-    found_by(layout, check_by_sorting),
-    found_by(layout, check_by_marking),
+    found_by(layout, overlap_by_sorting),
+    found_by(layout, overlap_by_marking),
   ] {
     expect if found is some(address) { expected.has(address) } else { expected.is_empty() }
   }

@@ -51,6 +51,18 @@ pub proof fn Runs.as_group(self, count: Int) {
   }
 }
 
+// Finds run i in the whole.
+pub proof fn Runs.part(self, i: Int) {
+  require 0 <= i < @offsets.size
+  claim @starts[i] < @starts[i + 1] <= @addresses().size
+    and @addresses().size == @starts[@offsets.size]
+  claim @addresses()[@starts[i]..@starts[i + 1]]
+    == stretch(@offsets[i], @offsets[i] + @starts[i + 1] - @starts[i])
+
+  @as_group(@offsets.size)
+  addresses.laid_out_parts(@places(), @pieces(), @starts)
+}
+
 // The first runs don't depend on the later ones.
 proof fn same_runs(offsets: [i32], starts: [u32], others: [i32], other_starts: [u32], count: Int) {
   require 0 <= count <= min(offsets.size, others.size), count < min(starts.size, other_starts.size)

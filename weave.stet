@@ -1,6 +1,6 @@
 // A long group that takes an item from each of a few arrays in turn, as one does that receives
 // records into an array for each field. The arrays' strides differ, so it isn't a repeat.
-import ./addresses { all_within, laid_out, shifted, steps }
+import ./addresses { all_within, laid_out, shifted, steps, stretch }
 import ./layout { Element, Layout, group_addresses }
 
 // Round n has `size` bytes of this type at `offset + n * stride`.
@@ -108,6 +108,21 @@ pub proof fn woven_rounds(strands: [Strand], count: Int) {
       strand_starts(strands),
     )
   }
+}
+
+// Finds strand i's run of round n in the whole.
+pub proof fn Weave.part(self, n: Int, i: Int) {
+  require 0 <= n < @rounds, 0 <= i < @strands.size
+
+  spec starts = strand_starts(@strands)
+  spec (start, low) =
+    (n * starts[@strands.size] + starts[i], @strands[i].offset + n * @strands[i].stride)
+  claim 0 <= starts[i] < starts[i + 1] <= starts[@strands.size]
+  claim 0 <= start <= @addresses().size - @strands[i].size
+  claim @addresses()[start..start + @strands[i].size] == stretch(low, low + @strands[i].size)
+
+  woven_rounds(@strands, @rounds)
+  addresses.laid_out_parts(round_places(@strands, n), round_pieces(@strands), starts)
 }
 
 // The strand's first `count` runs all lie in low..high.
