@@ -42,7 +42,7 @@ pub proof fn count_stretch(low: Int, high: Int, address: Int) {
 }
 
 // The whole has an address at least as often as piece i does.
-pub proof fn count_in_part(offsets: [Int], pieces: [List<Int>], i: Int, address: Int) {
+proof fn count_in_part(offsets: [Int], pieces: [List<Int>], i: Int, address: Int) {
   require pieces.size == offsets.size, 0 <= i < offsets.size
   claim laid_out(offsets, pieces).count_of(address) >= pieces[i].count_of(address - offsets[i])
 
@@ -51,12 +51,36 @@ pub proof fn count_in_part(offsets: [Int], pieces: [List<Int>], i: Int, address:
   if i < last { count_in_part(offsets[..last], pieces[..last], i, address) }
 }
 
-pub proof fn count_in_first_copy(offsets: [Int], piece: [Int], address: Int) {
+// An address that the part has twice, the whole has twice too, `offset` further on.
+pub spec fn keeps_overlaps(whole: [Int], part: [Int], offset: Int) -> Bool {
+  every address in part {
+    if has_twice(part, address) { has_twice(whole, address + offset) }
+  }
+}
+
+pub proof fn keeps_part(offsets: [Int], pieces: [List<Int>], i: Int) {
+  require pieces.size == offsets.size, 0 <= i < offsets.size
+  claim keeps_overlaps(laid_out(offsets, pieces), pieces[i], offsets[i])
+
+  prove every address in pieces[i] {
+    laid_out(offsets, pieces).count_of(address + offsets[i]) >= pieces[i].count_of(address)
+  } by {
+    count_in_part(offsets, pieces, i, address + offsets[i])
+  }
+}
+
+pub proof fn keeps_shifted(piece: [Int], offset: Int) {
+  claim keeps_overlaps(shifted(piece, offset), piece, offset)
+
+  keeps_part([offset], [piece], 0)
+}
+
+pub proof fn keeps_first_copy(offsets: [Int], piece: [Int]) {
   require offsets.first() == 0
-  claim spread(offsets, piece).count_of(address) >= piece.count_of(address)
+  claim keeps_overlaps(spread(offsets, piece), piece, 0)
 
   addresses.spread_is_laid_out(offsets, offsets.map(_ => piece), piece)
-  count_in_part(offsets, offsets.map(_ => piece), 0, address)
+  keeps_part(offsets, offsets.map(_ => piece), 0)
 }
 
 pub data Range { low: Int, high: Int }
@@ -101,7 +125,7 @@ pub proof fn covered_distinct(ranges: [Range]) {
 }
 
 // Each piece lies in lows[i]..highs[i], and none of those has the address.
-proof fn laid_out_misses(
+pub proof fn laid_out_misses(
   offsets: [Int],
   pieces: [List<Int>],
   lows: [Int],
@@ -160,6 +184,18 @@ pub proof fn spread_distinct(offsets: [Int], piece: [Int], low: Int, high: Int) 
 
   addresses.spread_is_laid_out(offsets, offsets.map(_ => piece), piece)
   laid_out_distinct(offsets, offsets.map(_ => piece), shifted(offsets, low), shifted(offsets, high))
+}
+
+// The same for a repeat, with its new bounds.
+pub proof fn repeat_apart(count: Int, stride: Int, piece: [Int], low: Int, high: Int) {
+  require all_within(piece, low, high), max(stride, -stride) >= high - low
+
+  spec (whole, last) = (spread(steps(count, stride), piece), (count - 1) * stride)
+  claim if are_distinct(piece) { are_distinct(whole) }
+  claim all_within(whole, low + min(last, 0), high + max(last, 0))
+
+  addresses.spread_extent(steps(count, stride), piece, min(last, 0), max(last, 0), low, high)
+  if are_distinct(piece) { spread_distinct(steps(count, stride), piece, low, high) }
 }
 
 proof fn count_spread(offsets: [Int], piece: [Int], address: Int) {

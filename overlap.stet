@@ -2,9 +2,11 @@
 //
 // The answer is exact. Pieces whose bounds are apart are checked by their structure alone, and only
 // pieces that interleave have their runs visited.
-import ./distinct { Range, are_distinct, has_twice }
+import ./addresses { all_within, steps }
+import ./distinct { Level, Range, are_distinct, has_twice, keeps_overlaps, nested }
 import ./shape { Shape }
 import ./visited { overlap_by_marking, overlap_by_sorting, shared_byte }
+import ./weave { Weave, woven_distinct }
 
 // The byte at this address would be written twice.
 pub data Overlap { address: Int }
@@ -16,6 +18,9 @@ Overlap is Shown {
 // `origin` is the address of the shape's first byte. This needs about one bit for each byte that
 // the shape spans, at most, so check first that it fits in some real memory.
 pub fn check_disjoint(shape: Shape, origin: Int) fails Overlap {
+  claim if succeeds { are_distinct(shape.addresses()) }
+  claim if fails Overlap { address } { has_twice(shape.addresses(), address - origin) }
+
   match shape.form {
     :run => {}
     :repeat(_, _, _) => {
@@ -27,7 +32,9 @@ pub fn check_disjoint(shape: Shape, origin: Int) fails Overlap {
     :list(offsets, inner) => {
       ranges = offsets.map(offset => Range { low: offset + inner.low, high: offset + inner.high })
       if shared_byte(ranges) is not none { return check_runs(shape, origin) }
+      proof distinct.keeps_first_copy(offsets, inner.addresses())
       check_disjoint(inner, origin)
+      proof distinct.spread_distinct(offsets, inner.addresses(), inner.low, inner.high)
     }
     :group(group) => {
       ranges = List.filled_by(group.shapes.size, i => {
@@ -37,41 +44,83 @@ pub fn check_disjoint(shape: Shape, origin: Int) fails Overlap {
         }
       })
 
+      spec (lows, highs) = (ranges.map(range => range.low), ranges.map(range => range.high))
       if shared_byte(ranges) is not none { return check_runs(shape, origin) }
-      for i, part in group.shapes { check_disjoint(part, origin + group.offsets[i]) }
+      for i, part in group.shapes {
+        invariant every j in 0..i { are_distinct(group.pieces()[j]) }
+
+        proof distinct.keeps_part(group.offsets, group.pieces(), i)
+        check_disjoint(part, origin + group.offsets[i])
+      }
+
+      proof distinct.laid_out_distinct(group.offsets, group.pieces(), lows, highs)
     }
     :rising(gaps, inner) => {
       if gaps.smallest < inner.high - inner.low { return check_runs(shape, origin) }
+      proof distinct.keeps_first_copy(gaps.offsets(), inner.addresses())
       check_disjoint(inner, origin)
+      prove every j in 0..gaps.count {
+        every i in 0..j { gaps.offsets()[i] + gaps.smallest <= gaps.offsets()[j] }
+      } by {
+        gaps.rises(j)
+      }
+
+      proof distinct.spread_distinct(gaps.offsets(), inner.addresses(), inner.low, inner.high)
     }
     :runs(runs) => if not runs.is_rising() { check_runs(shape, origin) }
-    :weave(weave) => {
-      ranges = weave.strands.map(strand => {
-        (low, high) = weave.bounds(strand)
-        Range { low, high }
-      })
-
-      is_crowded = weave.strands.any(strand => strand.stride.abs() < strand.size)
-      if is_crowded or shared_byte(ranges) is not none { check_runs(shape, origin) }
-    }
+    :weave(weave) => if not are_strands_apart(weave) { check_runs(shape, origin) }
   }
+}
+
+fn are_strands_apart(weave: Weave) -> Bool {
+  claim if result { are_distinct(weave.addresses()) }
+
+  ranges = weave.strands.map(strand => {
+    (low, high) = weave.bounds(strand)
+    Range { low, high }
+  })
+
+  spec bounds = ranges
+  is_crowded = weave.strands.any(strand => strand.stride.abs() < strand.size)
+  if is_crowded or shared_byte(ranges) is not none { return false }
+  proof woven_distinct(weave.strands, weave.rounds, bounds)
+  true
 }
 
 // Returns what's inside a nest of repeats, if the strides alone show that its copies are apart.
 // Their order doesn't change which bytes are selected, so this also settles a transposed grid.
 fn core_if_apart(shape: Shape) -> read Shape? {
-  var levels = List<(Int, Size)>(), core: read Shape = shape
+  claim if result is some(inside) {
+    keeps_overlaps(shape.addresses(), inside.addresses(), 0)
+      and if are_distinct(inside.addresses()) { are_distinct(shape.addresses()) }
+  }
+
+  var levels = List<Level>(), core: read Shape = shape
   while core.form is :repeat(count, stride, inner) {
-    levels.push((stride.abs(), count))
+    invariant shape.addresses() == nested(levels, core.addresses())
+    invariant keeps_overlaps(shape.addresses(), core.addresses(), 0)
+
+    proof distinct.nested_join([Level { count, stride }], levels, inner.addresses())
+    proof distinct.keeps_first_copy(steps(count, stride), inner.addresses())
+    levels.insert(0, Level { count, stride })
     core = inner
   }
 
+  spec (given, piece) = (levels, core.addresses())
+  levels.sort_by_int(level => level.stride.abs())
   var span = core.high - core.low
-  for (stride, count) in levels.sorted() {
-    if stride < span { return none }
-    span += (count - 1) * stride
+  spec var low: Int = core.low
+  for i, Level { count, stride } in levels {
+    invariant all_within(nested(levels[..i], piece), low, low + span)
+    invariant if are_distinct(piece) { are_distinct(nested(levels[..i], piece)) }
+
+    if stride.abs() < span { return none }
+    proof distinct.repeat_apart(count, stride, nested(levels[..i], piece), low, low + span)
+    span += (count - 1) * stride.abs()
+    spec low += min((count - 1) * stride, 0)
   }
 
+  proof if are_distinct(piece) { distinct.reordered_distinct(levels, given, piece) }
   core
 }
 

@@ -1,5 +1,6 @@
 // A long group whose members are all runs, kept in eight bytes a member.
 import ./addresses { all_within, is_block_at, laid_out, shifted, steps, stretch }
+import ./distinct { are_distinct }
 import ./layout { Element, Layout, group_addresses }
 import ./spacing
 
@@ -222,12 +223,35 @@ pub simd fn Runs.bounds(self) -> (Int, Int) {
 
 // Whether each run begins after the one before it has ended.
 pub simd fn Runs.is_rising(self) -> Bool {
+  claim if result { are_distinct(@addresses()) }
+
   var least_gap = 0
   for i in 1..@offsets.size {
+    invariant if least_gap >= 0 { @rise_until(i) }
+
     least_gap = min(least_gap, Int(@offsets[i]) - @offsets[i - 1] - @size_of(i - 1))
   }
 
+  proof if least_gap >= 0 { @rising_distinct(@offsets.size) }
   least_gap >= 0
+}
+
+spec fn Runs.rise_until(self, count: Int) -> Bool {
+  count <= @offsets.size
+    and every i in 1..count { @offsets[i] >= @offsets[i - 1] + @starts[i] - @starts[i - 1] }
+}
+
+proof fn Runs.rising_distinct(self, count: Int) {
+  require count >= 1, @rise_until(count)
+
+  spec first = first_addresses(@offsets, @starts, count)
+  claim are_distinct(first)
+  claim all_within(first, 0, @offsets[count - 1] + @starts[count] - @starts[count - 1])
+  claim @offsets[count - 1] >= 0
+
+  decreases count
+
+  if count > 1 { @rising_distinct(count - 1) }
 }
 
 // Returns the fewest runs that all of them are copies of, as `spacing.smallest_block` does.

@@ -7,6 +7,7 @@
 pub module
 
 import ./addresses { all_within }
+import ./distinct { are_distinct, has_twice }
 import ./draft { draft, finished, long_list }
 import ./kernels { Direction }
 import ./layout
@@ -130,6 +131,7 @@ pub fn Plan.pack(self, memory: [u8], position: Int, edit buffer: [u8]) -> Size
 // A plan that has been checked against a sender. It's the only way to write to memory, and serves
 // for any number of that sender's messages.
 pub type Receiver { pub readonly plan: Plan }
+  claim are_distinct(@plan.addresses())
 
 // Accepts a sender's messages into a memory of this size, or says why they're refused. At worst it
 // has to visit every run of the layout, so keep the result for the next message.
@@ -139,9 +141,8 @@ pub fn Plan.receiver(self, sent: Signature, memory_size: Size) -> Receiver
     0 <= @low and @high <= memory_size and sent.size == @signature().size
   }
 
-  claim if succeeds and @placed is some(placed) {
-    overlap.check_disjoint(placed.shape, placed.offset) returned _
-  }
+  claim if succeeds { are_distinct(@addresses()) }
+  claim if fails Overlap { address } { has_twice(@addresses(), address) }
 
   claim if succeeds { signature.first_difference(sent, @signature()) is none }
   claim if succeeds { identical(result.plan, self) }
@@ -185,7 +186,11 @@ fn Plan.check_memory(self, memory_size: Size) fails OutsideMemory {
 }
 
 fn Plan.check_disjoint(self) fails Overlap {
+  claim if succeeds { are_distinct(@addresses()) }
+  claim if fails Overlap { address } { has_twice(@addresses(), address) }
+
   placed = @placed else return
+  proof distinct.keeps_shifted(placed.shape.addresses(), placed.offset)
   overlap.check_disjoint(placed.shape, placed.offset) catch found {
     // If several bytes overlap, the one that's named shouldn't depend on what was put off.
     if placed.shape.is_draft {

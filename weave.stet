@@ -1,6 +1,7 @@
 // A long group that takes an item from each of a few arrays in turn, as one does that receives
 // records into an array for each field. The arrays' strides differ, so it isn't a repeat.
 import ./addresses { all_within, laid_out, shifted, steps, stretch }
+import ./distinct { Range, are_apart, are_distinct }
 import ./layout { Element, Layout, group_addresses }
 
 // Round n has `size` bytes of this type at `offset + n * stride`.
@@ -145,6 +146,57 @@ const max_strands = 16
 
 // With no number larger than this, the group can't be too large, and nothing here can overflow.
 type Reach = Int where -(1 << 50) <= it <= 1 << 50
+
+// The address is in the strand's run of round n.
+spec fn Strand.has(self, n: Int, address: Int) -> Bool {
+  0 <= address - (@offset + n * @stride) < @size
+}
+
+proof fn woven_misses(strands: [Strand], count: Int, address: Int) {
+  require every n in 0..count {
+    every strand in strands { not strand.has(n, address) }
+  }
+
+  claim not woven(strands, count).has(address)
+  decreases count
+
+  if count > 0 {
+    spec lows = round_places(strands, count - 1)
+    spec highs = strands.map(strand => strand.offset + (count - 1) * strand.stride + strand.size)
+    woven_misses(strands, count - 1, address)
+    distinct.laid_out_misses(lows, round_pieces(strands), lows, highs, address)
+  }
+}
+
+// Strands whose bounds are apart, and whose strides are no less than their sizes.
+pub proof fn woven_distinct(strands: [Strand], count: Int, bounds: [Range]) {
+  require bounds.size == strands.size, are_apart(bounds)
+  require every i, strand in strands {
+    strand.is_within(count, bounds[i].low, bounds[i].high) and strand.stride.abs() >= strand.size
+  }
+
+  claim are_distinct(woven(strands, count))
+  decreases count
+
+  if count > 0 {
+    spec (last, lows) = (count - 1, round_places(strands, count - 1))
+    spec highs = strands.map(strand => strand.offset + last * strand.stride + strand.size)
+    spec round = laid_out(lows, round_pieces(strands))
+    woven_distinct(strands, last, bounds)
+    prove every i in 0..strands.size { bounds[i].low <= lows[i] and highs[i] <= bounds[i].high }
+    distinct.laid_out_distinct(lows, round_pieces(strands), lows, highs)
+    prove every address in round { not woven(strands, last).has(address) } by {
+      if strands.find_where(strand => strand.has(last, address)) is some(i) {
+        prove every n in 0..last { not strands[i].has(n, address) }
+        woven_misses(strands, last, address)
+      } else {
+        distinct.laid_out_misses(lows, round_pieces(strands), lows, highs, address)
+      }
+    }
+
+    distinct.distinct_join(woven(strands, last), round)
+  }
+}
 
 // Returns none unless the members are two or more rounds of runs, whose strides aren't all the
 // same.
