@@ -1,5 +1,6 @@
 // Descriptions of scattered memory, as callers write them.
 import ./addresses { all_within, laid_out, shifted, spread, steps }
+import ./periods { copies, cycled }
 
 // The type of one element. Elements are copied as they are, and never converted. The code stands
 // for the type in a signature's bytes, so it must never change.
@@ -39,6 +40,30 @@ pub spec fn Layout.addresses(self) -> [Int] {
   }
 }
 
+// The type of each element that the layout selects, in order.
+pub spec fn Layout.elements(self) -> [Element] {
+  match self {
+    :run(element, count) => copies(count, [element])
+    :repeat(count, _, inner) => copies(count, inner.elements())
+    :list(offsets, inner) => copies(offsets.size, inner.elements())
+    :group(parts) => parts.flat_map(part => part.1.elements())
+  }
+}
+
+// For each byte that the layout selects, the type of its element.
+pub spec fn Layout.types(self) -> [Element] {
+  match self {
+    :run(element, count) => cycled([element], count * element.size)
+    :repeat(count, _, inner) => copies(count, inner.types())
+    :list(offsets, inner) => copies(offsets.size, inner.types())
+    :group(parts) => parts.flat_map(part => part.1.types())
+  }
+}
+
+pub spec fn group_types(members: [(Int, Layout)]) -> [Element] {
+  members.flat_map(part => part.1.types())
+}
+
 // What a group with these members selects.
 pub spec fn group_addresses(members: [(Int, Layout)]) -> [Int] {
   laid_out(members.map(part => part.0), members.map(part => part.1.addresses()))
@@ -48,6 +73,7 @@ pub proof fn next_member(members: [(Int, Layout)], i: Int) {
   require 0 <= i < members.size
   claim group_addresses(members[..i + 1])
     == group_addresses(members[..i]) + shifted(members[i].1.addresses(), members[i].0)
+  claim group_types(members[..i + 1]) == group_types(members[..i]) + members[i].1.types()
 }
 
 // This is the largest Size, so no memory is larger.

@@ -4,19 +4,90 @@
 // belongs to the same type, so elements never have to be counted.
 import cursor { Cursor }
 import leb128
-import ./layout { Element, Layout, TooLarge, max_bytes }
+import ./layout { Element, Layout, TooLarge, group_types, max_bytes, next_member }
+import ./periods { copies, cycled, is_first_difference }
 
 pub type Signature { pub readonly size: Size = 0, segments: List<Segment> = [] }
+  claim are_joined(@segments, 0, @size)
 
 // Bytes start..end of a signature, which are a whole number of copies of the item.
 type Segment { start: Size, end: Size, item: Item }
+  claim @start < @end and @item.fills(@end - @start)
 
 // A pattern has two or more segments, and its segment has two or more copies of it. Rounds are the
 // same, except that the layout listed each copy, and so a signature's bytes do too.
 type Item = element(Element) | pattern(Signature) | rounds(Signature)
 
+// For each byte of the message, the type of its element. This defines what a signature means.
+pub spec fn Signature.types(self) -> [Element] {
+  claim result.size == @size
+
+  prove every n in 0..@segments.size {
+    @segments[..n + 1].flat_map(segment => segment.types()).size == @segments[n].end
+  }
+
+  @segments.flat_map(segment => segment.types())
+}
+
+spec fn Segment.types(self) -> [Element] {
+  claim result.size == @end - @start
+
+  cycled(@item.types(), @end - @start)
+}
+
+spec fn Item.types(self) -> [Element] {
+  claim result.size == match self {
+    :element(_) => 1
+    :pattern(pattern) | :rounds(pattern) => pattern.size
+  }
+
+  match self {
+    :element(element) => [element]
+    :pattern(pattern) | :rounds(pattern) => pattern.types()
+  }
+}
+
+// Whether this many bytes are a whole number of copies.
+spec fn Item.fills(self, size: Int) -> Bool {
+  match self {
+    :element(_) => true
+    :pattern(pattern) | :rounds(pattern) => pattern.size >= 2 and size % pattern.size == 0
+  }
+}
+
+// The segments have bytes from..to, and each starts where the one before it ends.
+spec fn are_joined(segments: [Segment], from: Int, to: Int) -> Bool {
+  if segments.is_empty() { return from == to }
+  segments[0].start == from
+    and segments[segments.size - 1].end == to
+    and every i in 1..segments.size { segments[i].start == segments[i - 1].end }
+}
+
+spec fn types_of(segments: [Segment]) -> [Element] { segments.flat_map(segment => segment.types()) }
+
+// Finds each segment in the whole.
+proof fn segment_parts(segments: [Segment], from: Int, to: Int) {
+  require are_joined(segments, from, to)
+  claim types_of(segments).size == to - from
+  claim every j in 0..segments.size {
+    every i in 0..j { segments[i].end <= segments[j].start }
+  }
+
+  claim every segment in segments {
+    from <= segment.start
+      and segment.end <= to
+      and types_of(segments)[segment.start - from..segment.end - from] == segment.types()
+  }
+
+  if segments.last() is some(last) {
+    segment_parts(segments[..segments.size - 1], from, last.start)
+  }
+}
+
 // The number of bytes after which a segment's types repeat.
 fn Segment.period(self) -> Size {
+  claim result == @item.types().size and result >= 1
+
   match @item {
     :element(_) => 1
     :pattern(pattern) | :rounds(pattern) => pattern.size
@@ -27,6 +98,8 @@ fn Segment.is_rounds(self) -> Bool { @item is :rounds(_) }
 
 // The layout must have passed `measure`.
 pub fn of(layout: Layout) -> Signature {
+  claim result.types() == layout.types()
+
   var signature = Signature {}
   signature.add_layout(layout)
   signature
@@ -36,49 +109,83 @@ internal fn Signature.empty() -> Signature { Signature {} }
 
 // Adds `size` bytes of one type, for a layout that's still being measured.
 internal fn Signature.add_run(edit self, element: Element, size: Size) fails TooLarge {
+  claim if succeeds { @types() == (old self).types() + cycled([element], size) }
+
   if @size + size > max_bytes { fail TooLarge {} }
   @add_segment(size, :element(element))
 }
 
 // The same, for copies of an item.
 internal fn Signature.add_items(edit self, count: Size, take item: Signature) fails TooLarge {
+  claim if succeeds { @types() == (old self).types() + copies(count, item.types()) }
+
   if @size + i128(count) * item.size > max_bytes { fail TooLarge {} }
   @add_copies(count, item)
 }
 
 // The same, where the layout lists each copy. The round has only elements.
 internal fn Signature.add_rounds(edit self, count: Size, take round: Signature) fails TooLarge {
+  claim if succeeds {
+    @types() == (old self).types() + copies(count, round.types())
+  }
+
+  proof periods.copies_are_cycles(count, round.types())
+  proof segment_parts(round.segments, 0, round.size)
   if round.segments.size == 1 { return @add_items(count, round) }
   if @size + i128(count) * round.size > max_bytes { fail TooLarge {} }
   @add_segment(count * round.size, :rounds(round))
 }
 
 fn Signature.add_layout(edit self, layout: Layout) {
+  claim @types() == (old self).types() + layout.types()
+
   match layout {
     :run(element, count) => @add_segment(count * element.size, :element(element))
     :repeat(0, _, _) | :list([], _) => {}
     :repeat(count, _, inner) => @add_copies(count, of(inner))
     :list(offsets, inner) => @add_copies(offsets.size, of(inner))
-    :group(parts) => for (_, part) in parts { @add_layout(part) }
+    :group(parts) => for i, (_, part) in parts {
+      invariant @types() == (old self).types() + group_types(parts[..i])
+
+      proof next_member(parts, i)
+      @add_layout(part)
+    }
   }
 }
 
 fn Signature.add_copies(edit self, count: Size, take inner: Signature) {
+  claim @types() == (old self).types() + copies(count, inner.types())
+
+  spec given = inner.segments
+  proof segment_parts(given, 0, inner.size)
   if count == 1 or (inner.segments.size <= 1 and not inner.segments.any(Segment.is_rounds)) {
-    for segment in take inner.segments {
+    for i, segment in take inner.segments {
+      invariant @types() == (old self).types() + copies(count, types_of(given[..i]))
+
+      proof periods.copies_of_cycles(count, segment.item.types(), segment.end - segment.start)
+      prove types_of(given[..i + 1]) == types_of(given[..i]) + segment.types()
       @add_segment(count * (segment.end - segment.start), take segment.item)
     }
   } else {
+    proof periods.copies_are_cycles(count, inner.types())
     @add_segment(count * inner.size, :pattern(inner))
   }
 }
 
 fn Signature.add_segment(edit self, size: Size, take item: Item) {
+  proved require size == 0 or item.fills(size)
+  claim @types() == (old self).types() + cycled(item.types(), size)
+
   if size == 0 { return }
+  spec before = @segments
   start = @size
   @size += size
   if edit @segments.last() is some(last) and last.item == item {
+    proof periods.cycled_join(item.types(), last.end - last.start, size)
     last.end += size
+    spec rest = before[..before.size - 1]
+    prove types_of(before) == types_of(rest) + before[rest.size].types()
+    prove types_of(@segments) == types_of(rest) + @segments[rest.size].types()
   } else {
     @segments.push(Segment { start, end: @size, item })
   }
@@ -86,6 +193,9 @@ fn Signature.add_segment(edit self, size: Size, take item: Item) {
 
 // Returns the type of the element that has this byte, or none past the end.
 pub fn element_at(signature: Signature, position: Size) -> Element? {
+  claim result == signature.types().get(position)
+
+  proof segment_parts(signature.segments, 0, signature.size)
   if position >= signature.size { return none }
   segment = signature.segments[segment_index(signature.segments, position)]
   match segment.item {
@@ -96,25 +206,72 @@ pub fn element_at(signature: Signature, position: Size) -> Element? {
 }
 
 fn segment_index(segments: [Segment], position: Int) -> Size {
+  claim result <= segments.size
+  claim if result > 0 { segments[result - 1].end <= position }
+  claim if result < segments.size { position < segments[result].end }
+
   segments.partition_point(segment => segment.end <= position)
 }
 
 // Returns the first byte whose type differs, or that only one of them has. The answer is exact,
 // however each is nested.
 pub fn first_difference(a: Signature, b: Signature) -> Size? {
+  claim is_first_difference(result, a.types(), b.types())
+
   shared_size = min(a.size, b.size)
   if compare(a.segments, 0, b.segments, 0, shared_size) is some(position) { return position }
   if a.size == b.size { none } else { shared_size }
 }
 
+// The segments are joined, and have all of the `size` bytes from this position.
+spec fn has_bytes(segments: [Segment], from: Int, size: Int) -> Bool {
+  size == 0
+    or (segments.size >= 1
+      and are_joined(segments, segments[0].start, segments[segments.size - 1].end)
+      and segments[0].start <= from <= segments[segments.size - 1].end - size)
+}
+
+// The types of those bytes.
+spec fn types_from(segments: [Segment], from: Int, size: Int) -> [Element] {
+  if segments.is_empty() { return [] }
+  (types, at) = (types_of(segments), from - segments[0].start)
+  if 0 <= at <= at + size <= types.size { types[at..at + size] } else { [] }
+}
+
+// The next `step` of those bytes, after the first `done`, are all in segment i.
+proof fn next_types(segments: [Segment], from: Int, size: Int, i: Int, done: Int, step: Int) {
+  require has_bytes(segments, from, size), 0 <= i < segments.size, 0 <= done < done + step <= size
+  require segments[i].start <= from + done <= segments[i].end - step
+
+  spec at = from + done - segments[i].start
+  claim types_from(segments, from, size).size == size
+  claim types_from(segments, from, size)[done..done + step] == segments[i].types()[at..at + step]
+  claim types_from(segments[i..i + 1], from + done, step) == segments[i].types()[at..at + step]
+
+  segment_parts(segments, segments[0].start, segments[segments.size - 1].end)
+  prove types_of(segments[i..i + 1]) == segments[i].types()
+}
+
 // Compares `size` bytes from a position in each, and returns how many come before a difference.
 fn compare(a: [Segment], a_from: Size, b: [Segment], b_from: Size, size: Size) -> Size? {
+  proved require has_bytes(a, a_from, size), has_bytes(b, b_from, size)
+  spec a_types = types_from(a, a_from, size)
+  spec b_types = types_from(b, b_from, size)
+  claim is_first_difference(result, a_types, b_types) and (result else -1) < size
+
   var i = segment_index(a, a_from), j = segment_index(b, b_from), done = 0
   while done < size {
+    invariant 0 <= done <= min(size, min(a_types.size, b_types.size))
+      and a_types[..done] == b_types[..done]
+    invariant if done < size { i < a.size and a[i].start <= a_from + done < a[i].end }
+    invariant if done < size { j < b.size and b[j].start <= b_from + done < b[j].end }
+    invariant if done == size { a_types.size == size and b_types.size == size }
     decreases size - done
 
     (a_at, b_at) = (a_from + done, b_from + done)
     step = min(size - done, min(a[i].end - a_at, b[j].end - b_at))
+    proof next_types(a, a_from, size, i, done, step)
+    proof next_types(b, b_from, size, j, done, step)
     difference = if a[i].period() >= b[j].period() {
       compare_segments(a[i], a_at, b[j..j + 1], b_at, step)
     } else {
@@ -138,6 +295,16 @@ fn compare_segments(
   other_from: Size,
   size: Size,
 ) -> Size? {
+  proved require size >= 1, other.size == 1, has_bytes(other, other_from, size)
+  proved require segment.start <= from <= segment.end - size,
+    other[0].item.types().size <= segment.item.types().size
+  spec at = from - segment.start
+  spec types = segment.types()[at..at + size]
+  spec other_types = types_from(other, other_from, size)
+  claim is_first_difference(result, types, other_types) and (result else -1) < size
+
+  spec other_at = other_from - other[0].start
+  proof next_types(other, other_from, size, 0, 0, size)
   pattern = match segment.item {
     :element(_) => return if segment.item == other[0].item { none } else { 0 }
     :pattern(inner) | :rounds(inner) => inner
@@ -150,10 +317,14 @@ fn compare_segments(
 
   var done = 0
   while done < enough {
+    invariant 0 <= done <= enough and types[..done] == other_types[..done]
     decreases enough - done
 
     phase = (from + done - segment.start) % p
     step = min(enough - done, p - phase)
+    proof periods.cycled_part(pattern.types(), segment.end - segment.start, at + done, step)
+    proof next_types(other, other_from, size, 0, done, step)
+    prove types_from(pattern.segments, phase, step) == types[done..done + step]
     if compare(pattern.segments, phase, other, other_from + done, step) is some(matched) {
       return done + matched
     }
@@ -161,6 +332,14 @@ fn compare_segments(
     done += step
   }
 
+  proof periods.cycled_period(pattern.types(), segment.end - segment.start, at, at + size)
+  proof periods.cycled_period(
+    other[0].item.types(),
+    other[0].end - other[0].start,
+    other_at,
+    other_at + size,
+  )
+  proof periods.same_forever(types, other_types, p, q, p.gcd(q))
   none
 }
 
