@@ -6,7 +6,8 @@
 // draft stands for the calls to the simplifier that were put off, and `finished` makes those calls.
 import ./addresses { anchored, laid_out, shifted, spread, steps }
 import ./gaps { Gaps }
-import ./layout { Extent, Layout, TooLarge, group_addresses, next_member }
+import ./layout { Extent, Layout, TooLarge, group_addresses, group_types, next_member }
+import ./periods { copies }
 import ./runs { Members, Runs }
 import ./shape { Placed, Shape }
 import ./signature { Signature }
@@ -25,6 +26,7 @@ spec fn selected(placed: Placed?) -> [Int] {
 pub fn draft(layout: Layout, edit types: Signature, long: Size) -> Placed? fails TooLarge {
   require long >= 2
   claim if succeeds { selected(result) == layout.addresses() }
+  claim if succeeds { types.types() == (old types).types() + layout.types() }
 
   // allow(may-not-terminate): it walks down the layout, which the caller has already built.
   match layout {
@@ -37,6 +39,7 @@ pub fn draft(layout: Layout, edit types: Signature, long: Size) -> Placed? fails
     :repeat(_, _, inner) | :list(_, inner) => {
       var item_types = Signature.empty()
       proof addresses.spread_nothing(copy_offsets(layout))
+      proof inner.types_size()
       item = try draft(inner, edit item_types, long)
       draft_copies(layout, item, item_types, edit types, long)
     }
@@ -97,7 +100,9 @@ fn draft_members(
   long: Size,
 ) -> Placed? fails TooLarge {
   require long >= 2
+  proved require group is :group(given) and given == members
   claim if succeeds { selected(result) == group_addresses(members) }
+  claim if succeeds { types.types() == (old types).types() + group_types(members) }
 
   if members.size >= long and Weave.of(members) is some(weave) {
     types.add_rounds(weave.rounds, signature.of(:group(members[..weave.strands.size])))
@@ -105,6 +110,7 @@ fn draft_members(
   }
 
   if count_members(members, long) >= long and Members.of(members) is some(found) {
+    proof group.types_size()
     match found.only_element() {
       some(element) => types.add_run(element, found.size())
       none => types.add_items(1, signature.of(group))
@@ -150,12 +156,14 @@ fn add_members(
   }
 
   claim if succeeds { (result is none) == group_addresses(members).is_empty() }
+  claim if succeeds { types.types() == (old types).types() + group_types(members) }
 
   var whole: Extent? = none
   for i, (offset, member) in members {
     invariant parts.addresses()
       == (old parts).addresses() + shifted(group_addresses(members[..i]), origin)
     invariant (whole is none) == group_addresses(members[..i]).is_empty()
+    invariant types.types() == (old types).types() + group_types(members[..i])
 
     proof next_member(members, i)
     proof addresses.shift_join(
@@ -190,6 +198,7 @@ fn add_part(
   }
 
   claim if succeeds { (result is none) == member.addresses().is_empty() }
+  claim if succeeds { types.types() == (old types).types() + member.types() }
 
   part = try draft(member, edit types, long)
   reach = extent(part)

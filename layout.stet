@@ -76,6 +76,36 @@ pub proof fn next_member(members: [(Int, Layout)], i: Int) {
   claim group_types(members[..i + 1]) == group_types(members[..i]) + members[i].1.types()
 }
 
+// Each byte has one type.
+pub proof fn Layout.types_size(self) {
+  claim @types().size == @addresses().size
+
+  match self {
+    :run(_, _) => {}
+    :repeat(count, stride, inner) => {
+      inner.types_size()
+      if count > 0 {
+        addresses.spread_item(steps(count, stride), inner.addresses(), 0)
+      }
+    }
+    :list(offsets, inner) => {
+      inner.types_size()
+      if offsets.size > 0 { addresses.spread_item(offsets, inner.addresses(), 0) }
+    }
+    :group(parts) => {
+      prove every part in parts { part.1.types().size == part.1.addresses().size } by {
+        part.1.types_size()
+      }
+
+      prove every i in 0..parts.size {
+        group_types(parts[..i + 1]).size == group_addresses(parts[..i + 1]).size
+      } by {
+        next_member(parts, i)
+      }
+    }
+  }
+}
+
 // This is the largest Size, so no memory is larger.
 pub const max_bytes = 1 << 56
 

@@ -1,7 +1,7 @@
 // A long group whose members are all runs, kept in eight bytes a member.
 import ./addresses { all_within, is_block_at, laid_out, shifted, steps, stretch }
 import ./distinct { are_distinct }
-import ./layout { Element, Layout, group_addresses }
+import ./layout { Element, Layout, group_addresses, group_types }
 import ./spacing
 
 // Run i is `offsets[i]` past the first, and has bytes `starts[i]..starts[i + 1]` of the transfer.
@@ -90,6 +90,8 @@ pub type Members {
 
 pub spec fn Members.is_valid(self) -> Bool { are_runs(@offsets, @starts) }
 
+pub spec fn Members.has(self, element: Element) -> Bool { @elements & bit_of(element) != 0 }
+
 pub spec fn Members.count(self) -> Int { @offsets.size }
 
 pub spec fn Members.addresses(self) -> [Int] {
@@ -103,6 +105,10 @@ pub fn Members.of(members: [(Int, Layout)]) -> Members? {
     found.is_valid() and found.count() >= 1 and found.addresses() == group_addresses(members)
   }
 
+  claim if result is some(found) {
+    every element in group_types(members) { found.has(element) }
+  }
+
   var found = Members {}
   found.offsets.reserve_exact(members.size)
   found.starts.reserve_exact(members.size)
@@ -110,10 +116,22 @@ pub fn Members.of(members: [(Int, Layout)]) -> Members? {
 }
 
 pub fn Members.only_element(self) -> Element? {
+  claim if result is some(only) {
+    every element: Element {
+      if @has(element) { element == only }
+    }
+  }
+
   Element.all.first_where(element => @elements == bit_of(element))
 }
 
-pub fn Members.size(self) -> Size { @starts[@offsets.size] }
+pub fn Members.size(self) -> Size {
+  proved require @is_valid()
+  claim result == @addresses().size
+
+  prove every i in 0..@offsets.size + 1 { first_addresses(@offsets, @starts, i).size == @starts[i] }
+  @starts[@offsets.size]
+}
 
 pub fn Members.into_runs(take self) -> Runs {
   proved require @is_valid(), @count() >= 1
@@ -135,9 +153,22 @@ fn Members.add(edit self, base: Reach, members: [(Int, Layout)]) -> Bool {
     @is_valid() and @addresses() == (old self).addresses() + shifted(group_addresses(members), base)
   }
 
+  claim every element: Element {
+    if (old self).has(element) { @has(element) }
+  }
+
+  claim if result {
+    every element in group_types(members) { @has(element) }
+  }
+
   for i, (offset, member) in members {
     invariant @is_valid()
     invariant @addresses() == (old self).addresses() + shifted(group_addresses(members[..i]), base)
+    invariant every element: Element {
+      if (old self).has(element) { @has(element) }
+    }
+
+    invariant every element in group_types(members[..i]) { @has(element) }
 
     spec before = self
     proof layout.next_member(members, i)
@@ -158,6 +189,7 @@ fn Members.add(edit self, base: Reach, members: [(Int, Layout)]) -> Bool {
         @offsets.push(i32.of(address - @origin) else return false)
         @starts.push(u32.of(start + count * element.size) else return false)
         @elements |= bit_of(element)
+        prove every other: Element { @has(other) == (before.has(other) or other == element) }
         proof same_runs(@offsets, @starts, before.offsets, before.starts, before.offsets.size)
         prove @addresses() == before.addresses() + shifted(member.addresses(), address)
       }

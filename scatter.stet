@@ -12,6 +12,7 @@ import ./draft { draft, finished, long_list }
 import ./kernels { Direction }
 import ./layout
 import ./overlap
+import ./periods { is_first_difference }
 import ./shape { Placed }
 import ./signature
 import ./transfer { Spot }
@@ -78,6 +79,7 @@ pub fn Plan.new(description: Layout) -> Plan fails TooLarge {
   claim if succeeds { result.addresses() == description.addresses() }
   claim if succeeds { result.size == description.addresses().size }
   claim if succeeds { all_within(description.addresses(), result.low, result.high) }
+  claim if succeeds { result.signature().types() == description.types() }
 
   plan_with(description, long_list)
 }
@@ -85,6 +87,7 @@ pub fn Plan.new(description: Layout) -> Plan fails TooLarge {
 fn plan_with(description: Layout, long: Size) -> Plan fails TooLarge {
   require long >= 2
   claim if succeeds { result.addresses() == description.addresses() }
+  claim if succeeds { result.signature().types() == description.types() }
 
   var types = Signature.empty()
   placed = draft(description, edit types, long)
@@ -137,15 +140,21 @@ pub type Receiver { pub readonly plan: Plan }
 // has to visit every run of the layout, so keep the result for the next message.
 pub fn Plan.receiver(self, sent: Signature, memory_size: Size) -> Receiver
     fails OutsideMemory | Overlap | TypesDiffer {
-  claim if succeeds {
-    0 <= @low and @high <= memory_size and sent.size == @signature().size
-  }
-
-  claim if succeeds { are_distinct(@addresses()) }
-  claim if fails Overlap { address } { has_twice(@addresses(), address) }
-
-  claim if succeeds { signature.first_difference(sent, @signature()) is none }
+  spec fits = 0 <= @low and @high <= memory_size
+  spec expected = @signature().types()
+  claim succeeds == (fits and are_distinct(@addresses()) and sent.types() == expected)
   claim if succeeds { identical(result.plan, self) }
+
+  // Each refusal says what's true.
+  claim if fails OutsideMemory { .. } { not fits }
+  claim if fails Overlap { address } { fits and has_twice(@addresses(), address) }
+  claim if fails TypesDiffer(differ) {
+    fits
+      and are_distinct(@addresses())
+      and is_first_difference(differ.position, sent.types(), expected)
+      and differ.sent == sent.types().get(differ.position)
+      and differ.expected == expected.get(differ.position)
+  }
 
   // In this order, the memory's size limits the work of the other two checks.
   @check_memory(memory_size)
@@ -186,10 +195,16 @@ fn Plan.check_memory(self, memory_size: Size) fails OutsideMemory {
 }
 
 fn Plan.check_disjoint(self) fails Overlap {
-  claim if succeeds { are_distinct(@addresses()) }
+  claim succeeds == are_distinct(@addresses())
   claim if fails Overlap { address } { has_twice(@addresses(), address) }
 
   placed = @placed else return
+  prove every address in @addresses() {
+    if are_distinct(@addresses()) { not has_twice(@addresses(), address) }
+  } by {
+    distinct.none_twice(@addresses(), address)
+  }
+
   proof distinct.keeps_shifted(placed.shape.addresses(), placed.offset)
   overlap.check_disjoint(placed.shape, placed.offset) catch found {
     // If several bytes overlap, the one that's named shouldn't depend on what was put off.

@@ -2,7 +2,8 @@
 // records into an array for each field. The arrays' strides differ, so it isn't a repeat.
 import ./addresses { all_within, laid_out, shifted, steps, stretch }
 import ./distinct { Range, are_apart, are_distinct }
-import ./layout { Element, Layout, group_addresses }
+import ./layout { Element, Layout, group_addresses, group_types }
+import ./periods { copies }
 
 // Round n has `size` bytes of this type at `offset + n * stride`.
 pub data Strand { element: Element, size: Size, offset: Int, stride: Int }
@@ -78,6 +79,25 @@ proof fn rounds_of(
     prove offsets[start..] == shifted(round_places(moved, count - 1), origin)
     prove parts[start..] == round_pieces(moved)
     addresses.laid_out_shift(round_places(moved, count - 1), round_pieces(moved), origin)
+  }
+}
+
+// Each round has the same types as the first.
+proof fn round_types(members: [(Int, Layout)], strands: [Strand], count: Int) {
+  require count >= 1, count * strands.size <= members.size
+  require every n in 0..count { has_round(members, strands, n) }
+  claim group_types(members[..count * strands.size])
+    == copies(count, group_types(members[..strands.size]))
+  decreases count
+
+  if count > 1 {
+    spec start = (count - 1) * strands.size
+    round_types(members, strands, count - 1)
+    prove has_round(members, strands, 0) and has_round(members, strands, count - 1)
+    prove every i in 0..strands.size { members[start + i].1.types() == members[i].1.types() }
+    prove every i in 0..strands.size + 1 {
+      group_types(members[..start + i]) == group_types(members[..start]) + group_types(members[..i])
+    }
   }
 }
 
@@ -205,6 +225,11 @@ pub fn Weave.of(members: [(Int, Layout)]) -> Weave? {
     shifted(weave.addresses(), weave.origin) == group_addresses(members)
   }
 
+  claim if result is some(weave) {
+    weave.strands.size <= members.size
+      and group_types(members) == copies(weave.rounds, group_types(members[..weave.strands.size]))
+  }
+
   for width in 2..=min(max_strands, members.size / 2) {
     if members.size % width != 0 { continue }
     strands = first_round(members, width) else continue
@@ -217,6 +242,7 @@ pub fn Weave.of(members: [(Int, Layout)]) -> Weave? {
       origin = strands[0].offset
       moved = strands.map(strand => Strand { ..strand, offset: strand.offset - origin })
       proof rounds_of(members, strands, moved, origin, rounds)
+      proof round_types(members, strands, rounds)
       return Weave { origin, rounds, strands: moved }
     }
   }
