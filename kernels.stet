@@ -5,9 +5,7 @@
 // once. The loops mostly wait for memory, so they prefetch the blocks that they'll come to next.
 // They test their first and last blocks' bounds up front, which spares them most of their guards.
 import ./gaps { Gaps, mark_spacing }
-
-// Packing reads memory and writes the portion, and unpacking does the opposite.
-pub type Direction = pack | unpack
+import ./goal { Goal }
 
 // Any distance within a memory. The range lets the loops add without guards.
 pub type Distance = Int where -(1 << 58) <= it <= 1 << 58
@@ -18,33 +16,55 @@ pub data Even { start: Distance, stride: Distance }
 // Blocks of one size. In the portion, block i is at `packed + i * spacing`.
 pub data Blocks { count: Size, size: Size, packed: Size, spacing: Size }
 
+// The first `count` blocks have been copied.
+pub spec fn Blocks.are_done(self, goal: Goal, target: [u8], count: Int) -> Bool {
+  every i in 0..count {
+    goal.is_done(target, @packed + i * @spacing, @packed + i * @spacing + @size)
+  }
+}
+
+// Block i belongs at this address.
+pub spec fn Blocks.is_at(self, goal: Goal, i: Int, address: Int) -> Bool {
+  goal.has_run(@packed + i * @spacing, address, @size)
+}
+
 // How many blocks ahead the loops prefetch.
 const lookahead = 24
 
 // Copies blocks that are evenly spaced in memory.
-pub simd fn copy_even(
-  direction: Direction,
-  source: [u8],
-  edit target: [u8],
-  blocks: Blocks,
-  memory: Even,
-) {
+pub simd fn copy_even(goal: Goal, source: [u8], edit target: [u8], blocks: Blocks, memory: Even) {
+  proved require goal.is_for(source, target)
+  proved require every i in 0..blocks.count {
+    blocks.is_at(goal, i, memory.start + i * memory.stride)
+  }
+
+  claim goal.keeps(old target, target) and blocks.are_done(goal, target, blocks.count)
+
   Blocks { count, size, packed, spacing } = blocks
   Even { start, stride } = memory
   lead = lookahead * stride
-  with_mover(direction, source, edit target, size, (memory_room, portion_room, move) => {
+  with_mover(goal, size, mover => {
+    (memory_room, portion_room) = mover.rooms(source, target)
     last = start + (count - 1) * stride
     if not (0 <= start <= memory_room and 0 <= last <= memory_room) { panic(outside) }
     if packed + (count - 1) * spacing > portion_room { panic(outside) }
     for i in 0..count {
-      move(start + i * stride, packed + i * spacing, start + i * stride + lead)
+      invariant goal.keeps(old target, target) and blocks.are_done(goal, target, i)
+
+      mover.move(
+        source,
+        edit target,
+        start + i * stride,
+        packed + i * spacing,
+        start + i * stride + lead,
+      )
     }
   })
 }
 
 // Copies blocks that are at `origin + offsets[i]` in memory. Any further offsets are prefetched.
 pub simd fn copy_listed(
-  direction: Direction,
+  goal: Goal,
   source: [u8],
   edit target: [u8],
   blocks: Blocks,
@@ -52,20 +72,26 @@ pub simd fn copy_listed(
   offsets: [Int],
 ) {
   require 1 <= blocks.count <= offsets.size
+  proved require goal.is_for(source, target)
+  proved require every i in 0..blocks.count { blocks.is_at(goal, i, origin + offsets[i]) }
+  claim goal.keeps(old target, target) and blocks.are_done(goal, target, blocks.count)
 
   Blocks { count, size, packed, spacing } = blocks
   ahead = offsets[min(lookahead, offsets.size - count)..]
-  with_mover(direction, source, edit target, size, (_, portion_room, move) => {
+  with_mover(goal, size, mover => {
+    (_, portion_room) = mover.rooms(source, target)
     if packed + (count - 1) * spacing > portion_room { panic(outside) }
     for i in 0..count {
-      move(origin + offsets[i], packed + i * spacing, origin + ahead[i])
+      invariant goal.keeps(old target, target) and blocks.are_done(goal, target, i)
+
+      mover.move(source, edit target, origin + offsets[i], packed + i * spacing, origin + ahead[i])
     }
   })
 }
 
 // Copies blocks that are at `origin` plus each offset from the `first`.
 pub simd fn copy_rising(
-  direction: Direction,
+  goal: Goal,
   source: [u8],
   edit target: [u8],
   blocks: Blocks,
@@ -73,16 +99,27 @@ pub simd fn copy_rising(
   offsets: Gaps,
   first: Size,
 ) {
+  proved require goal.is_for(source, target), first + blocks.count <= offsets.count
+  proved require every i in 0..blocks.count {
+    blocks.is_at(goal, i, origin + offsets.offsets()[first + i])
+  }
+
+  claim goal.keeps(old target, target) and blocks.are_done(goal, target, blocks.count)
+
   Blocks { count, size, packed, spacing } = blocks
   gaps = offsets.gaps[first..first + count + mark_spacing]
   start: Size = origin + offsets.offset(first)
   far_start: Size = origin + offsets.offset(first + mark_spacing)
-  with_mover(direction, source, edit target, size, (memory_room, portion_room, move) => {
+  with_mover(goal, size, mover => {
+    (memory_room, portion_room) = mover.rooms(source, target)
     if packed + (count - 1) * spacing > portion_room { panic(outside) }
     var address: Int = start, ahead: Int = far_start
     for i in 0..count {
+      invariant goal.keeps(old target, target) and blocks.are_done(goal, target, i)
+      invariant if i < count { address == origin + offsets.offsets()[first + i] }
+
       if address > memory_room { panic(outside) }
-      move(address, packed + i * spacing, ahead)
+      mover.move(source, edit target, address, packed + i * spacing, ahead)
       address += gaps[i]
       ahead += gaps[i + mark_spacing]
     }
@@ -92,70 +129,116 @@ pub simd fn copy_rising(
 // Copies `width` columns of a grid, a row at a time. The first column is `blocks`, at `memory`, and
 // each of the others is `step` further on in memory, and follows the one before it in the portion.
 pub simd fn copy_columns<width>(
-  direction: Direction,
+  goal: Goal,
   source: [u8],
   edit target: [u8],
   blocks: Blocks,
   memory: Even,
   step: Distance,
 ) {
+  proved require goal.is_for(source, target), blocks.spacing == blocks.size
+  proved require every column in 0..width {
+    every i in 0..blocks.count {
+      blocks.is_at(
+        goal,
+        column * blocks.count + i,
+        memory.start + i * memory.stride + column * step,
+      )
+    }
+  }
+
+  claim goal.gains(
+    old target,
+    target,
+    blocks.packed,
+    blocks.packed + width * blocks.count * blocks.size,
+  )
+
   Blocks { count, size, packed, spacing } = blocks
   Even { start, stride } = memory
   lead = lookahead * stride
   column_size: Size = count * spacing
-  with_mover(direction, source, edit target, size, (memory_room, portion_room, move) => {
+  with_mover(goal, size, mover => {
+    (memory_room, portion_room) = mover.rooms(source, target)
     if packed + (width - 1) * column_size + (count - 1) * spacing > portion_room { panic(outside) }
     (lowest, highest) = (-min((width - 1) * step, 0), memory_room - max((width - 1) * step, 0))
     last = start + (count - 1) * stride
     if not (lowest <= start <= highest and lowest <= last <= highest) { panic(outside) }
     for i in 0..count {
+      invariant goal.keeps(old target, target)
+      invariant every c in 0..width {
+        goal.is_done(target, packed + c * column_size, packed + c * column_size + i * spacing)
+      }
+
       for column in 0..width {
+        invariant goal.keeps(old target, target)
+        invariant every c in 0..width {
+          goal.is_done(
+            target,
+            packed + c * column_size,
+            packed + c * column_size + i * spacing + if c < column { size } else { 0 },
+          )
+        }
+
+        prove blocks.is_at(goal, column * count + i, start + i * stride + column * step)
         address = start + i * stride + column * step
-        move(address, packed + column * column_size + i * spacing, address + lead)
+        mover.move(
+          source,
+          edit target,
+          address,
+          packed + column * column_size + i * spacing,
+          address + lead,
+        )
       }
     }
   })
 }
 
-// Copies runs of different sizes. Run i goes from `origin + offsets[i]` to `packed + starts[i]`,
-// and ends where the next one starts.
-pub fn gather_runs(
+// Run i is at `origin + offsets[i]` in memory and `packed + starts[i]` in the portion, where it
+// ends as the next one starts.
+pub spec fn has_runs(goal: Goal, origin: Int, offsets: [Int], packed: Int, starts: [Int]) -> Bool {
+  starts.size <= offsets.size + 1 and every i in 0..starts.size - 1 {
+    goal.has_run(packed + starts[i], origin + offsets[i], starts[i + 1] - starts[i])
+  }
+}
+
+// Copies runs of different sizes.
+pub fn copy_runs(
+  goal: Goal,
   source: [u8],
+  edit target: [u8],
   origin: Distance,
   offsets: [Int],
-  edit target: [u8],
   packed: Distance,
   starts: [Size],
 ) {
   require starts.size == offsets.size + 1
+  proved require goal.is_for(source, target), has_runs(goal, origin, offsets, packed, starts)
+  claim goal.gains(old target, target, packed + starts[0], packed + starts[offsets.size])
 
-  for i, offset in offsets {
-    (from, to, size) = (origin + offset, packed + starts[i], starts[i + 1] - starts[i])
-    copy_any(source[from..from + size], edit target[to..to + size])
+  match goal.direction {
+    :pack => for i, offset in offsets {
+      invariant goal.gains(old target, target, packed + starts[0], packed + starts[i])
+
+      spec before = target
+      (from, to, size) = (origin + offset, packed + starts[i], starts[i + 1] - starts[i])
+      copy_any(source[from..from + size], edit target[to..to + size])
+      proof goal.copied(source, before, target, to, from, size)
+    }
+    :unpack => for i, offset in offsets {
+      invariant goal.gains(old target, target, packed + starts[0], packed + starts[i])
+
+      spec before = target
+      (from, to, size) = (packed + starts[i], origin + offset, starts[i + 1] - starts[i])
+      copy_any(source[from..from + size], edit target[to..to + size])
+      proof goal.copied(source, before, target, from, to, size)
+    }
   }
 }
 
-// The opposite of `gather_runs`.
-pub fn scatter_runs(
-  source: [u8],
-  packed: Distance,
-  starts: [Size],
-  edit target: [u8],
-  origin: Distance,
-  offsets: [Int],
-) {
-  require starts.size == offsets.size + 1
-
-  for i, offset in offsets {
-    (from, to, size) = (packed + starts[i], origin + offset, starts[i + 1] - starts[i])
-    copy_any(source[from..from + size], edit target[to..to + size])
-  }
-}
-
-// The same as those two, for the narrow numbers of a long group. Any further offsets are
-// prefetched.
+// The same, for the narrow numbers of a long group. Any further offsets are prefetched.
 pub simd fn copy_uneven(
-  direction: Direction,
+  goal: Goal,
   source: [u8],
   edit target: [u8],
   origin: Distance,
@@ -164,15 +247,25 @@ pub simd fn copy_uneven(
   starts: [u32],
 ) {
   require 1 <= starts.size <= offsets.size + 1
+  proved require goal.is_for(source, target), has_runs(goal, origin, offsets, packed, starts)
+  claim goal.gains(old target, target, packed + starts[0], packed + starts[starts.size - 1])
 
   count = starts.size - 1
   ahead = offsets[min(lookahead, offsets.size - count)..]
-  match direction {
+  match goal.direction {
     :pack => {
       (memory_room, portion_room) =
         (source.size - 64, min(packed + starts[count], target.size) - 64)
+      prove every i in 0..count + 1 { starts[0] <= starts[i] }
       for i in 0..count {
+        invariant goal.is_done(target, packed + starts[0], packed + starts[i])
+        invariant every at in 0..target.size {
+          packed + starts[0] <= at < packed + starts[count] or target[at] == (old target)[at]
+        }
+
+        spec before = target
         (from, to, size) = (origin + offsets[i], packed + starts[i], Int(starts[i + 1]) - starts[i])
+        prove every j in i + 1..count + 1 { starts[i + 1] <= starts[j] }
         prefetch(source, origin + ahead[i], 64)
 
         // Copying too much needs no branch on the size, and the next runs overwrite the excess.
@@ -181,57 +274,93 @@ pub simd fn copy_uneven(
         } else {
           copy_any(source[from..from + size], edit target[to..to + size])
         }
+
+        prove every at in 0..to { target[at] == before[at] }
+        prove every at in to..to + size { target[at] == source[from + at - to] }
+        prove goal.is_done(target, to, to + size)
       }
     }
     :unpack => for i in 0..count {
+      invariant goal.gains(old target, target, packed + starts[0], packed + starts[i])
+
+      spec before = target
       (from, to, size) = (packed + starts[i], origin + offsets[i], Int(starts[i + 1]) - starts[i])
       prefetch(target, origin + ahead[i], 64)
       copy_any(source[from..from + size], edit target[to..to + size])
+      proof goal.copied(source, before, target, from, to, size)
     }
   }
 }
 
 const outside = "a plan's blocks are inside the memory and the portion"
 
-// Calls `run(memory_room, portion_room, move)` with the best way to copy blocks of this size. The
-// rooms are the last places where a block fits. `move(address, packed, ahead)` copies one block,
-// and prefetches the one at `ahead`. Each arm below becomes a loop of its own.
-inline fn with_mover(
-  direction: Direction,
-  source: [u8],
-  edit target: [u8],
-  block_size: Size,
-  run: fn(Int, Int, fn(Int, Int, Int)),
-) {
-  match direction {
-    :pack => with_copier(block_size, (size, copy_block) => {
-      run(source.size - size, target.size - size, (address, packed, ahead) => {
-        copy_block(source[address..address + size], edit target[packed..packed + size])
-        prefetch(source, ahead, size)
-      })
-    })
-    :unpack => with_copier(block_size, (size, copy_block) => {
-      run(target.size - size, source.size - size, (address, packed, ahead) => {
-        copy_block(source[packed..packed + size], edit target[address..address + size])
-        prefetch(target, ahead, size)
-      })
-    })
+// How to copy blocks of one size: as their two ends, of this many bytes each, or whole if that's 0.
+type Mover { goal: Goal, size: Size, ends: Size }
+  claim @ends == 0 or (@ends is 2 | 4 | 8 | 16 | 32 and @ends <= @size <= 2 * @ends)
+
+// Calls `run` with the best mover for blocks of this size. Each arm below becomes a loop of its
+// own, in which the direction and the way to copy are constants.
+inline fn with_mover(goal: Goal, size: Size, run: fn(Mover)) {
+  match goal.direction {
+    :pack => with_size(Goal { ..goal, direction: :pack }, size, run)
+    :unpack => with_size(Goal { ..goal, direction: :unpack }, size, run)
   }
 }
 
-inline fn with_copier(size: Size, run: fn(Size, fn([u8], edit [u8]))) {
+inline fn with_size(goal: Goal, size: Size, run: fn(Mover)) {
   match size {
-    1 => run(1, copy_whole)
-    2 => run(2, copy_whole)
-    4 => run(4, copy_whole)
-    8 => run(8, copy_whole)
-    16 => run(16, copy_whole)
-    3 => run(3, copy_ends<2>)
-    5..=7 => run(size, copy_ends<4>)
-    9..=15 => run(size, copy_ends<8>)
-    17..=32 => run(size, copy_ends<16>)
-    33..=64 => run(size, copy_ends<32>)
-    else => run(size, copy_whole)
+    1 => run(Mover { goal, size: 1, ends: 0 })
+    2 => run(Mover { goal, size: 2, ends: 0 })
+    4 => run(Mover { goal, size: 4, ends: 0 })
+    8 => run(Mover { goal, size: 8, ends: 0 })
+    16 => run(Mover { goal, size: 16, ends: 0 })
+    3 => run(Mover { goal, size: 3, ends: 2 })
+    5..=7 => run(Mover { goal, size, ends: 4 })
+    9..=15 => run(Mover { goal, size, ends: 8 })
+    17..=32 => run(Mover { goal, size, ends: 16 })
+    33..=64 => run(Mover { goal, size, ends: 32 })
+    else => run(Mover { goal, size, ends: 0 })
+  }
+}
+
+// The last places where a block fits, in the memory and in the portion.
+inline fn Mover.rooms(self, source: [u8], target: [u8]) -> (Int, Int) {
+  match @goal.direction {
+    :pack => (source.size - @size, target.size - @size)
+    :unpack => (target.size - @size, source.size - @size)
+  }
+}
+
+// Copies one block, and prefetches the one at `ahead`.
+inline fn Mover.move(self, source: [u8], edit target: [u8], address: Int, packed: Int, ahead: Int) {
+  proved require @goal.is_for(source, target), @goal.has_run(packed, address, @size)
+  claim @goal.gains(old target, target, packed, packed + @size)
+
+  match @goal.direction {
+    :pack => {
+      @copy_block(source[address..address + @size], edit target[packed..packed + @size])
+      prefetch(source, ahead, @size)
+    }
+    :unpack => {
+      @copy_block(source[packed..packed + @size], edit target[address..address + @size])
+      prefetch(target, ahead, @size)
+    }
+  }
+
+  proof @goal.copied(source, old target, target, packed, address, @size)
+}
+
+inline fn Mover.copy_block(self, from: [u8], edit to: [u8]) {
+  proved require from.size == @size, to.size == @size
+  claim to == from
+
+  match @ends {
+    2 => copy_ends<2>(from, edit to)
+    4 => copy_ends<4>(from, edit to)
+    8 => copy_ends<8>(from, edit to)
+    16 => copy_ends<16>(from, edit to)
+    32 => copy_ends<32>(from, edit to)
+    else => to.copy_from(from)
   }
 }
 
@@ -241,10 +370,10 @@ inline fn prefetch(memory: [u8], address: Int, size: Size) {
   if size > 16 { memory.prefetch(address + size - 1) }
 }
 
-inline fn copy_whole(from: [u8], edit to: [u8]) { to.copy_from(from) }
-
 // Copies a block of n to 2n bytes as its first n and its last n, which may overlap.
 inline fn copy_ends<n>(from: [u8], edit to: [u8]) {
+  claim if to.size == from.size and from.size <= 2 * n { to == from }
+
   to[..n].copy_from(from[..n])
   to[from.size - n..from.size].copy_from(from[from.size - n..])
 }
@@ -252,6 +381,9 @@ inline fn copy_ends<n>(from: [u8], edit to: [u8]) {
 // Copies a block whose size can't be predicted, so the common sizes share as few branches as they
 // can.
 inline fn copy_any(from: [u8], edit to: [u8]) {
+  proved require to.size == from.size
+  claim to == from
+
   size = from.size
   match size {
     8..=16 => copy_ends<8>(from, edit to)
@@ -262,6 +394,6 @@ inline fn copy_any(from: [u8], edit to: [u8]) {
       to[second..second + 16].copy_from(from[second..second + 16])
       to[third..third + 16].copy_from(from[third..third + 16])
     }
-    else => copy_whole(from, edit to)
+    else => to.copy_from(from)
   }
 }

@@ -9,7 +9,7 @@ pub module
 import ./addresses { all_within }
 import ./distinct { are_distinct, has_twice }
 import ./draft { draft, finished, long_list }
-import ./kernels { Direction }
+import ./goal { Goal }
 import ./layout
 import ./overlap
 import ./periods { is_first_difference }
@@ -127,7 +127,8 @@ pub fn Plan.pack(self, memory: [u8], position: Int, edit buffer: [u8]) -> Size
   @check_portion(position, 0)
 
   size = min(buffer.size, @size - position)
-  @copy_portion(:pack, memory, edit buffer, position, size)
+  goal = Goal { direction: :pack, addresses: proof_only([]), wanted: proof_only([]) }
+  @copy_portion(goal, memory, edit buffer, position, size)
   size
 }
 
@@ -185,7 +186,8 @@ pub fn Receiver.unpack(self, edit memory: [u8], position: Int, portion: [u8])
   @plan.check_memory(memory.size)
   @plan.check_portion(position, portion.size)
 
-  @plan.copy_portion(:unpack, portion, edit memory, position, portion.size)
+  goal = Goal { direction: :unpack, addresses: proof_only([]), wanted: proof_only([]) }
+  @plan.copy_portion(goal, portion, edit memory, position, portion.size)
 }
 
 // This looks at the whole layout, so that a transfer is refused at its first portion, and not
@@ -224,7 +226,7 @@ fn Plan.check_portion(self, position: Int, size: Size) fails OutsideMessage {
 
 fn Plan.copy_portion(
   self,
-  direction: Direction,
+  goal: Goal,
   source: [u8],
   edit target: [u8],
   position: Size,
@@ -233,5 +235,5 @@ fn Plan.copy_portion(
   if size == 0 { return }
   placed = @placed else panic("a message that has bytes has a shape")
   spot = Spot { memory: placed.offset, packed: -position }
-  transfer.copy_range(direction, source, edit target, placed.shape, spot, position, position + size)
+  transfer.copy_range(goal, source, edit target, placed.shape, spot, position, position + size)
 }

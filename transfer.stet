@@ -1,6 +1,7 @@
 // Copies any range of a shape's bytes between memory and a packed portion.
 import ./gaps { Gaps, mark_spacing }
-import ./kernels { Blocks, Direction, Even }
+import ./goal { Goal }
+import ./kernels { Blocks, Even }
 import ./runs { Runs }
 import ./shape { Group, Shape }
 import ./weave { Weave }
@@ -26,7 +27,7 @@ fn Places.offset(self, i: Int) -> Int {
 
 // Copies bytes from..to of the shape. It visits only the nodes that have some of those bytes.
 pub fn copy_range(
-  direction: Direction,
+  goal: Goal,
   source: [u8],
   edit target: [u8],
   shape: Shape,
@@ -38,23 +39,23 @@ pub fn copy_range(
 
   // allow(may-not-terminate): each call comes back with a child of the shape, and shapes are shallow.
   match shape.form {
-    :run => copy_run(direction, source, edit target, spot.moved(from, from), to - from)
+    :run => copy_run(goal, source, edit target, spot.moved(from, from), to - from)
     :repeat(_, stride, item) =>
-      copy_items(direction, source, edit target, item, :even(stride), spot, from, to)
+      copy_items(goal, source, edit target, item, :even(stride), spot, from, to)
     :list(offsets, item) =>
-      copy_items(direction, source, edit target, item, :listed(offsets), spot, from, to)
+      copy_items(goal, source, edit target, item, :listed(offsets), spot, from, to)
     :rising(gaps, item) =>
-      copy_items(direction, source, edit target, item, :rising(gaps), spot, from, to)
-    :group(group) => copy_group(direction, source, edit target, group, spot, from, to)
-    :runs(runs) => copy_uneven(direction, source, edit target, runs, spot, from, to)
-    :weave(weave) => copy_weave(direction, source, edit target, weave, spot, from, to)
+      copy_items(goal, source, edit target, item, :rising(gaps), spot, from, to)
+    :group(group) => copy_group(goal, source, edit target, group, spot, from, to)
+    :runs(runs) => copy_uneven(goal, source, edit target, runs, spot, from, to)
+    :weave(weave) => copy_weave(goal, source, edit target, weave, spot, from, to)
   }
 }
 
 // Copies bytes from..to of a weave: the end of one round, some whole rounds, and the start of
 // another. The whole ones go in tiles, a strand at a time.
 fn copy_weave(
-  direction: Direction,
+  goal: Goal,
   source: [u8],
   edit target: [u8],
   weave: Weave,
@@ -75,9 +76,9 @@ fn copy_weave(
       if count > 0 {
         blocks = Blocks { count, size: strand.size, packed: place.packed, spacing: round_size }
         memory = Even { start: place.memory, stride: strand.stride }
-        kernels.copy_even(direction, source, edit target, blocks, memory)
+        kernels.copy_even(goal, source, edit target, blocks, memory)
       } else if first < end {
-        copy_run(direction, source, edit target, place.moved(first, first), end - first)
+        copy_run(goal, source, edit target, place.moved(first, first), end - first)
       }
 
       start += strand.size
@@ -89,7 +90,7 @@ fn copy_weave(
 
 // Copies bytes from..to of some runs: the end of one, some whole runs, and the start of another.
 fn copy_uneven(
-  direction: Direction,
+  goal: Goal,
   source: [u8],
   edit target: [u8],
   runs: Runs,
@@ -100,21 +101,19 @@ fn copy_uneven(
   first = runs.starts.partition_point(start => start <= from) - 1
   last = runs.starts.partition_point(start => start < to) - 1
   head = spot.moved(runs.offsets[first] + from - runs.starts[first], from)
-  if first == last {
-    return copy_run(direction, source, edit target, head, to - from)
-  }
+  if first == last { return copy_run(goal, source, edit target, head, to - from) }
 
-  copy_run(direction, source, edit target, head, runs.starts[first + 1] - from)
+  copy_run(goal, source, edit target, head, runs.starts[first + 1] - from)
   (offsets, starts) = (runs.offsets[first + 1..], runs.starts[first + 1..=last])
-  kernels.copy_uneven(direction, source, edit target, spot.memory, offsets, spot.packed, starts)
+  kernels.copy_uneven(goal, source, edit target, spot.memory, offsets, spot.packed, starts)
   tail = spot.moved(runs.offsets[last], runs.starts[last])
-  copy_run(direction, source, edit target, tail, to - runs.starts[last])
+  copy_run(goal, source, edit target, tail, to - runs.starts[last])
 }
 
 // Copies bytes from..to of a group: the end of one part, some whole parts, and the start of
 // another.
 fn copy_group(
-  direction: Direction,
+  goal: Goal,
   source: [u8],
   edit target: [u8],
   group: Group,
@@ -124,24 +123,24 @@ fn copy_group(
 ) {
   first = group.starts.partition_point(start => start <= from) - 1
   last = group.starts.partition_point(start => start < to) - 1
-  copy_part(direction, source, edit target, group, first, spot, from, to)
+  copy_part(goal, source, edit target, group, first, spot, from, to)
   if first == last { return }
 
   var next = first + 1
   for i in group.nested[group.nested.partition_point(part => part <= first)..] {
     if i >= last { break }
-    copy_runs(direction, source, edit target, group, next, i, spot)
-    copy_part(direction, source, edit target, group, i, spot, from, to)
+    copy_runs(goal, source, edit target, group, next, i, spot)
+    copy_part(goal, source, edit target, group, i, spot, from, to)
     next = i + 1
   }
 
-  copy_runs(direction, source, edit target, group, next, last, spot)
-  copy_part(direction, source, edit target, group, last, spot, from, to)
+  copy_runs(goal, source, edit target, group, next, last, spot)
+  copy_part(goal, source, edit target, group, last, spot, from, to)
 }
 
 // Copies parts first..end of a group, which are all runs.
 inline fn copy_runs(
-  direction: Direction,
+  goal: Goal,
   source: [u8],
   edit target: [u8],
   group: Group,
@@ -150,15 +149,12 @@ inline fn copy_runs(
   spot: Spot,
 ) {
   (offsets, starts) = (group.offsets[first..end], group.starts[first..end + 1])
-  match direction {
-    :pack => kernels.gather_runs(source, spot.memory, offsets, edit target, spot.packed, starts)
-    :unpack => kernels.scatter_runs(source, spot.packed, starts, edit target, spot.memory, offsets)
-  }
+  kernels.copy_runs(goal, source, edit target, spot.memory, offsets, spot.packed, starts)
 }
 
 // Copies what part i has of its group's bytes from..to.
 inline fn copy_part(
-  direction: Direction,
+  goal: Goal,
   source: [u8],
   edit target: [u8],
   group: Group,
@@ -170,13 +166,13 @@ inline fn copy_part(
   (start, end) = (group.starts[i], group.starts[i + 1])
   part_spot = spot.moved(group.offsets[i], start)
   (part_from, part_to) = (max(from, start) - start, min(to, end) - start)
-  copy_range(direction, source, edit target, group.shapes[i], part_spot, part_from, part_to)
+  copy_range(goal, source, edit target, group.shapes[i], part_spot, part_from, part_to)
 }
 
 // Copies bytes from..to of a repeat or a list: the end of one item, some whole items, and the start
 // of another.
 fn copy_items(
-  direction: Direction,
+  goal: Goal,
   source: [u8],
   edit target: [u8],
   item: Shape,
@@ -190,20 +186,20 @@ fn copy_items(
   if skipped > 0 or first == end {
     head = spot.moved(places.offset(first), first * item.size)
     if first == end {
-      return copy_range(direction, source, edit target, item, head, skipped, extra)
+      return copy_range(goal, source, edit target, item, head, skipped, extra)
     }
 
-    copy_range(direction, source, edit target, item, head, skipped, item.size)
+    copy_range(goal, source, edit target, item, head, skipped, item.size)
     first += 1
   }
 
   if first < end {
-    copy_batch(direction, source, edit target, Batch { item, places, first, end }, spot)
+    copy_batch(goal, source, edit target, Batch { item, places, first, end }, spot)
   }
 
   if extra > 0 {
     tail = spot.moved(places.offset(end), end * item.size)
-    copy_range(direction, source, edit target, item, tail, 0, extra)
+    copy_range(goal, source, edit target, item, tail, 0, extra)
   }
 }
 
@@ -259,15 +255,15 @@ fn Batch.best_order(self) -> Order {
   :by_item
 }
 
-fn copy_batch(direction: Direction, source: [u8], edit target: [u8], batch: Batch, spot: Spot) {
+fn copy_batch(goal: Goal, source: [u8], edit target: [u8], batch: Batch, spot: Spot) {
   item = batch.item
   if item.form is :run {
-    return copy_run_of_each(direction, source, edit target, batch, spot, item.size)
+    return copy_run_of_each(goal, source, edit target, batch, spot, item.size)
   }
 
   match batch.best_order() {
     :by_item => for i in batch.first..batch.end {
-      copy_range(direction, source, edit target, item, batch.spot_of(spot, i), 0, item.size)
+      copy_range(goal, source, edit target, item, batch.spot_of(spot, i), 0, item.size)
     }
     :by_run(tile_size) => for start in batch.first - batch.first % tile_size
         ..batch.end by tile_size {
@@ -279,29 +275,22 @@ fn copy_batch(direction: Direction, source: [u8], edit target: [u8], batch: Batc
 
       var packed = spot.packed
       item.each_run(spot.memory, (low, high) => {
-        copy_run_of_each(
-          direction,
-          source,
-          edit target,
-          tile,
-          Spot { memory: low, packed },
-          high - low,
-        )
+        copy_run_of_each(goal, source, edit target, tile, Spot { memory: low, packed }, high - low)
         packed += high - low
       })
     }
     :by_strip(strip_size) => for from in 0..item.size by strip_size {
       to = min(from + strip_size, item.size)
       for i in batch.first..batch.end {
-        copy_range(direction, source, edit target, item, batch.spot_of(spot, i), from, to)
+        copy_range(goal, source, edit target, item, batch.spot_of(spot, i), from, to)
       }
     }
-    :by_row => copy_columns(direction, source, edit target, batch, spot)
+    :by_row => copy_columns(goal, source, edit target, batch, spot)
   }
 }
 
 // Copies a batch of evenly spaced items, each of which is a repeat of one run.
-fn copy_columns(direction: Direction, source: [u8], edit target: [u8], batch: Batch, spot: Spot) {
+fn copy_columns(goal: Goal, source: [u8], edit target: [u8], batch: Batch, spot: Spot) {
   :repeat(count, stride, cell) = batch.item.form else panic("a column is a repeat")
   step = batch.places.offset(1)
   var first = batch.first
@@ -311,15 +300,15 @@ fn copy_columns(direction: Direction, source: [u8], edit target: [u8], batch: Ba
     memory = Even { start: corner.memory, stride }
     match batch.end - first {
       1 => {
-        kernels.copy_even(direction, source, edit target, blocks, memory)
+        kernels.copy_even(goal, source, edit target, blocks, memory)
         first += 1
       }
       2..=3 => {
-        kernels.copy_columns<2>(direction, source, edit target, blocks, memory, step)
+        kernels.copy_columns<2>(goal, source, edit target, blocks, memory, step)
         first += 2
       }
       else => {
-        kernels.copy_columns<4>(direction, source, edit target, blocks, memory, step)
+        kernels.copy_columns<4>(goal, source, edit target, blocks, memory, step)
         first += 4
       }
     }
@@ -328,7 +317,7 @@ fn copy_columns(direction: Direction, source: [u8], edit target: [u8], batch: Ba
 
 // Copies the same run of each item in the batch. `spot` is where it is in an item at offset 0.
 fn copy_run_of_each(
-  direction: Direction,
+  goal: Goal,
   source: [u8],
   edit target: [u8],
   batch: Batch,
@@ -346,17 +335,17 @@ fn copy_run_of_each(
   match places {
     :even(stride) => {
       memory = Even { start: spot.memory + first * stride, stride }
-      kernels.copy_even(direction, source, edit target, blocks, memory)
+      kernels.copy_even(goal, source, edit target, blocks, memory)
     }
     :listed(offsets) =>
-      kernels.copy_listed(direction, source, edit target, blocks, spot.memory, offsets[first..])
+      kernels.copy_listed(goal, source, edit target, blocks, spot.memory, offsets[first..])
     :rising(gaps) =>
-      kernels.copy_rising(direction, source, edit target, blocks, spot.memory, gaps, first)
+      kernels.copy_rising(goal, source, edit target, blocks, spot.memory, gaps, first)
   }
 }
 
-fn copy_run(direction: Direction, source: [u8], edit target: [u8], spot: Spot, size: Int) {
-  (from, to) = match direction {
+fn copy_run(goal: Goal, source: [u8], edit target: [u8], spot: Spot, size: Int) {
+  (from, to) = match goal.direction {
     :pack => (spot.memory, spot.packed)
     :unpack => (spot.packed, spot.memory)
   }
