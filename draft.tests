@@ -13,14 +13,30 @@ fn drafted(description: Layout, long: Size) -> Text {
   Placed { offset, shape } = found else return "nothing"
   expect Placed { offset, shape: finished(shape) } == simplify(description)
 
-  var addresses = List<Int>(), run_count = 0
-  shape.each_run(offset, (low, high) => {
-    for address in low..high { addresses.push(address) }
-    run_count += 1
-  })
-
-  expect addresses == model.addresses(description) and run_count == shape.run_count
+  all = runs_of(shape, offset)
+  selected = all.flat_map(((low, size)) => List.filled_by(size, i => low + i))
+  expect selected == model.addresses(description) and all.size == shape.run_count
   "{shape}"
+}
+
+// Lists the address and the size of each run, in order.
+fn runs_of(shape: Shape, origin: Int) -> List<(Int, Int)> {
+  match shape.form {
+    :run => [(origin, Int(shape.size))]
+    :repeat(count, stride, inner) =>
+      List.filled_by(count, i => runs_of(inner, origin + i * stride)).flatten()
+    :list(offsets, inner) => offsets.flat_map(offset => runs_of(inner, origin + offset))
+    :rising(gaps, inner) => gaps.list().flat_map(offset => runs_of(inner, origin + offset))
+    :group(group) => List
+      .filled_by(group.shapes.size, i => runs_of(group.shapes[i], origin + group.offsets[i]))
+      .flatten()
+    :runs(runs) => List.filled_by(runs.count(), i => (origin + runs.offsets[i], runs.size_of(i)))
+    :weave(weave) => List
+      .filled_by(weave.rounds, n => {
+        weave.strands.map(strand => (origin + strand.offset + n * strand.stride, Int(strand.size)))
+      })
+      .flatten()
+  }
 }
 
 const double: Layout = :run(:f64, 1)

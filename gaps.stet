@@ -122,14 +122,6 @@ pub fn Gaps.offset(self, i: Size) -> Size {
   offset
 }
 
-pub fn Gaps.each_offset<E>(self, visit: fn(Int) fails E) fails E {
-  var offset = 0
-  for gap in @gaps[..@count] {
-    visit(offset)
-    offset += gap
-  }
-}
-
 pub fn Gaps.list(self) -> List<Int> {
   claim result == @offsets()
 

@@ -3,6 +3,8 @@
 // The bytes of a portion are copied in many orders. So no claim says what the target is partway.
 // Each step only claims that its own bytes are now right, and that it has spoiled no byte that was.
 // A byte outside the selection is right from the start, so it ends as it began.
+import ./addresses { all_within }
+import ./distinct { are_distinct }
 
 // Packing reads memory and writes the portion, and unpacking does the opposite.
 pub type Direction = pack | unpack
@@ -33,6 +35,21 @@ pub spec fn Goal.is_for(self, source: [u8], target: [u8]) -> Bool {
 pub spec fn Goal.has_run(self, packed: Int, address: Int, size: Int) -> Bool {
   0 <= packed <= packed + size <= @addresses.size
     and every i in packed..packed + size { @addresses[i] == address + i - packed }
+}
+
+// The portion has bytes from..to of a piece, whose first byte is at `packed` and at `origin`.
+pub spec fn Goal.has_part(
+  self,
+  packed: Int,
+  origin: Int,
+  piece: [Int],
+  from: Int,
+  to: Int,
+) -> Bool {
+  0 <= from <= to <= piece.size
+    and 0 <= packed + from
+    and packed + to <= @addresses.size
+    and every i in packed + from..packed + to { @addresses[i] == origin + piece[i - packed] }
 }
 
 // Bytes from..to of the portion have been copied.
@@ -77,4 +94,40 @@ pub proof fn Goal.copied(
   claim @gains(before, after, packed, packed + size)
 
   prove every at in to..to + size { @target_of(packed + at - to) == at and @is_right(after, at) }
+}
+
+// Blocks that are side by side in the portion.
+pub proof fn Goal.all_done(self, target: [u8], packed: Int, size: Int, first: Int, end: Int) {
+  require size >= 0,
+    every i in first..end {
+      @is_done(target, packed + i * size, packed + i * size + size)
+    }
+
+  claim @is_done(target, packed + first * size, packed + end * size)
+  decreases end - first
+
+  if first < end { @all_done(target, packed, size, first, end - 1) }
+}
+
+// The memory after each byte in turn has been written to its address.
+pub spec fn written(memory: [u8], addresses: [Int], bytes: [u8]) -> [u8] {
+  claim result.size == memory.size
+  decreases addresses.size
+
+  last = addresses.size - 1
+  if not (0 <= last < bytes.size and 0 <= addresses[last] < memory.size) { return memory }
+  written(memory, addresses[..last], bytes[..last]).with_item_at(addresses[last], bytes[last])
+}
+
+pub proof fn written_once(memory: [u8], addresses: [Int], bytes: [u8]) {
+  require bytes.size == addresses.size,
+    all_within(addresses, 0, memory.size),
+    are_distinct(addresses)
+  claim every i, address in addresses { written(memory, addresses, bytes)[address] == bytes[i] }
+  claim every at in 0..memory.size {
+    addresses.has(at) or written(memory, addresses, bytes)[at] == memory[at]
+  }
+
+  spec last = addresses.size - 1
+  if last >= 0 { written_once(memory, addresses[..last], bytes[..last]) }
 }

@@ -9,7 +9,7 @@ pub module
 import ./addresses { all_within }
 import ./distinct { are_distinct, has_twice }
 import ./draft { draft, finished, long_list }
-import ./goal { Goal }
+import ./goal { Goal, written, written_once }
 import ./layout
 import ./overlap
 import ./periods { is_first_difference }
@@ -121,13 +121,21 @@ pub fn Plan.pack(self, memory: [u8], position: Int, edit buffer: [u8]) -> Size
     fails OutsideMemory | OutsideMessage {
   claim succeeds == (0 <= @low and @high <= memory.size and 0 <= position <= @size)
   claim if succeeds { result == min(buffer.size, @size - position) } else { buffer == old buffer }
+  claim if succeeds {
+    every i in 0..buffer.size {
+      buffer[i] == if i < result { memory[@addresses()[position + i]] } else { (old buffer)[i] }
+    }
+  }
+
   claim never allocates
 
   @check_memory(memory.size)
   @check_portion(position, 0)
 
   size = min(buffer.size, @size - position)
-  goal = Goal { direction: :pack, addresses: proof_only([]), wanted: proof_only([]) }
+  spec places = @addresses()[position..position + size]
+  spec wanted = places.map(address => memory[address]) + buffer[size..]
+  goal = Goal { direction: :pack, addresses: proof_only(places), wanted: proof_only(wanted) }
   @copy_portion(goal, memory, edit buffer, position, size)
   size
 }
@@ -181,12 +189,27 @@ pub fn Receiver.unpack(self, edit memory: [u8], position: Int, portion: [u8])
       and 0 <= position
       and position + portion.size <= @plan.size)
   claim if fails { memory == old memory }
+
+  // Each byte of the portion is in its place, and no other byte has changed.
+  claim if succeeds {
+    every i, byte in portion { memory[@plan.addresses()[position + i]] == byte }
+  }
+
+  claim if succeeds {
+    every at in 0..memory.size {
+      memory[at] == (old memory)[at] or @plan.addresses()[position..position + portion.size].has(at)
+    }
+  }
+
   claim never allocates
 
   @plan.check_memory(memory.size)
   @plan.check_portion(position, portion.size)
 
-  goal = Goal { direction: :unpack, addresses: proof_only([]), wanted: proof_only([]) }
+  spec places = @plan.addresses()[position..position + portion.size]
+  spec wanted = written(memory, places, portion)
+  proof written_once(memory, places, portion)
+  goal = Goal { direction: :unpack, addresses: proof_only(places), wanted: proof_only(wanted) }
   @plan.copy_portion(goal, portion, edit memory, position, portion.size)
 }
 
@@ -232,6 +255,10 @@ fn Plan.copy_portion(
   position: Size,
   size: Size,
 ) {
+  proved require position + size <= @size, goal.addresses == @addresses()[position..position + size]
+  proved require goal.is_for(source, target)
+  claim goal.gains(old target, target, 0, size)
+
   if size == 0 { return }
   placed = @placed else panic("a message that has bytes has a shape")
   spot = Spot { memory: placed.offset, packed: -position }

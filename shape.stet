@@ -45,6 +45,18 @@ pub data Group { offsets: List<Int>, starts: List<Size>, shapes: List<Shape>, ne
 
 pub spec fn Group.pieces(self) -> [List<Int>] { @shapes.map(part => part.addresses()) }
 
+pub spec fn Group.addresses(self) -> [Int] { laid_out(@offsets, @pieces()) }
+
+// Finds part i in the whole.
+pub proof fn Group.part(self, i: Int) {
+  require @is_indexed(), 0 <= i < @shapes.size
+  claim @starts[i + 1] == @starts[i] + @shapes[i].size and @starts[i + 1] <= @addresses().size
+  claim @addresses().size == @starts[@shapes.size]
+  claim @addresses()[@starts[i]..@starts[i + 1]] == shifted(@shapes[i].addresses(), @offsets[i])
+
+  addresses.laid_out_parts(@offsets, @pieces(), @starts)
+}
+
 // Whether `starts` and `nested` are as that comment says.
 pub spec fn Group.is_indexed(self) -> Bool {
   are_starts(@starts, @pieces()) and lists_nested(@nested, @shapes)
@@ -194,24 +206,6 @@ pub fn Shape.weave(take weave: Weave) -> Shape {
 }
 
 pub fn Shape.as_draft(take self) -> Shape { Shape { ..self, is_draft: true } }
-
-// Calls `visit(low, high)` with the addresses of each run, in order. The first byte is at `origin`.
-pub fn Shape.each_run<E>(self, origin: Int, visit: fn(Int, Int) fails E) fails E {
-  match @form {
-    :run => visit(origin, origin + @size)
-    :repeat(count, stride, inner) => for i in 0..count {
-      inner.each_run(origin + i * stride, visit)
-    }
-    :list(offsets, inner) => for offset in offsets { inner.each_run(origin + offset, visit) }
-    :group(group) => for i, part in group.shapes { part.each_run(origin + group.offsets[i], visit) }
-    :rising(gaps, inner) => gaps.each_offset(offset => inner.each_run(origin + offset, visit))
-    :runs(runs) => for i, offset in runs.offsets {
-      visit(origin + offset, origin + offset + runs.size_of(i))
-    }
-    :weave(weave) =>
-      weave.each_run((offset, size) => visit(origin + offset, origin + offset + size))
-  }
-}
 
 // How many nodes and offsets the shape is made of, which is about what a copy of it costs.
 pub fn Shape.weight(self) -> Int {

@@ -329,10 +329,3 @@ pub fn Weave.bounds(self, strand: Strand) -> (Int, Int) {
   last = (@rounds - 1) * strand.stride
   (strand.offset + min(last, 0), strand.offset + max(last, 0) + strand.size)
 }
-
-// Calls `visit(offset, size)` for each run, in order.
-pub fn Weave.each_run<E>(self, visit: fn(Int, Size) fails E) fails E {
-  for n in 0..@rounds {
-    for strand in @strands { visit(strand.offset + n * strand.stride, strand.size) }
-  }
-}
