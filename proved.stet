@@ -1,6 +1,107 @@
 // Rules that compare two layouts or several calls. Nothing imports this, and it's only for proofs.
+import ./distinct { are_distinct, has_twice }
 import ./layout { Element, Layout }
 import ./periods { copies, cycled }
+import ./scatter { Overlap, Plan, Receiver, TypesDiffer }
+
+// Bytes from..to of a message.
+pub data Portion { from: Size, to: Size } where from <= to
+
+spec fn has_byte(portions: [Portion], at: Int) -> Bool {
+  any portion in portions { portion.from <= at < portion.to }
+}
+
+// The portions have all of the message. They may be of any size, come in any order, and overlap.
+spec fn covers(portions: [Portion], size: Int) -> Bool {
+  (every portion in portions { portion.to <= size })
+    and every at in 0..size { has_byte(portions, at) }
+}
+
+// Packing in portions gives the same message as packing it all at once.
+pub fn packs_the_same(plan: Plan, memory: [u8], portions: [Portion]) -> Bool {
+  proved require 0 <= plan.low, plan.high <= memory.size, covers(portions, plan.size)
+  claim succeeds and result
+
+  var whole = List.filled(plan.size, u8(0)), pieced = List.filled(plan.size, u8(0))
+  _ = plan.pack(memory, 0, edit whole)
+  for i, Portion { from, to } in portions {
+    invariant pieced.size == plan.size
+    invariant every at in 0..plan.size {
+      if has_byte(portions[..i], at) { pieced[at] == whole[at] }
+    }
+
+    _ = plan.pack(memory, from, edit pieced[from..to])
+  }
+
+  pieced == whole
+}
+
+// Unpacking in portions leaves the same memory as unpacking it all at once.
+pub fn unpacks_the_same(
+  receiver: Receiver,
+  memory: [u8],
+  message: [u8],
+  portions: [Portion],
+) -> Bool {
+  proved require 0 <= receiver.plan.low, receiver.plan.high <= memory.size
+  proved require message.size == receiver.plan.size, covers(portions, message.size)
+  claim succeeds and result
+
+  spec places = receiver.plan.addresses()
+  var whole = copy memory, pieced = copy memory
+  receiver.unpack(edit whole, 0, message)
+  for i, Portion { from, to } in portions {
+    invariant pieced.size == memory.size
+    invariant every at in 0..message.size {
+      if has_byte(portions[..i], at) { pieced[places[at]] == message[at] }
+    }
+
+    invariant every address in 0..memory.size {
+      pieced[address] == memory[address] or places.has(address)
+    }
+
+    receiver.unpack(edit pieced, from, message[from..to])
+  }
+
+  pieced == whole
+}
+
+// From end to end, in the layouts' own terms: a message is refused for its types or an overlap
+// exactly when it should be. Otherwise each byte goes from the sender's address to the receiver's,
+// and no other byte changes.
+pub fn delivers(sending: Layout, source: [u8], receiving: Layout, edit target: [u8]) {
+  spec from = sending.addresses()
+  spec to = receiving.addresses()
+  claim if succeeds {
+    sending.elements() == receiving.elements() and are_distinct(to)
+  }
+
+  claim if fails Overlap { .. } { not are_distinct(to) }
+  claim if fails TypesDiffer { .. } { sending.elements() != receiving.elements() }
+  claim if succeeds {
+    from.size == to.size and every i in 0..to.size { target[to[i]] == source[from[i]] }
+  }
+
+  claim every at in 0..target.size { target[at] == (old target)[at] or (succeeds and to.has(at)) }
+
+  proof {
+    types_are_elements(sending, receiving)
+    sending.types_size()
+    receiving.types_size()
+  }
+
+  sender = Plan(sending)
+  prove every address in to {
+    if are_distinct(to) { not has_twice(to, address) }
+  } by {
+    distinct.none_twice(to, address)
+  }
+
+  receiver = Plan(receiving).receiver(sender.signature(), target.size)
+  var message = List.filled(sender.size, u8(0))
+  _ = sender.pack(source, 0, edit message)
+  receiver.unpack(edit target, 0, message)
+}
 
 // The type check compares the type of each byte. That's the same as comparing the elements.
 pub proof fn types_are_elements(a: Layout, b: Layout) {
