@@ -1,4 +1,5 @@
 // Copies any range of a shape's bytes between memory and a packed portion.
+import cost
 import ./addresses { shifted, spread, steps }
 import ./gaps { Gaps, mark_spacing }
 import ./goal { Goal }
@@ -41,6 +42,9 @@ fn Places.offset(self, i: Int) -> Int {
   }
 }
 
+// This allows for two binary searches in a list of any size.
+pub const steps_per_level = 150
+
 // Copies bytes from..to of the shape. It visits only the nodes that have some of those bytes.
 pub fn copy_range(
   goal: Goal,
@@ -54,6 +58,9 @@ pub fn copy_range(
   require 0 <= from < to <= shape.size
   proved require goal.is_for(source, target), spot.has(goal, shape.addresses(), from, to)
   claim goal.gains(old target, target, spot.packed + from, spot.packed + to)
+  claim if succeeds {
+    to - from > 1 or cost.steps() <= steps_per_level * shape.depth()
+  }
 
   // allow(may-not-terminate): each call comes back with a child of the shape, and shapes are shallow.
   match shape.form {
@@ -83,6 +90,7 @@ fn copy_weave(
 ) {
   proved require goal.is_for(source, target), spot.has(goal, weave.addresses(), from, to)
   claim goal.gains(old target, target, spot.packed + from, spot.packed + to)
+  claim if succeeds { to - from > 1 or cost.steps() < steps_per_level }
 
   round_size = weave.round_size()
   tile_size = max(tile_bytes / (2 * round_size), 1)
@@ -194,6 +202,7 @@ fn copy_uneven(
 ) {
   proved require from < to, goal.is_for(source, target), spot.has(goal, runs.addresses(), from, to)
   claim goal.gains(old target, target, spot.packed + from, spot.packed + to)
+  claim if succeeds { to - from > 1 or cost.steps() < steps_per_level }
 
   first = runs.starts.partition_point(start => start <= from) - 1
   last = runs.starts.partition_point(start => start < to) - 1
@@ -235,6 +244,9 @@ fn copy_group(
   proved require from < to, group.is_indexed()
   proved require goal.is_for(source, target), spot.has(goal, group.addresses(), from, to)
   claim goal.gains(old target, target, spot.packed + from, spot.packed + to)
+  claim if succeeds {
+    to - from > 1 or cost.steps() < steps_per_level * (1 + group.depth())
+  }
 
   first = group.starts.partition_point(start => start <= from) - 1
   last = group.starts.partition_point(start => start < to) - 1
@@ -313,6 +325,9 @@ inline fn copy_part(
     spot.packed + max(from, group.starts[i]),
     spot.packed + min(to, group.starts[i + 1]),
   )
+  claim if succeeds {
+    to - from > 1 or cost.steps() <= 1 + steps_per_level * group.depth()
+  }
 
   (start, end) = (group.starts[i], group.starts[i + 1])
   part_spot = spot.moved(group.offsets[i], start)
@@ -336,6 +351,9 @@ fn copy_items(
   proved require from < to, goal.is_for(source, target)
   proved require spot.has(goal, spread(places.offsets(), item.addresses()), from, to)
   claim goal.gains(old target, target, spot.packed + from, spot.packed + to)
+  claim if succeeds {
+    to - from > 1 or cost.steps() < steps_per_level * (1 + item.depth())
+  }
 
   spec (offsets, piece) = (places.offsets(), item.addresses())
   proof addresses.spread_item(offsets, piece, 0)
@@ -430,6 +448,7 @@ const max_runs_in_tile = 16
 const strip_runs = 128
 
 fn Batch.best_order(self) -> Order {
+  claim if @end - @first < 2 { result is :by_item }
   claim if result is :by_row {
     @places is :even(_, _)
       and @end - @first >= 2
@@ -465,6 +484,11 @@ fn copy_batch(goal: Goal, source: [u8], edit target: [u8], batch: Batch, spot: S
   proved require goal.is_for(source, target),
     batch.has(goal, spot.packed, spot.memory, batch.item.addresses())
   claim goal.gains(old target, target, from, spot.packed + batch.end * batch.item.size)
+  claim if succeeds {
+    batch.end - batch.first > 1
+      or batch.item.size > 1
+      or cost.steps() <= 100 + steps_per_level * batch.item.depth()
+  }
 
   item = batch.item
   if item.form is :run {
@@ -524,6 +548,11 @@ inline fn copy_strip(
     batch.has(goal, spot.packed, spot.memory, part.addresses())
   claim goal.keeps(old target, target)
     and batch.is_done(goal, target, spot.packed + from, to - from)
+  claim if succeeds {
+    batch.end - batch.first > 1
+      or to - from > 1
+      or cost.steps() <= 50 + steps_per_level * part.depth()
+  }
 
   for i in batch.first..batch.end {
     invariant goal.keeps(old target, target)
@@ -671,6 +700,9 @@ fn copy_run_of_each(
   proved require goal.is_for(source, target),
     batch.has(goal, spot.packed, spot.memory, steps(size, 1))
   claim goal.keeps(old target, target) and batch.is_done(goal, target, spot.packed, size)
+  claim if succeeds {
+    batch.end - batch.first > 1 or size > 1 or cost.steps() <= 100
+  }
 
   Batch { item, places, first, end } = batch
   blocks = Blocks {
