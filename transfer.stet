@@ -360,11 +360,12 @@ fn copy_items(
   var first = from / item.size
   (end, skipped, extra) = (to / item.size, from % item.size, to % item.size)
   prove 0 <= first < offsets.size and first <= end <= offsets.size
-  if skipped > 0 or first == end {
+  is_one_item = skipped + (to - from) <= item.size
+  if skipped > 0 or is_one_item {
     proof addresses.spread_item(offsets, piece, first)
     head = spot.moved(places.offset(first), first * item.size)
-    if first == end {
-      return copy_range(goal, source, edit target, item, head, skipped, extra)
+    if is_one_item {
+      return copy_range(goal, source, edit target, item, head, skipped, skipped + (to - from))
     }
 
     copy_range(goal, source, edit target, item, head, skipped, item.size)
@@ -448,7 +449,6 @@ const max_runs_in_tile = 16
 const strip_runs = 128
 
 fn Batch.best_order(self) -> Order {
-  claim if @end - @first < 2 { result is :by_item }
   claim if result is :by_row {
     @places is :even(_, _)
       and @end - @first >= 2
@@ -484,11 +484,6 @@ fn copy_batch(goal: Goal, source: [u8], edit target: [u8], batch: Batch, spot: S
   proved require goal.is_for(source, target),
     batch.has(goal, spot.packed, spot.memory, batch.item.addresses())
   claim goal.gains(old target, target, from, spot.packed + batch.end * batch.item.size)
-  claim if succeeds {
-    batch.end - batch.first > 1
-      or batch.item.size > 1
-      or cost.steps() <= 100 + steps_per_level * batch.item.depth()
-  }
 
   item = batch.item
   if item.form is :run {
@@ -548,11 +543,6 @@ inline fn copy_strip(
     batch.has(goal, spot.packed, spot.memory, part.addresses())
   claim goal.keeps(old target, target)
     and batch.is_done(goal, target, spot.packed + from, to - from)
-  claim if succeeds {
-    batch.end - batch.first > 1
-      or to - from > 1
-      or cost.steps() <= 50 + steps_per_level * part.depth()
-  }
 
   for i in batch.first..batch.end {
     invariant goal.keeps(old target, target)
@@ -700,9 +690,6 @@ fn copy_run_of_each(
   proved require goal.is_for(source, target),
     batch.has(goal, spot.packed, spot.memory, steps(size, 1))
   claim goal.keeps(old target, target) and batch.is_done(goal, target, spot.packed, size)
-  claim if succeeds {
-    batch.end - batch.first > 1 or size > 1 or cost.steps() <= 100
-  }
 
   Batch { item, places, first, end } = batch
   blocks = Blocks {

@@ -317,7 +317,7 @@ inline fn is_round(members: [(Int, Layout)], strands: [Strand], n: Int) -> Bool 
 }
 
 pub fn Weave.round_size(self) -> Size {
-  claim result == strand_starts(@strands)[@strands.size] and result >= 1
+  claim result == strand_starts(@strands)[@strands.size] and result >= 2
 
   @strands.sum(strand => Int(strand.size))
 }
