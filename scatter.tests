@@ -350,3 +350,26 @@ test "extreme numbers are refused or measured, and never overflow" (seed: u64) {
     }
   }
 }
+
+test "an empty message is printed, and is received only from an empty sender" {
+  plan = Plan(:repeat(0, 8, double))
+  expect "{plan}" == "run(0) at 0" and (plan.size, plan.low, plan.high) == (0, 0, 0)
+  var memory = [u8(7); 2]
+  plan.receiver(plan.signature(), 0).unpack(edit memory, 0, [])
+  expect memory == [7, 7]
+  expect plan.receiver(Plan(double).signature(), 0) fails TypesDiffer {
+    position: 0,
+    sent: :f64,
+    expected: none,
+  }
+}
+
+test "records that have a small form inside them are copied exactly" {
+  var rng = random.new(9)
+  inner: Layout = each(
+    Layout.list([0, 16, 56], double),
+    :group([(0, double), (20, :run(:u8, 3)), (40, :run(:i32, 1))]),
+    :group([(0, double), (40, :run(:i32, 1)), (8, double), (44, :run(:i32, 1))]),
+  )
+  expect_transfers(edit rng, :repeat(9, 100, inner), long: 3)
+}
