@@ -35,10 +35,7 @@ pub proof fn count_stretch(low: Int, high: Int, address: Int) {
   claim stretch(low, high).count_of(address) == Int(low <= address < high)
   decreases high - low
 
-  if low < high {
-    count_stretch(low, high - 1, address)
-    prove stretch(low, high) == stretch(low, high - 1) + [high - 1]
-  }
+  if low < high { count_stretch(low, high - 1, address) }
 }
 
 // The whole has an address at least as often as piece i does.
@@ -47,7 +44,6 @@ proof fn count_in_part(offsets: [Int], pieces: [List<Int>], i: Int, address: Int
   claim laid_out(offsets, pieces).count_of(address) >= pieces[i].count_of(address - offsets[i])
 
   spec last = offsets.size - 1
-  count_shift(pieces[last], offsets[last], address)
   if i < last { count_in_part(offsets[..last], pieces[..last], i, address) }
 }
 
@@ -71,16 +67,11 @@ pub proof fn keeps_part(offsets: [Int], pieces: [List<Int>], i: Int) {
 
 pub proof fn keeps_shifted(piece: [Int], offset: Int) {
   claim keeps_overlaps(shifted(piece, offset), piece, offset)
-
-  keeps_part([offset], [piece], 0)
 }
 
 pub proof fn keeps_first_copy(offsets: [Int], piece: [Int]) {
   require offsets.first() == 0
   claim keeps_overlaps(spread(offsets, piece), piece, 0)
-
-  addresses.spread_is_laid_out(offsets, offsets.map(_ => piece), piece)
-  keeps_part(offsets, offsets.map(_ => piece), 0)
 }
 
 pub data Range { low: Int, high: Int }
@@ -116,9 +107,6 @@ pub proof fn covered_distinct(ranges: [Range]) {
   if ranges.last() is some(last) {
     spec rest = ranges[..ranges.size - 1]
     covered_distinct(rest)
-    prove every address in last.low..last.high { not covered(rest).has(address) } by {
-      count_covered(rest, address)
-    }
 
     distinct_join(covered(rest), stretch(last.low, last.high))
   }
@@ -161,13 +149,7 @@ pub proof fn laid_out_distinct(offsets: [Int], pieces: [List<Int>], lows: [Int],
 
   spec last = offsets.size - 1
   if last >= 0 {
-    spec rest = laid_out(offsets[..last], pieces[..last])
     laid_out_distinct(offsets[..last], pieces[..last], lows, highs)
-    prove every address in lows[last]..highs[last] { not rest.has(address) } by {
-      laid_out_misses(offsets[..last], pieces[..last], lows, highs, address)
-    }
-
-    distinct_join(rest, shifted(pieces[last], offsets[last]))
   }
 }
 
@@ -202,10 +184,7 @@ proof fn count_spread(offsets: [Int], piece: [Int], address: Int) {
   claim spread(offsets, piece).count_of(address)
     == offsets.sum(offset => piece.count_of(address - offset))
 
-  if offsets.last() is some(last) {
-    count_spread(offsets[..offsets.size - 1], piece, address)
-    count_shift(piece, last, address)
-  }
+  if offsets.last() is some(last) { count_spread(offsets[..offsets.size - 1], piece, address) }
 }
 
 // One level of a nest of repeats.
@@ -271,12 +250,9 @@ proof fn count_reordered(a: [Level], b: [Level], piece: [Int], address: Int) {
   claim nested(a, piece).count_of(address) == nested(b, piece).count_of(address)
   decreases a.size
 
-  permutation_size(a, b)
   if a.last() is some(last) {
-    prove b.has(last)
     if b.find(last) is some(i) {
       spec (rest, outer) = (a[..a.size - 1], steps(last.count, last.stride))
-      prove is_permutation(rest, b.without(i))
       prove every offset in outer {
         nested(rest, piece).count_of(address - offset)
           == nested(b.without(i), piece).count_of(address - offset)

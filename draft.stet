@@ -160,8 +160,6 @@ fn add_members(
 
   var whole: Extent? = none
   for i, (offset, member) in members {
-    invariant parts.addresses()
-      == (old parts).addresses() + shifted(group_addresses(members[..i]), origin)
     invariant (whole is none) == group_addresses(members[..i]).is_empty()
     invariant types.types() == (old types).types() + group_types(members[..i])
 
@@ -297,7 +295,6 @@ fn draft_blocks(runs: Runs, long: Size) -> Shape? {
   heads = List.filled_by(runs.count() / block, i => Int(runs.offsets[i * block]))
   proof runs.as_group(runs.count())
   proof addresses.laid_out_blocks(runs.places(), runs.pieces(), block, heads)
-  prove anchored(heads) == heads
   draft_list(heads, gaps_if_long(heads, long), grouped(first_runs(runs, block)), long)
 }
 
@@ -305,7 +302,6 @@ fn all_grouped(runs: Runs) -> Shape {
   claim result.addresses() == runs.addresses()
 
   proof runs.as_group(runs.count())
-  prove anchored(runs.places()) == runs.places()
   grouped(first_runs(runs, runs.count()))
 }
 
@@ -327,10 +323,7 @@ pub fn finished(shape: Shape) -> Shape {
     :repeat(count, stride, inner) => repeated(count, stride, finished(inner))
     :list(offsets, inner) => listed(offsets, finished(inner))
     :rising(gaps, inner) => listed(gaps.list(), finished(inner))
-    :group(group) => {
-      prove anchored(group.offsets) == group.offsets
-      all_finished(group.offsets, group.shapes)
-    }
+    :group(group) => all_finished(group.offsets, group.shapes)
     :runs(runs) => all_grouped(runs)
     :weave(weave) => grouped(strand_runs(weave))
   }
@@ -340,7 +333,6 @@ fn all_finished(offsets: [Int], shapes: [Shape]) -> Shape {
   claim result.addresses() == laid_out(anchored(offsets), shapes.map(part => part.addresses()))
 
   parts = Parts.of(copy offsets, shapes.map(finished))
-  prove parts.pieces() == shapes.map(part => part.addresses())
   grouped(parts)
 }
 
@@ -350,14 +342,12 @@ fn strand_runs(weave: Weave) -> Parts {
   var parts = Parts.of([], [])
   for n in 0..weave.rounds {
     invariant parts.addresses() == woven(weave.strands, n)
-    invariant parts.offsets.first() == if n == 0 { none } else { some(0) }
 
     spec (places, pieces) = (round_places(weave.strands, n), round_pieces(weave.strands))
     for i, strand in weave.strands {
       invariant parts.addresses() == woven(weave.strands, n) + laid_out(places[..i], pieces[..i])
       invariant parts.offsets.first() == if n == 0 and i == 0 { none } else { some(0) }
 
-      proof addresses.laid_out_next(places, pieces, i)
       parts.push(strand.offset + n * strand.stride, Shape.run(strand.size))
     }
   }

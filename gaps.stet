@@ -28,12 +28,6 @@ pub spec fn Gaps.offsets(self) -> [Int] {
   range_list(0, @count).map(i => @gaps[..i].sum())
 }
 
-pub proof fn Gaps.rises(self, i: Int) {
-  require 0 <= i < @count
-  claim 0 <= @offsets()[i] <= @offsets()[@count - 1]
-  claim every j in 0..i { @offsets()[j] + @smallest <= @offsets()[i] }
-}
-
 // The first `count` gaps lead from each offset to the next, modulo 2^64.
 spec fn are_steps(gaps: [u16], offsets: [Int], count: Int) -> Bool {
   0 <= count <= gaps.size and count < offsets.size and every i in 0..count {
@@ -68,7 +62,6 @@ pub simd fn Gaps.of(offsets: [Int]) -> Gaps? {
   while at + mark_spacing < offsets.size {
     invariant at == gaps.size and at == marks.size * mark_spacing and are_steps(gaps, offsets, at)
     invariant every n, mark in marks { mark == offsets[n * mark_spacing] -% offsets[0] }
-    invariant every i in 0..at { smallest[i % mark_spacing] <= gaps[i] }
 
     var row = [u16(0); mark_spacing], bits = 0
     for k in 0..mark_spacing by 8 { offsets.prefetch(at + k + offsets_ahead) }
@@ -83,14 +76,7 @@ pub simd fn Gaps.of(offsets: [Int]) -> Gaps? {
     }
 
     if u16.of(bits) is none { return none }
-    spec before = smallest
-    for k in 0..mark_spacing {
-      invariant every j in 0..mark_spacing {
-        smallest[j] == if j < k { min(before[j], row[j]) } else { before[j] }
-      }
-
-      smallest[k] = min(smallest[k], row[k])
-    }
+    for k in 0..mark_spacing { smallest[k] = min(smallest[k], row[k]) }
 
     marks.push(offsets[at] -% offsets[0])
     gaps.extend(row)

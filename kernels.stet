@@ -218,16 +218,10 @@ pub fn copy_runs(
 
   match goal.direction {
     :pack => for i, offset in offsets {
-      invariant goal.gains(old target, target, packed + starts[0], packed + starts[i])
-
-      spec before = target
       (from, to, size) = (origin + offset, packed + starts[i], starts[i + 1] - starts[i])
       copy_any(source[from..from + size], edit target[to..to + size])
-      proof goal.copied(source, before, target, to, from, size)
     }
     :unpack => for i, offset in offsets {
-      invariant goal.gains(old target, target, packed + starts[0], packed + starts[i])
-
       spec before = target
       (from, to, size) = (packed + starts[i], origin + offset, starts[i + 1] - starts[i])
       copy_any(source[from..from + size], edit target[to..to + size])
@@ -256,16 +250,15 @@ pub simd fn copy_uneven(
     :pack => {
       (memory_room, portion_room) =
         (source.size - 64, min(packed + starts[count], target.size) - 64)
-      prove every i in 0..count + 1 { starts[0] <= starts[i] }
       for i in 0..count {
         invariant goal.is_done(target, packed + starts[0], packed + starts[i])
+
+        // Any excess stays among these runs' own bytes.
         invariant every at in 0..target.size {
           packed + starts[0] <= at < packed + starts[count] or target[at] == (old target)[at]
         }
 
-        spec before = target
         (from, to, size) = (origin + offsets[i], packed + starts[i], Int(starts[i + 1]) - starts[i])
-        prove every j in i + 1..count + 1 { starts[i + 1] <= starts[j] }
         prefetch(source, origin + ahead[i], 64)
 
         // Copying too much needs no branch on the size, and the next runs overwrite the excess.
@@ -274,15 +267,9 @@ pub simd fn copy_uneven(
         } else {
           copy_any(source[from..from + size], edit target[to..to + size])
         }
-
-        prove every at in 0..to { target[at] == before[at] }
-        prove every at in to..to + size { target[at] == source[from + at - to] }
-        prove goal.is_done(target, to, to + size)
       }
     }
     :unpack => for i in 0..count {
-      invariant goal.gains(old target, target, packed + starts[0], packed + starts[i])
-
       spec before = target
       (from, to, size) = (packed + starts[i], origin + offsets[i], Int(starts[i + 1]) - starts[i])
       prefetch(target, origin + ahead[i], 64)

@@ -31,7 +31,6 @@ pub fn Marks.add(edit self, low: Int, high: Int) -> Int? {
   @words.grow_to(end.ceil_div(64), 0)
   while at < end {
     invariant low <= @base + at <= max(low, high) and end <= 64 * @words.size
-    invariant every address in low..@base + at { not (old self).has(address) }
     invariant every address: Int {
       @has(address) == ((old self).has(address) or low <= address < @base + at)
     }

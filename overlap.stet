@@ -47,8 +47,6 @@ pub fn check_disjoint(shape: Shape, origin: Int) fails Overlap {
       spec (lows, highs) = (ranges.map(range => range.low), ranges.map(range => range.high))
       if shared_byte(ranges) is not none { return check_runs(shape, origin) }
       for i, part in group.shapes {
-        invariant every j in 0..i { are_distinct(group.pieces()[j]) }
-
         proof distinct.keeps_part(group.offsets, group.pieces(), i)
         check_disjoint(part, origin + group.offsets[i])
       }
@@ -57,12 +55,11 @@ pub fn check_disjoint(shape: Shape, origin: Int) fails Overlap {
     }
     :rising(gaps, inner) => {
       if gaps.smallest < inner.high - inner.low { return check_runs(shape, origin) }
-      proof distinct.keeps_first_copy(gaps.offsets(), inner.addresses())
       check_disjoint(inner, origin)
+
+      // Any two copies are at least the smallest gap apart.
       prove every j in 0..gaps.count {
         every i in 0..j { gaps.offsets()[i] + gaps.smallest <= gaps.offsets()[j] }
-      } by {
-        gaps.rises(j)
       }
 
       proof distinct.spread_distinct(gaps.offsets(), inner.addresses(), inner.low, inner.high)
@@ -111,6 +108,7 @@ fn core_if_apart(shape: Shape) -> read Shape? {
   var span = core.high - core.low
   spec var low: Int = core.low
   for i, Level { count, stride } in levels {
+    // The levels so far fit in the span, so a stride that's at least that long keeps copies apart.
     invariant all_within(nested(levels[..i], piece), low, low + span)
     invariant if are_distinct(piece) { are_distinct(nested(levels[..i], piece)) }
 

@@ -24,8 +24,6 @@ pub proof fn cycled_join<T: Exact>(piece: [T], size: Int, more: Int) {
   require piece.size > 0, size >= 0, more >= 0, size % piece.size == 0
   claim identical(cycled(piece, size + more), cycled(piece, size) + cycled(piece, more))
   claim (size + more) % piece.size == more % piece.size
-
-  prove every i in 0..more { (size + i) % piece.size == i % piece.size }
 }
 
 pub proof fn copies_of_cycles<T: Exact>(count: Int, piece: [T], size: Int) {
@@ -34,20 +32,12 @@ pub proof fn copies_of_cycles<T: Exact>(count: Int, piece: [T], size: Int) {
   claim (count * size) % piece.size == 0
   decreases count
 
-  if count > 0 {
-    copies_of_cycles(count - 1, piece, size)
-    cycled_join(piece, (count - 1) * size, size)
-  }
+  if count > 0 { copies_of_cycles(count - 1, piece, size) }
 }
 
 pub proof fn copies_are_cycles<T: Exact>(count: Int, piece: [T]) {
   require count >= 0
   claim identical(copies(count, piece), cycled(piece, count * piece.size))
-
-  if piece.size > 0 {
-    prove identical(cycled(piece, piece.size), piece)
-    copies_of_cycles(count, piece, piece.size)
-  }
 }
 
 pub spec fn has_period<T: Exact>(xs: [T], period: Int) -> Bool {
@@ -57,8 +47,6 @@ pub spec fn has_period<T: Exact>(xs: [T], period: Int) -> Bool {
 pub proof fn cycled_period<T: Exact>(piece: [T], size: Int, from: Int, to: Int) {
   require piece.size > 0, 0 <= from <= to <= size
   claim has_period(cycled(piece, size)[from..to], piece.size)
-
-  prove every i in piece.size..size { i % piece.size == (i - piece.size) % piece.size }
 }
 
 // Some of a cycle, which doesn't run past the end of the piece.
@@ -70,8 +58,6 @@ pub proof fn cycled_part<T: Exact>(piece: [T], size: Int, from: Int, count: Int)
   require phase + count <= piece.size
 
   claim identical(cycled(piece, size)[from..from + count], piece[phase..phase + count])
-
-  prove every i in 0..count { (from + i) % piece.size == phase + i }
 }
 
 // If a list has both periods and is long enough, they predict the same next item. The proof is

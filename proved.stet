@@ -25,7 +25,6 @@ pub fn packs_the_same(plan: Plan, memory: [u8], portions: [Portion]) -> Bool {
   var whole = List.filled(plan.size, u8(0)), pieced = List.filled(plan.size, u8(0))
   _ = plan.pack(memory, 0, edit whole)
   for i, Portion { from, to } in portions {
-    invariant pieced.size == plan.size
     invariant every at in 0..plan.size {
       if has_byte(portions[..i], at) { pieced[at] == whole[at] }
     }
@@ -87,15 +86,9 @@ pub fn delivers(sending: Layout, source: [u8], receiving: Layout, edit target: [
   proof {
     types_are_elements(sending, receiving)
     sending.types_size()
-    receiving.types_size()
   }
 
   sender = Plan(sending)
-  prove every address in to {
-    if are_distinct(to) { not has_twice(to, address) }
-  } by {
-    distinct.none_twice(to, address)
-  }
 
   receiver = Plan(receiving).receiver(sender.signature(), target.size)
   var message = List.filled(sender.size, u8(0))
@@ -108,7 +101,6 @@ pub proof fn types_are_elements(a: Layout, b: Layout) {
   claim (a.types() == b.types()) == (a.elements() == b.elements())
 
   types_by_element(a)
-  types_by_element(b)
   if a.types() == b.types() { same_elements(a.elements(), b.elements()) }
 }
 
@@ -126,10 +118,7 @@ proof fn by_byte_copies(count: Int, elements: [Element]) {
   claim by_byte(copies(count, elements)) == copies(count, by_byte(elements))
   decreases count
 
-  if count > 0 {
-    by_byte_copies(count - 1, elements)
-    by_byte_join(copies(count - 1, elements), elements)
-  }
+  if count > 0 { by_byte_copies(count - 1, elements) }
 }
 
 proof fn types_by_element(description: Layout) {

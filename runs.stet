@@ -46,10 +46,7 @@ pub proof fn Runs.as_group(self, count: Int) {
   claim first_addresses(@offsets, @starts, count).size == @starts[count]
   decreases count
 
-  if count > 0 {
-    @as_group(count - 1)
-    addresses.laid_out_next(@places(), @pieces(), count - 1)
-  }
+  if count > 0 { @as_group(count - 1) }
 }
 
 // Finds run i in the whole.
@@ -212,7 +209,6 @@ pub fn Runs.join(edit self) {
     invariant every j in i..given.size { @offsets[j] == given[j] }
     invariant every j in i..given.size + 1 { @starts[j] == given_starts[j] }
     invariant @offsets[0] == 0 and @starts[0] == 0 and @starts[kept - 1] < @starts[i]
-    invariant every j in 0..kept - 1 { @starts[j] < @starts[j + 1] }
     invariant end - @offsets[kept - 1] == @starts[i] - @starts[kept - 1]
     invariant first_addresses(@offsets, @starts, kept - 1) + stretch(@offsets[kept - 1], end)
       == first_addresses(given, given_starts, i)
@@ -232,11 +228,9 @@ pub fn Runs.join(edit self) {
     end = offset + size
   }
 
-  spec (before, before_starts) = (@offsets, @starts)
   @starts[kept] = @starts[@offsets.size]
   @offsets.truncate(kept)
   @starts.truncate(kept + 1)
-  proof same_runs(@offsets, @starts, before, before_starts, kept - 1)
 }
 
 // The runs all lie in low..high.
@@ -245,8 +239,6 @@ pub simd fn Runs.bounds(self) -> (Int, Int) {
 
   var low = 0, high = 0
   for i, offset in @offsets {
-    invariant all_within(first_addresses(@offsets, @starts, i), low, high)
-
     (low, high) = (min(low, offset), max(high, offset + @size_of(i)))
   }
 
@@ -259,8 +251,6 @@ pub simd fn Runs.is_rising(self) -> Bool {
 
   var least_gap = 0
   for i in 1..@offsets.size {
-    invariant if least_gap >= 0 { @rise_until(i) }
-
     least_gap = min(least_gap, Int(@offsets[i]) - @offsets[i - 1] - @size_of(i - 1))
   }
 

@@ -240,8 +240,6 @@ fn Plan.check_disjoint(self) fails Overlap {
   placed = @placed else return
   prove every address in @addresses() {
     if are_distinct(@addresses()) { not has_twice(@addresses(), address) }
-  } by {
-    distinct.none_twice(@addresses(), address)
   }
 
   proof distinct.keeps_shifted(placed.shape.addresses(), placed.offset)

@@ -179,7 +179,7 @@ pub fn Shape.group(take offsets: List<Int>, take shapes: List<Shape>) -> Shape {
 
 pub fn Shape.rising(take gaps: Gaps, take inner: Shape) -> Shape {
   spec last = gaps.offsets()[gaps.count - 1]
-  prove every i in 0..gaps.count { 0 <= gaps.offsets()[i] <= last } by { gaps.rises(i) }
+  prove every i in 0..gaps.count { 0 <= gaps.offsets()[i] <= last }
   proof addresses.spread_extent(gaps.offsets(), inner.addresses(), 0, last, inner.low, inner.high)
   Shape {
     size: gaps.count * inner.size,
@@ -206,9 +206,7 @@ pub fn Shape.runs(take runs: Runs) -> Shape {
 
 pub fn Shape.weave(take weave: Weave) -> Shape {
   var low = 0, high = 0
-  for i, strand in weave.strands {
-    invariant every j in 0..i { weave.strands[j].is_within(weave.rounds, low, high) }
-
+  for strand in weave.strands {
     (first, end) = weave.bounds(strand)
     (low, high) = (min(low, first), max(high, end))
   }

@@ -130,7 +130,6 @@ internal fn Signature.add_rounds(edit self, count: Size, take round: Signature) 
   }
 
   proof periods.copies_are_cycles(count, round.types())
-  proof segment_parts(round.segments, 0, round.size)
   if round.segments.size == 1 { return @add_items(count, round) }
   if @size + i128(count) * round.size > max_bytes { fail TooLarge {} }
   @add_segment(count * round.size, :rounds(round))
@@ -147,7 +146,6 @@ fn Signature.add_layout(edit self, layout: Layout) {
     :group(parts) => for i, (_, part) in parts {
       invariant @types() == (old self).types() + group_types(parts[..i])
 
-      proof next_member(parts, i)
       @add_layout(part)
     }
   }
@@ -249,7 +247,6 @@ proof fn next_types(segments: [Segment], from: Int, size: Int, i: Int, done: Int
   claim types_from(segments[i..i + 1], from + done, step) == segments[i].types()[at..at + step]
 
   segment_parts(segments, segments[0].start, segments[segments.size - 1].end)
-  prove types_of(segments[i..i + 1]) == segments[i].types()
 }
 
 // Compares `size` bytes from a position in each, and returns how many come before a difference.
@@ -265,7 +262,6 @@ fn compare(a: [Segment], a_from: Size, b: [Segment], b_from: Size, size: Size) -
       and a_types[..done] == b_types[..done]
     invariant if done < size { i < a.size and a[i].start <= a_from + done < a[i].end }
     invariant if done < size { j < b.size and b[j].start <= b_from + done < b[j].end }
-    invariant if done == size { a_types.size == size and b_types.size == size }
     decreases size - done
 
     (a_at, b_at) = (a_from + done, b_from + done)

@@ -209,7 +209,6 @@ fn copy_uneven(
   proof {
     runs.as_group(runs.count())
     addresses.laid_out_parts(runs.places(), runs.pieces(), runs.starts)
-    prove 0 <= first <= last < runs.count()
     runs.part(first)
     runs.part(last)
   }
@@ -411,21 +410,6 @@ spec fn Batch.is_done(self, goal: Goal, target: [u8], packed: Int, size: Int) ->
   }
 }
 
-// A goal that has a piece of each item has each part of that piece.
-proof fn Batch.has_inner(
-  self,
-  goal: Goal,
-  spot: Spot,
-  piece: [Int],
-  part: [Int],
-  start: Int,
-  offset: Int,
-) {
-  require @has(goal, spot.packed, spot.memory, piece), 0 <= start <= piece.size - part.size
-  require piece[start..start + part.size] == shifted(part, offset)
-  claim @has(goal, spot.packed + start, spot.memory + offset, part)
-}
-
 // The orders in which whole items can be copied. They all give the same result, since no two bytes
 // of a transfer are written to the same place.
 type Order =
@@ -500,9 +484,6 @@ fn copy_batch(goal: Goal, source: [u8], edit target: [u8], batch: Batch, spot: S
     :by_run(tile_size) => {
       var first = batch.first
       while first < batch.end {
-        invariant batch.first <= first <= batch.end
-        invariant goal.gains(old target, target, from, spot.packed + first * item.size)
-
         end = min(first - first % tile_size + tile_size, batch.end)
         copy_by_run(goal, source, edit target, Batch { ..batch, first, end }, item, spot)
         proof goal.all_done(target, spot.packed, item.size, first, end)
@@ -512,7 +493,6 @@ fn copy_batch(goal: Goal, source: [u8], edit target: [u8], batch: Batch, spot: S
     :by_strip(strip_size) => {
       var done = 0
       while done < item.size {
-        invariant 0 <= done <= item.size
         invariant goal.keeps(old target, target) and batch.is_done(goal, target, spot.packed, done)
 
         to = min(done + strip_size, item.size)
@@ -545,15 +525,6 @@ inline fn copy_strip(
     and batch.is_done(goal, target, spot.packed + from, to - from)
 
   for i in batch.first..batch.end {
-    invariant goal.keeps(old target, target)
-    invariant every j in batch.first..i {
-      goal.is_done(
-        target,
-        spot.packed + j * batch.item.size + from,
-        spot.packed + j * batch.item.size + to,
-      )
-    }
-
     copy_range(goal, source, edit target, part, batch.spot_of(spot, i), from, to)
   }
 }
@@ -571,14 +542,6 @@ fn copy_by_run(goal: Goal, source: [u8], edit target: [u8], batch: Batch, part: 
         and batch.is_done(goal, target, spot.packed, i * inner.size)
 
       proof addresses.spread_item(steps(count, stride), inner.addresses(), i)
-      proof batch.has_inner(
-        goal,
-        spot,
-        part.addresses(),
-        inner.addresses(),
-        i * inner.size,
-        i * stride,
-      )
       copy_by_run(goal, source, edit target, batch, inner, spot.moved(i * stride, i * inner.size))
     }
     :list(offsets, inner) => for i, offset in offsets {
@@ -586,7 +549,6 @@ fn copy_by_run(goal: Goal, source: [u8], edit target: [u8], batch: Batch, part: 
         and batch.is_done(goal, target, spot.packed, i * inner.size)
 
       proof addresses.spread_item(offsets, inner.addresses(), i)
-      proof batch.has_inner(goal, spot, part.addresses(), inner.addresses(), i * inner.size, offset)
       copy_by_run(goal, source, edit target, batch, inner, spot.moved(offset, i * inner.size))
     }
     :group(group) => for i, inner in group.shapes {
@@ -595,7 +557,6 @@ fn copy_by_run(goal: Goal, source: [u8], edit target: [u8], batch: Batch, part: 
 
       (offset, start) = (group.offsets[i], group.starts[i])
       proof group.part(i)
-      proof batch.has_inner(goal, spot, part.addresses(), inner.addresses(), start, offset)
       copy_by_run(goal, source, edit target, batch, inner, spot.moved(offset, start))
     }
     // These are long, so each is a tight loop already.
@@ -618,13 +579,11 @@ fn copy_columns(goal: Goal, source: [u8], edit target: [u8], batch: Batch, spot:
   proof addresses.spread_item(steps(count, stride), cell.addresses(), 0)
   var first = batch.first
   while first < batch.end {
-    invariant batch.first <= first <= batch.end
     invariant goal.gains(old target, target, from, spot.packed + first * batch.item.size)
 
     corner = batch.spot_of(spot, first)
     blocks = Blocks { count, size: cell.size, packed: corner.packed, spacing: cell.size }
     memory = Even { start: corner.memory, stride }
-    prove corner.memory == spot.memory + first * step and batch.item.size == count * cell.size
     prove every column in 0..batch.end - first {
       every i in 0..count {
         blocks.is_at(goal, column * count + i, memory.start + i * stride + column * step)
@@ -643,10 +602,6 @@ fn copy_columns(goal: Goal, source: [u8], edit target: [u8], batch: Batch, spot:
 
     match batch.end - first {
       1 => {
-        prove every i in 0..count { blocks.is_at(goal, i, memory.start + i * stride) } by {
-          column_runs(goal, blocks, 0, memory.start, stride)
-        }
-
         kernels.copy_even(goal, source, edit target, blocks, memory)
         proof goal.all_done(target, blocks.packed, cell.size, 0, count)
         first += 1
@@ -712,14 +667,6 @@ fn copy_run_of_each(
       kernels.copy_listed(goal, source, edit target, blocks, spot.memory, offsets[first..])
     :rising(gaps) =>
       kernels.copy_rising(goal, source, edit target, blocks, spot.memory, gaps, first)
-  }
-
-  prove every i in first..end {
-    goal.is_done(
-      target,
-      blocks.packed + (i - first) * item.size,
-      blocks.packed + (i - first) * item.size + size,
-    )
   }
 }
 

@@ -182,8 +182,6 @@ fn Visited.add_weave(edit self, weave: Weave, origin: Int) -> Int? {
   spec round_size = starts[weave.strands.size]
   proof woven_rounds(weave.strands, weave.rounds)
   for n in 0..weave.rounds {
-    invariant @is_past(old self, n * round_size)
-
     for i, strand in weave.strands {
       invariant @is_past(old self, n * round_size + starts[i])
 

@@ -94,7 +94,6 @@ proof fn round_types(members: [(Int, Layout)], strands: [Strand], count: Int) {
     spec start = (count - 1) * strands.size
     round_types(members, strands, count - 1)
     prove has_round(members, strands, 0) and has_round(members, strands, count - 1)
-    prove every i in 0..strands.size { members[start + i].1.types() == members[i].1.types() }
     prove every i in 0..strands.size + 1 {
       group_types(members[..start + i]) == group_types(members[..start]) + group_types(members[..i])
     }
@@ -213,8 +212,6 @@ pub proof fn woven_distinct(strands: [Strand], count: Int, bounds: [Range]) {
         distinct.laid_out_misses(lows, round_pieces(strands), lows, highs, address)
       }
     }
-
-    distinct.distinct_join(woven(strands, last), round)
   }
 }
 
