@@ -87,18 +87,20 @@ bench/main.stet compares the package, in portions of 64 KiB, with a loop that's 
 | 2 million runs of random sizes | 67 MB | 11 | 1.0 | 14 | 25 | 17 | 21 |
 
 ## What's proved
-These hold for every call that returns.
-- The simplifier's steps, which join runs, merge repeats and discover spacing, never change which bytes are selected, or their order. The walk that calls them to make a plan, and its quick ways with long lists and groups, are only tested.
+These hold for every call that returns, and are proved of the code that really runs, with its quick ways for long lists and groups. The claims are in scatter.stet and proved.stet.
+- A plan selects its layout's bytes in order, its `size` is their number, and they all lie in `low..high`. Its signature has its layout's element types.
+- `pack` fills the buffer with the message's bytes from that position, and returns the size of the buffer, or of the rest of the message if that's smaller. It leaves the rest of the buffer alone.
+- `unpack` puts each byte of the portion in its place, and changes no other byte of the memory.
+- So portions of any size, in any order, and even repeated, give the same result as one transfer.
 - `pack` and `unpack` are refused exactly when `low..high` leaves the memory, or the position or the portion leaves the message. A refused call writes nothing. Neither call allocates.
-- `pack` returns the size of the buffer, or of the rest of the message if that's smaller.
-- `receiver` succeeds only if the overlap check and the type check both passed. That those checks give the right answers is only tested.
+- `receiver` succeeds exactly when `low..high` is inside the memory, no byte would be written twice, and the signature that it's given has the same elements, however they're nested. An Overlap names a byte that would be written twice, and TypesDiffer names the first place that differs and both types there.
+- Packing or unpacking one byte, at any position, takes at most 150 steps for each level of the plan, however long its lists and groups are. A step is about one pass of a loop, by Stet's model of cost.
 
 ## What's only tested
-Most of these are compared with a slow model that lists every byte (model.tests), on random layouts.
-- A plan selects its layout's bytes in order, its `size` is their number, and they all lie in `low..high`. Plans are also compared with the plain `measure` and `simplify`, which are proved to do that.
-- `pack` and `unpack` copy the right bytes and no others, in portions of any size and order. This includes the sizes inside a plan that they use to find a position.
-- A receive is refused exactly when a byte would be written twice or the element types differ.
-- A late position is reached at once, and huge repeats are compared without being expanded.
-- Regular spacing is found, `low..high` is no wider than it has to be, and `Layout.box` selects the right cells.
-- A signature reads back from its bytes, and malformed bytes are refused.
+This is where the proofs stop. Most of these are compared with a slow model that lists every byte (model.tests), on random layouts, and so is what's proved.
+- A signature reads back from its bytes, and malformed bytes are refused. So the type check is proved for `plan.signature()`, and carrying that to another process is tested.
+- `Plan` refuses only a layout that's too large, and `low..high` is no wider than it has to be. The proofs would allow more refusals of either kind. Both are compared with the plain `measure`.
+- A portion of more than one byte starts without a walk too, and a plan has few levels. test/seek.stet times a late portion in each form that a long plan can have.
+- Huge repeats are checked for overlaps and compared without being expanded.
+- Regular spacing is found, a plan prints as the plain `simplify` would make it, and `Layout.box` selects the right cells.
 - No call panics or runs forever. Indexes and sums are also checked at run time, so a bug can't reach outside the slices that you pass.

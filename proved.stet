@@ -1,5 +1,5 @@
 // Rules that compare two layouts or several calls. Nothing imports this, and it's only for proofs.
-import ./distinct { are_distinct, has_twice }
+import ./distinct { are_distinct }
 import ./layout { Element, Layout }
 import ./periods { copies, cycled }
 import ./scatter { Overlap, Plan, Receiver, TypesDiffer }
@@ -89,7 +89,6 @@ pub fn delivers(sending: Layout, source: [u8], receiving: Layout, edit target: [
   }
 
   sender = Plan(sending)
-
   receiver = Plan(receiving).receiver(sender.signature(), target.size)
   var message = List.filled(sender.size, u8(0))
   _ = sender.pack(source, 0, edit message)
