@@ -94,13 +94,12 @@ These hold for every call that returns, and are proved of the code that really r
 - So portions of any size, in any order, and even repeated, give the same result as one transfer.
 - `pack` and `unpack` are refused exactly when `low..high` leaves the memory, or the position or the portion leaves the message. A refused call writes nothing. Neither call allocates.
 - `receiver` succeeds exactly when `low..high` is inside the memory, no byte would be written twice, and the signature that it's given has the same elements, however they're nested. An Overlap names a byte that would be written twice, and TypesDiffer names the first place that differs and both types there.
-- Packing or unpacking one byte, at any position, takes at most 150 steps for each level of the plan, however long its lists and groups are. A step is about one pass of a loop, by Stet's model of cost.
 
 ## What's only tested
 This is where the proofs stop. Most of these are compared with a slow model that lists every byte (model.tests), on random layouts, and so is what's proved.
 - A signature reads back from its bytes, and malformed bytes are refused. So the type check is proved for `plan.signature()`, and carrying that to another process is tested.
 - `Plan` refuses only a layout that's too large, and `low..high` is no wider than it has to be. The proofs would allow more refusals of either kind. Both are compared with the plain `measure`.
-- A portion of more than one byte starts without a walk too, and a plan has few levels. test/seek.stet times a late portion in each form that a long plan can have.
+- A late position is reached without walking through what comes before it. test/seek.stet times that in each form that a long plan can have, against a plan with a thousandth of the items.
 - Huge repeats are checked for overlaps and compared without being expanded.
 - Regular spacing is found, a plan prints as the plain `simplify` would make it, and `Layout.box` selects the right cells.
 - No call panics or runs forever. Indexes and sums are also checked at run time, so a bug can't reach outside the slices that you pass.

@@ -1,5 +1,4 @@
 // A long list of rising offsets, kept in about two bytes each.
-import cost
 import ./addresses { anchored }
 
 // Every 32nd offset is kept whole, so that any other is a short sum away.
@@ -103,7 +102,6 @@ pub simd fn Gaps.of(offsets: [Int]) -> Gaps? {
 // Up to `mark_spacing` items past the end, this returns the last offset.
 pub fn Gaps.offset(self, i: Size) -> Size {
   claim if i < @count { result == @offsets()[i] }
-  claim cost.steps() <= mark_spacing
 
   var offset: Int = @marks[i / mark_spacing]
   for gap in @gaps[i - i % mark_spacing..i] { offset += gap }

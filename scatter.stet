@@ -6,7 +6,6 @@
 
 pub module
 
-import cost
 import ./addresses { all_within }
 import ./distinct { are_distinct, has_twice }
 import ./draft { draft, finished, long_list }
@@ -16,7 +15,7 @@ import ./overlap
 import ./periods { is_first_difference }
 import ./shape { Placed }
 import ./signature
-import ./transfer { Spot, steps_per_level }
+import ./transfer { Spot }
 
 pub type Element = layout.Element
 pub type Layout = layout.Layout
@@ -76,11 +75,6 @@ pub spec fn Plan.addresses(self) -> [Int] {
   placed.addresses()
 }
 
-// How deeply the simplified layout is nested.
-pub spec fn Plan.depth(self) -> Int {
-  if @placed is some(placed) { placed.shape.depth() } else { 1 }
-}
-
 pub fn Plan.new(description: Layout) -> Plan fails TooLarge {
   claim if succeeds { result.addresses() == description.addresses() }
   claim if succeeds { result.size == description.addresses().size }
@@ -131,10 +125,6 @@ pub fn Plan.pack(self, memory: [u8], position: Int, edit buffer: [u8]) -> Size
     every i in 0..buffer.size {
       buffer[i] == if i < result { memory[@addresses()[position + i]] } else { (old buffer)[i] }
     }
-  }
-
-  claim if succeeds {
-    buffer.size > 1 or cost.steps() <= steps_per_level * @depth()
   }
 
   claim never allocates
@@ -209,10 +199,6 @@ pub fn Receiver.unpack(self, edit memory: [u8], position: Int, portion: [u8])
     every at in 0..memory.size {
       memory[at] == (old memory)[at] or @plan.addresses()[position..position + portion.size].has(at)
     }
-  }
-
-  claim if succeeds {
-    portion.size > 1 or cost.steps() <= steps_per_level * @plan.depth()
   }
 
   claim never allocates

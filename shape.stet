@@ -81,26 +81,6 @@ pub spec fn Shape.addresses(self) -> [Int] {
   }
 }
 
-// The most nodes on any way down the shape.
-pub spec fn Shape.depth(self) -> Int {
-  claim result >= 1
-
-  match @form {
-    :run | :runs(_) | :weave(_) => 1
-    :repeat(_, _, inner) | :list(_, inner) | :rising(_, inner) => 1 + inner.depth()
-    :group(group) => 1 + greatest(group.shapes.map(part => part.depth()))
-  }
-}
-
-pub spec fn Group.depth(self) -> Int { greatest(@shapes.map(part => part.depth())) }
-
-spec fn greatest(depths: [Int]) -> Int {
-  claim result >= 1 and every depth in depths { depth <= result }
-
-  last = depths.last() else return 1
-  max(greatest(depths[..depths.size - 1]), last)
-}
-
 // A shape, and where its first byte is.
 pub data Placed { offset: Int, shape: Shape }
 

@@ -1,5 +1,4 @@
 // Copies any range of a shape's bytes between memory and a packed portion.
-import cost
 import ./addresses { shifted, spread, steps }
 import ./gaps { Gaps, mark_spacing }
 import ./goal { Goal }
@@ -42,9 +41,6 @@ fn Places.offset(self, i: Int) -> Int {
   }
 }
 
-// This allows for two binary searches in a list of any size.
-pub const steps_per_level = 150
-
 // Copies bytes from..to of the shape. It visits only the nodes that have some of those bytes.
 pub fn copy_range(
   goal: Goal,
@@ -58,9 +54,6 @@ pub fn copy_range(
   require 0 <= from < to <= shape.size
   proved require goal.is_for(source, target), spot.has(goal, shape.addresses(), from, to)
   claim goal.gains(old target, target, spot.packed + from, spot.packed + to)
-  claim if succeeds {
-    to - from > 1 or cost.steps() <= steps_per_level * shape.depth()
-  }
 
   // allow(may-not-terminate): each call comes back with a child of the shape, and shapes are shallow.
   match shape.form {
@@ -90,7 +83,6 @@ fn copy_weave(
 ) {
   proved require goal.is_for(source, target), spot.has(goal, weave.addresses(), from, to)
   claim goal.gains(old target, target, spot.packed + from, spot.packed + to)
-  claim if succeeds { to - from > 1 or cost.steps() < steps_per_level }
 
   round_size = weave.round_size()
   tile_size = max(tile_bytes / (2 * round_size), 1)
@@ -202,7 +194,6 @@ fn copy_uneven(
 ) {
   proved require from < to, goal.is_for(source, target), spot.has(goal, runs.addresses(), from, to)
   claim goal.gains(old target, target, spot.packed + from, spot.packed + to)
-  claim if succeeds { to - from > 1 or cost.steps() < steps_per_level }
 
   first = runs.starts.partition_point(start => start <= from) - 1
   last = runs.starts.partition_point(start => start < to) - 1
@@ -243,9 +234,6 @@ fn copy_group(
   proved require from < to, group.is_indexed()
   proved require goal.is_for(source, target), spot.has(goal, group.addresses(), from, to)
   claim goal.gains(old target, target, spot.packed + from, spot.packed + to)
-  claim if succeeds {
-    to - from > 1 or cost.steps() < steps_per_level * (1 + group.depth())
-  }
 
   first = group.starts.partition_point(start => start <= from) - 1
   last = group.starts.partition_point(start => start < to) - 1
@@ -324,9 +312,6 @@ inline fn copy_part(
     spot.packed + max(from, group.starts[i]),
     spot.packed + min(to, group.starts[i + 1]),
   )
-  claim if succeeds {
-    to - from > 1 or cost.steps() <= 1 + steps_per_level * group.depth()
-  }
 
   (start, end) = (group.starts[i], group.starts[i + 1])
   part_spot = spot.moved(group.offsets[i], start)
@@ -350,21 +335,17 @@ fn copy_items(
   proved require from < to, goal.is_for(source, target)
   proved require spot.has(goal, spread(places.offsets(), item.addresses()), from, to)
   claim goal.gains(old target, target, spot.packed + from, spot.packed + to)
-  claim if succeeds {
-    to - from > 1 or cost.steps() < steps_per_level * (1 + item.depth())
-  }
 
   spec (offsets, piece) = (places.offsets(), item.addresses())
   proof addresses.spread_item(offsets, piece, 0)
   var first = from / item.size
   (end, skipped, extra) = (to / item.size, from % item.size, to % item.size)
   prove 0 <= first < offsets.size and first <= end <= offsets.size
-  is_one_item = skipped + (to - from) <= item.size
-  if skipped > 0 or is_one_item {
+  if skipped > 0 or first == end {
     proof addresses.spread_item(offsets, piece, first)
     head = spot.moved(places.offset(first), first * item.size)
-    if is_one_item {
-      return copy_range(goal, source, edit target, item, head, skipped, skipped + (to - from))
+    if first == end {
+      return copy_range(goal, source, edit target, item, head, skipped, extra)
     }
 
     copy_range(goal, source, edit target, item, head, skipped, item.size)

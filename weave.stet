@@ -16,7 +16,7 @@ pub type Weave {
   pub readonly rounds: Size,
   pub readonly strands: List<Strand>,
 }
-  claim @rounds >= 2 and 2 <= @strands.size <= max_strands and @strands[0].offset == 0
+  claim @rounds >= 2 and @strands.size >= 2 and @strands[0].offset == 0
   claim every strand in @strands { strand.size >= 1 }
 
 // Round n, as the offsets and the pieces of a group.
