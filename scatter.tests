@@ -373,3 +373,13 @@ test "records that have a small form inside them are copied exactly" {
   )
   expect_transfers(edit rng, :repeat(9, 100, inner), long: 3)
 }
+
+// Simplifying the rest of the chain again at each node would run past a test's limit on steps.
+test "a chain whose rest is moved by a list of one offset is planned at once" {
+  var rng = random.new(10), chain = double
+  for _ in 1..20_000 {
+    chain = :group([(0, double), (0, :list([rng.between(9, 99)], chain))])
+  }
+
+  expect Plan(chain).size == 8 * 20_000
+}
