@@ -6,7 +6,9 @@
 // draft stands for the calls to the simplifier that were put off, and `finished` makes those calls.
 import ./addresses { anchored, laid_out, shifted, spread, steps }
 import ./gaps { Gaps }
-import ./layout { Extent, Layout, TooLarge, group_addresses, group_types, next_member }
+import ./layout {
+  Extent, Layout, TooLarge, group_addresses, group_types, is_only_runs, next_member, single_copy,
+}
 import ./periods { copies }
 import ./runs { Members, Runs }
 import ./shape { Placed, Shape }
@@ -28,7 +30,14 @@ pub fn draft(layout: Layout, edit types: Signature, long: Size) -> Placed? fails
   claim if succeeds { selected(result) == layout.addresses() }
   claim if succeeds { types.types() == (old types).types() + layout.types() }
 
-  // allow(may-not-terminate): it walks down the layout, which the caller has already built.
+  // A single copy's types go straight into `types`, or each level would move all those inside it.
+  if single_copy(layout) is some(single) {
+    // allow(may-not-terminate): it walks down the layout, which the caller has already built.
+    item = try draft(single.inner, edit types, long)
+    _ = extent(item).copies(1, single.offset, single.offset)
+    return Placed { offset: single.offset + item.offset, shape: take item.shape }
+  }
+
   match layout {
     :run(_, 0) | :repeat(0, _, _) | :list([], _) => none
     :run(element, count) => {
@@ -56,7 +65,7 @@ spec fn copy_offsets(layout: Layout) -> [Int] {
   }
 }
 
-// Drafts a repeat or a list, whose item has been drafted already.
+// Drafts a repeat or a list of two or more copies, whose item has been drafted already.
 fn draft_copies(
   layout: Layout,
   take item: Placed,
@@ -142,7 +151,7 @@ fn count_members(members: [(Int, Layout)], enough: Size) -> Int {
   count
 }
 
-// Adds a group's members at `origin`, opening up any groups among them, and returns its extent.
+// Adds a group's members at `origin`, and returns its extent.
 fn add_members(
   edit parts: Parts,
   edit types: Signature,
@@ -170,17 +179,28 @@ fn add_members(
       origin,
     )
     proof addresses.shift_twice(member.addresses(), offset, origin)
-    reach = if member is :group(inner) {
-      add_members(edit parts, edit types, origin + offset, inner, long)
-    } else {
-      add_part(edit parts, edit types, origin + offset, member, long)
-    }
-
-    moved = (reach else continue).copies(1, offset, offset)
+    reach = add_member(edit parts, edit types, origin + offset, member, long) else continue
+    moved = reach.copies(1, offset, offset)
     whole = if whole is some(earlier) { earlier.joined(moved) } else { moved }
   }
 
   whole
+}
+
+// Groups and single copies are opened up, so that what's inside them is simplified only once,
+// however deep it is. This is inline to leave the stack for deep layouts.
+inline fn add_member(
+  edit parts: Parts,
+  edit types: Signature,
+  origin: i128,
+  member: Layout,
+  long: Size,
+) -> Extent? fails TooLarge {
+  if member is :group(inner) {
+    add_members(edit parts, edit types, origin, inner, long)
+  } else {
+    add_part(edit parts, edit types, origin, member, long)
+  }
 }
 
 fn add_part(
@@ -198,24 +218,24 @@ fn add_part(
   claim if succeeds { (result is none) == member.addresses().is_empty() }
   claim if succeeds { types.types() == (old types).types() + member.types() }
 
+  // A single copy that has only runs stays whole, since it may have a small form.
+  if single_copy(member) is some(single) and not is_only_runs(single.inner) {
+    inside = try add_member(edit parts, edit types, origin + single.offset, single.inner, long)
+    return inside.copies(1, single.offset, single.offset)
+  }
+
   part = try draft(member, edit types, long)
   reach = extent(part)
   _ = reach.copies(1, origin, origin)
-
-  // Only the simplifier opens up a group that's behind a single copy, which keeps shapes shallow.
-  is_unopened = part.shape.is_draft and part.shape.form is :group(_)
-  parts.push(
-    Int(origin + part.offset),
-    if is_unopened { finished(part.shape) } else { take part.shape },
-  )
+  parts.push(Int(origin + part.offset), take part.shape)
   reach
 }
 
 fn draft_repeat(count: Size, stride: Int, take inner: Shape) -> Shape {
-  require count >= 1
+  require count >= 2
   claim result.addresses() == spread(steps(count, stride), inner.addresses())
 
-  if count == 1 or not inner.is_draft { return repeated(count, stride, inner) }
+  if not inner.is_draft { return repeated(count, stride, inner) }
   Shape.repeat(count, stride, inner).as_draft()
 }
 
@@ -227,14 +247,11 @@ fn gaps_if_long(offsets: [Int], long: Size) -> Gaps? {
 
 // Spacing that covers the whole list is found here, just as `listed` would find it.
 fn draft_list(offsets: [Int], take gaps: Gaps?, take inner: Shape, long: Size) -> Shape {
-  require offsets.size >= 1, long >= 2
+  require offsets.size >= 2, long >= 2
   proved require if gaps is some(rising) { rising.offsets() == anchored(offsets) }
   claim result.addresses() == spread(anchored(offsets), inner.addresses())
 
-  if offsets.size == 1 or (offsets.size < long and not inner.is_draft) {
-    return listed(offsets, inner)
-  }
-
+  if offsets.size < long and not inner.is_draft { return listed(offsets, inner) }
   if spacing.even_stride(offsets) is some(stride) {
     return draft_repeat(offsets.size, stride, inner)
   }

@@ -150,6 +150,13 @@ test "groups that are hidden behind single copies don't make a deep draft" {
   expect drafted(description, 3).count("group") == 1
 }
 
+test "a long group of runs keeps its small form behind single copies" {
+  var rng = random.new(4)
+  runs: Layout = :group([(0, :group(model.random_runs(edit rng, 500, 7, [:f64])))])
+  moved: Layout = each(Layout.list([8], runs), :repeat(1, 0, :list([8], runs)))
+  expect drafted(:group([(-99, :repeat(2, 16, double)), (0, moved)]), long_list).contains("runs(")
+}
+
 test "extreme numbers are refused just as the plain functions refuse them" (seed: u64) {
   var rng = random.new(seed)
   for _ in 0..100 {

@@ -106,6 +106,31 @@ pub proof fn Layout.types_size(self) {
   }
 }
 
+// A repeat or a list that has one copy, and so only moves what's inside it.
+pub data SingleCopy { offset: Int, inner: read Layout }
+
+pub fn single_copy(layout: Layout) -> SingleCopy? {
+  claim if result is some(single) {
+    layout.addresses() == shifted(single.inner.addresses(), single.offset)
+      and layout.types() == single.inner.types()
+  }
+
+  match layout {
+    :repeat(1, _, inner) => SingleCopy { offset: 0, inner }
+    :list([offset], inner) => SingleCopy { offset, inner }
+    else => none
+  }
+}
+
+// Whether the layout has only runs and groups. This looks no further than its first repeat or list.
+pub fn is_only_runs(layout: Layout) -> Bool {
+  match layout {
+    :run(_, _) => true
+    :group(members) => members.all(member => is_only_runs(member.1))
+    :repeat(_, _, _) | :list(_, _) => false
+  }
+}
+
 // This is the largest Size, so no memory is larger.
 pub const max_bytes = 1 << 56
 

@@ -2,7 +2,7 @@
 //
 // It works from the leaves up. Each function below is given shapes that are already simplified.
 import ./addresses { anchored, laid_out, shifted, spread, steps }
-import ./layout { Layout }
+import ./layout { Layout, is_only_runs, single_copy }
 import ./shape { Group, Placed, Shape }
 import ./spacing { Stretch }
 
@@ -40,8 +40,9 @@ pub fn simplify(layout: Layout) -> Placed? {
   }
 }
 
-// Adds a layout's parts. Groups inside groups are opened up before they're simplified, or a layout
-// that was built by adding one member at a time would be simplified again for each member.
+// Adds a layout's parts. Groups and single copies inside groups are opened up before they're
+// simplified, or a layout that was built by adding one member at a time would be simplified again
+// for each member. A single copy that has only runs is left whole, as it is in `draft`.
 //
 // The offset is an i128 because a member that selects nothing may be anywhere.
 fn Parts.add_layout(edit self, offset: i128, layout: Layout) {
@@ -55,6 +56,8 @@ fn Parts.add_layout(edit self, offset: i128, layout: Layout) {
 
       @add_layout(offset + member_offset, member)
     }
+  } else if single_copy(layout) is some(single) and not is_only_runs(single.inner) {
+    @add_layout(offset + single.offset, single.inner)
   } else if simplify(layout) is some(placed) {
     @push(Int(offset + placed.offset), placed.shape)
   }
