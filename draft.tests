@@ -141,6 +141,14 @@ test "a draft doesn't hide the regular spacing of the parts beside it" {
     == "group(0: repeat(16, 8, repeat(3, 1000, run(8))), 5000: list([0, 16, 56], run(8)))"
 }
 
+test "a long irregular list stays in one piece after a header of many fields" {
+  var rng = random.new(5)
+  header = List.filled_by(each(15, 16), i => (8 * i, double))
+  cells = model.random_share(edit rng, 2000, 0.9, 8)
+  expect drafted(:group(header + [(1000, :list(cells, double))]), long_list)
+    .contains("rising({cells.size}, run(8))")
+}
+
 test "groups that are hidden behind single copies don't make a deep draft" {
   var description: Layout = :list([0, 16, 56], double)
   for i in 1..=20 {
