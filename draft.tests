@@ -149,6 +149,28 @@ test "a long irregular list stays in one piece after a header of many fields" {
     .contains("rising({cells.size}, run(8))")
 }
 
+// Puts a layout in a repeat, in a list, or in a group with up to 40 members of a run or two.
+fn surrounded(edit rng: Rng, inner: Layout) -> Layout {
+  match rng.below(4) {
+    0 => :repeat(rng.between(1, 2), rng.below(9000), inner)
+    1 => :list(model.random_offsets(edit rng, rng.between(1, 2), 9000), inner)
+    else => {
+      offsets = model.random_offsets(edit rng, rng.below(41), 8)
+      var members = offsets.map(offset => (offset, model.random_layout(edit rng, 2)))
+      members.insert(rng.below(members.size + 1), (rng.below(9000), inner))
+      :group(members)
+    }
+  }
+}
+
+test "an irregular list that's most of a message stays in one piece, wherever it is" (seed: u64) {
+  var rng = random.new(seed)
+  cells = model.random_share(edit rng, 800, 0.5, 8)
+  var description: Layout = :list(cells, double)
+  for _ in 0..3 { description = surrounded(edit rng, description) }
+  expect drafted(description, long_list).contains("rising({cells.size}, run(8))")
+}
+
 test "groups that are hidden behind single copies don't make a deep draft" {
   var description: Layout = :list([0, 16, 56], double)
   for i in 1..=20 {
