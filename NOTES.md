@@ -19,7 +19,8 @@
 - Elements are copied as they are. Byte order isn't converted, and alignment isn't required.
 - `pack` at the very end of the message returns 0, and past the end is refused. `unpack` refuses all of a portion that runs past the end.
 - If a receive has several faults, it reports the memory's bounds first, then an overlap, and then the types.
-- Spacing that covers a whole list is found at any length. A regular stretch inside an irregular list is found only if it has at least 16 items, and repeats every 16 items or fewer, and it isn't looked for if the item is itself a large description. In a list or a group of 256 items or more that samples show to be mostly irregular, transfers don't use such stretches, though a printed plan shows them.
+- Spacing that covers a whole list is found at any length. A regular stretch inside an irregular list is found only if it has at least 16 items, and repeats every 16 items or fewer, and it isn't looked for if the item is itself a large description.
+- In a list of 256 items or more that samples show to be mostly irregular, transfers don't use such stretches, though a printed plan shows them. The same goes for a group that long which has only runs, where a group inside a group counts as its members. If either is in a group, transfers don't use that group's stretches, unless it has 16 or more other members with at least half of its runs, and then they use them all.
 - Checking a receive whose pieces interleave visits each of their runs, and may use one bit for each byte that they span.
 - A layout's depth has no limit but the stack's.
 - A signature's bytes, and the codes of the element types, stay the same between versions.

@@ -283,12 +283,20 @@ fn draft_group(take parts: Parts) -> Shape {
   settled = parts.shapes.count(part => not part.is_draft)
   if settled == parts.shapes.size { return grouped(parts) }
 
-  // That many other parts may have a regular stretch of their own.
-  if settled >= spacing.min_stretch { return all_finished(parts.offsets, parts.shapes) }
+  // That many other parts may have a regular stretch of their own. Finding it splits up the drafts
+  // too, which is only worthwhile if those parts have most of the runs.
+  if settled >= spacing.min_stretch and not is_mostly_drafts(parts.shapes) {
+    return all_finished(parts.offsets, parts.shapes)
+  }
 
   offsets = from_first(parts.offsets)
   var shapes = parts.into_shapes()
   if shapes.size == 1 { shapes.remove(0) } else { Shape.group(offsets, shapes).as_draft() }
+}
+
+fn is_mostly_drafts(shapes: [Shape]) -> Bool {
+  in_drafts = shapes.sum(part => if part.is_draft { Int(part.run_count) } else { 0 })
+  2 * in_drafts > shapes.sum(part => Int(part.run_count))
 }
 
 // This takes the same steps as `grouped`: it looks for a block, joins, and looks for a block again.
