@@ -60,3 +60,8 @@ test "a grid that no memory could hold is refused" {
   axis = Axis { size: 1 << 40, count: 1 }
   expect Layout.box(:u8, [axis, axis]) fails TooLarge {}
 }
+
+test "an empty box at the far end of many axes selects nothing" {
+  axes = List.filled(200, Axis { size: 1, start: 1, count: 0 })
+  expect measure(Layout.box(:u8, axes + [Axis { size: max_bytes, count: 1 }])) is none
+}
