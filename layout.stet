@@ -235,6 +235,8 @@ OutsideGrid is Shown {
 // Selects a box of a grid whose cells are one element each. Cells along the last axis are side by
 // side in memory, as in C. For a cell of several elements, add an axis.
 pub fn Layout.box(element: Element, axes: [Axis]) -> Layout fails OutsideGrid | TooLarge {
+  claim never panics
+
   var box: Layout = :run(element, 1), stride: Int = element.size, corner = 0
   for i, axis in reverse axes {
     if axis.start + axis.count > axis.size { fail OutsideGrid { axis: i } }
