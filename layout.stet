@@ -239,10 +239,14 @@ pub fn Layout.box(element: Element, axes: [Axis]) -> Layout fails OutsideGrid | 
 
   var box: Layout = :run(element, 1), stride: Int = element.size, corner = 0
   for i, axis in reverse axes {
+    invariant 0 <= stride <= max_bytes and (stride == 0 or corner < stride)
+
     if axis.start + axis.count > axis.size { fail OutsideGrid { axis: i } }
     if i128(stride) * axis.size > max_bytes { fail TooLarge {} }
     box = :repeat(axis.count, stride, box)
-    corner += axis.start * stride
+
+    // An empty box has no corner, and may start outside the grid.
+    if axis.count > 0 { corner += axis.start * stride }
     stride *= axis.size
   }
 
