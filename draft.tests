@@ -187,19 +187,32 @@ test "a long group of runs keeps its small form behind single copies" {
   expect drafted(:group([(-99, :repeat(2, 16, double)), (0, moved)]), long_list).contains("runs(")
 }
 
+// For a layout that's too large for the model.
+fn expect_like_plain(description: Layout) {
+  var types = Signature.empty()
+  found = draft(description, edit types, 2) catch TooLarge(_) {
+    expect layout.measure(description) fails TooLarge {}
+    return
+  }
+
+  expect found.map(placed => extent(placed)) == layout.measure(description)
+  expect found.map(placed => Placed { ..placed, shape: finished(placed.shape) })
+    == simplify(description)
+  expect types.to_bytes() == signature.of(description).to_bytes()
+}
+
 test "extreme numbers are refused just as the plain functions refuse them" (seed: u64) {
   var rng = random.new(seed)
-  for _ in 0..100 {
-    description = model.extreme_layout(edit rng, 3)
-    var types = Signature.empty()
-    found = draft(description, edit types, 2) catch TooLarge(_) {
-      expect layout.measure(description) fails TooLarge {}
-      continue
-    }
+  for _ in 0..100 { expect_like_plain(model.extreme_layout(edit rng, 3)) }
+}
 
-    expect found.map(placed => extent(placed)) == layout.measure(description)
-    expect found.map(placed => Placed { ..placed, shape: finished(placed.shape) })
-      == simplify(description)
-    expect types.to_bytes() == signature.of(description).to_bytes()
-  }
+test "a weave near the limits is refused just as the plain functions refuse it" {
+  start = each(0, 1 << 49, 1 << 50, -(1 << 50), (1 << 56) - 99, -(1 << 56))
+  stride = each(8, -8, 1 << 48, 1 << 50, -(1 << 50))
+  (rounds, count) = (each(2, 65, 256), each(1, 1 << 50, 1 << 55))
+  members = List.filled_by(2 * rounds, i => {
+    if i % 2 == 0 { (start + i / 2 * stride, Layout.run(:u8, count)) } else { (i, double) }
+  })
+
+  expect_like_plain(:group(members))
 }

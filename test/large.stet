@@ -66,6 +66,16 @@ fn main() {
   send("runs", cells, :group(runs), woven, :group(places))
   send("weave", woven, :group(places), cells, :group(runs))
 
+  // A weave of several types lists each round in its signature's bytes.
+  id: Layout = :run(:i64, 1)
+  with_ids = List.filled_by(count, i => {
+    if i % 2 == 0 { (4 * i, double) } else { (8 * (count + i), id) }
+  })
+
+  records: Layout = :repeat(count / 2, 16, :group([(0, double), (8, id)]))
+  side_by_side = List.filled_by(count, i => 8 * i)
+  send("ids", with_ids.map(member => member.0), :group(with_ids), side_by_side, records)
+
   // The repeat at the end takes in every member before it, one at a time.
   var members = List.filled_by(count, i => (16 * i, double))
   members.push((16 * count, :repeat(2, 16, double)))
