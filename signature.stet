@@ -373,6 +373,8 @@ fn write(signature: Signature, edit out: List<u8>) {
 }
 
 pub fn Signature.from_bytes(bytes: [u8]) -> Signature fails BadSignature {
+  claim never panics except ["deep recursion", "deep values"]
+
   var input = cursor.new(bytes)
   signature = parse(edit input, max_bytes) catch cursor.Error(_) { fail BadSignature {} }
   if not input.is_at_end() { fail BadSignature {} }
@@ -382,10 +384,14 @@ pub fn Signature.from_bytes(bytes: [u8]) -> Signature fails BadSignature {
 // Reads a signature for at most `room` bytes. A pattern gets half of that or less, so hostile input
 // can't nest deeply.
 fn parse(edit input: Cursor, room: Size) -> Signature fails BadSignature | cursor.Error {
+  claim if succeeds { result.size <= room }
+  claim never panics except ["deep recursion", "deep values"]
   decreases room
 
   var signature = Signature {}
   for _ in 0..input.varint_size() {
+    invariant signature.size <= room
+
     (code, count) = (input.u8(), input.varint_size())
     left = room - signature.size
     if code == pattern_code {
