@@ -173,11 +173,6 @@ fn add_members(
     invariant types.types() == (old types).types() + group_types(members[..i])
 
     proof next_member(members, i)
-    proof addresses.shift_join(
-      group_addresses(members[..i]),
-      shifted(member.addresses(), offset),
-      origin,
-    )
     proof addresses.shift_twice(member.addresses(), offset, origin)
     reach = add_member(edit parts, edit types, origin + offset, member, long) else continue
     moved = reach.copies(1, offset, offset)
@@ -366,8 +361,6 @@ fn strand_runs(weave: Weave) -> Parts {
 
   var parts = Parts.of([], [])
   for n in 0..weave.rounds {
-    invariant parts.addresses() == woven(weave.strands, n)
-
     spec (places, pieces) = (round_places(weave.strands, n), round_pieces(weave.strands))
     for i, strand in weave.strands {
       invariant parts.addresses() == woven(weave.strands, n) + laid_out(places[..i], pieces[..i])

@@ -62,6 +62,7 @@ pub fn check_disjoint(shape: Shape, origin: Int) fails Overlap {
         every i in 0..j { gaps.offsets()[i] + gaps.smallest <= gaps.offsets()[j] }
       }
 
+      // So no two of them share a byte.
       proof distinct.spread_distinct(gaps.offsets(), inner.addresses(), inner.low, inner.high)
     }
     :runs(runs) => if not runs.is_rising() { check_runs(shape, origin) }

@@ -187,6 +187,8 @@ pub fn Runs.join(edit self) {
     size = Int(@starts[i + 1]) - start
     (@offsets[kept], @starts[kept]) = (offset, start)
     proof same_runs(@offsets, @starts, before, before_starts, kept - 1)
+
+    // The kept runs select what the first i did, and one that touches them lengthens the last.
     prove first_addresses(@offsets, @starts, kept) == first_addresses(given, given_starts, i)
     prove if offset == end {
       stretch(@offsets[kept - 1], end + size)

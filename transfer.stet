@@ -244,6 +244,8 @@ fn copy_group(
 
   var next = first + 1
   later = group.nested[group.nested.partition_point(part => part <= first)..]
+
+  // The parts that this loop steps over are all runs.
   prove every i in next..last { group.shapes[i].form is :run or later.has(i) }
   for n, i in later {
     invariant first < next <= last
@@ -352,8 +354,6 @@ fn copy_items(
     first += 1
   }
 
-  prove from <= first * item.size
-    and goal.gains(old target, target, spot.packed + from, spot.packed + first * item.size)
   if first < end {
     prove every i in first..end {
       goal.has_part(spot.packed + i * item.size, spot.memory + offsets[i], piece, 0, item.size)
@@ -560,8 +560,6 @@ fn copy_columns(goal: Goal, source: [u8], edit target: [u8], batch: Batch, spot:
   proof addresses.spread_item(steps(count, stride), cell.addresses(), 0)
   var first = batch.first
   while first < batch.end {
-    invariant goal.gains(old target, target, from, spot.packed + first * batch.item.size)
-
     corner = batch.spot_of(spot, first)
     blocks = Blocks { count, size: cell.size, packed: corner.packed, spacing: cell.size }
     memory = Even { start: corner.memory, stride }
