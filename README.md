@@ -59,7 +59,7 @@ The position is all the state that a transfer has. So a portion may start at any
 Simplifying joins runs that touch, merges nested repeats, and finds even spacing, repeated blocks and regular stretches in lists and groups. It doesn't promise the smallest possible description. A long list that's mostly irregular is transferred in one piece, because stepping into its short stretches would be slower. Those are only looked for when the plan is printed, which for such a list takes far longer than making it.
 
 ## Speed
-Making a plan reads each list about once, so it's cheap enough to do at every step. A long list is quickest if its offsets rise, by less than 64 KiB at a time, and then the plan keeps about two bytes for each. A long group is quickest if its members are all runs, within 2 GiB of the first, and then the plan keeps eight bytes for each. Finding a position takes a division or a binary search at each level of the plan.
+Making a plan reads each list about once, so it's cheap enough to do at every step, and deep nesting costs the same at each level. A long list is quickest if its offsets rise, by less than 64 KiB at a time, and then the plan keeps about two bytes for each. A long group is quickest if its members are all runs, within 2 GiB of the first, and then the plan keeps eight bytes for each. Finding a position takes a division or a binary search at each level of the plan.
 
 bench/exchanges.stet times the exchanges of a simulation. These are milliseconds a step on one core of a Xeon, and they vary by a quarter or more from run to run. Planning is both plans, the signature and the receiver, and sending is packing and unpacking.
 
@@ -87,7 +87,7 @@ bench/main.stet compares the package, in portions of 64 KiB, with a loop that's 
 | 2 million runs of random sizes | 67 MB | 11 | 1.0 | 14 | 25 | 17 | 21 |
 
 ## What's proved
-These hold for every call that returns, and are proved of the code that really runs, with its quick ways for long lists and groups. The claims are in scatter.stet and proved.stet.
+These hold for every call that returns, and are proved of the code that really runs, with its quick ways for long lists and groups. Most of the claims are in scatter.stet and proved.stet.
 - A plan selects its layout's bytes in order, its `size` is their number, and they all lie in `low..high`. Its signature has its layout's element types.
 - `pack` fills the buffer with the message's bytes from that position, and returns the size of the buffer, or of the rest of the message if that's smaller. It leaves the rest of the buffer alone.
 - `unpack` puts each byte of the portion in its place, and changes no other byte of the memory.
@@ -95,11 +95,14 @@ These hold for every call that returns, and are proved of the code that really r
 - `pack` and `unpack` are refused exactly when `low..high` leaves the memory, or the position or the portion leaves the message. A refused call writes nothing. Neither call allocates.
 - `receiver` succeeds exactly when `low..high` is inside the memory, no byte would be written twice, and the signature that it's given has the same elements, however they're nested. An Overlap names a byte that would be written twice, and TypesDiffer names the first place that differs and both types there.
 
+`Layout.box` is also proved never to panic. So is `Signature.from_bytes`, whatever bytes it's given, apart from running out of stack.
+
 ## What's only tested
 This is where the proofs stop. Most of these are compared with a slow model that lists every byte (model.tests), on random layouts, and so is what's proved.
 - A signature reads back from its bytes, and malformed bytes are refused. So the type check is proved for `plan.signature()`, and carrying that to another process is tested.
 - `Plan` refuses only a layout that's too large, and `low..high` is no wider than it has to be. The proofs would allow more refusals of either kind. Both are compared with the plain `measure`.
 - A late position is reached without walking through what comes before it. test/seek.stet times that in each form that a long plan can have, against a plan with a thousandth of the items.
-- Huge repeats are checked for overlaps and compared without being expanded.
+- Huge repeats' types are compared without expanding them. Nor are they expanded to look for an overlap, unless their pieces interleave in a way that the strides alone don't settle.
+- Planning costs no more at each level of a deep layout than of a shallow one. test/nesting.stet times that for each kind of nesting.
 - Regular spacing is found, a plan prints as the plain `simplify` would make it, and `Layout.box` selects the right cells.
-- No call panics or runs forever. Indexes and sums are also checked at run time, so a bug can't reach outside the slices that you pass.
+- No call runs forever, and no other call panics, except that `Plan` runs out of stack on a layout that's some hundreds of thousands of levels deep. Indexes and sums are also checked at run time, so a bug can't reach outside the slices that you pass.
