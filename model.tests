@@ -217,3 +217,15 @@ pub fn random_weave(edit rng: Rng, rounds: Size) -> List<(Int, Layout)> {
     (start + i / strands.size * stride, run)
   })
 }
+
+// Lists the longest ranges of bytes that haven't arrived.
+pub fn missing(has_arrived: [Bool]) -> List<(Int, Int)> {
+  var ranges = List<(Int, Int)>()
+  for at, flag in has_arrived {
+    if flag { continue }
+    if at == 0 or has_arrived[at - 1] { ranges.push((at, at)) }
+    ranges[ranges.size - 1].1 += 1
+  }
+
+  ranges
+}
