@@ -229,3 +229,29 @@ pub fn missing(has_arrived: [Bool]) -> List<(Int, Int)> {
 
   ranges
 }
+
+// A delivery that keeps the first copy of every byte, and looks at every element in each call.
+pub data Delivery { layout: Layout, bytes: List<u8?> }
+
+pub fn Delivery.new(layout: Layout) -> Delivery {
+  Delivery { layout, bytes: addresses(layout).map(_ => none) }
+}
+
+pub fn Delivery.has_arrived(self) -> List<Bool> { @bytes.map(byte => byte is not none) }
+
+pub fn Delivery.receive(edit self, edit memory: [u8], position: Int, portion: [u8]) {
+  had_arrived = @has_arrived()
+  for i, byte in portion {
+    if @bytes[position + i] is none { @bytes[position + i] = byte }
+  }
+
+  var start = 0
+  for (address, element) in elements(@layout) {
+    end = start + element.size
+    if had_arrived[start..end].has(false) and not @bytes[start..end].has(none) {
+      memory[address..address + element.size].copy_from(@bytes[start..end].filter_map(byte => byte))
+    }
+
+    start = end
+  }
+}

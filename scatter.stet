@@ -2,20 +2,25 @@
 //
 // Write a Layout, and make a Plan from it once. The selected bytes, in order and with no gaps, are
 // the plan's *message*, and `pack` copies out any portion of that. The other side makes a Receiver
-// from its own plan and the sender's signature, and gives each portion to `unpack`.
+// from its own plan and the sender's signature, and gives each portion to `unpack`. Or it starts
+// a Delivery, which combines each element with the memory once, and knows what's still missing.
 
 pub module
 
+import sorted { SortedMap }
 import ./addresses { all_within }
 import ./distinct { are_distinct, has_twice }
 import ./draft { draft, finished, long_list }
 import ./goal { Goal, written, written_once }
 import ./layout
+import ./missing { Missing }
 import ./overlap
 import ./periods { is_first_difference }
 import ./shape { Placed }
 import ./signature
 import ./transfer { Spot }
+
+part delivery
 
 pub type Element = layout.Element
 pub type Layout = layout.Layout
@@ -25,6 +30,7 @@ pub type TooLarge = layout.TooLarge
 pub type OutsideGrid = layout.OutsideGrid
 pub type BadSignature = signature.BadSignature
 pub type Overlap = overlap.Overlap
+pub type Span = missing.Span
 
 // The layout selects bytes in low..high, and not all of those are in the memory.
 pub data OutsideMemory { low: Int, high: Int, memory_size: Size }

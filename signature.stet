@@ -186,6 +186,31 @@ pub fn element_at(signature: Signature, position: Size) -> Element? {
   }
 }
 
+// Bytes from..to of a message, which are a whole number of elements of one type.
+pub data Stretch { element: Element, from: Size, to: Size }
+
+// Returns a stretch that has this byte. It goes straight down, with a search at each level.
+pub fn stretch_at(signature: Signature, position: Size) -> Stretch {
+  require position < signature.size
+
+  segment = signature.segments[segment_index(signature.segments, position)]
+  match segment.item {
+    :element(element) => Stretch { element, from: segment.start, to: segment.end }
+    :pattern(pattern) | :rounds(pattern) => {
+      phase = (position - segment.start) % pattern.size
+      Stretch { element, from, to } = stretch_at(pattern, phase)
+      Stretch { element, from: position - phase + from, to: position - phase + to }
+    }
+  }
+}
+
+// Returns where the element that has this byte begins. At the end of the message, that's the end.
+pub fn element_start(signature: Signature, position: Size) -> Size {
+  if position == signature.size { return position }
+  stretch = stretch_at(signature, position)
+  position - (position - stretch.from) % stretch.element.size
+}
+
 fn segment_index(segments: [Segment], position: Int) -> Size {
   claim result <= segments.size
   claim if result > 0 { segments[result - 1].end <= position }

@@ -113,3 +113,18 @@ test "whatever is read can be compared and written again" (bytes: List<SmallByte
     expect first_difference(signature, Signature.from_bytes(signature.to_bytes())) is none
   }
 }
+
+test "each byte's element is found, however the types are nested" (seed: u64) {
+  var rng = random.new(seed), start = 0
+  layout = model.random_layout(edit rng)
+  signature = of(layout)
+  for element in model.types(layout) {
+    for at in start..start + element.size {
+      expect element_start(signature, at) == start and stretch_at(signature, at).element == element
+    }
+
+    start += element.size
+  }
+
+  expect element_start(signature, start) == start
+}

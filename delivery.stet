@@ -1,0 +1,67 @@
+// Combines one message with memory, each element exactly once, however its portions come.
+part of scatter
+
+pub type Operation = replace
+
+// One message on its way into memory. It can't be copied, since each copy would add the same bytes.
+pub unique type Delivery {
+  receiver: Receiver,
+  operation: Operation,
+  awaited: Missing,
+  // What has come of each element that has only some of its bytes, by where the element begins.
+  // There's at most one of those at each end of a missing range.
+  partial: SortedMap<Size, [u8; 8]>,
+}
+
+// Starts a delivery of one message. A receiver can have any number of them at once.
+pub fn Receiver.delivery(self, operation: Operation) -> Delivery {
+  Delivery { receiver: self, operation, awaited: Missing(@plan.size), partial: SortedMap.new() }
+}
+
+// How many different bytes of the message have arrived.
+pub fn Delivery.arrived(self) -> Size { @receiver.plan.size - @awaited.count }
+
+pub fn Delivery.is_complete(self) -> Bool { @awaited.count == 0 }
+
+// The positions that haven't arrived. The ranges rise, and none is empty or touches another.
+pub fn Delivery.missing(self) -> List<Span> { @awaited.ranges() }
+
+// Takes a portion, which begins at byte `position`, and ignores any bytes that have come before.
+// Each element that this completes is combined with what the memory holds now.
+pub fn Delivery.receive(edit self, edit memory: [u8], position: Int, portion: [u8])
+    fails OutsideMemory | OutsideMessage {
+  @receiver.plan.check_memory(memory.size)
+  @receiver.plan.check_portion(position, portion.size)
+
+  var at = position
+  while @awaited.first_in(at, position + portion.size) is some(fresh) {
+    at = @accept(edit memory, fresh.from, portion[fresh.from - position..fresh.to - position])
+  }
+}
+
+// Takes the first of some missing bytes: either all their whole elements, or a part of one element.
+// Returns the position after those that it took.
+fn Delivery.accept(edit self, edit memory: [u8], from: Size, fresh: [u8]) -> Size
+    fails OutsideMemory | OutsideMessage {
+  types = @receiver.plan.signature()
+  start = signature.element_start(types, from)
+  end = start + signature.stretch_at(types, from).element.size
+  if start == from and end <= from + fresh.size {
+    to = signature.element_start(types, from + fresh.size)
+    @receiver.unpack(edit memory, from, fresh[..to - from])
+    @awaited.remove(from, to)
+    return to
+  }
+
+  to = min(end, from + fresh.size)
+  var bytes = @partial.remove(start) else [u8(0); 8]
+  bytes[from - start..to - start].copy_from(fresh[..to - from])
+  @awaited.remove(from, to)
+  if @awaited.first_in(start, end) is none {
+    @receiver.unpack(edit memory, start, bytes[..end - start])
+  } else {
+    _ = @partial.put(start, bytes)
+  }
+
+  to
+}
