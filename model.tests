@@ -1,6 +1,7 @@
 // What a layout means, in the slowest and plainest way, and random layouts to compare on. Nothing
 // here calls the package's code.
 import random { Rng }
+import ./combine { Operation }
 import ./layout { Element, Layout }
 
 // Lists the layout's elements in order, each with its address.
@@ -254,4 +255,93 @@ pub fn Delivery.receive(edit self, edit memory: [u8], position: Int, portion: [u
 
     start = end
   }
+}
+
+// Combines the bytes of two elements, in exact integers apart from the sum of two f32s or f64s.
+pub fn combined(operation: Operation, element: Element, held: [u8], sent: [u8]) -> List<u8> {
+  if operation is :replace { return copy sent }
+  if is_nan(element, held) or is_nan(element, sent) { return bytes_of(-1, element) }
+  (a, b) = (rank(element, held), rank(element, sent))
+  if operation is :min {
+    return if a <= b { copy held } else { copy sent }
+  }
+
+  if operation is :max {
+    return if a >= b { copy held } else { copy sent }
+  }
+
+  (x, y) = (bits_of(held), bits_of(sent))
+  sum: i128 = match element {
+    :f16 => half_sum(Int(x), Int(y))
+    :f32 => (F32.from_bits(u32(x)) + F32.from_bits(u32(y))).bits()
+    :f64 => (F64.from_bits(u64(x)) + F64.from_bits(u64(y))).bits()
+    else => a + b
+  }
+
+  bytes_of(sum, element)
+}
+
+fn bits_of(bytes: [u8]) -> i128 {
+  var bits: i128 = 0
+  for byte in reverse bytes { bits = 256 * bits + byte }
+  bits
+}
+
+pub fn bytes_of(bits: i128, element: Element) -> List<u8> {
+  List.filled_by(element.size, i => u8.wrap(bits >> (8 * i)))
+}
+
+fn sign_bit(element: Element) -> i128 { i128(1) << (8 * element.size - 1) }
+
+fn infinity(element: Element) -> i128? {
+  match element {
+    :f16 => 0x7C00
+    :f32 => 0x7F80_0000
+    :f64 => 0x7FF0_0000_0000_0000
+    else => none
+  }
+}
+
+pub fn is_nan(element: Element, bytes: [u8]) -> Bool {
+  infinity(element) is some(largest) and bits_of(bytes) % sign_bit(element) > largest
+}
+
+// An integer's value, or a number that puts floats in order, with -0 just below +0.
+fn rank(element: Element, bytes: [u8]) -> i128 {
+  (bits, sign) = (bits_of(bytes), sign_bit(element))
+  if bits < sign or element is :u8 | :u16 | :u32 | :u64 { return bits }
+  if infinity(element) is none { bits - 2 * sign } else { sign - bits - 1 }
+}
+
+// Adds two f16s exactly, and then searches for the nearest f16.
+fn half_sum(a: Int, b: Int) -> Int {
+  (a_is_infinite, b_is_infinite) = (a % 0x8000 == 0x7C00, b % 0x8000 == 0x7C00)
+  if a_is_infinite and b_is_infinite and a != b { return 0xFFFF }
+  if a_is_infinite { return a }
+  if b_is_infinite { return b }
+
+  sum = half_units(a) + half_units(b)
+  if sum == 0 { return a & b & 0x8000 }
+  var below = 0
+  for bit in reverse 0..15 {
+    if half_units(below + (1 << bit)) <= sum.abs() { below += 1 << bit }
+  }
+
+  past_middle = 2 * sum.abs() - half_units(below) - half_units(below + 1)
+  nearest = below + Int(past_middle > 0 or (past_middle == 0 and below % 2 == 1))
+  min(nearest, 0x7C00) + if sum < 0 { 0x8000 } else { 0 }
+}
+
+// An f16's value in units of 2^-24, as if the largest exponent were an ordinary one.
+fn half_units(bits: Int) -> Int {
+  (exponent, fraction) = (bits / 1024 % 32, bits % 1024)
+  units = if exponent == 0 { fraction } else { (1024 + fraction) << (exponent - 1) }
+  if bits >= 0x8000 { -units } else { units }
+}
+
+// The values at which an element's arithmetic changes: zeros, ends, infinities and NaNs.
+pub fn edge_values(element: Element) -> List<List<u8>> {
+  (sign, top) = (sign_bit(element), infinity(element) else sign_bit(element) / 2)
+  magnitudes: List<i128> = [0, 1, 2, top - 1, top, top + 1, sign - 1]
+  magnitudes.flat_map(bits => [bytes_of(bits, element), bytes_of(sign + bits, element)].list())
 }
