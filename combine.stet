@@ -1,6 +1,7 @@
 // The arithmetic of a delivery, and the inner loops that do it.
 import ./kernels { Blocks }
 import ./layout { Element }
+import ./signature { Cycles, Signature, cycles_at, stretch_at }
 
 // What a delivery does with each element that's sent and the one that memory holds.
 pub type Operation = replace | sum | min | max
@@ -90,8 +91,38 @@ inline fn combine_run(operation: Operation, element: Element, edit held: [u8], s
   }
 }
 
+// Combines two copies of the same whole elements of a message, which begin at this position. Where
+// the types repeat, it goes a field at a time, so that each is one tight loop.
+pub fn combine_packed(
+  operation: Operation,
+  types: Signature,
+  position: Size,
+  edit held: [u8],
+  sent: [u8],
+) {
+  var start = 0
+  while start < held.size {
+    Cycles { count, size } = cycles_at(types, position + start, position + held.size)
+    var at = start
+    while at < start + size {
+      field = stretch_at(types, position + at)
+      end = min(field.to - position, start + size)
+      combine_blocks(operation, field.element, edit held, sent, Blocks {
+        count,
+        size: end - at,
+        packed: at,
+        spacing: size,
+      })
+
+      at = end
+    }
+
+    start += count * size
+  }
+}
+
 // Combines blocks that are in the same places in both.
-pub simd fn combine_blocks(
+simd fn combine_blocks(
   operation: Operation,
   element: Element,
   edit held: [u8],

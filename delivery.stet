@@ -1,7 +1,15 @@
 // Combines one message with memory, each element exactly once, however its portions come.
 part of scatter
 
-pub type Operation = replace
+// A sum, a min or a max was asked for, and the message has an element of type `byte`. The first of
+// them is at this position.
+pub data NoArithmetic { position: Size }
+
+NoArithmetic is Shown {
+  fn text(self) -> Text {
+    "byte {@position} of the message is a raw byte, which has no arithmetic"
+  }
+}
 
 // One message on its way into memory. It can't be copied, since each copy would add the same bytes.
 pub unique type Delivery {
@@ -14,7 +22,11 @@ pub unique type Delivery {
 }
 
 // Starts a delivery of one message. A receiver can have any number of them at once.
-pub fn Receiver.delivery(self, operation: Operation) -> Delivery {
+pub fn Receiver.delivery(self, operation: Operation) -> Delivery fails NoArithmetic {
+  if operation is not :replace and @first_raw_byte is some(position) {
+    fail NoArithmetic { position }
+  }
+
   Delivery { receiver: self, operation, awaited: Missing(@plan.size), partial: SortedMap.new() }
 }
 
@@ -48,7 +60,7 @@ fn Delivery.accept(edit self, edit memory: [u8], from: Size, fresh: [u8]) -> Siz
   end = start + signature.stretch_at(types, from).element.size
   if start == from and end <= from + fresh.size {
     to = signature.element_start(types, from + fresh.size)
-    @receiver.unpack(edit memory, from, fresh[..to - from])
+    @receiver.combine(@operation, edit memory, from, fresh[..to - from])
     @awaited.remove(from, to)
     return to
   }
@@ -58,10 +70,42 @@ fn Delivery.accept(edit self, edit memory: [u8], from: Size, fresh: [u8]) -> Siz
   bytes[from - start..to - start].copy_from(fresh[..to - from])
   @awaited.remove(from, to)
   if @awaited.first_in(start, end) is none {
-    @receiver.unpack(edit memory, start, bytes[..end - start])
+    @receiver.combine(@operation, edit memory, start, bytes[..end - start])
   } else {
     _ = @partial.put(start, bytes)
   }
 
   to
+}
+
+// A tile should fit easily in the first-level cache, with the memory that it came from.
+const tile_size = 4096
+
+// Combines a portion that's a whole number of elements with the memory.
+fn Receiver.combine(self, operation: Operation, edit memory: [u8], position: Size, portion: [u8])
+    fails OutsideMemory | OutsideMessage {
+  if operation is :replace { return @unpack(edit memory, position, portion) }
+
+  var done = 0
+  while done < portion.size {
+    done += @combine_tile(operation, edit memory, position + done, portion[done..])
+  }
+}
+
+// Combines the first few elements of a portion, and returns their size. A shape has no types, so
+// it packs what the memory holds, combines that by the signature, and unpacks the result.
+fn Receiver.combine_tile(
+  self,
+  operation: Operation,
+  edit memory: [u8],
+  position: Size,
+  portion: [u8],
+) -> Size fails OutsideMemory | OutsideMessage {
+  types = @plan.signature()
+  size = signature.element_start(types, position + min(portion.size, tile_size)) - position
+  var tile = [u8(0); tile_size]
+  _ = @plan.pack(memory, position, edit tile[..size])
+  combine.combine_packed(operation, types, position, edit tile[..size], portion[..size])
+  @unpack(edit memory, position, tile[..size])
+  size
 }

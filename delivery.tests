@@ -1,6 +1,13 @@
 import random { Rng }
 import ./model
-import ./scatter { Delivery, Layout, OutsideMemory, OutsideMessage, Overlap, Plan, Receiver, Span }
+import ./scatter {
+  Delivery, Layout, NoArithmetic, Operation, OutsideMemory, OutsideMessage, Overlap, Plan, Receiver,
+  Span,
+}
+
+const double: Layout = :run(:f64, 1)
+
+fn doubles(values: [F64]) -> List<u8> { values.flat_map(value => value.bits().le_bytes().list()) }
 
 fn receiver_of(description: Layout) -> Receiver {
   plan = Plan(description)
@@ -40,36 +47,209 @@ test "a portion is refused as an unpack is, and changes nothing, even once all h
   expect memory == before and delivery.missing() == missing
 }
 
-// Each portion has new random bytes, so only the first copy of each gives the model's memory.
+test "a message is summed once, and each delivery of a receiver has its own progress" {
+  receiver = receiver_of(:list([32, 0, 16], double))
+  message = doubles([0.5, 10, -3])
+  var memory = doubles([1, 2, 3, 4, 5, 6]), first = receiver.delivery(:sum)
+  for _ in 0..2 {
+    first.receive(edit memory, 0, message)
+    expect memory == doubles([11, 2, 0, 4, 5.5, 6])
+    expect first.is_complete() and first.arrived() == 24 and first.missing().is_empty()
+  }
+
+  var second = receiver.delivery(:sum)
+  second.receive(edit memory, 0, message)
+  expect memory == doubles([21, 2, -3, 4, 6, 6])
+}
+
+test "an element is summed by the portion that completes it, and not by one that's refused" {
+  message = doubles([0.5, 10, -3])
+  var memory = doubles([1, 2, 3, 4, 5, 6])
+  var delivery = receiver_of(:list([32, 0, 16], double)).delivery(:sum)
+  delivery.receive(edit memory, 4, message[4..20])
+  expect memory == doubles([11, 2, 3, 4, 5, 6])
+  expect delivery.arrived() == 16 and delivery.missing() == spans([(0, 4), (20, 24)])
+
+  delivery.receive(edit memory, 0, message[..10])
+  expect delivery.receive(edit memory, 20, message[..8]) fails OutsideMessage { .. }
+  expect delivery.receive(edit memory[..39], 18, message[18..]) fails OutsideMemory { .. }
+  expect memory == doubles([11, 2, 3, 4, 5.5, 6]) and not delivery.is_complete()
+  expect delivery.arrived() == 20 and delivery.missing() == spans([(20, 24)])
+
+  delivery.receive(edit memory, 18, message[18..])
+  expect memory == doubles([11, 2, 0, 4, 5.5, 6]) and delivery.is_complete()
+}
+
+// Returns the memory after a message, which must be the same whole or a byte at a time, backward.
+fn delivered(description: Layout, operation: Operation, held: [u8], message: [u8]) -> List<u8> {
+  receiver = receiver_of(description)
+  var whole = copy held, at_once = receiver.delivery(operation)
+  at_once.receive(edit whole, 0, message)
+  var pieced = copy held, by_byte = receiver.delivery(operation)
+  for at in reverse 0..message.size { by_byte.receive(edit pieced, at, message[at..at + 1]) }
+  expect pieced == whole
+  whole
+}
+
+fn mixed(a: u8, b: i16, c: u32, d: F32) -> List<u8> {
+  concat([[a], u16.wrap(b).le_bytes(), c.le_bytes(), d.bits().le_bytes()])
+}
+
+test "each element of a mixed and unaligned record goes by its own type" {
+  record: Layout =
+    :group([(0, :run(:u8, 1)), (1, :run(:i16, 1)), (3, :run(:u32, 1)), (7, :run(:f32, 1))])
+  (held, message) = (mixed(200, -2, 4_294_967_295, 16_777_216), mixed(100, 3, 2, 1))
+  expect delivered(record, :sum, held, message) == mixed(44, 1, 1, 16_777_216)
+  expect delivered(record, :min, held, message) == mixed(100, -2, 2, 1)
+  expect delivered(record, :max, held, message) == mixed(200, 3, 4_294_967_295, 16_777_216)
+}
+
+test "min and max give NaN for either NaN, and count -0 as less than +0" {
+  (four, nan) = (Layout.run(:f64, 4), F64.nan())
+  (held, message) = (doubles([nan, 1, 0.0, -0.0]), doubles([1, nan, -0.0, 0.0]))
+  (operation, zero) = each((Operation.min, -0.0), (:max, 0.0))
+  expect model.with_one_nan(four, delivered(four, operation, held, message))
+    == model.with_one_nan(four, doubles([nan, nan, zero, zero]))
+}
+
+fn halves(values: [F32]) -> List<u8> {
+  values.flat_map(value => value.half_bits().le_bytes().list())
+}
+
+test "a sum of f16s rounds ties to even, and overflows to infinity" {
+  expect delivered(:run(:f16, 3), :sum, halves([2048, 2048, 65_504]), halves([1, 3, 16]))
+    == halves([2048, 2052, F32.infinity()])
+}
+
+test "an element is combined with what the memory holds when its last byte comes" {
+  receiver = receiver_of(:run(:i32, 1))
+  var cell: [u8; 4] = [1, 0, 0, 0]
+  var first = receiver.delivery(:sum)
+  var second = receiver.delivery(:sum)
+  first.receive(edit cell, 0, [10, 0])
+  expect cell == [1, 0, 0, 0]
+  second.receive(edit cell, 0, [100, 0, 0, 0])
+  expect cell == [101, 0, 0, 0]
+  first.receive(edit cell, 2, [0, 0])
+  expect cell == [111, 0, 0, 0]
+}
+
+test "raw bytes can only be replaced" {
+  receiver = receiver_of(:group([(0, :run(:f64, 2)), (16, :run(:byte, 3))]))
+  expect receiver.delivery(each(Operation.sum, :min, :max)) fails NoArithmetic { position: 16 }
+  expect receiver.delivery(:replace).arrived() == 0
+  expect receiver_of(:group([(0, :run(:f64, 2)), (16, :run(:byte, 0))])).delivery(:sum).arrived()
+    == 0
+  expect "{NoArithmetic { position: 16 }}"
+    == "byte 16 of the message is a raw byte, which has no arithmetic"
+}
+
+test "the first raw byte is named, however it's nested" (seed: u64) {
+  var rng = random.new(seed)
+  (description, _) = model.fitted(model.random_layout(edit rng, 20), 0)
+  receiver = receiver_of(description) catch Overlap(_) { return }
+  types = model.types(description)
+  if types.find(:byte) is some(first) {
+    position = types[..first].sum(element => element.size)
+    expect receiver.delivery(:sum) fails NoArithmetic { position }
+  } else {
+    expect receiver.delivery(:sum).arrived() == 0
+  }
+}
+
+test "an empty message is complete from the start" {
+  var memory = [u8(7)]
+  var delivery = receiver_of(:repeat(0, 8, :run(:byte, 1))).delivery(each(Operation.all))
+  expect delivery.is_complete() and delivery.missing().is_empty()
+  delivery.receive(edit memory, 0, [])
+  expect memory == [7] and delivery.arrived() == 0
+}
+
+test "a sum of a huge message starts at once" {
+  plan = Plan(:repeat(1 << 40, 16, :group([(0, double), (8, :run(:i32, 1))])))
+  expect plan.receiver(plan.signature(), 1 << 44).delivery(:sum).missing()
+    == spans([(0, 13_194_139_533_312)])
+}
+
+// Gives random portions to two deliveries on the same cells, and then what each is missing. Each
+// portion has new bytes, so only the first copy of each byte gives the model's memory.
+fn expect_deliveries(edit rng: Rng, unplaced: Layout, portions: Size) {
+  (description, memory_size) = model.fitted(unplaced, rng.below(3))
+  receiver = receiver_of(description) catch Overlap(_) { return }
+  size = receiver.plan.size
+  has_raw_bytes = model.types(description).has(:byte)
+  operations = List.filled_by(2, _ => if has_raw_bytes {
+    Operation.replace
+  } else {
+    Operation.all[rng.below(4)]
+  })
+
+  var deliveries = operations.map(operation => receiver.delivery(operation))
+  var models = operations.map(operation => model.Delivery(description, operation))
+  var memory = rng.bytes(memory_size)
+  longest = [3, 12, size][rng.below(3)]
+  for _ in 0..portions {
+    (n, from) = (rng.below(2), rng.below(size + 1))
+    portion = rng.bytes(min(rng.below(longest + 1), size - from))
+    expect_receive(edit deliveries[n], edit models[n], edit memory, from, portion)
+  }
+
+  for n in 0..2 {
+    for Span { from, to } in deliveries[n].missing() {
+      expect_receive(edit deliveries[n], edit models[n], edit memory, from, rng.bytes(to - from))
+    }
+
+    expect deliveries[n].is_complete()
+  }
+}
+
+fn expect_receive(
+  edit delivery: Delivery,
+  edit slow: model.Delivery,
+  edit memory: [u8],
+  position: Size,
+  portion: [u8],
+) {
+  var expected = copy memory
+  slow.receive(edit expected, position, portion)
+  delivery.receive(edit memory, position, portion)
+  if slow.operation is :replace {
+    expect memory == expected
+  } else {
+    expect model.with_one_nan(slow.layout, memory) == model.with_one_nan(slow.layout, expected)
+  }
+
+  has_arrived = slow.has_arrived()
+  expect delivery.missing() == spans(model.missing(has_arrived))
+  expect delivery.arrived() == has_arrived.count(flag => flag)
+  expect delivery.is_complete() == not has_arrived.has(false)
+  expect delivery.partial.size <= 2 * delivery.missing().size
+}
+
 test "deliveries that are interleaved on the same cells match the model after each portion" (
   seed: u64,
 ) {
   var rng = random.new(seed)
   for budget in [4, 8, 20, 50] {
-    (description, memory_size) = model.fitted(model.random_layout(edit rng, budget), rng.below(3))
-    receiver = receiver_of(description) catch Overlap(_) { continue }
-    size = receiver.plan.size
-    var deliveries = List.filled_by(2, _ => receiver.delivery(:replace))
-    var models = List.filled_by(2, _ => model.Delivery(description))
-    var memory = rng.bytes(memory_size), expected = copy memory
-    longest = [3, 12, size][rng.below(3)]
-    for _ in 0..20 {
-      (n, from) = (rng.below(2), rng.below(size + 1))
-      portion = rng.bytes(min(rng.below(longest + 1), size - from))
-      deliveries[n].receive(edit memory, from, portion)
-      models[n].receive(edit expected, from, portion)
-      has_arrived = models[n].has_arrived()
-      expect memory == expected and deliveries[n].missing() == spans(model.missing(has_arrived))
-      expect deliveries[n].arrived() == has_arrived.count(flag => flag)
-      expect deliveries[n].is_complete() == not has_arrived.has(false)
-    }
-
-    for Span { from, to } in deliveries[0].missing() {
-      portion = rng.bytes(to - from)
-      deliveries[0].receive(edit memory, from, portion)
-      models[0].receive(edit expected, from, portion)
-    }
-
-    expect memory == expected and deliveries[0].is_complete()
+    description = model.random_layout(edit rng, budget)
+    expect_deliveries(edit rng, description, 20)
+    expect_deliveries(edit rng, model.with_numbers(edit rng, description), 20)
   }
+}
+
+test "mixed types match the model across several tiles" {
+  var rng = random.new(each(u64(1), 2, 3))
+  record: Layout = :group([(0, :run(:f64, 3)), (25, :run(:i16, 1)), (28, :run(:u8, 3))])
+  description: Layout = each(
+    Layout.list(model.random_share(edit rng, 600, 0.6, 32), record),
+    :repeat(70, 200, :group([(0, :repeat(5, 32, record)), (170, :run(:f32, 1))])),
+    :repeat(2, 8000, :group([(0, :repeat(200, 32, record)), (7000, :run(:f32, 1))])),
+    :group(model.random_runs(edit rng, 500, 7, [:f64, :i16, :f32])),
+    :group(List.filled_by(1000, i => if i % 2 == 0 {
+      (i * 4, double)
+    } else {
+      (9000 - i * 2, Layout.run(:i32, 1))
+    })),
+  )
+  expect_deliveries(edit rng, model.with_numbers(edit rng, description), 2)
 }

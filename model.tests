@@ -232,10 +232,10 @@ pub fn missing(has_arrived: [Bool]) -> List<(Int, Int)> {
 }
 
 // A delivery that keeps the first copy of every byte, and looks at every element in each call.
-pub data Delivery { layout: Layout, bytes: List<u8?> }
+pub data Delivery { layout: Layout, operation: Operation, bytes: List<u8?> }
 
-pub fn Delivery.new(layout: Layout) -> Delivery {
-  Delivery { layout, bytes: addresses(layout).map(_ => none) }
+pub fn Delivery.new(layout: Layout, operation: Operation) -> Delivery {
+  Delivery { layout, operation, bytes: addresses(layout).map(_ => none) }
 }
 
 pub fn Delivery.has_arrived(self) -> List<Bool> { @bytes.map(byte => byte is not none) }
@@ -250,7 +250,10 @@ pub fn Delivery.receive(edit self, edit memory: [u8], position: Int, portion: [u
   for (address, element) in elements(@layout) {
     end = start + element.size
     if had_arrived[start..end].has(false) and not @bytes[start..end].has(none) {
-      memory[address..address + element.size].copy_from(@bytes[start..end].filter_map(byte => byte))
+      edit cell = memory[address..address + element.size]
+      cell.copy_from(
+        combined(@operation, element, cell, @bytes[start..end].filter_map(byte => byte))
+      )
     }
 
     start = end
@@ -344,4 +347,34 @@ pub fn edge_values(element: Element) -> List<List<u8>> {
   (sign, top) = (sign_bit(element), infinity(element) else sign_bit(element) / 2)
   magnitudes: List<i128> = [0, 1, 2, top - 1, top, top + 1, sign - 1]
   magnitudes.flat_map(bits => [bytes_of(bits, element), bytes_of(sign + bits, element)].list())
+}
+
+// Any NaN will do, so this makes each of the layout's NaNs the same one.
+pub fn with_one_nan(layout: Layout, memory: [u8]) -> List<u8> {
+  var same = copy memory
+  for (address, element) in elements(layout) {
+    edit cell = same[address..address + element.size]
+    if is_nan(element, cell) { cell.fill(0xFF) }
+  }
+
+  same
+}
+
+// Returns the layout with a random type of number in place of each of its types, of the same size.
+pub fn with_numbers(edit rng: Rng, layout: Layout) -> Layout {
+  kinds = Element.all.map(given => {
+    choices = Element.all.filter(other => other is not :byte and other.size == given.size)
+    choices[rng.below(choices.size)]
+  })
+
+  retyped(layout, kinds)
+}
+
+fn retyped(layout: Layout, kinds: [Element]) -> Layout {
+  match layout {
+    :run(element, count) => :run(kinds[Int(element)], count)
+    :repeat(count, stride, inner) => :repeat(count, stride, retyped(inner, kinds))
+    :list(offsets, inner) => :list(offsets, retyped(inner, kinds))
+    :group(parts) => :group(parts.map(((offset, part)) => (offset, retyped(part, kinds))))
+  }
 }

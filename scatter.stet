@@ -9,6 +9,7 @@ pub module
 
 import sorted { SortedMap }
 import ./addresses { all_within }
+import ./combine
 import ./distinct { are_distinct, has_twice }
 import ./draft { draft, finished, long_list }
 import ./goal { Goal, written, written_once }
@@ -30,6 +31,7 @@ pub type TooLarge = layout.TooLarge
 pub type OutsideGrid = layout.OutsideGrid
 pub type BadSignature = signature.BadSignature
 pub type Overlap = overlap.Overlap
+pub type Operation = combine.Operation
 pub type Span = missing.Span
 
 // The layout selects bytes in low..high, and not all of those are in the memory.
@@ -148,7 +150,12 @@ pub fn Plan.pack(self, memory: [u8], position: Int, edit buffer: [u8]) -> Size
 
 // A plan that has been checked against a sender. It's the only way to write to memory, and serves
 // for any number of that sender's messages.
-pub type Receiver { pub readonly plan: Plan }
+pub type Receiver {
+  pub readonly plan: Plan,
+  // Where the message's first element of type `byte` is. It's kept so that a delivery starts at
+  // once.
+  first_raw_byte: Size?,
+}
   claim are_distinct(@plan.addresses())
 
 // Accepts a sender's messages into a memory of this size, or says why they're refused. At worst it
@@ -182,7 +189,7 @@ pub fn Plan.receiver(self, sent: Signature, memory_size: Size) -> Receiver
     }
   }
 
-  Receiver { plan: self }
+  Receiver { plan: self, first_raw_byte: signature.first_raw_byte(@signature()) }
 }
 
 // Copies a portion of the message, which begins at byte `position`, to its places in memory.

@@ -211,6 +211,43 @@ pub fn element_start(signature: Signature, position: Size) -> Size {
   position - (position - stretch.from) % stretch.element.size
 }
 
+// `count` pieces of a message, one after another, which have `size` bytes and the same types each.
+pub data Cycles { count: Size, size: Size }
+
+// Returns the pieces that bytes from..to begin with. Where no pattern fits twice, that's one piece,
+// which is all of one type.
+pub fn cycles_at(signature: Signature, from: Size, to: Size) -> Cycles {
+  require from < to <= signature.size
+
+  segment = signature.segments[segment_index(signature.segments, from)]
+  size = min(to, segment.end) - from
+  match segment.item {
+    :element(_) => Cycles { count: 1, size }
+    :pattern(pattern) | :rounds(pattern) => {
+      if size >= 2 * pattern.size {
+        return Cycles { count: size / pattern.size, size: pattern.size }
+      }
+
+      phase = (from - segment.start) % pattern.size
+      cycles_at(pattern, phase, min(phase + size, pattern.size))
+    }
+  }
+}
+
+// Returns the position of the first element of type `byte`. It looks at each pattern only once.
+pub fn first_raw_byte(signature: Signature) -> Size? {
+  for segment in signature.segments {
+    match segment.item {
+      :element(element) => if element is :byte { return segment.start }
+      :pattern(pattern) | :rounds(pattern) => if first_raw_byte(pattern) is some(position) {
+        return segment.start + position
+      }
+    }
+  }
+
+  none
+}
+
 fn segment_index(segments: [Segment], position: Int) -> Size {
   claim result <= segments.size
   claim if result > 0 { segments[result - 1].end <= position }
