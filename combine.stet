@@ -1,7 +1,9 @@
 // The arithmetic of a delivery, and the inner loops that do it.
-import ./kernels { Blocks }
+import hint
+import ./gaps { Gaps, mark_spacing }
+import ./kernels { Blocks, Distance, Even, lookahead, outside, prefetch }
 import ./layout { Element }
-import ./signature { Cycles, Signature, cycles_at, stretch_at }
+import ./transfer { Places }
 
 // What a delivery does with each element that's sent and the one that memory holds.
 pub type Operation = replace | sum | min | max
@@ -77,9 +79,7 @@ inline fn store(element: Element, edit bytes: [u8], at: Int, bits: u64) {
   }
 }
 
-inline fn combine_run(operation: Operation, element: Element, edit held: [u8], sent: [u8]) {
-  require held.size == sent.size
-
+inline fn combine_each(operation: Operation, element: Element, edit held: [u8], sent: [u8]) {
   for i in 0..held.size / element.size {
     at = i * element.size
     store(
@@ -91,51 +91,175 @@ inline fn combine_run(operation: Operation, element: Element, edit held: [u8], s
   }
 }
 
-// Combines two copies of the same whole elements of a message, which begin at this position. Where
-// the types repeat, it goes a field at a time, so that each is one tight loop.
-pub fn combine_packed(
+// Combines elements that are side by side.
+pub simd fn combine_run(operation: Operation, element: Element, edit held: [u8], sent: [u8]) {
+  require held.size == sent.size, held.size % element.size == 0
+
+  hint.no_inline()
+  with_constants(
+    operation,
+    element,
+    (known_operation, known_element) => combine_each(
+      known_operation,
+      known_element,
+      edit held,
+      sent,
+    ),
+  )
+}
+
+// Combines blocks of one type, which are at `origin` plus each offset from the `first`.
+pub fn combine_blocks(
   operation: Operation,
-  types: Signature,
-  position: Size,
-  edit held: [u8],
-  sent: [u8],
+  element: Element,
+  portion: [u8],
+  edit memory: [u8],
+  blocks: Blocks,
+  origin: Distance,
+  places: Places,
+  first: Size,
 ) {
-  var start = 0
-  while start < held.size {
-    Cycles { count, size } = cycles_at(types, position + start, position + held.size)
-    var at = start
-    while at < start + size {
-      field = stretch_at(types, position + at)
-      end = min(field.to - position, start + size)
-      combine_blocks(operation, field.element, edit held, sent, Blocks {
-        count,
-        size: end - at,
-        packed: at,
-        spacing: size,
-      })
+  require blocks.size % element.size == 0
 
-      at = end
-    }
-
-    start += count * size
+  match places {
+    :even(_, stride) => combine_even(operation, element, portion, edit memory, blocks, Even {
+      start: origin + first * stride,
+      stride,
+    })
+    :listed(offsets) =>
+      combine_listed(operation, element, portion, edit memory, blocks, origin, offsets[first..])
+    :rising(gaps) =>
+      combine_rising(operation, element, portion, edit memory, blocks, origin, gaps, first)
   }
 }
 
-// Combines blocks that are in the same places in both.
-simd fn combine_blocks(
+simd fn combine_even(
   operation: Operation,
   element: Element,
-  edit held: [u8],
-  sent: [u8],
+  portion: [u8],
+  edit memory: [u8],
   blocks: Blocks,
+  places: Even,
 ) {
   Blocks { count, size, packed, spacing } = blocks
-  with_constants(operation, element, (known_operation, known_element) => {
+  Even { start, stride } = places
+  lead = lookahead * stride
+  with_combiner(operation, element, size, combiner => {
+    (room, last) = (memory.size - combiner.size, start + (count - 1) * stride)
+    if not (0 <= start <= room and 0 <= last <= room) { panic(outside) }
+    if packed + (count - 1) * spacing > portion.size - combiner.size { panic(outside) }
     for i in 0..count {
-      at = packed + i * spacing
-      combine_run(known_operation, known_element, edit held[at..at + size], sent[at..at + size])
+      address = start + i * stride
+      combiner.combine(portion, edit memory, address, packed + i * spacing, address + lead)
     }
   })
+}
+
+simd fn combine_listed(
+  operation: Operation,
+  element: Element,
+  portion: [u8],
+  edit memory: [u8],
+  blocks: Blocks,
+  origin: Distance,
+  offsets: [Int],
+) {
+  require 1 <= blocks.count <= offsets.size
+
+  Blocks { count, size, packed, spacing } = blocks
+  ahead = offsets[min(lookahead, offsets.size - count)..]
+  with_combiner(operation, element, size, combiner => {
+    if packed + (count - 1) * spacing > portion.size - combiner.size { panic(outside) }
+    for i in 0..count {
+      combiner.combine(
+        portion,
+        edit memory,
+        origin + offsets[i],
+        packed + i * spacing,
+        origin + ahead[i],
+      )
+    }
+  })
+}
+
+simd fn combine_rising(
+  operation: Operation,
+  element: Element,
+  portion: [u8],
+  edit memory: [u8],
+  blocks: Blocks,
+  origin: Distance,
+  offsets: Gaps,
+  first: Size,
+) {
+  Blocks { count, size, packed, spacing } = blocks
+  gaps = offsets.gaps[first..first + count + mark_spacing]
+  start: Size = origin + offsets.offset(first)
+  far_start: Size = origin + offsets.offset(first + mark_spacing)
+  with_combiner(operation, element, size, combiner => {
+    if packed + (count - 1) * spacing > portion.size - combiner.size { panic(outside) }
+    room = memory.size - combiner.size
+    var address: Int = start, ahead: Int = far_start
+    for i in 0..count {
+      if address > room { panic(outside) }
+      combiner.combine(portion, edit memory, address, packed + i * spacing, ahead)
+      address += gaps[i]
+      ahead += gaps[i + mark_spacing]
+    }
+  })
+}
+
+// How to combine blocks of one size. If `is_inline`, its operation and its type are constants.
+type Combiner { operation: Operation, element: Element, size: Size, is_inline: Bool }
+
+// Combines one block, and prefetches the one at `ahead`.
+inline fn Combiner.combine(
+  self,
+  portion: [u8],
+  edit memory: [u8],
+  address: Int,
+  packed: Int,
+  ahead: Int,
+) {
+  sent = portion[packed..packed + @size]
+  if @is_inline {
+    combine_each(@operation, @element, edit memory[address..address + @size], sent)
+  } else {
+    combine_run(@operation, @element, edit memory[address..address + @size], sent)
+  }
+
+  prefetch(memory, ahead, @size)
+}
+
+// Calls `run` with the best combiner. Each call below becomes a loop of its own. Those are slow to
+// build, so only sums get them, and a min or a max makes a call for each block.
+inline fn with_combiner(operation: Operation, element: Element, size: Size, run: fn(Combiner)) {
+  if operation is not :sum {
+    return run(Combiner { operation, element, size, is_inline: false })
+  }
+
+  // A signed sum has the same bits as an unsigned one.
+  match element {
+    :byte | :i8 | :u8 => with_size(:u8, size, run)
+    :i16 | :u16 => with_size(:u16, size, run)
+    :i32 | :u32 => with_size(:u32, size, run)
+    :i64 | :u64 => with_size(:u64, size, run)
+    :f16 => with_size(:f16, size, run)
+    :f32 => with_size(:f32, size, run)
+    :f64 => with_size(:f64, size, run)
+  }
+}
+
+// A cell or a force is usually just a few numbers, for which a vector loop takes too long to start.
+inline fn with_size(element: Element, size: Size, run: fn(Combiner)) {
+  sum = Combiner { operation: :sum, element, size, is_inline: true }
+  match size / element.size {
+    1 => run(Combiner { ..sum, size: element.size })
+    2 => run(Combiner { ..sum, size: 2 * element.size })
+    3 => run(Combiner { ..sum, size: 3 * element.size })
+    4 => run(Combiner { ..sum, size: 4 * element.size })
+    else => run(sum)
+  }
 }
 
 // Each call of `run` becomes a loop of its own, in which the operation and the type are constants.

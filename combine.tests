@@ -4,13 +4,7 @@ import ./model
 // Expects the model's answer for each pair, apart from which NaN it is.
 fn expect_combined(operation: Operation, element: Element, held: [u8], sent: [u8]) {
   var found = copy held
-  combine_blocks(operation, element, edit found, sent, Blocks {
-    count: 1,
-    size: held.size,
-    packed: 0,
-    spacing: held.size,
-  })
-
+  combine_run(operation, element, edit found, sent)
   for at in 0..held.size by element.size {
     end = at + element.size
     expected = model.combined(operation, element, held[at..end], sent[at..end])
@@ -41,14 +35,28 @@ test "random values of each type are combined as in the model" (seed: u64) {
   }
 }
 
-test "only the blocks are combined" {
-  var held = [u8(1); 9]
-  combine_blocks(:sum, :u8, edit held, [1, 2, 3, 4, 5, 6, 7, 8, 9], Blocks {
-    count: 2,
-    size: 2,
-    packed: 1,
-    spacing: 4,
-  })
+test "each inner loop combines its blocks as one run would, and no other byte" {
+  var rng = random.new(1)
+  (operation, element) = (each(Operation.sum, :min, :max), each(numbers))
+  offsets = [0, 50, 100, 150]
+  gaps = Gaps.of(offsets) else panic("the offsets rise")
+  for length in 1..=5 {
+    blocks = Blocks { count: 2, size: length * element.size, packed: 3, spacing: 41 }
+    (before, portion) = (rng.bytes(200), rng.bytes(90))
+    var expected = copy before
+    for (address, at) in [(57, 3), (107, 44)] {
+      combine_run(
+        operation,
+        element,
+        edit expected[address..address + blocks.size],
+        portion[at..at + blocks.size],
+      )
+    }
 
-  expect held == [1, 3, 4, 1, 1, 7, 8, 1, 1]
+    for places in [Places.even(4, 50), :listed(offsets), :rising(gaps)] {
+      var memory = copy before
+      combine_blocks(operation, element, portion, edit memory, blocks, 7, places, 1)
+      expect memory == expected
+    }
+  }
 }

@@ -78,34 +78,13 @@ fn Delivery.accept(edit self, edit memory: [u8], from: Size, fresh: [u8]) -> Siz
   to
 }
 
-// A tile should fit easily in the first-level cache, with the memory that it came from.
-const tile_size = 4096
-
 // Combines a portion that's a whole number of elements with the memory.
 fn Receiver.combine(self, operation: Operation, edit memory: [u8], position: Size, portion: [u8])
     fails OutsideMemory | OutsideMessage {
   if operation is :replace { return @unpack(edit memory, position, portion) }
 
-  var done = 0
-  while done < portion.size {
-    done += @combine_tile(operation, edit memory, position + done, portion[done..])
-  }
-}
-
-// Combines the first few elements of a portion, and returns their size. A shape has no types, so
-// it packs what the memory holds, combines that by the signature, and unpacks the result.
-fn Receiver.combine_tile(
-  self,
-  operation: Operation,
-  edit memory: [u8],
-  position: Size,
-  portion: [u8],
-) -> Size fails OutsideMemory | OutsideMessage {
-  types = @plan.signature()
-  size = signature.element_start(types, position + min(portion.size, tile_size)) - position
-  var tile = [u8(0); tile_size]
-  _ = @plan.pack(memory, position, edit tile[..size])
-  combine.combine_packed(operation, types, position, edit tile[..size], portion[..size])
-  @unpack(edit memory, position, tile[..size])
-  size
+  placed = @plan.placed else panic("a message that has bytes has a shape")
+  spot = Spot { memory: placed.offset, packed: -position }
+  work = Merge { operation, types: @plan.signature(), position, portion }
+  work.range(edit memory, placed.shape, spot, position, position + portion.size)
 }

@@ -1,16 +1,12 @@
 import random { Rng }
 import ./model
-import ./scatter {
-  Delivery, Layout, NoArithmetic, Operation, OutsideMemory, OutsideMessage, Overlap, Plan, Receiver,
-  Span,
-}
 
 const double: Layout = :run(:f64, 1)
 
 fn doubles(values: [F64]) -> List<u8> { values.flat_map(value => value.bits().le_bytes().list()) }
 
-fn receiver_of(description: Layout) -> Receiver {
-  plan = Plan(description)
+fn receiver_of(description: Layout, long: Size = long_list) -> Receiver {
+  plan = plan_with(description, long)
   plan.receiver(plan.signature(), plan.high)
 }
 
@@ -175,7 +171,10 @@ test "a sum of a huge message starts at once" {
 // portion has new bytes, so only the first copy of each byte gives the model's memory.
 fn expect_deliveries(edit rng: Rng, unplaced: Layout, portions: Size) {
   (description, memory_size) = model.fitted(unplaced, rng.below(3))
-  receiver = receiver_of(description) catch Overlap(_) { return }
+
+  // Half the time, short lists count as long, so that small layouts have drafts too.
+  long = if rng.chance(0.5) { long_list } else { rng.between(2, 6) }
+  receiver = receiver_of(description, long)
   size = receiver.plan.size
   has_raw_bytes = model.types(description).has(:byte)
   operations = List.filled_by(2, _ => if has_raw_bytes {
@@ -232,6 +231,7 @@ test "deliveries that are interleaved on the same cells match the model after ea
   var rng = random.new(seed)
   for budget in [4, 8, 20, 50] {
     description = model.random_layout(edit rng, budget)
+    if not model.overlaps(description).is_empty() { continue }
     expect_deliveries(edit rng, description, 20)
     expect_deliveries(edit rng, model.with_numbers(edit rng, description), 20)
   }
@@ -252,4 +252,29 @@ test "mixed types match the model across several tiles" {
     })),
   )
   expect_deliveries(edit rng, model.with_numbers(edit rng, description), 2)
+}
+
+// Random layouts often overlap, so these are made not to, and have larger items and more of them.
+test "copies of a random item match the model" (seed: u64) {
+  var rng = random.new(seed)
+  (item, width) =
+    model.fitted(model.with_numbers(edit rng, model.random_layout(edit rng, 10)), rng.below(2))
+  if not model.overlaps(item).is_empty() { return }
+  var offsets = model.random_share(edit rng, 30, 0.7, width)
+  if rng.chance(0.3) { rng.shuffle(edit offsets) }
+  expect_deliveries(edit rng, :list(offsets, item), 2)
+  expect_deliveries(edit rng, :repeat(4, -4 * width, :repeat(3, width, item)), 2)
+}
+
+test "items that simplify to the same shape go by their own types" {
+  var rng = random.new(each(u64(1), 2, 3))
+  kinds: [Element; 3] = [:f64, :i64, :u64]
+  fields = List.filled_by(each(2, 3), i => (16 * i, Layout.run(kinds[i], 1)))
+  record: Layout = :group(fields)
+  expect_deliveries(edit rng, :repeat(40, 16 * fields.size, record), 2)
+  expect_deliveries(
+    edit rng,
+    :group(List.filled_by(300, i => (16 * i, fields[i % fields.size].1))),
+    2,
+  )
 }

@@ -29,7 +29,7 @@ pub spec fn Blocks.is_at(self, goal: Goal, i: Int, address: Int) -> Bool {
 }
 
 // How many blocks ahead the loops prefetch.
-const lookahead = 24
+pub const lookahead = 24
 
 // Copies blocks that are evenly spaced in memory.
 pub simd fn copy_even(goal: Goal, source: [u8], edit target: [u8], blocks: Blocks, memory: Even) {
@@ -279,7 +279,7 @@ pub simd fn copy_uneven(
   }
 }
 
-const outside = "a plan's blocks are inside the memory and the portion"
+pub const outside = "a plan's blocks are inside the memory and the portion"
 
 // How to copy blocks of one size: as their two ends, of this many bytes each, or whole if that's 0.
 type Mover { goal: Goal, size: Size, ends: Size }
@@ -352,7 +352,7 @@ inline fn Mover.copy_block(self, from: [u8], edit to: [u8]) {
 }
 
 // A small block is seldom split between two cache lines.
-inline fn prefetch(memory: [u8], address: Int, size: Size) {
+pub inline fn prefetch(memory: [u8], address: Int, size: Size) {
   memory.prefetch(address)
   if size > 16 { memory.prefetch(address + size - 1) }
 }

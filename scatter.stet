@@ -14,6 +14,7 @@ import ./distinct { are_distinct, has_twice }
 import ./draft { draft, finished, long_list }
 import ./goal { Goal, written, written_once }
 import ./layout
+import ./merge { Merge }
 import ./missing { Missing }
 import ./overlap
 import ./periods { is_first_difference }

@@ -11,7 +11,7 @@ import ./weave { Weave, strand_starts, woven_rounds }
 // through the shape, `packed` is negative.
 pub data Spot { memory: Int, packed: Int }
 
-fn Spot.moved(self, memory: Int, packed: Int) -> Spot {
+pub fn Spot.moved(self, memory: Int, packed: Int) -> Spot {
   Spot { memory: @memory + memory, packed: @packed + packed }
 }
 
@@ -21,9 +21,9 @@ pub spec fn Spot.has(self, goal: Goal, addresses: [Int], from: Int, to: Int) -> 
 }
 
 // The offsets of the copies in a repeat or a list.
-type Places = even(Size, Int) | listed([Int]) | rising(read Gaps)
+pub type Places = even(Size, Int) | listed([Int]) | rising(read Gaps)
 
-spec fn Places.offsets(self) -> [Int] {
+pub spec fn Places.offsets(self) -> [Int] {
   match self {
     :even(count, stride) => steps(count, stride)
     :listed(offsets) => offsets
@@ -31,7 +31,7 @@ spec fn Places.offsets(self) -> [Int] {
   }
 }
 
-fn Places.offset(self, i: Int) -> Int {
+pub fn Places.offset(self, i: Int) -> Int {
   claim if 0 <= i < @offsets().size { result == @offsets()[i] }
 
   match self {
@@ -372,7 +372,7 @@ fn copy_items(
 }
 
 // Items first..end of a repeat or a list.
-data Batch { item: read Shape, places: Places, first: Int, end: Int }
+pub data Batch { item: read Shape, places: Places, first: Int, end: Int }
 
 // Where item i is, if its repeat or list is at `spot`.
 fn Batch.spot_of(self, spot: Spot, i: Int) -> Spot { spot.moved(@places.offset(i), i * @item.size) }
@@ -410,8 +410,17 @@ const cache_line = 64
 // These were chosen with the benchmark. A tile should fit easily in the first-level cache.
 const tile_bytes = 12 * 1024
 const min_tile = 4
-const max_runs_in_tile = 16
+pub const max_runs_in_tile = 16
 const strip_runs = 128
+
+// How many items can stay in the cache together.
+pub fn Batch.tile_size(self) -> Size {
+  footprint = @item.size + min(@item.high - @item.low, cache_line * @item.run_count)
+  count = max(tile_bytes / footprint, min_tile)
+
+  // A rising list's offsets are quickest to find at its marks.
+  if count > mark_spacing { count - count % mark_spacing } else { count }
+}
 
 fn Batch.best_order(self) -> Order {
   claim if result is :by_row {
@@ -421,19 +430,13 @@ fn Batch.best_order(self) -> Order {
       and cell.form is :run
   }
 
-  (count, run_count, span) = (@end - @first, @item.run_count, @item.high - @item.low)
+  (count, run_count) = (@end - @first, @item.run_count)
   if count < 2 or @item.size > cache_line * run_count { return :by_item }
 
   // A long repeat or list inside each item is a tight loop already, but a group never is.
   is_flat_group = @item.form is :group(group) and group.nested.is_empty()
   if count >= min_tile and (run_count <= max_runs_in_tile or is_flat_group) {
-    footprint = @item.size + min(span, cache_line * run_count)
-    tile_size = max(tile_bytes / footprint, min_tile)
-
-    // A rising list's offsets are quickest to find at its marks.
-    return :by_run(
-      if tile_size > mark_spacing { tile_size - tile_size % mark_spacing } else { tile_size }
-    )
+    return :by_run(@tile_size())
   }
 
   if @places is :even(_, stride) and stride.abs() < cache_line and run_count > strip_runs {
