@@ -1,0 +1,90 @@
+// Times a sum against a plain unpack of the same message, in order and by 64 KiB.
+import random
+import scatter { Axis, Element, Layout, Plan }
+
+const portion_size = 64 * 1024
+const rounds = 15
+const side = 256
+const population = 1_000_000
+
+// Returns the microseconds that a call takes.
+fn time<E>(work: fn() fails E) -> F64 fails E {
+  start = Clock.monotonic()
+  var calls = 0
+  while Clock.monotonic() - start < 5ms {
+    work()
+    calls += 1
+  }
+
+  1e6 * (Clock.monotonic() - start).float_seconds() / F64(calls)
+}
+
+// Prints the best times. The two take turns, so that a busy spell slows them both.
+fn compare(name: Str, layout: Layout) {
+  plan = Plan(layout)
+  receiver = plan.receiver(plan.signature(), plan.high)
+  message = List.filled(plan.size, u8(0x21))
+  var memory = List.filled(plan.high, u8(0)), unpacking = F64.infinity(), summing = F64.infinity()
+  for _ in 0..rounds {
+    unpacking = min(
+      unpacking,
+      time(
+        () => for at in 0..plan.size by portion_size {
+          receiver.unpack(edit memory, at, message[at..min(at + portion_size, plan.size)])
+        }
+      ),
+    )
+
+    summing = min(summing, time(() => {
+      var delivery = receiver.delivery(:sum)
+      for at in 0..plan.size by portion_size {
+        delivery.receive(edit memory, at, message[at..min(at + portion_size, plan.size)])
+      }
+    }))
+  }
+
+  columns = [unpacking, summing, summing / unpacking].map(n => n.to_fixed(1).pad_start(10))
+  Console.print(name.pad_end(36) + columns.join(""))
+}
+
+// A face of a grid, inside its ghost cells.
+fn face(element: Element, axis: Int, depth: Size) -> Layout {
+  Layout.box(element, List.filled_by(3, i => Axis {
+    size: side + 2,
+    start: 1,
+    count: if i == axis { depth } else { side },
+  }))
+}
+
+fn cells(chosen: [Int], element: Element, count: Size) -> Layout {
+  :list(chosen.map(i => i * count * element.size), :run(element, count))
+}
+
+// Of each particle's 96 bytes, this takes its force and one more field.
+fn particles(chosen: [Int], take field: Layout) -> Layout {
+  :list(chosen.map(i => 96 * i), :group([(24, :run(:f64, 3)), (64, field)]))
+}
+
+fn main() {
+  var rng = random.new(1)
+  titles = ["unpack", "sum", "ratio"].map(title => title.pad_start(10))
+  Console.print("in us".pad_end(36) + titles.join(""))
+  for axis in 0..3 {
+    for (element, depth) in [(Element.f64, 1), (:f64, 3), (:f32, 1), (:f16, 1)] {
+      compare("face {axis} of {element.name}, {depth} deep", face(element, axis, depth))
+    }
+  }
+
+  for percent in [1, 50, 90, 97] {
+    var chosen = List.filled_by(population, i => i).filter(_ => rng.below(100) < percent)
+    compare("{percent}% of cells", cells(chosen, :f64, 1))
+    compare("{percent}% of cells of six", cells(chosen, :f64, 6))
+    compare("{percent}% of cells, as a group", :group(chosen.map(i => (8 * i, :run(:f64, 1)))))
+    compare("{percent}% of f32 forces", cells(chosen, :f32, 3))
+    compare("{percent}% of particles' forces", particles(chosen, :run(:f64, 0)))
+    compare("{percent}% of forces and torques", particles(chosen, :run(:f64, 3)))
+    compare("{percent}% of forces and counts", particles(chosen, :run(:i32, 1)))
+    rng.shuffle(edit chosen)
+    compare("{percent}% of cells, shuffled", cells(chosen, :f64, 1))
+  }
+}
