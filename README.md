@@ -1,5 +1,5 @@
 # scatter
-Describes scattered pieces of memory as nested repeats and offsets, simplifies the description, and copies those bytes to or from a small buffer, a portion at a time. Use it to send one face of a grid, or a few fields of every particle. It does the job of MPI's derived datatypes, and leaves the sending to you.
+Describes scattered pieces of memory as nested repeats and offsets, simplifies the description, and copies those bytes to or from a small buffer, a portion at a time. Use it to send one face of a grid, or a few fields of every particle, or to add ghost cells back into their owner's. It does the job of MPI's derived datatypes, and leaves the sending to you.
 
 Add it to a Stet program with `stet add DIR you/scatter`, where DIR is this folder.
 
@@ -30,7 +30,7 @@ fn main() {
 }
 ```
 
-demo/main.stet also sends a grid's face, and shows two refusals. Build it with `stet build demo/main.stet -o tmp/demo`.
+demo/main.stet also sends a grid's face, shows two refusals and sums ghost cells. Build it with `stet build demo/main.stet -o tmp/demo`.
 
 ## Layouts
 Memory is a slice of bytes. Offsets and strides count bytes, and may be zero or negative.
@@ -54,9 +54,64 @@ The selected bytes, in order and with no gaps, are the *message*. A position cou
 | `plan.receiver(sent, memory_size)` | Checks a receive against the sender's signature, before anything is written | OutsideMemory, Overlap, TypesDiffer |
 | `receiver.unpack(edit memory, position, portion)` | Copies a portion to its places | OutsideMemory, OutsideMessage |
 
-The position is all the state that a transfer has. So a portion may start at any byte, even inside an element, and portions may be resent, reordered or packed by several threads. It's up to you to know when they've all arrived.
+The position is all the state that a transfer has. So a portion may start at any byte, even inside an element, and portions may be resent, reordered or packed by several threads. With `unpack` it's up to you to know when they've all arrived, and a delivery keeps track for you.
 
 Simplifying joins runs that touch, merges nested repeats, and finds even spacing, repeated blocks and regular stretches in lists and groups. It doesn't promise the smallest possible description. A long list that's mostly irregular is transferred in one piece, because stepping into its short stretches would be slower. Those are only looked for when the plan is printed, which for such a list takes far longer than making it.
+
+## Deliveries
+A *delivery* takes one message into memory with one operation: `:replace`, `:sum`, `:min` or `:max`. It combines each element exactly once, however the portions are cut, ordered or repeated, and it knows which bytes are still missing. Here a process adds a neighbor's ghost cells to its own, and one portion is lost on the way.
+
+```stet
+import you/scatter { Axis, Layout, Plan, Span }
+
+// One column of a grid of 8 by 8 cells.
+fn column(x: Size) -> Plan {
+  Plan(Layout.box(:f64, [Axis { size: 8, count: 8 }, Axis { size: 8, start: x, count: 1 }]))
+}
+
+fn main() {
+  var neighbor = List<u8>(), grid = List<u8>()
+  for _ in 0..64 {
+    neighbor.put_le64(F64(0.5).bits())
+    grid.put_le64(F64(2).bits())
+  }
+
+  // The neighbor's ghost column 0 stands for this grid's column 6. Keep the receiver for every step.
+  ghosts = column(0)
+  receiver = column(6).receiver(ghosts.signature(), grid.size)
+  var delivery = receiver.delivery(:sum), buffer = [u8(0); 20]
+
+  // The portion at 20 is lost, and the one at 0 comes twice.
+  for position in [40, 0, 60, 0] {
+    size = ghosts.pack(neighbor, position, edit buffer)
+    delivery.receive(edit grid, position, buffer[..size])
+  }
+
+  // Ask again for just what's missing, which here is 20..40.
+  for Span { from, to } in delivery.missing() {
+    for position in from..to by buffer.size {
+      size = ghosts.pack(neighbor, position, edit buffer[..min(buffer.size, to - position)])
+      delivery.receive(edit grid, position, buffer[..size])
+    }
+  }
+
+  cell = F64.from_bits(grid.load_le64(8 * (8 * 2 + 6)))
+  Console.print("{delivery.is_complete()} {cell}")  // true 2.5
+}
+```
+
+| Call | What it does | Fails with |
+|-|-|-|
+| `receiver.delivery(operation)` | Starts a delivery. A receiver serves any number of them, without repeating its checks | NoArithmetic, which names the first element of type `:byte`, unless the operation is `:replace` |
+| `delivery.receive(edit memory, position, portion)` | Combines each element that the portion completes | OutsideMemory and OutsideMessage, just as `unpack` does. Then nothing is written or counted |
+| `delivery.arrived()` | How many different bytes have arrived | |
+| `delivery.is_complete()` | Whether they all have. An empty message is complete from the start | |
+| `delivery.missing()` | A `Span { from, to }` for each range that hasn't. They rise, and none is empty or touches another | |
+
+- An element is combined with what memory holds at the call that brings its last missing byte. Until then its memory is untouched, also for `:replace`. So several deliveries may be open on the same cells.
+- A byte that has already arrived is ignored, even if its value differs. So a complete delivery changes nothing more.
+- `:replace` copies the bits. The others go by each element's own type, little-endian and at any alignment. Integer sums wrap. Float sums are IEEE 754 in the element's own precision, with ties to even. Min and max give NaN if either value is NaN, and count -0 as less than +0.
+- A Delivery can be moved but not copied, since each copy would add the same bytes.
 
 ## Speed
 Making a plan reads each list about once, so it's cheap enough to do at every step, and deep nesting costs the same at each level. A long list is quickest if its offsets rise, by less than 64 KiB at a time, and then the plan keeps about two bytes for each. A long group is quickest if its members are all runs, within 2 GiB of the first, and then the plan keeps eight bytes for each. Finding a position takes a division or a binary search at each level of the plan.
@@ -85,6 +140,18 @@ bench/main.stet compares the package, in portions of 64 KiB, with a loop that's 
 | The same, of a random quarter of them | 19 MB | 0.26 | 0 | 3.3 | 3.3 | 3.3 | 2.7 |
 | A 2048² matrix, transposed | 34 MB | 0 | 0 | 9.0 | 33 | 11 | 31 |
 | 2 million runs of random sizes | 67 MB | 11 | 1.0 | 14 | 25 | 17 | 21 |
+
+A delivery keeps an entry for each missing range, and the bytes of an unfinished element at each end of one. bench/deliveries.stet compares a sum with a plain unpack, in order and by 64 KiB.
+
+| Selection | A sum takes this many times as long |
+|-|-:|
+| A face of a 256³ grid of f64s or f32s | 0.9 to 1.3 |
+| The same, of f16s | 1.1 to 2.4 |
+| 1% to 97% of a million cells, in order or shuffled | 1.0 to 1.8 |
+| The same, with six f64s in a cell | 1.0 to 1.4, or up to 3 if they're all in the cache |
+| The forces of those particles, alone or with a field of another type | 1.0 to 1.6 |
+
+A min or a max of small cells takes several times as long as their sum, and so does any operation on a long group that mixes types member by member. The 2.3 million shuffled portions of test/deliveries.stet take about three seconds.
 
 ## What's proved
 These hold for every call that returns, and are proved of the code that really runs, with its quick ways for long lists and groups. Most of the claims are in scatter.stet and proved.stet.

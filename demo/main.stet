@@ -1,5 +1,6 @@
-// Sends one face of a grid, and then a few fields of some particles, through a small buffer.
-import scatter { Axis, Layout, Plan, Signature }
+// Sends one face of a grid, and then a few fields of some particles, through a small buffer. Then
+// it adds some ghost cells to their owner's.
+import scatter { Axis, Layout, Plan, Signature, Span }
 
 // Stands in for two processes. Only the signature's bytes and the portions pass between them.
 fn send(sending: Plan, source: [u8], receiving: Plan, edit target: [u8]) {
@@ -55,7 +56,36 @@ fn send_particles() {
   }
 }
 
+// The ghost cells at x = 0 are copies of the owner's at x = 2. The second portion is lost.
+fn sum_ghost_cells() {
+  var ghosts = List<u8>(), owned = List<u8>()
+  for cell in 0..64 {
+    ghosts.put_le64(F64(cell).bits())
+    owned.put_le64(F64(100).bits())
+  }
+
+  sending = face(0)
+  var delivery = face(2).receiver(sending.signature(), owned.size).delivery(:sum)
+  var buffer = [u8(0); 50]
+  for position in [100, 0, 100] {
+    size = sending.pack(ghosts, position, edit buffer)
+    delivery.receive(edit owned, position, buffer[..size])
+  }
+
+  for Span { from, to } in delivery.missing() {
+    Console.print(
+      "{delivery.arrived()} bytes of ghost cells have come, and {from}..{to} are missing."
+    )
+    size = sending.pack(ghosts, from, edit buffer[..to - from])
+    delivery.receive(edit owned, from, buffer[..size])
+  }
+
+  sums = List.filled_by(16, row => F64.from_bits(owned.load_le64(8 * (4 * row + 2))))
+  Console.print("The sums are {sums}.")
+}
+
 fn main() {
   send_face()
   send_particles()
+  sum_ghost_cells()
 }

@@ -1,6 +1,6 @@
 import system { FakeLog, FakeStdout }
 
-test "the demo sends a face and some particles, and refuses two mistakes" {
+test "the demo sends a face and some particles, refuses two mistakes, and sums ghost cells" {
   var stdout = FakeStdout.new()
   code = with Console = edit stdout, Log = FakeLog.new() { main() }
   expect code == 0
@@ -11,5 +11,7 @@ test "the demo sends a face and some particles, and refuses two mistakes" {
     "They arrive as run(64) at 0, with ids [101, 103, 105, 107].",
     "Refused: at byte 12 of the message, i32 is sent and f32 is expected.",
     "Refused: the layout would write byte 8 twice.",
+    "78 bytes of ghost cells have come, and 50..100 are missing.",
+    "The sums are [100, 104, 108, 112, 116, 120, 124, 128, 132, 136, 140, 144, 148, 152, 156, 160].",
   ]
 }
