@@ -7,7 +7,7 @@ import ./goal { Goal }
 import ./kernels { Blocks }
 import ./layout { Element }
 import ./shape { Group, Shape }
-import ./signature { Cycles, Signature, cycles_at, element_start, stretch_at }
+import ./signature { Signature, element_start, outlook, stretch_at }
 import ./transfer { Batch, Places, Spot, copy_range, max_runs_in_tile }
 
 // A portion that begins at this position of a message with these types.
@@ -74,15 +74,14 @@ fn Merge.items(
 // Bytes from..to of the portion begin with at least this many pieces of one size and the same
 // types.
 fn Merge.alike(self, from: Int, to: Int, size: Size) -> Size {
-  cycles = cycles_at(@types, @position + from, @position + to)
-  if cycles.count == 1 { return cycles.size / size }
-
-  // A piece that has many cycles makes tight loops by itself.
-  per_piece = size / cycles.size
-  if size % cycles.size == 0 and per_piece <= max_runs_in_tile {
-    cycles.count / per_piece
-  } else {
-    0
+  match outlook(@types, @position + from, @position + to) {
+    :uniform(element, length) => if size % element.size == 0 { length / size } else { 0 }
+    // A piece that has many cycles makes tight loops by itself.
+    :cycles(count, period) => if size % period == 0 and size <= max_runs_in_tile * period {
+      count * period / size
+    } else {
+      0
+    }
   }
 }
 
@@ -91,19 +90,21 @@ fn Merge.run(self, edit held: [u8], packed: Int) {
   var at = 0
   while at < held.size {
     start = @position + packed + at
-    Cycles { count, size } = cycles_at(@types, start, start + held.size - at)
-    if count == 1 {
-      combine_run(
-        @operation,
-        stretch_at(@types, start).element,
-        edit held[at..at + size],
-        @portion[packed + at..packed + at + size],
-      )
-      at += size
-    } else {
-      item = Shape.run(size)
-      batch = Batch { item, places: :even(count, size), first: 0, end: count }
-      at += @batch(edit held, batch, Spot { memory: at, packed: packed + at })
+    match outlook(@types, start, start + held.size - at) {
+      :uniform(element, size) => {
+        combine_run(
+          @operation,
+          element,
+          edit held[at..at + size],
+          @portion[packed + at..packed + at + size],
+        )
+        at += size
+      }
+      :cycles(count, size) => {
+        item = Shape.run(size)
+        batch = Batch { item, places: :even(count, size), first: 0, end: count }
+        at += @batch(edit held, batch, Spot { memory: at, packed: packed + at })
+      }
     }
   }
 }

@@ -4,6 +4,8 @@
 // belongs to the same type, so elements never have to be counted.
 import cursor { Cursor }
 import leb128
+import ./addresses { steps }
+import ./elements { are_elements, is_in_element, is_periodic, is_stretch, is_uniform }
 import ./layout { Element, Layout, TooLarge, group_types, max_bytes, next_member }
 import ./periods { copies, cycled, is_first_difference }
 
@@ -49,10 +51,30 @@ spec fn Item.types(self) -> [Element] {
   }
 }
 
+// For each byte of the message, how many bytes of its element come before it.
+pub spec fn Signature.phases(self) -> [Int] {
+  claim result.size == @size
+
+  prove every n in 0..@segments.size {
+    @segments[..n + 1].flat_map(segment => segment.phases()).size == @segments[n].end
+  }
+
+  @segments.flat_map(segment => segment.phases())
+}
+
+spec fn Segment.phases(self) -> [Int] {
+  claim result.size == @end - @start
+
+  match @item {
+    :element(element) => cycled(steps(element.size, 1), @end - @start)
+    :pattern(pattern) | :rounds(pattern) => cycled(pattern.phases(), @end - @start)
+  }
+}
+
 // Whether this many bytes are a whole number of copies.
 spec fn Item.fills(self, size: Int) -> Bool {
   match self {
-    :element(_) => true
+    :element(element) => size % element.size == 0
     :pattern(pattern) | :rounds(pattern) => pattern.size >= 2 and size % pattern.size == 0
   }
 }
@@ -92,6 +114,7 @@ internal fn Signature.empty() -> Signature { Signature {} }
 
 // Adds `size` bytes of one type, for a layout that's still being measured.
 internal fn Signature.add_run(edit self, element: Element, size: Size) fails TooLarge {
+  require size % element.size == 0
   claim if succeeds { @types() == (old self).types() + cycled([element], size) }
 
   if @size + size > max_bytes { fail TooLarge {} }
@@ -192,13 +215,19 @@ pub data Stretch { element: Element, from: Size, to: Size }
 // Returns a stretch that has this byte. It goes straight down, with a search at each level.
 pub fn stretch_at(signature: Signature, position: Size) -> Stretch {
   require position < signature.size
+  claim result.from <= position < result.to
+  claim is_stretch(signature.types(), signature.phases(), result.element, result.from, result.to)
 
-  segment = signature.segments[segment_index(signature.segments, position)]
+  i = segment_index(signature.segments, position)
+  proof segment_parts(signature.segments, 0, signature.size)
+  proof signature.in_segment(i)
+  segment = signature.segments[i]
   match segment.item {
     :element(element) => Stretch { element, from: segment.start, to: segment.end }
     :pattern(pattern) | :rounds(pattern) => {
       phase = (position - segment.start) % pattern.size
       Stretch { element, from, to } = stretch_at(pattern, phase)
+      proof signature.in_copy(i, pattern, position)
       Stretch { element, from: position - phase + from, to: position - phase + to }
     }
   }
@@ -206,37 +235,63 @@ pub fn stretch_at(signature: Signature, position: Size) -> Stretch {
 
 // Returns where the element that has this byte begins. At the end of the message, that's the end.
 pub fn element_start(signature: Signature, position: Size) -> Size {
+  require position <= signature.size
+  claim result == position - (signature.phases().get(position) else 0)
+
   if position == signature.size { return position }
   stretch = stretch_at(signature, position)
   position - (position - stretch.from) % stretch.element.size
 }
 
-// `count` pieces of a message, one after another, which have `size` bytes and the same types each.
-pub data Cycles { count: Size, size: Size }
+// How the types go on from some element of a message.
+pub type Outlook =
+  // This many bytes are of one type.
+  | uniform(Element, Size)
+  // `:cycles(count, size)` is two or more pieces of that size, which all have the same types.
+  | cycles(Size, Size)
 
-// Returns the pieces that bytes from..to begin with. Where no pattern fits twice, that's one piece,
-// which is all of one type.
-pub fn cycles_at(signature: Signature, from: Size, to: Size) -> Cycles {
+// Looks at bytes from..to, and finds the outermost pattern that fits twice at their start, if any.
+pub fn outlook(signature: Signature, from: Size, to: Size) -> Outlook {
   require from < to <= signature.size
+  spec types = signature.types()
+  spec phases = signature.phases()
+  claim match result {
+    :uniform(element, size) => 1 <= size <= to - from
+      and (phases[from] != 0 or is_uniform(types, phases, element, from, from + size))
+    :cycles(count, size) => count >= 2
+      and count * size <= to - from
+      and is_periodic(types, phases, from, from + count * size, size)
+  }
 
-  segment = signature.segments[segment_index(signature.segments, from)]
+  i = segment_index(signature.segments, from)
+  proof segment_parts(signature.segments, 0, signature.size)
+  proof signature.in_segment(i)
+  segment = signature.segments[i]
   size = min(to, segment.end) - from
   match segment.item {
-    :element(_) => Cycles { count: 1, size }
+    :element(element) => :uniform(element, size)
     :pattern(pattern) | :rounds(pattern) => {
-      if size >= 2 * pattern.size {
-        return Cycles { count: size / pattern.size, size: pattern.size }
-      }
-
+      if size >= 2 * pattern.size { return :cycles(size / pattern.size, pattern.size) }
       phase = (from - segment.start) % pattern.size
-      cycles_at(pattern, phase, min(phase + size, pattern.size))
+      proof signature.in_copy(i, pattern, from)
+      outlook(pattern, phase, min(phase + size, pattern.size))
     }
   }
 }
 
 // Returns the position of the first element of type `byte`. It looks at each pattern only once.
 pub fn first_raw_byte(signature: Signature) -> Size? {
-  for segment in signature.segments {
+  claim every at in 0..(result else signature.size) { signature.types()[at] is not :byte }
+  claim if result is some(position) {
+    position < signature.size and signature.types()[position] is :byte
+  }
+
+  for i, segment in signature.segments {
+    invariant every at in 0..(if i == 0 { 0 } else { signature.segments[i - 1].end }) {
+      signature.types()[at] is not :byte
+    }
+
+    proof signature.in_segment(i)
     match segment.item {
       :element(element) => if element is :byte { return segment.start }
       :pattern(pattern) | :rounds(pattern) => if first_raw_byte(pattern) is some(position) {
