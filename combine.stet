@@ -1,8 +1,10 @@
 // The arithmetic of a delivery, and the inner loops that do it.
 import hint
+import ./aim { Aim, combined_byte, each_combined, gathered }
 import ./gaps { Gaps, mark_spacing }
 import ./kernels { Blocks, Distance, Even, lookahead, outside, prefetch }
 import ./layout { Element }
+import ./periods
 import ./transfer { Places }
 
 // What a delivery does with each element that's sent and the one that memory holds.
@@ -61,7 +63,18 @@ inline fn of_f64(operation: Operation, held: F64, sent: F64) -> F64 {
   }
 }
 
+// The bytes that one element ends with. This defines what combining means.
+pub spec fn combined_bytes(operation: Operation, element: Element, held: [u8], sent: [u8]) -> [u8] {
+  opaque
+  if operation is :replace { return sent }
+  bits = combined(operation, element, u64.wrap(little_endian(held)), u64.wrap(little_endian(sent)))
+  bits.le_bytes()[..element.size]
+}
+
 inline fn load(element: Element, bytes: [u8], at: Int) -> u64 {
+  claim 0 <= at <= bytes.size - element.size
+    and result == little_endian(bytes[at..at + element.size])
+
   match element.size {
     1 => bytes[at]
     2 => bytes.load_le16(at)
@@ -71,6 +84,10 @@ inline fn load(element: Element, bytes: [u8], at: Int) -> u64 {
 }
 
 inline fn store(element: Element, edit bytes: [u8], at: Int, bits: u64) {
+  claim 0 <= at <= bytes.size - element.size
+    and bytes[at..at + element.size] == bits.le_bytes()[..element.size]
+  claim every i in 0..bytes.size { at <= i < at + element.size or bytes[i] == (old bytes)[i] }
+
   match element.size {
     1 => bytes[at] = u8.wrap(bits)
     2 => bytes.store_le16(at, u16.wrap(bits))
@@ -79,37 +96,90 @@ inline fn store(element: Element, edit bytes: [u8], at: Int, bits: u64) {
   }
 }
 
+// Combines the element that begins at this byte of both.
+inline fn combine_one(
+  operation: Operation,
+  element: Element,
+  edit held: [u8],
+  sent: [u8],
+  at: Int,
+) {
+  proved require operation is not :replace
+  claim every i in 0..held.size {
+    held[i]
+      == if at <= i < at + element.size {
+        combined_byte(operation, element, old held, sent, at, i)
+      } else {
+        (old held)[i]
+      }
+  }
+
+  bits = combined(operation, element, load(element, held, at), load(element, sent, at))
+  store(element, edit held, at, bits)
+  prove held[at..at + element.size] == combined_bytes(
+    operation,
+    element,
+    (old held)[at..at + element.size],
+    sent[at..at + element.size],
+  )
+}
+
 inline fn combine_each(operation: Operation, element: Element, edit held: [u8], sent: [u8]) {
-  for i in 0..held.size / element.size {
-    at = i * element.size
-    store(
-      element,
-      edit held,
-      at,
-      combined(operation, element, load(element, held, at), load(element, sent, at)),
-    )
+  proved require operation is not :replace, held.size == sent.size, held.size % element.size == 0
+  claim held == each_combined(operation, element, old held, sent)
+
+  spec wanted = each_combined(operation, element, held, sent)
+  for n in 0..held.size / element.size {
+    invariant every i in 0..held.size {
+      held[i] == if i < n * element.size { wanted[i] } else { (old held)[i] }
+    }
+
+    spec at = n * element.size
+    proof periods.in_cycle(at, element.size, held.size)
+    prove held[at..at + element.size] == (old held)[at..at + element.size]
+    prove every i in at..at + element.size {
+      wanted[i] == combined_byte(operation, element, held, sent, at, i)
+    }
+
+    combine_one(operation, element, edit held, sent, n * element.size)
   }
 }
 
 // Combines elements that are side by side.
 pub simd fn combine_run(operation: Operation, element: Element, edit held: [u8], sent: [u8]) {
   require held.size == sent.size, held.size % element.size == 0
+  claim held == each_combined(operation, element, old held, sent)
 
   hint.no_inline()
-  with_constants(
-    operation,
-    element,
-    (known_operation, known_element) => combine_each(
-      known_operation,
-      known_element,
-      edit held,
-      sent,
-    ),
-  )
+  with_constants(operation, element, (how, kind) => combine_each(how, kind, edit held, sent))
+}
+
+// How to combine some blocks of one type. If `is_inline`, the operation and the type are constants.
+type Combiner {
+  aim: Aim,
+  operation: Operation,
+  element: Element,
+  blocks: Blocks,
+  is_inline: Bool = false,
+}
+  claim not @is_inline or @operation is :sum
+
+spec fn Combiner.is_right(self, portion: [u8]) -> Bool {
+  @aim.wants_blocks(@operation, @element, portion, @blocks)
+}
+
+spec fn Combiner.has_done(self, memory: [u8], count: Int) -> Bool {
+  @aim.has_done(memory, @blocks, count)
+}
+
+// Block n belongs at this address.
+spec fn Combiner.is_at(self, n: Int, address: Int) -> Bool {
+  @aim.has_run(@blocks.packed + n * @blocks.spacing, address, @blocks.size)
 }
 
 // Combines blocks of one type, which are at `origin` plus each offset from the `first`.
 pub fn combine_blocks(
+  aim: Aim,
   operation: Operation,
   element: Element,
   portion: [u8],
@@ -119,146 +189,213 @@ pub fn combine_blocks(
   places: Places,
   first: Size,
 ) {
-  require blocks.size % element.size == 0
+  proved require memory == aim.before, aim.wants_blocks(operation, element, portion, blocks)
+  proved require first + blocks.count <= places.offsets().size
+  proved require every n in 0..blocks.count {
+    aim.has_run(
+      blocks.packed + n * blocks.spacing,
+      origin + places.offsets()[first + n],
+      blocks.size,
+    )
+  }
 
+  claim aim.has_done(memory, blocks, blocks.count)
+
+  combiner = Combiner {
+    aim,
+    operation,
+    element: if operation is :sum { unsigned(element) } else { element },
+    blocks,
+  }
+
+  prove every n in 0..blocks.count {
+    aim.wants(operation, combiner.element, portion, blocks.packed + n * blocks.spacing, blocks.size)
+  } by {
+    if operation is :sum {
+      sums_alike(aim, element, portion, blocks.packed + n * blocks.spacing, blocks.size)
+    }
+  }
+
+  proof aim.none_done(blocks)
   match places {
-    :even(_, stride) => combine_even(operation, element, portion, edit memory, blocks, Even {
-      start: origin + first * stride,
-      stride,
-    })
-    :listed(offsets) =>
-      combine_listed(operation, element, portion, edit memory, blocks, origin, offsets[first..])
-    :rising(gaps) =>
-      combine_rising(operation, element, portion, edit memory, blocks, origin, gaps, first)
+    :even(_, stride) =>
+      combine_even(combiner, portion, edit memory, Even { start: origin + first * stride, stride })
+    :listed(offsets) => combine_listed(combiner, portion, edit memory, origin, offsets[first..])
+    :rising(gaps) => combine_rising(combiner, portion, edit memory, origin, gaps, first)
   }
 }
 
-simd fn combine_even(
-  operation: Operation,
-  element: Element,
-  portion: [u8],
-  edit memory: [u8],
-  blocks: Blocks,
-  places: Even,
-) {
-  Blocks { count, size, packed, spacing } = blocks
+// A signed sum has the same bits as an unsigned one, so they share their loops.
+fn unsigned(element: Element) -> Element {
+  match element {
+    :i8 => :u8
+    :i16 => :u16
+    :i32 => :u32
+    :i64 => :u64
+    else => element
+  }
+}
+
+proof fn sums_alike(aim: Aim, element: Element, portion: [u8], from: Int, size: Int) {
+  require aim.wants(:sum, element, portion, from, size)
+  claim aim.wants(:sum, unsigned(element), portion, from, size)
+
+  spec held = gathered(aim.before, aim.addresses[from..from + size])
+  spec sent = portion[from..from + size]
+  prove unsigned(element).size == element.size
+  prove every at in 0..size {
+    combined_byte(:sum, element, held, sent, at - at % element.size, at)
+      == combined_byte(:sum, unsigned(element), held, sent, at - at % element.size, at)
+  }
+
+  prove each_combined(:sum, element, held, sent)
+    == each_combined(:sum, unsigned(element), held, sent)
+}
+
+simd fn combine_even(general: Combiner, portion: [u8], edit memory: [u8], places: Even) {
+  proved require general.is_right(portion), general.has_done(memory, 0)
+  proved require every i in 0..general.blocks.count {
+    general.is_at(i, places.start + i * places.stride)
+  }
+
+  claim general.has_done(memory, general.blocks.count)
+
   Even { start, stride } = places
   lead = lookahead * stride
-  with_combiner(operation, element, size, combiner => {
-    (room, last) = (memory.size - combiner.size, start + (count - 1) * stride)
+  with_combiner(general, combiner => {
+    Blocks { count, size, packed, spacing } = combiner.blocks
+    (room, last) = (memory.size - size, start + (count - 1) * stride)
     if not (0 <= start <= room and 0 <= last <= room) { panic(outside) }
-    if packed + (count - 1) * spacing > portion.size - combiner.size { panic(outside) }
+    if packed + (count - 1) * spacing > portion.size - size { panic(outside) }
     for i in 0..count {
-      address = start + i * stride
-      combiner.combine(portion, edit memory, address, packed + i * spacing, address + lead)
+      invariant general.has_done(memory, i)
+
+      combiner.combine(portion, edit memory, i, start + i * stride, start + i * stride + lead)
     }
   })
 }
 
 simd fn combine_listed(
-  operation: Operation,
-  element: Element,
+  general: Combiner,
   portion: [u8],
   edit memory: [u8],
-  blocks: Blocks,
   origin: Distance,
   offsets: [Int],
 ) {
-  require 1 <= blocks.count <= offsets.size
+  require 1 <= general.blocks.count <= offsets.size
+  proved require general.is_right(portion), general.has_done(memory, 0)
+  proved require every i in 0..general.blocks.count { general.is_at(i, origin + offsets[i]) }
+  claim general.has_done(memory, general.blocks.count)
 
-  Blocks { count, size, packed, spacing } = blocks
-  ahead = offsets[min(lookahead, offsets.size - count)..]
-  with_combiner(operation, element, size, combiner => {
-    if packed + (count - 1) * spacing > portion.size - combiner.size { panic(outside) }
+  ahead = offsets[min(lookahead, offsets.size - general.blocks.count)..]
+  with_combiner(general, combiner => {
+    Blocks { count, size, packed, spacing } = combiner.blocks
+    if packed + (count - 1) * spacing > portion.size - size { panic(outside) }
     for i in 0..count {
-      combiner.combine(
-        portion,
-        edit memory,
-        origin + offsets[i],
-        packed + i * spacing,
-        origin + ahead[i],
-      )
+      invariant general.has_done(memory, i)
+
+      combiner.combine(portion, edit memory, i, origin + offsets[i], origin + ahead[i])
     }
   })
 }
 
 simd fn combine_rising(
-  operation: Operation,
-  element: Element,
+  general: Combiner,
   portion: [u8],
   edit memory: [u8],
-  blocks: Blocks,
   origin: Distance,
   offsets: Gaps,
   first: Size,
 ) {
-  Blocks { count, size, packed, spacing } = blocks
-  gaps = offsets.gaps[first..first + count + mark_spacing]
+  proved require general.is_right(portion),
+    general.has_done(memory, 0),
+    first + general.blocks.count <= offsets.count
+  proved require every i in 0..general.blocks.count {
+    general.is_at(i, origin + offsets.offsets()[first + i])
+  }
+
+  claim general.has_done(memory, general.blocks.count)
+
+  gaps = offsets.gaps[first..first + general.blocks.count + mark_spacing]
   start: Size = origin + offsets.offset(first)
   far_start: Size = origin + offsets.offset(first + mark_spacing)
-  with_combiner(operation, element, size, combiner => {
-    if packed + (count - 1) * spacing > portion.size - combiner.size { panic(outside) }
-    room = memory.size - combiner.size
+  with_combiner(general, combiner => {
+    Blocks { count, size, packed, spacing } = combiner.blocks
+    if packed + (count - 1) * spacing > portion.size - size { panic(outside) }
+    room = memory.size - size
     var address: Int = start, ahead: Int = far_start
     for i in 0..count {
+      invariant general.has_done(memory, i)
+      invariant if i < count { address == origin + offsets.offsets()[first + i] }
+
       if address > room { panic(outside) }
-      combiner.combine(portion, edit memory, address, packed + i * spacing, ahead)
+      combiner.combine(portion, edit memory, i, address, ahead)
       address += gaps[i]
       ahead += gaps[i + mark_spacing]
     }
   })
 }
 
-// How to combine blocks of one size. If `is_inline`, its operation and its type are constants.
-type Combiner { operation: Operation, element: Element, size: Size, is_inline: Bool }
-
-// Combines one block, and prefetches the one at `ahead`.
+// Combines block n, and prefetches the one at `ahead`.
 inline fn Combiner.combine(
   self,
   portion: [u8],
   edit memory: [u8],
+  n: Int,
   address: Int,
-  packed: Int,
   ahead: Int,
 ) {
-  sent = portion[packed..packed + @size]
+  proved require @is_right(portion),
+    0 <= n < @blocks.count,
+    @is_at(n, address),
+    @has_done(memory, n)
+  claim @has_done(memory, n + 1)
+
+  (packed, size) = (@blocks.packed + n * @blocks.spacing, @blocks.size)
+  sent = portion[packed..packed + size]
   if @is_inline {
-    combine_each(@operation, @element, edit memory[address..address + @size], sent)
+    combine_each(@operation, @element, edit memory[address..address + size], sent)
   } else {
-    combine_run(@operation, @element, edit memory[address..address + @size], sent)
+    combine_run(@operation, @element, edit memory[address..address + size], sent)
   }
 
-  prefetch(memory, ahead, @size)
+  proof @aim.next_block(@operation, @element, portion, old memory, memory, @blocks, n, address)
+  prefetch(memory, ahead, size)
 }
 
 // Calls `run` with the best combiner. Each call below becomes a loop of its own. Those are slow to
 // build, so only sums get them, and a min or a max makes a call for each block.
-inline fn with_combiner(operation: Operation, element: Element, size: Size, run: fn(Combiner)) {
-  if operation is not :sum {
-    return run(Combiner { operation, element, size, is_inline: false })
-  }
-
-  // A signed sum has the same bits as an unsigned one.
-  match element {
-    :byte | :i8 | :u8 => with_size(:u8, size, run)
-    :i16 | :u16 => with_size(:u16, size, run)
-    :i32 | :u32 => with_size(:u32, size, run)
-    :i64 | :u64 => with_size(:u64, size, run)
-    :f16 => with_size(:f16, size, run)
-    :f32 => with_size(:f32, size, run)
-    :f64 => with_size(:f64, size, run)
+inline fn with_combiner(general: Combiner, run: fn(Combiner)) {
+  match (general.operation, general.element) {
+    (:sum, :u8) => with_size(general, :u8, run)
+    (:sum, :u16) => with_size(general, :u16, run)
+    (:sum, :u32) => with_size(general, :u32, run)
+    (:sum, :u64) => with_size(general, :u64, run)
+    (:sum, :f16) => with_size(general, :f16, run)
+    (:sum, :f32) => with_size(general, :f32, run)
+    (:sum, :f64) => with_size(general, :f64, run)
+    else => run(Combiner { ..general, is_inline: false })
   }
 }
 
 // A cell or a force is usually just a few numbers, for which a vector loop takes too long to start.
-inline fn with_size(element: Element, size: Size, run: fn(Combiner)) {
-  sum = Combiner { operation: :sum, element, size, is_inline: true }
-  match size / element.size {
-    1 => run(Combiner { ..sum, size: element.size })
-    2 => run(Combiner { ..sum, size: 2 * element.size })
-    3 => run(Combiner { ..sum, size: 3 * element.size })
-    4 => run(Combiner { ..sum, size: 4 * element.size })
-    else => run(sum)
+inline fn with_size(general: Combiner, element: Element, run: fn(Combiner)) {
+  match general.blocks.size / element.size {
+    1 => run(general.as_sum(element, element.size))
+    2 => run(general.as_sum(element, 2 * element.size))
+    3 => run(general.as_sum(element, 3 * element.size))
+    4 => run(general.as_sum(element, 4 * element.size))
+    else => run(general.as_sum(element, general.blocks.size))
+  }
+}
+
+inline fn Combiner.as_sum(self, element: Element, size: Size) -> Combiner {
+  Combiner {
+    aim: @aim,
+    operation: :sum,
+    element,
+    blocks: Blocks { ..@blocks, size },
+    is_inline: true,
   }
 }
 

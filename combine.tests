@@ -16,6 +16,10 @@ fn expect_combined(operation: Operation, element: Element, held: [u8], sent: [u8
   }
 }
 
+fn no_aim() -> Aim {
+  Aim { addresses: proof_only([]), before: proof_only([]), wanted: proof_only([]) }
+}
+
 const numbers: List<Element> = Element.all.filter(element => element is not :byte)
 
 test "each pair of a type's edge values is combined as in the model" {
@@ -55,7 +59,7 @@ test "each inner loop combines its blocks as one run would, and no other byte" {
 
     for places in [Places.even(4, 50), :listed(offsets), :rising(gaps)] {
       var memory = copy before
-      combine_blocks(operation, element, portion, edit memory, blocks, 7, places, 1)
+      combine_blocks(no_aim(), operation, element, portion, edit memory, blocks, 7, places, 1)
       expect memory == expected
     }
   }

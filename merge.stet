@@ -2,6 +2,7 @@
 //
 // A shape has no types, and a signature has no addresses, so this walks the shape and asks the
 // signature about each part. The inner loops get *fields*, which are within one run and one type.
+import ./aim { Aim }
 import ./combine { Operation, combine_blocks, combine_run }
 import ./goal { Goal }
 import ./kernels { Blocks }
@@ -122,6 +123,7 @@ fn Merge.batch(self, edit memory: [u8], batch: Batch, spot: Spot) -> Size {
     Field { element, offset, size } = @field_at(item, packed, at)
     blocks = Blocks { count, size, packed: packed + at, spacing: item.size }
     combine_blocks(
+      Aim { addresses: proof_only([]), before: proof_only([]), wanted: proof_only([]) },
       @operation,
       element,
       @portion,
