@@ -5,9 +5,11 @@
 import ./addresses { all_within }
 import ./combine { Operation, combined_bytes }
 import ./distinct { are_distinct }
-import ./elements { is_stretch }
+import ./elements { is_boundary, is_stretch }
 import ./kernels { Blocks }
 import ./layout { Element }
+import ./periods
+import ./signature { Signature }
 
 // What the memory holds at each of these addresses.
 pub spec fn gathered(memory: [u8], addresses: [Int]) -> [u8] {
@@ -42,6 +44,150 @@ pub spec fn each_combined(operation: Operation, element: Element, held: [u8], se
     .map(at => combined_byte(operation, element, held, sent, at - at % element.size, at))
 }
 
+// The outcome for the bytes from this position of a message, each element by its own type.
+pub spec fn all_combined(
+  operation: Operation,
+  types: Signature,
+  position: Int,
+  held: [u8],
+  sent: [u8],
+) -> [u8] {
+  opaque
+
+  claim result.size == held.size
+  claim every at in 0..held.size {
+    if 0 <= position + at < types.size {
+      result[at] == combined_byte(
+        operation,
+        types.types()[position + at],
+        held,
+        sent,
+        at - types.phases()[position + at],
+        at,
+      )
+    }
+  }
+
+  range_list(0, held.size).map(at => {
+    element = types.types().get(position + at) else Element.byte
+    combined_byte(
+      operation,
+      element,
+      held,
+      sent,
+      at - (types.phases().get(position + at) else 0),
+      at,
+    )
+  })
+}
+
+// The outcome for some whole elements depends on no others.
+pub proof fn part_combined(
+  operation: Operation,
+  types: Signature,
+  position: Int,
+  held: [u8],
+  sent: [u8],
+  from: Int,
+  to: Int,
+) {
+  require position >= 0,
+    0 <= from <= to <= held.size,
+    sent.size == held.size,
+    position + to <= types.size
+  require is_boundary(types.phases(), position + from), is_boundary(types.phases(), position + to)
+
+  spec whole = all_combined(operation, types, position, held, sent)
+  spec part = all_combined(operation, types, position + from, held[from..to], sent[from..to])
+  claim whole[from..to] == part
+
+  types.has_elements()
+  prove every at in from..to { whole[at] == part[at - from] } by {
+    elements.stays_inside(
+      types.types(),
+      types.phases(),
+      position + from,
+      position + to,
+      position + at,
+    )
+    same_byte(
+      operation,
+      types.types()[position + at],
+      held,
+      sent,
+      from,
+      to,
+      at - types.phases()[position + at],
+      at,
+    )
+  }
+}
+
+pub proof fn stretch_combined(
+  operation: Operation,
+  types: Signature,
+  position: Int,
+  held: [u8],
+  sent: [u8],
+  element: Element,
+  from: Int,
+  to: Int,
+) {
+  require position >= 0, 0 <= from <= to <= held.size, sent.size == held.size
+  require is_stretch(types.types(), types.phases(), element, position + from, position + to)
+
+  spec whole = all_combined(operation, types, position, held, sent)
+  spec part = each_combined(operation, element, held[from..to], sent[from..to])
+  claim whole[from..to] == part
+
+  prove every at in from..to { whole[at] == part[at - from] } by {
+    periods.in_cycle(at - from, element.size, to - from)
+    prove types.types()[position + at] == element
+      and types.phases()[position + at] == (at - from) % element.size
+    same_byte(operation, element, held, sent, from, to, at - (at - from) % element.size, at)
+  }
+}
+
+// A replace leaves just what was sent.
+pub proof fn all_replaced(types: Signature, position: Int, held: [u8], sent: [u8]) {
+  require position >= 0, sent.size == held.size, position + held.size <= types.size
+  require is_boundary(types.phases(), position), is_boundary(types.phases(), position + held.size)
+  claim all_combined(:replace, types, position, held, sent) == sent
+
+  types.has_elements()
+  prove every at in 0..held.size {
+    all_combined(:replace, types, position, held, sent)[at] == sent[at]
+  } by {
+    elements.stays_inside(
+      types.types(),
+      types.phases(),
+      position,
+      position + held.size,
+      position + at,
+    )
+  }
+}
+
+proof fn same_byte(
+  operation: Operation,
+  element: Element,
+  held: [u8],
+  sent: [u8],
+  from: Int,
+  to: Int,
+  start: Int,
+  at: Int,
+) {
+  require 0 <= from <= start <= at < start + element.size <= to <= min(held.size, sent.size)
+  claim combined_byte(operation, element, held, sent, start, at)
+    == combined_byte(operation, element, held[from..to], sent[from..to], start - from, at - from)
+
+  prove held[from..to][start - from..start - from + element.size]
+    == held[start..start + element.size]
+  prove sent[from..to][start - from..start - from + element.size]
+    == sent[start..start + element.size]
+}
+
 // Byte i of a portion belongs at `addresses[i]` in a memory that began as `before`, and is to end
 // there as `wanted[i]`. None of this exists when the program runs.
 pub data Aim {
@@ -63,10 +209,25 @@ pub spec fn Aim.has_run(self, packed: Int, address: Int, size: Int) -> Bool {
     and every i in packed..packed + size { @addresses[i] == address + i - packed }
 }
 
+// The portion has bytes from..to of a piece, whose first byte is at `packed` and at `origin`.
+pub spec fn Aim.has_part(self, packed: Int, origin: Int, piece: [Int], from: Int, to: Int) -> Bool {
+  0 <= from <= to <= piece.size
+    and 0 <= packed + from
+    and packed + to <= @addresses.size
+    and every i in packed + from..packed + to { @addresses[i] == origin + piece[i - packed] }
+}
+
 // No byte outside the portion's places has changed.
 pub spec fn Aim.spares_others(self, memory: [u8]) -> Bool {
   memory.size == @before.size
     and every at in 0..memory.size { memory[at] == @before[at] or @addresses.has(at) }
+}
+
+// Just the first `size` bytes of the portion have been combined.
+pub spec fn Aim.has_reached(self, memory: [u8], size: Int) -> Bool {
+  @spares_others(memory) and every i, address in @addresses {
+    memory.get(address) == if i < size { @wanted.get(i) } else { @before.get(address) }
+  }
 }
 
 // Just the first `count` blocks have been combined.

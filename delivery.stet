@@ -81,10 +81,30 @@ fn Delivery.accept(edit self, edit memory: [u8], from: Size, fresh: [u8]) -> Siz
 // Combines a portion that's a whole number of elements with the memory.
 fn Receiver.combine(self, operation: Operation, edit memory: [u8], position: Size, portion: [u8])
     fails OutsideMemory | OutsideMessage {
-  if operation is :replace { return @unpack(edit memory, position, portion) }
+  spec types = @plan.signature()
+  spec to = position + portion.size
+  proved require 0 <= @plan.low, @plan.high <= memory.size, position < to <= @plan.size
+  proved require is_boundary(types.phases(), position), is_boundary(types.phases(), to)
+  spec places = @plan.addresses()[position..to]
+  claim succeeds
+  claim gathered(memory, places)
+    == all_combined(operation, types, position, gathered(old memory, places), portion)
+  claim every at in 0..memory.size { memory[at] == (old memory)[at] or places.has(at) }
+
+  spec wanted = all_combined(operation, types, position, gathered(memory, places), portion)
+  if operation is :replace {
+    proof aim.all_replaced(types, position, gathered(memory, places), portion)
+    return @unpack(edit memory, position, portion)
+  }
 
   placed = @plan.placed else panic("a message that has bytes has a shape")
+  whole = Aim {
+    addresses: proof_only(places),
+    before: proof_only(memory),
+    wanted: proof_only(wanted),
+  }
+
+  work = Merge { operation, types: @plan.signature(), position, portion, aim: whole }
   spot = Spot { memory: placed.offset, packed: -position }
-  work = Merge { operation, types: @plan.signature(), position, portion }
   work.range(edit memory, placed.shape, spot, position, position + portion.size)
 }

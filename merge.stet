@@ -2,23 +2,74 @@
 //
 // A shape has no types, and a signature has no addresses, so this walks the shape and asks the
 // signature about each part. The inner loops get *fields*, which are within one run and one type.
-import ./aim { Aim }
+import ./addresses { shifted, spread, steps }
+import ./aim { Aim, all_combined, gathered, is_in_block, part_combined, stretch_combined }
 import ./combine { Operation, combine_blocks, combine_run }
-import ./goal { Goal }
+import ./elements { is_boundary, is_periodic, is_stretch }
+import ./goal { Goal, written, written_once }
 import ./kernels { Blocks }
 import ./layout { Element }
 import ./shape { Group, Shape }
 import ./signature { Signature, element_start, outlook, stretch_at }
 import ./transfer { Batch, Places, Spot, copy_range, max_runs_in_tile }
 
+part proofs/merge
+
 // A portion that begins at this position of a message with these types.
-pub data Merge { operation: Operation, types: read Signature, position: Size, portion: [u8] }
+pub data Merge {
+  operation: Operation,
+  types: read Signature,
+  position: Size,
+  portion: [u8],
+  aim: Aim,
+}
+
+// The aim is to combine each of the portion's elements with what the memory began with.
+pub spec fn Merge.is_valid(self) -> Bool {
+  @aim.is_for(@portion)
+    and @position + @portion.size <= @types.size
+    and @aim.wanted == all_combined(
+      @operation,
+      @types,
+      @position,
+      gathered(@aim.before, @aim.addresses),
+      @portion,
+    )
+}
+
+// An element begins at this byte of the portion.
+pub spec fn Merge.is_boundary(self, at: Int) -> Bool {
+  is_boundary(@types.phases(), @position + at)
+}
+
+// Just the elements in the first `size` bytes of the portion have been combined.
+pub spec fn Merge.has_reached(self, memory: [u8], size: Int) -> Bool {
+  @aim.has_reached(memory, size) and @is_boundary(size)
+}
+
+// The next bytes to combine are bytes from..to of a shape with these addresses, at this spot.
+pub spec fn Merge.is_next(
+  self,
+  memory: [u8],
+  addresses: [Int],
+  spot: Spot,
+  from: Int,
+  to: Int,
+) -> Bool {
+  from < to
+    and @is_valid()
+    and @aim.has_part(spot.packed, spot.memory, addresses, from, to)
+    and @has_reached(memory, spot.packed + from)
+}
 
 // Combines bytes from..to of the shape. It visits only the nodes that have some of those bytes.
 pub fn Merge.range(self, edit memory: [u8], shape: Shape, spot: Spot, from: Int, to: Int) {
+  proved require @is_next(memory, shape.addresses(), spot, from, to)
+  claim @has_reached(memory, spot.packed + to)
+
   // allow(may-not-terminate): each call comes back with a child of the shape, and shapes are shallow.
   match shape.form {
-    :run => @run(edit memory[spot.memory + from..spot.memory + to], spot.packed + from)
+    :run => @in_place(edit memory, spot.moved(from, from), to - from)
     :repeat(count, stride, item) => @items(edit memory, item, :even(count, stride), spot, from, to)
     :list(offsets, item) => @items(edit memory, item, :listed(offsets), spot, from, to)
     :rising(gaps, item) => @items(edit memory, item, :rising(gaps), spot, from, to)
@@ -27,17 +78,39 @@ pub fn Merge.range(self, edit memory: [u8], shape: Shape, spot: Spot, from: Int,
   }
 }
 
+fn Merge.in_place(self, edit memory: [u8], spot: Spot, size: Size) {
+  proved require @is_valid(),
+    @aim.has_run(spot.packed, spot.memory, size),
+    @has_reached(memory, spot.packed)
+  claim @has_reached(memory, spot.packed + size)
+
+  spec places = @aim.addresses[spot.packed..spot.packed + size]
+  @run(edit memory[spot.memory..spot.memory + size], spot.packed)
+  prove gathered(old memory, places) == (old memory)[spot.memory..spot.memory + size]
+  prove gathered(memory, places) == memory[spot.memory..spot.memory + size]
+  prove every at in spot.memory..spot.memory + size {
+    places[at - spot.memory] == at and places.has(at)
+  }
+
+  proof @next_part(old memory, memory, spot.packed, spot.packed + size)
+}
+
 fn Merge.group(self, edit memory: [u8], group: Group, spot: Spot, from: Int, to: Int) {
+  proved require group.is_indexed(), @is_next(memory, group.addresses(), spot, from, to)
+  claim @has_reached(memory, spot.packed + to)
+
+  proof addresses.laid_out_parts(group.offsets, group.pieces(), group.starts)
   var i = group.starts.partition_point(start => start <= from) - 1, at = from
   while at < to {
+    invariant from <= at <= to and @has_reached(memory, spot.packed + at)
+    invariant if at < to {
+      0 <= i < group.shapes.size and group.starts[i] <= at < group.starts[i + 1]
+    }
+
+    proof group.part(i)
     (start, end) = (group.starts[i], min(group.starts[i + 1], to))
-    @range(
-      edit memory,
-      group.shapes[i],
-      spot.moved(group.offsets[i], start),
-      at - start,
-      end - start,
-    )
+    part_spot = spot.moved(group.offsets[i], start)
+    @range(edit memory, group.shapes[i], part_spot, at - start, end - start)
     (i, at) = (i + 1, end)
   }
 }
@@ -52,19 +125,31 @@ fn Merge.items(
   from: Int,
   to: Int,
 ) {
+  proved require @is_next(memory, spread(places.offsets(), item.addresses()), spot, from, to)
+  claim @has_reached(memory, spot.packed + to)
+
+  spec (offsets, piece) = (places.offsets(), item.addresses())
+  proof addresses.spread_item(offsets, piece, 0)
   has_few_runs = item.run_count <= max_runs_in_tile and not item.is_draft
   var at = from
   while at < to {
-    (first, skipped) = (at / item.size, at % item.size)
-    count = if has_few_runs and skipped == 0 {
-      @alike(spot.packed + at, spot.packed + to, item.size)
-    } else {
-      0
-    }
+    invariant from <= at <= to and @has_reached(memory, spot.packed + at)
 
+    (first, skipped) = (at / item.size, at % item.size)
+    prove 0 <= first < offsets.size and at == first * item.size + skipped
+    can_batch = has_few_runs and skipped == 0
+    count = if can_batch { @alike(spot.packed + at, spot.packed + to, item.size) } else { 0 }
     if count > 0 {
+      prove (first + count) * item.size <= to and first + count <= offsets.size
+      prove every i in first..first + count {
+        @aim.has_part(spot.packed + i * item.size, spot.memory + offsets[i], piece, 0, item.size)
+      } by {
+        addresses.spread_item(offsets, piece, i)
+      }
+
       at += @batch(edit memory, Batch { item, places, first, end: first + count }, spot)
     } else {
+      proof addresses.spread_item(offsets, piece, first)
       (start, end) = (at - skipped, min(at - skipped + item.size, to))
       @range(edit memory, item, spot.moved(places.offset(first), start), skipped, end - start)
       at = end
@@ -72,70 +157,154 @@ fn Merge.items(
   }
 }
 
+// The portion has `count` pieces of this size from `packed`, which all have the same types.
+spec fn Merge.are_alike(self, packed: Int, count: Int, size: Int) -> Bool {
+  is_periodic(
+    @types.types(),
+    @types.phases(),
+    @position + packed,
+    @position + packed + count * size,
+    size,
+  )
+}
+
 // Bytes from..to of the portion begin with at least this many pieces of one size and the same
 // types.
-fn Merge.alike(self, from: Int, to: Int, size: Size) -> Size {
-  match outlook(@types, @position + from, @position + to) {
-    :uniform(element, length) => if size % element.size == 0 { length / size } else { 0 }
-    // A piece that has many cycles makes tight loops by itself.
-    :cycles(count, period) => if size % period == 0 and size <= max_runs_in_tile * period {
-      count * period / size
-    } else {
-      0
-    }
+fn Merge.alike(self, from: Size, to: Size, size: Size) -> Size {
+  proved require size >= 1, @is_boundary(from)
+  claim if result > 0 {
+    from + result * size <= to and @are_alike(from, result, size)
   }
+
+  spec (types, phases, start) = (@types.types(), @types.phases(), @position + from)
+  (length, period) = match outlook(@types, @position + from, @position + to) {
+    :uniform(element, length) => {
+      proof elements.uniform_is_periodic(types, phases, element, start, start + length)
+      (length, element.size)
+    }
+    // A piece that has many cycles makes tight loops by itself.
+    :cycles(_, period) if size > max_runs_in_tile * period => return 0
+    :cycles(count, period) => (count * period, period)
+  }
+
+  if size % period != 0 { return 0 }
+  proof elements.longer_period(
+    types,
+    phases,
+    start,
+    start + length,
+    period,
+    size,
+    start + length / size * size,
+  )
+  length / size
 }
 
 // Combines some bytes that are side by side with the portion's, from `packed`.
-fn Merge.run(self, edit held: [u8], packed: Int) {
+fn Merge.run(self, edit held: [u8], packed: Size) {
+  proved require @position + @portion.size <= @types.size, @is_boundary(packed)
+  claim packed + held.size <= @portion.size and @is_boundary(packed + held.size)
+  claim held == all_combined(
+    @operation,
+    @types,
+    @position + packed,
+    old held,
+    @portion[packed..packed + held.size],
+  )
+
+  (position, portion) = (@position + packed, @portion[packed..packed + held.size])
+  own_aim = Aim {
+    addresses: proof_only(steps(held.size, 1)),
+    before: proof_only(held),
+    wanted: proof_only(all_combined(@operation, @types, position, held, portion)),
+  }
+
+  own = Merge { ..self, position, portion, aim: own_aim }
+  prove gathered(held, steps(held.size, 1)) == held and own.is_valid()
   var at = 0
   while at < held.size {
-    start = @position + packed + at
-    match outlook(@types, start, start + held.size - at) {
+    invariant 0 <= at <= held.size and own.has_reached(held, at)
+
+    match outlook(@types, position + at, position + held.size) {
       :uniform(element, size) => {
-        combine_run(
-          @operation,
-          element,
-          edit held[at..at + size],
-          @portion[packed + at..packed + at + size],
-        )
+        spec earlier = held
+        combine_run(@operation, element, edit held[at..at + size], portion[at..at + size])
+        proof own.next_stretch(earlier, held, element, at, at + size)
         at += size
       }
       :cycles(count, size) => {
         item = Shape.run(size)
         batch = Batch { item, places: :even(count, size), first: 0, end: count }
-        at += @batch(edit held, batch, Spot { memory: at, packed: packed + at })
+        prove every i in 0..count {
+          own_aim.has_part(at + i * size, at + batch.places.offsets()[i], item.addresses(), 0, size)
+        }
+
+        at += own.batch(edit held, batch, Spot { memory: at, packed: at })
       }
     }
   }
+
+  prove every i in 0..held.size { own_aim.addresses[i] == i and held[i] == own_aim.wanted[i] }
+}
+
+// The portion has the first `count` items of the batch, whose repeat or list is at this spot.
+spec fn Merge.has_items(self, batch: Batch, spot: Spot, count: Int) -> Bool {
+  0 <= batch.first
+    and 1 <= count <= batch.places.offsets().size - batch.first
+    and every i in batch.first..batch.first + count {
+      @aim.has_part(
+        spot.packed + i * batch.item.size,
+        spot.memory + batch.places.offsets()[i],
+        batch.item.addresses(),
+        0,
+        batch.item.size,
+      )
+    }
 }
 
 // Combines the first few items of a batch, which all have the same types, and returns their size.
 // It goes a field at a time, so that each is one tight loop, and the items stay in the cache
 // meanwhile.
 fn Merge.batch(self, edit memory: [u8], batch: Batch, spot: Spot) -> Size {
+  spec from = spot.packed + batch.first * batch.item.size
+  proved require @is_valid(),
+    @has_reached(memory, from),
+    @has_items(batch, spot, batch.end - batch.first)
+  proved require @are_alike(from, batch.end - batch.first, batch.item.size)
+  claim result <= (batch.end - batch.first) * batch.item.size
+    and @has_reached(memory, from + result)
+
   Batch { item, places, first, end } = batch
   packed = spot.packed + first * item.size
   is_one_field = @field_at(item, packed, 0).size == item.size
   count = if is_one_field { end - first } else { min(end - first, batch.tile_size()) }
+  prove 1 <= count <= end - first and count * item.size <= (end - first) * item.size
+  prove @has_items(batch, spot, count) and @are_alike(packed, count, item.size)
   var at = 0
   while at < item.size {
-    Field { element, offset, size } = @field_at(item, packed, at)
-    blocks = Blocks { count, size, packed: packed + at, spacing: item.size }
+    invariant 0 <= at <= item.size and @has_columns(memory, packed, count, item.size, at)
+
+    field = @field_at(item, packed, at)
+    blocks = Blocks { count, size: field.size, packed: packed + at, spacing: item.size }
+    step = Aim { ..@aim, before: proof_only(memory) }
+    proof @field_places(batch, spot, blocks, at, field.offset)
+    proof @field_wanted(step, field.element, blocks, at)
     combine_blocks(
-      Aim { addresses: proof_only([]), before: proof_only([]), wanted: proof_only([]) },
+      step,
       @operation,
-      element,
+      field.element,
       @portion,
       edit memory,
       blocks,
-      spot.memory + offset,
+      spot.memory + field.offset,
       places,
       first,
     )
-    at += size
+    proof @next_column(step, memory, field.element, blocks, at)
+    at += field.size
   }
 
+  proof @all_columns(memory, packed, count, item.size)
   count * item.size
 }
 
@@ -143,23 +312,54 @@ data Field { element: Element, offset: Int, size: Size }
 
 // Returns the field that begins at this byte of an item, which is at `packed` in the portion.
 fn Merge.field_at(self, item: Shape, packed: Int, at: Size) -> Field {
+  spec from = @position + packed + at
+  proved require at < item.size, @is_boundary(packed + at)
+  claim is_run(item.addresses(), at, result.offset, result.size)
+  claim is_stretch(@types.types(), @types.phases(), result.element, from, from + result.size)
+
+  start = @position + packed + at
   (offset, run_size) = run_at(item, at)
-  stretch = stretch_at(@types, @position + packed + at)
-  Field {
-    element: stretch.element,
-    offset,
-    size: min(run_size, stretch.to - (@position + packed + at)),
-  }
+  stretch = stretch_at(@types, start)
+  size = min(run_size, stretch.to - start)
+  if size % stretch.element.size != 0 { panic("simplifying never splits an element") }
+  proof elements.uniform_part(
+    @types.types(),
+    @types.phases(),
+    stretch.element,
+    stretch.from,
+    stretch.to,
+    start,
+    start + size,
+  )
+  Field { element: stretch.element, offset, size }
+}
+
+spec fn is_run(addresses: [Int], at: Int, offset: Int, size: Int) -> Bool {
+  0 <= at < at + size <= addresses.size
+    and every i in at..at + size { addresses[i] == offset + i - at }
 }
 
 // Returns the offset of one of the shape's bytes, and how many are side by side from there.
 fn run_at(shape: Shape, at: Size) -> (Int, Size) {
+  proved require at < shape.size
+  claim is_run(shape.addresses(), at, result.0, result.1)
+
   match shape.form {
     :run => (at, shape.size - at)
-    :repeat(_, stride, item) => moved(run_at(item, at % item.size), at / item.size * stride)
-    :list(offsets, item) => moved(run_at(item, at % item.size), offsets[at / item.size])
+    :repeat(count, stride, item) => {
+      proof addresses.spread_item(steps(count, stride), item.addresses(), 0)
+      proof addresses.spread_item(steps(count, stride), item.addresses(), at / item.size)
+      moved(run_at(item, at % item.size), at / item.size * stride)
+    }
+    :list(offsets, item) => {
+      proof addresses.spread_item(offsets, item.addresses(), 0)
+      proof addresses.spread_item(offsets, item.addresses(), at / item.size)
+      moved(run_at(item, at % item.size), offsets[at / item.size])
+    }
     :group(group) => {
       i = group.starts.partition_point(start => start <= at) - 1
+      proof addresses.laid_out_parts(group.offsets, group.pieces(), group.starts)
+      proof group.part(i)
       moved(run_at(group.shapes[i], at - group.starts[i]), group.offsets[i])
     }
     :rising(_, _) | :runs(_) | :weave(_) => panic("only a draft has these forms")
@@ -171,10 +371,15 @@ fn moved(run: (Int, Size), offset: Int) -> (Int, Size) { (run.0 + offset, run.1)
 // The stage should fit easily in the first-level cache, with the memory that it came from.
 const stage_size = 4096
 
-// Combines many small runs, by packing some of them, combining that, and unpacking the result.
+// Combines many small runs, a few elements at a time.
 fn Merge.staged(self, edit memory: [u8], shape: Shape, spot: Spot, from: Int, to: Int) {
+  proved require @is_next(memory, shape.addresses(), spot, from, to)
+  claim @has_reached(memory, spot.packed + to)
+
   var stage = [u8(0); stage_size], at = from
   while at < to {
+    invariant from <= at <= to and @has_reached(memory, spot.packed + at)
+
     start = @position + spot.packed + at
     size = if to - at <= stage_size {
       to - at
@@ -182,12 +387,38 @@ fn Merge.staged(self, edit memory: [u8], shape: Shape, spot: Spot, from: Int, to
       element_start(@types, start + stage_size) - start
     }
 
-    place = Spot { memory: spot.memory, packed: -at }
-    packing = Goal { direction: :pack, addresses: proof_only([]), wanted: proof_only([]) }
-    copy_range(packing, memory, edit stage[..size], shape, place, at, at + size)
-    @run(edit stage[..size], spot.packed + at)
-    unpacking = Goal { direction: :unpack, addresses: proof_only([]), wanted: proof_only([]) }
-    copy_range(unpacking, stage[..size], edit memory, shape, place, at, at + size)
+    @by_stage(edit memory, shape, spot, at, edit stage[..size])
     at += size
   }
+}
+
+// Packs what the memory holds from this byte of the shape, combines that, and unpacks the result.
+fn Merge.by_stage(self, edit memory: [u8], shape: Shape, spot: Spot, from: Int, edit stage: [u8]) {
+  require stage.size >= 1
+  proved require @is_next(memory, shape.addresses(), spot, from, from + stage.size)
+  claim @has_reached(memory, spot.packed + from + stage.size)
+
+  (packed, to, place) =
+    (spot.packed + from, from + stage.size, Spot { memory: spot.memory, packed: -from })
+  spec places = @aim.addresses[packed..packed + stage.size]
+  packing = Goal {
+    direction: :pack,
+    addresses: proof_only(places),
+    wanted: proof_only(gathered(memory, places)),
+  }
+
+  copy_range(packing, memory, edit stage, shape, place, from, to)
+  prove stage == gathered(memory, places)
+  @run(edit stage, packed)
+
+  proof written_once(memory, places, stage)
+  unpacking = Goal {
+    direction: :unpack,
+    addresses: proof_only(places),
+    wanted: proof_only(written(memory, places, stage)),
+  }
+
+  copy_range(unpacking, stage, edit memory, shape, place, from, to)
+  prove gathered(memory, places) == stage
+  proof @next_part(old memory, memory, packed, packed + stage.size)
 }

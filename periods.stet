@@ -114,3 +114,8 @@ pub proof fn in_cycle(position: Int, period: Int, size: Int) {
   claim 0 <= start <= size - period
   claim every at in start..start + period { at % period == at - start }
 }
+
+pub proof fn same_remainder(n: Int, period: Int, longer: Int) {
+  require n >= 0, period >= 1, longer >= 1, longer % period == 0
+  claim n % longer % period == n % period and n % longer <= n
+}

@@ -9,9 +9,11 @@ pub module
 
 import sorted { SortedMap }
 import ./addresses { all_within }
+import ./aim { Aim, all_combined, gathered }
 import ./combine
 import ./distinct { are_distinct, has_twice }
 import ./draft { draft, finished, long_list }
+import ./elements { is_boundary }
 import ./goal { Goal, written, written_once }
 import ./layout
 import ./merge { Merge }
@@ -77,6 +79,7 @@ pub type Plan {
   types: Frozen<Signature>,
 }
   claim @size == @addresses().size and all_within(@addresses(), @low, @high)
+  claim @types.value.size == @size
 
 // The address of each byte of the message, in order.
 pub spec fn Plan.addresses(self) -> [Int] {
@@ -98,6 +101,7 @@ fn plan_with(description: Layout, long: Size) -> Plan fails TooLarge {
   claim if succeeds { result.addresses() == description.addresses() }
   claim if succeeds { result.signature().types() == description.types() }
 
+  proof description.types_size()
   var types = Signature.empty()
   placed = draft(description, edit types, long)
     else return Plan { size: 0, low: 0, high: 0, placed: none, types: Frozen.of(types) }

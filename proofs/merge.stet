@@ -1,0 +1,230 @@
+// Lemmas about the steps by which a portion is combined.
+part of merge
+
+// Combining the elements that come next, and changing no other byte, is a step.
+proof fn Merge.next_part(self, earlier: [u8], memory: [u8], from: Int, to: Int) {
+  require @is_valid(),
+    @has_reached(earlier, from),
+    0 <= from <= to <= @portion.size,
+    @is_boundary(to)
+
+  spec places = @aim.addresses[from..to]
+
+  require gathered(memory, places) == all_combined(
+    @operation,
+    @types,
+    @position + from,
+    gathered(earlier, places),
+    @portion[from..to],
+  )
+  require memory.size == earlier.size,
+    every at in 0..memory.size { memory[at] == earlier[at] or places.has(at) }
+
+  claim @has_reached(memory, to)
+
+  spec held = gathered(@aim.before, @aim.addresses)
+  part_combined(@operation, @types, @position, held, @portion, from, to)
+  prove gathered(earlier, places) == held[from..to]
+  prove gathered(memory, places) == @aim.wanted[from..to]
+  prove every i, address in @aim.addresses {
+    if from <= i < to {
+      memory[address] == gathered(memory, places)[i - from]
+    } else {
+      not places.has(address)
+    }
+  }
+}
+
+// The same for elements of one type, in a memory that has just the portion's bytes.
+proof fn Merge.next_stretch(
+  self,
+  earlier: [u8],
+  memory: [u8],
+  element: Element,
+  from: Int,
+  to: Int,
+) {
+  require @is_valid(), @aim.addresses == steps(@portion.size, 1), @has_reached(earlier, from)
+  require memory.size == @portion.size, earlier.size == memory.size, 0 <= from < to <= memory.size
+  require is_stretch(@types.types(), @types.phases(), element, @position + from, @position + to)
+  require memory[from..to]
+    == aim.each_combined(@operation, element, earlier[from..to], @portion[from..to])
+  require every at in 0..memory.size { from <= at < to or memory[at] == earlier[at] }
+  claim @has_reached(memory, to)
+
+  @types.has_elements()
+  elements.stretch_ends(@types.types(), @types.phases(), element, @position + from, @position + to)
+  spec held = gathered(@aim.before, @aim.addresses)
+  stretch_combined(@operation, @types, @position, held, @portion, element, from, to)
+  prove every i in 0..memory.size { @aim.addresses[i] == i }
+  prove earlier[from..to] == held[from..to]
+  prove every i in from..to {
+    memory[i] == memory[from..to][i - from] and memory[i] == @aim.wanted[i]
+  }
+}
+
+// What comes before `packed` has been combined, and so have the first `width` bytes of each of the
+// `count` items from there. Nothing else has.
+spec fn Merge.has_columns(
+  self,
+  memory: [u8],
+  packed: Int,
+  count: Int,
+  size: Int,
+  width: Int,
+) -> Bool {
+  size >= 1
+    and @is_boundary(packed + width)
+    and @aim.spares_others(memory)
+    and every i, address in @aim.addresses {
+      memory.get(address)
+        == if i < packed or (i < packed + count * size and (i - packed) % size < width) {
+          @aim.wanted.get(i)
+        } else {
+          @aim.before.get(address)
+        }
+    }
+}
+
+// A run of an item is in its place in each item of a batch.
+proof fn Merge.field_places(self, batch: Batch, spot: Spot, blocks: Blocks, at: Int, offset: Int) {
+  require @has_items(batch, spot, blocks.count),
+    is_run(batch.item.addresses(), at, offset, blocks.size)
+  require blocks.spacing == batch.item.size,
+    blocks.packed == spot.packed + batch.first * blocks.spacing + at
+  claim every n in 0..blocks.count {
+    @aim.has_run(
+      blocks.packed + n * blocks.spacing,
+      spot.memory + offset + batch.places.offsets()[batch.first + n],
+      blocks.size,
+    )
+  } by {
+    spec i = batch.first + n
+    prove @aim.has_part(
+      spot.packed + i * batch.item.size,
+      spot.memory + batch.places.offsets()[i],
+      batch.item.addresses(),
+      0,
+      batch.item.size,
+    )
+  }
+
+  claim blocks.packed - at >= 0
+      and blocks.packed - at + blocks.count * blocks.spacing <= @aim.addresses.size by {
+    spec i = batch.first + blocks.count - 1
+    prove @aim.has_part(
+      spot.packed + i * batch.item.size,
+      spot.memory + batch.places.offsets()[i],
+      batch.item.addresses(),
+      0,
+      batch.item.size,
+    )
+    prove @aim.has_part(
+      spot.packed + batch.first * batch.item.size,
+      spot.memory + batch.places.offsets()[batch.first],
+      batch.item.addresses(),
+      0,
+      batch.item.size,
+    )
+  }
+}
+
+// The blocks are the next field of some items, which begins `at` bytes into each, and the aim is
+// this merge's, from a memory that has the fields before it.
+spec fn Merge.is_next_field(self, step: Aim, element: Element, blocks: Blocks, at: Int) -> Bool {
+  packed = blocks.packed - at
+  start = @position + blocks.packed
+  @is_valid()
+    and step.addresses == @aim.addresses
+    and step.wanted == @aim.wanted
+    and blocks.count >= 1
+    and 0 <= at < at + blocks.size <= blocks.spacing
+    and 0 <= packed <= @portion.size - blocks.count * blocks.spacing
+    and @are_alike(packed, blocks.count, blocks.spacing)
+    and @has_columns(step.before, packed, blocks.count, blocks.spacing, at)
+    and is_stretch(@types.types(), @types.phases(), element, start, start + blocks.size)
+}
+
+proof fn Merge.field_wanted(self, step: Aim, element: Element, blocks: Blocks, at: Int) {
+  require @is_next_field(step, element, blocks, at)
+  claim step.wants_blocks(@operation, element, @portion, blocks)
+
+  prove every n in 0..blocks.count {
+    step.wants(@operation, element, @portion, blocks.packed + n * blocks.spacing, blocks.size)
+  } by {
+    @block_wanted(step, element, blocks, at, n)
+  }
+}
+
+proof fn Merge.block_wanted(self, step: Aim, element: Element, blocks: Blocks, at: Int, n: Int) {
+  require @is_next_field(step, element, blocks, at), 0 <= n < blocks.count
+
+  spec from = blocks.packed + n * blocks.spacing
+  claim step.wants(@operation, element, @portion, from, blocks.size)
+
+  spec (packed, to) = (blocks.packed - at, from + blocks.size)
+  spec held = gathered(@aim.before, @aim.addresses)
+  elements.stretch_recurs(
+    @types.types(),
+    @types.phases(),
+    element,
+    @position + packed,
+    blocks.count,
+    blocks.spacing,
+    @position + blocks.packed,
+    blocks.size,
+    n,
+  )
+  stretch_combined(@operation, @types, @position, held, @portion, element, from, to)
+  prove every i in from..to { (i - packed) % blocks.spacing == at + i - from }
+  prove gathered(step.before, step.addresses[from..to]) == held[from..to]
+}
+
+proof fn Merge.next_column(
+  self,
+  step: Aim,
+  memory: [u8],
+  element: Element,
+  blocks: Blocks,
+  at: Int,
+) {
+  require @is_next_field(step, element, blocks, at), step.has_done(memory, blocks, blocks.count)
+  claim @has_columns(memory, blocks.packed - at, blocks.count, blocks.spacing, at + blocks.size)
+
+  spec (packed, start) = (blocks.packed - at, @position + blocks.packed)
+  @types.has_elements()
+  elements.stretch_ends(@types.types(), @types.phases(), element, start, start + blocks.size)
+  prove every i in 0..@aim.addresses.size {
+    is_in_block(blocks, blocks.count, i)
+      == (packed <= i < packed + blocks.count * blocks.spacing
+        and at <= (i - packed) % blocks.spacing < at + blocks.size)
+  } by {
+    in_column(blocks, at, i)
+  }
+}
+
+proof fn in_column(blocks: Blocks, at: Int, i: Int) {
+  require 0 <= at < at + blocks.size <= blocks.spacing
+
+  spec packed = blocks.packed - at
+  claim is_in_block(blocks, blocks.count, i)
+    == (packed <= i < packed + blocks.count * blocks.spacing
+      and at <= (i - packed) % blocks.spacing < at + blocks.size)
+
+  if i >= blocks.packed {
+    spec (n, column) = ((i - packed) / blocks.spacing, (i - packed) % blocks.spacing)
+    prove (i - blocks.packed) % blocks.spacing
+      == if column >= at { column - at } else { column - at + blocks.spacing }
+    prove (n < blocks.count) == (i < packed + blocks.count * blocks.spacing)
+  }
+}
+
+proof fn Merge.all_columns(self, memory: [u8], packed: Int, count: Int, size: Int) {
+  require @has_columns(memory, packed, count, size, size),
+    @are_alike(packed, count, size),
+    count >= 1
+  claim @has_reached(memory, packed + count * size)
+
+  @types.has_elements()
+  elements.cycles_end(@types.types(), @types.phases(), @position + packed, count, size)
+}
