@@ -13,69 +13,252 @@ NoArithmetic is Shown {
 
 // One message on its way into memory. It can't be copied, since each copy would add the same bytes.
 pub unique type Delivery {
-  receiver: Receiver,
-  operation: Operation,
+  pub readonly receiver: Receiver,
+  pub readonly operation: Operation,
   awaited: Missing,
   // What has come of each element that has only some of its bytes, by where the element begins.
   // There's at most one of those at each end of a missing range.
   partial: SortedMap<Size, [u8; 8]>,
+  // The first copy of each byte that has arrived. This is only for the claims.
+  pub readonly message: ProofOnly<List<u8>>,
+}
+  claim @awaited.size == @receiver.plan.size
+    and @message.size == @awaited.size
+    and @partial.is_valid()
+  claim every at in 0..@awaited.size {
+    @awaited.has(at)
+      or @receiver.is_whole(@awaited, at)
+      or is_kept(@partial, @receiver.element_start(at), at, @message[at])
+  }
+
+spec fn is_kept(partial: SortedMap<Size, [u8; 8]>, start: Int, at: Int, byte: u8) -> Bool {
+  any entry in partial.entries() { entry.key == start and entry.value.get(at - start) == byte }
+}
+
+// Where the element that has this byte of the message begins, and where it ends.
+pub spec fn Receiver.element_start(self, at: Int) -> Int {
+  at - (@plan.signature().phases().get(at) else 0)
+}
+
+pub spec fn Receiver.element_end(self, at: Int) -> Int {
+  @element_start(at) + (@plan.signature().types().get(at)?.size else 0)
+}
+
+// What each byte's place holds once its element of the message has been combined with this memory.
+pub spec fn Receiver.outcome(self, operation: Operation, memory: [u8], message: [u8]) -> [u8] {
+  all_combined(operation, @plan.signature(), 0, gathered(memory, @plan.addresses()), message)
+}
+
+spec fn Receiver.is_whole(self, awaited: Missing, at: Int) -> Bool {
+  every i in @element_start(at)..@element_end(at) { not awaited.has(i) }
+}
+
+pub spec fn Delivery.has_arrived(self, at: Int) -> Bool {
+  0 <= at < @receiver.plan.size and not @awaited.has(at)
+}
+
+// All of the element that has this byte has arrived.
+pub spec fn Delivery.is_whole(self, at: Int) -> Bool { @receiver.is_whole(@awaited, at) }
+
+// Each element that has become whole since `earlier` has been combined once with what the memory
+// held then, and no other byte of the memory has changed.
+pub spec fn Delivery.has_combined(self, earlier: Delivery, before: [u8], memory: [u8]) -> Bool {
+  places = @receiver.plan.addresses()
+  outcome = @receiver.outcome(@operation, before, @message)
+  identical(@receiver, earlier.receiver)
+    and @operation == earlier.operation
+    and memory.size == before.size
+    and (every address in 0..memory.size {
+      memory[address] == before[address] or places.has(address)
+    })
+    and every at, address in places {
+      memory.get(address)
+        == if @is_whole(at) and not earlier.is_whole(at) {
+          outcome.get(at)
+        } else {
+          before.get(address)
+        }
+    }
+}
+
+// Bytes from..to have arrived since `earlier`, unless they had already, and no others have.
+pub spec fn Delivery.has_gained(self, earlier: Delivery, from: Int, to: Int) -> Bool {
+  every at in 0..@receiver.plan.size {
+    @has_arrived(at) == (earlier.has_arrived(at) or from <= at < to)
+  }
 }
 
 // Starts a delivery of one message. A receiver can have any number of them at once.
 pub fn Receiver.delivery(self, operation: Operation) -> Delivery fails NoArithmetic {
+  spec types = @plan.signature().types()
+  claim succeeds == (operation is :replace or not types.has(:byte))
+  claim if fails NoArithmetic { position } { types.find(:byte) == position }
+  claim if succeeds {
+    identical(result.receiver, self)
+      and result.operation == operation
+      and every at in 0..@plan.size { not result.has_arrived(at) }
+  }
+
   if operation is not :replace and @first_raw_byte is some(position) {
     fail NoArithmetic { position }
   }
 
-  Delivery { receiver: self, operation, awaited: Missing(@plan.size), partial: SortedMap.new() }
+  Delivery {
+    receiver: self,
+    operation,
+    awaited: Missing(@plan.size),
+    partial: SortedMap.new(),
+    message: proof_only(repeated_byte(0, @plan.size)),
+  }
 }
 
 // How many different bytes of the message have arrived.
-pub fn Delivery.arrived(self) -> Size { @receiver.plan.size - @awaited.count }
+pub fn Delivery.arrived(self) -> Size {
+  claim result == range_list(0, @receiver.plan.size).count(at => @has_arrived(at))
 
-pub fn Delivery.is_complete(self) -> Bool { @awaited.count == 0 }
+  proof @awaited.counts_bytes()
+  @receiver.plan.size - @awaited.count
+}
+
+pub fn Delivery.is_complete(self) -> Bool {
+  claim result == every at in 0..@receiver.plan.size { @has_arrived(at) }
+
+  proof @awaited.counts_bytes()
+  @awaited.count == 0
+}
 
 // The positions that haven't arrived. The ranges rise, and none is empty or touches another.
-pub fn Delivery.missing(self) -> List<Span> { @awaited.ranges() }
+pub fn Delivery.missing(self) -> List<Span> {
+  claim every at in 0..@receiver.plan.size {
+    @has_arrived(at) != any span in result { span.from <= at < span.to }
+  }
+
+  claim every i, span in result {
+    span.from < span.to <= @receiver.plan.size and (i == 0 or result[i - 1].to < span.from)
+  }
+
+  @awaited.ranges()
+}
 
 // Takes a portion, which begins at byte `position`, and ignores any bytes that have come before.
 // Each element that this completes is combined with what the memory holds now.
 pub fn Delivery.receive(edit self, edit memory: [u8], position: Int, portion: [u8])
     fails OutsideMemory | OutsideMessage {
+  spec plan = (old @receiver).plan
+  spec end = position + portion.size
+  claim succeeds
+    == (0 <= plan.low and plan.high <= memory.size and 0 <= position and end <= plan.size)
+  claim if fails { memory == old memory and identical(self, old self) }
+  claim if succeeds {
+    @has_gained(old self, position, end) and @has_combined(old self, old memory, memory)
+  }
+
+  // The first copy of a byte stands.
+  claim if succeeds {
+    every at in 0..plan.size {
+      if @has_arrived(at) {
+        @message[at]
+          == if (old self).has_arrived(at) { (old @message)[at] } else { portion[at - position] }
+      }
+    }
+  }
+
   @receiver.plan.check_memory(memory.size)
   @receiver.plan.check_portion(position, portion.size)
 
+  @message = proof_only(
+    range_list(0, plan.size).map(at => if @awaited.has(at) {
+      portion.get(at - position) else 0
+    } else {
+      @message.get(at) else 0
+    })
+  )
+  spec message = @message
   var at = position
   while @awaited.first_in(at, position + portion.size) is some(fresh) {
+    invariant position <= at <= end and @message == message
+    invariant @has_gained(old self, position, at) and @has_combined(old self, old memory, memory)
+
+    spec (earlier, before) = (self, memory)
     at = @accept(edit memory, fresh.from, portion[fresh.from - position..fresh.to - position])
+    proof @combined_in_turn(old self, earlier, old memory, before, memory)
   }
+}
+
+// These bytes of the message are all missing, and can be written to this memory.
+spec fn Delivery.awaits(self, memory: [u8], from: Int, fresh: [u8]) -> Bool {
+  0 <= @receiver.plan.low
+    and @receiver.plan.high <= memory.size
+    and 0 <= from < from + fresh.size <= @message.size
+    and fresh == @message[from..from + fresh.size]
+    and every at in from..from + fresh.size { @awaited.has(at) }
 }
 
 // Takes the first of some missing bytes: either all their whole elements, or a part of one element.
 // Returns the position after those that it took.
 fn Delivery.accept(edit self, edit memory: [u8], from: Size, fresh: [u8]) -> Size
     fails OutsideMemory | OutsideMessage {
+  proved require @awaits(memory, from, fresh)
+  claim succeeds and from < result <= from + fresh.size and @message == old @message
+  claim succeeds
+    and @has_gained(old self, from, result)
+    and @has_combined(old self, old memory, memory)
+
   types = @receiver.plan.signature()
   start = signature.element_start(types, from)
   end = start + signature.stretch_at(types, from).element.size
-  if start == from and end <= from + fresh.size {
-    to = signature.element_start(types, from + fresh.size)
-    @receiver.combine(@operation, edit memory, from, fresh[..to - from])
-    @awaited.remove(from, to)
+  proof @receiver.element_of(from)
+  if start < from or from + fresh.size < end {
+    to = min(end, from + fresh.size)
+    @accept_part(edit memory, start, end, from, fresh[..to - from])
     return to
   }
 
-  to = min(end, from + fresh.size)
-  var bytes = @partial.remove(start) else [u8(0); 8]
-  bytes[from - start..to - start].copy_from(fresh[..to - from])
+  to = signature.element_start(types, from + fresh.size)
+  proof if from + fresh.size < types.size { @receiver.element_of(from + fresh.size) }
+  prove from < to and is_boundary(types.phases(), from) and is_boundary(types.phases(), to)
+  @receiver.combine(@operation, edit memory, from, fresh[..to - from])
   @awaited.remove(from, to)
+  proof @receiver.whole_elements((old self).awaited, @awaited, from, to)
+  proof @receiver.combined_part(@operation, old memory, memory, @message, from, to)
+  to
+}
+
+// Takes some bytes of the element at start..end, and combines it if they're its last.
+fn Delivery.accept_part(
+  edit self,
+  edit memory: [u8],
+  start: Size,
+  end: Size,
+  from: Size,
+  fresh: [u8],
+) fails OutsideMemory | OutsideMessage {
+  proved require @awaits(memory, from, fresh), from + fresh.size <= end
+  proved require start == @receiver.element_start(from), end == @receiver.element_end(from)
+  claim succeeds and @message == old @message
+  claim @has_gained(old self, from, from + fresh.size)
+    and @has_combined(old self, old memory, memory)
+
+  proof @receiver.element_of(from)
+  prove every at in start..end { not @is_whole(at) }
+  to = from + fresh.size
+  var bytes = @partial.remove(start) else [u8(0); 8]
+  prove every at in start..end { @awaited.has(at) or bytes[at - start] == @message[at] }
+  bytes[from - start..to - start].copy_from(fresh)
+  @awaited.remove(from, to)
+  prove every at in start..end { @awaited.has(at) or bytes[at - start] == @message[at] }
+  proof @receiver.whole_elements((old self).awaited, @awaited, start, end)
   if @awaited.first_in(start, end) is none {
+    prove bytes[..end - start] == @message[start..end]
     @receiver.combine(@operation, edit memory, start, bytes[..end - start])
+    proof @receiver.combined_part(@operation, old memory, memory, @message, start, end)
   } else {
     _ = @partial.put(start, bytes)
+    prove every at in start..end {
+      not @receiver.is_whole(@awaited, at)
+        and (@awaited.has(at) or is_kept(@partial, start, at, @message[at]))
+    }
   }
-
-  to
 }
 
 // Combines a portion that's a whole number of elements with the memory.

@@ -28,6 +28,12 @@ spec fn is_in(ranges: [Entry<Size, Size>], at: Int) -> Bool {
 // This byte is missing.
 pub spec fn Missing.has(self, at: Int) -> Bool { is_in(@starts.entries(), at) }
 
+// The count is of the bytes that are missing.
+pub proof fn Missing.counts_bytes(self) {
+  claim @size - @count == range_list(0, @size).count(at => not @has(at))
+  claim (@count == 0) == every at in 0..@size { not @has(at) }
+}
+
 // All of a message of this size.
 pub fn Missing.new(size: Size) -> Missing {
   claim result.size == size and every at in 0..size { result.has(at) }

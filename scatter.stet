@@ -24,7 +24,7 @@ import ./shape { Placed }
 import ./signature
 import ./transfer { Spot }
 
-part delivery
+part delivery, proofs/delivery
 
 pub type Element = layout.Element
 pub type Layout = layout.Layout
@@ -162,6 +162,7 @@ pub type Receiver {
   first_raw_byte: Size?,
 }
   claim are_distinct(@plan.addresses())
+  claim @first_raw_byte == @plan.signature().types().find(:byte)
 
 // Accepts a sender's messages into a memory of this size, or says why they're refused. At worst it
 // has to visit every run of the layout, so keep the result for the next message.
