@@ -2,7 +2,7 @@
 import ./distinct { are_distinct }
 import ./layout { Element, Layout }
 import ./periods { copies, cycled }
-import ./scatter { Overlap, Plan, Receiver, TypesDiffer }
+import ./scatter { Delivery, Operation, Overlap, Plan, Receiver, TypesDiffer }
 
 // Bytes from..to of a message.
 pub data Portion { from: Size, to: Size } where from <= to
@@ -63,6 +63,86 @@ pub fn unpacks_the_same(
   }
 
   pieced == whole
+}
+
+// A delivery in portions leaves the same memory as one that gets the whole message.
+pub fn combines_the_same(
+  receiver: Receiver,
+  operation: Operation,
+  memory: [u8],
+  message: [u8],
+  portions: [Portion],
+) -> Bool {
+  proved require 0 <= receiver.plan.low, receiver.plan.high <= memory.size
+  proved require operation is :replace or not receiver.plan.signature().types().has(:byte)
+  proved require message.size == receiver.plan.size, covers(portions, message.size)
+  claim succeeds and result
+
+  whole = delivered(receiver, operation, memory, message, [Portion { from: 0, to: message.size }])
+  delivered(receiver, operation, memory, message, portions) == whole
+}
+
+// Whatever the portions are, each element is combined once with what the memory began with, and no
+// other byte changes.
+fn delivered(
+  receiver: Receiver,
+  operation: Operation,
+  memory: [u8],
+  message: [u8],
+  portions: [Portion],
+) -> List<u8> {
+  proved require 0 <= receiver.plan.low, receiver.plan.high <= memory.size
+  proved require operation is :replace or not receiver.plan.signature().types().has(:byte)
+  proved require message.size == receiver.plan.size, covers(portions, message.size)
+  spec places = receiver.plan.addresses()
+  claim succeeds and result.size == memory.size
+  claim succeeds and every at, address in places {
+    result[address] == receiver.outcome(operation, memory, message)[at]
+  }
+
+  claim succeeds and every address in 0..memory.size {
+    result[address] == memory[address] or places.has(address)
+  }
+
+  var pieced = copy memory, delivery = receiver.delivery(operation)
+  spec started = delivery
+  for i, Portion { from, to } in portions {
+    invariant delivery.has_combined(started, memory, pieced)
+    invariant every at in 0..message.size {
+      delivery.has_arrived(at) == has_byte(portions[..i], at)
+        and (not delivery.has_arrived(at) or delivery.message[at] == message[at])
+    }
+
+    spec (earlier, before) = (delivery, pieced)
+    delivery.receive(edit pieced, from, message[from..to])
+    proof delivery.combined_in_turn(started, earlier, memory, before, pieced)
+  }
+
+  prove delivery.message == message
+  prove every at in 0..message.size { delivery.is_whole(at) and not started.is_whole(at) } by {
+    receiver.element_of(at)
+  }
+
+  pieced
+}
+
+// Whatever has come so far, resending just the missing ranges completes the message.
+pub fn resends(edit delivery: Delivery, edit memory: [u8], message: [u8]) -> Bool {
+  proved require 0 <= delivery.receiver.plan.low, delivery.receiver.plan.high <= memory.size
+  proved require message.size == delivery.receiver.plan.size
+  claim succeeds and result
+
+  missing = delivery.missing()
+  for i, span in missing {
+    invariant identical(delivery.receiver, (old delivery).receiver)
+    invariant every at in 0..message.size {
+      delivery.has_arrived(at) or any later in missing[i..] { later.from <= at < later.to }
+    }
+
+    delivery.receive(edit memory, span.from, message[span.from..span.to])
+  }
+
+  delivery.is_complete()
 }
 
 // From end to end, in the layouts' own terms: a message is refused for its types or an overlap
