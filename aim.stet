@@ -8,7 +8,6 @@ import ./distinct { are_distinct }
 import ./elements { is_boundary, is_stretch }
 import ./kernels { Blocks }
 import ./layout { Element }
-import ./periods
 import ./signature { Signature }
 
 // What the memory holds at each of these addresses.
@@ -102,25 +101,6 @@ pub proof fn part_combined(
   claim whole[from..to] == part
 
   types.has_elements()
-  prove every at in from..to { whole[at] == part[at - from] } by {
-    elements.stays_inside(
-      types.types(),
-      types.phases(),
-      position + from,
-      position + to,
-      position + at,
-    )
-    same_byte(
-      operation,
-      types.types()[position + at],
-      held,
-      sent,
-      from,
-      to,
-      at - types.phases()[position + at],
-      at,
-    )
-  }
 }
 
 pub proof fn stretch_combined(
@@ -139,13 +119,6 @@ pub proof fn stretch_combined(
   spec whole = all_combined(operation, types, position, held, sent)
   spec part = each_combined(operation, element, held[from..to], sent[from..to])
   claim whole[from..to] == part
-
-  prove every at in from..to { whole[at] == part[at - from] } by {
-    periods.in_cycle(at - from, element.size, to - from)
-    prove types.types()[position + at] == element
-      and types.phases()[position + at] == (at - from) % element.size
-    same_byte(operation, element, held, sent, from, to, at - (at - from) % element.size, at)
-  }
 }
 
 // A replace leaves just what was sent.
@@ -155,37 +128,6 @@ pub proof fn all_replaced(types: Signature, position: Int, held: [u8], sent: [u8
   claim all_combined(:replace, types, position, held, sent) == sent
 
   types.has_elements()
-  prove every at in 0..held.size {
-    all_combined(:replace, types, position, held, sent)[at] == sent[at]
-  } by {
-    elements.stays_inside(
-      types.types(),
-      types.phases(),
-      position,
-      position + held.size,
-      position + at,
-    )
-  }
-}
-
-proof fn same_byte(
-  operation: Operation,
-  element: Element,
-  held: [u8],
-  sent: [u8],
-  from: Int,
-  to: Int,
-  start: Int,
-  at: Int,
-) {
-  require 0 <= from <= start <= at < start + element.size <= to <= min(held.size, sent.size)
-  claim combined_byte(operation, element, held, sent, start, at)
-    == combined_byte(operation, element, held[from..to], sent[from..to], start - from, at - from)
-
-  prove held[from..to][start - from..start - from + element.size]
-    == held[start..start + element.size]
-  prove sent[from..to][start - from..start - from + element.size]
-    == sent[start..start + element.size]
 }
 
 // Byte i of a portion belongs at `addresses[i]` in a memory that began as `before`, and is to end
@@ -282,8 +224,6 @@ pub spec fn Aim.wants_blocks(
     }
 }
 
-pub proof fn Aim.none_done(self, blocks: Blocks) { claim @has_done(@before, blocks, 0) }
-
 // Combining block n is the next step.
 pub proof fn Aim.next_block(
   self,
@@ -312,36 +252,7 @@ pub proof fn Aim.next_block(
 
   claim @has_done(memory, blocks, n + 1)
 
-  prove every i in 0..@addresses.size {
-    is_in_block(blocks, n + 1, i) == (is_in_block(blocks, n, i) or packed <= i < packed + size)
-  } by {
-    block_bytes(blocks, n, i)
-  }
-
   prove @wants(operation, element, portion, packed, size)
-  prove every i in packed..packed + size {
-    not is_in_block(blocks, n, i) and earlier[@addresses[i]] == @before[@addresses[i]]
-  }
 
   prove earlier[address..address + size] == gathered(@before, @addresses[packed..packed + size])
-  prove memory[address..address + size] == @wanted[packed..packed + size]
-  prove every at in address..address + size {
-    @addresses[packed + at - address] == at and @addresses.has(at)
-  }
-
-  prove every i, place in @addresses {
-    (address <= place < address + size) == (packed <= i < packed + size)
-  }
-}
-
-proof fn block_bytes(blocks: Blocks, n: Int, i: Int) {
-  require 1 <= blocks.size <= blocks.spacing, n >= 0
-
-  spec packed = blocks.packed + n * blocks.spacing
-  claim is_in_block(blocks, n + 1, i)
-    == (is_in_block(blocks, n, i) or packed <= i < packed + blocks.size)
-
-  prove if packed <= i < packed + blocks.spacing {
-    (i - blocks.packed) % blocks.spacing == i - packed
-  }
 }

@@ -4,7 +4,6 @@ import ./aim { Aim, combined_byte, each_combined, gathered }
 import ./gaps { Gaps, mark_spacing }
 import ./kernels { Blocks, Distance, Even, lookahead, outside, prefetch }
 import ./layout { Element }
-import ./periods
 import ./transfer { Places }
 
 // What a delivery does with each element that's sent and the one that memory holds.
@@ -116,12 +115,6 @@ inline fn combine_one(
 
   bits = combined(operation, element, load(element, held, at), load(element, sent, at))
   store(element, edit held, at, bits)
-  prove held[at..at + element.size] == combined_bytes(
-    operation,
-    element,
-    (old held)[at..at + element.size],
-    sent[at..at + element.size],
-  )
 }
 
 inline fn combine_each(operation: Operation, element: Element, edit held: [u8], sent: [u8]) {
@@ -132,13 +125,6 @@ inline fn combine_each(operation: Operation, element: Element, edit held: [u8], 
   for n in 0..held.size / element.size {
     invariant every i in 0..held.size {
       held[i] == if i < n * element.size { wanted[i] } else { (old held)[i] }
-    }
-
-    spec at = n * element.size
-    proof periods.in_cycle(at, element.size, held.size)
-    prove held[at..at + element.size] == (old held)[at..at + element.size]
-    prove every i in at..at + element.size {
-      wanted[i] == combined_byte(operation, element, held, sent, at, i)
     }
 
     combine_one(operation, element, edit held, sent, n * element.size)
@@ -216,7 +202,6 @@ pub fn combine_blocks(
     }
   }
 
-  proof aim.none_done(blocks)
   match places {
     :even(_, stride) =>
       combine_even(combiner, portion, edit memory, Even { start: origin + first * stride, stride })
@@ -242,14 +227,10 @@ proof fn sums_alike(aim: Aim, element: Element, portion: [u8], from: Int, size: 
 
   spec held = gathered(aim.before, aim.addresses[from..from + size])
   spec sent = portion[from..from + size]
-  prove unsigned(element).size == element.size
   prove every at in 0..size {
     combined_byte(:sum, element, held, sent, at - at % element.size, at)
       == combined_byte(:sum, unsigned(element), held, sent, at - at % element.size, at)
   }
-
-  prove each_combined(:sum, element, held, sent)
-    == each_combined(:sum, unsigned(element), held, sent)
 }
 
 simd fn combine_even(general: Combiner, portion: [u8], edit memory: [u8], places: Even) {

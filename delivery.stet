@@ -116,14 +116,12 @@ pub fn Receiver.delivery(self, operation: Operation) -> Delivery fails NoArithme
 pub fn Delivery.arrived(self) -> Size {
   claim result == range_list(0, @receiver.plan.size).count(at => @has_arrived(at))
 
-  proof @awaited.counts_bytes()
   @receiver.plan.size - @awaited.count
 }
 
 pub fn Delivery.is_complete(self) -> Bool {
   claim result == every at in 0..@receiver.plan.size { @has_arrived(at) }
 
-  proof @awaited.counts_bytes()
   @awaited.count == 0
 }
 
@@ -166,6 +164,7 @@ pub fn Delivery.receive(edit self, edit memory: [u8], position: Int, portion: [u
   @receiver.plan.check_memory(memory.size)
   @receiver.plan.check_portion(position, portion.size)
 
+  // For the claims, the portion is now the first copy of any of its bytes that are missing.
   @message = proof_only(
     range_list(0, plan.size).map(at => if @awaited.has(at) {
       portion.get(at - position) else 0

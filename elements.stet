@@ -3,7 +3,6 @@
 // Each byte of a message has a type, and a *phase*, which is how many bytes of its element come
 // before it.
 import ./layout { Element }
-import ./periods
 
 // Byte `at` is in a whole element, whose bytes have one type and count up from 0.
 pub spec fn is_in_element(types: [Element], phases: [Int], at: Int) -> Bool {
@@ -67,10 +66,8 @@ pub proof fn stretch_has_elements(
 ) {
   require phases.size == types.size, is_stretch(types, phases, element, from, to), from <= at < to
   claim is_in_element(types, phases, at)
-      and from <= at - phases[at]
-      and at - phases[at] + element.size <= to by {
-    cases element.size
-  }
+    and from <= at - phases[at]
+    and at - phases[at] + element.size <= to
 }
 
 // An element can't reach across a boundary.
@@ -80,44 +77,11 @@ pub proof fn stays_inside(types: [Element], phases: [Int], from: Int, to: Int, a
     is_boundary(phases, to),
     from <= at < to
   claim from <= at - phases[at] <= at < at - phases[at] + types[at].size <= to
-
-  prove is_in_element(types, phases, at)
 }
 
 pub proof fn stretch_ends(types: [Element], phases: [Int], element: Element, from: Int, to: Int) {
   require are_elements(types, phases), is_stretch(types, phases, element, from, to), from < to
   claim is_boundary(phases, to)
-
-  prove phases[to - 1] == element.size - 1 by { cases element.size }
-
-  if to < types.size { prove is_in_element(types, phases, to) }
-}
-
-// Some whole elements of a uniform part are a stretch too.
-pub proof fn uniform_part(
-  types: [Element],
-  phases: [Int],
-  element: Element,
-  from: Int,
-  to: Int,
-  start: Int,
-  end: Int,
-) {
-  require is_uniform(types, phases, element, from, to),
-    from <= start < end <= to,
-    phases[start] == 0
-  claim is_uniform(types, phases, element, start, end) by { cases element.size }
-}
-
-pub proof fn uniform_is_periodic(
-  types: [Element],
-  phases: [Int],
-  element: Element,
-  from: Int,
-  to: Int,
-) {
-  require is_uniform(types, phases, element, from, to)
-  claim is_periodic(types, phases, from, to, element.size) by { cases element.size }
 }
 
 // Any multiple of a period is one too.
@@ -135,40 +99,6 @@ pub proof fn longer_period(
     longer % period == 0,
     from <= end <= to
   claim is_periodic(types, phases, from, end, longer)
-
-  prove every at in from..end {
-    types[at] == types[from + (at - from) % longer]
-      and phases[at] == phases[from + (at - from) % longer]
-  } by {
-    periods.same_remainder(at - from, period, longer)
-  }
-}
-
-// A stretch in the first cycle is in each of the others.
-pub proof fn stretch_recurs(
-  types: [Element],
-  phases: [Int],
-  element: Element,
-  from: Int,
-  count: Int,
-  period: Int,
-  start: Int,
-  size: Int,
-  n: Int,
-) {
-  require is_periodic(types, phases, from, from + count * period, period), 0 <= n < count
-  require from <= start <= from + period - size,
-    is_stretch(types, phases, element, start, start + size)
-
-  spec later = start + n * period
-  claim later + size <= from + count * period
-    and is_stretch(types, phases, element, later, later + size)
-
-  prove n * period + period <= count * period
-  prove every at in later..later + size { (at - from) % period == at - from - n * period }
-  prove every at in later..later + size {
-    types[at] == types[at - n * period] and phases[at] == phases[at - n * period]
-  }
 }
 
 // If the first cycle ends between elements, so does the last.
@@ -179,10 +109,4 @@ pub proof fn cycles_end(types: [Element], phases: [Int], from: Int, count: Int, 
   require is_boundary(phases, from + period)
 
   claim is_boundary(phases, to)
-
-  prove from + period <= to and (to - 1 - from) % period == period - 1
-  prove is_in_element(types, phases, from + period - 1)
-  prove phases[from + period - 1] == types[from + period - 1].size - 1
-  prove phases[to - 1] == types[to - 1].size - 1
-  if to < types.size { prove is_in_element(types, phases, to) }
 }

@@ -2,8 +2,8 @@
 //
 // A shape has no types, and a signature has no addresses, so this walks the shape and asks the
 // signature about each part. The inner loops get *fields*, which are within one run and one type.
-import ./addresses { shifted, spread, steps }
-import ./aim { Aim, all_combined, gathered, is_in_block, part_combined, stretch_combined }
+import ./addresses { spread, steps }
+import ./aim { Aim, all_combined, gathered, part_combined, stretch_combined }
 import ./combine { Operation, combine_blocks, combine_run }
 import ./elements { is_boundary, is_periodic, is_stretch }
 import ./goal { Goal, written, written_once }
@@ -84,14 +84,7 @@ fn Merge.in_place(self, edit memory: [u8], spot: Spot, size: Size) {
     @has_reached(memory, spot.packed)
   claim @has_reached(memory, spot.packed + size)
 
-  spec places = @aim.addresses[spot.packed..spot.packed + size]
   @run(edit memory[spot.memory..spot.memory + size], spot.packed)
-  prove gathered(old memory, places) == (old memory)[spot.memory..spot.memory + size]
-  prove gathered(memory, places) == memory[spot.memory..spot.memory + size]
-  prove every at in spot.memory..spot.memory + size {
-    places[at - spot.memory] == at and places.has(at)
-  }
-
   proof @next_part(old memory, memory, spot.packed, spot.packed + size)
 }
 
@@ -102,12 +95,10 @@ fn Merge.group(self, edit memory: [u8], group: Group, spot: Spot, from: Int, to:
   proof addresses.laid_out_parts(group.offsets, group.pieces(), group.starts)
   var i = group.starts.partition_point(start => start <= from) - 1, at = from
   while at < to {
-    invariant from <= at <= to and @has_reached(memory, spot.packed + at)
     invariant if at < to {
       0 <= i < group.shapes.size and group.starts[i] <= at < group.starts[i + 1]
     }
 
-    proof group.part(i)
     (start, end) = (group.starts[i], min(group.starts[i + 1], to))
     part_spot = spot.moved(group.offsets[i], start)
     @range(edit memory, group.shapes[i], part_spot, at - start, end - start)
@@ -178,10 +169,7 @@ fn Merge.alike(self, from: Size, to: Size, size: Size) -> Size {
 
   spec (types, phases, start) = (@types.types(), @types.phases(), @position + from)
   (length, period) = match outlook(@types, @position + from, @position + to) {
-    :uniform(element, length) => {
-      proof elements.uniform_is_periodic(types, phases, element, start, start + length)
-      (length, element.size)
-    }
+    :uniform(element, length) => (length, element.size)
     // A piece that has many cycles makes tight loops by itself.
     :cycles(_, period) if size > max_runs_in_tile * period => return 0
     :cycles(count, period) => (count * period, period)
@@ -213,6 +201,8 @@ fn Merge.run(self, edit held: [u8], packed: Size) {
   )
 
   (position, portion) = (@position + packed, @portion[packed..packed + held.size])
+
+  // To the claims, `held` is a memory of its own, which has just these bytes.
   own_aim = Aim {
     addresses: proof_only(steps(held.size, 1)),
     before: proof_only(held),
@@ -223,8 +213,6 @@ fn Merge.run(self, edit held: [u8], packed: Size) {
   prove gathered(held, steps(held.size, 1)) == held and own.is_valid()
   var at = 0
   while at < held.size {
-    invariant 0 <= at <= held.size and own.has_reached(held, at)
-
     match outlook(@types, position + at, position + held.size) {
       :uniform(element, size) => {
         spec earlier = held
@@ -235,16 +223,10 @@ fn Merge.run(self, edit held: [u8], packed: Size) {
       :cycles(count, size) => {
         item = Shape.run(size)
         batch = Batch { item, places: :even(count, size), first: 0, end: count }
-        prove every i in 0..count {
-          own_aim.has_part(at + i * size, at + batch.places.offsets()[i], item.addresses(), 0, size)
-        }
-
         at += own.batch(edit held, batch, Spot { memory: at, packed: at })
       }
     }
   }
-
-  prove every i in 0..held.size { own_aim.addresses[i] == i and held[i] == own_aim.wanted[i] }
 }
 
 // The portion has the first `count` items of the batch, whose repeat or list is at this spot.
@@ -279,9 +261,9 @@ fn Merge.batch(self, edit memory: [u8], batch: Batch, spot: Spot) -> Size {
   is_one_field = @field_at(item, packed, 0).size == item.size
   count = if is_one_field { end - first } else { min(end - first, batch.tile_size()) }
   prove 1 <= count <= end - first and count * item.size <= (end - first) * item.size
-  prove @has_items(batch, spot, count) and @are_alike(packed, count, item.size)
   var at = 0
   while at < item.size {
+    // The first `at` bytes of each item have been combined, and the rest are as they began.
     invariant 0 <= at <= item.size and @has_columns(memory, packed, count, item.size, at)
 
     field = @field_at(item, packed, at)
@@ -322,15 +304,6 @@ fn Merge.field_at(self, item: Shape, packed: Int, at: Size) -> Field {
   stretch = stretch_at(@types, start)
   size = min(run_size, stretch.to - start)
   if size % stretch.element.size != 0 { panic("simplifying never splits an element") }
-  proof elements.uniform_part(
-    @types.types(),
-    @types.phases(),
-    stretch.element,
-    stretch.from,
-    stretch.to,
-    start,
-    start + size,
-  )
   Field { element: stretch.element, offset, size }
 }
 
@@ -359,7 +332,6 @@ fn run_at(shape: Shape, at: Size) -> (Int, Size) {
     :group(group) => {
       i = group.starts.partition_point(start => start <= at) - 1
       proof addresses.laid_out_parts(group.offsets, group.pieces(), group.starts)
-      proof group.part(i)
       moved(run_at(group.shapes[i], at - group.starts[i]), group.offsets[i])
     }
     :rising(_, _) | :runs(_) | :weave(_) => panic("only a draft has these forms")
@@ -378,8 +350,6 @@ fn Merge.staged(self, edit memory: [u8], shape: Shape, spot: Spot, from: Int, to
 
   var stage = [u8(0); stage_size], at = from
   while at < to {
-    invariant from <= at <= to and @has_reached(memory, spot.packed + at)
-
     start = @position + spot.packed + at
     size = if to - at <= stage_size {
       to - at
@@ -419,6 +389,5 @@ fn Merge.by_stage(self, edit memory: [u8], shape: Shape, spot: Spot, from: Int, 
   }
 
   copy_range(unpacking, stage, edit memory, shape, place, from, to)
-  prove gathered(memory, places) == stage
   proof @next_part(old memory, memory, packed, packed + stage.size)
 }

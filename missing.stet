@@ -28,12 +28,6 @@ spec fn is_in(ranges: [Entry<Size, Size>], at: Int) -> Bool {
 // This byte is missing.
 pub spec fn Missing.has(self, at: Int) -> Bool { is_in(@starts.entries(), at) }
 
-// The count is of the bytes that are missing.
-pub proof fn Missing.counts_bytes(self) {
-  claim @size - @count == range_list(0, @size).count(at => not @has(at))
-  claim (@count == 0) == every at in 0..@size { not @has(at) }
-}
-
 // All of a message of this size.
 pub fn Missing.new(size: Size) -> Missing {
   claim result.size == size and every at in 0..size { result.has(at) }
@@ -88,9 +82,6 @@ pub fn Missing.remove(edit self, from: Size, to: Size) {
   if range.from < from { _ = @starts.put(from, range.from) }
   spec after = @starts.entries()
   prove are_apart(after, @size)
-  prove every at: Int {
-    is_in(after, at) == (is_in(before, at) and not from <= at < to)
-  }
 
   proof count_removed(before, after, from, to, @size)
   @count -= to - from
@@ -126,7 +117,6 @@ fn Missing.range_after(self, position: Size) -> Span? {
   }
 
   var later = @starts.iter().greater_than(position)
-  proof later.is_ascending_when_valid()
   next = try later.next()
   Span { from: next.value, to: next.key }
 }

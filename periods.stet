@@ -105,17 +105,3 @@ pub spec fn is_first_difference<T: Exact>(found: Int?, a: [T], b: [T]) -> Bool {
     and identical(a[..at], b[..at])
     and not identical(a.get(at), b.get(at))
 }
-
-// The cycle that has this position is inside a whole number of them.
-pub proof fn in_cycle(position: Int, period: Int, size: Int) {
-  require period >= 1, 0 <= position < size, size % period == 0
-
-  spec start = position - position % period
-  claim 0 <= start <= size - period
-  claim every at in start..start + period { at % period == at - start }
-}
-
-pub proof fn same_remainder(n: Int, period: Int, longer: Int) {
-  require n >= 0, period >= 1, longer >= 1, longer % period == 0
-  claim n % longer % period == n % period and n % longer <= n
-}

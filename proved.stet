@@ -107,6 +107,7 @@ fn delivered(
   var pieced = copy memory, delivery = receiver.delivery(operation)
   spec started = delivery
   for i, Portion { from, to } in portions {
+    // The portions so far have combined the elements that they cover, and no others.
     invariant delivery.has_combined(started, memory, pieced)
     invariant every at in 0..message.size {
       delivery.has_arrived(at) == has_byte(portions[..i], at)
@@ -134,7 +135,6 @@ pub fn resends(edit delivery: Delivery, edit memory: [u8], message: [u8]) -> Boo
 
   missing = delivery.missing()
   for i, span in missing {
-    invariant identical(delivery.receiver, (old delivery).receiver)
     invariant every at in 0..message.size {
       delivery.has_arrived(at) or any later in missing[i..] { later.from <= at < later.to }
     }
@@ -163,10 +163,7 @@ pub fn delivers(sending: Layout, source: [u8], receiving: Layout, edit target: [
 
   claim every at in 0..target.size { target[at] == (old target)[at] or (succeeds and to.has(at)) }
 
-  proof {
-    types_are_elements(sending, receiving)
-    sending.types_size()
-  }
+  proof { types_are_elements(sending, receiving) }
 
   sender = Plan(sending)
   receiver = Plan(receiving).receiver(sender.signature(), target.size)

@@ -219,7 +219,6 @@ pub fn stretch_at(signature: Signature, position: Size) -> Stretch {
   claim is_stretch(signature.types(), signature.phases(), result.element, result.from, result.to)
 
   i = segment_index(signature.segments, position)
-  proof segment_parts(signature.segments, 0, signature.size)
   proof signature.in_segment(i)
   segment = signature.segments[i]
   match segment.item {
@@ -264,7 +263,6 @@ pub fn outlook(signature: Signature, from: Size, to: Size) -> Outlook {
   }
 
   i = segment_index(signature.segments, from)
-  proof segment_parts(signature.segments, 0, signature.size)
   proof signature.in_segment(i)
   segment = signature.segments[i]
   size = min(to, segment.end) - from

@@ -27,7 +27,6 @@ pub proof fn Receiver.element_of(self, at: Int) {
       or end <= @element_start(i)
   } by {
     if i < start { elements.stays_inside(types, phases, 0, start, i) }
-    if i >= end { elements.stays_inside(types, phases, end, @plan.size, i) }
   }
 }
 
@@ -79,13 +78,6 @@ proof fn Receiver.combined_part(
   spec held = gathered(before, @plan.addresses())
   aim.part_combined(operation, types, 0, held, message, from, to)
   prove gathered(before, places) == held[from..to] and gathered(memory, places) == outcome[from..to]
-  prove every at, address in @plan.addresses() {
-    if from <= at < to {
-      memory[address] == gathered(memory, places)[at - from]
-    } else {
-      not places.has(address)
-    }
-  }
 }
 
 // An element's outcome depends only on its own bytes, in the memory and in the message.
@@ -107,10 +99,8 @@ pub proof fn Receiver.same_outcome(
 
   claim @outcome(operation, a, a_message)[at] == @outcome(operation, b, b_message)[at]
 
-  @element_of(at)
   spec (start, end) = (@element_start(at), @element_end(at))
   prove gathered(a, @plan.addresses())[start..end] == gathered(b, @plan.addresses())[start..end]
-  prove a_message[start..end] == b_message[start..end]
 }
 
 // Two steps of a delivery combine what one longer step would.

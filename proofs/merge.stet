@@ -24,15 +24,6 @@ proof fn Merge.next_part(self, earlier: [u8], memory: [u8], from: Int, to: Int) 
 
   spec held = gathered(@aim.before, @aim.addresses)
   part_combined(@operation, @types, @position, held, @portion, from, to)
-  prove gathered(earlier, places) == held[from..to]
-  prove gathered(memory, places) == @aim.wanted[from..to]
-  prove every i, address in @aim.addresses {
-    if from <= i < to {
-      memory[address] == gathered(memory, places)[i - from]
-    } else {
-      not places.has(address)
-    }
-  }
 }
 
 // The same for elements of one type, in a memory that has just the portion's bytes.
@@ -56,11 +47,7 @@ proof fn Merge.next_stretch(
   elements.stretch_ends(@types.types(), @types.phases(), element, @position + from, @position + to)
   spec held = gathered(@aim.before, @aim.addresses)
   stretch_combined(@operation, @types, @position, held, @portion, element, from, to)
-  prove every i in 0..memory.size { @aim.addresses[i] == i }
   prove earlier[from..to] == held[from..to]
-  prove every i in from..to {
-    memory[i] == memory[from..to][i - from] and memory[i] == @aim.wanted[i]
-  }
 }
 
 // What comes before `packed` has been combined, and so have the first `width` bytes of each of the
@@ -98,35 +85,10 @@ proof fn Merge.field_places(self, batch: Batch, spot: Spot, blocks: Blocks, at: 
       spot.memory + offset + batch.places.offsets()[batch.first + n],
       blocks.size,
     )
-  } by {
-    spec i = batch.first + n
-    prove @aim.has_part(
-      spot.packed + i * batch.item.size,
-      spot.memory + batch.places.offsets()[i],
-      batch.item.addresses(),
-      0,
-      batch.item.size,
-    )
   }
 
   claim blocks.packed - at >= 0
-      and blocks.packed - at + blocks.count * blocks.spacing <= @aim.addresses.size by {
-    spec i = batch.first + blocks.count - 1
-    prove @aim.has_part(
-      spot.packed + i * batch.item.size,
-      spot.memory + batch.places.offsets()[i],
-      batch.item.addresses(),
-      0,
-      batch.item.size,
-    )
-    prove @aim.has_part(
-      spot.packed + batch.first * batch.item.size,
-      spot.memory + batch.places.offsets()[batch.first],
-      batch.item.addresses(),
-      0,
-      batch.item.size,
-    )
-  }
+    and blocks.packed - at + blocks.count * blocks.spacing <= @aim.addresses.size
 }
 
 // The blocks are the next field of some items, which begins `at` bytes into each, and the aim is
@@ -164,19 +126,6 @@ proof fn Merge.block_wanted(self, step: Aim, element: Element, blocks: Blocks, a
 
   spec (packed, to) = (blocks.packed - at, from + blocks.size)
   spec held = gathered(@aim.before, @aim.addresses)
-  elements.stretch_recurs(
-    @types.types(),
-    @types.phases(),
-    element,
-    @position + packed,
-    blocks.count,
-    blocks.spacing,
-    @position + blocks.packed,
-    blocks.size,
-    n,
-  )
-  stretch_combined(@operation, @types, @position, held, @portion, element, from, to)
-  prove every i in from..to { (i - packed) % blocks.spacing == at + i - from }
   prove gathered(step.before, step.addresses[from..to]) == held[from..to]
 }
 
@@ -194,29 +143,6 @@ proof fn Merge.next_column(
   spec (packed, start) = (blocks.packed - at, @position + blocks.packed)
   @types.has_elements()
   elements.stretch_ends(@types.types(), @types.phases(), element, start, start + blocks.size)
-  prove every i in 0..@aim.addresses.size {
-    is_in_block(blocks, blocks.count, i)
-      == (packed <= i < packed + blocks.count * blocks.spacing
-        and at <= (i - packed) % blocks.spacing < at + blocks.size)
-  } by {
-    in_column(blocks, at, i)
-  }
-}
-
-proof fn in_column(blocks: Blocks, at: Int, i: Int) {
-  require 0 <= at < at + blocks.size <= blocks.spacing
-
-  spec packed = blocks.packed - at
-  claim is_in_block(blocks, blocks.count, i)
-    == (packed <= i < packed + blocks.count * blocks.spacing
-      and at <= (i - packed) % blocks.spacing < at + blocks.size)
-
-  if i >= blocks.packed {
-    spec (n, column) = ((i - packed) / blocks.spacing, (i - packed) % blocks.spacing)
-    prove (i - blocks.packed) % blocks.spacing
-      == if column >= at { column - at } else { column - at + blocks.spacing }
-    prove (n < blocks.count) == (i < packed + blocks.count * blocks.spacing)
-  }
 }
 
 proof fn Merge.all_columns(self, memory: [u8], packed: Int, count: Int, size: Int) {

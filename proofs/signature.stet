@@ -83,11 +83,6 @@ proof fn Signature.in_copy(self, i: Int, pattern: Signature, position: Int) {
   }
 
   @in_segment(i)
-  periods.in_cycle(
-    position - @segments[i].start,
-    pattern.size,
-    @segments[i].end - @segments[i].start,
-  )
 }
 
 // A signature has only whole elements.
@@ -101,7 +96,6 @@ proof fn Signature.has_element(self, at: Int) {
   require 0 <= at < @size
   claim is_in_element(@types(), @phases(), at)
 
-  segment_parts(@segments, 0, @size)
   spec i = @segments.find_where(segment => at < segment.end) else 0
   spec segment = @segments[i]
   @in_segment(i)
