@@ -151,16 +151,20 @@ A delivery keeps an entry for each missing range, and the bytes of an unfinished
 | The same, with six f64s in a cell | 1.0 to 1.4, or up to 3 if they're all in the cache |
 | The forces of those particles, alone or with a field of another type | 1.0 to 1.6 |
 
-A min or a max of small cells takes several times as long as their sum, and so does any operation on a long group that mixes types member by member. The 2.3 million shuffled portions of test/deliveries.stet take about three seconds.
+Some other deliveries are slower. A sum takes about three times an unpack for a transposed matrix, for a face as small as 32², and for a face of records with mixed types that's in the cache. A min or a max of single cells takes five times. A long group that lists mixed types member by member takes up to twenty, so write it as a list of one record if you can. The 2.3 million shuffled portions of test/deliveries.stet take about three seconds.
 
 ## What's proved
-These hold for every call that returns, and are proved of the code that really runs, with its quick ways for long lists and groups. Most of the claims are in scatter.stet and proved.stet.
+These hold for every call that returns, and are proved of the code that really runs, with its quick ways for long lists and groups. Most of the claims are in scatter.stet, delivery.stet and proved.stet.
 - A plan selects its layout's bytes in order, its `size` is their number, and they all lie in `low..high`. Its signature has its layout's element types.
 - `pack` fills the buffer with the message's bytes from that position, and returns the size of the buffer, or of the rest of the message if that's smaller. It leaves the rest of the buffer alone.
 - `unpack` puts each byte of the portion in its place, and changes no other byte of the memory.
 - So portions of any size, in any order, and even repeated, give the same result as one transfer.
 - `pack` and `unpack` are refused exactly when `low..high` leaves the memory, or the position or the portion leaves the message. A refused call writes nothing. Neither call allocates.
 - `receiver` succeeds exactly when `low..high` is inside the memory, no byte would be written twice, and the signature that it's given has the same elements, however they're nested. An Overlap names a byte that would be written twice, and TypesDiffer names the first place that differs and both types there.
+- `receive` combines just the elements whose last missing bytes it brings. Each is combined once, by its own type, from the first copy of each of its bytes and what the memory held at that call. No other byte of the memory changes. A replace leaves exactly the bytes that were sent. The arithmetic of the other operations is only tested.
+- So however portions are cut, ordered or repeated, a delivery leaves the same memory as one whole portion would.
+- `missing()` is exactly the bytes that haven't arrived, in ranges that rise, aren't empty and don't touch. Resending just those completes the message. `arrived()` counts the other bytes, and `is_complete()` is true exactly when none is missing.
+- `receive` is refused exactly when `unpack` would be, and then changes neither the memory nor the delivery. Starting a delivery is refused exactly when it's a sum, a min or a max and the message has a raw byte, and the refusal names the first.
 
 `Layout.box` is also proved never to panic. So is `Signature.from_bytes`, whatever bytes it's given, apart from running out of stack.
 
@@ -169,6 +173,10 @@ This is where the proofs stop. Most of these are compared with a slow model that
 - A signature reads back from its bytes, and malformed bytes are refused. So the type check is proved for `plan.signature()`, and carrying that to another process is tested.
 - `Plan` refuses only a layout that's too large, and `low..high` is no wider than it has to be. The proofs would allow more refusals of either kind. Both are compared with the plain `measure`.
 - A late position is reached without walking through what comes before it. test/seek.stet times that in each form that a long plan can have, against a plan with a thousandth of the items.
+- The sum, min or max of two elements is right. The claims use the same function for that as the code does, so each type's edge values and random ones are compared with the model's own arithmetic.
+- A refused `receive` gives the same failure as `unpack`.
+- Neither starting a delivery nor giving it a late portion walks through the message, which test/deliveries.stet times. It keeps at most two unfinished elements for each missing range.
+- Simplifying never splits an element between two runs. A sum, min or max checks that on every call, and would panic.
 - Huge repeats' types are compared without expanding them. Nor are they expanded to look for an overlap, unless their pieces interleave in a way that the strides alone don't settle.
 - Planning costs no more at each level of a deep layout than of a shallow one. test/nesting.stet times that for each kind of nesting.
 - Regular spacing is found, a plan prints as the plain `simplify` would make it, and `Layout.box` selects the right cells.
