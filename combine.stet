@@ -1,5 +1,4 @@
 // The arithmetic of a delivery, and the inner loops that do it.
-import hint
 import ./aim { Aim, combined_byte, each_combined, gathered }
 import ./gaps { Gaps, mark_spacing }
 import ./kernels { Blocks, Distance, Even, lookahead, outside, prefetch }
@@ -136,7 +135,6 @@ pub simd fn combine_run(operation: Operation, element: Element, edit held: [u8],
   require held.size == sent.size, held.size % element.size == 0
   claim held == each_combined(operation, element, old held, sent)
 
-  hint.no_inline()
   with_constants(operation, element, (how, kind) => combine_each(how, kind, edit held, sent))
 }
 
