@@ -11,6 +11,16 @@ NoArithmetic is Shown {
   }
 }
 
+// The saved range at this index, from 0, is the first that isn't inside the message, doesn't end
+// after it begins, or doesn't begin past the end of the one before it.
+pub data BadRange { index: Size }
+
+BadRange is Shown {
+  fn text(self) -> Text {
+    "saved range {@index} must have bytes, lie in the message and leave a gap after the one before"
+  }
+}
+
 // One message on its way into memory. It can't be copied, since each copy would add the same bytes.
 pub unique type Delivery {
   pub readonly receiver: Receiver,
@@ -19,7 +29,8 @@ pub unique type Delivery {
   // What has come of each element that has only some of its bytes, by where the element begins.
   // There's at most one of those at each end of a missing range.
   partial: SortedMap<Size, [u8; 8]>,
-  // The first copy of each byte that has arrived. This is only for the claims.
+  // The first copy of each byte that has arrived. This is only for the claims, which never read
+  // the bytes that came before a restart.
   pub readonly message: ProofOnly<List<u8>>,
 }
   claim @awaited.size == @receiver.plan.size
@@ -110,6 +121,34 @@ pub fn Receiver.delivery(self, operation: Operation) -> Delivery fails NoArithme
     partial: SortedMap.new(),
     message: proof_only(repeated_byte(0, @plan.size)),
   }
+}
+
+// Carries on from the ranges that an earlier delivery was missing. The operation has to be that
+// delivery's, and the memory as it was then. If a range has only part of an element, all of that
+// element is missing now, since only the earlier delivery had its other bytes.
+pub fn Receiver.resume(self, operation: Operation, saved: [Span]) -> Delivery
+    fails NoArithmetic | BadRange {
+  var delivery = @delivery(operation), from: Size = 0
+  for index, span in saved {
+    if not (span.from < span.to <= @plan.size and (index == 0 or from < span.from)) {
+      fail BadRange { index }
+    }
+
+    delivery.skip_elements(from, span.from)
+    from = span.to
+  }
+
+  delivery.skip_elements(from, @plan.size)
+  delivery
+}
+
+// Counts the elements that lie wholly in from..to as arrived, without combining them.
+fn Delivery.skip_elements(edit self, from: Size, to: Size) {
+  types = @receiver.plan.signature()
+  var start = signature.element_start(types, from)
+  if start < from { start += signature.stretch_at(types, from).element.size }
+  end = signature.element_start(types, to)
+  if start < end { @awaited.remove(start, end) }
 }
 
 // How many different bytes of the message have arrived.

@@ -91,9 +91,12 @@ fn mixed(a: u8, b: i16, c: u32, d: F32) -> List<u8> {
   concat([[a], u16.wrap(b).le_bytes(), c.le_bytes(), d.bits().le_bytes()])
 }
 
+fn mixed_record() -> Layout {
+  :group([(0, :run(:u8, 1)), (1, :run(:i16, 1)), (3, :run(:u32, 1)), (7, :run(:f32, 1))])
+}
+
 test "each element of a mixed and unaligned record goes by its own type" {
-  record: Layout =
-    :group([(0, :run(:u8, 1)), (1, :run(:i16, 1)), (3, :run(:u32, 1)), (7, :run(:f32, 1))])
+  record = mixed_record()
   (held, message) = (mixed(200, -2, 4_294_967_295, 16_777_216), mixed(100, 3, 2, 1))
   expect delivered(record, :sum, held, message) == mixed(44, 1, 1, 16_777_216)
   expect delivered(record, :min, held, message) == mixed(100, -2, 2, 1)
@@ -165,6 +168,119 @@ test "a sum of a huge message starts at once" {
   plan = Plan(:repeat(1 << 40, 16, :group([(0, double), (8, :run(:i32, 1))])))
   expect plan.receiver(plan.signature(), 1 << 44).delivery(:sum).missing()
     == spans([(0, 13_194_139_533_312)])
+}
+
+fn three_cells() -> Receiver { receiver_of(:list([32, 0, 16], double)) }
+
+test "a resumed sum finishes the old one's job, and may be resumed again" {
+  message = doubles([0.5, 10, -3])
+  var memory = doubles([1, 2, 3, 4, 5, 6]), first = three_cells().delivery(:sum)
+  first.receive(edit memory, 8, message[8..16])
+  expect memory == doubles([11, 2, 3, 4, 5, 6]) and first.missing() == spans([(0, 8), (16, 24)])
+
+  var last = three_cells().resume(:sum, first.missing())
+  expect last.arrived() == 8 and last.missing() == spans([(0, 8), (16, 24)])
+  if each(false, true) {
+    last.receive(edit memory, 16, message[16..])
+    expect memory == doubles([11, 2, 0, 4, 5, 6]) and last.missing() == spans([(0, 8)])
+    last = three_cells().resume(:sum, last.missing())
+    expect last.arrived() == 16
+    last.receive(edit memory, 0, message[..8])
+  } else {
+    last.receive(edit memory, 0, message)
+  }
+
+  expect memory == doubles([11, 2, 0, 4, 5.5, 6]) and last.is_complete() and last.arrived() == 24
+}
+
+test "an empty list resumes a complete delivery, and the whole message a fresh one" {
+  message = doubles([0.5, 10, -3])
+  var memory = doubles([1, 2, 3, 4, 5, 6]), complete = three_cells().resume(:sum, [])
+  expect complete.is_complete() and complete.arrived() == 24
+  complete.receive(edit memory, 0, message)
+  expect memory == doubles([1, 2, 3, 4, 5, 6])
+
+  var fresh = three_cells().resume(:sum, spans([(0, 24)]))
+  expect fresh.arrived() == 0
+  fresh.receive(edit memory, 0, message)
+  expect memory == doubles([11, 2, 0, 4, 5.5, 6])
+
+  nothing = receiver_of(:run(:f64, 0))
+  expect nothing.resume(:sum, []).is_complete()
+  expect nothing.resume(:sum, spans([(0, 0)])) fails BadRange { index: 0 }
+}
+
+test "the first bad range is named, even if widening would mend it" {
+  (saved, index) = each(
+    (spans([(0, 8), (8, 16)]), 1),
+    (spans([(16, 24), (0, 8)]), 1),
+    (spans([(0, 16), (8, 24)]), 1),
+    (spans([(0, 8), (16, 32)]), 1),
+    (spans([(8, 8)]), 0),
+    (spans([(16, 8)]), 0),
+    (spans([(24, 32), (0, 8)]), 0),
+    (spans([(3, 3)]), 0),
+    (spans([(5, 3)]), 0),
+    (spans([(1, 2), (3, 4), (4, 5), (9, 9)]), 2),
+    (spans([(23, 25)]), 0),
+    (spans([(0, 8), ((1 << 56) - 1, 1 << 56)]), 1),
+  )
+  expect three_cells().resume(each(Operation.all), saved) fails BadRange { index }
+}
+
+expect "{BadRange { index: 2 }}"
+  == "saved range 2 must have bytes, lie in the message and leave a gap after the one before"
+
+test "a resumed delivery combines just the missing elements of a mixed record" {
+  (operation, saved, arrived, expected) = each(
+    (Operation.min, spans([(0, 1), (7, 11)]), 6, mixed(100, -2, 4_294_967_295, 1)),
+    (Operation.sum, spans([(1, 7)]), 5, mixed(200, 1, 1, 16_777_216)),
+  )
+  var memory = mixed(200, -2, 4_294_967_295, 16_777_216)
+  var delivery = receiver_of(mixed_record()).resume(operation, saved)
+  expect delivery.arrived() == arrived
+  delivery.receive(edit memory, 0, mixed(100, 3, 2, 1))
+  expect memory == expected
+}
+
+test "only a replace of raw bytes is resumed, whatever is missing" {
+  receiver = receiver_of(:group([(0, :run(:f64, 2)), (16, :run(:byte, 3))]))
+  saved = each(spans([(0, 8)]), spans([(8, 8)]), spans([]))
+  expect receiver.resume(each(Operation.sum, :min, :max), saved) fails NoArithmetic { position: 16 }
+
+  var memory = [u8(0); 19], delivery = receiver.resume(:replace, spans([(17, 18)]))
+  expect delivery.arrived() == 18
+  delivery.receive(edit memory, 0, [u8(7); 19])
+  expect memory[..17] == [0; 17] and memory[17..] == [7, 0]
+}
+
+test "a sum of a huge message resumes at once" {
+  plan = Plan(:repeat(1 << 40, 16, :group([(0, double), (8, :run(:i32, 1))])))
+  saved = spans([(0, 8), (13_194_139_533_308, 13_194_139_533_312)])
+  delivery = plan.receiver(plan.signature(), 1 << 44).resume(:sum, saved)
+  expect delivery.arrived() == 13_194_139_533_300 and delivery.missing() == saved
+}
+
+test "an element that was only partly in is asked for again, and summed once" {
+  message = doubles([0.1, 10, -3.3])
+  var memory = doubles([1, 2, 3, 4, 5, 6]), first = three_cells().delivery(:sum)
+  first.receive(edit memory, 4, message[4..20])
+  expect first.missing() == spans([(0, 4), (20, 24)])
+
+  var second = three_cells().resume(:sum, first.missing())
+  expect second.arrived() == 8 and second.missing() == spans([(0, 8), (16, 24)])
+  for Span { from, to } in second.missing() { second.receive(edit memory, from, message[from..to]) }
+  expect memory == doubles([11, 2, 3 - 3.3, 4, 5 + 0.1, 6]) and second.is_complete()
+}
+
+test "saved ranges that share an element, or have neighboring ones, are joined" {
+  (saved, missing) = each(
+    (spans([(9, 10), (11, 12), (15, 16)]), spans([(8, 16)])),
+    (spans([(7, 8), (9, 10)]), spans([(0, 16)])),
+    (spans([(0, 9), (15, 17)]), spans([(0, 24)])),
+    (spans([(7, 8), (16, 17)]), spans([(0, 8), (16, 24)])),
+  )
+  expect three_cells().resume(each(Operation.all), saved).missing() == missing
 }
 
 // Gives random portions to two deliveries on the same cells, and then what each is missing. Each
