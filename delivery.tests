@@ -328,17 +328,21 @@ fn expect_receive(
   var expected = copy memory
   slow.receive(edit expected, position, portion)
   delivery.receive(edit memory, position, portion)
-  if slow.operation is :replace {
-    expect memory == expected
-  } else {
-    expect model.with_one_nan(slow.layout, memory) == model.with_one_nan(slow.layout, expected)
-  }
+  expect_same_memory(slow, memory, expected)
 
   has_arrived = slow.has_arrived()
   expect delivery.missing() == spans(model.missing(has_arrived))
   expect delivery.arrived() == has_arrived.count(flag => flag)
   expect delivery.is_complete() == not has_arrived.has(false)
   expect delivery.partial.size <= 2 * delivery.missing().size
+}
+
+fn expect_same_memory(slow: model.Delivery, memory: [u8], expected: [u8]) {
+  if slow.operation is :replace {
+    expect memory == expected
+  } else {
+    expect model.with_one_nan(slow.layout, memory) == model.with_one_nan(slow.layout, expected)
+  }
 }
 
 test "deliveries that are interleaved on the same cells match the model after each portion" (
@@ -393,4 +397,73 @@ test "items that simplify to the same shape go by their own types" {
     :group(List.filled_by(300, i => (16 * i, fields[i % fields.size].1))),
     2,
   )
+}
+
+// Returns a layout that can be received with this operation, and its memory's size.
+fn receivable(edit rng: Rng, operation: Operation) -> (Layout, Size) {
+  loop {
+    description = model.random_layout(edit rng, [4, 8, 20, 50][rng.below(4)])
+    if not model.overlaps(description).is_empty() { continue }
+    if operation is :replace { return model.fitted(description, rng.below(3)) }
+    return model.fitted(model.with_numbers(edit rng, description), rng.below(3))
+  }
+}
+
+test "any list is refused or resumed as the model says" (seed: u64, operation: Operation) {
+  var rng = random.new(seed)
+  (description, memory_size) = receivable(edit rng, operation)
+  receiver = receiver_of(description)
+  size = receiver.plan.size
+  for share in [0.1, 0.5, 0.9, 0.97] {
+    var saved = model.missing(List.filled_by(size, _ => rng.chance(share)))
+    for _ in 0..rng.below(3) {
+      from = rng.below(size + 2)
+      saved.insert(rng.below(saved.size + 1), (from, max(from + rng.between(-1, 3), 0)))
+    }
+
+    if model.first_bad_range(saved, size) is some(index) {
+      expect receiver.resume(operation, spans(saved)) fails BadRange { index }
+      continue
+    }
+
+    var delivery = receiver.resume(operation, spans(saved)), memory = rng.bytes(memory_size)
+    var slow = model.Delivery.resumed(description, operation, saved)
+    expect_receive(edit delivery, edit slow, edit memory, 0, [])
+    for _ in 0..4 {
+      from = rng.below(size + 1)
+      portion = rng.bytes(rng.below(size - from + 1))
+      expect_receive(edit delivery, edit slow, edit memory, from, portion)
+    }
+  }
+}
+
+// This doesn't use the model's rule for resuming, so it would catch a mistake in that too.
+test "however often a delivery is restarted, it leaves what one whole portion would" (
+  seed: u64,
+  operation: Operation,
+) {
+  var rng = random.new(seed)
+  (description, memory_size) = receivable(edit rng, operation)
+  var delivery = receiver_of(description).delivery(operation), memory = rng.bytes(memory_size)
+  message = rng.bytes(delivery.receiver.plan.size)
+  var expected = copy memory, slow = model.Delivery(description, operation)
+  slow.receive(edit expected, 0, message)
+
+  for _ in 0..rng.between(1, 6) {
+    for _ in 0..rng.below(12) {
+      from = rng.below(message.size + 1)
+      delivery.receive(edit memory, from, message[from..min(from + rng.below(20), message.size)])
+    }
+
+    // The new receiver's plan may have another form.
+    long = if rng.chance(0.5) { long_list } else { rng.between(2, 6) }
+    delivery = receiver_of(description, long).resume(operation, delivery.missing())
+  }
+
+  for Span { from, to } in delivery.missing() {
+    delivery.receive(edit memory, from, message[from..to])
+  }
+
+  expect delivery.is_complete()
+  expect_same_memory(slow, memory, expected)
 }

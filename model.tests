@@ -238,6 +238,28 @@ pub fn Delivery.new(layout: Layout, operation: Operation) -> Delivery {
   Delivery { layout, operation, bytes: addresses(layout).map(_ => none) }
 }
 
+// After a restart, an element has arrived only if no saved range has any of its bytes. It's never
+// combined again, so its value doesn't matter.
+pub fn Delivery.resumed(layout: Layout, operation: Operation, saved: [(Int, Int)]) -> Delivery {
+  var bytes = List<u8?>()
+  for element in types(layout) {
+    (start, end) = (bytes.size, bytes.size + element.size)
+    is_missing = saved.any(((from, to)) => from < end and start < to)
+    bytes.grow_by(element.size, if is_missing { none } else { 0 })
+  }
+
+  Delivery { layout, operation, bytes }
+}
+
+// Returns the index of the first saved range that's bad, for a message of this size.
+pub fn first_bad_range(saved: [(Int, Int)], size: Size) -> Size? {
+  for i, (from, to) in saved {
+    if to > size or to <= from or saved[..i].any(((_, end)) => from <= end) { return i }
+  }
+
+  none
+}
+
 pub fn Delivery.has_arrived(self) -> List<Bool> { @bytes.map(byte => byte is not none) }
 
 pub fn Delivery.receive(edit self, edit memory: [u8], position: Int, portion: [u8]) {
