@@ -1,6 +1,6 @@
 // Sums long messages through the built package, and times what mustn't depend on their length.
 import random
-import scatter { Layout, Plan, Receiver }
+import scatter { Layout, Plan, Receiver, Span }
 
 const count = 1_000_000
 const double: Layout = :run(:f64, 1)
@@ -38,6 +38,25 @@ fn sum_shuffled() {
   if time > 60s { panic("shuffled portions take far more than a few seconds") }
 }
 
+// Every other cell is missing, from byte `first` of the cell to its end.
+fn resume_many(first: Size) {
+  var memory = doubles(1)
+  saved = List.filled_by(count / 2, i => Span { from: 16 * i + first, to: 16 * i + 8 })
+
+  start = Clock.monotonic()
+  var delivery = receiver_of(:run(:f64, count)).resume(:sum, saved)
+  time = Clock.monotonic() - start
+  Console.print("resuming from {saved.size} ranges: {time}")
+  if time > 60s { panic("resuming takes far more than a few seconds") }
+
+  delivery.receive(edit memory, 0, doubles(2))
+  for i in 0..count {
+    if F64.from_bits(memory.load_le64(8 * i)) != if i % 2 == 0 { 3 } else { 1 } {
+      panic("a resumed sum didn't add just the missing cells")
+    }
+  }
+}
+
 type Kind = repeat | records | rising_list | shuffled_list | mixed_runs | group | weave
 
 fn layout_of(kind: Kind, items: Size) -> Layout {
@@ -62,8 +81,8 @@ fn layout_of(kind: Kind, items: Size) -> Layout {
   }
 }
 
-// Returns the seconds that it takes to start sums and give each a late portion. It's the best of
-// many tries, so that a busy machine doesn't change it.
+// Returns the seconds that it takes to start sums, give each a late portion and resume it. It's the
+// best of many tries, so that a busy machine doesn't change it.
 fn seconds_at_end(layout: Layout) -> F64 {
   receiver = receiver_of(layout)
   var memory = List.filled(receiver.plan.high, u8(0)), best = F64.infinity()
@@ -72,6 +91,7 @@ fn seconds_at_end(layout: Layout) -> F64 {
     for position in receiver.plan.size - 200..receiver.plan.size - 30 {
       var delivery = receiver.delivery(:sum)
       delivery.receive(edit memory, position, [u8(1); 30])
+      if receiver.resume(:sum, delivery.missing()).arrived() == 0 { panic("a portion was lost") }
     }
 
     best = min(best, (Clock.monotonic() - start).float_seconds())
@@ -82,6 +102,8 @@ fn seconds_at_end(layout: Layout) -> F64 {
 
 fn main() {
   sum_shuffled()
+  resume_many(0)
+  resume_many(3)
 
   // With a thousand times the items, a walk through the message would take a thousand times as
   // long.
