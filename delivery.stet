@@ -123,13 +123,57 @@ pub fn Receiver.delivery(self, operation: Operation) -> Delivery fails NoArithme
   }
 }
 
+// This range is inside a message of this size, has bytes, and leaves a gap after the one before it.
+pub spec fn is_good_range(saved: [Span], index: Int, size: Int) -> Bool {
+  0 <= index < saved.size
+    and saved[index].from < saved[index].to <= size
+    and (index == 0 or saved[index - 1].to < saved[index].from)
+}
+
+// None of these ranges has a byte of the element that has this one.
+pub spec fn Receiver.is_clear_of(self, saved: [Span], at: Int) -> Bool {
+  every span in saved {
+    span.to <= @element_start(at) or @element_end(at) <= span.from
+  }
+}
+
 // Carries on from the ranges that an earlier delivery was missing. The operation has to be that
 // delivery's, and the memory as it was then. If a range has only part of an element, all of that
 // element is missing now, since only the earlier delivery had its other bytes.
 pub fn Receiver.resume(self, operation: Operation, saved: [Span]) -> Delivery
     fails NoArithmetic | BadRange {
+  spec types = @plan.signature().types()
+  spec can_start = operation is :replace or not types.has(:byte)
+  claim succeeds == (can_start and every i in 0..saved.size { is_good_range(saved, i, @plan.size) })
+  claim if fails NoArithmetic { position } { not can_start and types.find(:byte) == position }
+  claim if fails BadRange { index } {
+    can_start
+      and index < saved.size
+      and not is_good_range(saved, index, @plan.size)
+      and every i in 0..index { is_good_range(saved, i, @plan.size) }
+  }
+
+  claim if succeeds {
+    identical(result.receiver, self)
+      and result.operation == operation
+      and every at in 0..@plan.size { result.has_arrived(at) == @is_clear_of(saved, at) }
+  }
+
+  prove every at in 0..@plan.size {
+    0 <= @element_start(at) <= at < @element_end(at) <= @plan.size
+  } by {
+    @element_of(at)
+  }
+
   var delivery = @delivery(operation), from: Size = 0
   for index, span in saved {
+    invariant identical(delivery.receiver, self) and delivery.operation == operation
+    invariant from <= @plan.size and from == if index == 0 { 0 } else { saved[index - 1].to }
+    invariant every i in 0..index { is_good_range(saved, i, @plan.size) and saved[i].to <= from }
+    invariant every at in 0..@plan.size {
+      delivery.has_arrived(at) == (@element_end(at) <= from and @is_clear_of(saved[..index], at))
+    }
+
     if not (span.from < span.to <= @plan.size and (index == 0 or from < span.from)) {
       fail BadRange { index }
     }
@@ -144,11 +188,30 @@ pub fn Receiver.resume(self, operation: Operation, saved: [Span]) -> Delivery
 
 // Counts the elements that lie wholly in from..to as arrived, without combining them.
 fn Delivery.skip_elements(edit self, from: Size, to: Size) {
+  proved require from <= to <= @receiver.plan.size, every at in from..to { not @has_arrived(at) }
+  claim identical(@receiver, old @receiver) and @operation == old @operation
+  claim every at in 0..@receiver.plan.size {
+    @has_arrived(at)
+      == ((old self).has_arrived(at)
+        or (from <= @receiver.element_start(at) and @receiver.element_end(at) <= to))
+  }
+
   types = @receiver.plan.signature()
   var start = signature.element_start(types, from)
   if start < from { start += signature.stretch_at(types, from).element.size }
   end = signature.element_start(types, to)
-  if start < end { @awaited.remove(start, end) }
+  proof if from < types.size { @receiver.element_of(from) }
+  proof if to < types.size { @receiver.element_of(to) }
+  prove every at in 0..types.size {
+    (start <= at < end) == (from <= @receiver.element_start(at) and @receiver.element_end(at) <= to)
+  } by {
+    @receiver.element_of(at)
+  }
+
+  if start < end {
+    @awaited.remove(start, end)
+    proof @receiver.whole_elements((old self).awaited, @awaited, start, end)
+  }
 }
 
 // How many different bytes of the message have arrived.
