@@ -145,6 +145,159 @@ pub fn resends(edit delivery: Delivery, edit memory: [u8], message: [u8]) -> Boo
   delivery.is_complete()
 }
 
+// A portion comes, or the job is restarted with this receiver.
+pub type Event = portion(Portion) | restart(Receiver)
+
+// The two plans have the same addresses and types, as those of one layout do.
+spec fn is_same_layout(a: Plan, b: Plan) -> Bool {
+  a.addresses() == b.addresses() and a.signature().types() == b.signature().types()
+}
+
+spec fn fits(plan: Plan, memory: [u8]) -> Bool { 0 <= plan.low and plan.high <= memory.size }
+
+// However portions and restarts are mixed, no restart is refused, and resending what's missing at
+// the end leaves the same memory as one delivery of the whole message.
+pub fn resumes_the_same(
+  receiver: Receiver,
+  operation: Operation,
+  memory: [u8],
+  message: [u8],
+  events: [Event],
+) -> Bool {
+  proved require fits(receiver.plan, memory), message.size == receiver.plan.size
+  proved require operation is :replace or not receiver.plan.signature().types().has(:byte)
+  proved require every event in events {
+    match event {
+      :portion(portion) => portion.to <= message.size
+      :restart(next) => is_same_layout(next.plan, receiver.plan) and fits(next.plan, memory)
+    }
+  }
+
+  claim succeeds and result
+
+  var pieced = copy memory, delivery = receiver.delivery(operation)
+  prove every at in 0..message.size { not delivery.is_whole(at) } by { receiver.element_of(at) }
+  for event in events {
+    invariant is_same_layout(delivery.receiver.plan, receiver.plan)
+      and delivery.operation == operation
+    invariant is_underway(delivery, memory, message, pieced)
+
+    match event {
+      :portion(portion) => carry_on(edit delivery, memory, message, edit pieced, portion)
+      :restart(next) => delivery = restarted(delivery, next, memory, message, pieced)
+    }
+  }
+
+  missing = delivery.missing()
+  for i, span in missing {
+    invariant is_same_layout(delivery.receiver.plan, receiver.plan)
+      and delivery.operation == operation
+    invariant is_underway(delivery, memory, message, pieced)
+    invariant every at in 0..message.size {
+      delivery.has_arrived(at) or any later in missing[i..] { later.from <= at < later.to }
+    }
+
+    carry_on(edit delivery, memory, message, edit pieced, Portion { from: span.from, to: span.to })
+  }
+
+  proof delivery.receiver.same_layout(receiver, operation, memory, message)
+  prove every at in 0..message.size { delivery.is_whole(at) } by {
+    delivery.receiver.element_of(at)
+  }
+
+  whole = delivered(receiver, operation, memory, message, [Portion { from: 0, to: message.size }])
+  delivery.is_complete() and pieced == whole
+}
+
+// Just the whole elements have been combined with what the memory began with, and the delivery has
+// the bytes that have arrived of the others.
+spec fn is_underway(delivery: Delivery, began: [u8], message: [u8], memory: [u8]) -> Bool {
+  places = delivery.receiver.plan.addresses()
+  outcome = delivery.receiver.outcome(delivery.operation, began, message)
+  fits(delivery.receiver.plan, began)
+    and memory.size == began.size
+    and message.size == places.size
+    and (every address in 0..memory.size {
+      memory[address] == began[address] or places.has(address)
+    })
+    and (every at, address in places {
+      memory.get(address)
+        == if delivery.is_whole(at) { outcome.get(at) } else { began.get(address) }
+    })
+    and every at in 0..message.size {
+      delivery.is_whole(at) or not delivery.has_arrived(at) or delivery.message[at] == message[at]
+    }
+}
+
+fn carry_on(
+  edit delivery: Delivery,
+  began: [u8],
+  message: [u8],
+  edit memory: [u8],
+  portion: Portion,
+) {
+  proved require is_underway(delivery, began, message, memory), portion.to <= message.size
+  claim succeeds and is_underway(delivery, began, message, memory)
+  claim identical(delivery.receiver, old delivery.receiver)
+    and delivery.operation == old delivery.operation
+  claim succeeds and delivery.has_gained(old delivery, portion.from, portion.to)
+
+  delivery.receive(edit memory, portion.from, message[portion.from..portion.to])
+  spec (receiver, earlier) = (delivery.receiver, old delivery)
+  spec outcome = receiver.outcome(delivery.operation, began, message)
+  prove every at in 0..message.size { delivery.is_whole(at) or not earlier.is_whole(at) } by {
+    receiver.element_of(at)
+  }
+
+  prove every at in 0..message.size {
+    if delivery.is_whole(at) and not earlier.is_whole(at) {
+      receiver.outcome(delivery.operation, old memory, delivery.message)[at] == outcome[at]
+    }
+  } by {
+    receiver.element_of(at)
+    if delivery.is_whole(at) and not earlier.is_whole(at) {
+      prove every i in receiver.element_start(at)..receiver.element_end(at) {
+        delivery.has_arrived(i) and not earlier.is_whole(i)
+      }
+
+      receiver.same_outcome(delivery.operation, old memory, delivery.message, began, message, at)
+    }
+  }
+}
+
+fn restarted(
+  delivery: Delivery,
+  next: Receiver,
+  began: [u8],
+  message: [u8],
+  memory: [u8],
+) -> Delivery {
+  proved require is_underway(delivery, began, message, memory)
+  proved require is_same_layout(next.plan, delivery.receiver.plan), fits(next.plan, began)
+  proved require delivery.operation is :replace or not next.plan.signature().types().has(:byte)
+  claim succeeds and identical(result.receiver, next) and result.operation == delivery.operation
+  claim succeeds and is_underway(result, began, message, memory)
+
+  saved = delivery.missing()
+  resumed = next.resume(delivery.operation, saved)
+  proof next.same_layout(delivery.receiver, delivery.operation, began, message)
+  prove every at in 0..message.size { resumed.has_arrived(at) == delivery.is_whole(at) } by {
+    next.element_of(at)
+
+    // A range that reaches into the element has a byte of it that hadn't arrived.
+    spec (start, end) = (next.element_start(at), next.element_end(at))
+    prove every span in saved {
+      span.to <= start or end <= span.from or not delivery.has_arrived(max(span.from, start))
+    }
+  }
+
+  prove every at in 0..message.size { resumed.is_whole(at) == delivery.is_whole(at) } by {
+    next.element_of(at)
+  }
+
+  resumed
+}
+
 // From end to end, in the layouts' own terms: a message is refused for its types or an overlap
 // exactly when it should be. Otherwise each byte goes from the sender's address to the receiver's,
 // and no other byte changes.

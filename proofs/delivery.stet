@@ -103,6 +103,31 @@ pub proof fn Receiver.same_outcome(
   prove gathered(a, @plan.addresses())[start..end] == gathered(b, @plan.addresses())[start..end]
 }
 
+// Receivers with the same addresses and types have the same elements, however those are nested.
+pub proof fn Receiver.same_layout(
+  self,
+  other: Receiver,
+  operation: Operation,
+  memory: [u8],
+  message: [u8],
+) {
+  require @plan.addresses() == other.plan.addresses()
+  require @plan.signature().types() == other.plan.signature().types()
+  claim every at in 0..@plan.size {
+    @element_start(at) == other.element_start(at) and @element_end(at) == other.element_end(at)
+  }
+
+  claim @outcome(operation, memory, message) == other.outcome(operation, memory, message)
+
+  spec own = @plan.signature()
+  spec others = other.plan.signature()
+  own.has_elements()
+  others.has_elements()
+  prove every at in 0..own.size { own.phases()[at] == others.phases()[at] } by {
+    elements.same_phase(own.types(), own.phases(), others.phases(), at)
+  }
+}
+
 // Two steps of a delivery combine what one longer step would.
 pub proof fn Delivery.combined_in_turn(
   self,
