@@ -167,7 +167,6 @@ pub fn Receiver.resume(self, operation: Operation, saved: [Span]) -> Delivery
 
   var delivery = @delivery(operation), from: Size = 0
   for index, span in saved {
-    invariant identical(delivery.receiver, self) and delivery.operation == operation
     invariant from <= @plan.size and from == if index == 0 { 0 } else { saved[index - 1].to }
     invariant every i in 0..index { is_good_range(saved, i, @plan.size) and saved[i].to <= from }
     invariant every at in 0..@plan.size {
@@ -208,10 +207,7 @@ fn Delivery.skip_elements(edit self, from: Size, to: Size) {
     @receiver.element_of(at)
   }
 
-  if start < end {
-    @awaited.remove(start, end)
-    proof @receiver.whole_elements((old self).awaited, @awaited, start, end)
-  }
+  if start < end { @awaited.remove(start, end) }
 }
 
 // How many different bytes of the message have arrived.

@@ -79,17 +79,13 @@ pub proof fn stays_inside(types: [Element], phases: [Int], from: Int, to: Int, a
   claim from <= at - phases[at] <= at < at - phases[at] + types[at].size <= to
 }
 
+// The types alone say where each element begins.
 pub proof fn same_phase(types: [Element], a: [Int], b: [Int], at: Int) {
   require are_elements(types, a), are_elements(types, b), 0 <= at < types.size
   claim a[at] == b[at]
   decreases at
 
-  prove is_in_element(types, a, at) and is_in_element(types, b, at)
-
-  if at > 0 {
-    same_phase(types, a, b, at - 1)
-    prove is_in_element(types, a, at - 1) and is_in_element(types, b, at - 1)
-  }
+  if at > 0 { same_phase(types, a, b, at - 1) }
 }
 
 pub proof fn stretch_ends(types: [Element], phases: [Int], element: Element, from: Int, to: Int) {

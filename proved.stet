@@ -229,6 +229,7 @@ spec fn is_underway(delivery: Delivery, began: [u8], message: [u8], memory: [u8]
     }
 }
 
+// A portion keeps the delivery underway.
 fn carry_on(
   edit delivery: Delivery,
   began: [u8],
@@ -245,9 +246,7 @@ fn carry_on(
   delivery.receive(edit memory, portion.from, message[portion.from..portion.to])
   spec (receiver, earlier) = (delivery.receiver, old delivery)
   spec outcome = receiver.outcome(delivery.operation, began, message)
-  prove every at in 0..message.size { delivery.is_whole(at) or not earlier.is_whole(at) } by {
-    receiver.element_of(at)
-  }
+  prove every at in 0..message.size { delivery.is_whole(at) or not earlier.is_whole(at) }
 
   prove every at in 0..message.size {
     if delivery.is_whole(at) and not earlier.is_whole(at) {
@@ -256,15 +255,12 @@ fn carry_on(
   } by {
     receiver.element_of(at)
     if delivery.is_whole(at) and not earlier.is_whole(at) {
-      prove every i in receiver.element_start(at)..receiver.element_end(at) {
-        delivery.has_arrived(i) and not earlier.is_whole(i)
-      }
-
       receiver.same_outcome(delivery.operation, old memory, delivery.message, began, message, at)
     }
   }
 }
 
+// So does a restart, after which just the elements that were whole have arrived.
 fn restarted(
   delivery: Delivery,
   next: Receiver,

@@ -119,6 +119,7 @@ pub proof fn Receiver.same_layout(
 
   claim @outcome(operation, memory, message) == other.outcome(operation, memory, message)
 
+  // Both signatures are whole elements, so their types settle where each one begins.
   spec own = @plan.signature()
   spec others = other.plan.signature()
   own.has_elements()
