@@ -103,6 +103,7 @@ fn main() {
 | Call | What it does | Fails with |
 |-|-|-|
 | `receiver.delivery(operation)` | Starts a delivery. A receiver serves any number of them, without repeating its checks | NoArithmetic, which names the first element of type `:byte`, unless the operation is `:replace` |
+| `receiver.resume(operation, saved)` | Carries on from what an earlier delivery's `missing()` gave | NoArithmetic, as above, and then BadRange, which has the `index` of the first bad range, from 0 |
 | `delivery.receive(edit memory, position, portion)` | Combines each element that the portion completes | OutsideMemory and OutsideMessage, just as `unpack` does. Then nothing is written or counted |
 | `delivery.arrived()` | How many different bytes have arrived | |
 | `delivery.is_complete()` | Whether they all have. An empty message is complete from the start | |
@@ -112,6 +113,38 @@ fn main() {
 - A byte that has already arrived is ignored, even if its value differs. So a complete delivery changes nothing more.
 - `:replace` copies the bits. The others go by each element's own type, little-endian and at any alignment. Integer sums wrap. Float sums are IEEE 754 in the element's own precision, with ties to even. Min and max give NaN if either value is NaN, and count -0 as less than +0.
 - A Delivery can be moved but not copied, since each copy would add the same bytes.
+
+### A checkpoint and a restart
+Save the memory and `delivery.missing()` at the same moment. After a restart, make a receiver from the same layout and resume with the same operation. Nothing checks that those go with the list.
+
+```stet
+import you/scatter { Plan, Receiver, Span }
+
+fn two_cells() -> Receiver {
+  plan = Plan(:run(:u16, 2))
+  plan.receiver(plan.signature(), 4)
+}
+
+fn main() {
+  message: [u8; 4] = [10, 0, 20, 0]
+  var memory: [u8; 4] = [1, 0, 2, 0], delivery = two_cells().delivery(:sum)
+  delivery.receive(edit memory, 0, message[..3])
+  saved = delivery.missing()  // This is 3..4. Write it to the checkpoint with the memory.
+
+  // After the restart, ask the new delivery what's missing. Here it's 2..4, the whole second cell.
+  var resumed = two_cells().resume(:sum, saved)
+  for Span { from, to } in resumed.missing() {
+    resumed.receive(edit memory, from, message[from..to])
+  }
+
+  Console.print("{resumed.is_complete()} {memory[0]} {memory[2]}")  // true 11 22
+}
+```
+
+- **Resend what the resumed delivery is missing, which may be more than you saved.** What had come of an unfinished element is in neither the memory nor the list, so all of that element is missing again, and `arrived()` is that much lower.
+- Progress counts the whole message, and may be saved and resumed again. An empty list resumes a complete delivery.
+- Each range must lie inside the message, end after it begins, and begin after the end of the one before without touching it. A Span's ends are Sizes, so read numbers that may be damaged with `Size.of`.
+- `resume` isn't given the memory, so it can't write to it. It takes a few searches for each range, whatever the message's size, and about 0.2 s for 500,000 of them.
 
 ## Speed
 Making a plan reads each list about once, so it's cheap enough to do at every step, and deep nesting costs the same at each level. A long list is quickest if its offsets rise, by less than 64 KiB at a time, and then the plan keeps about two bytes for each. A long group is quickest if its members are all runs, within 2 GiB of the first, and then the plan keeps eight bytes for each. Finding a position takes a division or a binary search at each level of the plan.
@@ -165,6 +198,8 @@ These hold for every call that returns, and are proved of the code that really r
 - So however portions are cut, ordered or repeated, a delivery leaves the same memory as one whole portion would.
 - `missing()` is exactly the bytes that haven't arrived, in ranges that rise, aren't empty and don't touch. Resending just those completes the message. `arrived()` counts the other bytes, and `is_complete()` is true exactly when none is missing.
 - `receive` is refused exactly when `unpack` would be, and then changes neither the memory nor the delivery. Starting a delivery is refused exactly when it's a sum, a min or a max and the message has a raw byte, and the refusal names the first.
+- `resume` is refused exactly when starting would be, or else when a range is bad, and it names the first. Otherwise it's missing just the elements that have a byte in a saved range.
+- So any list that a delivery gave can be resumed, on any receiver of the same layout. However portions and restarts are mixed, resending what's missing at the end leaves the same memory as one whole portion would.
 
 `Layout.box` is also proved never to panic. So is `Signature.from_bytes`, whatever bytes it's given, apart from running out of stack.
 
@@ -175,7 +210,7 @@ This is where the proofs stop. Most of these are compared with a slow model that
 - A late position is reached without walking through what comes before it. test/seek.stet times that in each form that a long plan can have, against a plan with a thousandth of the items.
 - The sum, min or max of two elements is right. The claims use the same function for that as the code does, so each type's edge values and random ones are compared with the model's own arithmetic.
 - A refused `receive` gives the same failure as `unpack`.
-- Neither starting a delivery nor giving it a late portion walks through the message, which test/deliveries.stet times. It keeps at most two unfinished elements for each missing range.
+- Starting a delivery, resuming it and giving it a late portion don't walk through the message, which test/deliveries.stet times. It keeps at most two unfinished elements for each missing range.
 - Simplifying never splits an element between two runs. A sum, min or max checks that on every call, and would panic.
 - Huge repeats' types are compared without expanding them. Nor are they expanded to look for an overlap, unless their pieces interleave in a way that the strides alone don't settle.
 - Planning costs no more at each level of a deep layout than of a shallow one. test/nesting.stet times that for each kind of nesting.

@@ -29,8 +29,8 @@ pub unique type Delivery {
   // What has come of each element that has only some of its bytes, by where the element begins.
   // There's at most one of those at each end of a missing range.
   partial: SortedMap<Size, [u8; 8]>,
-  // The first copy of each byte that has arrived. This is only for the claims, which never read
-  // the bytes that came before a restart.
+  // The first copy of each byte that has arrived. This is only for the claims. Bytes from before a
+  // restart are unknown, but their elements are whole, and so are never combined again.
   pub readonly message: ProofOnly<List<u8>>,
 }
   claim @awaited.size == @receiver.plan.size

@@ -4,6 +4,7 @@
 // the plan's *message*, and `pack` copies out any portion of that. The other side makes a Receiver
 // from its own plan and the sender's signature, and gives each portion to `unpack`. Or it starts
 // a Delivery, which combines each element with the memory once, and knows what's still missing.
+// After a restart, `resume` carries on from those missing ranges.
 
 pub module
 
