@@ -187,19 +187,28 @@ A delivery keeps an entry for each missing range, and the bytes of an unfinished
 Some other deliveries are slower. A sum takes about three times an unpack for a transposed matrix, for a face as small as 32², and for a face of records with mixed types that's in the cache. A min or a max of single cells takes five times. A long group that lists mixed types member by member takes up to twenty, so write it as a list of one record if you can. The 2.3 million shuffled portions of test/deliveries.stet take about three seconds.
 
 ## What's proved
-These hold for every call that returns, and are proved of the code that really runs, with its quick ways for long lists and groups. Most of the claims are in scatter.stet, delivery.stet and proved.stet.
+These are proved of the code that really runs, including its shortcuts for long lists and groups. They hold for every call that returns. That calls do return, and how soon, is only tested. Most of the claims are in scatter.stet, delivery.stet and proved.stet.
+
+**Plans and transfers**
 - A plan selects its layout's bytes in order, its `size` is their number, and they all lie in `low..high`. Its signature has its layout's element types.
 - `pack` fills the buffer with the message's bytes from that position, and returns the size of the buffer, or of the rest of the message if that's smaller. It leaves the rest of the buffer alone.
 - `unpack` puts each byte of the portion in its place, and changes no other byte of the memory.
-- So portions of any size, in any order, and even repeated, give the same result as one transfer.
-- `pack` and `unpack` are refused exactly when `low..high` leaves the memory, or the position or the portion leaves the message. A refused call writes nothing. Neither call allocates.
+- `pack` and `unpack` are refused exactly when `low..high` isn't inside the memory, the position is negative or past the message's end, or a portion to unpack runs past that end. A refused call writes nothing. Neither call allocates.
 - `receiver` succeeds exactly when `low..high` is inside the memory, no byte would be written twice, and the signature that it's given has the same elements, however they're nested. An Overlap names a byte that would be written twice, and TypesDiffer names the first place that differs and both types there.
+
+**Deliveries**
+- Starting a delivery is refused exactly when it's a sum, a min or a max and the message has an element of type `:byte`. The refusal names the first of those.
 - `receive` combines just the elements whose last missing bytes it brings. Each is combined once, by its own type, from the first copy of each of its bytes and what the memory held at that call. No other byte of the memory changes. A replace leaves exactly the bytes that were sent. The arithmetic of the other operations is only tested.
-- So however portions are cut, ordered or repeated, a delivery leaves the same memory as one whole portion would.
+- `receive` is refused exactly when `unpack` would be, and then changes neither the memory nor the delivery.
 - `missing()` is exactly the bytes that haven't arrived, in ranges that rise, aren't empty and don't touch. Resending just those completes the message. `arrived()` counts the other bytes, and `is_complete()` is true exactly when none is missing.
-- `receive` is refused exactly when `unpack` would be, and then changes neither the memory nor the delivery. Starting a delivery is refused exactly when it's a sum, a min or a max and the message has a raw byte, and the refusal names the first.
-- `resume` is refused exactly when starting would be, or else when a range is bad, and it names the first. Otherwise it's missing just the elements that have a byte in a saved range.
-- So any list that a delivery gave can be resumed, on any receiver of the same layout. However portions and restarts are mixed, resending what's missing at the end leaves the same memory as one whole portion would.
+- `resume` is refused exactly when starting a delivery would be, or else when a saved range is bad, and then it names the first bad one. A resumed delivery is missing just the elements that have a byte in a saved range.
+- Any list that `missing()` gave can be resumed, with the same operation, on any receiver of the same layout.
+
+**A whole message**
+- Portions that cover the message give the same result as one whole portion, however they're cut, ordered or repeated. That holds for `pack`, `unpack` and a delivery.
+- A delivery also gives that result across any number of restarts, once you've resent what the last resumed delivery is missing.
+
+Those two rules assume that the portions all come from one message, and that nothing else changes the selected bytes meanwhile. If two float sums are open on one cell, its rounding depends on which of them completes it first. They also assume that each restart has the same layout and operation, and a memory and a whole list that were saved at the same moment. `resume` can't check that, and without it an element may be skipped or added twice.
 
 `Layout.box` is also proved never to panic. So is `Signature.from_bytes`, whatever bytes it's given, apart from running out of stack.
 
