@@ -1,4 +1,5 @@
 import random { Rng }
+import sim
 import ./model
 import ./simplify { simplify }
 
@@ -382,4 +383,19 @@ test "a chain whose rest is moved by a list of one offset is planned at once" {
   }
 
   expect Plan(chain).size == 8 * 20_000
+}
+
+// The bytes that a plan keeps are those that a copy of its shape needs.
+fn kept_bytes(plan: Plan) -> Int {
+  placed = plan.placed else return 0
+  var copies = List<Placed>()
+  copies.reserve(1)
+  sim.bytes_allocated(() => copies.push(placed.value))
+}
+
+test "a plan of nearly all the particles keeps about two bytes for each" {
+  offsets = model.particle_offsets(40_000, each(10, 3, 1))
+  description: Layout = :list(offsets, model.wide_record(each(1, 4, 30)))
+  expect kept_bytes(Plan(description)) < 3 * offsets.size
+  expect sim.bytes_allocated(() => _ = Plan(description)) < 25 * offsets.size
 }
