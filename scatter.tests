@@ -399,3 +399,38 @@ test "a plan of nearly all the particles keeps about two bytes for each" {
   expect kept_bytes(Plan(description)) < 3 * offsets.size
   expect sim.bytes_allocated(() => _ = Plan(description)) < 25 * offsets.size
 }
+
+// Returns rising offsets that are irregular, regular, or regular in places or in blocks.
+fn random_selection(edit rng: Rng, count: Size, stride: Int) -> List<Int> {
+  share = [0.5, 0.9, 0.95, 0.97, 0.99, 0.997, 0.9999][rng.below(7)]
+  (row, dense) = (rng.between(2, 300), rng.below(count / 4))
+  all = List.filled_by(count, i => stride * i)
+  match rng.below(4) {
+    0 => model.random_share(edit rng, count, share, stride)
+    1 => all.filter(offset => offset / stride % (row + 3) < row or offset / stride == count - 1)
+    2 => all.filter(offset => offset / stride % (count / 4) < dense or rng.chance(0.7))
+    else => List
+      .filled_by(count, i => 40_000 * i + if i % 2 == 0 { 0 } else { stride })
+      .map(offset => offset + offset / 80_000 * (offset / 80_000) % 1009)
+  }
+}
+
+test "a long list's plan keeps two bytes an offset if they rise, and eight if not" (seed: u64) {
+  var rng = random.new(seed)
+  fields = [1, 1, 4, 17, 30, 40][rng.below(6)]
+  record = model.wide_record(fields)
+  var offsets = random_selection(edit rng, 10_000, if rng.chance(0.3) { 4 } else { 16 * fields })
+  var bytes_each = 2
+  if rng.chance(0.2) {
+    offsets.reverse()
+    bytes_each = 8
+  }
+
+  // Other members may come before the list, and have more runs than it does. They, the record and
+  // a few more nodes are allowed for.
+  others =
+    List.filled_by(20 * rng.below(2), i => (8 * i, Layout.repeat(fields * 1000, 999, double)))
+  rest = kept_bytes(Plan(:group(others))) + kept_bytes(Plan(record))
+  plan = Plan(:group(others + [(0, :list(offsets, record))]))
+  expect kept_bytes(plan) <= rest + 8000 + bytes_each * offsets.size * 5 / 4
+}
