@@ -31,7 +31,7 @@ None.
 - Each saved range must lie inside the message, end after it begins, and begin after the end of the one before without touching it. That's judged before any is widened, and a refusal names the first bad one by its index, from 0.
 - If a receive has several faults, it reports the memory's bounds first, then an overlap, and then the types.
 - Spacing that covers a whole list is found at any length. A regular stretch inside an irregular list is found only if it has at least 16 items, and repeats every 16 items or fewer, and it isn't looked for if the item is itself a large description.
-- In a list of 256 items or more that samples show to be mostly irregular, transfers don't use such stretches, though a printed plan shows them. The same goes for a group that long which has only runs, where a group inside a group counts as its members. Nor do they use the stretches of a group around it. But if that group has 16 or more other members, with at least half of its runs, they use all the stretches.
+- In a list of 256 items or more that samples show to be mostly irregular, or whose stretches would take more memory than its offsets, transfers don't use such stretches, though a printed plan shows them. The same goes for a mostly irregular group that long which has only runs, where a group inside a group counts as its members. Nor do they use the stretches of a group around it. But if that group has 16 or more other members, with at least half of its runs, they use all the stretches, unless the list has more offsets than those members have parts, plus one for every 160 of their runs.
 - Checking a receive whose pieces interleave visits each of their runs, and may use one bit for each byte that they span.
 - A layout's depth has no limit but the stack's. `Plan` panics when that runs out, which in a built program is after 200,000 to a million levels.
 - A signature's bytes, and the codes of the element types, stay the same between versions. So they list each member of a long group of mixed types, even if its types repeat.

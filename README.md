@@ -56,7 +56,7 @@ The selected bytes, in order and with no gaps, are the *message*. A position cou
 
 The position is all the state that a transfer has. So a portion may start at any byte, even inside an element, and portions may be resent, reordered or packed by several threads. With `unpack` it's up to you to know when they've all arrived, and a delivery keeps track for you.
 
-Simplifying joins runs that touch, merges nested repeats, and finds even spacing, repeated blocks and regular stretches in lists and groups. It doesn't promise the smallest possible description. A long list that's mostly irregular is transferred in one piece, because stepping into its short stretches would be slower. Those are only looked for when the plan is printed, which for such a list takes far longer than making it.
+Simplifying joins runs that touch, merges nested repeats, and finds even spacing, repeated blocks and regular stretches in lists and groups. It doesn't promise the smallest possible description. A long list that's mostly irregular is transferred in one piece, because stepping into its short stretches would be slower. So is one whose stretches would take more memory than its offsets do. Those stretches are only looked for when the plan is printed, which for such a list takes far more time and memory than making it.
 
 ## Deliveries
 A *delivery* takes one message into memory with one operation: `:replace`, `:sum`, `:min` or `:max`. It combines each element exactly once, however the portions are cut, ordered or repeated, and it knows which bytes are still missing. Here a process adds a neighbor's ghost cells to its own, and one portion is lost on the way.
@@ -147,7 +147,7 @@ fn main() {
 - `resume` isn't given the memory, so it can't write to it. It takes a few searches for each range, whatever the message's size, and about 0.2 s for 500,000 of them.
 
 ## Speed
-Making a plan reads each list about once, so it's cheap enough to do at every step, and deep nesting costs the same at each level. A long list is quickest if its offsets rise, by less than 64 KiB at a time, and then the plan keeps about two bytes for each. A long group is quickest if its members are all runs, within 2 GiB of the first, and then the plan keeps eight bytes for each. Finding a position takes a division or a binary search at each level of the plan.
+Making a plan reads each list about once, so it's cheap enough to do at every step, and deep nesting costs the same at each level. A long list is quickest if its offsets rise, by less than 64 KiB at a time, and then the plan keeps at most about two bytes for each, whatever share of the items it selects and whatever the item is. Any other long list keeps at most about eight. A long group is quickest if its members are all runs, within 2 GiB of the first, and then the plan keeps eight bytes for each. Finding a position takes a division or a binary search at each level of the plan.
 
 bench/exchanges.stet times the exchanges of a simulation. These are milliseconds a step on one core of a Xeon, and they vary by a quarter or more from run to run. Planning is both plans, the signature and the receiver, and sending is packing and unpacking.
 

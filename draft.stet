@@ -2,8 +2,9 @@
 //
 // A long random list is full of short stretches that are regular by chance. Finding them costs far
 // more than a transfer, and stepping in and out of them makes the transfer slower. So a long list
-// that's mostly irregular is kept in one piece, as a *draft*, and so is everything around it. A
-// draft stands for the calls to the simplifier that were put off, and `finished` makes those calls.
+// that's mostly irregular is kept in one piece, as a *draft*, and so is everything around it. So is
+// one whose stretches would take more memory than its offsets do. A draft stands for the calls to
+// the simplifier that were put off, and `finished` makes those calls.
 import ./addresses { anchored, laid_out, shifted, spread, steps }
 import ./gaps { Gaps }
 import ./layout {
@@ -11,7 +12,7 @@ import ./layout {
 }
 import ./periods { copies }
 import ./runs { Members, Runs }
-import ./shape { Placed, Shape }
+import ./shape { Placed, Shape, node_bytes }
 import ./signature { Signature }
 import ./simplify { Parts, block_heads, from_first, grouped, listed, repeated }
 import ./spacing
@@ -255,20 +256,45 @@ fn draft_list(offsets: [Int], take gaps: Gaps?, take inner: Shape, long: Size) -
     (heads, first) = (block_heads(offsets, size), offsets[..size])
     proof addresses.spread_blocks(offsets, inner.addresses(), size, heads)
 
-    // allow(may-not-terminate): both lists are shorter than this one.
-    block = draft_list(first, gaps_if_long(first, long), inner, long)
-    return draft_list(heads, gaps_if_long(heads, long), block, long)
+    // Heads that are too far apart for gaps take the room of four gaps each.
+    head_gaps = gaps_if_long(heads, long)
+    if gaps is none or head_gaps is not none or size >= 4 or heads.size < long {
+      // allow(may-not-terminate): both lists are shorter than this one.
+      block = draft_list(first, gaps_if_long(first, long), inner, long)
+      return draft_list(heads, head_gaps, block, long)
+    }
   }
 
   is_regular = spacing.is_mostly_regular(offsets.size - 1, (i, j) => {
     offsets[i + 1] - offsets[i] == offsets[j + 1] - offsets[j]
   })
 
-  if is_regular and not inner.is_draft { return listed(offsets, inner) }
+  room = spare_bytes + offsets.size * if gaps is none { 8 } else { 2 }
+  if is_regular and not inner.is_draft and listed_within(offsets, inner, room) is some(shape) {
+    return shape
+  }
+
   match take gaps {
     some(rising) => Shape.rising(rising, inner)
     none => Shape.list(from_first(offsets), inner).as_draft()
   }
+}
+
+// This leaves even the shortest long list room for a few stretches.
+const spare_bytes = 1024
+
+// Simplifies a list, unless that adds more than `room` bytes to its item's. Each stretch has a copy
+// of the item, so a list that leaves out one item in thirty can take a hundred times its own size.
+fn listed_within(offsets: [Int], inner: Shape, room: Int) -> Shape? {
+  require offsets.size >= 1
+  claim if result is some(shape) {
+    shape.addresses() == spread(anchored(offsets), inner.addresses())
+  }
+
+  item_bytes = inner.bytes_kept()
+  if not spacing.might_split_within(offsets, node_bytes + item_bytes, room) { return none }
+  shape = listed(offsets, inner)
+  if shape.bytes_kept() - item_bytes <= room { shape } else { none }
 }
 
 fn draft_group(take parts: Parts) -> Shape {
@@ -278,9 +304,8 @@ fn draft_group(take parts: Parts) -> Shape {
   settled = parts.shapes.count(part => not part.is_draft)
   if settled == parts.shapes.size { return grouped(parts) }
 
-  // That many other parts may have a regular stretch of their own. Finding it splits up the drafts
-  // too, which is only worthwhile if those parts have most of the runs.
-  if settled >= spacing.min_stretch and not is_mostly_drafts(parts.shapes) {
+  // That many other parts may have a regular stretch of their own.
+  if settled >= spacing.min_stretch and are_drafts_minor(parts.shapes) {
     return all_finished(parts.offsets, parts.shapes)
   }
 
@@ -289,9 +314,19 @@ fn draft_group(take parts: Parts) -> Shape {
   if shapes.size == 1 { shapes.remove(0) } else { Shape.group(offsets, shapes).as_draft() }
 }
 
-fn is_mostly_drafts(shapes: [Shape]) -> Bool {
-  in_drafts = shapes.sum(part => if part.is_draft { Int(part.run_count) } else { 0 })
-  2 * in_drafts > shapes.sum(part => Int(part.run_count))
+// Finding a group's stretches splits up its drafts too, at up to a node for each of their offsets.
+// That's only worthwhile if the other parts have most of the runs, and it's little beside those.
+fn are_drafts_minor(shapes: [Shape]) -> Bool {
+  var runs = 0, weight = 0, other_runs = 0, other_weight = 0
+  for part in shapes {
+    if part.is_draft {
+      (runs, weight) = (runs + part.run_count, weight + part.weight())
+    } else {
+      (other_runs, other_weight) = (other_runs + part.run_count, other_weight + part.weight())
+    }
+  }
+
+  runs <= other_runs and weight <= other_weight + other_runs / node_bytes
 }
 
 // This takes the same steps as `grouped`: it looks for a block, joins, and looks for a block again.

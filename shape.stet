@@ -218,6 +218,22 @@ pub fn Shape.weight(self) -> Int {
   }
 }
 
+// About how many bytes a node takes, with its entries in a group.
+pub const node_bytes = 160
+
+// About how many bytes of memory the shape keeps.
+pub fn Shape.bytes_kept(self) -> Int {
+  node_bytes + match @form {
+    :run => 0
+    :repeat(_, _, inner) => inner.bytes_kept()
+    :list(offsets, inner) => 8 * offsets.size + inner.bytes_kept()
+    :group(group) => group.shapes.sum(part => part.bytes_kept())
+    :rising(gaps, inner) => 2 * gaps.count + inner.bytes_kept()
+    :runs(runs) => 8 * runs.count()
+    :weave(_) => 0
+  }
+}
+
 // Lets another module move the parts out of a shape without copying them.
 pub fn Shape.into_form(take self) -> Form { take @form }
 
