@@ -434,3 +434,24 @@ test "a long list's plan keeps two bytes an offset if they rise, and eight if no
   plan = Plan(:group(others + [(0, :list(offsets, record))]))
   expect kept_bytes(plan) <= rest + 8000 + bytes_each * offsets.size * 5 / 4
 }
+
+// A list that doubles as it grows asks for up to four times its last size in all.
+fn allowed_for_check(plan: Plan) -> Int { 4 * (plan.high - plan.low) / 8 + 1000 }
+
+test "refusing one repeated particle takes about a bit for each byte spanned" {
+  var offsets = model.particle_offsets(4000, 10)
+  again = offsets[each(0, offsets.size - 1)]
+  offsets.push(again)
+  plan = Plan(:list(offsets, model.wide_record(30)))
+  var named = -1
+  used = sim.bytes_allocated(() => {
+    _ = plan.receiver(plan.signature(), plan.high) catch Overlap(e) { named = e.address }
+  })
+
+  expect model.addresses(model.wide_record(30)).has(named - again)
+  expect used <= allowed_for_check(plan)
+
+  // It may still be sent.
+  var buffer = [u8(0); 4]
+  expect plan.pack(List.filled(plan.high, u8(7)), plan.size - 4, edit buffer) == 4
+}
