@@ -455,3 +455,33 @@ test "refusing one repeated particle takes about a bit for each byte spanned" {
   var buffer = [u8(0); 4]
   expect plan.pack(List.filled(plan.high, u8(7)), plan.size - 4, edit buffer) == 4
 }
+
+test "checking any long list or group takes about a bit for each byte spanned" (seed: u64) {
+  var rng = random.new(seed)
+  fields = [1, 1, 2, 4, 30][rng.below(5)]
+  record = model.wide_record(fields)
+  var offsets = random_selection(edit rng, 1000, if fields == 1 { 4 } else { 16 * fields })
+  if rng.chance(0.3) { rng.shuffle(edit offsets) }
+  has_repeat = rng.chance(0.7)
+  if has_repeat {
+    at = rng.below(offsets.size)
+    offsets.insert(if rng.chance(0.5) { at } else { rng.below(offsets.size + 1) }, offsets[at])
+  }
+
+  plan = Plan(
+    if rng.chance(0.7) {
+      :list(offsets, record)
+    } else {
+      :group(
+        offsets.map(offset => (offset, if rng.chance(0.9) { record } else { :list([0], record) }))
+      )
+    }
+  )
+
+  var is_refused = false
+  used = sim.bytes_allocated(() => {
+    _ = plan.receiver(plan.signature(), plan.high) catch Overlap(_) { is_refused = true }
+  })
+
+  expect is_refused == has_repeat and used <= allowed_for_check(plan)
+}
