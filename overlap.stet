@@ -4,6 +4,7 @@
 // pieces that interleave have their runs visited.
 import ./addresses { all_within, steps }
 import ./distinct { Level, Range, are_distinct, has_twice, keeps_overlaps, nested }
+import ./marks { Marks }
 import ./shape { Shape }
 import ./visited { overlap_by_marking, overlap_by_sorting, shared_byte }
 import ./weave { Weave, woven_distinct }
@@ -30,22 +31,27 @@ pub fn check_disjoint(shape: Shape, origin: Int) fails Overlap {
       check_disjoint(core, origin)
     }
     :list(offsets, inner) => {
-      ranges = offsets.map(offset => Range { low: offset + inner.low, high: offset + inner.high })
-      if shared_byte(ranges) is not none { return check_runs(shape, origin) }
+      is_apart = are_parts_apart(shape, offsets.size, i => {
+        Range { low: offsets[i] + inner.low, high: offsets[i] + inner.high }
+      })
+
+      if not is_apart { return check_runs(shape, origin) }
       proof distinct.keeps_first_copy(offsets, inner.addresses())
       check_disjoint(inner, origin)
       proof distinct.spread_distinct(offsets, inner.addresses(), inner.low, inner.high)
     }
     :group(group) => {
-      ranges = List.filled_by(group.shapes.size, i => {
+      is_apart = are_parts_apart(shape, group.shapes.size, i => {
         Range {
           low: group.offsets[i] + group.shapes[i].low,
           high: group.offsets[i] + group.shapes[i].high,
         }
       })
 
-      spec (lows, highs) = (ranges.map(range => range.low), ranges.map(range => range.high))
-      if shared_byte(ranges) is not none { return check_runs(shape, origin) }
+      if not is_apart { return check_runs(shape, origin) }
+      spec lows = range_list(0, group.shapes.size).map(i => group.offsets[i] + group.shapes[i].low)
+      spec highs =
+        range_list(0, group.shapes.size).map(i => group.offsets[i] + group.shapes[i].high)
       for i, part in group.shapes {
         proof distinct.keeps_part(group.offsets, group.pieces(), i)
         check_disjoint(part, origin + group.offsets[i])
@@ -68,6 +74,38 @@ pub fn check_disjoint(shape: Shape, origin: Int) fails Overlap {
     :runs(runs) => if not runs.is_rising() { check_runs(shape, origin) }
     :weave(weave) => if not are_strands_apart(weave) { check_runs(shape, origin) }
   }
+}
+
+// Whether the bounds of the shape's parts are apart. It finds out by whichever way takes less
+// memory.
+fn are_parts_apart(shape: Shape, count: Size, bounds: fn(Int) -> Range) -> Bool {
+  proved require every i in 0..count { bounds(i).low < bounds(i).high }
+  claim if result {
+    every j in 0..count {
+      every i in 0..j { bounds(i).is_apart(bounds(j)) }
+    }
+  }
+
+  if is_sparse(shape, count) { return shared_byte(List.filled_by(count, bounds)) is none }
+  var marks = Marks(shape.low)
+  for j in 0..count {
+    invariant every i in 0..j {
+      every address in bounds(i).low..bounds(i).high { marks.has(address) }
+    }
+
+    invariant every k in 0..j {
+      every i in 0..k { bounds(i).is_apart(bounds(k)) }
+    }
+
+    Range { low, high } = bounds(j)
+    spec before = marks
+    if marks.add(low, high) is not none { return false }
+    prove every i in 0..j {
+      bounds(i).is_apart(bounds(j)) or before.has(max(low, bounds(i).low))
+    }
+  }
+
+  true
 }
 
 fn are_strands_apart(weave: Weave) -> Bool {
@@ -126,12 +164,21 @@ fn core_if_apart(shape: Shape) -> read Shape? {
 // A Range takes this many bits, with its copy in the sort.
 const bits_per_range = 256
 
+// Whether this many ranges take less memory than a bit for each byte that the shape spans.
+fn is_sparse(shape: Shape, ranges: Size) -> Bool {
+  ranges < (shape.high - shape.low) / bits_per_range
+}
+
 // Looks at every run, by whichever way takes less memory.
 fn check_runs(shape: Shape, origin: Int) fails Overlap {
   claim if succeeds { are_distinct(shape.addresses()) }
   claim if fails Overlap { address } { has_twice(shape.addresses(), address - origin) }
 
-  is_sparse = shape.run_count < (shape.high - shape.low) / bits_per_range
-  found = if is_sparse { overlap_by_sorting(shape) } else { overlap_by_marking(shape) }
+  found = if is_sparse(shape, shape.run_count) {
+    overlap_by_sorting(shape)
+  } else {
+    overlap_by_marking(shape)
+  }
+
   if found is some(offset) { fail Overlap { address: origin + offset } }
 }

@@ -249,14 +249,7 @@ fn Plan.check_disjoint(self) fails Overlap {
   }
 
   proof distinct.keeps_shifted(placed.shape.addresses(), placed.offset)
-  overlap.check_disjoint(placed.shape, placed.offset) catch found {
-    // If several bytes overlap, the one that's named shouldn't depend on what was put off.
-    if placed.shape.is_draft {
-      overlap.check_disjoint(finished(placed.shape), placed.offset)
-    }
-
-    fail found
-  }
+  overlap.check_disjoint(placed.shape, placed.offset)
 }
 
 fn Plan.check_portion(self, position: Int, size: Size) fails OutsideMessage {

@@ -293,17 +293,20 @@ test "a weave is copied exactly across several tiles" {
   expect_transfers(edit rng, :group(members))
 }
 
-test "a plan is printed, and an overlap is named, as if nothing had been put off" (seed: u64) {
+test "a plan is printed, and an overlap is refused, as if nothing had been put off" (seed: u64) {
   var rng = random.new(seed)
   for _ in 0..10 {
     (description, memory_size) = model.fitted(model.random_layout(edit rng), 0)
     Placed { offset, shape } = simplify(description) else continue
     plan = plan_with(description, rng.between(2, 6))
     expect "{plan}" == "{shape} at {offset}"
-    overlap.check_disjoint(shape, offset) catch expected {
-      expect plan.receiver(plan.signature(), memory_size) fails Overlap {
-        address: expected.address,
+    overlap.check_disjoint(shape, offset) catch _ {
+      _ = plan.receiver(plan.signature(), memory_size) catch Overlap(e) {
+        expect model.overlaps(description).has(e.address)
+        continue
       }
+
+      panic("an overlap was accepted")
     }
   }
 }
