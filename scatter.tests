@@ -488,3 +488,24 @@ test "checking any long list or group takes about a bit for each byte spanned" (
 
   expect is_refused == has_repeat and used <= allowed_for_check(plan)
 }
+
+test "records are received field by field at once, however many there are" {
+  end = 1 << 44
+  (start, twice) = each(
+    (8, (0, 0)),
+    (12, (0, 0)),
+    (end + 4, (0, 0)),
+    (4, (4, 8)),
+    (14, (16, 18)),
+    (end - 12, (end - 12, end - 8)),
+  )
+
+  n = 1 << 40
+  plan = Plan(:group([(0, :repeat(n, 16, double)), (start, :repeat(n, 16, :run(:i32, 1)))]))
+  _ = plan.receiver(plan.signature(), 1 << 45) catch Overlap(e) {
+    expect twice.0 <= e.address < twice.1
+    return
+  }
+
+  expect twice.0 == twice.1
+}
