@@ -1,4 +1,4 @@
-import random
+import random { Rng }
 import ./layout { Layout }
 import ./model
 import ./simplify { simplify }
@@ -64,4 +64,81 @@ test "a huge transposed grid is accepted by its strides alone" {
 
 test "a huge repeat that stays in one place is refused at once" {
   expect overlap(:repeat(1 << 50, 0, double)) == 0
+}
+
+// A repeat of a run, whose lowest copy is at `offset`. It begins `skipped` eras later and lasts
+// `eras` more, where an era is any large number of strides.
+data Field { offset: Int, size: Size, count: Size, skipped: Size, eras: Size }
+
+fn Field.low(self, stride: Int, era: Size) -> Int { @offset + @skipped * era * stride.abs() }
+
+fn Field.copies(self, era: Size) -> Size { @count + @eras * era }
+
+fn as_group(fields: [Field], stride: Int, era: Size) -> Layout {
+  :group(fields.map(field => {
+    first = field.low(stride, era) - min(stride, 0) * (field.copies(era) - 1)
+    (first, Layout.repeat(field.copies(era), stride, :run(:u8, field.size)))
+  }))
+}
+
+fn Field.times_written(self, stride: Int, era: Size, address: Int) -> Int {
+  List
+    .filled_by(@size, i => {
+      distance = address - i - @low(stride, era)
+      if stride == 0 {
+        return if distance == 0 { @copies(era) } else { 0 }
+      }
+
+      Int(distance >= 0 and distance % stride == 0 and distance / stride.abs() < @copies(era))
+    })
+    .sum()
+}
+
+// Fields that mostly keep to their own bytes of a record, or follow the one before in the same
+// bytes. Some are a little off.
+fn random_fields(edit rng: Rng, width: Int) -> List<Field> {
+  var fields = List<Field>(), offset = rng.between(-20, 20)
+  slips = [0.0, 0.1, 0.3][rng.below(3)]
+  end = offset + max(width, 3)
+  while offset < end {
+    size = min(rng.between(1, 4), end - offset)
+    var row = rng.below(3), skipped = rng.below(2)
+    for _ in 0..rng.between(1, 3) {
+      (count, eras) = (rng.between(1, 3), rng.below(3))
+      slip = if rng.chance(slips) { [-1, 1, -width, width][rng.below(4)] } else { 0 }
+      extra = if rng.chance(slips / 3) { rng.between(1, width + 1) } else { 0 }
+      fields.push(Field {
+        offset: offset + row * width + slip,
+        size: size + extra,
+        count,
+        skipped,
+        eras,
+      })
+
+      (row, skipped) = (row + count, skipped + eras)
+    }
+
+    offset += size + rng.below(2)
+  }
+
+  if rng.chance(0.5) { rng.shuffle(edit fields) }
+  fields
+}
+
+// How long an era is can't change the answer, so the model judges the group with short ones.
+test "any group of repeats of runs with one stride is judged at once" (seed: u64) {
+  var rng = random.new(seed)
+  for _ in 0..5 {
+    stride = rng.between(-12, 12)
+    fields = random_fields(edit rng, stride.abs())
+    short = as_group(fields, stride, 30)
+    expect_exact(short)
+
+    era = 1 << rng.between(10, 45)
+    found = overlap(as_group(fields, stride, era))
+    expect (found is none) == model.overlaps(short).is_empty()
+    if found is some(address) {
+      expect fields.sum(field => field.times_written(stride, era, address)) >= 2
+    }
+  }
 }
