@@ -18,6 +18,13 @@ pub proof fn none_twice(addresses: [Int], address: Int) {
   if addresses.size > 0 { none_twice(addresses[..addresses.size - 1], address) }
 }
 
+pub proof fn each_once(addresses: [Int]) {
+  require every address in addresses { not has_twice(addresses, address) }
+  claim are_distinct(addresses)
+
+  if addresses.size > 0 { each_once(addresses[..addresses.size - 1]) }
+}
+
 pub proof fn distinct_join(a: [Int], b: [Int]) {
   require are_distinct(a), are_distinct(b), every address in b { not a.has(address) }
   claim are_distinct(a + b)

@@ -1,12 +1,14 @@
 // Finds out whether a shape selects any byte twice.
 //
 // The answer is exact. Pieces whose bounds are apart are checked by their structure alone, and only
-// pieces that interleave have their runs visited.
+// pieces that interleave have their runs visited. Even then, repeats of one stride aren't expanded.
 import ./addresses { all_within, steps }
 import ./distinct { Level, Range, are_distinct, has_twice, keeps_overlaps, nested }
 import ./marks { Marks }
 import ./shape { Shape }
-import ./visited { overlap_by_marking, overlap_by_sorting, shared_byte }
+import ./visited {
+  is_in_rows, overlap_by_marking, overlap_by_sorting, overlap_in_plane, shared_byte,
+}
 import ./weave { Weave, woven_distinct }
 
 // The byte at this address would be written twice.
@@ -165,20 +167,58 @@ fn core_if_apart(shape: Shape) -> read Shape? {
 const bits_per_range = 256
 
 // Whether this many ranges take less memory than a bit for each byte that the shape spans.
-fn is_sparse(shape: Shape, ranges: Size) -> Bool {
+fn is_sparse(shape: Shape, ranges: Int) -> Bool {
   ranges < (shape.high - shape.low) / bits_per_range
 }
 
-// Looks at every run, by whichever way takes less memory.
+// A run in a plane takes about as much time and memory as this many do elsewhere.
+const cost_in_plane = 16
+
+// Looks at every run by whichever way takes less memory, unless a plane has far fewer to look at.
 fn check_runs(shape: Shape, origin: Int) fails Overlap {
   claim if succeeds { are_distinct(shape.addresses()) }
   claim if fails Overlap { address } { has_twice(shape.addresses(), address - origin) }
 
-  found = if is_sparse(shape, shape.run_count) {
+  width = max(longest_repeat(shape).stride.abs(), 1)
+  cost = cost_in_plane * runs_in_plane(shape, width)
+  found = if cost < shape.run_count and is_sparse(shape, cost) {
+    overlap_in_plane(shape, width)
+  } else if is_sparse(shape, shape.run_count) {
     overlap_by_sorting(shape)
   } else {
     overlap_by_marking(shape)
   }
 
   if found is some(offset) { fail Overlap { address: origin + offset } }
+}
+
+// The repeat that has the most copies. Its count is 0 if the shape has none.
+fn longest_repeat(shape: Shape) -> Level {
+  var longest = Level { count: 0, stride: 0 }
+  match shape.form {
+    :repeat(count, stride, inner) => {
+      longest = longest_repeat(inner)
+      if count > longest.count { longest = Level { count, stride } }
+    }
+    :list(_, inner) | :rising(_, inner) => longest = longest_repeat(inner)
+    :group(group) => for i in group.nested {
+      found = longest_repeat(group.shapes[i])
+      if found.count > longest.count { longest = found }
+    }
+    :run | :runs(_) | :weave(_) => {}
+  }
+
+  longest
+}
+
+// How many runs `overlap_in_plane` visits.
+fn runs_in_plane(shape: Shape, width: Int) -> Size {
+  match shape.form {
+    :repeat(count, stride, inner) => runs_in_plane(inner, width)
+      * if is_in_rows(stride, width) { 1 } else { count }
+    :list(offsets, inner) => offsets.size * runs_in_plane(inner, width)
+    :rising(gaps, inner) => gaps.count * runs_in_plane(inner, width)
+    :group(group) => group.shapes.sum(part => runs_in_plane(part, width))
+    :run | :runs(_) | :weave(_) => shape.run_count
+  }
 }

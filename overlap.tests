@@ -20,6 +20,8 @@ fn expect_exact(layout: Layout) {
     overlap(layout),
     found_by(layout, overlap_by_sorting),
     found_by(layout, overlap_by_marking),
+    found_by(layout, shape => overlap_in_plane(shape, max(longest_repeat(shape).stride.abs(), 1))),
+    found_by(layout, shape => overlap_in_plane(shape, 7)),
   ] {
     expect if found is some(address) { expected.has(address) } else { expected.is_empty() }
   }
@@ -141,4 +143,20 @@ test "any group of repeats of runs with one stride is judged at once" (seed: u64
       expect fields.sum(field => field.times_written(stride, era, address)) >= 2
     }
   }
+}
+
+// Comparing each with every other would run past a test's limit on steps.
+test "a group of very many repeats with one stride is judged at once" {
+  (count, n) = (50_000, 1 << 20)
+  is_wide = each(true, false)
+  stride = if is_wide { 16 * count } else { 32 }
+  var members = List.filled_by(count, i => {
+    offset = if is_wide { 16 * i } else { 16 * (i % 2) + i / 2 * n * stride }
+    (offset, Layout.repeat(n - i * i % 1009, stride, :run(:u8, 1 + i % 13)))
+  })
+
+  expect overlap(:group(members)) is none
+  inside = members[777].0 + 1000 * stride
+  members.push((inside, :repeat(2, stride, :run(:u8, 1))))
+  expect overlap(:group(members)) is some(address) and [inside, inside + stride].has(address)
 }

@@ -1,8 +1,10 @@
-// Looks for a byte that a shape selects twice, by visiting each of its runs.
-import ./addresses { shifted, steps, stretch }
+// Looks for a byte that a shape selects twice, by visiting each of its runs, or each of its repeats
+// of one stride.
+import ./addresses { shifted, spread, steps, stretch }
 import ./distinct { Range, are_apart, are_distinct, covered, has_twice }
 import ./layout { max_bytes }
 import ./marks { Marks }
+import ./plane { Plane }
 import ./shape { Shape }
 import ./weave { Weave, round_pieces, round_places, strand_starts, woven_rounds }
 
@@ -35,6 +37,19 @@ pub fn overlap_by_marking(shape: Shape) -> Int? {
   visited.add_shape(shape, 0)
 }
 
+// This doesn't expand a repeat whose stride is 0 or `width`, either way.
+pub fn overlap_in_plane(shape: Shape, width: Int) -> Int? {
+  require width >= 1
+  claim is_verdict(result, shape.addresses())
+
+  var visited = Visited { store: :plane(Plane(width)), all: proof_only(shape.addresses()) }
+  if visited.add_shape(shape, 0) is some(address) { return address }
+  :plane(plane) = take visited.store else panic("the store keeps its form")
+  found = plane.shared_byte()
+  proof if found is none { distinct.each_once(shape.addresses()) }
+  found
+}
+
 // Returns an address that's in two of the ranges.
 pub fn shared_byte(take ranges: List<Range>) -> Int? {
   proved require every range in ranges { range.low < range.high }
@@ -61,7 +76,7 @@ pub fn shared_byte(take ranges: List<Range>) -> Int? {
   none
 }
 
-type Store = ranges(List<Range>) | marks(Marks)
+type Store = ranges(List<Range>) | marks(Marks) | plane(Plane)
 
 // The store has the first `done` of all the addresses that are to be visited.
 type Visited { store: Store, all: ProofOnly<List<Int>>, done: ProofOnly<Int> = proof_only(0) }
@@ -72,6 +87,7 @@ spec fn Visited.is_valid(self) -> Bool {
       and every range in ranges { range.low < range.high }
     :marks(marks) => are_distinct(@all[..@done])
       and every address: Int { marks.has(address) == @all[..@done].has(address) }
+    :plane(plane) => plane.holds(@all[..@done])
   }
 }
 
@@ -84,6 +100,11 @@ spec fn Visited.is_past(self, earlier: Visited, size: Int) -> Bool {
     and @all == earlier.all
     and @done == earlier.done + size
     and (@store is :marks(_)) == (earlier.store is :marks(_))
+    and @width() == earlier.width()
+}
+
+spec fn Visited.width(self) -> Int {
+  if @store is :plane(plane) { plane.width } else { 0 }
 }
 
 // Marks stop at the first address that they have already, and return it.
@@ -111,6 +132,7 @@ inline fn Visited.add_run(edit self, low: Int, size: Int) -> Int? {
         distinct.count_stretch(low, low + size, address)
       }
     }
+    :plane(plane) => plane.add_run(low, low + size)
   }
 
   @done = proof_only(@done + size)
@@ -128,6 +150,8 @@ fn Visited.add_shape(edit self, shape: Shape, origin: Int) -> Int? {
 
   match shape.form {
     :run => return @add_run(origin, shape.size)
+    :repeat(count, stride, inner) if @store is :plane(plane) and is_in_rows(stride, plane.width) =>
+      return @add_copies(count, stride, inner, origin)
     :repeat(count, stride, inner) => for i in 0..count {
       invariant @is_past(old self, i * inner.size)
 
@@ -167,6 +191,37 @@ fn Visited.add_shape(edit self, shape: Shape, origin: Int) -> Int? {
     :weave(weave) => return @add_weave(weave, origin)
   }
 
+  none
+}
+
+// Whether a plane this wide takes a repeat's copies all at once.
+pub fn is_in_rows(stride: Int, width: Int) -> Bool { stride == 0 or stride.abs() == width }
+
+fn Visited.add_copies(edit self, count: Size, stride: Int, inner: Shape, origin: Int) -> Int? {
+  spec copies = shifted(spread(steps(count, stride), inner.addresses()), origin)
+
+  proved require count >= 2, @comes_to(copies), @store is :plane(_), is_in_rows(stride, @width())
+  claim if result is some(address) {
+    has_twice(old @all, address)
+  } else {
+    @is_past(old self, copies.size)
+  }
+
+  proof addresses.spread_item(steps(count, stride), inner.addresses(), 0)
+  spec (before, piece) = (@all[..@done], @all[@done..@done + inner.size])
+  prove piece == shifted(inner.addresses(), origin)
+  proof addresses.spread_shift(steps(count, stride), inner.addresses(), origin)
+  proof distinct.keeps_first_copy(steps(count, stride), piece)
+  prove @all[..@done + copies.size] == before + copies
+  prove @all == before + copies + @all[@done + copies.size..]
+  :plane(plane) = edit @store else panic("the store is a plane")
+  var item = Visited { store: :plane(Plane(plane.width)), all: proof_only(piece) }
+
+  // allow(may-not-terminate): `inner` is inside the shape that's being added.
+  if item.add_shape(inner, origin) is some(address) { return address }
+  :plane(first) = item.store else panic("the store keeps its form")
+  if plane.add_copies(count, stride, first, proof_only(piece)) is some(address) { return address }
+  @done = proof_only(@done + copies.size)
   none
 }
 
