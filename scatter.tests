@@ -509,3 +509,51 @@ test "records are received field by field at once, however many there are" {
 
   expect twice.0 == twice.1
 }
+
+const pair: Layout = :group([(0, double), (8, :run(:i32, 1))])
+const odd_pair: Layout = :group([(0, double), (8, :run(:u32, 1))])
+
+fn receive(sent: Layout, received: Layout) {
+  plan = Plan(received)
+  _ = plan.receiver(Plan(sent).signature(), plan.high)
+  _ = plan.receiver(Signature.from_bytes(Plan(sent).signature().to_bytes()), plan.high)
+}
+
+// The two differ in the message's last element, which `odd` has as a u32.
+fn expect_odd_end(plain: Layout, odd: Layout, position: Int) {
+  expect receive(plain, odd) fails TypesDiffer { position, sent: :i32, expected: :u32 }
+  expect receive(odd, plain) fails TypesDiffer { position, sent: :u32, expected: :i32 }
+}
+
+test "slabs are compared at once, when each side lists what the other repeats" {
+  n = 16_000
+  (head, stride) = (Layout.run(:i64, 1), 8 + 12 * n)
+  listed: Layout = :group([(0, head), (8, :group(List.filled_by(n, i => (12 * i, pair))))])
+  sent: Layout = :repeat(n, stride, listed)
+  slab: Layout = :group([(0, head), (8, :repeat(n, 12, pair))])
+  var slabs = List.filled_by(n, i => (stride * i, slab))
+  receive(sent, :group(slabs))
+  receive(:group(slabs), sent)
+
+  slabs[n - 1].1 = :group([(0, head), (8, :repeat(n - 1, 12, pair)), (stride - 12, odd_pair)])
+  expect_odd_end(sent, :group(slabs), 3_072_127_996)
+}
+
+// The largest tree with k children that has at most `count` pairs, and then the pairs that remain.
+fn tree_of_pairs(k: Size, count: Size) -> Layout {
+  var tree = pair, pairs = 1
+  while 1 + k * pairs <= count {
+    tree = :group([(0, pair), (12, :repeat(k, 12 * pairs, tree))])
+    pairs = 1 + k * pairs
+  }
+
+  :group([(0, tree), (12 * pairs, :repeat(count - pairs, 12, pair))])
+}
+
+test "trees that branch differently are compared at once" {
+  n = 1 << 40
+  receive(tree_of_pairs(2, n), tree_of_pairs(3, n))
+  receive(tree_of_pairs(3, n), tree_of_pairs(2, n))
+  odd: Layout = :group([(0, tree_of_pairs(3, n - 1)), (12 * (n - 1), odd_pair)])
+  expect_odd_end(tree_of_pairs(2, n), odd, 13_194_139_533_308)
+}
