@@ -1,4 +1,4 @@
-import random
+import random { Rng }
 import ./model
 
 fn difference(a: Layout, b: Layout) -> (Int, Element?, Element?)? {
@@ -127,4 +127,86 @@ test "each byte's element is found, however the types are nested" (seed: u64) {
   }
 
   expect element_start(signature, start) == start
+}
+
+// Returns types that nest repeats with few, many and very many copies, in about `room` elements.
+fn random_repeats(edit rng: Rng, room: Int, depth: Int) -> Layout {
+  var parts = List<Layout>()
+  for _ in 0..rng.between(1, 3) {
+    count = min([2, 3, rng.between(4, 20_000), 1 << rng.between(15, 40)][rng.below(4)], room / 4)
+    parts.push(
+      if depth == 0 or count < 2 or rng.chance(0.3) {
+        [int, float, :run(:f64, 1)][rng.below(3)]
+      } else {
+        :repeat(count, 0, random_repeats(edit rng, room / 4 / count, depth - 1))
+      }
+    )
+  }
+
+  record(parts)
+}
+
+// Returns the same types, nested in another way, in about `budget` times as many words or fewer.
+fn retold(edit rng: Rng, layout: Layout, budget: Int) -> Layout {
+  if layout is :group(members) {
+    return record(members.map(((_, member)) => retold(edit rng, member, budget)))
+  }
+
+  :repeat(count, _, item) = layout else return layout
+  if count < 2 or budget < 2 { return layout }
+  (cut, k) = (rng.between(1, count - 1), rng.between(2, 5))
+  parts: List<Layout> = match rng.below(6) {
+    0 => [:repeat(cut, 0, item), :repeat(count - cut, 0, item)]
+    1 => [:repeat(count / k, 0, record(List.filled(k, item))), :repeat(count % k, 0, item)]
+    2 if item is :group(members) => {
+      at = rng.below(members.size)
+      (head, rest) = (Layout.group(members[..at]), Layout.group(members[at..]))
+      [head, :repeat(count - 1, 0, record([rest, head])), rest]
+    }
+    3 if count <= budget =>
+      return record(List.filled(count, retold(edit rng, item, budget / count)))
+    4 if budget >= 100 => return tree(edit rng, count, k, item, budget / 100)
+    else => return :repeat(count, 0, retold(edit rng, item, budget))
+  }
+
+  retold(edit rng, record(parts), budget / k)
+}
+
+// Copies of the item as a tree with k children, whose nodes have their own copies on either side.
+fn tree(edit rng: Rng, count: Size, k: Size, item: Layout, budget: Int) -> Layout {
+  if count == 0 { return record([]) }
+  below = (count - 1) / k
+  own: Layout = :repeat(count - k * below, 0, retold(edit rng, item, budget))
+  children: Layout = :repeat(k, 0, tree(edit rng, below, k, item, budget))
+  record(if rng.chance(0.5) { [own, children] } else { [children, own] })
+}
+
+test "any two nestings of the same huge repeats are compared at once" (seed: u64) {
+  var rng = random.new(seed)
+  layout = random_repeats(edit rng, 1 << 50, rng.between(1, 3))
+  (a, b) = (retold(edit rng, layout, 20_000), retold(edit rng, layout, 20_000))
+  expect difference(a, b) is none
+  expect difference(record([a, int]), record([b, float])) == (of(layout).size, :i32, :f32)
+}
+
+test "a difference inside retold repeats is found" (seed: u64) {
+  var rng = random.new(seed)
+  item = random_repeats(edit rng, 60, 2)
+  (count, at) = (rng.between(2, 30), rng.below(30))
+  changed = record([:repeat(at, 0, item), random_repeats(edit rng, 60, 2), :repeat(count, 0, item)])
+  (a, b) = (retold(edit rng, :repeat(count, 0, item), 500), retold(edit rng, changed, 500))
+  expect difference(a, b) == model.type_difference(a, b)
+  expect difference(b, a) == model.type_difference(b, a)
+}
+
+// No stretch of these is made of copies of anything short.
+test "a tree is the same with its nodes before their children or after them" {
+  var before = int, after = int
+  for _ in 0..50 {
+    before = record([float, :repeat(2, 0, before)])
+    after = record([:repeat(2, 0, after), float])
+  }
+
+  edge: Layout = :run(:f32, 50)
+  expect difference(record([before, edge]), record([edge, after])) is none
 }
