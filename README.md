@@ -149,6 +149,8 @@ fn main() {
 ## Speed
 Making a plan reads each list about once, so it's cheap enough to do at every step, and deep nesting costs the same at each level. A long list is quickest if its offsets rise, by less than 64 KiB at a time, and then the plan keeps at most about two bytes for each, whatever share of the items it selects and whatever the item is. Any other long list keeps at most about eight. A long group is quickest if its members are all runs, within 2 GiB of the first, and then the plan keeps eight bytes for each. Finding a position takes a division or a binary search at each level of the plan.
 
+Comparing two signatures takes time for their descriptions, and not for the message. It's about in proportion to the two together, however each side splits, shifts, lists or nests its repeats. One kind of layout costs more. If both sides write out several copies of an item inside a repeat, in different numbers and at level after level, it can take as long as the product of the two descriptions' sizes.
+
 bench/exchanges.stet times the exchanges of a simulation. These are milliseconds a step on one core of a Xeon, and they vary by a quarter or more from run to run. Planning is both plans, the signature and the receiver, and sending is packing and unpacking.
 
 | Exchange | Planning | Sending by 8 KiB | By 64 KiB |
@@ -221,7 +223,7 @@ This is where the proofs stop. Most of these are compared with a slow model that
 - A refused `receive` gives the same failure as `unpack`.
 - Starting a delivery, resuming it and giving it a late portion don't walk through the message, which test/deliveries.stet times. It keeps at most two unfinished elements for each missing range.
 - Simplifying never splits an element between two runs. A sum, min or max checks that on every call, and would panic.
-- Huge repeats' types are compared without expanding them. Nor are they expanded to look for an overlap, unless repeats with different strides interleave in a way that the strides alone don't settle. So a group that has a repeat for each field of a record is accepted or refused at once, however many records there are.
+- Huge repeats' types are compared without expanding them, on random nestings of the same types. Nor are they expanded to look for an overlap, unless repeats with different strides interleave in a way that the strides alone don't settle. So a group that has a repeat for each field of a record is accepted or refused at once, however many records there are.
 - Planning costs no more at each level of a deep layout than of a shallow one. test/nesting.stet times that for each kind of nesting.
 - Regular spacing is found, a plan prints as the plain `simplify` would make it, and `Layout.box` selects the right cells.
 - No call runs forever, and no other call panics, except that `Plan` runs out of stack on a layout that's some hundreds of thousands of levels deep. Indexes and sums are also checked at run time, so a bug can't reach outside the slices that you pass.

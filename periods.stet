@@ -40,6 +40,26 @@ pub proof fn copies_are_cycles<T: Exact>(count: Int, piece: [T]) {
   claim identical(copies(count, piece), cycled(piece, count * piece.size))
 }
 
+pub proof fn cycles_of_cycles<T: Exact>(piece: [T], middle: Int, size: Int) {
+  require piece.size > 0, middle > 0, size >= 0, middle % piece.size == 0, size % middle == 0
+  claim identical(cycled(cycled(piece, middle), size), copies(size / piece.size, piece))
+
+  copies_of_cycles(size / middle, piece, middle)
+  copies_are_cycles(size / middle, cycled(piece, middle))
+  copies_are_cycles(size / piece.size, piece)
+}
+
+pub proof fn copies_and_rest<T: Exact>(piece: [T], size: Int) {
+  require piece.size > 0, size >= 0
+  claim identical(
+    cycled(piece, size),
+    copies(size / piece.size, piece) + piece[..size % piece.size],
+  )
+
+  copies_are_cycles(size / piece.size, piece)
+  cycled_join(piece, size - size % piece.size, size % piece.size)
+}
+
 pub spec fn has_period<T: Exact>(xs: [T], period: Int) -> Bool {
   period >= 1 and every i in period..xs.size { identical(xs[i], xs[i - period]) }
 }
@@ -47,6 +67,19 @@ pub spec fn has_period<T: Exact>(xs: [T], period: Int) -> Bool {
 pub proof fn cycled_period<T: Exact>(piece: [T], size: Int, from: Int, to: Int) {
   require piece.size > 0, 0 <= from <= to <= size
   claim has_period(cycled(piece, size)[from..to], piece.size)
+}
+
+// A list that's the same a period later is copies of its start.
+pub proof fn is_cycled<T: Exact>(xs: [T], period: Int) {
+  require 1 <= period <= xs.size, identical(xs[..xs.size - period], xs[period..])
+  claim identical(cycled(xs[..period], xs.size), xs)
+  decreases xs.size
+
+  spec last = xs.size - 1
+  if period <= last {
+    is_cycled(xs[..last], period)
+    prove identical(xs[last], xs[last - period]) and last % period == (last - period) % period
+  }
 }
 
 // Some of a cycle, which doesn't run past the end of the piece.
@@ -104,4 +137,23 @@ pub spec fn is_first_difference<T: Exact>(found: Int?, a: [T], b: [T]) -> Bool {
   0 <= at <= min(a.size, b.size)
     and identical(a[..at], b[..at])
     and not identical(a.get(at), b.get(at))
+}
+
+// If `b` begins with a whole period of `a`, it leaves `a` just where it stops repeating itself.
+pub proof fn differs_from_itself<T: Exact>(found: Int?, a: [T], b: [T], period: Int) {
+  require has_period(a, period),
+    period <= a.size,
+    a.size == b.size,
+    identical(a[..period], b[..period])
+  require is_first_difference(found, b[..b.size - period], b[period..])
+  claim is_first_difference(found, a[period..], b[period..])
+
+  spec end = period + (found else b.size - period)
+  prove has_period(b[..end], period) by {
+    prove every i in period..end {
+      identical(b[period..][i - period], b[..b.size - period][i - period])
+    }
+  }
+
+  same_forever(a[..end], b[..end], period, period, period)
 }

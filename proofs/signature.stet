@@ -28,9 +28,23 @@ proof fn next_types(segments: [Segment], from: Int, size: Int, i: Int, done: Int
   spec at = from + done - segments[i].start
   claim types_from(segments, from, size).size == size
   claim types_from(segments, from, size)[done..done + step] == segments[i].types()[at..at + step]
-  claim types_from(segments[i..i + 1], from + done, step) == segments[i].types()[at..at + step]
 
   segment_parts(segments, segments[0].start, segments[segments.size - 1].end)
+}
+
+// The same, where they're in segment i or later ones.
+proof fn some_types(segments: [Segment], from: Int, size: Int, i: Int, done: Int, step: Int) {
+  require has_bytes(segments, from, size), 0 <= i < segments.size, 0 <= done < done + step <= size
+  require segments[i].start <= from + done
+  claim types_from(segments, from, size).size == size
+  claim has_bytes(segments[i..], from + done, step)
+  claim types_from(segments, from, size)[done..done + step]
+    == types_from(segments[i..], from + done, step)
+
+  spec end = segments[segments.size - 1].end
+  segment_parts(segments, segments[0].start, end)
+  segment_parts(segments[i..], segments[i].start, end)
+  prove types_of(segments) == types_of(segments[..i]) + types_of(segments[i..])
 }
 
 spec fn phases_of(segments: [Segment]) -> [Int] { segments.flat_map(segment => segment.phases()) }
