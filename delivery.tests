@@ -467,3 +467,32 @@ test "however often a delivery is restarted, it leaves what one whole portion wo
   expect delivery.is_complete()
   expect_same_memory(slow, memory, expected)
 }
+
+// The message of some records, with the same value in each field.
+fn each_field(description: Layout, value: Int) -> List<u8> {
+  model.types(description).flat_map(element => {
+    if element is :f64 { doubles([F64(value)]) } else { u32(value).le_bytes().list() }
+  })
+}
+
+test "records of mixed fields are combined once, from small portions that come backward and twice" {
+  int: Layout = :run(:i32, 1)
+  description: Layout = each(
+    Layout.repeat(1000, 64, :group([(0, double), (16, int), (32, double), (48, int)])),
+    :repeat(1000, 480, model.wide_record(30)),
+  )
+  (operation, outcome) = each((Operation.sum, 3), (:max, 2), (:min, 1))
+  receiver = receiver_of(description)
+  var memory = List.filled(receiver.plan.high, u8(0x55)), delivery = receiver.delivery(operation)
+  var expected = copy memory
+  model.unpack(description, edit memory, each_field(description, 1))
+  model.unpack(description, edit expected, each_field(description, outcome))
+
+  message = each_field(description, 2)
+  for n in reverse 0..2 * message.size.ceil_div(7) {
+    at = n / 2 * 7
+    delivery.receive(edit memory, at, message[at..min(at + 7, message.size)])
+  }
+
+  expect delivery.is_complete() and memory == expected
+}

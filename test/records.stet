@@ -1,0 +1,81 @@
+// Sums repeats and lists of one record through the built package, and times that against an unpack.
+import scatter { Element, Layout, Plan }
+
+const portion_size = 64 * 1024
+const population = 1_000_000
+
+// Three is the aim. The rest allows for a busy machine.
+const max_slowdown = 4.5
+
+data Field { offset: Size, element: Element }
+
+fn spaced(types: [Element]) -> List<Field> {
+  List.filled_by(types.size, i => Field { offset: 16 * i, element: types[i] })
+}
+
+fn wide(fields: Size) -> List<Field> {
+  spaced(List.filled_by(fields, i => if i.isqrt() % 2 == 0 { :i32 } else { :f64 }))
+}
+
+// One record's bytes, with the value in each field and 0x55 between them.
+fn filled(fields: [Field], stride: Size, value: Int) -> List<u8> {
+  var bytes = List.filled(stride, u8(0x55))
+  for Field { offset, element } in fields {
+    bits = match element {
+      :f64 => F64(value).bits()
+      :f32 => u64(F32(value).bits())
+      else => u64(value)
+    }
+
+    bytes[offset..offset + element.size].copy_from(bits.le_bytes()[..element.size])
+  }
+
+  bytes
+}
+
+fn by_portions<E>(size: Size, work: fn(Int, Int) fails E) -> F64 fails E {
+  start = Clock.monotonic()
+  for at in 0..size by portion_size { work(at, min(at + portion_size, size)) }
+  (Clock.monotonic() - start).float_seconds()
+}
+
+// Leaves out about `percent` of the records. With none left out, the layout is a repeat.
+fn check(name: Str, fields: [Field], stride: Size, count: Size, percent: Int) {
+  record: Layout = :group(fields.map(field => (field.offset, :run(field.element, 1))))
+  is_chosen = List.filled_by(count, i => i * i % 1_000_003 % 100 >= percent)
+  offsets = List.filled_by(count, i => i * stride).filter(offset => is_chosen[offset / stride])
+  plan = Plan(if percent == 0 { :repeat(count, stride, record) } else { :list(offsets, record) })
+  receiver = plan.receiver(plan.signature(), count * stride)
+
+  (ones, threes) = (filled(fields, stride, 1), filled(fields, stride, 3))
+  var memory = ones.repeat(count)
+  var held = List.filled(plan.size, u8(0)), sent = List.filled(plan.size, u8(0))
+  _ = plan.pack(memory, 0, edit held)
+  _ = plan.pack(filled(fields, stride, 2).repeat(count), 0, edit sent)
+
+  // The two take turns, so that a busy spell slows them both.
+  var unpacking = F64.infinity(), summing = F64.infinity()
+  for _ in 0..5 {
+    unpack = by_portions(plan.size, (at, to) => receiver.unpack(edit memory, at, held[at..to]))
+    var delivery = receiver.delivery(:sum)
+    sum = by_portions(plan.size, (at, to) => delivery.receive(edit memory, at, sent[at..to]))
+    (unpacking, summing) = (min(unpacking, unpack), min(summing, sum))
+  }
+
+  for i in 0..count {
+    if memory[i * stride..(i + 1) * stride] != if is_chosen[i] { threes[..] } else { ones[..] } {
+      panic("{name}: record {i} is wrong")
+    }
+  }
+
+  Console.print("{name}, {100 - percent}%: {(summing / unpacking).to_fixed(1)} unpacks")
+  if summing > max_slowdown * unpacking { panic("a sum of records is too slow") }
+}
+
+fn main() {
+  for percent in [0, 10, 3] {
+    check("two pairs", spaced([:f64, :i32, :f64, :i32]), 64, population, percent)
+    check("17 fields", wide(17), 480, population, percent)
+    check("30 fields", wide(30), 480, population, percent)
+  }
+}
