@@ -496,3 +496,32 @@ test "records of mixed fields are combined once, from small portions that come b
 
   expect delivery.is_complete() and memory == expected
 }
+
+// Fields that touch or not, whose types take turns or follow no rule. Some are arrays of a record.
+fn random_record(edit rng: Rng, count: Size) -> (Layout, Size) {
+  kinds = List.filled_by(rng.between(1, 3), _ => Element.all[rng.between(1, Element.all.size - 1)])
+  (turn, is_ruled, spacing) = ([1, 1, 3, 20][rng.below(4)], rng.chance(0.7), rng.below(3))
+  var members = List<(Int, Layout)>(), offset = 0
+  for i in 0..count {
+    element = kinds[if is_ruled { i / turn % kinds.size } else { rng.below(kinds.size) }]
+    if count > 3 and rng.chance(0.3 / F64(count)) {
+      ((inner, size), copies) = (random_record(edit rng, 2), rng.between(2, 40))
+      members.push((offset, :repeat(copies, size, inner)))
+      offset += copies * size
+    } else {
+      members.push((offset, :run(element, 1)))
+      offset += [element.size, 16, element.size + rng.below(3)][spacing]
+    }
+  }
+
+  (:group(members), offset + 8 * rng.below(2))
+}
+
+test "a repeat or a list of any record matches the model" (seed: u64) {
+  var rng = random.new(seed)
+  fields = [2, 4, 17, 30, 100, 300][rng.below(6)]
+  (record, stride) = random_record(edit rng, fields)
+  count = rng.between(2, 2 + 1500 / fields)
+  offsets = model.random_share(edit rng, count, [1.0, 0.97, 0.7][rng.below(3)], stride)
+  expect_deliveries(edit rng, :list(offsets, record), 1)
+}

@@ -1,4 +1,5 @@
 // Sums repeats and lists of one record through the built package, and times that against an unpack.
+import random { Rng }
 import scatter { Element, Layout, Plan }
 
 const portion_size = 64 * 1024
@@ -72,10 +73,31 @@ fn check(name: Str, fields: [Field], stride: Size, count: Size, percent: Int) {
   if summing > max_slowdown * unpacking { panic("a sum of records is too slow") }
 }
 
+// Types that keep to one kind, take turns or follow no rule, in fields that are evenly or unevenly
+// apart.
+fn random_fields(edit rng: Rng, count: Size) -> List<Field> {
+  var kinds: List<Element> = [:u8, :i16, :i32, :f32, :i64, :f64]
+  rng.shuffle(edit kinds)
+  (variety, turn) = (rng.between(1, 3), [1, 1, 3, 20][rng.below(4)])
+  (is_ruled, is_even) = (rng.chance(0.7), rng.chance(0.6))
+  List.filled_by(count, i => Field {
+    offset: 16 * i + if is_even { 0 } else { rng.below(8) },
+    element: kinds[if is_ruled { i / turn % variety } else { rng.below(variety) }],
+  })
+}
+
 fn main() {
   for percent in [0, 10, 3] {
     check("two pairs", spaced([:f64, :i32, :f64, :i32]), 64, population, percent)
     check("17 fields", wide(17), 480, population, percent)
     check("30 fields", wide(30), 480, population, percent)
+  }
+
+  var rng = random.new(1)
+  for count in [2, 3, 6, 17, 40, 100, 300, 1000] {
+    for n in 0..6 {
+      (fields, stride) = (random_fields(edit rng, count), 16 * (count + rng.below(2)))
+      check("{count} random fields", fields, stride, 4 * population / count, [0, 10, 3][n % 3])
+    }
   }
 }
