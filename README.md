@@ -185,8 +185,14 @@ A delivery keeps an entry for each missing range, and the bytes of an unfinished
 | 1% to 97% of a million cells, in order or shuffled | 1.0 to 1.8 |
 | The same, with six f64s in a cell | 1.0 to 1.4, or up to 3 if they're all in the cache |
 | The forces of those particles, alone or with a field of another type | 1.0 to 1.6 |
+| A repeat or a list of one record, with up to 100 fields of any types that lie apart | 1.0 to 2.8 |
+| The same, with up to 17 fields that touch | 1.2 to 3 |
 
-Some other deliveries are slower. A sum takes about three times an unpack for a transposed matrix, for a face as small as 32², and for a face of records with mixed types that's in the cache. A min or a max of single cells takes five times. A long group that lists mixed types member by member takes up to twenty, so write it as a list of one record if you can. The 2.3 million shuffled portions of test/deliveries.stet take about three seconds.
+Some other deliveries are slower. A sum takes about three times an unpack for a transposed matrix, for a face as small as 32², and for a face of records with mixed types that's in the cache. A min or a max of single cells takes five times. The 2.3 million shuffled portions of test/deliveries.stet take about three seconds.
+
+Each change of type in a record costs a sum from one to five nanoseconds, however little the unpack takes. So if the type changes at nearly every field, a sum takes up to four unpacks for hundreds of fields that lie apart, and up to eight for 30 or more that touch, since those unpack as one copy. If the records are all in the cache, that's ten and fifty.
+
+A long group that lists mixed types member by member is slower than a list of one record, so write it that way if you can. For a million pairs of an f64 and an i32, a sum takes four to six unpacks if they're shuffled, and ten to seventeen if they're in order.
 
 ## What's proved
 These are proved of the code that really runs, including its shortcuts for long lists and groups. They hold for every call that returns. That calls do return, and how soon, is only tested. Most of the claims are in scatter.stet, delivery.stet and proved.stet.
@@ -223,6 +229,7 @@ This is where the proofs stop. Most of these are compared with a slow model that
 - A refused `receive` gives the same failure as `unpack`.
 - Starting a delivery, resuming it and giving it a late portion don't walk through the message, which test/deliveries.stet times. It keeps at most two unfinished elements for each missing range.
 - Simplifying never splits an element between two runs. A sum, min or max checks that on every call, and would panic.
+- A sum of records takes only a few unpacks, which test/records.stet times. A long list's plan and its check for an overlap keep to their memory, which test/memory.stet measures.
 - Huge repeats' types are compared without expanding them, on random nestings of the same types. Nor are they expanded to look for an overlap, unless repeats with different strides interleave in a way that the strides alone don't settle. So a group that has a repeat for each field of a record is accepted or refused at once, however many records there are.
 - Planning costs no more at each level of a deep layout than of a shallow one. test/nesting.stet times that for each kind of nesting.
 - Regular spacing is found, a plan prints as the plain `simplify` would make it, and `Layout.box` selects the right cells.

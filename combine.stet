@@ -138,6 +138,19 @@ pub simd fn combine_run(operation: Operation, element: Element, edit held: [u8],
   with_constants(operation, element, (how, kind) => combine_each(how, kind, edit held, sent))
 }
 
+// The same, for a loop in which the type keeps changing. A sum of one element makes no call.
+pub inline fn combine_short(operation: Operation, element: Element, edit held: [u8], sent: [u8]) {
+  proved require held.size == sent.size
+  claim held.size % element.size == 0 and held == each_combined(operation, element, old held, sent)
+
+  if operation is not :sum { return combine_run(operation, element, edit held, sent) }
+  with_element(:sum, element, (how, kind) => if held.size == kind.size {
+    combine_one(how, kind, edit held, sent, 0)
+  } else {
+    combine_run(how, kind, edit held, sent)
+  })
+}
+
 // How to combine some blocks of one type. If `is_inline`, the operation and the type are constants.
 type Combiner {
   aim: Aim,

@@ -4,13 +4,13 @@
 // signature about each part. The inner loops get *fields*, which are within one run and one type.
 import ./addresses { spread, steps }
 import ./aim { Aim, all_combined, gathered, part_combined, stretch_combined }
-import ./combine { Operation, combine_blocks, combine_run }
+import ./combine { Operation, combine_blocks, combine_run, combine_short }
 import ./elements { is_boundary, is_periodic, is_stretch }
 import ./goal { Goal, written, written_once }
 import ./kernels { Blocks }
 import ./layout { Element }
 import ./shape { Group, Shape }
-import ./signature { Signature, element_start, outlook, stretch_at }
+import ./signature { Cycles, Signature, element_start, outlook, stretch_at, stretches_from }
 import ./transfer { Batch, Places, Spot, copy_range, max_runs_in_tile }
 
 part proofs/merge
@@ -70,9 +70,10 @@ pub fn Merge.range(self, edit memory: [u8], shape: Shape, spot: Spot, from: Int,
   // allow(may-not-terminate): each call comes back with a child of the shape, and shapes are shallow.
   match shape.form {
     :run => @in_place(edit memory, spot.moved(from, from), to - from)
-    :repeat(count, stride, item) => @items(edit memory, item, :even(count, stride), spot, from, to)
-    :list(offsets, item) => @items(edit memory, item, :listed(offsets), spot, from, to)
-    :rising(gaps, item) => @items(edit memory, item, :rising(gaps), spot, from, to)
+    :repeat(count, stride, item) =>
+      @items(edit memory, shape, item, :even(count, stride), spot, from, to)
+    :list(offsets, item) => @items(edit memory, shape, item, :listed(offsets), spot, from, to)
+    :rising(gaps, item) => @items(edit memory, shape, item, :rising(gaps), spot, from, to)
     :group(group) => @group(edit memory, group, spot, from, to)
     :runs(_) | :weave(_) => @staged(edit memory, shape, spot, from, to)
   }
@@ -106,44 +107,54 @@ fn Merge.group(self, edit memory: [u8], group: Group, spot: Spot, from: Int, to:
   }
 }
 
-// Combines bytes from..to of a repeat or a list. Whole items of a few runs go in batches.
+// Combines bytes from..to of a repeat or a list.
 fn Merge.items(
   self,
   edit memory: [u8],
+  shape: Shape,
   item: Shape,
   places: Places,
   spot: Spot,
   from: Int,
   to: Int,
 ) {
-  proved require @is_next(memory, spread(places.offsets(), item.addresses()), spot, from, to)
+  proved require shape.addresses() == spread(places.offsets(), item.addresses())
+  proved require @is_next(memory, shape.addresses(), spot, from, to)
   claim @has_reached(memory, spot.packed + to)
 
   spec (offsets, piece) = (places.offsets(), item.addresses())
   proof addresses.spread_item(offsets, piece, 0)
-  has_few_runs = item.run_count <= max_runs_in_tile and not item.is_draft
   var at = from
   while at < to {
     invariant from <= at <= to and @has_reached(memory, spot.packed + at)
 
     (first, skipped) = (at / item.size, at % item.size)
     prove 0 <= first < offsets.size and at == first * item.size + skipped
-    can_batch = has_few_runs and skipped == 0
-    count = if can_batch { @alike(spot.packed + at, spot.packed + to, item.size) } else { 0 }
-    if count > 0 {
-      prove (first + count) * item.size <= to and first + count <= offsets.size
-      prove every i in first..first + count {
-        @aim.has_part(spot.packed + i * item.size, spot.memory + offsets[i], piece, 0, item.size)
-      } by {
-        addresses.spread_item(offsets, piece, i)
-      }
+    match @best_way(item, spot.packed + at, spot.packed + to) {
+      :batch(count) if skipped == 0 => {
+        prove (first + count) * item.size <= to and first + count <= offsets.size
+        prove every i in first..first + count {
+          @aim.has_part(spot.packed + i * item.size, spot.memory + offsets[i], piece, 0, item.size)
+        } by {
+          addresses.spread_item(offsets, piece, i)
+        }
 
-      at += @batch(edit memory, Batch { item, places, first, end: first + count }, spot)
-    } else {
-      proof addresses.spread_item(offsets, piece, first)
-      (start, end) = (at - skipped, min(at - skipped + item.size, to))
-      @range(edit memory, item, spot.moved(places.offset(first), start), skipped, end - start)
-      at = end
+        at += @batch(edit memory, Batch { item, places, first, end: first + count }, spot)
+      }
+      :regroup(count, pieces) if skipped == 0 and places is :even(total, stride) => {
+        records = Shape.repeat(count, pieces * stride, Shape.repeat(pieces, stride, copy item))
+        proof regrouped(total, first, count, pieces, stride, piece)
+        @range(edit memory, records, spot.moved(first * stride, at), 0, records.size)
+        at += records.size
+      }
+      :regroup(_, _) if skipped == 0 => at += @stage_some(edit memory, shape, spot, at, to)
+      :stage => at += @stage_some(edit memory, shape, spot, at, to)
+      else => {
+        proof addresses.spread_item(offsets, piece, first)
+        (start, end) = (at - skipped, min(at - skipped + item.size, to))
+        @range(edit memory, item, spot.moved(places.offset(first), start), skipped, end - start)
+        at = end
+      }
     }
   }
 }
@@ -159,33 +170,71 @@ spec fn Merge.are_alike(self, packed: Int, count: Int, size: Int) -> Bool {
   )
 }
 
-// Bytes from..to of the portion begin with at least this many pieces of one size and the same
-// types.
-fn Merge.alike(self, from: Size, to: Size, size: Size) -> Size {
-  proved require size >= 1, @is_boundary(from)
-  claim if result > 0 {
-    from + result * size <= to and @are_alike(from, result, size)
+// How to go on with a repeat or a list.
+type Way =
+  // This many items have the same types, and go a field at a time.
+  | batch(Size)
+  // `:regroup(count, pieces)` is `count` records with the same types. Simplifying ignores types,
+  // and has cut each into `pieces` items.
+  | regroup(Size, Size)
+  // The runs are small, and their types don't keep in step with the items for long.
+  | stage
+  // The next item makes tight loops by itself.
+  | item
+
+// Starting a loop costs about as much as this many of its rounds, or as this many bytes of a run.
+const short_loop = 16
+const short_run = 128
+
+// Chooses a way for the items that have bytes from..to of the portion.
+fn Merge.best_way(self, item: Shape, from: Size, to: Size) -> Way {
+  proved require @is_boundary(from)
+  claim if result is :regroup(count, pieces) { from + count * pieces * item.size <= to }
+  claim if result is :batch(count) {
+    count >= 1 and from + count * item.size <= to and @are_alike(from, count, item.size)
   }
 
   spec (types, phases, start) = (@types.types(), @types.phases(), @position + from)
-  (length, period) = match outlook(@types, @position + from, @position + to) {
-    :uniform(element, length) => (length, element.size)
-    // A piece that has many cycles makes tight loops by itself.
-    :cycles(_, period) if size > max_runs_in_tile * period => return 0
-    :cycles(count, period) => (count * period, period)
+  (length, period, stretches) = match outlook(@types, @position + from, @position + to) {
+    :uniform(element, length) => (length, element.size, 0)
+    // An item that has many cycles makes tight loops by itself.
+    :cycles(cycles) if item.size > short_loop * cycles.size => return :item
+    :cycles(Cycles { count, size, stretches }) => (count * size, size, item.size / size * stretches)
   }
 
-  if size % period != 0 { return 0 }
-  proof elements.longer_period(
-    types,
-    phases,
-    start,
-    start + length,
-    period,
-    size,
-    start + length / size * size,
-  )
-  length / size
+  count = if item.size % period == 0 { length / item.size } else { 0 }
+  proof if count > 0 {
+    elements.longer_period(
+      types,
+      phases,
+      start,
+      start + length,
+      period,
+      item.size,
+      start + count * item.size,
+    )
+  }
+
+  // By itself, an item would start a loop for each of its parts and each of its stretches.
+  loops = stretches + if item.form is :group(group) { group.shapes.size } else { 0 }
+  is_choppy = item.run_count < short_loop * loops and item.size < short_run * loops
+  is_simple = item.run_count <= max_runs_in_tile and not item.is_draft
+  if count >= short_loop and (is_simple or (is_choppy and not item.is_draft)) {
+    return :batch(count)
+  }
+
+  is_split = period > item.size and period % item.size == 0
+  if is_simple and is_split and length >= short_loop * period {
+    return :regroup(length / period, period / item.size)
+  }
+
+  // A large item's own parts choose whether to use the stage.
+  run_size = item.size / item.run_count
+  has_many_small_runs = run_size < short_run and to - from > short_loop * run_size
+  is_out_of_step = item.size % period != 0 or length < short_loop * run_size
+  is_small = 4 * item.size < stage_size
+  if has_many_small_runs and (is_choppy or (is_small and is_out_of_step)) { return :stage }
+  if is_simple and count > stretches / 2 { :batch(count) } else { :item }
 }
 
 // Combines some bytes that are side by side with the portion's, from `packed`.
@@ -214,19 +263,44 @@ fn Merge.run(self, edit held: [u8], packed: Size) {
   var at = 0
   while at < held.size {
     match outlook(@types, position + at, position + held.size) {
+      :uniform(_, size) if size < min(short_run, held.size - at) =>
+        at = own.stretches(edit held, at)
       :uniform(element, size) => {
         spec earlier = held
         combine_run(@operation, element, edit held[at..at + size], portion[at..at + size])
         proof own.next_stretch(earlier, held, element, at, at + size)
         at += size
       }
-      :cycles(count, size) => {
+      :cycles(Cycles { count, size, .. }) => {
         item = Shape.run(size)
         batch = Batch { item, places: :even(count, size), first: 0, end: count }
         at += own.batch(edit held, batch, Spot { memory: at, packed: at })
       }
     }
   }
+}
+
+// Combines stretch after stretch with no search for each, and returns how far it got. `held` has
+// just the portion's bytes.
+fn Merge.stretches(self, edit held: [u8], from: Size) -> Size {
+  proved require @is_valid(), @aim.addresses == steps(held.size, 1), @has_reached(held, from)
+  proved require from < held.size
+  claim result <= held.size and @has_reached(held, result)
+
+  stretches = stretches_from(@types, @position + from)
+  var at = from, i = 0
+  while at < held.size and stretches.get(i) is some(stretch) {
+    invariant 0 <= at <= held.size and i >= 0 and @has_reached(held, at)
+    invariant if at < held.size { stretches.is_at(i, @position + at) }
+
+    spec earlier = held
+    end = min(stretch.to - @position, held.size)
+    combine_short(@operation, stretch.element, edit held[at..end], @portion[at..end])
+    proof @next_stretch(earlier, held, stretch.element, at, end)
+    (at, i) = (end, i + 1)
+  }
+
+  at
 }
 
 // The portion has the first `count` items of the batch, whose repeat or list is at this spot.
@@ -244,6 +318,9 @@ spec fn Merge.has_items(self, batch: Batch, spot: Spot, count: Int) -> Bool {
     }
 }
 
+// Finding a field takes two searches, so it's shared by this many items even if they're large.
+const min_tile = 64
+
 // Combines the first few items of a batch, which all have the same types, and returns their size.
 // It goes a field at a time, so that each is one tight loop, and the items stay in the cache
 // meanwhile.
@@ -259,7 +336,12 @@ fn Merge.batch(self, edit memory: [u8], batch: Batch, spot: Spot) -> Size {
   Batch { item, places, first, end } = batch
   packed = spot.packed + first * item.size
   is_one_field = @field_at(item, packed, 0).size == item.size
-  count = if is_one_field { end - first } else { min(end - first, batch.tile_size()) }
+  count = if is_one_field {
+    end - first
+  } else {
+    min(end - first, max(batch.tile_size(), min_tile))
+  }
+
   prove 1 <= count <= end - first and count * item.size <= (end - first) * item.size
   var at = 0
   while at < item.size {
@@ -348,18 +430,25 @@ fn Merge.staged(self, edit memory: [u8], shape: Shape, spot: Spot, from: Int, to
   proved require @is_next(memory, shape.addresses(), spot, from, to)
   claim @has_reached(memory, spot.packed + to)
 
-  var stage = [u8(0); stage_size], at = from
-  while at < to {
-    start = @position + spot.packed + at
-    size = if to - at <= stage_size {
-      to - at
-    } else {
-      element_start(@types, start + stage_size) - start
-    }
+  var at = from
+  while at < to { at += @stage_some(edit memory, shape, spot, at, to) }
+}
 
-    @by_stage(edit memory, shape, spot, at, edit stage[..size])
-    at += size
+// Combines as many of those bytes as fit the stage, and returns their number.
+fn Merge.stage_some(self, edit memory: [u8], shape: Shape, spot: Spot, from: Int, to: Int) -> Size {
+  proved require @is_next(memory, shape.addresses(), spot, from, to)
+  claim result <= to - from and @has_reached(memory, spot.packed + from + result)
+
+  start = @position + spot.packed + from
+  size = if to - from <= stage_size {
+    to - from
+  } else {
+    element_start(@types, start + stage_size) - start
   }
+
+  var stage = [u8(0); stage_size]
+  @by_stage(edit memory, shape, spot, from, edit stage[..size])
+  size
 }
 
 // Packs what the memory holds from this byte of the shape, combines that, and unpacks the result.

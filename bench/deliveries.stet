@@ -65,6 +65,29 @@ fn particles(chosen: [Int], take field: Layout) -> Layout {
   :list(chosen.map(i => 96 * i), :group([(24, :run(:f64, 3)), (64, field)]))
 }
 
+// Fields that are `spacing` apart, or side by side if that's none.
+fn record(types: [Element], spacing: Size?) -> Layout {
+  var members = List<(Int, Layout)>(), offset = 0
+  for element in types {
+    members.push((offset, :run(element, 1)))
+    offset += spacing else element.size
+  }
+
+  :group(members)
+}
+
+// Each layout has about 8 million fields.
+fn compare_records() {
+  for fields in [4, 30, 300] {
+    (count, stride) = (8 * population / fields, 16 * fields)
+    turns = List.filled_by(fields, i => if i.isqrt() % 2 == 0 { Element.i32 } else { :f64 })
+    pairs = List.filled_by(fields, i => if i % 2 == 0 { Element.f64 } else { :i32 })
+    compare("{fields} fields, in long turns", :repeat(count, stride, record(turns, 16)))
+    compare("{fields} fields, in pairs", :repeat(count, stride, record(pairs, 16)))
+    compare("{fields} fields, in pairs that touch", :repeat(count, 7 * fields, record(pairs, none)))
+  }
+}
+
 fn main() {
   var rng = random.new(1)
   titles = ["unpack", "sum", "ratio"].map(title => title.pad_start(10))
@@ -87,4 +110,10 @@ fn main() {
     rng.shuffle(edit chosen)
     compare("{percent}% of cells, shuffled", cells(chosen, :f64, 1))
   }
+
+  compare_records()
+  var offsets = List.filled_by(population, i => 16 * i)
+  rng.shuffle(edit offsets)
+  pair = record([:f64, :i32], none)
+  compare("shuffled pairs, as a group", :group(offsets.map(offset => (offset, pair))))
 }

@@ -154,3 +154,21 @@ proof fn Merge.all_columns(self, memory: [u8], packed: Int, count: Int, size: In
   @types.has_elements()
   elements.cycles_end(@types.types(), @types.phases(), @position + packed, count, size)
 }
+
+// Some of a repeat's items, taken `pieces` at a time.
+proof fn regrouped(total: Int, first: Int, count: Int, pieces: Int, stride: Int, piece: [Int]) {
+  require first >= 0, count >= 1, pieces >= 1, first + count * pieces <= total
+
+  spec whole = spread(steps(total, stride), piece)
+  spec part = spread(steps(count, pieces * stride), spread(steps(pieces, stride), piece))
+  claim part.size == count * pieces * piece.size and first * piece.size + part.size <= whole.size
+  claim whole[first * piece.size..first * piece.size + part.size]
+    == addresses.shifted(part, first * stride)
+
+  addresses.spread_twice(steps(count, pieces * stride), steps(pieces, stride), piece)
+  addresses.steps_of_steps(count, pieces, stride)
+  addresses.repeat_join(first, count * pieces, stride, piece)
+  addresses.repeat_join(first + count * pieces, total - first - count * pieces, stride, piece)
+  addresses.spread_item(steps(count * pieces, stride), piece, 0)
+  if first > 0 { addresses.spread_item(steps(first, stride), piece, 0) }
+}

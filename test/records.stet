@@ -5,8 +5,11 @@ import scatter { Element, Layout, Plan }
 const portion_size = 64 * 1024
 const population = 1_000_000
 
-// Three is the aim. The rest allows for a busy machine.
-const max_slowdown = 4.5
+// A sum takes about three unpacks at most, or four if the type keeps changing in hundreds of
+// fields. The rest allows for a busy machine.
+fn max_slowdown(fields: Size) -> F64 {
+  if fields < 100 { 4.5 } else { 8.0 }
+}
 
 data Field { offset: Size, element: Element }
 
@@ -70,7 +73,7 @@ fn check(name: Str, fields: [Field], stride: Size, count: Size, percent: Int) {
   }
 
   Console.print("{name}, {100 - percent}%: {(summing / unpacking).to_fixed(1)} unpacks")
-  if summing > max_slowdown * unpacking { panic("a sum of records is too slow") }
+  if summing > max_slowdown(fields.size) * unpacking { panic("a sum of records is too slow") }
 }
 
 // Types that keep to one kind, take turns or follow no rule, in fields that are evenly or unevenly
