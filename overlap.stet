@@ -95,10 +95,6 @@ fn are_parts_apart(shape: Shape, count: Size, bounds: fn(Int) -> Range) -> Bool 
       every address in bounds(i).low..bounds(i).high { marks.has(address) }
     }
 
-    invariant every k in 0..j {
-      every i in 0..k { bounds(i).is_apart(bounds(k)) }
-    }
-
     Range { low, high } = bounds(j)
     spec before = marks
     if marks.add(low, high) is not none { return false }

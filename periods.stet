@@ -46,7 +46,6 @@ pub proof fn cycles_of_cycles<T: Exact>(piece: [T], middle: Int, size: Int) {
 
   copies_of_cycles(size / middle, piece, middle)
   copies_are_cycles(size / middle, cycled(piece, middle))
-  copies_are_cycles(size / piece.size, piece)
 }
 
 pub proof fn copies_and_rest<T: Exact>(piece: [T], size: Int) {
@@ -55,9 +54,6 @@ pub proof fn copies_and_rest<T: Exact>(piece: [T], size: Int) {
     cycled(piece, size),
     copies(size / piece.size, piece) + piece[..size % piece.size],
   )
-
-  copies_are_cycles(size / piece.size, piece)
-  cycled_join(piece, size - size % piece.size, size % piece.size)
 }
 
 pub spec fn has_period<T: Exact>(xs: [T], period: Int) -> Bool {
@@ -76,10 +72,7 @@ pub proof fn is_cycled<T: Exact>(xs: [T], period: Int) {
   decreases xs.size
 
   spec last = xs.size - 1
-  if period <= last {
-    is_cycled(xs[..last], period)
-    prove identical(xs[last], xs[last - period]) and last % period == (last - period) % period
-  }
+  if period <= last { is_cycled(xs[..last], period) }
 }
 
 // Some of a cycle, which doesn't run past the end of the piece.

@@ -65,7 +65,6 @@ pub fn Plane.add_run(edit self, low: Int, high: Int) {
   var at = low
   while at < high {
     invariant low <= at <= high and @width == old @width
-    invariant every rectangle in @rectangles { rectangle.fits(@width) }
     invariant every place: Anywhere {
       covering(@rectangles, @width, place.address)
         == (old self).count_of(place.address) + Int(low <= place.address < at)
@@ -74,10 +73,8 @@ pub fn Plane.add_run(edit self, low: Int, high: Int) {
     (top, left) = (at.floor_div(@width), at.floor_mod(@width))
     rows = if left == 0 { max((high - at) / @width, 1) } else { 1 }
     next = Rectangle { top, bottom: top + rows, left, right: min(left + high - at, @width) }
-    end = (next.bottom - 1) * @width + next.right
-    proof covers_stretch(next, @width, at, end)
     @rectangles.push(next)
-    at = end
+    at = (next.bottom - 1) * @width + next.right
   }
 
   prove every place: Anywhere {
@@ -149,7 +146,6 @@ pub fn Plane.shared_byte(take self) -> Int? {
   var sorted = rectangles, front = Front {}
   sorted.sort_by_int(rectangle => rectangle.top)
   for j, next in sorted {
-    invariant front.is_valid()
     invariant every entry in front.by_right.entries() { sorted[..j].has(entry.value) }
     invariant every i in 0..j {
       front.has(sorted[i]) or sorted[i].bottom <= sorted[j - 1].top
@@ -163,10 +159,7 @@ pub fn Plane.shared_byte(take self) -> Int? {
       column = max(above.left, next.left)
       address = next.top * width + column
       proof has_cell(above, width, next.top, column)
-      proof has_cell(next, width, next.top, column)
       prove covering(sorted[..j], width, address) >= 1
-      prove covering(sorted[..j + 1], width, address) >= 2
-      prove covering(sorted, width, address) >= 2
       return address
     }
   }

@@ -553,7 +553,6 @@ inline fn next_index(segments: [Segment], i: Size, position: Int) -> Size {
 
   var next = i
   while segments[next].end <= position {
-    invariant next < segments.size and segments[next].start <= position
     decreases segments.size - next
 
     next += 1

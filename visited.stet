@@ -211,9 +211,7 @@ fn Visited.add_copies(edit self, count: Size, stride: Int, inner: Shape, origin:
   spec (before, piece) = (@all[..@done], @all[@done..@done + inner.size])
   prove piece == shifted(inner.addresses(), origin)
   proof addresses.spread_shift(steps(count, stride), inner.addresses(), origin)
-  proof distinct.keeps_first_copy(steps(count, stride), piece)
   prove @all[..@done + copies.size] == before + copies
-  prove @all == before + copies + @all[@done + copies.size..]
   :plane(plane) = edit @store else panic("the store is a plane")
   var item = Visited { store: :plane(Plane(plane.width)), all: proof_only(piece) }
 

@@ -7,24 +7,9 @@ proof fn has_cell(rectangle: Rectangle, width: Int, row: Int, column: Int) {
     == (rectangle.top <= row < rectangle.bottom and rectangle.left <= column < rectangle.right)
 }
 
-// A rectangle of one row, or of whole rows, has the addresses from its first to its last.
-proof fn covers_stretch(rectangle: Rectangle, width: Int, low: Int, high: Int) {
-  require rectangle.fits(width)
-  require rectangle.bottom == rectangle.top + 1
-    or (rectangle.left == 0 and rectangle.right == width)
-  require low == rectangle.top * width + rectangle.left
-  require high == (rectangle.bottom - 1) * width + rectangle.right
-  claim every place: Anywhere {
-    rectangle.has(width, place.address) == (low <= place.address < high)
-  }
-}
-
 proof fn counts_at(rectangles: [Rectangle], width: Int, addresses: [Int], address: Int) {
   require cover(rectangles, width, addresses)
   claim covering(rectangles, width, address) == addresses.count_of(address)
-
-  spec place = Anywhere { address }
-  prove covering(rectangles, width, place.address) == addresses.count_of(place.address)
 }
 
 proof fn meets_next_copy(piece: [Int], count: Int, stride: Int, address: Int) {
@@ -82,7 +67,6 @@ proof fn one_more_row(rectangles: [Rectangle], width: Int, count: Int, stride: I
     one_more_row(rectangles[..rectangles.size - 1], width, count, stride, address)
     spec row = address.floor_div(width) + if stride > 0 { 1 - count } else { count - 1 }
     prove address - (count - 1) * stride == row * width + address.floor_mod(width)
-    has_cell(last, width, row, address.floor_mod(width))
   }
 }
 
@@ -104,7 +88,6 @@ proof fn covers_copies(
   if count > 0 {
     covers_copies(rectangles, width, piece, count - 1, stride, address)
     one_more_row(rectangles, width, count, stride, address)
-    counts_at(rectangles, width, piece, address - (count - 1) * stride)
     one_more_copy(piece, count, stride, address)
   }
 }

@@ -44,7 +44,6 @@ proof fn some_types(segments: [Segment], from: Int, size: Int, i: Int, done: Int
   spec end = segments[segments.size - 1].end
   segment_parts(segments, segments[0].start, end)
   segment_parts(segments[i..], segments[i].start, end)
-  prove types_of(segments) == types_of(segments[..i]) + types_of(segments[i..])
 }
 
 spec fn phases_of(segments: [Segment]) -> [Int] { segments.flat_map(segment => segment.phases()) }
