@@ -31,7 +31,7 @@ None.
 - Each saved range must lie inside the message, end after it begins, and begin after the end of the one before without touching it. That's judged before any is widened, and a refusal names the first bad one by its index, from 0.
 - If a receive has several faults, it reports the memory's bounds first, then an overlap, and then the types.
 - Spacing that covers a whole list is found at any length. A regular stretch inside an irregular list is found only if it has at least 16 items, and repeats every 16 items or fewer, and it isn't looked for if the item is itself a large description.
-- In a list of 256 items or more that samples show to be mostly irregular, or whose stretches would take more memory than its offsets, transfers don't use such stretches, though a printed plan shows them. The same goes for a mostly irregular group that long which has only runs, where a group inside a group counts as its members. Nor do they use the stretches of a group around it. But if that group has 16 or more other members, with at least half of its runs, they use all the stretches, unless the list has more offsets than those members have parts, plus one for every 160 of their runs.
+- In a list of 256 items or more that samples show to be mostly irregular, or whose stretches would take more memory than its offsets, transfers don't use such stretches, though a printed plan shows them. The same goes for a mostly irregular group that long which has only runs, where a group inside a group counts as its members. Nor do they use the stretches of a group around it. But if that group has 16 or more other members, with at least half of its runs, they use all the stretches, unless the list has more offsets than those members have parts.
 - Checking a receive whose pieces interleave or overlap visits each of their runs, except that it doesn't expand repeats whose stride is zero or that of the longest one, either way. Any check may use about one bit for each byte that the layout spans, and no more.
 - An overlap may name any byte that would be written twice.
 - A layout's depth has no limit but the stack's. `Plan` panics when that runs out, which in a built program is after 200,000 to a million levels.

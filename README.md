@@ -147,7 +147,7 @@ fn main() {
 - `resume` isn't given the memory, so it can't write to it. It takes a few searches for each range, whatever the message's size, and about 0.2 s for 500,000 of them.
 
 ## Speed
-Making a plan reads each list about once, so it's cheap enough to do at every step, and deep nesting costs the same at each level. A long list is quickest if its offsets rise, by less than 64 KiB at a time, and then the plan keeps at most about two bytes for each, whatever share of the items it selects and whatever the item is. Any other long list keeps at most about eight. A long group is quickest if its members are all runs, within 2 GiB of the first, and then the plan keeps eight bytes for each. Finding a position takes a division or a binary search at each level of the plan.
+Making a plan reads each list about once, so it's cheap enough to do at every step, and deep nesting costs the same at each level. A long list is quickest if its offsets rise, by less than 64 KiB at a time, and then the plan keeps at most about two bytes for each, whatever share of the items it selects and whatever the item is. Any other long list keeps at most about eight. Those limits don't hold in a group whose other members have more parts than the list has offsets. A long group is quickest if its members are all runs, within 2 GiB of the first, and then the plan keeps eight bytes for each. Finding a position takes a division or a binary search at each level of the plan.
 
 Comparing two signatures takes time for their descriptions, and not for the message. It's about in proportion to the two together, however each side splits, shifts, lists or nests its repeats. One kind of layout costs more. If both sides write out several copies of an item inside a repeat, in different numbers and at level after level, it can take as long as the product of the two descriptions' sizes.
 

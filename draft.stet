@@ -326,7 +326,7 @@ fn are_drafts_minor(shapes: [Shape]) -> Bool {
     }
   }
 
-  runs <= other_runs and weight <= other_weight + other_runs / node_bytes
+  runs <= other_runs and weight <= other_weight
 }
 
 // This takes the same steps as `grouped`: it looks for a block, joins, and looks for a block again.

@@ -403,6 +403,13 @@ test "a plan of nearly all the particles keeps about two bytes for each" {
   expect sim.bytes_allocated(() => _ = Plan(description)) < 25 * offsets.size
 }
 
+test "a list keeps two bytes an offset beside members that select far more than it does" {
+  offsets = model.particle_offsets(40_000, 3)
+  columns = List.filled_by(20, i => (8 * i, Layout.repeat(1 << 30, 999, double)))
+  plan = Plan(:group(columns + [(0, :list(offsets, model.wide_record(4)))]))
+  expect kept_bytes(plan) < 3 * offsets.size
+}
+
 // Returns rising offsets that are irregular, regular, or regular in places or in blocks.
 fn random_selection(edit rng: Rng, count: Size, stride: Int) -> List<Int> {
   share = [0.5, 0.9, 0.95, 0.97, 0.99, 0.997, 0.9999][rng.below(7)]
