@@ -1,4 +1,4 @@
-// Sums repeats and lists of one record through the built package, and times that against an unpack.
+// Sums repeats and lists of one record, and fails if that is wrong or takes too many unpacks.
 import random { Rng }
 import scatter { Element, Layout, Plan }
 
