@@ -26,172 +26,6 @@ fn random_plan(edit rng: Rng, description: Layout) -> Plan {
   if rng.chance(0.5) { Plan(description) } else { plan_with(description, rng.between(2, 6)) }
 }
 
-test "packing in any portions, in any order, gives the model's message" (seed: u64) {
-  var rng = random.new(seed)
-  for _ in 0..10 {
-    (description, memory_size) = model.fitted(model.random_layout(edit rng), rng.below(3))
-    memory = rng.bytes(memory_size)
-    expected = model.pack(description, memory)
-    plan = random_plan(edit rng, description)
-
-    var whole = List.filled(plan.size, u8(0)), pieced = List.filled(plan.size, u8(0))
-    expect plan.pack(memory, 0, edit whole) == expected.size and whole == expected
-    for (from, to) in random_portions(edit rng, plan.size) {
-      expect plan.pack(memory, from, edit pieced[from..to]) == to - from
-    }
-
-    expect pieced == expected
-  }
-}
-
-test "the last portion leaves the rest of the buffer alone" {
-  plan = Plan(:repeat(3, 4, :run(:u8, 2)))
-  var buffer = [u8(99); 4]
-  expect plan.pack(counting(10), 3, edit buffer) == 3 and buffer == [5, 8, 9, 99]
-  expect plan.pack(counting(10), 6, edit buffer) == 0 and buffer == [5, 8, 9, 99]
-}
-
-test "an empty layout needs no memory" {
-  var buffer = [u8(0); 4]
-  expect Plan(:list([-50], :run(:f64, 0))).pack([], 0, edit buffer) == 0
-}
-
-// Walking to this position would take days.
-test "packing starts at a late position at once" {
-  row: Layout =
-    :group([(9, :run(:u8, 1)), (0, :repeat(1 << 24, 0, :list([4, 1, 2], :run(:u8, 1))))])
-  plan = Plan(:repeat(1 << 24, 0, row))
-  var buffer = [u8(0); 6]
-  expect plan.pack(counting(10), plan.size - (3 << 24) - 3, edit buffer) == 6
-  expect buffer == [1, 2, 9, 4, 1, 2]
-}
-
-test "a layout that leaves the memory is refused, even for a portion that doesn't" {
-  var buffer = [u8(99); 1]
-  expect Plan(:repeat(2, 8, double)).pack(counting(15), 0, edit buffer) fails OutsideMemory {
-    low: 0,
-    high: 16,
-    memory_size: 15,
-  }
-
-  expect Plan(:repeat(2, -1, double)).pack(counting(15), 0, edit buffer) fails OutsideMemory {
-    low: -1,
-    high: 8,
-    memory_size: 15,
-  }
-
-  expect buffer == [99]
-}
-
-test "a position outside the message is refused" {
-  var buffer = [u8(0); 4]
-  position = each(Int.min_value(), -1, 9, Int.max_value())
-  expect Plan(double).pack(counting(8), position, edit buffer) fails OutsideMessage { .. }
-}
-
-test "a receive is refused for an overlap, or else matches the model in any portions" (seed: u64) {
-  var rng = random.new(seed)
-  for budget in [4, 8, 20, 50, 200, 200] {
-    (description, memory_size) = model.fitted(model.random_layout(edit rng, budget), rng.below(3))
-    sender = Plan(model.random_nesting(edit rng, model.types(description)))
-    plan = random_plan(edit rng, description)
-    receiver = plan.receiver(sender.signature(), memory_size) catch Overlap(e) {
-      expect model.overlaps(description).has(e.address)
-      continue
-    }
-
-    expect model.overlaps(description).is_empty()
-    message = rng.bytes(sender.size)
-    before = rng.bytes(memory_size)
-    var expected = copy before, whole = copy before, pieced = copy before
-    model.unpack(description, edit expected, message)
-    receiver.unpack(edit whole, 0, message)
-    for (from, to) in random_portions(edit rng, message.size) {
-      receiver.unpack(edit pieced, from, message[from..to])
-    }
-
-    expect whole == expected and pieced == expected
-  }
-}
-
-test "a portion writes its own bytes and no others" {
-  plan = Plan(:repeat(3, 4, :run(:u8, 2)))
-  var memory = [u8(0); 10]
-  plan.receiver(plan.signature(), 10).unpack(edit memory, 1, [7, 8])
-  expect memory == [0, 7, 0, 0, 8, 0, 0, 0, 0, 0]
-}
-
-test "a receive is refused if the types differ, though both simplify to the same run" {
-  sender = Plan(:group([(0, double), (8, :run(:i32, 1)), (12, :run(:f32, 1))]))
-  plan = Plan(:group([(0, double), (8, :run(:i32, 2))]))
-  expect "{sender}" == "run(16) at 0" and "{plan}" == "{sender}"
-  expect plan.receiver(sender.signature(), 16) fails TypesDiffer {
-    position: 12,
-    sent: :f32,
-    expected: :i32,
-  }
-}
-
-test "a receive is refused if the sender has fewer elements or more" {
-  (one, two) = (Plan(double), Plan(:run(:f64, 2)))
-  expect two.receiver(one.signature(), 16) fails TypesDiffer {
-    position: 8,
-    sent: none,
-    expected: :f64,
-  }
-
-  expect one.receiver(two.signature(), 16) fails TypesDiffer {
-    position: 8,
-    sent: :f64,
-    expected: none,
-  }
-}
-
-test "a layout that overlaps may be sent but not received" {
-  plan = Plan(:list([2, 0, 3], :run(:u8, 2)))
-  var buffer = [u8(0); 6]
-  expect plan.pack(counting(5), 0, edit buffer) == 6 and buffer == [2, 3, 0, 1, 3, 4]
-  expect plan.receiver(plan.signature(), 5) fails Overlap { address: 3 }
-}
-
-test "a huge layout is refused for its size before its runs are visited" {
-  plan = Plan(:list([0, 8], :repeat(1 << 45, 16, double)))
-  expect plan.receiver(plan.signature(), 1000) fails OutsideMemory { .. }
-}
-
-test "a portion that's refused writes nothing" {
-  plan = Plan(:repeat(2, 4, :run(:u8, 2)))
-  receiver = plan.receiver(plan.signature(), 6)
-  var memory = [u8(0); 6]
-  expect receiver.unpack(edit memory, each(Int.min_value(), -1, 3, Int.max_value()), [
-    1, 2,
-  ]) fails OutsideMessage { .. }
-  expect receiver.unpack(edit memory[..5], 0, [1, 2]) fails OutsideMemory { .. }
-  expect memory == [0; 6]
-}
-
-test "several threads can pack with one plan at once" {
-  description: Layout = :repeat(500, 40, :group([(0, :run(:f64, 2)), (28, :run(:i16, 1))]))
-  plan = Plan(description)
-  memory = counting(plan.high)
-  var message = List.filled(plan.size, u8(0))
-  message.parallel_chunks(101, (start, edit portion) => {
-    _ = plan.pack(memory, start, edit portion)
-  })
-
-  expect message == model.pack(description, memory)
-}
-
-test "each refusal says what's wrong" {
-  expect "{TypesDiffer { position: 8, sent: :f32, expected: none }}"
-    == "at byte 8 of the message, f32 is sent and nothing is expected"
-  expect "{Overlap { address: 3 }}" == "the layout would write byte 3 twice"
-  expect "{OutsideMemory { low: -1, high: 8, memory_size: 15 }}"
-    == "the layout reaches bytes -1..8, but the memory has bytes 0..15"
-  expect "{OutsideMessage { position: 3, size: 2, message_size: 4 }}"
-    == "a portion of 2 bytes at 3 is outside a message of 4 bytes"
-}
-
 // Expects that the layout packs and unpacks as the model does, whole and in portions.
 fn expect_transfers(edit rng: Rng, unplaced: Layout, long: Size = long_list) {
   (description, memory_size) = model.fitted(unplaced, rng.below(2))
@@ -213,85 +47,8 @@ fn expect_transfers(edit rng: Rng, unplaced: Layout, long: Size = long_list) {
   }
 }
 
-test "runs of every size are copied exactly, by each of the inner loops" {
-  var rng = random.new(1)
-  for size in 1..=70 {
-    run: Layout = :run(:byte, size)
-    expect_transfers(edit rng, :repeat(5, size + 1, run))
-    expect_transfers(edit rng, :repeat(5, -size, run))
-    expect_transfers(edit rng, :list([0, 900, 100, 200 + size, 400], run))
-    expect_transfers(edit rng, :list([0, 100, 200 + size, 400, 900], run), long: 2)
-    expect_transfers(edit rng, :group([(0, double), (100, run), (-100, run), (50, double)]))
-  }
-}
-
-test "records are copied exactly across several tiles, and with many fields" {
-  var rng = random.new(2)
-  fields: Layout = :group(List.filled_by(each(3, 20), i => (30 * i, :run(:byte, 1 + i * i % 23))))
-  expect_transfers(edit rng, :repeat(250, each(601, -601), fields))
-  expect_transfers(edit rng, :list(List.filled_by(250, i => i * i % 503 * 601), fields))
-}
-
-test "a random share of some items is copied exactly" {
-  var rng = random.new(5)
-  fields: Layout = :group([(0, :run(:f64, 6)), (56, :run(:i32, 1)), (64, double)])
-  chosen = model.random_share(edit rng, 700, each(0.5, 0.9), 72)
-  expect_transfers(edit rng, :list(chosen, each(double, :run(:f64, 3), :run(:u8, 70), fields)))
-}
-
-test "a long group of uneven runs is copied exactly, in any order" {
-  var rng = random.new(6)
-  var members = model.random_runs(edit rng, 400, each(7, 70), [each(Element.u8, :f64)])
-  if each(false, true) { rng.shuffle(edit members) }
-  expect_transfers(edit rng, :group(members))
-}
-
-test "uneven runs fill their own part of the buffer, and nothing after it" {
-  var rng = random.new(7)
-  description: Layout = :group(model.random_runs(edit rng, 40, 7, [:f64]))
-  plan = plan_with(:repeat(each(1, 5), 8, description), 2)
-  memory = rng.bytes(plan.high + 100)
-  var buffer = List.filled(plan.size + 100, u8(99))
-  expect plan.pack(memory, 0, edit buffer) == plan.size
-  expect buffer[plan.size..].all(byte => byte == 99)
-  expect buffer.starts_with(model.pack(description, memory))
-}
-
-test "a weave is refused for an overlap or its types, or else copied exactly" (seed: u64) {
-  var rng = random.new(seed)
-  for _ in 0..4 {
-    (description, memory_size) =
-      model.fitted(:group(model.random_weave(edit rng, rng.between(2, 20))), 0)
-    plan = plan_with(description, 4)
-    if not model.overlaps(description).is_empty() {
-      expect plan.receiver(plan.signature(), memory_size) fails Overlap { .. }
-      continue
-    }
-
-    expect_transfers(edit rng, description, long: 4)
-    var types = model.types(description)
-    types[rng.below(types.size)] = :f64
-    other = model.random_nesting(edit rng, types)
-    if model.type_difference(other, description) is some((position, sent, expected)) {
-      expect plan.receiver(Plan(other).signature(), memory_size) fails TypesDiffer {
-        position,
-        sent,
-        expected,
-      }
-    } else {
-      expect plan.receiver(Plan(other).signature(), memory_size).plan.size == plan.size
-    }
-  }
-}
-
-test "a weave is copied exactly across several tiles" {
-  var rng = random.new(8)
-  members = List.filled_by(1000, i => {
-    if i % 2 == 0 { (i * 12, Layout.run(:f64, 3)) } else { (20_000 - i * 2, Layout.run(:i32, 1)) }
-  })
-
-  expect_transfers(edit rng, :group(members))
-}
+// Making and printing a plan
+// --------------------------
 
 test "a plan is printed, and an overlap is refused, as if nothing had been put off" (seed: u64) {
   var rng = random.new(seed)
@@ -311,31 +68,17 @@ test "a plan is printed, and an overlap is refused, as if nothing had been put o
   }
 }
 
-test "a grid's columns are copied exactly across several strips" {
-  var rng = random.new(3)
-  rows = each(128, 129, 300)
-  expect_transfers(edit rng, :repeat(5, each(8, -8), :repeat(rows, 40, double)))
-  expect_transfers(
-    edit rng,
-    :repeat(5, 3, :list(List.filled_by(rows, i => i * i % 601 * 15), :run(:u8, 3))),
-  )
-}
-
-test "any number of columns is copied exactly, whatever the size of a cell" {
-  var rng = random.new(4)
-  (columns, size) = (each(2, 3, 4, 7, 9), each(1, 3, 8, 20))
-  column: Layout = :repeat(130, each(200, -200), :run(:byte, size))
-  expect_transfers(edit rng, :repeat(columns, size + rng.below(2), column))
-}
-
-test "a group's runs are copied exactly on each side of its nested parts" (seed: u64) {
-  var rng = random.new(seed)
-  parts: List<(Int, Layout)> = List.filled_by(12, i => {
-    run: Layout = :run(:u8, rng.between(1, 9))
-    (50 * i, if rng.chance(0.3) { :repeat(2, 20, run) } else { run })
-  })
-
-  expect_transfers(edit rng, :group(parts))
+test "an empty message is printed, and is received only from an empty sender" {
+  plan = Plan(:repeat(0, 8, double))
+  expect "{plan}" == "run(0) at 0" and (plan.size, plan.low, plan.high) == (0, 0, 0)
+  var memory = [u8(7); 2]
+  plan.receiver(plan.signature(), 0).unpack(edit memory, 0, [])
+  expect memory == [7, 7]
+  expect plan.receiver(Plan(double).signature(), 0) fails TypesDiffer {
+    position: 0,
+    sent: :f64,
+    expected: none,
+  }
 }
 
 test "extreme numbers are refused or measured, and never overflow" (seed: u64) {
@@ -355,29 +98,6 @@ test "extreme numbers are refused or measured, and never overflow" (seed: u64) {
   }
 }
 
-test "an empty message is printed, and is received only from an empty sender" {
-  plan = Plan(:repeat(0, 8, double))
-  expect "{plan}" == "run(0) at 0" and (plan.size, plan.low, plan.high) == (0, 0, 0)
-  var memory = [u8(7); 2]
-  plan.receiver(plan.signature(), 0).unpack(edit memory, 0, [])
-  expect memory == [7, 7]
-  expect plan.receiver(Plan(double).signature(), 0) fails TypesDiffer {
-    position: 0,
-    sent: :f64,
-    expected: none,
-  }
-}
-
-test "records that have a small form inside them are copied exactly" {
-  var rng = random.new(9)
-  inner: Layout = each(
-    Layout.list([0, 16, 56], double),
-    :group([(0, double), (20, :run(:u8, 3)), (40, :run(:i32, 1))]),
-    :group([(0, double), (40, :run(:i32, 1)), (8, double), (44, :run(:i32, 1))]),
-  )
-  expect_transfers(edit rng, :repeat(9, 100, inner), long: 3)
-}
-
 // Simplifying the rest of the chain again at each node would run past a test's limit on steps.
 test "a chain whose rest is moved by a list of one offset is planned at once" {
   var rng = random.new(10), chain = double
@@ -387,6 +107,9 @@ test "a chain whose rest is moved by a list of one offset is planned at once" {
 
   expect Plan(chain).size == 8 * 20_000
 }
+
+// A plan's memory
+// ---------------
 
 // The bytes that a plan keeps are those that a copy of its shape needs.
 fn kept_bytes(plan: Plan) -> Int {
@@ -445,6 +168,299 @@ test "a long list's plan keeps two bytes an offset if they rise, and eight if no
   expect kept_bytes(plan) <= rest + 8000 + bytes_each * offsets.size * 5 / 4
 }
 
+// Packing
+// -------
+
+test "packing in any portions, in any order, gives the model's message" (seed: u64) {
+  var rng = random.new(seed)
+  for _ in 0..10 {
+    (description, memory_size) = model.fitted(model.random_layout(edit rng), rng.below(3))
+    memory = rng.bytes(memory_size)
+    expected = model.pack(description, memory)
+    plan = random_plan(edit rng, description)
+
+    var whole = List.filled(plan.size, u8(0)), pieced = List.filled(plan.size, u8(0))
+    expect plan.pack(memory, 0, edit whole) == expected.size and whole == expected
+    for (from, to) in random_portions(edit rng, plan.size) {
+      expect plan.pack(memory, from, edit pieced[from..to]) == to - from
+    }
+
+    expect pieced == expected
+  }
+}
+
+test "the last portion leaves the rest of the buffer alone" {
+  plan = Plan(:repeat(3, 4, :run(:u8, 2)))
+  var buffer = [u8(99); 4]
+  expect plan.pack(counting(10), 3, edit buffer) == 3 and buffer == [5, 8, 9, 99]
+  expect plan.pack(counting(10), 6, edit buffer) == 0 and buffer == [5, 8, 9, 99]
+}
+
+test "uneven runs fill their own part of the buffer, and nothing after it" {
+  var rng = random.new(7)
+  description: Layout = :group(model.random_runs(edit rng, 40, 7, [:f64]))
+  plan = plan_with(:repeat(each(1, 5), 8, description), 2)
+  memory = rng.bytes(plan.high + 100)
+  var buffer = List.filled(plan.size + 100, u8(99))
+  expect plan.pack(memory, 0, edit buffer) == plan.size
+  expect buffer[plan.size..].all(byte => byte == 99)
+  expect buffer.starts_with(model.pack(description, memory))
+}
+
+test "an empty layout needs no memory" {
+  var buffer = [u8(0); 4]
+  expect Plan(:list([-50], :run(:f64, 0))).pack([], 0, edit buffer) == 0
+}
+
+// Walking to this position would take days.
+test "packing starts at a late position at once" {
+  row: Layout =
+    :group([(9, :run(:u8, 1)), (0, :repeat(1 << 24, 0, :list([4, 1, 2], :run(:u8, 1))))])
+  plan = Plan(:repeat(1 << 24, 0, row))
+  var buffer = [u8(0); 6]
+  expect plan.pack(counting(10), plan.size - (3 << 24) - 3, edit buffer) == 6
+  expect buffer == [1, 2, 9, 4, 1, 2]
+}
+
+test "several threads can pack with one plan at once" {
+  description: Layout = :repeat(500, 40, :group([(0, :run(:f64, 2)), (28, :run(:i16, 1))]))
+  plan = Plan(description)
+  memory = counting(plan.high)
+  var message = List.filled(plan.size, u8(0))
+  message.parallel_chunks(101, (start, edit portion) => {
+    _ = plan.pack(memory, start, edit portion)
+  })
+
+  expect message == model.pack(description, memory)
+}
+
+// Unpacking
+// ---------
+
+test "a receive is refused for an overlap, or else matches the model in any portions" (seed: u64) {
+  var rng = random.new(seed)
+  for budget in [4, 8, 20, 50, 200, 200] {
+    (description, memory_size) = model.fitted(model.random_layout(edit rng, budget), rng.below(3))
+    sender = Plan(model.random_nesting(edit rng, model.types(description)))
+    plan = random_plan(edit rng, description)
+    receiver = plan.receiver(sender.signature(), memory_size) catch Overlap(e) {
+      expect model.overlaps(description).has(e.address)
+      continue
+    }
+
+    expect model.overlaps(description).is_empty()
+    message = rng.bytes(sender.size)
+    before = rng.bytes(memory_size)
+    var expected = copy before, whole = copy before, pieced = copy before
+    model.unpack(description, edit expected, message)
+    receiver.unpack(edit whole, 0, message)
+    for (from, to) in random_portions(edit rng, message.size) {
+      receiver.unpack(edit pieced, from, message[from..to])
+    }
+
+    expect whole == expected and pieced == expected
+  }
+}
+
+test "a portion writes its own bytes and no others" {
+  plan = Plan(:repeat(3, 4, :run(:u8, 2)))
+  var memory = [u8(0); 10]
+  plan.receiver(plan.signature(), 10).unpack(edit memory, 1, [7, 8])
+  expect memory == [0, 7, 0, 0, 8, 0, 0, 0, 0, 0]
+}
+
+// Copying each form of plan
+// -------------------------
+
+test "runs of every size are copied exactly, by each of the inner loops" {
+  var rng = random.new(1)
+  for size in 1..=70 {
+    run: Layout = :run(:byte, size)
+    expect_transfers(edit rng, :repeat(5, size + 1, run))
+    expect_transfers(edit rng, :repeat(5, -size, run))
+    expect_transfers(edit rng, :list([0, 900, 100, 200 + size, 400], run))
+    expect_transfers(edit rng, :list([0, 100, 200 + size, 400, 900], run), long: 2)
+    expect_transfers(edit rng, :group([(0, double), (100, run), (-100, run), (50, double)]))
+  }
+}
+
+test "records are copied exactly across several tiles, and with many fields" {
+  var rng = random.new(2)
+  fields: Layout = :group(List.filled_by(each(3, 20), i => (30 * i, :run(:byte, 1 + i * i % 23))))
+  expect_transfers(edit rng, :repeat(250, each(601, -601), fields))
+  expect_transfers(edit rng, :list(List.filled_by(250, i => i * i % 503 * 601), fields))
+}
+
+test "records that have a small form inside them are copied exactly" {
+  var rng = random.new(9)
+  inner: Layout = each(
+    Layout.list([0, 16, 56], double),
+    :group([(0, double), (20, :run(:u8, 3)), (40, :run(:i32, 1))]),
+    :group([(0, double), (40, :run(:i32, 1)), (8, double), (44, :run(:i32, 1))]),
+  )
+  expect_transfers(edit rng, :repeat(9, 100, inner), long: 3)
+}
+
+test "a random share of some items is copied exactly" {
+  var rng = random.new(5)
+  fields: Layout = :group([(0, :run(:f64, 6)), (56, :run(:i32, 1)), (64, double)])
+  chosen = model.random_share(edit rng, 700, each(0.5, 0.9), 72)
+  expect_transfers(edit rng, :list(chosen, each(double, :run(:f64, 3), :run(:u8, 70), fields)))
+}
+
+test "a long group of uneven runs is copied exactly, in any order" {
+  var rng = random.new(6)
+  var members = model.random_runs(edit rng, 400, each(7, 70), [each(Element.u8, :f64)])
+  if each(false, true) { rng.shuffle(edit members) }
+  expect_transfers(edit rng, :group(members))
+}
+
+test "a group's runs are copied exactly on each side of its nested parts" (seed: u64) {
+  var rng = random.new(seed)
+  parts: List<(Int, Layout)> = List.filled_by(12, i => {
+    run: Layout = :run(:u8, rng.between(1, 9))
+    (50 * i, if rng.chance(0.3) { :repeat(2, 20, run) } else { run })
+  })
+
+  expect_transfers(edit rng, :group(parts))
+}
+
+test "a weave is refused for an overlap or its types, or else copied exactly" (seed: u64) {
+  var rng = random.new(seed)
+  for _ in 0..4 {
+    (description, memory_size) =
+      model.fitted(:group(model.random_weave(edit rng, rng.between(2, 20))), 0)
+    plan = plan_with(description, 4)
+    if not model.overlaps(description).is_empty() {
+      expect plan.receiver(plan.signature(), memory_size) fails Overlap { .. }
+      continue
+    }
+
+    expect_transfers(edit rng, description, long: 4)
+    var types = model.types(description)
+    types[rng.below(types.size)] = :f64
+    other = model.random_nesting(edit rng, types)
+    if model.type_difference(other, description) is some((position, sent, expected)) {
+      expect plan.receiver(Plan(other).signature(), memory_size) fails TypesDiffer {
+        position,
+        sent,
+        expected,
+      }
+    } else {
+      expect plan.receiver(Plan(other).signature(), memory_size).plan.size == plan.size
+    }
+  }
+}
+
+test "a weave is copied exactly across several tiles" {
+  var rng = random.new(8)
+  members = List.filled_by(1000, i => {
+    if i % 2 == 0 { (i * 12, Layout.run(:f64, 3)) } else { (20_000 - i * 2, Layout.run(:i32, 1)) }
+  })
+
+  expect_transfers(edit rng, :group(members))
+}
+
+test "a grid's columns are copied exactly across several strips" {
+  var rng = random.new(3)
+  rows = each(128, 129, 300)
+  expect_transfers(edit rng, :repeat(5, each(8, -8), :repeat(rows, 40, double)))
+  expect_transfers(
+    edit rng,
+    :repeat(5, 3, :list(List.filled_by(rows, i => i * i % 601 * 15), :run(:u8, 3))),
+  )
+}
+
+test "any number of columns is copied exactly, whatever the size of a cell" {
+  var rng = random.new(4)
+  (columns, size) = (each(2, 3, 4, 7, 9), each(1, 3, 8, 20))
+  column: Layout = :repeat(130, each(200, -200), :run(:byte, size))
+  expect_transfers(edit rng, :repeat(columns, size + rng.below(2), column))
+}
+
+// Refusals, and the bounds of the memory and the message
+// ------------------------------------------------------
+
+test "each refusal says what's wrong" {
+  expect "{TypesDiffer { position: 8, sent: :f32, expected: none }}"
+    == "at byte 8 of the message, f32 is sent and nothing is expected"
+  expect "{Overlap { address: 3 }}" == "the layout would write byte 3 twice"
+  expect "{OutsideMemory { low: -1, high: 8, memory_size: 15 }}"
+    == "the layout reaches bytes -1..8, but the memory has bytes 0..15"
+  expect "{OutsideMessage { position: 3, size: 2, message_size: 4 }}"
+    == "a portion of 2 bytes at 3 is outside a message of 4 bytes"
+}
+
+test "a layout that leaves the memory is refused, even for a portion that doesn't" {
+  var buffer = [u8(99); 1]
+  expect Plan(:repeat(2, 8, double)).pack(counting(15), 0, edit buffer) fails OutsideMemory {
+    low: 0,
+    high: 16,
+    memory_size: 15,
+  }
+
+  expect Plan(:repeat(2, -1, double)).pack(counting(15), 0, edit buffer) fails OutsideMemory {
+    low: -1,
+    high: 8,
+    memory_size: 15,
+  }
+
+  expect buffer == [99]
+}
+
+test "a position outside the message is refused" {
+  var buffer = [u8(0); 4]
+  position = each(Int.min_value(), -1, 9, Int.max_value())
+  expect Plan(double).pack(counting(8), position, edit buffer) fails OutsideMessage { .. }
+}
+
+test "a huge layout is refused for its size before its runs are visited" {
+  plan = Plan(:list([0, 8], :repeat(1 << 45, 16, double)))
+  expect plan.receiver(plan.signature(), 1000) fails OutsideMemory { .. }
+}
+
+test "a portion that's refused writes nothing" {
+  plan = Plan(:repeat(2, 4, :run(:u8, 2)))
+  receiver = plan.receiver(plan.signature(), 6)
+  var memory = [u8(0); 6]
+  expect receiver.unpack(edit memory, each(Int.min_value(), -1, 3, Int.max_value()), [
+    1, 2,
+  ]) fails OutsideMessage { .. }
+  expect receiver.unpack(edit memory[..5], 0, [1, 2]) fails OutsideMemory { .. }
+  expect memory == [0; 6]
+}
+
+// The check for an overlap
+// ------------------------
+
+test "a layout that overlaps may be sent but not received" {
+  plan = Plan(:list([2, 0, 3], :run(:u8, 2)))
+  var buffer = [u8(0); 6]
+  expect plan.pack(counting(5), 0, edit buffer) == 6 and buffer == [2, 3, 0, 1, 3, 4]
+  expect plan.receiver(plan.signature(), 5) fails Overlap { address: 3 }
+}
+
+test "records are received field by field at once, however many there are" {
+  end = 1 << 44
+  (start, twice) = each(
+    (8, (0, 0)),
+    (12, (0, 0)),
+    (end + 4, (0, 0)),
+    (4, (4, 8)),
+    (14, (16, 18)),
+    (end - 12, (end - 12, end - 8)),
+  )
+
+  n = 1 << 40
+  plan = Plan(:group([(0, :repeat(n, 16, double)), (start, :repeat(n, 16, :run(:i32, 1)))]))
+  _ = plan.receiver(plan.signature(), 1 << 45) catch Overlap(e) {
+    expect twice.0 <= e.address < twice.1
+    return
+  }
+
+  expect twice.0 == twice.1
+}
+
 // A list that doubles as it grows asks for up to four times its last size in all.
 fn allowed_for_check(plan: Plan) -> Int { 4 * (plan.high - plan.low) / 8 + 1000 }
 
@@ -496,25 +512,33 @@ test "checking any long list or group takes about a bit for each byte spanned" (
   expect is_refused == has_repeat and used <= allowed_for_check(plan)
 }
 
-test "records are received field by field at once, however many there are" {
-  end = 1 << 44
-  (start, twice) = each(
-    (8, (0, 0)),
-    (12, (0, 0)),
-    (end + 4, (0, 0)),
-    (4, (4, 8)),
-    (14, (16, 18)),
-    (end - 12, (end - 12, end - 8)),
-  )
+// The check of the types
+// ----------------------
 
-  n = 1 << 40
-  plan = Plan(:group([(0, :repeat(n, 16, double)), (start, :repeat(n, 16, :run(:i32, 1)))]))
-  _ = plan.receiver(plan.signature(), 1 << 45) catch Overlap(e) {
-    expect twice.0 <= e.address < twice.1
-    return
+test "a receive is refused if the types differ, though both simplify to the same run" {
+  sender = Plan(:group([(0, double), (8, :run(:i32, 1)), (12, :run(:f32, 1))]))
+  plan = Plan(:group([(0, double), (8, :run(:i32, 2))]))
+  expect "{sender}" == "run(16) at 0" and "{plan}" == "{sender}"
+  expect plan.receiver(sender.signature(), 16) fails TypesDiffer {
+    position: 12,
+    sent: :f32,
+    expected: :i32,
+  }
+}
+
+test "a receive is refused if the sender has fewer elements or more" {
+  (one, two) = (Plan(double), Plan(:run(:f64, 2)))
+  expect two.receiver(one.signature(), 16) fails TypesDiffer {
+    position: 8,
+    sent: none,
+    expected: :f64,
   }
 
-  expect twice.0 == twice.1
+  expect one.receiver(two.signature(), 16) fails TypesDiffer {
+    position: 8,
+    sent: :f64,
+    expected: none,
+  }
 }
 
 const pair: Layout = :group([(0, double), (8, :run(:i32, 1))])
