@@ -283,6 +283,16 @@ test "saved ranges that share an element, or have neighboring ones, are joined" 
   expect three_cells().resume(each(Operation.all), saved).missing() == missing
 }
 
+test "a resumed sum into a weave adds just the two elements that the saved range reaches into" {
+  var memory = [u8(0); 1536], expected = [u8(0); 1536]
+  var delivery = receiver_of(model.woven_pairs(128)).resume(:sum, spans([(10, 13)]))
+  expect delivery.missing() == spans([(8, 20)]) and delivery.arrived() == 1524
+  delivery.receive(edit memory, 0, [u8(1); 1536])
+  expected[8..16].fill(1)
+  expected[1024..1028].fill(1)
+  expect delivery.is_complete() and memory == expected
+}
+
 // Gives random portions to two deliveries on the same cells, and then what each is missing. Each
 // portion has new bytes, so only the first copy of each byte gives the model's memory.
 fn expect_deliveries(edit rng: Rng, unplaced: Layout, portions: Size) {
@@ -397,6 +407,23 @@ test "items that simplify to the same shape go by their own types" {
     :group(List.filled_by(300, i => (16 * i, fields[i % fields.size].1))),
     2,
   )
+}
+
+fn float_and_int(float: F64, int: Int, padding: [u8]) -> List<u8> {
+  concat([doubles([float]), padding, u64.wrap(int).le_bytes(), padding])
+}
+
+test "records that simplify to a repeat of one field go by each field's type" {
+  (operation, float, int) = each((Operation.sum, -4.0, 0), (:min, -2.5, -1), (:max, -1.5, 1))
+  receiver = receiver_of(:repeat(1000, 32, :group([(0, double), (16, :run(:i64, 1))])))
+  expect "{receiver.plan}" == "repeat(2000, 16, run(8)) at 0"
+
+  (message, padding) = (float_and_int(-2.5, 1, []).repeat(1000), [u8(0x55); 8])
+  var memory = float_and_int(-1.5, -1, padding).repeat(1000)
+  var delivery = receiver.delivery(operation)
+  delivery.receive(edit memory, 4099, message[4099..])
+  delivery.receive(edit memory, 0, message[..4099])
+  expect delivery.is_complete() and memory == float_and_int(float, int, padding).repeat(1000)
 }
 
 // Returns a layout that can be received with this operation, and its memory's size.

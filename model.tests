@@ -231,6 +231,13 @@ pub fn random_weave(edit rng: Rng, rounds: Size) -> List<(Int, Layout)> {
   })
 }
 
+// A group that takes an f64 and then an i32 in each round, from an array of each.
+pub fn woven_pairs(rounds: Size) -> Layout {
+  :group(List.filled_by(2 * rounds, i => {
+    if i % 2 == 0 { (i / 2 * 8, :run(:f64, 1)) } else { (8 * rounds + i / 2 * 4, :run(:i32, 1)) }
+  }))
+}
+
 // Lists the longest ranges of bytes that haven't arrived.
 pub fn missing(has_arrived: [Bool]) -> List<(Int, Int)> {
   var ranges = List<(Int, Int)>()

@@ -50,6 +50,20 @@ fn expect_transfers(edit rng: Rng, unplaced: Layout, long: Size = long_list) {
 // Making and printing a plan
 // --------------------------
 
+test "a box of a grid is a repeat of its rows, and a box with no axes is one cell" {
+  axes = [Axis { size: 4, start: 1, count: 2 }, Axis { size: 5, start: 2, count: 3 }]
+  plan = Plan(Layout.box(:f32, axes))
+  expect "{plan}" == "repeat(2, 20, run(12)) at 28"
+  expect (plan.size, plan.low, plan.high) == (24, 28, 60)
+  expect "{Plan(Layout.box(:f32, []))}" == "run(4) at 0"
+}
+
+test "a long list that leaves out two cells is printed as three runs" {
+  offsets = List.filled_by(300, i => 8 * i).filter(offset => offset != 800 and offset != 1600)
+  expect "{Plan(:list(offsets, double))}"
+    == "group(0: run(800), 808: run(792), 1608: run(792)) at 0"
+}
+
 test "a plan is printed, and an overlap is refused, as if nothing had been put off" (seed: u64) {
   var rng = random.new(seed)
   for _ in 0..10 {
@@ -194,6 +208,21 @@ test "the last portion leaves the rest of the buffer alone" {
   var buffer = [u8(99); 4]
   expect plan.pack(counting(10), 3, edit buffer) == 3 and buffer == [5, 8, 9, 99]
   expect plan.pack(counting(10), 6, edit buffer) == 0 and buffer == [5, 8, 9, 99]
+}
+
+test "a repeat that runs backward is packed from inside an element, unless it ends below 0" {
+  backward: Layout = :repeat(3, -8, :run(:u16, 1))
+  var buffer = [u8(99); 6]
+  expect Plan(:group([(15, backward)])).pack(counting(18), 1, edit buffer) fails OutsideMemory {
+    low: -1,
+    high: 17,
+    memory_size: 18,
+  }
+
+  expect buffer == [99; 6]
+  plan = Plan(:group([(16, backward)]))
+  expect "{plan}" == "repeat(3, -8, run(2)) at 16" and (plan.low, plan.high) == (0, 18)
+  expect plan.pack(counting(18), 1, edit buffer) == 5 and buffer == [17, 8, 9, 0, 1, 99]
 }
 
 test "uneven runs fill their own part of the buffer, and nothing after it" {
@@ -414,6 +443,14 @@ test "a position outside the message is refused" {
   expect Plan(double).pack(counting(8), position, edit buffer) fails OutsideMessage { .. }
 }
 
+test "a receive is refused for the memory's bounds first, then an overlap, and then the types" {
+  sent = Plan(double).signature()
+  (clashing, apart) = (Plan(:list([2, 0, 3], :run(:u8, 2))), Plan(:list([2, 0, 4], :run(:u8, 2))))
+  expect clashing.receiver(sent, 4) fails OutsideMemory { low: 0, high: 5, memory_size: 4 }
+  expect clashing.receiver(sent, 5) fails Overlap { address: 3 }
+  expect apart.receiver(sent, 6) fails TypesDiffer { position: 0, sent: :f64, expected: :u8 }
+}
+
 test "a huge layout is refused for its size before its runs are visited" {
   plan = Plan(:list([0, 8], :repeat(1 << 45, 16, double)))
   expect plan.receiver(plan.signature(), 1000) fails OutsideMemory { .. }
@@ -438,6 +475,14 @@ test "a layout that overlaps may be sent but not received" {
   var buffer = [u8(0); 6]
   expect plan.pack(counting(5), 0, edit buffer) == 6 and buffer == [2, 3, 0, 1, 3, 4]
   expect plan.receiver(plan.signature(), 5) fails Overlap { address: 3 }
+}
+
+test "repeats with different strides may interleave, until they meet" {
+  (doubles, int) = (Layout.repeat(1000, 16, double), Layout.run(:i32, 1))
+  apart = Plan(:group([(0, doubles), (8, :repeat(500, 32, int))]))
+  expect apart.receiver(apart.signature(), 16_000).plan.size == 10_000
+  meeting = Plan(:group([(0, doubles), (8, :repeat(500, 24, int))]))
+  expect meeting.receiver(meeting.signature(), 16_000) fails Overlap { address: 32 }
 }
 
 test "records are received field by field at once, however many there are" {
@@ -554,6 +599,14 @@ fn receive(sent: Layout, received: Layout) {
 fn expect_odd_end(plain: Layout, odd: Layout, position: Int) {
   expect receive(plain, odd) fails TypesDiffer { position, sent: :i32, expected: :u32 }
   expect receive(odd, plain) fails TypesDiffer { position, sent: :u32, expected: :i32 }
+}
+
+test "a signature's bytes list each member of a weave, and match those of a repeat of records" {
+  (woven, records) = (model.woven_pairs(128), Layout.repeat(128, 12, pair))
+  expect Plan(woven).signature().to_bytes() == concat([[128, 2], [u8(12), 1, 6, 1].repeat(128)])
+  expect Plan(records).signature().to_bytes() == [1, 0, 128, 1, 2, 12, 1, 6, 1]
+  receive(woven, records)
+  receive(records, woven)
 }
 
 test "slabs are compared at once, when each side lists what the other repeats" {
