@@ -5,7 +5,7 @@
 import ./addresses { all_within }
 import ./combine { Operation, combined_bytes }
 import ./distinct { are_distinct }
-import ./elements { is_boundary, is_stretch }
+import ./elements { is_boundary, is_streak }
 import ./kernels { Blocks }
 import ./layout { Element }
 import ./signature { Signature }
@@ -103,7 +103,7 @@ pub proof fn part_combined(
   types.has_elements()
 }
 
-pub proof fn stretch_combined(
+pub proof fn streak_combined(
   operation: Operation,
   types: Signature,
   position: Int,
@@ -114,7 +114,7 @@ pub proof fn stretch_combined(
   to: Int,
 ) {
   require position >= 0, 0 <= from <= to <= held.size, sent.size == held.size
-  require is_stretch(types.types(), types.phases(), element, position + from, position + to)
+  require is_streak(types.types(), types.phases(), element, position + from, position + to)
 
   spec whole = all_combined(operation, types, position, held, sent)
   spec part = each_combined(operation, element, held[from..to], sent[from..to])

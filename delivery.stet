@@ -197,7 +197,7 @@ fn Delivery.skip_elements(edit self, from: Size, to: Size) {
 
   types = @receiver.plan.signature()
   var start = signature.element_start(types, from)
-  if start < from { start += signature.stretch_at(types, from).element.size }
+  if start < from { start += signature.streak_at(types, from).element.size }
   end = signature.element_start(types, to)
   proof if from < types.size { @receiver.element_of(from) }
   proof if to < types.size { @receiver.element_of(to) }
@@ -303,7 +303,7 @@ fn Delivery.accept(edit self, edit memory: [u8], from: Size, fresh: [u8]) -> Siz
 
   types = @receiver.plan.signature()
   start = signature.element_start(types, from)
-  end = start + signature.stretch_at(types, from).element.size
+  end = start + signature.streak_at(types, from).element.size
   proof @receiver.element_of(from)
   if start < from or from + fresh.size < end {
     to = min(end, from + fresh.size)

@@ -38,7 +38,7 @@ pub spec fn is_uniform(
 }
 
 // The same, and the last is whole.
-pub spec fn is_stretch(
+pub spec fn is_streak(
   types: [Element],
   phases: [Int],
   element: Element,
@@ -56,7 +56,7 @@ pub spec fn is_periodic(types: [Element], phases: [Int], from: Int, to: Int, per
   }
 }
 
-pub proof fn stretch_has_elements(
+pub proof fn streak_has_elements(
   types: [Element],
   phases: [Int],
   element: Element,
@@ -64,7 +64,7 @@ pub proof fn stretch_has_elements(
   to: Int,
   at: Int,
 ) {
-  require phases.size == types.size, is_stretch(types, phases, element, from, to), from <= at < to
+  require phases.size == types.size, is_streak(types, phases, element, from, to), from <= at < to
   claim is_in_element(types, phases, at)
     and from <= at - phases[at]
     and at - phases[at] + element.size <= to
@@ -88,8 +88,8 @@ pub proof fn same_phase(types: [Element], a: [Int], b: [Int], at: Int) {
   if at > 0 { same_phase(types, a, b, at - 1) }
 }
 
-pub proof fn stretch_ends(types: [Element], phases: [Int], element: Element, from: Int, to: Int) {
-  require are_elements(types, phases), is_stretch(types, phases, element, from, to), from < to
+pub proof fn streak_ends(types: [Element], phases: [Int], element: Element, from: Int, to: Int) {
+  require are_elements(types, phases), is_streak(types, phases, element, from, to), from < to
   claim is_boundary(phases, to)
 }
 

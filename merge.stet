@@ -3,14 +3,14 @@
 // A shape has no types, and a signature has no addresses, so this walks the shape and asks the
 // signature about each part. The inner loops get *fields*, which are within one run and one type.
 import ./addresses { spread, steps }
-import ./aim { Aim, all_combined, gathered, part_combined, stretch_combined }
+import ./aim { Aim, all_combined, gathered, part_combined, streak_combined }
 import ./combine { Operation, combine_blocks, combine_run, combine_short }
-import ./elements { is_boundary, is_periodic, is_stretch }
+import ./elements { is_boundary, is_periodic, is_streak }
 import ./goal { Goal, written, written_once }
 import ./kernels { Blocks }
 import ./layout { Element }
 import ./shape { Group, Shape }
-import ./signature { Cycles, Signature, element_start, outlook, stretch_at, stretches_from }
+import ./signature { Cycles, Signature, element_start, outlook, streak_at, streaks_from }
 import ./transfer { Batch, Places, Spot, copy_range, max_runs_in_tile }
 
 part proofs/merge
@@ -195,11 +195,11 @@ fn Merge.best_way(self, item: Shape, from: Size, to: Size) -> Way {
   }
 
   spec (types, phases, start) = (@types.types(), @types.phases(), @position + from)
-  (length, period, stretches) = match outlook(@types, @position + from, @position + to) {
+  (length, period, streaks) = match outlook(@types, @position + from, @position + to) {
     :uniform(element, length) => (length, element.size, 0)
     // An item that has many cycles makes tight loops by itself.
     :cycles(cycles) if item.size > short_loop * cycles.size => return :item
-    :cycles(Cycles { count, size, stretches }) => (count * size, size, item.size / size * stretches)
+    :cycles(Cycles { count, size, streaks }) => (count * size, size, item.size / size * streaks)
   }
 
   count = if item.size % period == 0 { length / item.size } else { 0 }
@@ -215,8 +215,8 @@ fn Merge.best_way(self, item: Shape, from: Size, to: Size) -> Way {
     )
   }
 
-  // By itself, an item would start a loop for each of its parts and each of its stretches.
-  loops = stretches + if item.form is :group(group) { group.shapes.size } else { 0 }
+  // By itself, an item would start a loop for each of its parts and each of its streaks.
+  loops = streaks + if item.form is :group(group) { group.shapes.size } else { 0 }
   is_choppy = item.run_count < short_loop * loops and item.size < short_run * loops
   is_simple = item.run_count <= max_runs_in_tile and not item.is_draft
   if count >= short_loop and (is_simple or (is_choppy and not item.is_draft)) {
@@ -234,7 +234,7 @@ fn Merge.best_way(self, item: Shape, from: Size, to: Size) -> Way {
   is_out_of_step = item.size % period != 0 or length < short_loop * run_size
   is_small = 4 * item.size < stage_size
   if has_many_small_runs and (is_choppy or (is_small and is_out_of_step)) { return :stage }
-  if is_simple and count > stretches / 2 { :batch(count) } else { :item }
+  if is_simple and count > streaks / 2 { :batch(count) } else { :item }
 }
 
 // Combines some bytes that are side by side with the portion's, from `packed`.
@@ -263,12 +263,11 @@ fn Merge.run(self, edit held: [u8], packed: Size) {
   var at = 0
   while at < held.size {
     match outlook(@types, position + at, position + held.size) {
-      :uniform(_, size) if size < min(short_run, held.size - at) =>
-        at = own.stretches(edit held, at)
+      :uniform(_, size) if size < min(short_run, held.size - at) => at = own.streaks(edit held, at)
       :uniform(element, size) => {
         spec earlier = held
         combine_run(@operation, element, edit held[at..at + size], portion[at..at + size])
-        proof own.next_stretch(earlier, held, element, at, at + size)
+        proof own.next_streak(earlier, held, element, at, at + size)
         at += size
       }
       :cycles(Cycles { count, size, .. }) => {
@@ -280,23 +279,23 @@ fn Merge.run(self, edit held: [u8], packed: Size) {
   }
 }
 
-// Combines stretch after stretch with no search for each, and returns how far it got. `held` has
+// Combines streak after streak with no search for each, and returns how far it got. `held` has
 // just the portion's bytes.
-fn Merge.stretches(self, edit held: [u8], from: Size) -> Size {
+fn Merge.streaks(self, edit held: [u8], from: Size) -> Size {
   proved require @is_valid(), @aim.addresses == steps(held.size, 1), @has_reached(held, from)
   proved require from < held.size
   claim result <= held.size and @has_reached(held, result)
 
-  stretches = stretches_from(@types, @position + from)
+  streaks = streaks_from(@types, @position + from)
   var at = from, i = 0
-  while at < held.size and stretches.get(i) is some(stretch) {
+  while at < held.size and streaks.get(i) is some(streak) {
     invariant 0 <= at <= held.size and i >= 0 and @has_reached(held, at)
-    invariant if at < held.size { stretches.is_at(i, @position + at) }
+    invariant if at < held.size { streaks.is_at(i, @position + at) }
 
     spec earlier = held
-    end = min(stretch.to - @position, held.size)
-    combine_short(@operation, stretch.element, edit held[at..end], @portion[at..end])
-    proof @next_stretch(earlier, held, stretch.element, at, end)
+    end = min(streak.to - @position, held.size)
+    combine_short(@operation, streak.element, edit held[at..end], @portion[at..end])
+    proof @next_streak(earlier, held, streak.element, at, end)
     (at, i) = (end, i + 1)
   }
 
@@ -379,14 +378,14 @@ fn Merge.field_at(self, item: Shape, packed: Int, at: Size) -> Field {
   spec from = @position + packed + at
   proved require at < item.size, @is_boundary(packed + at)
   claim is_run(item.addresses(), at, result.offset, result.size)
-  claim is_stretch(@types.types(), @types.phases(), result.element, from, from + result.size)
+  claim is_streak(@types.types(), @types.phases(), result.element, from, from + result.size)
 
   start = @position + packed + at
   (offset, run_size) = run_at(item, at)
-  stretch = stretch_at(@types, start)
-  size = min(run_size, stretch.to - start)
-  if size % stretch.element.size != 0 { panic("simplifying never splits an element") }
-  Field { element: stretch.element, offset, size }
+  streak = streak_at(@types, start)
+  size = min(run_size, streak.to - start)
+  if size % streak.element.size != 0 { panic("simplifying never splits an element") }
+  Field { element: streak.element, offset, size }
 }
 
 spec fn is_run(addresses: [Int], at: Int, offset: Int, size: Int) -> Bool {

@@ -7,7 +7,7 @@
 import cursor { Cursor }
 import leb128
 import ./addresses { steps }
-import ./elements { are_elements, is_in_element, is_periodic, is_stretch, is_uniform }
+import ./elements { are_elements, is_in_element, is_periodic, is_streak, is_uniform }
 import ./layout { Element, Layout, TooLarge, group_types, max_bytes, next_member }
 import ./periods { copies, cycled, is_first_difference }
 

@@ -120,7 +120,7 @@ test "each byte's element is found, however the types are nested" (seed: u64) {
   signature = of(layout)
   for element in model.types(layout) {
     for at in start..start + element.size {
-      expect element_start(signature, at) == start and stretch_at(signature, at).element == element
+      expect element_start(signature, at) == start and streak_at(signature, at).element == element
     }
 
     start += element.size

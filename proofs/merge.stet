@@ -27,7 +27,7 @@ proof fn Merge.next_part(self, earlier: [u8], memory: [u8], from: Int, to: Int) 
 }
 
 // The same for elements of one type, in a memory that has just the portion's bytes.
-proof fn Merge.next_stretch(
+proof fn Merge.next_streak(
   self,
   earlier: [u8],
   memory: [u8],
@@ -37,16 +37,16 @@ proof fn Merge.next_stretch(
 ) {
   require @is_valid(), @aim.addresses == steps(@portion.size, 1), @has_reached(earlier, from)
   require memory.size == @portion.size, earlier.size == memory.size, 0 <= from < to <= memory.size
-  require is_stretch(@types.types(), @types.phases(), element, @position + from, @position + to)
+  require is_streak(@types.types(), @types.phases(), element, @position + from, @position + to)
   require memory[from..to]
     == aim.each_combined(@operation, element, earlier[from..to], @portion[from..to])
   require every at in 0..memory.size { from <= at < to or memory[at] == earlier[at] }
   claim @has_reached(memory, to)
 
   @types.has_elements()
-  elements.stretch_ends(@types.types(), @types.phases(), element, @position + from, @position + to)
+  elements.streak_ends(@types.types(), @types.phases(), element, @position + from, @position + to)
   spec held = gathered(@aim.before, @aim.addresses)
-  stretch_combined(@operation, @types, @position, held, @portion, element, from, to)
+  streak_combined(@operation, @types, @position, held, @portion, element, from, to)
   prove earlier[from..to] == held[from..to]
 }
 
@@ -104,7 +104,7 @@ spec fn Merge.is_next_field(self, step: Aim, element: Element, blocks: Blocks, a
     and 0 <= packed <= @portion.size - blocks.count * blocks.spacing
     and @are_alike(packed, blocks.count, blocks.spacing)
     and @has_columns(step.before, packed, blocks.count, blocks.spacing, at)
-    and is_stretch(@types.types(), @types.phases(), element, start, start + blocks.size)
+    and is_streak(@types.types(), @types.phases(), element, start, start + blocks.size)
 }
 
 proof fn Merge.field_wanted(self, step: Aim, element: Element, blocks: Blocks, at: Int) {
@@ -142,7 +142,7 @@ proof fn Merge.next_column(
 
   spec (packed, start) = (blocks.packed - at, @position + blocks.packed)
   @types.has_elements()
-  elements.stretch_ends(@types.types(), @types.phases(), element, start, start + blocks.size)
+  elements.streak_ends(@types.types(), @types.phases(), element, start, start + blocks.size)
 }
 
 proof fn Merge.all_columns(self, memory: [u8], packed: Int, count: Int, size: Int) {

@@ -69,7 +69,7 @@ proof fn Signature.in_segment(self, i: Int) {
   spec segment = @segments[i]
   claim segment.end <= @size
   claim match segment.item {
-    :element(element) => is_stretch(@types(), @phases(), element, segment.start, segment.end)
+    :element(element) => is_streak(@types(), @phases(), element, segment.start, segment.end)
     :pattern(pattern) | :rounds(pattern) => every at in segment.start..segment.end {
       @types()[at] == pattern.types()[(at - segment.start) % pattern.size]
         and @phases()[at] == pattern.phases()[(at - segment.start) % pattern.size]
@@ -114,7 +114,7 @@ proof fn Signature.has_element(self, at: Int) {
   @in_segment(i)
   match segment.item {
     :element(element) =>
-      elements.stretch_has_elements(@types(), @phases(), element, segment.start, segment.end, at)
+      elements.streak_has_elements(@types(), @phases(), element, segment.start, segment.end, at)
     :pattern(pattern) | :rounds(pattern) => {
       @in_copy(i, pattern, at)
       pattern.has_element((at - segment.start) % pattern.size)
