@@ -124,36 +124,11 @@ fn compare(
     invariant if done < size { j < b.size and b[j].start <= b_from + done }
     decreases size - done
 
-    (a_at, b_at) = (a_from + done, b_from + done)
-    (i, j) = (next_index(a, i, a_at), next_index(b, j, b_at))
-    (a_left, b_left) = (min(a[i].end - a_at, size - done), min(b[j].end - b_at, size - done))
-    (p, q) = (a[i].period(), b[j].period())
-    (step, difference) = if a_left > b_left and a[i].has_copy_before(a_at, min(done, longest)) {
-      proof next_types(a, a_from, size, i, done - p, p)
-      proof next_types(a, a_from, size, i, done, a_left)
-      proof some_types(b, b_from, size, 0, done - p, p)
-      proof some_types(b, b_from, size, 0, done, a_left)
-
-      // allow(may-not-terminate): each round opens a pattern or halves `longest`.
-      (a_left, compare_later_copies(a[i], a_at, b, b_at, a_left))
-    } else if b_left > a_left and b[j].has_copy_before(b_at, min(done, longest)) {
-      proof next_types(b, b_from, size, j, done - q, q)
-      proof next_types(b, b_from, size, j, done, b_left)
-      proof some_types(a, a_from, size, 0, done - q, q)
-      proof some_types(a, a_from, size, 0, done, b_left)
-      (b_left, compare_later_copies(b[j], b_at, a, a_at, b_left))
-    } else if p >= q {
-      opened = min(a_left, max(b_left, p))
-      proof next_types(a, a_from, size, i, done, opened)
-      proof some_types(b, b_from, size, j, done, opened)
-      (opened, compare_segment(a[i], a_at, b[j..], b_at, opened, longest))
-    } else {
-      opened = min(b_left, max(a_left, q))
-      proof next_types(b, b_from, size, j, done, opened)
-      proof some_types(a, a_from, size, i, done, opened)
-      (opened, compare_segment(b[j], b_at, a[i..], a_at, opened, longest))
-    }
-
+    (i, j) = (next_index(a, i, a_from + done), next_index(b, j, b_from + done))
+    (a_side, b_side) = (Side(a, i, a_from, done, size), Side(b, j, b_from, done, size))
+    a_leads = a_side.leads(b_side, min(done, longest))
+    (leader, other) = if a_leads { (a_side, b_side) } else { (b_side, a_side) }
+    (step, difference) = compare_next(leader, other, done, size, longest)
     prove 1 <= step <= size - done and (difference else -1) < step
     prove is_first_difference(difference, a_types[done..done + step], b_types[done..done + step])
     if difference is some(matched) { return done + matched }
@@ -179,10 +154,81 @@ inline fn next_index(segments: [Segment], i: Size, position: Int) -> Size {
   next
 }
 
-// Whether the segment has a pattern, and a whole copy's worth of it in the `reach` bytes before
-// this position.
-fn Segment.has_copy_before(self, position: Int, reach: Int) -> Bool {
-  2 <= @period() <= min(reach, position - @start)
+// One side of a comparison has come to byte `at`, which is in this segment. The segment has `left`
+// of the bytes that are still to be compared.
+data Side { segments: [Segment], index: Size, at: Size, left: Size, period: Size }
+
+inline fn Side.new(segments: [Segment], index: Size, from: Size, done: Size, size: Size) -> Side {
+  (segment, at) = (segments[index], from + done)
+  Side { segments, index, at, left: min(segment.end - at, size - done), period: segment.period() }
+}
+
+// The side is as `new` made it, in a comparison of `size` bytes that has matched `done` of them.
+spec fn Side.is_after(self, done: Int, size: Int) -> Bool {
+  0 <= done < size
+    and has_bytes(@segments, @at - done, size)
+    and @index < @segments.size
+    and @segments[@index].start <= @at < @segments[@index].end
+    and @left == min(@segments[@index].end - @at, size - done)
+    and @period == @segments[@index].item.types().size
+}
+
+// The types of all the bytes in that comparison.
+spec fn Side.types(self, done: Int, size: Int) -> [Element] {
+  types_from(@segments, @at - done, size)
+}
+
+// Whether this side's pattern outlasts the other's segment, and has had a whole copy matched within
+// the last `reach` bytes.
+inline fn Side.is_at_later_copy(self, other: Side, reach: Size) -> Bool {
+  @left > other.left and 2 <= @period <= min(reach, @at - @segments[@index].start)
+}
+
+// A side that's at a later copy leads, and otherwise the one that has the longer period does.
+inline fn Side.leads(self, other: Side, reach: Size) -> Bool {
+  @is_at_later_copy(other, reach)
+    or (not other.is_at_later_copy(self, reach) and @period >= other.period)
+}
+
+// Compares some more bytes, which are all in the leader's segment. Returns their number, and how
+// many of them come before a difference.
+inline fn compare_next(
+  leader: Side,
+  other: Side,
+  done: Size,
+  size: Size,
+  longest: Size,
+) -> (Size, Size?) {
+  spec types = leader.types(done, size)
+  spec other_types = other.types(done, size)
+  proved require leader.is_after(done, size), other.is_after(done, size)
+  proved require done <= min(types.size, other_types.size), types[..done] == other_types[..done]
+  proved require leader.leads(other, min(done, longest))
+  claim types.size == size and other_types.size == size
+  claim 1 <= result.0 <= size - done and (result.1 else -1) < result.0
+  claim is_first_difference(
+    result.1,
+    types[done..done + result.0],
+    other_types[done..done + result.0],
+  )
+
+  Side { segments, index, at, left, period } = leader
+  spec (from, other_from) = (at - done, other.at - done)
+  if leader.is_at_later_copy(other, min(done, longest)) {
+    proof next_types(segments, from, size, index, done - period, period)
+    proof next_types(segments, from, size, index, done, left)
+    proof some_types(other.segments, other_from, size, 0, done - period, period)
+    proof some_types(other.segments, other_from, size, 0, done, left)
+
+    // allow(may-not-terminate): each round opens a pattern or halves `longest`.
+    return (left, compare_later_copies(segments[index], at, other.segments, other.at, left))
+  }
+
+  step = min(left, max(other.left, period))
+  proof next_types(segments, from, size, index, done, step)
+  proof some_types(other.segments, other_from, size, other.index, done, step)
+  rest = other.segments[other.index..]
+  (step, compare_segment(segments[index], at, rest, other.at, step, longest))
 }
 
 // Once one copy of a pattern has matched, the later ones do for as long as the other side repeats
@@ -223,9 +269,11 @@ fn compare_later_copies(
   found
 }
 
-// The same, within one segment. The other side's first segment has a period that's no longer, and
-// has all the bytes unless they're at most one period of this one.
-fn compare_segment(
+// Compares `size` bytes of one segment with the other side's, and returns how many come before a
+// difference. The other side's first segment has a period that's no longer, and has all the bytes
+// unless they're at most one period of this one. This is inline because most segments are elements,
+// which take less time than a call.
+inline fn compare_segment(
   segment: Segment,
   from: Size,
   other: [Segment],
