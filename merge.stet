@@ -2,6 +2,7 @@
 //
 // A shape has no types, and a signature has no addresses, so this walks the shape and asks the
 // signature about each part. The inner loops get *fields*, which are within one run and one type.
+// way.stet chooses among those loops.
 import ./addresses { spread, steps }
 import ./aim { Aim, all_combined, gathered, part_combined, streak_combined }
 import ./combine { Operation, combine_blocks, combine_run, combine_short }
@@ -10,8 +11,9 @@ import ./goal { Goal, written, written_once }
 import ./kernels { Blocks }
 import ./layout { Element }
 import ./shape { Group, Shape }
-import ./signature { Cycles, Signature, element_start, outlook, streak_at, streaks_from }
-import ./transfer { Batch, Places, Spot, copy_range, max_runs_in_tile }
+import ./signature { Cycles, Signature, element_start, streak_at, streaks_from }
+import ./transfer { Batch, Places, Spot, copy_range }
+import ./way { Records, batch_limit, best_way, outlook, short_run, stage_size }
 
 part proofs/merge
 
@@ -130,8 +132,9 @@ fn Merge.items(
 
     (first, skipped) = (at / item.size, at % item.size)
     prove 0 <= first < offsets.size and at == first * item.size + skipped
-    match @best_way(item, spot.packed + at, spot.packed + to) {
-      :batch(count) if skipped == 0 => {
+    (start, end) = (@position + spot.packed + at, @position + spot.packed + to)
+    match best_way(@types, item, places, skipped > 0, start, end) {
+      :batch(count) => {
         prove (first + count) * item.size <= to and first + count <= offsets.size
         prove every i in first..first + count {
           @aim.has_part(spot.packed + i * item.size, spot.memory + offsets[i], piece, 0, item.size)
@@ -141,19 +144,19 @@ fn Merge.items(
 
         at += @batch(edit memory, Batch { item, places, first, end: first + count }, spot)
       }
-      :regroup(count, pieces) if skipped == 0 and places is :even(total, stride) => {
+      :regroup(Records { count, pieces, stride }) => {
         records = Shape.repeat(count, pieces * stride, Shape.repeat(pieces, stride, copy item))
-        proof regrouped(total, first, count, pieces, stride, piece)
+        proof regrouped(offsets.size, first, count, pieces, stride, piece)
         @range(edit memory, records, spot.moved(first * stride, at), 0, records.size)
         at += records.size
       }
-      :regroup(_, _) if skipped == 0 => at += @stage_some(edit memory, shape, spot, at, to)
       :stage => at += @stage_some(edit memory, shape, spot, at, to)
-      else => {
+      :item => {
         proof addresses.spread_item(offsets, piece, first)
-        (start, end) = (at - skipped, min(at - skipped + item.size, to))
-        @range(edit memory, item, spot.moved(places.offset(first), start), skipped, end - start)
-        at = end
+        size = min(item.size - skipped, to - at)
+        item_spot = spot.moved(places.offset(first), at - skipped)
+        @range(edit memory, item, item_spot, skipped, skipped + size)
+        at += size
       }
     }
   }
@@ -168,73 +171,6 @@ spec fn Merge.are_alike(self, packed: Int, count: Int, size: Int) -> Bool {
     @position + packed + count * size,
     size,
   )
-}
-
-// How to go on with a repeat or a list.
-type Way =
-  // This many items have the same types, and go a field at a time.
-  | batch(Size)
-  // `:regroup(count, pieces)` is `count` records with the same types. Simplifying ignores types,
-  // and has cut each into `pieces` items.
-  | regroup(Size, Size)
-  // The runs are small, and their types don't keep in step with the items for long.
-  | stage
-  // The next item makes tight loops by itself.
-  | item
-
-// Starting a loop costs about as much as this many of its rounds, or as this many bytes of a run.
-const short_loop = 16
-const short_run = 128
-
-// Chooses a way for the items that have bytes from..to of the portion.
-fn Merge.best_way(self, item: Shape, from: Size, to: Size) -> Way {
-  proved require @is_boundary(from)
-  claim if result is :regroup(count, pieces) { from + count * pieces * item.size <= to }
-  claim if result is :batch(count) {
-    count >= 1 and from + count * item.size <= to and @are_alike(from, count, item.size)
-  }
-
-  spec (types, phases, start) = (@types.types(), @types.phases(), @position + from)
-  (length, period, streaks) = match outlook(@types, @position + from, @position + to) {
-    :uniform(element, length) => (length, element.size, 0)
-    // An item that has many cycles makes tight loops by itself.
-    :cycles(cycles) if item.size > short_loop * cycles.size => return :item
-    :cycles(Cycles { count, size, streaks }) => (count * size, size, item.size / size * streaks)
-  }
-
-  count = if item.size % period == 0 { length / item.size } else { 0 }
-  proof if count > 0 {
-    elements.longer_period(
-      types,
-      phases,
-      start,
-      start + length,
-      period,
-      item.size,
-      start + count * item.size,
-    )
-  }
-
-  // By itself, an item would start a loop for each of its parts and each of its streaks.
-  loops = streaks + if item.form is :group(group) { group.shapes.size } else { 0 }
-  is_choppy = item.run_count < short_loop * loops and item.size < short_run * loops
-  is_simple = item.run_count <= max_runs_in_tile and not item.is_draft
-  if count >= short_loop and (is_simple or (is_choppy and not item.is_draft)) {
-    return :batch(count)
-  }
-
-  is_split = period > item.size and period % item.size == 0
-  if is_simple and is_split and length >= short_loop * period {
-    return :regroup(length / period, period / item.size)
-  }
-
-  // A large item's own parts choose whether to use the stage.
-  run_size = item.size / item.run_count
-  has_many_small_runs = run_size < short_run and to - from > short_loop * run_size
-  is_out_of_step = item.size % period != 0 or length < short_loop * run_size
-  is_small = 4 * item.size < stage_size
-  if has_many_small_runs and (is_choppy or (is_small and is_out_of_step)) { return :stage }
-  if is_simple and count > streaks / 2 { :batch(count) } else { :item }
 }
 
 // Combines some bytes that are side by side with the portion's, from `packed`.
@@ -317,9 +253,6 @@ spec fn Merge.has_items(self, batch: Batch, spot: Spot, count: Int) -> Bool {
     }
 }
 
-// Finding a field takes two searches, so it's shared by this many items even if they're large.
-const min_tile = 64
-
 // Combines the first few items of a batch, which all have the same types, and returns their size.
 // It goes a field at a time, so that each is one tight loop, and the items stay in the cache
 // meanwhile.
@@ -335,12 +268,7 @@ fn Merge.batch(self, edit memory: [u8], batch: Batch, spot: Spot) -> Size {
   Batch { item, places, first, end } = batch
   packed = spot.packed + first * item.size
   is_one_field = @field_at(item, packed, 0).size == item.size
-  count = if is_one_field {
-    end - first
-  } else {
-    min(end - first, max(batch.tile_size(), min_tile))
-  }
-
+  count = if is_one_field { end - first } else { min(end - first, batch_limit(batch)) }
   prove 1 <= count <= end - first and count * item.size <= (end - first) * item.size
   var at = 0
   while at < item.size {
@@ -420,9 +348,6 @@ fn run_at(shape: Shape, at: Size) -> (Int, Size) {
 }
 
 fn moved(run: (Int, Size), offset: Int) -> (Int, Size) { (run.0 + offset, run.1) }
-
-// The stage should fit easily in the first-level cache, with the memory that it came from.
-const stage_size = 4096
 
 // Combines many small runs, a few elements at a time.
 fn Merge.staged(self, edit memory: [u8], shape: Shape, spot: Spot, from: Int, to: Int) {

@@ -109,6 +109,8 @@ fn Signature.longest_period(self) -> Size {
   longest
 }
 
+internal fn Signature.has_patterns(self) -> Bool { @longest_period() > 1 }
+
 fn segment_index(segments: [Segment], position: Int) -> Size {
   claim result <= segments.size
   claim if result > 0 { segments[result - 1].end <= position }

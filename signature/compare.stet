@@ -16,8 +16,7 @@ pub fn first_difference(a: Signature, b: Signature) -> Size? {
 fn Signature.shortened_if_nested(self) -> Signature? {
   claim if result is some(short) { short.types() == @types() }
 
-  is_nested =
-    @segments.any(segment => segment.item is :pattern(inner) and inner.longest_period() > 1)
+  is_nested = @segments.any(segment => segment.item is :pattern(inner) and inner.has_patterns())
   if is_nested { @shortened() } else { none }
 }
 

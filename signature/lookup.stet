@@ -103,17 +103,17 @@ pub type Outlook =
 
 pub data Cycles { count: Size, size: Size, streaks: Size }
 
-// Whether it pays to go through this many bytes of a pattern's copies a field at a time. That takes
-// more copies the more fields there are, and a long pattern inside makes tighter loops by itself.
-fn has_enough_copies(pattern: Signature, size: Size) -> Bool {
-  if size < 2 * pattern.size { return false }
-  if pattern.segments.size <= 8 and pattern.longest_period() == 1 { return true }
-  pattern.size < 1024 * pattern.segments.size and size >= min(pattern.size / 32, 24) * pattern.size
-}
+// How many streaks and inner patterns the signature is made of, at its top level.
+internal fn Signature.segment_count(self) -> Size { @segments.size }
 
-// Looks at bytes from..to, and finds the outermost pattern that has enough copies at their start,
-// if any.
-pub fn outlook(signature: Signature, from: Size, to: Size) -> Outlook {
+// Looks at bytes from..to, and finds the outermost pattern that has two or more copies at their
+// start, and enough of them. `is_enough` is given a pattern, and how many of the bytes it covers.
+pub fn outlook(
+  signature: Signature,
+  from: Size,
+  to: Size,
+  is_enough: fn(Signature, Size) -> Bool,
+) -> Outlook {
   require from < to <= signature.size
   spec types = signature.types()
   spec phases = signature.phases()
@@ -132,14 +132,14 @@ pub fn outlook(signature: Signature, from: Size, to: Size) -> Outlook {
   match segment.item {
     :element(element) => :uniform(element, size)
     :pattern(pattern) | :rounds(pattern) => {
-      if has_enough_copies(pattern, size) {
+      if size >= 2 * pattern.size and is_enough(pattern, size) {
         (count, streaks) = (size / pattern.size, pattern.segments.size)
         return :cycles(Cycles { count, size: pattern.size, streaks })
       }
 
       phase = (from - segment.start) % pattern.size
       proof signature.in_copy(i, pattern, from)
-      outlook(pattern, phase, min(phase + size, pattern.size))
+      outlook(pattern, phase, min(phase + size, pattern.size), is_enough)
     }
   }
 }
