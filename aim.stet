@@ -3,10 +3,10 @@
 // A byte can be copied twice with no harm, but it can't be added twice. So where a Goal only says
 // which bytes are right, each step here also says that all the others are as they began.
 import ./addresses { all_within }
+import ./blocks { Blocks }
 import ./combine { Operation, combined_bytes }
 import ./distinct { are_distinct }
 import ./elements { is_boundary, is_streak }
-import ./kernels { Blocks }
 import ./layout { Element }
 import ./signature { Signature }
 

@@ -1,7 +1,7 @@
 // The arithmetic of a delivery, and the inner loops that do it.
 import ./aim { Aim, combined_byte, each_combined, gathered }
-import ./gaps { Gaps, mark_spacing }
-import ./kernels { Blocks, Distance, Even, lookahead, outside, prefetch }
+import ./blocks { Blocks, Distance, Even, Listed, Rising, Room, prefetch }
+import ./gaps { Gaps }
 import ./layout { Element }
 import ./transfer { Places }
 
@@ -244,6 +244,10 @@ proof fn sums_alike(aim: Aim, element: Element, portion: [u8], from: Int, size: 
   }
 }
 
+// These three go through their blocks by the same loops as a copy does in kernels.stet. What's
+// left differs on purpose. A copy picks its loop by the direction and the block's size, and may
+// write a byte twice. A sum picks it by the type and the number of elements, and mustn't. A test of
+// which one it is would run for every block, so each has its own functions and its own claims.
 simd fn combine_even(general: Combiner, portion: [u8], edit memory: [u8], places: Even) {
   proved require general.is_right(portion), general.has_done(memory, 0)
   proved require every i in 0..general.blocks.count {
@@ -252,18 +256,13 @@ simd fn combine_even(general: Combiner, portion: [u8], edit memory: [u8], places
 
   claim general.has_done(memory, general.blocks.count)
 
-  Even { start, stride } = places
-  lead = lookahead * stride
   with_combiner(general, combiner => {
-    Blocks { count, size, packed, spacing } = combiner.blocks
-    (room, last) = (memory.size - size, start + (count - 1) * stride)
-    if not (0 <= start <= room and 0 <= last <= room) { panic(outside) }
-    if packed + (count - 1) * spacing > portion.size - size { panic(outside) }
-    for i in 0..count {
+    room = Room(memory, portion, combiner.blocks.size)
+    places.each_block(combiner.blocks, room, (i, address, ahead) => {
       invariant general.has_done(memory, i)
 
-      combiner.combine(portion, edit memory, i, start + i * stride, start + i * stride + lead)
-    }
+      combiner.combine(portion, edit memory, i, address, ahead)
+    })
   })
 }
 
@@ -279,15 +278,14 @@ simd fn combine_listed(
   proved require every i in 0..general.blocks.count { general.is_at(i, origin + offsets[i]) }
   claim general.has_done(memory, general.blocks.count)
 
-  ahead = offsets[min(lookahead, offsets.size - general.blocks.count)..]
+  places = Listed(origin, offsets, general.blocks.count)
   with_combiner(general, combiner => {
-    Blocks { count, size, packed, spacing } = combiner.blocks
-    if packed + (count - 1) * spacing > portion.size - size { panic(outside) }
-    for i in 0..count {
+    room = Room(memory, portion, combiner.blocks.size)
+    places.each_block(combiner.blocks, room, (i, address, ahead) => {
       invariant general.has_done(memory, i)
 
-      combiner.combine(portion, edit memory, i, origin + offsets[i], origin + ahead[i])
-    }
+      combiner.combine(portion, edit memory, i, address, ahead)
+    })
   })
 }
 
@@ -308,23 +306,15 @@ simd fn combine_rising(
 
   claim general.has_done(memory, general.blocks.count)
 
-  gaps = offsets.gaps[first..first + general.blocks.count + mark_spacing]
-  start: Size = origin + offsets.offset(first)
-  far_start: Size = origin + offsets.offset(first + mark_spacing)
+  places = Rising(origin, offsets, first, general.blocks.count)
   with_combiner(general, combiner => {
-    Blocks { count, size, packed, spacing } = combiner.blocks
-    if packed + (count - 1) * spacing > portion.size - size { panic(outside) }
-    room = memory.size - size
-    var address: Int = start, ahead: Int = far_start
-    for i in 0..count {
+    room = Room(memory, portion, combiner.blocks.size)
+    places.each_block(combiner.blocks, room, (i, address, ahead) => {
       invariant general.has_done(memory, i)
-      invariant if i < count { address == origin + offsets.offsets()[first + i] }
+      invariant if i < general.blocks.count { address == origin + offsets.offsets()[first + i] }
 
-      if address > room { panic(outside) }
       combiner.combine(portion, edit memory, i, address, ahead)
-      address += gaps[i]
-      ahead += gaps[i + mark_spacing]
-    }
+    })
   })
 }
 

@@ -2,34 +2,10 @@
 //
 // A call to copy a few bytes costs far more than the copy. So each block is moved as a few pieces
 // of a fixed size, which become single instructions, and a loop over equal blocks chooses them
-// once. The loops mostly wait for memory, so they prefetch the blocks that they'll come to next.
-// They test their first and last blocks' bounds up front, which spares them most of their guards.
-import ./gaps { Gaps, mark_spacing }
+// once. Most of those loops are in blocks.stet.
+import ./blocks { Blocks, Distance, Even, Listed, Rising, Room, lookahead, outside, prefetch }
+import ./gaps { Gaps }
 import ./goal { Goal }
-
-// Any distance within a memory. The range lets the loops add without guards.
-pub type Distance = Int where -(1 << 58) <= it <= 1 << 58
-
-// Block i is at `start + i * stride`.
-pub data Even { start: Distance, stride: Distance }
-
-// Blocks of one size. In the portion, block i is at `packed + i * spacing`.
-pub data Blocks { count: Size, size: Size, packed: Size, spacing: Size }
-
-// The first `count` blocks have been copied.
-pub spec fn Blocks.are_done(self, goal: Goal, target: [u8], count: Int) -> Bool {
-  every i in 0..count {
-    goal.is_done(target, @packed + i * @spacing, @packed + i * @spacing + @size)
-  }
-}
-
-// Block i belongs at this address.
-pub spec fn Blocks.is_at(self, goal: Goal, i: Int, address: Int) -> Bool {
-  goal.has_run(@packed + i * @spacing, address, @size)
-}
-
-// How many blocks ahead the loops prefetch.
-pub const lookahead = 24
 
 // Copies blocks that are evenly spaced in memory.
 pub simd fn copy_even(goal: Goal, source: [u8], edit target: [u8], blocks: Blocks, memory: Even) {
@@ -40,25 +16,12 @@ pub simd fn copy_even(goal: Goal, source: [u8], edit target: [u8], blocks: Block
 
   claim goal.keeps(old target, target) and blocks.are_done(goal, target, blocks.count)
 
-  Blocks { count, size, packed, spacing } = blocks
-  Even { start, stride } = memory
-  lead = lookahead * stride
-  with_mover(goal, size, mover => {
-    (memory_room, portion_room) = mover.rooms(source, target)
-    last = start + (count - 1) * stride
-    if not (0 <= start <= memory_room and 0 <= last <= memory_room) { panic(outside) }
-    if packed + (count - 1) * spacing > portion_room { panic(outside) }
-    for i in 0..count {
+  with_mover(goal, blocks.size, mover => {
+    memory.each_block(blocks, mover.room(source, target), (i, address, ahead) => {
       invariant goal.keeps(old target, target) and blocks.are_done(goal, target, i)
 
-      mover.move(
-        source,
-        edit target,
-        start + i * stride,
-        packed + i * spacing,
-        start + i * stride + lead,
-      )
-    }
+      mover.move(source, edit target, address, blocks.packed + i * blocks.spacing, ahead)
+    })
   })
 }
 
@@ -76,16 +39,13 @@ pub simd fn copy_listed(
   proved require every i in 0..blocks.count { blocks.is_at(goal, i, origin + offsets[i]) }
   claim goal.keeps(old target, target) and blocks.are_done(goal, target, blocks.count)
 
-  Blocks { count, size, packed, spacing } = blocks
-  ahead = offsets[min(lookahead, offsets.size - count)..]
-  with_mover(goal, size, mover => {
-    (_, portion_room) = mover.rooms(source, target)
-    if packed + (count - 1) * spacing > portion_room { panic(outside) }
-    for i in 0..count {
+  places = Listed(origin, offsets, blocks.count)
+  with_mover(goal, blocks.size, mover => {
+    places.each_block(blocks, mover.room(source, target), (i, address, ahead) => {
       invariant goal.keeps(old target, target) and blocks.are_done(goal, target, i)
 
-      mover.move(source, edit target, origin + offsets[i], packed + i * spacing, origin + ahead[i])
-    }
+      mover.move(source, edit target, address, blocks.packed + i * blocks.spacing, ahead)
+    })
   })
 }
 
@@ -106,23 +66,14 @@ pub simd fn copy_rising(
 
   claim goal.keeps(old target, target) and blocks.are_done(goal, target, blocks.count)
 
-  Blocks { count, size, packed, spacing } = blocks
-  gaps = offsets.gaps[first..first + count + mark_spacing]
-  start: Size = origin + offsets.offset(first)
-  far_start: Size = origin + offsets.offset(first + mark_spacing)
-  with_mover(goal, size, mover => {
-    (memory_room, portion_room) = mover.rooms(source, target)
-    if packed + (count - 1) * spacing > portion_room { panic(outside) }
-    var address: Int = start, ahead: Int = far_start
-    for i in 0..count {
+  places = Rising(origin, offsets, first, blocks.count)
+  with_mover(goal, blocks.size, mover => {
+    places.each_block(blocks, mover.room(source, target), (i, address, ahead) => {
       invariant goal.keeps(old target, target) and blocks.are_done(goal, target, i)
-      invariant if i < count { address == origin + offsets.offsets()[first + i] }
+      invariant if i < blocks.count { address == origin + offsets.offsets()[first + i] }
 
-      if address > memory_room { panic(outside) }
-      mover.move(source, edit target, address, packed + i * spacing, ahead)
-      address += gaps[i]
-      ahead += gaps[i + mark_spacing]
-    }
+      mover.move(source, edit target, address, blocks.packed + i * blocks.spacing, ahead)
+    })
   })
 }
 
@@ -159,9 +110,9 @@ pub simd fn copy_columns<width>(
   lead = lookahead * stride
   column_size: Size = count * spacing
   with_mover(goal, size, mover => {
-    (memory_room, portion_room) = mover.rooms(source, target)
-    if packed + (width - 1) * column_size + (count - 1) * spacing > portion_room { panic(outside) }
-    (lowest, highest) = (-min((width - 1) * step, 0), memory_room - max((width - 1) * step, 0))
+    room = mover.room(source, target)
+    if packed + (width - 1) * column_size + (count - 1) * spacing > room.portion { panic(outside) }
+    (lowest, highest) = (-min((width - 1) * step, 0), room.memory - max((width - 1) * step, 0))
     last = start + (count - 1) * stride
     if not (lowest <= start <= highest and lowest <= last <= highest) { panic(outside) }
     for i in 0..count {
@@ -279,8 +230,6 @@ pub simd fn copy_uneven(
   }
 }
 
-pub const outside = "a plan's blocks are inside the memory and the portion"
-
 // How to copy blocks of one size: as their two ends, of this many bytes each, or whole if that's 0.
 type Mover { goal: Goal, size: Size, ends: Size }
   claim @ends == 0 or (@ends is 2 | 4 | 8 | 16 | 32 and @ends <= @size <= 2 * @ends)
@@ -310,11 +259,10 @@ inline fn with_size(goal: Goal, size: Size, run: fn(Mover)) {
   }
 }
 
-// The last places where a block fits, in the memory and in the portion.
-inline fn Mover.rooms(self, source: [u8], target: [u8]) -> (Int, Int) {
+inline fn Mover.room(self, source: [u8], target: [u8]) -> Room {
   match @goal.direction {
-    :pack => (source.size - @size, target.size - @size)
-    :unpack => (target.size - @size, source.size - @size)
+    :pack => Room(source, target, @size)
+    :unpack => Room(target, source, @size)
   }
 }
 
@@ -349,12 +297,6 @@ inline fn Mover.copy_block(self, from: [u8], edit to: [u8]) {
     32 => copy_ends<32>(from, edit to)
     else => to.copy_from(from)
   }
-}
-
-// A small block is seldom split between two cache lines.
-pub inline fn prefetch(memory: [u8], address: Int, size: Size) {
-  memory.prefetch(address)
-  if size > 16 { memory.prefetch(address + size - 1) }
 }
 
 // Copies a block of n to 2n bytes as its first n and its last n, which may overlap.

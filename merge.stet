@@ -5,10 +5,10 @@
 // way.stet chooses among those loops.
 import ./addresses { spread, steps }
 import ./aim { Aim, all_combined, gathered, part_combined, streak_combined }
+import ./blocks { Blocks }
 import ./combine { Operation, combine_blocks, combine_run, combine_short }
 import ./elements { is_boundary, is_periodic, is_streak }
 import ./goal { Goal, written, written_once }
-import ./kernels { Blocks }
 import ./layout { Element }
 import ./shape { Group, Shape }
 import ./signature { Cycles, Signature, element_start, streak_at, streaks_from }

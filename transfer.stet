@@ -1,8 +1,9 @@
 // Copies any range of a shape's bytes between memory and a packed portion.
 import ./addresses { shifted, spread, steps }
+import ./blocks { Blocks, Even }
 import ./gaps { Gaps, mark_spacing }
 import ./goal { Goal }
-import ./kernels { Blocks, Even }
+import ./kernels
 import ./runs { Runs }
 import ./shape { Group, Shape }
 import ./weave { Weave, strand_starts, woven_rounds }
