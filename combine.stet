@@ -8,33 +8,39 @@ import ./transfer { Places }
 // What a delivery does with each element that's sent and the one that memory holds.
 pub type Operation = replace | sum | min | max
 
+// The operations that work something out. A replace is a plain unpack, and never comes here.
+type Arithmetic = sum | min | max
+
+inline fn Operation.arithmetic(self) -> Arithmetic? {
+  match self {
+    :replace => none
+    :sum => Arithmetic.sum
+    :min => Arithmetic.min
+    :max => Arithmetic.max
+  }
+}
+
 // Combines two elements, each given as its bits. Any bits of the result above its width are spare.
-inline fn combined(operation: Operation, element: Element, held: u64, sent: u64) -> u64 {
-  if operation is :replace { return sent }
+inline fn combined(how: Arithmetic, element: Element, held: u64, sent: u64) -> u64 {
   match element {
     :f16 => {
       // An F32 has over twice the precision, so rounding twice is the same as rounding once.
       (a, b) = (F32.from_half_bits(u16.wrap(held)), F32.from_half_bits(u16.wrap(sent)))
-      of_f32(operation, a, b).half_bits()
+      of_f32(how, a, b).half_bits()
     }
-    :f32 => of_f32(operation, F32.from_bits(u32.wrap(held)), F32.from_bits(u32.wrap(sent))).bits()
-    :f64 => of_f64(operation, F64.from_bits(held), F64.from_bits(sent)).bits()
+    :f32 => of_f32(how, F32.from_bits(u32.wrap(held)), F32.from_bits(u32.wrap(sent))).bits()
+    :f64 => of_f64(how, F64.from_bits(held), F64.from_bits(sent)).bits()
     :i8 | :i16 | :i32 | :i64 => {
       // With their sign bits flipped, signed numbers are in the order of unsigned ones.
       sign = u64(1) << (8 * element.size - 1)
-      if operation is :sum {
-        held +% sent
-      } else {
-        of_unsigned(operation, held ^ sign, sent ^ sign) ^ sign
-      }
+      if how is :sum { held +% sent } else { of_unsigned(how, held ^ sign, sent ^ sign) ^ sign }
     }
-    :byte | :u8 | :u16 | :u32 | :u64 => of_unsigned(operation, held, sent)
+    :byte | :u8 | :u16 | :u32 | :u64 => of_unsigned(how, held, sent)
   }
 }
 
-inline fn of_unsigned(operation: Operation, held: u64, sent: u64) -> u64 {
-  match operation {
-    :replace => sent
+inline fn of_unsigned(how: Arithmetic, held: u64, sent: u64) -> u64 {
+  match how {
     :sum => held +% sent
     :min => min(held, sent)
     :max => max(held, sent)
@@ -43,18 +49,16 @@ inline fn of_unsigned(operation: Operation, held: u64, sent: u64) -> u64 {
 
 // `min` and `max` give NaN if either value is one, and count -0 as less than +0. On a type
 // parameter they'd count the zeros as equal, so each float type has its own function.
-inline fn of_f32(operation: Operation, held: F32, sent: F32) -> F32 {
-  match operation {
-    :replace => sent
+inline fn of_f32(how: Arithmetic, held: F32, sent: F32) -> F32 {
+  match how {
     :sum => held + sent
     :min => min(held, sent)
     :max => max(held, sent)
   }
 }
 
-inline fn of_f64(operation: Operation, held: F64, sent: F64) -> F64 {
-  match operation {
-    :replace => sent
+inline fn of_f64(how: Arithmetic, held: F64, sent: F64) -> F64 {
+  match how {
     :sum => held + sent
     :min => min(held, sent)
     :max => max(held, sent)
@@ -64,8 +68,8 @@ inline fn of_f64(operation: Operation, held: F64, sent: F64) -> F64 {
 // The bytes that one element ends with. This defines what combining means.
 pub spec fn combined_bytes(operation: Operation, element: Element, held: [u8], sent: [u8]) -> [u8] {
   opaque
-  if operation is :replace { return sent }
-  bits = combined(operation, element, u64.wrap(little_endian(held)), u64.wrap(little_endian(sent)))
+  how = operation.arithmetic() else return sent
+  bits = combined(how, element, u64.wrap(little_endian(held)), u64.wrap(little_endian(sent)))
   bits.le_bytes()[..element.size]
 }
 
@@ -112,7 +116,8 @@ inline fn combine_one(
       }
   }
 
-  bits = combined(operation, element, load(element, held, at), load(element, sent, at))
+  how = operation.arithmetic() else panic("a replace is a plain unpack")
+  bits = combined(how, element, load(element, held, at), load(element, sent, at))
   store(element, edit held, at, bits)
 }
 
