@@ -16,10 +16,6 @@ fn expect_combined(operation: Operation, element: Element, held: [u8], sent: [u8
   }
 }
 
-fn no_aim() -> Aim {
-  Aim { addresses: proof_only([]), before: proof_only([]), wanted: proof_only([]) }
-}
-
 const numbers: List<Element> = Element.all.filter(element => element is not :byte)
 
 test "each pair of a type's edge values is combined as in the model" {
@@ -35,32 +31,6 @@ test "random values of each type are combined as in the model" (seed: u64) {
   for operation in [Operation.sum, :min, :max] {
     for element in numbers {
       expect_combined(operation, element, rng.bytes(80), rng.bytes(80))
-    }
-  }
-}
-
-test "each inner loop combines its blocks as one run would, and no other byte" {
-  var rng = random.new(1)
-  (operation, element) = (each(Operation.sum, :min, :max), each(numbers))
-  offsets = [0, 50, 100, 150]
-  gaps = Gaps.of(offsets) else panic("the offsets rise")
-  for length in 1..=5 {
-    blocks = Blocks { count: 2, size: length * element.size, packed: 3, spacing: 41 }
-    (before, portion) = (rng.bytes(200), rng.bytes(90))
-    var expected = copy before
-    for (address, at) in [(57, 3), (107, 44)] {
-      combine_run(
-        operation,
-        element,
-        edit expected[address..address + blocks.size],
-        portion[at..at + blocks.size],
-      )
-    }
-
-    for places in [Places.even(4, 50), :listed(offsets), :rising(gaps)] {
-      var memory = copy before
-      combine_blocks(no_aim(), operation, element, portion, edit memory, blocks, 7, places, 1)
-      expect memory == expected
     }
   }
 }

@@ -367,6 +367,28 @@ test "deliveries that are interleaved on the same cells match the model after ea
   }
 }
 
+// Two records in the middle are a batch, in which the run is a field. Each form of plan has its own
+// loops for that, and a sum has one for each type and for each length up to four.
+test "each inner loop combines its blocks as the model does, and no other byte" {
+  var rng = random.new(1)
+  operation = each(Operation.sum, :min, :max)
+  element = each(Element.all.filter(number => number is not :byte))
+  (even, uneven) = ([7, 57, 107, 157], [7, 57, 110, 157])
+  for length in 1..=5 {
+    record: Layout = :group([(43, :run(:u8, 3)), (0, :run(element, length))])
+    for (offsets, long, form) in [(even, 9, "repeat"), (uneven, 9, "list"), (uneven, 3, "rising")] {
+      description: Layout = :list(offsets, record)
+      receiver = receiver_of(description, long)
+      expect receiver.plan.placed is some(placed) and "{placed.shape}".starts_with(form)
+
+      var delivery = receiver.delivery(operation), slow = model.Delivery(description, operation)
+      var memory = rng.bytes(210)
+      size = receiver.plan.size / offsets.size
+      expect_receive(edit delivery, edit slow, edit memory, size, rng.bytes(2 * size))
+    }
+  }
+}
+
 test "mixed types match the model across several tiles" {
   var rng = random.new(each(u64(1), 2, 3))
   record: Layout = :group([(0, :run(:f64, 3)), (25, :run(:i16, 1)), (28, :run(:u8, 3))])
