@@ -35,7 +35,7 @@ pub fn draft(layout: Layout, edit types: Signature, long: Size) -> Placed? fails
   if single_copy(layout) is some(single) {
     // allow(may-not-terminate): it walks down the layout, which the caller has already built.
     item = try draft(single.inner, edit types, long)
-    _ = extent(item).copies(1, single.offset, single.offset)
+    extent(item).check_moved(single.offset)
     return Placed { offset: single.offset + item.offset, shape: take item.shape }
   }
 
@@ -82,7 +82,7 @@ fn draft_copies(
   proof addresses.spread_shift(copy_offsets(layout), item.shape.addresses(), item.offset)
   if layout is :repeat(count, stride, _) {
     last = i128(count - 1) * stride
-    _ = extent(item).copies(count, min(last, 0), max(last, 0))
+    extent(item).check_copies(count, min(last, 0), max(last, 0))
     types.add_items(count, item_types)
     return Placed { offset: item.offset, shape: draft_repeat(count, stride, take item.shape) }
   }
@@ -96,7 +96,7 @@ fn draft_copies(
     (first, last)
   }
 
-  _ = extent(item).copies(offsets.size, lowest, highest)
+  extent(item).check_copies(offsets.size, lowest, highest)
   types.add_items(offsets.size, item_types)
   proof addresses.spread_from_first(offsets, item.shape.addresses())
   Placed { offset: first + item.offset, shape: draft_list(offsets, gaps, take item.shape, long) }
@@ -176,7 +176,7 @@ fn add_members(
     proof next_member(members, i)
     proof addresses.shift_twice(member.addresses(), offset, origin)
     reach = add_member(edit parts, edit types, origin + offset, member, long) else continue
-    moved = reach.copies(1, offset, offset)
+    moved = reach.moved(offset)
     whole = if whole is some(earlier) { earlier.joined(moved) } else { moved }
   }
 
@@ -217,12 +217,12 @@ fn add_part(
   // A single copy that has only runs stays whole, since it may have a small form.
   if single_copy(member) is some(single) and not is_only_runs(single.inner) {
     inside = try add_member(edit parts, edit types, origin + single.offset, single.inner, long)
-    return inside.copies(1, single.offset, single.offset)
+    return inside.moved(single.offset)
   }
 
   part = try draft(member, edit types, long)
   reach = extent(part)
-  _ = reach.copies(1, origin, origin)
+  reach.check_moved(origin)
   parts.push(Int(origin + part.offset), take part.shape)
   reach
 }

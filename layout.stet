@@ -160,6 +160,18 @@ pub fn Extent.copies(self, count: Size, lowest: i128, highest: i128) -> Extent f
   Extent(i128(count) * @size, lowest + @low, highest + @high)
 }
 
+pub inline fn Extent.moved(self, offset: i128) -> Extent fails TooLarge {
+  @copies(1, offset, offset)
+}
+
+// These two refuse a layout that's too large. They come before a shape is built or moved, since
+// that uses plain arithmetic, which would overflow.
+pub inline fn Extent.check_copies(self, count: Size, lowest: i128, highest: i128) fails TooLarge {
+  _ = @copies(count, lowest, highest)
+}
+
+pub inline fn Extent.check_moved(self, offset: i128) fails TooLarge { _ = @moved(offset) }
+
 pub fn Extent.joined(self, other: Extent) -> Extent fails TooLarge {
   Extent(@size + other.size, min(@low, other.low), max(@high, other.high))
 }
