@@ -12,10 +12,11 @@ import ./layout {
 }
 import ./periods { copies }
 import ./runs { Members, Runs }
-import ./shape { Placed, Shape, node_bytes }
+import ./shape { Placed, Shape }
 import ./signature { Signature }
 import ./simplify { Parts, block_heads, from_first, grouped, listed, repeated }
 import ./spacing
+import ./splitting { split_if_worthwhile, whole_bytes }
 import ./weave { Weave, round_pieces, round_places, woven }
 
 // A list is long if it has this many items. Tests pass smaller numbers.
@@ -241,7 +242,9 @@ fn gaps_if_long(offsets: [Int], long: Size) -> Gaps? {
   if offsets.size >= long { Gaps.of(offsets) } else { none }
 }
 
-// Spacing that covers the whole list is found here, just as `listed` would find it.
+// Spacing that covers the whole list is found here, just as `listed` would find it. But a long list
+// of its blocks' heads is only made if it's no larger, which it can be if they're too far apart for
+// gaps. Then the list is split at its stretches if that's worthwhile, and otherwise stays whole.
 fn draft_list(offsets: [Int], take gaps: Gaps?, take inner: Shape, long: Size) -> Shape {
   require offsets.size >= 2, long >= 2
   proved require if gaps is some(rising) { rising.offsets() == anchored(offsets) }
@@ -256,21 +259,15 @@ fn draft_list(offsets: [Int], take gaps: Gaps?, take inner: Shape, long: Size) -
     (heads, first) = (block_heads(offsets, size), offsets[..size])
     proof addresses.spread_blocks(offsets, inner.addresses(), size, heads)
 
-    // Heads that are too far apart for gaps take the room of four gaps each.
     head_gaps = gaps_if_long(heads, long)
-    if gaps is none or head_gaps is not none or size >= 4 or heads.size < long {
+    if heads.size < long or whole_bytes(heads, head_gaps) <= whole_bytes(offsets, gaps) {
       // allow(may-not-terminate): both lists are shorter than this one.
       block = draft_list(first, gaps_if_long(first, long), inner, long)
       return draft_list(heads, head_gaps, block, long)
     }
   }
 
-  is_regular = spacing.is_mostly_regular(offsets.size - 1, (i, j) => {
-    offsets[i + 1] - offsets[i] == offsets[j + 1] - offsets[j]
-  })
-
-  room = spare_bytes + offsets.size * if gaps is none { 8 } else { 2 }
-  if is_regular and not inner.is_draft and listed_within(offsets, inner, room) is some(shape) {
+  if not inner.is_draft and split_if_worthwhile(offsets, gaps, inner) is some(shape) {
     return shape
   }
 
@@ -278,23 +275,6 @@ fn draft_list(offsets: [Int], take gaps: Gaps?, take inner: Shape, long: Size) -
     some(rising) => Shape.rising(rising, inner)
     none => Shape.list(from_first(offsets), inner).as_draft()
   }
-}
-
-// This leaves even the shortest long list room for a few stretches.
-const spare_bytes = 1024
-
-// Simplifies a list, unless that adds more than `room` bytes to its item's. Each stretch has a copy
-// of the item, so a list that leaves out one item in thirty can take a hundred times its own size.
-fn listed_within(offsets: [Int], inner: Shape, room: Int) -> Shape? {
-  require offsets.size >= 1
-  claim if result is some(shape) {
-    shape.addresses() == spread(anchored(offsets), inner.addresses())
-  }
-
-  item_bytes = inner.bytes_kept()
-  if not spacing.might_split_within(offsets, node_bytes + item_bytes, room) { return none }
-  shape = listed(offsets, inner)
-  if shape.bytes_kept() - item_bytes <= room { shape } else { none }
 }
 
 fn draft_group(take parts: Parts) -> Shape {

@@ -205,7 +205,12 @@ pub fn Shape.weave(take weave: Weave) -> Shape {
 
 pub fn Shape.as_draft(take self) -> Shape { Shape { ..self, is_draft: true } }
 
-// How many nodes and offsets the shape is made of, which is about what a copy of it costs.
+// There are two measures of what a shape costs. `weight` is for deciding whether to look for
+// stretches, and `bytes_kept` is for deciding whether to keep the ones that were found.
+
+// How many nodes and offsets the shape is made of. An offset counts as much as a node, however it's
+// stored, because splitting a list at its stretches can turn each into one. So this is what a shape
+// may grow to. How a plan prints depends on it, and mustn't depend on the sizes below.
 pub fn Shape.weight(self) -> Int {
   match @form {
     :run => 1
@@ -221,15 +226,21 @@ pub fn Shape.weight(self) -> Int {
 // About how many bytes a node takes, with its entries in a group.
 pub const node_bytes = 160
 
-// About how many bytes of memory the shape keeps.
+// A list keeps each offset as an Int, and a rising list keeps each gap as a u16. A long group keeps
+// each run's offset and start in 32 bits.
+pub const offset_bytes = 8
+pub const gap_bytes = 2
+const run_bytes = 8
+
+// About how many bytes of memory the shape keeps, in the form that it has now.
 pub fn Shape.bytes_kept(self) -> Int {
   node_bytes + match @form {
     :run => 0
     :repeat(_, _, inner) => inner.bytes_kept()
-    :list(offsets, inner) => 8 * offsets.size + inner.bytes_kept()
+    :list(offsets, inner) => offset_bytes * offsets.size + inner.bytes_kept()
     :group(group) => group.shapes.sum(part => part.bytes_kept())
-    :rising(gaps, inner) => 2 * gaps.count + inner.bytes_kept()
-    :runs(runs) => 8 * runs.count()
+    :rising(gaps, inner) => gap_bytes * gaps.count + inner.bytes_kept()
+    :runs(runs) => run_bytes * runs.count()
     :weave(_) => 0
   }
 }

@@ -124,17 +124,30 @@ pub fn stretches(offsets: [Int], is_alike: fn(Int, Int) -> Bool) -> List<Stretch
     }
   }
 
-  var found = List<Stretch>(), start = 0
-  while start + min_stretch <= offsets.size {
-    if stretch_at(offsets, start, is_alike) is some(stretch) {
-      found.push(stretch)
-      start = stretch.end()
-    } else {
-      start += 1
-    }
-  }
+  var found = List<Stretch>()
+  _ = scan(offsets, is_alike, next => {
+    if next is some(stretch) { found.push(stretch) }
+    true
+  })
 
   found
+}
+
+// Goes along a list, and gives `visit` each stretch, or none for an item that isn't in one. It
+// stops as soon as `visit` returns false, and then returns false too.
+pub inline fn scan(
+  offsets: [Int],
+  is_alike: fn(Int, Int) -> Bool,
+  visit: fn(Stretch?) -> Bool,
+) -> Bool {
+  var start = 0
+  while start + min_stretch <= offsets.size {
+    next = stretch_at(offsets, start, is_alike)
+    if not visit(next) { return false }
+    start = if next is some(stretch) { stretch.end() } else { start + 1 }
+  }
+
+  true
 }
 
 // Returns the stretch with the shortest period that begins at `start`.
@@ -164,28 +177,6 @@ fn stretch_at(offsets: [Int], start: Size, is_alike: fn(Int, Int) -> Bool) -> St
 
   none
 }
-
-// Guesses whether a list can be split at its stretches and kept in `room` bytes, if each stretch
-// takes `stretch_bytes`. One that's like the stretch before it, as a grid's rows are, takes them
-// only until the two are rolled up. This gives up as soon as there's no room.
-pub fn might_split_within(offsets: [Int], stretch_bytes: Int, room: Int) -> Bool {
-  var kept = 0, passing = 0, start = 0, previous = (0, 0, 0)
-  while start + min_stretch <= offsets.size {
-    if stretch_at(offsets, start, (_, _) => true) is some(stretch) {
-      kind: (Int, Int, Int) = (stretch.period, stretch.count, stretch.stride)
-      if kind == previous { passing += stretch_bytes } else { kept += stretch_bytes }
-      (start, previous) = (stretch.end(), kind)
-    } else {
-      (start, kept) = (start + 1, kept + 8)
-    }
-
-    if kept > room or passing > max(4 * room, min_passing_room) { return false }
-  }
-
-  true
-}
-
-const min_passing_room = 1 << 20
 
 const sample_count = 8
 const sample_size = 128
