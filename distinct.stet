@@ -45,6 +45,12 @@ pub proof fn count_stretch(low: Int, high: Int, address: Int) {
   if low < high { count_stretch(low, high - 1, address) }
 }
 
+pub proof fn stretch_has(low: Int, high: Int) {
+  claim every address: Int { stretch(low, high).has(address) == (low <= address < high) } by {
+    count_stretch(low, high, address)
+  }
+}
+
 // The whole has an address at least as often as piece i does.
 proof fn count_in_part(offsets: [Int], pieces: [List<Int>], i: Int, address: Int) {
   require pieces.size == offsets.size, 0 <= i < offsets.size

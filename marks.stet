@@ -18,7 +18,7 @@ pub fn Marks.new(base: Int) -> Marks {
 }
 
 // Adds the addresses low..high, or stops at the first that the set has already, and returns it.
-pub fn Marks.add(edit self, low: Int, high: Int) -> Int? {
+pub inline fn Marks.add(edit self, low: Int, high: Int) -> Int? {
   require @base <= low
   claim if result is some(address) { low <= address < high and (old self).has(address) }
   claim if result is none {

@@ -4,11 +4,10 @@
 // pieces that interleave have their runs visited. Even then, repeats of one stride aren't expanded.
 import ./addresses { all_within, steps }
 import ./distinct { Level, Range, are_distinct, has_twice, keeps_overlaps, nested }
-import ./marks { Marks }
+import ./plane { Plane }
+import ./seen { Seen, are_parts_apart, in_two_of }
 import ./shape { Shape }
-import ./visited {
-  is_in_rows, overlap_by_marking, overlap_by_sorting, overlap_in_plane, shared_byte,
-}
+import ./visited { overlap_in }
 import ./weave { Weave, woven_distinct }
 
 // The byte at this address would be written twice.
@@ -78,34 +77,6 @@ pub fn check_disjoint(shape: Shape, origin: Int) fails Overlap {
   }
 }
 
-// Whether the bounds of the shape's parts are apart. It finds out by whichever way takes less
-// memory.
-fn are_parts_apart(shape: Shape, count: Size, bounds: fn(Int) -> Range) -> Bool {
-  proved require every i in 0..count { bounds(i).low < bounds(i).high }
-  claim if result {
-    every j in 0..count {
-      every i in 0..j { bounds(i).is_apart(bounds(j)) }
-    }
-  }
-
-  if is_sparse(shape, count) { return shared_byte(List.filled_by(count, bounds)) is none }
-  var marks = Marks(shape.low)
-  for j in 0..count {
-    invariant every i in 0..j {
-      every address in bounds(i).low..bounds(i).high { marks.has(address) }
-    }
-
-    Range { low, high } = bounds(j)
-    spec before = marks
-    if marks.add(low, high) is not none { return false }
-    prove every i in 0..j {
-      bounds(i).is_apart(bounds(j)) or before.has(max(low, bounds(i).low))
-    }
-  }
-
-  true
-}
-
 fn are_strands_apart(weave: Weave) -> Bool {
   claim if result { are_distinct(weave.addresses()) }
 
@@ -116,7 +87,7 @@ fn are_strands_apart(weave: Weave) -> Bool {
 
   spec bounds = ranges
   is_crowded = weave.strands.any(strand => strand.stride.abs() < strand.size)
-  if is_crowded or shared_byte(ranges) is not none { return false }
+  if is_crowded or in_two_of(ranges) is not none { return false }
   proof woven_distinct(weave.strands, weave.rounds, bounds)
   true
 }
@@ -159,62 +130,15 @@ fn core_if_apart(shape: Shape) -> read Shape? {
   core
 }
 
-// A Range takes this many bits, with its copy in the sort.
-const bits_per_range = 256
-
-// Whether this many ranges take less memory than a bit for each byte that the shape spans.
-fn is_sparse(shape: Shape, ranges: Int) -> Bool {
-  ranges < (shape.high - shape.low) / bits_per_range
-}
-
-// A run in a plane takes about as much time and memory as this many do elsewhere.
-const cost_in_plane = 16
-
-// Looks at every run by whichever way takes less memory, unless a plane has far fewer to look at.
+// Visits every run, apart from those in any repeats that a plane takes whole.
 fn check_runs(shape: Shape, origin: Int) fails Overlap {
   claim if succeeds { are_distinct(shape.addresses()) }
   claim if fails Overlap { address } { has_twice(shape.addresses(), address - origin) }
 
-  width = max(longest_repeat(shape).stride.abs(), 1)
-  cost = cost_in_plane * runs_in_plane(shape, width)
-  found = if cost < shape.run_count and is_sparse(shape, cost) {
-    overlap_in_plane(shape, width)
-  } else if is_sparse(shape, shape.run_count) {
-    overlap_by_sorting(shape)
-  } else {
-    overlap_by_marking(shape)
+  found = match Plane.if_quicker(shape) {
+    some(plane) => overlap_in(plane, shape)
+    none => overlap_in(Seen(shape, shape.run_count), shape)
   }
 
   if found is some(offset) { fail Overlap { address: origin + offset } }
-}
-
-// The repeat that has the most copies. Its count is 0 if the shape has none.
-fn longest_repeat(shape: Shape) -> Level {
-  var longest = Level { count: 0, stride: 0 }
-  match shape.form {
-    :repeat(count, stride, inner) => {
-      longest = longest_repeat(inner)
-      if count > longest.count { longest = Level { count, stride } }
-    }
-    :list(_, inner) | :rising(_, inner) => longest = longest_repeat(inner)
-    :group(group) => for i in group.nested {
-      found = longest_repeat(group.shapes[i])
-      if found.count > longest.count { longest = found }
-    }
-    :run | :runs(_) | :weave(_) => {}
-  }
-
-  longest
-}
-
-// How many runs `overlap_in_plane` visits.
-fn runs_in_plane(shape: Shape, width: Int) -> Size {
-  match shape.form {
-    :repeat(count, stride, inner) => runs_in_plane(inner, width)
-      * if is_in_rows(stride, width) { 1 } else { count }
-    :list(offsets, inner) => offsets.size * runs_in_plane(inner, width)
-    :rising(gaps, inner) => gaps.count * runs_in_plane(inner, width)
-    :group(group) => group.shapes.sum(part => runs_in_plane(part, width))
-    :run | :runs(_) | :weave(_) => shape.run_count
-  }
 }

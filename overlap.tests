@@ -1,5 +1,6 @@
 import random { Rng }
 import ./layout { Layout }
+import ./marks { Marks }
 import ./model
 import ./simplify { simplify }
 
@@ -18,10 +19,10 @@ fn expect_exact(layout: Layout) {
   expected = model.overlaps(layout)
   for found in [
     overlap(layout),
-    found_by(layout, overlap_by_sorting),
-    found_by(layout, overlap_by_marking),
-    found_by(layout, shape => overlap_in_plane(shape, max(longest_repeat(shape).stride.abs(), 1))),
-    found_by(layout, shape => overlap_in_plane(shape, 7)),
+    found_by(layout, shape => overlap_in(Seen.ranges([]), shape)),
+    found_by(layout, shape => overlap_in(Seen.marks(Marks(shape.low)), shape)),
+    found_by(layout, shape => overlap_in(Plane.along_longest(shape) else Plane(1), shape)),
+    found_by(layout, shape => overlap_in(Plane(7), shape)),
   ] {
     expect if found is some(address) { expected.has(address) } else { expected.is_empty() }
   }

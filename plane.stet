@@ -1,10 +1,14 @@
 // Addresses as rectangles, in a plane whose rows are `width` bytes of memory each. Copies of a run
-// that are one row apart make one or two rectangles, however many there are.
+// that are one row apart make one or two rectangles, however many there are. rows.stet says
+// which repeats those are, and when a plane is used.
 import sorted { Entry, SortedMap }
 import ./addresses { spread, steps, stretch }
-import ./distinct { has_twice }
+import ./distinct { Level, has_twice }
+import ./seen { is_sparse }
+import ./shape { Shape }
+import ./visited { Offer, Store, Visited }
 
-part proofs/plane
+part rows, proofs/plane
 
 // Rows top..bottom of columns left..right.
 data Rectangle { top: Int, bottom: Int, left: Int, right: Int }
@@ -41,7 +45,7 @@ spec fn cover(rectangles: [Rectangle], width: Int, addresses: [Int]) -> Bool {
 }
 
 // The plane has each address as often as the list does.
-pub spec fn Plane.holds(self, addresses: [Int]) -> Bool { cover(@rectangles, @width, addresses) }
+spec fn Plane.has_just(self, addresses: [Int]) -> Bool { cover(@rectangles, @width, addresses) }
 
 // The plane has what the earlier one did, and these addresses too.
 pub spec fn Plane.adds_to(self, earlier: Plane, addresses: [Int]) -> Bool {
@@ -52,13 +56,13 @@ pub spec fn Plane.adds_to(self, earlier: Plane, addresses: [Int]) -> Bool {
 
 pub fn Plane.new(width: Int) -> Plane {
   require width >= 1
-  claim result.width == width and result.holds([])
+  claim result.width == width and result.has_just([])
 
   Plane { width }
 }
 
 // Adds the addresses low..high, as the end of a row, some whole rows and the start of another.
-pub fn Plane.add_run(edit self, low: Int, high: Int) {
+fn Plane.add_range(edit self, low: Int, high: Int) {
   proved require low <= high
   claim @adds_to(old self, stretch(low, high))
 
@@ -95,7 +99,7 @@ fn Rectangle.copies(self, count: Size, is_down: Bool) -> Rectangle {
 
 // Adds copies of an item, which has the addresses in `piece`. If they plainly share an address, it
 // returns that instead.
-pub fn Plane.add_copies(
+fn Plane.add_copies(
   edit self,
   count: Size,
   stride: Int,
@@ -104,8 +108,8 @@ pub fn Plane.add_copies(
 ) -> Int? {
   spec copies = spread(steps(count, stride), piece)
 
-  proved require count >= 2, stride == 0 or stride == @width or stride == -@width
-  proved require item.width == @width, item.holds(piece)
+  proved require count >= 2, @takes_whole(stride)
+  proved require item.width == @width, item.has_just(piece)
   claim if result is some(address) {
     has_twice(copies, address)
   } else {
@@ -135,7 +139,7 @@ pub fn Plane.add_copies(
 
 // Returns an address that was added twice. It goes down the rows, and compares each rectangle with
 // the last ones that had its columns.
-pub fn Plane.shared_byte(take self) -> Int? {
+fn Plane.sweep(take self) -> Int? {
   claim if result is some(address) {
     (old self).count_of(address) >= 2
   } else {

@@ -1,113 +1,91 @@
-// Looks for a byte that a shape selects twice, by visiting each of its runs, or each of its repeats
-// of one stride.
+// Looks for a byte that a shape selects twice, by adding each of its runs to a store.
 import ./addresses { shifted, spread, steps, stretch }
-import ./distinct { Range, are_apart, are_distinct, covered, has_twice }
+import ./distinct { are_distinct, has_twice }
 import ./layout { max_bytes }
-import ./marks { Marks }
-import ./plane { Plane }
 import ./shape { Shape }
-import ./weave { Weave, round_pieces, round_places, strand_starts, woven_rounds }
+import ./weave { Weave, strand_starts, woven_rounds }
 
 // The answer is an address that's in the list twice, or else there isn't one.
 pub spec fn is_verdict(found: Int?, addresses: [Int]) -> Bool {
   if found is some(address) { has_twice(addresses, address) } else { are_distinct(addresses) }
 }
 
-pub fn overlap_by_sorting(shape: Shape) -> Int? {
-  claim is_verdict(result, shape.addresses())
+// What became of a repeat that a store was offered whole.
+pub type Offer = taken | declined | shared(Int)
 
-  var visited = Visited { store: :ranges([]), all: proof_only(shape.addresses()) }
-  if visited.add_shape(shape, 0) is some(address) { return address }
-  :ranges(ranges) = take visited.store else panic("the store keeps its form")
-  spec given = ranges
-  found = shared_byte(ranges)
-  proof if found is some(address) {
-    distinct.count_covered(given, address)
-  } else {
-    distinct.covered_distinct(given)
-  }
+// Somewhere to keep addresses. It may notice that it has one twice as that's added, or only at the
+// end. `before` is the addresses that it has so far, and is only for the claims.
+pub trait Store: Owned {
+  spec holds(self, addresses: [Int]) -> Bool
 
-  found
-}
+  // The length of its rows, if it has any. Adding to it doesn't change that.
+  spec row_size(self) -> Int
 
-pub fn overlap_by_marking(shape: Shape) -> Int? {
-  claim is_verdict(result, shape.addresses())
-
-  var visited = Visited { store: :marks(Marks(shape.low)), all: proof_only(shape.addresses()) }
-  visited.add_shape(shape, 0)
-}
-
-// This doesn't expand a repeat whose stride is 0 or `width`, either way.
-pub fn overlap_in_plane(shape: Shape, width: Int) -> Int? {
-  require width >= 1
-  claim is_verdict(result, shape.addresses())
-
-  var visited = Visited { store: :plane(Plane(width)), all: proof_only(shape.addresses()) }
-  if visited.add_shape(shape, 0) is some(address) { return address }
-  :plane(plane) = take visited.store else panic("the store keeps its form")
-  found = plane.shared_byte()
-  proof if found is none { distinct.each_once(shape.addresses()) }
-  found
-}
-
-// Returns an address that's in two of the ranges.
-pub fn shared_byte(take ranges: List<Range>) -> Int? {
-  proved require every range in ranges { range.low < range.high }
-  claim if result is some(address) {
-    ranges.count(range => range.low <= address < range.high) >= 2
-  } else {
-    are_apart(ranges)
-  }
-
-  if not ranges.is_sorted_by(range => range.low) { ranges.sort_by_int(range => range.low) }
-  for i in 1..ranges.size {
-    invariant every k in 0..i {
-      every j in 0..k { ranges[j].high <= ranges[k].low }
+  add_run(edit self, low: Int, high: Int, before: ProofOnly<List<Int>>) -> Int?
+    proved require low < high, @holds(before)
+    claim @row_size() == (old self).row_size()
+    claim if result is some(address) {
+      has_twice(before + stretch(low, high), address)
+    } else {
+      @holds(before + stretch(low, high))
     }
 
-    if ranges[i].low < ranges[i - 1].high {
-      spec address = ranges[i].low
-      prove ranges[i - 1..i + 1].count(range => range.low <= address < range.high) == 2
-      return ranges[i].low
+  // Adds all the copies in a repeat at `origin`, if the store can do that without expanding it.
+  // `piece` is the addresses of the first copy.
+  offer(
+    edit self,
+    count: Size,
+    stride: Int,
+    inner: Shape,
+    origin: Int,
+    piece: ProofOnly<List<Int>>,
+    before: ProofOnly<List<Int>>,
+  ) -> Offer
+    proved require count >= 2, @holds(before), piece == shifted(inner.addresses(), origin)
+    claim @row_size() == (old self).row_size()
+    claim match result {
+      :taken => @holds(before + spread(steps(count, stride), piece))
+      :declined => @holds(before)
+      :shared(address) => has_twice(spread(steps(count, stride), piece), address)
     }
-  }
 
-  proof permutation_all_pairs(ranges, old ranges, (a, b) => a.is_apart(b))
-  none
+  shared_byte(take self, before: ProofOnly<List<Int>>) -> Int?
+    proved require @holds(before)
+    claim is_verdict(result, before)
 }
 
-type Store = ranges(List<Range>) | marks(Marks) | plane(Plane)
+// Returns a byte that the shape selects twice. The store has to be empty.
+pub fn overlap_in<S: Store>(take store: S, shape: Shape) -> Int? {
+  proved require store.holds([])
+  claim is_verdict(result, shape.addresses())
+
+  var visited = Visited(store, proof_only(shape.addresses()))
+  if visited.add_shape(shape, 0) is some(address) { return address }
+  (take visited.store).shared_byte(proof_only(shape.addresses()))
+}
 
 // The store has the first `done` of all the addresses that are to be visited.
-type Visited { store: Store, all: ProofOnly<List<Int>>, done: ProofOnly<Int> = proof_only(0) }
+pub data Visited<S: Store> { store: S, all: ProofOnly<List<Int>>, done: ProofOnly<Int> }
+
+pub fn Visited.new(take store: S, all: ProofOnly<List<Int>>) -> Visited<S> {
+  Visited { store, all, done: proof_only(0) }
+}
 
 spec fn Visited.is_valid(self) -> Bool {
-  0 <= @done <= @all.size <= max_bytes and match @store {
-    :ranges(ranges) => covered(ranges) == @all[..@done]
-      and every range in ranges { range.low < range.high }
-    :marks(marks) => are_distinct(@all[..@done])
-      and every address: Int { marks.has(address) == @all[..@done].has(address) }
-    :plane(plane) => plane.holds(@all[..@done])
-  }
+  0 <= @done <= @all.size <= max_bytes and @store.holds(@all[..@done])
 }
 
 spec fn Visited.comes_to(self, next: [Int]) -> Bool {
   @is_valid() and @done + next.size <= @all.size and @all[@done..@done + next.size] == next
 }
 
-spec fn Visited.is_past(self, earlier: Visited, size: Int) -> Bool {
+spec fn Visited.is_past(self, earlier: Visited<S>, size: Int) -> Bool {
   @is_valid()
     and @all == earlier.all
     and @done == earlier.done + size
-    and (@store is :marks(_)) == (earlier.store is :marks(_))
-    and @width() == earlier.width()
+    and @store.row_size() == earlier.store.row_size()
 }
 
-spec fn Visited.width(self) -> Int {
-  if @store is :plane(plane) { plane.width } else { 0 }
-}
-
-// Marks stop at the first address that they have already, and return it.
 inline fn Visited.add_run(edit self, low: Int, size: Int) -> Int? {
   proved require size >= 1, @comes_to(stretch(low, low + size))
   claim if result is some(address) {
@@ -117,30 +95,14 @@ inline fn Visited.add_run(edit self, low: Int, size: Int) -> Int? {
   }
 
   spec (before, run) = (@all[..@done], stretch(low, low + size))
-  prove @all[..@done + size] == before + run
-  match edit @store {
-    :ranges(ranges) => ranges.push(Range { low, high: low + size })
-    :marks(marks) => {
-      if marks.add(low, low + size) is some(address) {
-        proof distinct.count_stretch(low, low + size, address)
-        prove @all == before + run + @all[@done + size..]
-        return address
-      }
-
-      proof distinct.distinct_join(before, run)
-      prove every address: Int { run.has(address) == (low <= address < low + size) } by {
-        distinct.count_stretch(low, low + size, address)
-      }
-    }
-    :plane(plane) => plane.add_run(low, low + size)
-  }
-
+  prove @all[..@done + size] == before + run and @all == before + run + @all[@done + size..]
+  if @store.add_run(low, low + size, proof_only(before)) is some(address) { return address }
   @done = proof_only(@done + size)
   none
 }
 
 // Adds each run of a shape whose first byte is at `origin`.
-fn Visited.add_shape(edit self, shape: Shape, origin: Int) -> Int? {
+pub fn Visited.add_shape(edit self, shape: Shape, origin: Int) -> Int? {
   proved require @comes_to(shifted(shape.addresses(), origin))
   claim if result is some(address) {
     has_twice(old @all, address)
@@ -150,14 +112,7 @@ fn Visited.add_shape(edit self, shape: Shape, origin: Int) -> Int? {
 
   match shape.form {
     :run => return @add_run(origin, shape.size)
-    :repeat(count, stride, inner) if @store is :plane(plane) and is_in_rows(stride, plane.width) =>
-      return @add_copies(count, stride, inner, origin)
-    :repeat(count, stride, inner) => for i in 0..count {
-      invariant @is_past(old self, i * inner.size)
-
-      proof addresses.spread_item(steps(count, stride), inner.addresses(), i)
-      if @add_shape(inner, origin + i * stride) is some(address) { return address }
-    }
+    :repeat(count, stride, inner) => return @add_repeat(count, stride, inner, origin)
     :list(offsets, inner) => for i, offset in offsets {
       invariant @is_past(old self, i * inner.size)
 
@@ -194,13 +149,16 @@ fn Visited.add_shape(edit self, shape: Shape, origin: Int) -> Int? {
   none
 }
 
-// Whether a plane this wide takes a repeat's copies all at once.
-pub fn is_in_rows(stride: Int, width: Int) -> Bool { stride == 0 or stride.abs() == width }
-
-fn Visited.add_copies(edit self, count: Size, stride: Int, inner: Shape, origin: Int) -> Int? {
+inline fn Visited.add_repeat(
+  edit self,
+  count: Size,
+  stride: Int,
+  inner: Shape,
+  origin: Int,
+) -> Int? {
   spec copies = shifted(spread(steps(count, stride), inner.addresses()), origin)
 
-  proved require count >= 2, @comes_to(copies), @store is :plane(_), is_in_rows(stride, @width())
+  proved require count >= 2, @comes_to(copies)
   claim if result is some(address) {
     has_twice(old @all, address)
   } else {
@@ -212,14 +170,18 @@ fn Visited.add_copies(edit self, count: Size, stride: Int, inner: Shape, origin:
   prove piece == shifted(inner.addresses(), origin)
   proof addresses.spread_shift(steps(count, stride), inner.addresses(), origin)
   prove @all[..@done + copies.size] == before + copies
-  :plane(plane) = edit @store else panic("the store is a plane")
-  var item = Visited { store: :plane(Plane(plane.width)), all: proof_only(piece) }
+  prove @all == before + copies + @all[@done + copies.size..]
+  match @store.offer(count, stride, inner, origin, proof_only(piece), proof_only(before)) {
+    :taken => @done = proof_only(@done + copies.size)
+    :shared(address) => return address
+    :declined => for i in 0..count {
+      invariant @is_past(old self, i * inner.size)
 
-  // allow(may-not-terminate): `inner` is inside the shape that's being added.
-  if item.add_shape(inner, origin) is some(address) { return address }
-  :plane(first) = item.store else panic("the store keeps its form")
-  if plane.add_copies(count, stride, first, proof_only(piece)) is some(address) { return address }
-  @done = proof_only(@done + copies.size)
+      proof addresses.spread_item(steps(count, stride), inner.addresses(), i)
+      if @add_shape(inner, origin + i * stride) is some(address) { return address }
+    }
+  }
+
   none
 }
 
