@@ -1,8 +1,17 @@
 // Rules that compare two layouts or several calls. Nothing imports this, and it's only for proofs.
+// Each rule is the claim of a `pub` function, which makes the real calls.
 import ./distinct { are_distinct }
 import ./layout { Element, Layout }
 import ./periods { copies, cycled }
 import ./scatter { Delivery, Operation, Overlap, Plan, Receiver, TypesDiffer }
+
+// The plan's bytes are all inside the memory.
+spec fn fits(plan: Plan, memory: [u8]) -> Bool { 0 <= plan.low and plan.high <= memory.size }
+
+// A delivery with this operation isn't refused for a raw byte.
+spec fn can_start(plan: Plan, operation: Operation) -> Bool {
+  operation is :replace or not plan.signature().types().has(:byte)
+}
 
 // Bytes from..to of a message.
 pub data Portion { from: Size, to: Size } where from <= to
@@ -19,7 +28,7 @@ spec fn covers(portions: [Portion], size: Int) -> Bool {
 
 // Packing in portions gives the same message as packing it all at once.
 pub fn packs_the_same(plan: Plan, memory: [u8], portions: [Portion]) -> Bool {
-  proved require 0 <= plan.low, plan.high <= memory.size, covers(portions, plan.size)
+  proved require fits(plan, memory), covers(portions, plan.size)
   claim succeeds and result
 
   var whole = List.filled(plan.size, u8(0)), pieced = List.filled(plan.size, u8(0))
@@ -42,7 +51,7 @@ pub fn unpacks_the_same(
   message: [u8],
   portions: [Portion],
 ) -> Bool {
-  proved require 0 <= receiver.plan.low, receiver.plan.high <= memory.size
+  proved require fits(receiver.plan, memory)
   proved require message.size == receiver.plan.size, covers(portions, message.size)
   claim succeeds and result
 
@@ -73,8 +82,7 @@ pub fn combines_the_same(
   message: [u8],
   portions: [Portion],
 ) -> Bool {
-  proved require 0 <= receiver.plan.low, receiver.plan.high <= memory.size
-  proved require operation is :replace or not receiver.plan.signature().types().has(:byte)
+  proved require fits(receiver.plan, memory), can_start(receiver.plan, operation)
   proved require message.size == receiver.plan.size, covers(portions, message.size)
   claim succeeds and result
 
@@ -91,8 +99,7 @@ fn delivered(
   message: [u8],
   portions: [Portion],
 ) -> List<u8> {
-  proved require 0 <= receiver.plan.low, receiver.plan.high <= memory.size
-  proved require operation is :replace or not receiver.plan.signature().types().has(:byte)
+  proved require fits(receiver.plan, memory), can_start(receiver.plan, operation)
   proved require message.size == receiver.plan.size, covers(portions, message.size)
   spec places = receiver.plan.addresses()
   claim succeeds and result.size == memory.size
@@ -104,44 +111,28 @@ fn delivered(
     result[address] == memory[address] or places.has(address)
   }
 
-  var pieced = copy memory, delivery = receiver.delivery(operation)
-  spec started = delivery
-  for i, Portion { from, to } in portions {
-    // The portions so far have combined the elements that they cover, and no others.
-    invariant delivery.has_combined(started, memory, pieced)
+  var pieced = copy memory, delivery = started(receiver, operation, memory, message)
+  for i, portion in portions {
+    invariant identical(delivery.receiver, receiver) and delivery.operation == operation
+    invariant is_underway(delivery, memory, message, pieced)
     invariant every at in 0..message.size {
-      delivery.has_arrived(at) == has_byte(portions[..i], at)
-        and (not delivery.has_arrived(at) or delivery.message[at] == message[at])
+      if has_byte(portions[..i], at) { delivery.has_arrived(at) }
     }
 
-    spec (earlier, before) = (delivery, pieced)
-    delivery.receive(edit pieced, from, message[from..to])
-    proof delivery.combined_in_turn(started, earlier, memory, before, pieced)
+    carry_on(edit delivery, memory, message, edit pieced, portion)
   }
 
-  prove delivery.message == message
-  prove every at in 0..message.size { delivery.is_whole(at) and not started.is_whole(at) } by {
-    receiver.element_of(at)
-  }
-
+  prove every at in 0..message.size { delivery.is_whole(at) } by { receiver.element_of(at) }
   pieced
 }
 
 // Whatever has come so far, resending just the missing ranges completes the message.
 pub fn resends(edit delivery: Delivery, edit memory: [u8], message: [u8]) -> Bool {
-  proved require 0 <= delivery.receiver.plan.low, delivery.receiver.plan.high <= memory.size
-  proved require message.size == delivery.receiver.plan.size
+  proved require fits(delivery.receiver.plan, memory), message.size == delivery.receiver.plan.size
   claim succeeds and result
 
-  missing = delivery.missing()
-  for i, span in missing {
-    invariant every at in 0..message.size {
-      delivery.has_arrived(at) or any later in missing[i..] { later.from <= at < later.to }
-    }
-
-    delivery.receive(edit memory, span.from, message[span.from..span.to])
-  }
-
+  // This holds for any delivery, so it doesn't matter what the memory began with.
+  resend_missing(edit delivery, [], message, edit memory)
   delivery.is_complete()
 }
 
@@ -153,8 +144,6 @@ spec fn is_same_layout(a: Plan, b: Plan) -> Bool {
   a.addresses() == b.addresses() and a.signature().types() == b.signature().types()
 }
 
-spec fn fits(plan: Plan, memory: [u8]) -> Bool { 0 <= plan.low and plan.high <= memory.size }
-
 // However portions and restarts are mixed, no restart is refused, and resending what's missing at
 // the end leaves the same memory as one delivery of the whole message.
 pub fn resumes_the_same(
@@ -165,7 +154,7 @@ pub fn resumes_the_same(
   events: [Event],
 ) -> Bool {
   proved require fits(receiver.plan, memory), message.size == receiver.plan.size
-  proved require operation is :replace or not receiver.plan.signature().types().has(:byte)
+  proved require can_start(receiver.plan, operation)
   proved require every event in events {
     match event {
       :portion(portion) => portion.to <= message.size
@@ -175,8 +164,7 @@ pub fn resumes_the_same(
 
   claim succeeds and result
 
-  var pieced = copy memory, delivery = receiver.delivery(operation)
-  prove every at in 0..message.size { not delivery.is_whole(at) } by { receiver.element_of(at) }
+  var pieced = copy memory, delivery = started(receiver, operation, memory, message)
   for event in events {
     invariant is_same_layout(delivery.receiver.plan, receiver.plan)
       and delivery.operation == operation
@@ -188,18 +176,7 @@ pub fn resumes_the_same(
     }
   }
 
-  missing = delivery.missing()
-  for i, span in missing {
-    invariant is_same_layout(delivery.receiver.plan, receiver.plan)
-      and delivery.operation == operation
-    invariant is_underway(delivery, memory, message, pieced)
-    invariant every at in 0..message.size {
-      delivery.has_arrived(at) or any later in missing[i..] { later.from <= at < later.to }
-    }
-
-    carry_on(edit delivery, memory, message, edit pieced, Portion { from: span.from, to: span.to })
-  }
-
+  resend_missing(edit delivery, memory, message, edit pieced)
   proof delivery.receiver.same_layout(receiver, operation, memory, message)
   prove every at in 0..message.size { delivery.is_whole(at) } by {
     delivery.receiver.element_of(at)
@@ -207,91 +184,6 @@ pub fn resumes_the_same(
 
   whole = delivered(receiver, operation, memory, message, [Portion { from: 0, to: message.size }])
   delivery.is_complete() and pieced == whole
-}
-
-// Just the whole elements have been combined with what the memory began with, and the delivery has
-// the bytes that have arrived of the others.
-spec fn is_underway(delivery: Delivery, began: [u8], message: [u8], memory: [u8]) -> Bool {
-  places = delivery.receiver.plan.addresses()
-  outcome = delivery.receiver.outcome(delivery.operation, began, message)
-  fits(delivery.receiver.plan, began)
-    and memory.size == began.size
-    and message.size == places.size
-    and (every address in 0..memory.size {
-      memory[address] == began[address] or places.has(address)
-    })
-    and (every at, address in places {
-      memory.get(address)
-        == if delivery.is_whole(at) { outcome.get(at) } else { began.get(address) }
-    })
-    and every at in 0..message.size {
-      delivery.is_whole(at) or not delivery.has_arrived(at) or delivery.message[at] == message[at]
-    }
-}
-
-// A portion keeps the delivery underway.
-fn carry_on(
-  edit delivery: Delivery,
-  began: [u8],
-  message: [u8],
-  edit memory: [u8],
-  portion: Portion,
-) {
-  proved require is_underway(delivery, began, message, memory), portion.to <= message.size
-  claim succeeds and is_underway(delivery, began, message, memory)
-  claim identical(delivery.receiver, old delivery.receiver)
-    and delivery.operation == old delivery.operation
-  claim succeeds and delivery.has_gained(old delivery, portion.from, portion.to)
-
-  delivery.receive(edit memory, portion.from, message[portion.from..portion.to])
-  spec (receiver, earlier) = (delivery.receiver, old delivery)
-  spec outcome = receiver.outcome(delivery.operation, began, message)
-  prove every at in 0..message.size { delivery.is_whole(at) or not earlier.is_whole(at) }
-
-  prove every at in 0..message.size {
-    if delivery.is_whole(at) and not earlier.is_whole(at) {
-      receiver.outcome(delivery.operation, old memory, delivery.message)[at] == outcome[at]
-    }
-  } by {
-    receiver.element_of(at)
-    if delivery.is_whole(at) and not earlier.is_whole(at) {
-      receiver.same_outcome(delivery.operation, old memory, delivery.message, began, message, at)
-    }
-  }
-}
-
-// So does a restart, after which just the elements that were whole have arrived.
-fn restarted(
-  delivery: Delivery,
-  next: Receiver,
-  began: [u8],
-  message: [u8],
-  memory: [u8],
-) -> Delivery {
-  proved require is_underway(delivery, began, message, memory)
-  proved require is_same_layout(next.plan, delivery.receiver.plan), fits(next.plan, began)
-  proved require delivery.operation is :replace or not next.plan.signature().types().has(:byte)
-  claim succeeds and identical(result.receiver, next) and result.operation == delivery.operation
-  claim succeeds and is_underway(result, began, message, memory)
-
-  saved = delivery.missing()
-  resumed = next.resume(delivery.operation, saved)
-  proof next.same_layout(delivery.receiver, delivery.operation, began, message)
-  prove every at in 0..message.size { resumed.has_arrived(at) == delivery.is_whole(at) } by {
-    next.element_of(at)
-
-    // A range that reaches into the element has a byte of it that hadn't arrived.
-    spec (start, end) = (next.element_start(at), next.element_end(at))
-    prove every span in saved {
-      span.to <= start or end <= span.from or not delivery.has_arrived(max(span.from, start))
-    }
-  }
-
-  prove every at in 0..message.size { resumed.is_whole(at) == delivery.is_whole(at) } by {
-    next.element_of(at)
-  }
-
-  resumed
 }
 
 // From end to end, in the layouts' own terms: a message is refused for its types or an overlap
@@ -319,6 +211,130 @@ pub fn delivers(sending: Layout, source: [u8], receiving: Layout, edit target: [
   var message = List.filled(sender.size, u8(0))
   _ = sender.pack(source, 0, edit message)
   receiver.unpack(edit target, 0, message)
+}
+
+// The rules about deliveries all track their progress by `is_underway`. `began` is what the memory
+// held at first, and the functions below are the steps that keep it true.
+
+// Just the whole elements have been combined with what the memory began with, and the delivery has
+// the bytes that have arrived of the others.
+spec fn is_underway(delivery: Delivery, began: [u8], message: [u8], memory: [u8]) -> Bool {
+  places = delivery.receiver.plan.addresses()
+  outcome = delivery.receiver.outcome(delivery.operation, began, message)
+  fits(delivery.receiver.plan, began)
+    and memory.size == began.size
+    and message.size == places.size
+    and (every address in 0..memory.size {
+      memory[address] == began[address] or places.has(address)
+    })
+    and (every at, address in places {
+      memory.get(address)
+        == if delivery.is_whole(at) { outcome.get(at) } else { began.get(address) }
+    })
+    and every at in 0..message.size {
+      delivery.is_whole(at) or not delivery.has_arrived(at) or delivery.message[at] == message[at]
+    }
+}
+
+// A new delivery is underway.
+fn started(receiver: Receiver, operation: Operation, memory: [u8], message: [u8]) -> Delivery {
+  proved require fits(receiver.plan, memory), can_start(receiver.plan, operation)
+  proved require message.size == receiver.plan.size
+  claim succeeds and identical(result.receiver, receiver) and result.operation == operation
+  claim succeeds and is_underway(result, memory, message, memory)
+
+  delivery = receiver.delivery(operation)
+  prove every at in 0..message.size { not delivery.is_whole(at) } by { receiver.element_of(at) }
+  delivery
+}
+
+// A portion brings its bytes to any delivery, and keeps it underway if it was.
+fn carry_on(
+  edit delivery: Delivery,
+  began: [u8],
+  message: [u8],
+  edit memory: [u8],
+  portion: Portion,
+) {
+  spec was_underway = is_underway(old delivery, began, message, old memory)
+  proved require fits(delivery.receiver.plan, memory)
+  proved require portion.to <= message.size, message.size == delivery.receiver.plan.size
+  claim if was_underway { is_underway(delivery, began, message, memory) }
+  claim identical(delivery.receiver, old delivery.receiver)
+    and delivery.operation == old delivery.operation
+  claim succeeds and delivery.has_gained(old delivery, portion.from, portion.to)
+
+  delivery.receive(edit memory, portion.from, message[portion.from..portion.to])
+  spec (receiver, earlier) = (delivery.receiver, old delivery)
+  spec outcome = receiver.outcome(delivery.operation, began, message)
+  prove every at in 0..message.size { delivery.is_whole(at) or not earlier.is_whole(at) }
+
+  prove every at in 0..message.size {
+    if was_underway and delivery.is_whole(at) and not earlier.is_whole(at) {
+      receiver.outcome(delivery.operation, old memory, delivery.message)[at] == outcome[at]
+    }
+  } by {
+    receiver.element_of(at)
+    if was_underway and delivery.is_whole(at) and not earlier.is_whole(at) {
+      receiver.same_outcome(delivery.operation, old memory, delivery.message, began, message, at)
+    }
+  }
+}
+
+// So does resending what's missing, after which every byte has arrived.
+fn resend_missing(edit delivery: Delivery, began: [u8], message: [u8], edit memory: [u8]) {
+  spec was_underway = is_underway(old delivery, began, message, old memory)
+  proved require fits(delivery.receiver.plan, memory), message.size == delivery.receiver.plan.size
+  claim if was_underway { is_underway(delivery, began, message, memory) }
+  claim identical(delivery.receiver, old delivery.receiver)
+    and delivery.operation == old delivery.operation
+  claim succeeds and every at in 0..message.size { delivery.has_arrived(at) }
+
+  missing = delivery.missing()
+  for i, span in missing {
+    invariant identical(delivery.receiver, old delivery.receiver)
+      and delivery.operation == old delivery.operation
+    invariant if was_underway { is_underway(delivery, began, message, memory) }
+    invariant every at in 0..message.size {
+      delivery.has_arrived(at) or any later in missing[i..] { later.from <= at < later.to }
+    }
+
+    carry_on(edit delivery, began, message, edit memory, Portion { from: span.from, to: span.to })
+  }
+}
+
+// A restart keeps a delivery underway too. Then just the elements that were whole have arrived.
+fn restarted(
+  delivery: Delivery,
+  next: Receiver,
+  began: [u8],
+  message: [u8],
+  memory: [u8],
+) -> Delivery {
+  proved require is_underway(delivery, began, message, memory)
+  proved require is_same_layout(next.plan, delivery.receiver.plan), fits(next.plan, began)
+  proved require can_start(next.plan, delivery.operation)
+  claim succeeds and identical(result.receiver, next) and result.operation == delivery.operation
+  claim succeeds and is_underway(result, began, message, memory)
+
+  saved = delivery.missing()
+  resumed = next.resume(delivery.operation, saved)
+  proof next.same_layout(delivery.receiver, delivery.operation, began, message)
+  prove every at in 0..message.size { resumed.has_arrived(at) == delivery.is_whole(at) } by {
+    next.element_of(at)
+
+    // A range that reaches into the element has a byte of it that hadn't arrived.
+    spec (start, end) = (next.element_start(at), next.element_end(at))
+    prove every span in saved {
+      span.to <= start or end <= span.from or not delivery.has_arrived(max(span.from, start))
+    }
+  }
+
+  prove every at in 0..message.size { resumed.is_whole(at) == delivery.is_whole(at) } by {
+    next.element_of(at)
+  }
+
+  resumed
 }
 
 // The type check compares the type of each byte. That's the same as comparing the elements.
