@@ -1,5 +1,6 @@
 import random { Rng }
 import ./model
+import ./support/samples { wide_record }
 
 const double: Layout = :run(:f64, 1)
 
@@ -528,7 +529,7 @@ test "records of mixed fields are combined once, from small portions that come b
   int: Layout = :run(:i32, 1)
   description: Layout = each(
     Layout.repeat(1000, 64, :group([(0, double), (16, int), (32, double), (48, int)])),
-    :repeat(1000, 480, model.wide_record(30)),
+    :repeat(1000, 480, wide_record(30)),
   )
   (operation, outcome) = each((Operation.sum, 3), (:max, 2), (:min, 1))
   receiver = receiver_of(description)

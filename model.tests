@@ -184,18 +184,6 @@ pub fn random_share(edit rng: Rng, count: Size, share: F64, item_size: Int) -> L
   List.filled_by(count, i => i * item_size).filter(_ => rng.chance(share))
 }
 
-// A record whose fields are 16 bytes apart, and are i32s and f64s in longer and longer turns.
-pub fn wide_record(fields: Size) -> Layout {
-  :group(
-    List.filled_by(fields, i => (16 * i, :run(if i.isqrt() % 2 == 0 { :i32 } else { :f64 }, 1)))
-  )
-}
-
-// Returns the offsets of `count` wide records, without about `percent` of them.
-pub fn particle_offsets(count: Size, percent: Int) -> List<Int> {
-  List.filled_by(count, i => i).filter(i => i * i % 1_000_003 % 100 >= percent).map(i => 480 * i)
-}
-
 // Returns a group of runs of up to `longest` elements, some of which touch the one before them.
 pub fn random_runs(
   edit rng: Rng,

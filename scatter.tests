@@ -2,6 +2,7 @@ import random { Rng }
 import sim
 import ./model
 import ./simplify { simplify }
+import ./support/samples { chosen_offsets, wide_record }
 
 const double: Layout = :run(:f64, 1)
 
@@ -134,16 +135,16 @@ fn kept_bytes(plan: Plan) -> Int {
 }
 
 test "a plan of nearly all the particles keeps about two bytes for each" {
-  offsets = model.particle_offsets(40_000, each(10, 3, 1))
-  description: Layout = :list(offsets, model.wide_record(each(1, 4, 30)))
+  offsets = chosen_offsets(40_000, each(10, 3, 1))
+  description: Layout = :list(offsets, wide_record(each(1, 4, 30)))
   expect kept_bytes(Plan(description)) < 3 * offsets.size
   expect sim.bytes_allocated(() => _ = Plan(description)) < 25 * offsets.size
 }
 
 test "a list keeps two bytes an offset beside members that select far more than it does" {
-  offsets = model.particle_offsets(40_000, 3)
+  offsets = chosen_offsets(40_000, 3)
   columns = List.filled_by(20, i => (8 * i, Layout.repeat(1 << 30, 999, double)))
-  plan = Plan(:group(columns + [(0, :list(offsets, model.wide_record(4)))]))
+  plan = Plan(:group(columns + [(0, :list(offsets, wide_record(4)))]))
   expect kept_bytes(plan) < 3 * offsets.size
 }
 
@@ -165,7 +166,7 @@ fn random_selection(edit rng: Rng, count: Size, stride: Int) -> List<Int> {
 test "a long list's plan keeps two bytes an offset if they rise, and eight if not" (seed: u64) {
   var rng = random.new(seed)
   fields = [1, 1, 4, 17, 30, 40][rng.below(6)]
-  record = model.wide_record(fields)
+  record = wide_record(fields)
   var offsets = random_selection(edit rng, 10_000, if rng.chance(0.3) { 4 } else { 16 * fields })
   var bytes_each = 2
   if rng.chance(0.2) {
@@ -510,16 +511,16 @@ test "records are received field by field at once, however many there are" {
 fn allowed_for_check(plan: Plan) -> Int { 4 * (plan.high - plan.low) / 8 + 1000 }
 
 test "refusing one repeated particle takes about a bit for each byte spanned" {
-  var offsets = model.particle_offsets(4000, 10)
+  var offsets = chosen_offsets(4000, 10)
   again = offsets[each(0, offsets.size - 1)]
   offsets.push(again)
-  plan = Plan(:list(offsets, model.wide_record(30)))
+  plan = Plan(:list(offsets, wide_record(30)))
   var named = -1
   used = sim.bytes_allocated(() => {
     _ = plan.receiver(plan.signature(), plan.high) catch Overlap(e) { named = e.address }
   })
 
-  expect model.addresses(model.wide_record(30)).has(named - again)
+  expect model.addresses(wide_record(30)).has(named - again)
   expect used <= allowed_for_check(plan)
 
   // It may still be sent.
@@ -530,7 +531,7 @@ test "refusing one repeated particle takes about a bit for each byte spanned" {
 test "checking any long list or group takes about a bit for each byte spanned" (seed: u64) {
   var rng = random.new(seed)
   fields = [1, 1, 2, 4, 30][rng.below(5)]
-  record = model.wide_record(fields)
+  record = wide_record(fields)
   var offsets = random_selection(edit rng, 1000, if fields == 1 { 4 } else { 16 * fields })
   if rng.chance(0.3) { rng.shuffle(edit offsets) }
   has_repeat = rng.chance(0.7)

@@ -1,6 +1,7 @@
 // Times a sum against a plain unpack of the same message, in order and by 64 KiB.
 import random
 import scatter { Axis, Element, Layout, Plan }
+import /support/samples { Field, record }
 
 const portion_size = 64 * 1024
 const rounds = 15
@@ -65,27 +66,11 @@ fn particles(chosen: [Int], take field: Layout) -> Layout {
   :list(chosen.map(i => 96 * i), :group([(24, :run(:f64, 3)), (64, field)]))
 }
 
-// Fields that are `spacing` apart, or side by side if that's none.
-fn record(types: [Element], spacing: Size?) -> Layout {
-  var members = List<(Int, Layout)>(), offset = 0
-  for element in types {
-    members.push((offset, :run(element, 1)))
-    offset += spacing else element.size
-  }
-
-  :group(members)
-}
-
-// Each layout has about 8 million fields.
-fn compare_records() {
-  for fields in [4, 30, 300] {
-    (count, stride) = (8 * population / fields, 16 * fields)
-    turns = List.filled_by(fields, i => if i.isqrt() % 2 == 0 { Element.i32 } else { :f64 })
-    pairs = List.filled_by(fields, i => if i % 2 == 0 { Element.f64 } else { :i32 })
-    compare("{fields} fields, in long turns", :repeat(count, stride, record(turns, 16)))
-    compare("{fields} fields, in pairs", :repeat(count, stride, record(pairs, 16)))
-    compare("{fields} fields, in pairs that touch", :repeat(count, 7 * fields, record(pairs, none)))
-  }
+// An f64 and then an i32, over and over with no gaps.
+fn touching_pairs(fields: Size) -> Layout {
+  record(List.filled_by(fields, i => {
+    Field { offset: 12 * (i / 2) + 8 * (i % 2), element: if i % 2 == 0 { :f64 } else { :i32 } }
+  }))
 }
 
 fn main() {
@@ -111,9 +96,14 @@ fn main() {
     compare("{percent}% of cells, shuffled", cells(chosen, :f64, 1))
   }
 
-  compare_records()
+  // Each has about 8 million fields. test/records.sh times records whose fields lie apart.
+  for fields in [4, 30, 300] {
+    records: Layout = :repeat(8 * population / fields, 7 * fields, touching_pairs(fields))
+    compare("{fields} fields, in pairs that touch", records)
+  }
+
   var offsets = List.filled_by(population, i => 16 * i)
   rng.shuffle(edit offsets)
-  pair = record([:f64, :i32], none)
+  pair = touching_pairs(2)
   compare("shuffled pairs, as a group", :group(offsets.map(offset => (offset, pair))))
 }

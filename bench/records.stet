@@ -1,6 +1,7 @@
 // Sums repeats and lists of one record, and fails if that is wrong or takes too many unpacks.
 import random { Rng }
-import scatter { Element, Layout, Plan }
+import scatter { Element, Plan }
+import /support/samples { Field, chosen_offsets, is_chosen, record, spaced, wide_fields }
 
 const portion_size = 64 * 1024
 const population = 1_000_000
@@ -9,16 +10,6 @@ const population = 1_000_000
 // fields. The rest allows for a busy machine.
 fn max_slowdown(fields: Size) -> F64 {
   if fields < 100 { 4.5 } else { 8.0 }
-}
-
-data Field { offset: Size, element: Element }
-
-fn spaced(types: [Element]) -> List<Field> {
-  List.filled_by(types.size, i => Field { offset: 16 * i, element: types[i] })
-}
-
-fn wide(fields: Size) -> List<Field> {
-  spaced(List.filled_by(fields, i => if i.isqrt() % 2 == 0 { :i32 } else { :f64 }))
 }
 
 // One record's bytes, with the value in each field and 0x55 between them.
@@ -45,10 +36,8 @@ fn by_portions<E>(size: Size, work: fn(Int, Int) fails E) -> F64 fails E {
 
 // Leaves out about `percent` of the records. With none left out, the layout is a repeat.
 fn check(name: Str, fields: [Field], stride: Size, count: Size, percent: Int) {
-  record: Layout = :group(fields.map(field => (field.offset, :run(field.element, 1))))
-  is_chosen = List.filled_by(count, i => i * i % 1_000_003 % 100 >= percent)
-  offsets = List.filled_by(count, i => i * stride).filter(offset => is_chosen[offset / stride])
-  plan = Plan(if percent == 0 { :repeat(count, stride, record) } else { :list(offsets, record) })
+  (item, offsets) = (record(fields), chosen_offsets(count, percent, stride))
+  plan = Plan(if percent == 0 { :repeat(count, stride, item) } else { :list(offsets, item) })
   receiver = plan.receiver(plan.signature(), count * stride)
 
   (ones, threes) = (filled(fields, stride, 1), filled(fields, stride, 3))
@@ -67,9 +56,8 @@ fn check(name: Str, fields: [Field], stride: Size, count: Size, percent: Int) {
   }
 
   for i in 0..count {
-    if memory[i * stride..(i + 1) * stride] != if is_chosen[i] { threes[..] } else { ones[..] } {
-      panic("{name}: record {i} is wrong")
-    }
+    expected = if is_chosen(i, percent) { threes[..] } else { ones[..] }
+    if memory[i * stride..(i + 1) * stride] != expected { panic("{name}: record {i} is wrong") }
   }
 
   Console.print("{name}, {100 - percent}%: {(summing / unpacking).to_fixed(1)} unpacks")
@@ -92,8 +80,8 @@ fn random_fields(edit rng: Rng, count: Size) -> List<Field> {
 fn main() {
   for percent in [0, 10, 3] {
     check("two pairs", spaced([:f64, :i32, :f64, :i32]), 64, population, percent)
-    check("17 fields", wide(17), 480, population, percent)
-    check("30 fields", wide(30), 480, population, percent)
+    check("17 fields", wide_fields(17), 480, population, percent)
+    check("30 fields", wide_fields(30), 480, population, percent)
   }
 
   var rng = random.new(1)

@@ -2,27 +2,10 @@
 // never falls, so what may take the least comes first.
 import scatter { Layout, Overlap, Plan }
 import unix { Process }
+import /support/samples { chosen_offsets, particle_size, wide_record }
 
 const population = 4_000_000
-const record_size = 480
 const megabyte = 1_000_000
-
-fn record(fields: Size) -> Layout {
-  :group(
-    List.filled_by(fields, i => (16 * i, :run(if i.isqrt() % 2 == 0 { :i32 } else { :f64 }, 1)))
-  )
-}
-
-// Leaves out about `percent` of the particles, and has room for one more.
-fn chosen(percent: Int) -> List<Int> {
-  var offsets = List<Int>()
-  offsets.reserve_exact(population + 1)
-  for i in 0..population {
-    if i * i % 1_000_003 % 100 >= percent { offsets.push(record_size * i) }
-  }
-
-  offsets
-}
 
 fn peak() -> Int {
   :ok(_, _, bytes) = Process.resource_usage() else panic("the peak memory can't be read")
@@ -36,9 +19,9 @@ fn expect_peak(name: Str, before: Int, allowed: Int) {
 
 // The plans are all kept, so the peak shows both what they keep and what making one takes.
 fn plan_nearly_all(percent: Int, count: Size, size: Size) {
-  offsets = chosen(percent)
+  offsets = chosen_offsets(population, percent)
   if offsets.size != count { panic("the list has the wrong particles") }
-  layouts = [30, 4, 1].map(fields => Layout.list(offsets, record(fields)))
+  layouts = [30, 4, 1].map(fields => Layout.list(offsets, wide_record(fields)))
   before = peak()
   plans = layouts.map(layout => Plan(layout))
   for plan in plans { _ = plan.receiver(plan.signature(), plan.high) }
@@ -47,11 +30,11 @@ fn plan_nearly_all(percent: Int, count: Size, size: Size) {
 }
 
 fn refuse(again: Int) {
-  var offsets = chosen(10)
+  var offsets = chosen_offsets(population, 10)
   offsets.push(again)
-  plan = Plan(:list(offsets, record(30)))
+  plan = Plan(:list(offsets, wide_record(30)))
   _ = plan.receiver(plan.signature(), plan.high) catch Overlap(e) {
-    if not again <= e.address < again + record_size { panic("another particle was named") }
+    if not again <= e.address < again + particle_size { panic("another particle was named") }
     return
   }
 
