@@ -227,7 +227,7 @@ This is where the proofs stop. Most of these are compared with a slow model that
 - A late position is reached without walking through what comes before it. test/seek.stet times that in each form that a long plan can have, against a plan with a thousandth of the items.
 - The sum, min or max of two elements is right. The claims use the same function for that as the code does, so each type's edge values and random ones are compared with the model's own arithmetic.
 - A refused `receive` gives the same failure as `unpack`.
-- Starting a delivery, resuming it and giving it a late portion don't walk through the message, which test/deliveries.stet times. It keeps at most two unfinished elements for each missing range.
+- Starting a delivery, resuming it and giving it a late portion don't walk through the message, which test/seek.stet times. It keeps at most two unfinished elements for each missing range.
 - Simplifying never splits an element between two runs. A sum, min or max checks that on every call, and would panic.
 - A sum of records takes only a few unpacks, which test/records.sh times. A long list's plan and its check for an overlap keep to their memory, which test/memory.stet measures.
 - Huge repeats' types are compared without expanding them, on random nestings of the same types. Nor are they expanded to look for an overlap, unless repeats with different strides interleave in a way that the strides alone don't settle. So a group that has a repeat for each field of a record is accepted or refused at once, however many records there are.

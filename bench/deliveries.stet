@@ -2,49 +2,21 @@
 import random
 import scatter { Axis, Element, Layout, Plan }
 import /support/samples { Field, record }
+import /support/timing
 
-const portion_size = 64 * 1024
 const rounds = 15
 const side = 256
 const population = 1_000_000
 
-// Returns the microseconds that a call takes.
-fn time<E>(work: fn() fails E) -> F64 fails E {
-  start = Clock.monotonic()
-  var calls = 0
-  while Clock.monotonic() - start < 5ms {
-    work()
-    calls += 1
-  }
-
-  1e6 * (Clock.monotonic() - start).float_seconds() / F64(calls)
-}
-
-// Prints the best times. The two take turns, so that a busy spell slows them both.
+// Prints the best times, in microseconds.
 fn compare(name: Str, layout: Layout) {
   plan = Plan(layout)
   receiver = plan.receiver(plan.signature(), plan.high)
   message = List.filled(plan.size, u8(0x21))
-  var memory = List.filled(plan.high, u8(0)), unpacking = F64.infinity(), summing = F64.infinity()
-  for _ in 0..rounds {
-    unpacking = min(
-      unpacking,
-      time(
-        () => for at in 0..plan.size by portion_size {
-          receiver.unpack(edit memory, at, message[at..min(at + portion_size, plan.size)])
-        }
-      ),
-    )
-
-    summing = min(summing, time(() => {
-      var delivery = receiver.delivery(:sum)
-      for at in 0..plan.size by portion_size {
-        delivery.receive(edit memory, at, message[at..min(at + portion_size, plan.size)])
-      }
-    }))
-  }
-
-  columns = [unpacking, summing, summing / unpacking].map(n => n.to_fixed(1).pad_start(10))
+  var memory = List.filled(plan.high, u8(0))
+  (unpacking, summing) = timing.unpack_and_sum(rounds, receiver, edit memory, message)
+  columns =
+    [1e6 * unpacking, 1e6 * summing, summing / unpacking].map(n => n.to_fixed(1).pad_start(10))
   Console.print(name.pad_end(36) + columns.join(""))
 }
 

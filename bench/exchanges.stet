@@ -2,6 +2,7 @@
 // an argument, it runs only the exchanges whose names contain it.
 import random { Rng }
 import scatter { Axis, Layout, Plan, Receiver, Signature }
+import /support/timing { seconds }
 
 const steps = 7
 const portion_sizes = [8 * 1024, 64 * 1024]
@@ -48,9 +49,9 @@ fn Simulation.time_kept(edit self, name: Str, layouts: [(Layout, Layout)]) {
   if not name.contains(@filter) { return }
   channels = layouts.map(((sending, receiving)) => Channel(sending, receiving, @target.size))
   @time(name, (source, edit buffer, edit target) => {
-    start = Clock.monotonic()
-    for channel in channels { channel.send(source, edit buffer, edit target) }
-    Times { planning: 0s, sending: Clock.monotonic() - start }
+    sending =
+      seconds(() => for channel in channels { channel.send(source, edit buffer, edit target) })
+    Times { planning: 0, sending }
   })
 }
 
@@ -59,28 +60,26 @@ fn Simulation.time_anew(edit self, name: Str, describe: fn() -> (Layout, Layout)
   if not name.contains(@filter) { return }
   @time(name, (source, edit buffer, edit target) => {
     (sending, receiving) = describe()
-    described = Clock.monotonic()
-    channel = Channel(sending, receiving, target.size)
-    planned = Clock.monotonic()
-    channel.send(source, edit buffer, edit target)
-    Times { planning: planned - described, sending: Clock.monotonic() - planned }
+    var channels = List<Channel>()
+    planning = seconds(() => channels.push(Channel(sending, receiving, target.size)))
+    Times { planning, sending: seconds(() => channels[0].send(source, edit buffer, edit target)) }
   })
 }
 
 // The rest of a step is mostly the caller's own work, of making its layouts and dropping them.
-data Times { planning: Duration, sending: Duration }
+data Times { planning: F64, sending: F64 }
 
 // Prints a row of median times. The checksum of what was received lets two builds be compared.
 fn Simulation.time<E>(edit self, name: Str, step: fn([u8], edit [u8], edit [u8]) -> Times fails E)
     fails E {
   @target.fill(0)
-  var describing = List<Duration>(), planning = List<Duration>(), sending_columns = ""
+  var describing = List<F64>(), planning = List<F64>(), sending_columns = ""
   for portion_size in portion_sizes {
-    var buffer = List.filled(portion_size, u8(0)), sending = List<Duration>()
+    var buffer = List.filled(portion_size, u8(0)), sending = List<F64>()
     for _ in 0..steps {
-      start = Clock.monotonic()
-      times = step(@source, edit buffer, edit @target)
-      describing.push(Clock.monotonic() - start - times.planning - times.sending)
+      var times = Times { planning: 0, sending: 0 }
+      whole = seconds(() => times = step(@source, edit buffer, edit @target))
+      describing.push(whole - times.planning - times.sending)
       planning.push(times.planning)
       sending.push(times.sending)
     }
@@ -98,8 +97,8 @@ fn Simulation.time<E>(edit self, name: Str, step: fn([u8], edit [u8], edit [u8])
 }
 
 // Returns the middle time in milliseconds, as a column.
-fn median(times: [Duration]) -> Text {
-  (times.sorted()[times.size / 2].float_seconds() * 1e3).to_fixed(2).pad_start(10)
+fn median(times: [F64]) -> Text {
+  (1e3 * times.sorted_by(time => time)[times.size / 2]).to_fixed(2).pad_start(10)
 }
 
 fn slab(axis: Int, start: Size, depth: Size) -> Layout {

@@ -2,8 +2,8 @@
 // agree. The argument is the side of the grid, and everything else is scaled to match.
 import random
 import scatter { Layout, Plan }
+import /support/timing
 
-const portion_size = 64 * 1024
 const rounds = 7
 const double: Layout = :run(:f64, 1)
 
@@ -89,20 +89,7 @@ fn Load.unpack(self, pieces: Pieces, edit memory: [u8], message: [u8]) {
 
 // Returns the best of several times, in microseconds, as a column.
 fn best_time<E>(work: fn() fails E) -> Text fails E {
-  var best = F64.infinity()
-  for _ in 0..rounds {
-    start = Clock.monotonic()
-    var calls = 0
-    while Clock.monotonic() - start < 5ms {
-      // Short work is run in ever longer bursts, so that reading the clock hardly counts.
-      for _ in 0..=calls { work() }
-      calls += calls + 1
-    }
-
-    best = min(best, (Clock.monotonic() - start).float_seconds() / F64(calls))
-  }
-
-  (best * 1e6).to_fixed(1).pad_start(10)
+  (1e6 * timing.best_seconds(rounds, work)).to_fixed(1).pad_start(10)
 }
 
 // Prints one row, and returns whether the package and the loop agreed.
@@ -115,19 +102,14 @@ fn compare(load: Load, pieces: Pieces, memory: [u8]) -> Bool {
   row += best_time(() => { receiver = plan.receiver(plan.signature(), memory.size) })
 
   var message = List.filled(plan.size, u8(0)), expected_message = List.filled(plan.size, u8(0))
-  row += best_time(
-    () => for at in 0..plan.size by portion_size {
-      _ = plan.pack(memory, at, edit message[at..min(at + portion_size, plan.size)])
-    }
-  )
+  row += best_time(() => {
+    timing.by_portions(plan.size, (at, to) => _ = plan.pack(memory, at, edit message[at..to]))
+  })
+
   row += best_time(() => load.pack(pieces, memory, edit expected_message))
 
   var received = List.filled(memory.size, u8(0)), expected = List.filled(memory.size, u8(0))
-  row += best_time(
-    () => for at in 0..plan.size by portion_size {
-      receiver.unpack(edit received, at, message[at..min(at + portion_size, plan.size)])
-    }
-  )
+  row += best_time(() => timing.unpack(receiver, edit received, message))
   row += best_time(() => load.unpack(pieces, edit expected, message))
 
   Console.print(row)

@@ -1,12 +1,12 @@
-// Sums long messages through the built package, and times what mustn't depend on their length.
+// Sums long messages through the built package, from millions of portions or of saved ranges.
 import random
-import scatter { Layout, Plan, Receiver, Span }
+import scatter { Plan, Receiver, Span }
+import /support/timing
 
 const count = 1_000_000
-const double: Layout = :run(:f64, 1)
 
-fn receiver_of(layout: Layout) -> Receiver {
-  plan = Plan(layout)
+fn all_cells() -> Receiver {
+  plan = Plan(:run(:f64, count))
   plan.receiver(plan.signature(), plan.high)
 }
 
@@ -23,19 +23,19 @@ fn sum_shuffled() {
   var positions = List.filled_by(2 * message.size.ceil_div(7), i => i / 2 * 7)
   rng.shuffle(edit positions)
 
-  start = Clock.monotonic()
-  var delivery = receiver_of(:run(:f64, count)).delivery(:sum)
-  for at in positions {
-    delivery.receive(edit memory, at, message[at..min(at + 7, message.size)])
-  }
+  var delivery = all_cells().delivery(:sum)
+  time = timing.seconds(
+    () => for at in positions {
+      delivery.receive(edit memory, at, message[at..min(at + 7, message.size)])
+    }
+  )
 
-  time = Clock.monotonic() - start
-  Console.print("{positions.size} shuffled portions: {time}")
+  Console.print("{positions.size} shuffled portions: {time.to_fixed(1)} s")
   if memory != doubles(3) or not delivery.is_complete() {
     panic("a cell wasn't added exactly once")
   }
 
-  if time > 60s { panic("shuffled portions take far more than a few seconds") }
+  if time > 60 { panic("shuffled portions take far more than a few seconds") }
 }
 
 // Every other cell is missing, from byte `first` of the cell to its end.
@@ -43,11 +43,10 @@ fn resume_many(first: Size) {
   var memory = doubles(1)
   saved = List.filled_by(count / 2, i => Span { from: 16 * i + first, to: 16 * i + 8 })
 
-  start = Clock.monotonic()
-  var delivery = receiver_of(:run(:f64, count)).resume(:sum, saved)
-  time = Clock.monotonic() - start
-  Console.print("resuming from {saved.size} ranges: {time}")
-  if time > 60s { panic("resuming takes far more than a few seconds") }
+  var delivery = all_cells().delivery(:sum)
+  time = timing.seconds(() => delivery = all_cells().resume(:sum, saved))
+  Console.print("resuming from {saved.size} ranges: {time.to_fixed(1)} s")
+  if time > 60 { panic("resuming takes far more than a few seconds") }
 
   delivery.receive(edit memory, 0, doubles(2))
   for i in 0..count {
@@ -57,61 +56,8 @@ fn resume_many(first: Size) {
   }
 }
 
-type Kind = repeat | records | rising_list | shuffled_list | mixed_runs | group | weave
-
-fn layout_of(kind: Kind, items: Size) -> Layout {
-  var rng = random.new(1)
-  var offsets = List.filled_by(items, i => 64 * i + rng.below(32))
-  match kind {
-    :repeat => :repeat(items, 64, double)
-    :records => :repeat(items, 64, :group([(0, double), (8, :run(:i32, 1))]))
-    :rising_list => :list(offsets, double)
-    :shuffled_list => {
-      rng.shuffle(edit offsets)
-      :list(offsets, double)
-    }
-    :mixed_runs =>
-      :group(offsets.map(offset => (offset, :run(if rng.chance(0.5) { :f64 } else { :i16 }, 1))))
-    :group => :group(offsets.map(offset => (offset, :repeat(2, 16, :run(:f32, rng.between(1, 2))))))
-    :weave => :group(List.filled_by(items, i => if i % 2 == 0 {
-      (4 * i, double)
-    } else {
-      (4 * (items + i), :run(:i32, 1))
-    }))
-  }
-}
-
-// Returns the seconds that it takes to start sums, give each a late portion and resume it. It's the
-// best of many tries, so that a busy machine doesn't change it.
-fn seconds_at_end(layout: Layout) -> F64 {
-  receiver = receiver_of(layout)
-  var memory = List.filled(receiver.plan.high, u8(0)), best = F64.infinity()
-  for _ in 0..20 {
-    start = Clock.monotonic()
-    for position in receiver.plan.size - 200..receiver.plan.size - 30 {
-      var delivery = receiver.delivery(:sum)
-      delivery.receive(edit memory, position, [u8(1); 30])
-      if receiver.resume(:sum, delivery.missing()).arrived() == 0 { panic("a portion was lost") }
-    }
-
-    best = min(best, (Clock.monotonic() - start).float_seconds())
-  }
-
-  best
-}
-
 fn main() {
   sum_shuffled()
   resume_many(0)
   resume_many(3)
-
-  // With a thousand times the items, a walk through the message would take a thousand times as
-  // long.
-  for kind in Kind.all {
-    slowdown = seconds_at_end(layout_of(kind, 500_000)) / seconds_at_end(layout_of(kind, 500))
-    Console.print("{kind.name}: {slowdown.to_fixed(1)} times as long")
-    if slowdown > 30.0 {
-      panic("a delivery to a {kind.name} walks through the message")
-    }
-  }
 }

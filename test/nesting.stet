@@ -2,6 +2,7 @@
 // level should cost about the same, however many are inside it.
 import random { Rng }
 import scatter { Element, Layout, Plan }
+import /support/timing
 
 const few = 250
 const many = 8000
@@ -46,16 +47,9 @@ fn nested(steps: [Step], kind: Member, depth: Size) -> Layout {
   layout
 }
 
-// It's the best of several tries, so that a busy machine doesn't change it.
 fn seconds_a_level(steps: [Step], kind: Member, depth: Size) -> F64 {
   layout = nested(steps, kind, depth)
-  var best = F64.infinity()
-  for _ in 0..7 {
-    start = Clock.monotonic()
-    if Plan(layout).size == 0 { panic("the plan is empty") }
-    best = min(best, (Clock.monotonic() - start).float_seconds())
-  }
-
+  best = timing.best_seconds(7, () => if Plan(layout).size == 0 { panic("the plan is empty") })
   best / F64(depth)
 }
 

@@ -1,9 +1,10 @@
 // Sums repeats and lists of one record, and fails if that is wrong or takes too many unpacks.
+// test/records.sh builds this and runs it.
 import random { Rng }
 import scatter { Element, Plan }
 import /support/samples { Field, chosen_offsets, is_chosen, record, spaced, wide_fields }
+import /support/timing
 
-const portion_size = 64 * 1024
 const population = 1_000_000
 
 // A sum takes about three unpacks at most, or four if the type keeps changing in hundreds of
@@ -28,12 +29,6 @@ fn filled(fields: [Field], stride: Size, value: Int) -> List<u8> {
   bytes
 }
 
-fn by_portions<E>(size: Size, work: fn(Int, Int) fails E) -> F64 fails E {
-  start = Clock.monotonic()
-  for at in 0..size by portion_size { work(at, min(at + portion_size, size)) }
-  (Clock.monotonic() - start).float_seconds()
-}
-
 // Leaves out about `percent` of the records. With none left out, the layout is a repeat.
 fn check(name: Str, fields: [Field], stride: Size, count: Size, percent: Int) {
   (item, offsets) = (record(fields), chosen_offsets(count, percent, stride))
@@ -46,15 +41,9 @@ fn check(name: Str, fields: [Field], stride: Size, count: Size, percent: Int) {
   _ = plan.pack(memory, 0, edit held)
   _ = plan.pack(filled(fields, stride, 2).repeat(count), 0, edit sent)
 
-  // The two take turns, so that a busy spell slows them both.
-  var unpacking = F64.infinity(), summing = F64.infinity()
-  for _ in 0..5 {
-    unpack = by_portions(plan.size, (at, to) => receiver.unpack(edit memory, at, held[at..to]))
-    var delivery = receiver.delivery(:sum)
-    sum = by_portions(plan.size, (at, to) => delivery.receive(edit memory, at, sent[at..to]))
-    (unpacking, summing) = (min(unpacking, unpack), min(summing, sum))
-  }
-
+  (unpacking, summing) = timing.unpack_and_sum(5, receiver, edit memory, sent)
+  timing.unpack(receiver, edit memory, held)
+  timing.sum(receiver, edit memory, sent)
   for i in 0..count {
     expected = if is_chosen(i, percent) { threes[..] } else { ones[..] }
     if memory[i * stride..(i + 1) * stride] != expected { panic("{name}: record {i} is wrong") }
@@ -77,7 +66,7 @@ fn random_fields(edit rng: Rng, count: Size) -> List<Field> {
   })
 }
 
-fn main() {
+pub fn check_all() {
   for percent in [0, 10, 3] {
     check("two pairs", spaced([:f64, :i32, :f64, :i32]), 64, population, percent)
     check("17 fields", wide_fields(17), 480, population, percent)
