@@ -1,7 +1,19 @@
 # scatter
-Describes scattered pieces of memory as nested repeats and offsets, simplifies the description, and copies those bytes to or from a small buffer, a portion at a time. Use it to send one face of a grid, or a few fields of every particle, or to add ghost cells back into their owner's. It does the job of MPI's derived datatypes, and leaves the sending to you.
+Parallel programs often send one face of a grid, or a few fields of every particle. This package copies such scattered bytes out of memory into a small buffer, a portion at a time, and copies them into their places on the other side. It can also add them to what's there, as when ghost cells go back to their owner. It does the job of MPI's derived datatypes, and leaves the sending to you.
 
-Add it to a Stet program with `stet add DIR you/scatter`, where DIR is this folder.
+## Sending a message
+You describe the bytes with a *layout*, and make a *plan* from it once. The sender *packs* portions with its plan. The other side makes a *receiver* from its own plan and the sender's element types, and *unpacks* them.
+
+To try that, run these commands in this folder. They make a program beside it, and add the package to that.
+
+```sh
+package=$PWD
+stet new ../try-scatter tool empty
+cd ../try-scatter
+stet add "$package" you/scatter
+```
+
+Put this example in src/main.stet, and run it with `stet run src/main.stet`.
 
 ```stet
 import you/scatter { Layout, Plan, Signature }
@@ -11,7 +23,7 @@ fn main() {
   particles = List.filled_by(8 * 64, i => u8.wrap(i))
   fields: Layout = :group([(0, :run(:f64, 3)), (40, :run(:i32, 1))])
   sending = Plan(:list([64, 192, 320, 448], fields))
-  Console.print("{sending}")  // repeat(4, 128, group(0: run(24), 40: run(4))) at 64
+  Console.print("{sending}")
 
   // The other side may lay them out differently, as long as the element types are the same.
   receiving = Plan(:repeat(4, 32, :group([(0, :run(:f64, 3)), (24, :run(:i32, 1))])))
@@ -26,11 +38,18 @@ fn main() {
     position += size
   }
 
-  Console.print("{memory[24] == particles[64 + 40]}")  // true: the first id is in its new place
+  Console.print("{memory[24] == particles[64 + 40]}")
 }
 ```
 
-demo/main.stet also sends a grid's face, shows two refusals and sums ghost cells. Build it with `stet build demo/main.stet -o tmp/demo`.
+The first line that it prints shows that the list was found to be evenly spaced. The second shows that the first particle's id is in its new place.
+
+```text
+repeat(4, 128, group(0: run(24), 40: run(4))) at 64
+true
+```
+
+demo/main.stet also sends a grid's face, shows two refusals and sums ghost cells. To see that, run `stet run demo/main.stet` in this folder.
 
 ## Layouts
 Memory is a slice of bytes. Offsets and strides count bytes, and may be zero or negative.
@@ -115,7 +134,9 @@ fn main() {
 - A Delivery can be moved but not copied, since each copy would add the same bytes.
 
 ### A checkpoint and a restart
-Save the memory and `delivery.missing()` at the same moment. After a restart, make a receiver from the same layout and resume with the same operation. Nothing checks that those go with the list.
+A checkpoint is the memory and the list that `delivery.missing()` gives at the same moment. After a restart, make a receiver from the same layout, and resume from that list with the same operation.
+
+**Save the memory and the whole list in one atomic write.** For example, put both in one file, write it under another name, sync it and rename it. `resume` can't tell whether a list goes with the memory, the layout or the operation, so a mismatch gives a wrong result and no warning. If a crash leaves a memory that's newer than the list, a sum adds some elements twice. If it leaves an older memory, or a list that's cut short, some elements are never combined, and the delivery still says that it's complete.
 
 ```stet
 import you/scatter { Plan, Receiver, Span }
@@ -129,7 +150,7 @@ fn main() {
   message: [u8; 4] = [10, 0, 20, 0]
   var memory: [u8; 4] = [1, 0, 2, 0], delivery = two_cells().delivery(:sum)
   delivery.receive(edit memory, 0, message[..3])
-  saved = delivery.missing()  // This is 3..4. Write it to the checkpoint with the memory.
+  saved = delivery.missing()  // This is 3..4. Save it and the memory in one atomic write.
 
   // After the restart, ask the new delivery what's missing. Here it's 2..4, the whole second cell.
   var resumed = two_cells().resume(:sum, saved)
@@ -141,61 +162,28 @@ fn main() {
 }
 ```
 
-- **Resend what the resumed delivery is missing, which may be more than you saved.** What had come of an unfinished element is in neither the memory nor the list, so all of that element is missing again, and `arrived()` is that much lower.
+- **Resend what the resumed delivery is missing, which may be more than you saved.** What had come of an unfinished element is in neither the memory nor the list, so all of that element is missing again, also for `:replace`, and `arrived()` is that much lower.
 - Progress counts the whole message, and may be saved and resumed again. An empty list resumes a complete delivery.
-- Each range must lie inside the message, end after it begins, and begin after the end of the one before without touching it. A Span's ends are Sizes, so read numbers that may be damaged with `Size.of`.
-- `resume` isn't given the memory, so it can't write to it. It takes a few searches for each range, whatever the message's size, and about 0.2 s for 500,000 of them.
+- Each range, as it was saved, must lie inside the message, end after it begins, and begin after the end of the one before without touching it. A Span's ends are Sizes, so read numbers that may be damaged with `Size.of`.
+- `resume` isn't given the memory, so it can't write to it. It takes a few searches for each range, whatever the message's size.
 
 ## Speed
-Making a plan reads each list about once, so it's cheap enough to do at every step, and deep nesting costs the same at each level. A long list is quickest if its offsets rise, by less than 64 KiB at a time, and then the plan keeps at most about two bytes for each, whatever share of the items it selects and whatever the item is. Any other long list keeps at most about eight. Those limits don't hold in a group whose other members have more parts than the list has offsets. A long group is quickest if its members are all runs, within 2 GiB of the first, and then the plan keeps eight bytes for each. Finding a position takes a division or a binary search at each level of the plan.
+Making a plan reads each list about once, so it's cheap enough to do at every step, and deep nesting costs the same at each level. Finding a position takes a division or a binary search at each level of the plan. A transfer usually takes about as long as a loop that's written by hand, and most sums take one to three times as long as an unpack. [bench/README.md](bench/README.md) has the measurements, and the cases that are slower.
 
-Comparing two signatures takes time for their descriptions, and not for the message. It's about in proportion to the two together, however each side splits, shifts, lists or nests its repeats. One kind of layout costs more. If both sides write out several copies of an item inside a repeat, in different numbers and at level after level, it can take as long as the product of the two descriptions' sizes.
+These choices make the most difference.
 
-bench/exchanges.stet times the exchanges of a simulation. These are milliseconds a step on one core of a Xeon, and they vary by a quarter or more from run to run. Planning is both plans, the signature and the receiver, and sending is packing and unpacking.
+- **List items in rising order.** If a long list's offsets rise by less than 64 KiB at a time, it's quickest, and the plan keeps at most about two bytes for each. Any other long list keeps at most about eight. Those limits don't hold in a group whose other members have more parts than the list has offsets.
+- **Write many records as a repeat or a list of one record,** and not as a long group of their fields. A sum into such a group is several times slower.
+- **If you need a long group, give it only runs, of one element type.** The plan keeps about eight bytes for each member if they're also irregular, lie within 2 GiB of the first, and select less than 4 GiB. A group that's mostly regular is split at its stretches, which can take more. With a header and 97% of a million spaced f64s, it keeps about 16 bytes for each. Each change of type takes memory too, so with half a million f64s and i32s at random, it keeps about 42.
+- **Keep a record's fields of one type together** if you'll sum it. Each change of type costs a sum a few nanoseconds, which adds up if it happens at nearly every field.
+- **Give interleaved repeats one stride.** The check for an overlap then takes no longer for more copies. Otherwise it may visit every run, so keep the receiver for the next message.
+- **Write copies of an item as a repeat on at least one side.** Comparing two signatures takes time for their descriptions, and not for the message. But if both sides write out several copies inside a repeat, in different numbers and at level after level, it can take as long as the product of the two descriptions' sizes.
+- **To transpose, use portions that hold at least four columns,** or each cell costs a cache line.
 
-| Exchange | Planning | Sending by 8 KiB | By 64 KiB |
-|-|-:|-:|-:|
-| The six faces of a 256³ grid, three cells deep | kept | 4.0 | 3.6 |
-| A 2048² matrix, transposed | kept | 35 | 12 |
-| Four fields of 5% of a million particles | 0.04 | 0.6 | 0.5 |
-| The same, of 90% of them | 0.7 | 13 | 13 |
-| Those into an array for each field, sent field by field | 3.4 | 24 | 23 |
-| Those into arrays, sent as records to a group of 3.6 million members | 24 | 12 | 12 |
-| 90% of a million cells, listed on both sides | 1.1 | 1.8 | 1.4 |
-| 200,000 runs of one to seven f64s | 2.4 | 2.4 | 1.8 |
-
-Most of that time is spent waiting for memory. To transpose, use portions that hold at least four columns, or each cell costs a cache line.
-
-bench/main.stet compares the package, in portions of 64 KiB, with a loop that's written by hand for each selection, over 128 MiB of memory.
-
-| Selection | Message | Plan | Receiver | Pack | By hand | Unpack | By hand |
-|-|-:|-:|-:|-:|-:|-:|-:|
-| The strided face of a 256³ grid | 0.5 MB | 0 | 0 | 0.46 | 0.47 | 0.56 | 0.44 |
-| Three fields of 2 million particles | 75 MB | 0 | 0 | 13 | 14 | 14 | 14 |
-| The same, of a random quarter of them | 19 MB | 0.26 | 0 | 3.3 | 3.3 | 3.3 | 2.7 |
-| A 2048² matrix, transposed | 34 MB | 0 | 0 | 9.0 | 33 | 11 | 31 |
-| 2 million runs of random sizes | 67 MB | 11 | 1.0 | 14 | 25 | 17 | 21 |
-
-A delivery keeps an entry for each missing range, and the bytes of an unfinished element at each end of one. bench/deliveries.stet compares a sum with a plain unpack, in order and by 64 KiB.
-
-| Selection | A sum takes this many times as long |
-|-|-:|
-| A face of a 256³ grid of f64s or f32s | 0.9 to 1.3 |
-| The same, of f16s | 1.1 to 2.4 |
-| 1% to 97% of a million cells, in order or shuffled | 1.0 to 1.8 |
-| The same, with six f64s in a cell | 1.0 to 1.4, or up to 3 if they're all in the cache |
-| The forces of those particles, alone or with a field of another type | 1.0 to 1.6 |
-| A repeat or a list of one record, with up to 100 fields of any types that lie apart | 1.0 to 2.8 |
-| The same, with up to 17 fields that touch | 1.2 to 3 |
-
-Some other deliveries are slower. A sum takes about three times an unpack for a transposed matrix, for a face as small as 32², and for a face of records with mixed types that's in the cache. A min or a max of single cells takes five times. The 2.3 million shuffled portions of test/deliveries.stet take about three seconds.
-
-Each change of type in a record costs a sum from one to five nanoseconds, however little the unpack takes. So if the type changes at nearly every field, a sum takes up to four unpacks for hundreds of fields that lie apart, and up to eight for 30 or more that touch, since those unpack as one copy. If the records are all in the cache, that's ten and fifty.
-
-A long group that lists mixed types member by member is slower than a list of one record, so write it that way if you can. For a million pairs of an f64 and an i32, a sum takes four to six unpacks if they're shuffled, and ten to seventeen if they're in order.
+A delivery keeps an entry for each missing range, and the bytes of an unfinished element at each end of one.
 
 ## What's proved
-These are proved of the code that really runs, including its shortcuts for long lists and groups. They hold for every call that returns. That calls do return, and how soon, is only tested. Most of the claims are in scatter.stet, delivery.stet and proved.stet.
+These are proved of the code that really runs, including its shortcuts for long lists and groups. They hold for every call that returns. That calls do return, and how soon, is only tested. Most of the claims are in scatter.stet, delivery.stet and proved.stet, and `stet prove` checks them.
 
 **Plans and transfers**
 - A plan selects its layout's bytes in order, its `size` is their number, and they all lie in `low..high`. Its signature has its layout's element types.
@@ -221,7 +209,7 @@ Those two rules assume that the portions all come from one message, and that not
 `Layout.box` is also proved never to panic. So is `Signature.from_bytes`, whatever bytes it's given, apart from running out of stack.
 
 ## What's only tested
-This is where the proofs stop. Most of these are compared with a slow model that lists every byte (model.tests), on random layouts, and so is what's proved.
+This is where the proofs stop. Most of these are compared with a slow model that lists every byte (model.tests), on random layouts, and so is what's proved. `stet test --scripts` runs them all.
 - A signature reads back from its bytes, and malformed bytes are refused. So the type check is proved for `plan.signature()`, and carrying that to another process is tested.
 - `Plan` refuses only a layout that's too large, and `low..high` is no wider than it has to be. The proofs would allow more refusals of either kind. Both are compared with the plain `measure`.
 - A late position is reached without walking through what comes before it. test/seek.stet times that in each form that a long plan can have, against a plan with a thousandth of the items.
