@@ -175,7 +175,6 @@ fn add_members(
     invariant types.types() == (old types).types() + group_types(members[..i])
 
     proof next_member(members, i)
-    proof addresses.shift_twice(member.addresses(), offset, origin)
     reach = add_member(edit parts, edit types, origin + offset, member, long) else continue
     moved = reach.moved(offset)
     whole = if whole is some(earlier) { earlier.joined(moved) } else { moved }

@@ -269,7 +269,6 @@ fn Merge.batch(self, edit memory: [u8], batch: Batch, spot: Spot) -> Size {
   packed = spot.packed + first * item.size
   is_one_field = @field_at(item, packed, 0).size == item.size
   count = if is_one_field { end - first } else { min(end - first, batch_limit(batch)) }
-  prove 1 <= count <= end - first and count * item.size <= (end - first) * item.size
   var at = 0
   while at < item.size {
     // The first `at` bytes of each item have been combined, and the rest are as they began.

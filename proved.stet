@@ -82,7 +82,8 @@ pub fn combines_the_same(
   message: [u8],
   portions: [Portion],
 ) -> Bool {
-  proved require fits(receiver.plan, memory), can_start(receiver.plan, operation)
+  proved require fits(receiver.plan, memory)
+  proved require can_start(receiver.plan, operation)
   proved require message.size == receiver.plan.size, covers(portions, message.size)
   claim succeeds and result
 
@@ -99,7 +100,8 @@ fn delivered(
   message: [u8],
   portions: [Portion],
 ) -> List<u8> {
-  proved require fits(receiver.plan, memory), can_start(receiver.plan, operation)
+  proved require fits(receiver.plan, memory)
+  proved require can_start(receiver.plan, operation)
   proved require message.size == receiver.plan.size, covers(portions, message.size)
   spec places = receiver.plan.addresses()
   claim succeeds and result.size == memory.size
@@ -113,7 +115,6 @@ fn delivered(
 
   var pieced = copy memory, delivery = started(receiver, operation, memory, message)
   for i, portion in portions {
-    invariant identical(delivery.receiver, receiver) and delivery.operation == operation
     invariant is_underway(delivery, memory, message, pieced)
     invariant every at in 0..message.size {
       if has_byte(portions[..i], at) { delivery.has_arrived(at) }
@@ -128,7 +129,8 @@ fn delivered(
 
 // Whatever has come so far, resending just the missing ranges completes the message.
 pub fn resends(edit delivery: Delivery, edit memory: [u8], message: [u8]) -> Bool {
-  proved require fits(delivery.receiver.plan, memory), message.size == delivery.receiver.plan.size
+  proved require fits(delivery.receiver.plan, memory)
+  proved require message.size == delivery.receiver.plan.size
   claim succeeds and result
 
   // This holds for any delivery, so it doesn't matter what the memory began with.
@@ -238,7 +240,8 @@ spec fn is_underway(delivery: Delivery, began: [u8], message: [u8], memory: [u8]
 
 // A new delivery is underway.
 fn started(receiver: Receiver, operation: Operation, memory: [u8], message: [u8]) -> Delivery {
-  proved require fits(receiver.plan, memory), can_start(receiver.plan, operation)
+  proved require fits(receiver.plan, memory)
+  proved require can_start(receiver.plan, operation)
   proved require message.size == receiver.plan.size
   claim succeeds and identical(result.receiver, receiver) and result.operation == operation
   claim succeeds and is_underway(result, memory, message, memory)
@@ -292,8 +295,7 @@ fn resend_missing(edit delivery: Delivery, began: [u8], message: [u8], edit memo
 
   missing = delivery.missing()
   for i, span in missing {
-    invariant identical(delivery.receiver, old delivery.receiver)
-      and delivery.operation == old delivery.operation
+    // Each range is a portion like any other, and a byte that hasn't arrived is in a later one.
     invariant if was_underway { is_underway(delivery, began, message, memory) }
     invariant every at in 0..message.size {
       delivery.has_arrived(at) or any later in missing[i..] { later.from <= at < later.to }

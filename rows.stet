@@ -81,7 +81,6 @@ pub Plane is Store {
     _before: ProofOnly<List<Int>>,
   ) -> Offer {
     if not @takes_whole(stride) { return :declined }
-    proof addresses.spread_item(steps(count, stride), piece, 0)
     var first = Visited(Plane(@width), piece)
 
     // allow(may-not-terminate): `inner` is inside the shape that's being added.

@@ -188,12 +188,8 @@ pub fn Runs.join(edit self) {
     (@offsets[kept], @starts[kept]) = (offset, start)
     proof same_runs(@offsets, @starts, before, before_starts, kept - 1)
 
-    // The kept runs select what the first i did, and one that touches them lengthens the last.
+    // The kept runs select what the first i did.
     prove first_addresses(@offsets, @starts, kept) == first_addresses(given, given_starts, i)
-    prove if offset == end {
-      stretch(@offsets[kept - 1], end + size)
-        == stretch(@offsets[kept - 1], end) + stretch(offset, offset + size)
-    }
 
     kept += Int(offset != end)
     end = offset + size

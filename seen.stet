@@ -78,7 +78,6 @@ pub Seen is Store {
         }
 
         proof distinct.stretch_has(low, high)
-        proof distinct.distinct_join(before, stretch(low, high))
       }
     }
 

@@ -94,8 +94,7 @@ inline fn Visited.add_run(edit self, low: Int, size: Int) -> Int? {
     @is_past(old self, size)
   }
 
-  spec (before, run) = (@all[..@done], stretch(low, low + size))
-  prove @all[..@done + size] == before + run and @all == before + run + @all[@done + size..]
+  spec before = @all[..@done]
   if @store.add_run(low, low + size, proof_only(before)) is some(address) { return address }
   @done = proof_only(@done + size)
   none
@@ -167,10 +166,8 @@ inline fn Visited.add_repeat(
 
   proof addresses.spread_item(steps(count, stride), inner.addresses(), 0)
   spec (before, piece) = (@all[..@done], @all[@done..@done + inner.size])
-  prove piece == shifted(inner.addresses(), origin)
   proof addresses.spread_shift(steps(count, stride), inner.addresses(), origin)
   prove @all[..@done + copies.size] == before + copies
-  prove @all == before + copies + @all[@done + copies.size..]
   match @store.offer(count, stride, inner, origin, proof_only(piece), proof_only(before)) {
     :taken => @done = proof_only(@done + copies.size)
     :shared(address) => return address

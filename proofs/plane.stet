@@ -65,8 +65,6 @@ proof fn one_more_row(rectangles: [Rectangle], width: Int, count: Int, stride: I
 
   if rectangles.last() is some(last) {
     one_more_row(rectangles[..rectangles.size - 1], width, count, stride, address)
-    spec row = address.floor_div(width) + if stride > 0 { 1 - count } else { count - 1 }
-    prove address - (count - 1) * stride == row * width + address.floor_mod(width)
   }
 }
 

@@ -119,6 +119,8 @@ fn compare(
   while done < size {
     invariant 0 <= done <= min(size, min(a_types.size, b_types.size))
       and a_types[..done] == b_types[..done]
+
+    // Neither side's segment is past its next byte.
     invariant if done < size { i < a.size and a[i].start <= a_from + done }
     invariant if done < size { j < b.size and b[j].start <= b_from + done }
     decreases size - done
@@ -128,7 +130,6 @@ fn compare(
     a_leads = a_side.leads(b_side, min(done, longest))
     (leader, other) = if a_leads { (a_side, b_side) } else { (b_side, a_side) }
     (step, difference) = compare_next(leader, other, done, size, longest)
-    prove 1 <= step <= size - done and (difference else -1) < step
     prove is_first_difference(difference, a_types[done..done + step], b_types[done..done + step])
     if difference is some(matched) { return done + matched }
     done += step
@@ -216,8 +217,6 @@ inline fn compare_next(
   if leader.is_at_later_copy(other, min(done, longest)) {
     proof next_types(segments, from, size, index, done - period, period)
     proof next_types(segments, from, size, index, done, left)
-    proof some_types(other.segments, other_from, size, 0, done - period, period)
-    proof some_types(other.segments, other_from, size, 0, done, left)
 
     // allow(may-not-terminate): each round opens a pattern or halves `longest`.
     return (left, compare_later_copies(segments[index], at, other.segments, other.at, left))
