@@ -241,9 +241,8 @@ fn gaps_if_long(offsets: [Int], long: Size) -> Gaps? {
   if offsets.size >= long { Gaps.of(offsets) } else { none }
 }
 
-// Spacing that covers the whole list is found here, just as `listed` would find it. But a long list
-// of its blocks' heads is only made if it's no larger, which it can be if they're too far apart for
-// gaps. Then the list is split at its stretches if that's worthwhile, and otherwise stays whole.
+// Spacing that covers the whole list is found here, just as `listed` would find it. Any other long
+// list is split at its stretches if that's worthwhile, and otherwise stays whole.
 fn draft_list(offsets: [Int], take gaps: Gaps?, take inner: Shape, long: Size) -> Shape {
   require offsets.size >= 2, long >= 2
   proved require if gaps is some(rising) { rising.offsets() == anchored(offsets) }
@@ -258,6 +257,7 @@ fn draft_list(offsets: [Int], take gaps: Gaps?, take inner: Shape, long: Size) -
     (heads, first) = (block_heads(offsets, size), offsets[..size])
     proof addresses.spread_blocks(offsets, inner.addresses(), size, heads)
 
+    // Heads that are too far apart for gaps may take more memory than the whole list does.
     head_gaps = gaps_if_long(heads, long)
     if heads.size < long or whole_bytes(heads, head_gaps) <= whole_bytes(offsets, gaps) {
       // allow(may-not-terminate): both lists are shorter than this one.
